@@ -1,0 +1,154 @@
+// Decides which entry is printed next, and when. Each log has a lane, in which its lines are joined
+// into entries and wait their turn. Callers pass the time in, so nothing here uses a port.
+
+// An entry that never stops growing is passed on in pieces, or it would never be shown.
+const piece_bytes = 1 << 20
+const piece_time = 10s
+
+pub type Hold = Duration where it >= 0s, "can't be negative"
+
+pub data Entry {
+  time: Moment?,         // corrected for its log's clock, or none if it has no timestamp
+  text: List<u8>,        // whole lines, with their endings
+  is_sequel: Bool,       // whether it carries on from the lane's previous entry
+  began: MonotonicTime,  // when its first line was seen
+  seen: MonotonicTime,   // when its last line was seen
+}
+
+// What a log has beyond the lines that its lane has been given.
+pub type Supply =
+  | unread    // more bytes, which only have to be read
+  | quiet     // nothing for now
+  | mid_line  // half a line, which may belong to the last entry
+  | ended     // nothing that's worth waiting for
+
+pub data Release { lane: Size, entry: Entry, is_late: Bool }
+
+pub type Lane { waiting: Deque<Entry>, supply: Supply, last_time: Moment? }
+
+pub type Merger {
+  hold: Hold,
+  pub readonly lanes: List<Lane>,
+  frontier: Moment?,  // the latest time that has been released
+}
+
+pub fn Merger.new(hold: Hold) -> Merger { Merger { hold, lanes: [], frontier: none } }
+
+pub fn Merger.add_lane(edit self) {
+  @lanes.push(Lane { waiting: Deque(), supply: :quiet, last_time: none })
+}
+
+// The lanes after it move down by one.
+pub fn Merger.remove_lane(edit self, lane: Size) {
+  require lane < @lanes.size and @lanes[lane].is_empty()
+
+  _ = @lanes.remove(lane)
+}
+
+pub fn Merger.set_supply(edit self, lane: Size, supply: Supply) {
+  require lane < @lanes.size
+
+  @lanes[lane].supply = supply
+}
+
+// Adds a line that begins an entry.
+pub fn Merger.begin(edit self, lane: Size, time: Moment?, line: [u8], seen: MonotonicTime) {
+  require lane < @lanes.size
+
+  @lanes[lane].push(Entry { time, text: line, is_sequel: false, began: seen, seen })
+}
+
+// Adds a line that belongs to the lane's latest entry.
+pub fn Merger.join(edit self, lane: Size, line: [u8], seen: MonotonicTime) {
+  require lane < @lanes.size
+
+  @lanes[lane].join(line, seen)
+}
+
+// Returns the next entry to print, or none if it's too soon to say which that is.
+pub fn Merger.release(edit self, now: MonotonicTime) -> Release? {
+  if not @may_release(now) { return none }
+  lane = try @earliest_ready(now)
+  entry = @lanes[lane].pop()
+  is_late = entry.time is not none and is_before(entry.time, @frontier)
+  if is_before(@frontier, entry.time) { @frontier = entry.time }
+  Release { lane, entry, is_late }
+}
+
+// Returns when the next entry's hold runs out, or none if nothing is waiting.
+pub fn Merger.next_deadline(self) -> MonotonicTime? {
+  @lanes.filter_map(lane => lane.waiting.first().map(entry => entry.seen + @hold)).min()
+}
+
+// Only silence has a time limit. A log with unread bytes is always waited for, so that a backlog is
+// merged exactly, however long that takes.
+fn Merger.may_release(self, now: MonotonicTime) -> Bool {
+  if @lanes.any(lane => lane.needs_reading()) { return false }
+  @lanes.any(lane => lane.has_waited(@hold, now)) or @lanes.all(lane => lane.is_decided())
+}
+
+// Entries with the same time go in the order they were seen, and then in the order of their lanes.
+fn Merger.earliest_ready(self, now: MonotonicTime) -> Size? {
+  var earliest: Size? = none
+  for at, lane in @lanes {
+    if not lane.is_ready(@hold, now) { continue }
+    if earliest is some(best) and not lane.waiting[0].precedes(@lanes[best].waiting[0]) { continue }
+    earliest = at
+  }
+
+  earliest
+}
+
+fn Entry.precedes(self, other: Entry) -> Bool {
+  if @time == other.time { @seen < other.seen } else { is_before(@time, other.time) }
+}
+
+// Having no time comes before every time, so that such an entry never blocks the rest of its log.
+fn is_before(first: Moment?, second: Moment?) -> Bool {
+  later = second else return false
+  earlier = first else return true
+  earlier < later
+}
+
+pub fn Lane.is_empty(self) -> Bool { @waiting.is_empty() }
+
+// Whether the merge can't go on until more of this log has been read.
+pub fn Lane.needs_reading(self) -> Bool { @supply is :unread and not @is_decided() }
+
+// Whether no further line could change what this lane offers next.
+fn Lane.is_decided(self) -> Bool { @waiting.size > 1 or @supply is :ended }
+
+fn Lane.has_waited(self, time: Duration, now: MonotonicTime) -> Bool {
+  @waiting.size > 0 and now - @waiting[0].seen >= time
+}
+
+// An entry that seems to be in the middle of being written is passed over. It's better for a stack
+// trace to be late than to be torn.
+fn Lane.is_ready(self, hold: Hold, now: MonotonicTime) -> Bool {
+  if @is_decided() { return @waiting.size > 0 }
+  @has_waited(if @supply is :mid_line { hold } else { hold / 10 }, now)
+}
+
+fn Lane.push(edit self, take entry: Entry) {
+  @last_time = entry.time
+  @waiting.push_back(entry)
+}
+
+fn Lane.join(edit self, line: [u8], seen: MonotonicTime) {
+  if edit @waiting.last() is some(entry) and entry.has_room(seen) {
+    entry.text.extend(line)
+    entry.seen = seen
+  } else {
+    @push(Entry { time: @last_time, text: line, is_sequel: true, began: seen, seen })
+  }
+}
+
+fn Entry.has_room(self, now: MonotonicTime) -> Bool {
+  @text.size < piece_bytes and now - @began < piece_time
+}
+
+fn Lane.pop(edit self) -> Entry {
+  require @waiting.size > 0
+
+  @waiting.pop_front() else panic("the lane has an entry")
+}
