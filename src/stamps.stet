@@ -1,0 +1,156 @@
+// Reads the timestamp at the start of some bytes, in each of the styles that logs commonly use.
+
+// A timestamp as it was written, which may leave out its year and its zone.
+pub data Written { year: Int?, month: Int, day: Int, since_midnight: Duration, offset: Duration? }
+
+pub type Stamp = calendar(Written) | epoch(Moment)
+
+const digit = ascii_set("0123456789")
+const months = ["Jan", "Feb", "Mar", "Apr", "May", "Jun", "Jul", "Aug", "Sep", "Oct", "Nov", "Dec"]
+const weekdays = ["Mon", "Tue", "Wed", "Thu", "Fri", "Sat", "Sun"]
+
+pub fn parse(text: [u8]) -> Stamp? {
+  written = year_first(text) else month_first(text) else day_first(text) else glog(text)
+  if written is some(found) { :calendar(found) } else { :epoch(try epoch(text)) }
+}
+
+// 2027-01-06T05:46:34.123Z, 2027-01-06 05:46:34,123 or 2027/01/06 05:46:34
+fn year_first(text: [u8]) -> Written? {
+  var input = Input { rest: text }
+  year = try input.number(4)
+  if not input.eat_one_of("-/") { return none }
+  month = try input.number(2)
+  if not input.eat_one_of("-/") { return none }
+  day = try input.number(2)
+  input.time_on(year, month, day)
+}
+
+// Jan  6 05:46:34, or Wed Jan 06 05:46:34.123456 2027
+fn month_first(text: [u8]) -> Written? {
+  var input = Input { rest: text }
+  has_weekday = input.name(weekdays) is not none
+  if has_weekday and not input.eat(" ") { return none }
+  month = try input.name(months)
+  if not (input.eat("  ") or input.eat(" ")) { return none }
+  day = try input.day()
+  written = try input.time_on(none, month, day)
+
+  // In syslog's style, a number after the time is part of the message.
+  Written { ..written, year: if has_weekday and input.eat(" ") { input.number(4) } else { none } }
+}
+
+// 06/Jan/2027:05:46:34 +0000, 06 Jan 2027 05:46:34.123 or 06-Jan-2027 05:46:34.123
+fn day_first(text: [u8]) -> Written? {
+  var input = Input { rest: text }
+  day = try input.day()
+  if not input.eat_one_of("/ -") { return none }
+  month = try input.name(months)
+  if not input.eat_one_of("/ -") { return none }
+  year = try input.number(4)
+  input.time_on(year, month, day)
+}
+
+// E0106 05:46:34.123456
+fn glog(text: [u8]) -> Written? {
+  var input = Input { rest: text }
+  if not input.eat_one_of("IWEF") { return none }
+  month = try input.number(2)
+  day = try input.number(2)
+  input.time_on(none, month, day)
+}
+
+// Seconds, milliseconds, microseconds or nanoseconds since 1970, told apart by their length. Only
+// the years 2001 to 2065 are read, since any other number is likelier to be an id.
+fn epoch(text: [u8]) -> Moment? {
+  size = text.skip(0, digit)
+  if size is not 10 | 13 | 16 | 19 or text[0] is not '1' | '2' { return none }
+  var input = Input { rest: text }
+  seconds = try input.number(10)
+  if size == 10 { _ = input.eat(".") }
+  moment = Moment.from_seconds(seconds) + input.fraction()
+  if input.is_in_word() { none } else { moment }
+}
+
+data Input { rest: [u8] }
+
+fn Input.eat(edit self, word: Str) -> Bool {
+  @rest = @rest.strip_prefix(word) else return false
+  true
+}
+
+fn Input.eat_one_of(edit self, choices: Str) -> Bool {
+  if @rest.is_empty() or not choices.bytes.has(@rest[0]) { return false }
+  @rest = @rest[1..]
+  true
+}
+
+fn Input.is_in_word(self) -> Bool {
+  @rest.first() is some(next) and (next.is_letter() or next.is_digit())
+}
+
+fn Input.number(edit self, size: Size) -> Int? {
+  value = try (try @rest.slice(0, size)).parse_digits(10)
+  @rest = @rest[size..]
+  value
+}
+
+fn Input.day(edit self) -> Int? { @number(2) else @number(1) }
+
+// Returns the name's position, counting from 1.
+fn Input.name(edit self, names: [Str]) -> Int? {
+  for index, name in names {
+    if @eat(name) { return index + 1 }
+  }
+
+  none
+}
+
+// Reads the digits after a decimal point, to the nearest microsecond below.
+fn Input.fraction(edit self) -> Duration {
+  size = @rest.skip(0, digit)
+  var total = 0s, place = 100ms
+  for byte in @rest[..size] {
+    total += place * Int(byte - '0')
+    place /= 10
+  }
+
+  @rest = @rest[size..]
+  total
+}
+
+// Reads the time of day that follows a date, and its zone if it has one.
+fn Input.time_on(edit self, year: Int?, month: Int, day: Int) -> Written? {
+  if not @eat_one_of("T :") { return none }
+  hour = try @number(2)
+  if not @eat(":") { return none }
+  minute = try @number(2)
+  if not @eat(":") { return none }
+  second = try @number(2)
+  if hour > 23 or minute > 59 or second > 60 { return none }
+  fraction = if @eat_one_of(".,") { @fraction() } else { 0s }
+  since_midnight = 1h * hour + 1m * minute + 1s * second + fraction
+
+  var ahead = Input { rest: @rest }
+  offset = ahead.offset()
+  if offset is not none { @rest = ahead.rest }
+  Written { year, month, day, since_midnight, offset }
+}
+
+// After a space, only what can't be mistaken for the start of a message is taken for a zone.
+fn Input.offset(edit self) -> Duration? {
+  if @eat("Z") { return 0s }
+  is_apart = @eat(" ")
+  is_named = @eat("UTC") or @eat("GMT")
+  is_west = @rest.starts_with("-")
+  if not @eat_one_of("+-") {
+    return if is_named and not @is_in_word() { 0s } else { none }
+  }
+
+  hours = try @number(2)
+  if @rest.get(1) is some('0'..='9') { _ = @eat(":") }
+  minutes = @number(2)
+  if is_apart and not is_named and minutes is none { return none }
+  if hours > 14 or (minutes else 0) is not 0 | 30 | 45 or @is_in_word() { return none }
+  size = 1h * hours + 1m * (minutes else 0)
+  if is_west { -size } else { size }
+}
