@@ -1,0 +1,112 @@
+// Finds the timestamp in a line, and says how likely it is to be the line's own.
+import ./stamps { Stamp }
+
+// `doubt` counts the words of prose before the timestamp. It's 0 for "WARN [main] 2027-…", and 3
+// for "Error: expired on 2027-…".
+pub data Found { stamp: Stamp, doubt: Int }
+
+const max_doubt = 3
+const separator = ascii_set(" \t|[]()<>\"")
+const time_keys = ["time", "ts", "timestamp", "@timestamp", "@t", "t", "asctime", "datetime"]
+
+const levels = [
+  "trace", "debug", "info", "notice", "warn", "warning", "error", "severe", "critical", "fatal",
+]
+
+pub fn is_indented(line: [u8]) -> Bool { line.starts_with("\t") or line.starts_with("  ") }
+
+// `parse` reads a timestamp at the start of what it's given.
+pub fn find(line: [u8], parse: fn([u8]) -> Stamp?) -> Found? {
+  if is_indented(line) { return none }
+  if line.starts_with("\{") { return Found { stamp: try in_json(line, parse), doubt: 0 } }
+  in_text(line, parse)
+}
+
+fn is_one_of(word: [u8], names: [Str]) -> Bool {
+  names.any(name => word.equals_no_case_ascii(name))
+}
+
+// Looks only at the outermost object, since one inside it may have times of its own.
+fn in_json(line: [u8], parse: fn([u8]) -> Stamp?) -> Stamp? {
+  var at = 0, depth = 0
+  while at < line.size {
+    match line[at] {
+      '{' => depth += 1
+      '}' => depth -= 1
+      '"' => {
+        end = try closing_quote(line, at + 1)
+        if depth == 1
+            and is_one_of(line[at + 1..end], time_keys)
+            and line[end + 1..].trim_start().strip_prefix(":") is some(value)
+            and parse(value[value.skip(0, separator)..]) is some(stamp) {
+          return stamp
+        }
+
+        at = end
+      }
+      else => {}
+    }
+
+    at += 1
+  }
+
+  none
+}
+
+fn closing_quote(line: [u8], from: Int) -> Int? {
+  var at = from
+  while at < line.size {
+    if line[at] == '"' { return at }
+    at += if line[at] == '\\' { 2 } else { 1 }
+  }
+
+  none
+}
+
+fn in_text(line: [u8], parse: fn([u8]) -> Stamp?) -> Found? {
+  var rest = line, doubt = 0, is_bracketed = false
+  while doubt <= max_doubt {
+    start = rest.skip(0, separator)
+    for byte in rest[..start] {
+      if byte is '[' | ']' { is_bracketed = byte == '[' }
+    }
+
+    rest = rest[start..]
+    if rest.is_empty() { return none }
+    match parse(rest) {
+      // A bare number is weak evidence, and only at the very start of a line.
+      some(:epoch(time)) if line.size - rest.size <= 1 => return Found {
+        stamp: :epoch(time),
+        doubt: 1,
+      }
+      // An access log has a host and a user before its time, and a quoted request after it.
+      some(:calendar(written)) => {
+        is_access_log = is_bracketed and rest.cut(']').1 is some(after) and after.starts_with(" \"")
+        return Found { stamp: :calendar(written), doubt: if is_access_log { 0 } else { doubt } }
+      }
+      else => {}
+    }
+
+    word = rest[..rest.find_in(separator) else rest.size]
+    if word.find('=') is some(equals) {
+      is_quoted = rest.get(equals + 1) == '"'
+      value_at = equals + if is_quoted { 2 } else { 1 }
+      if is_one_of(word[..equals], time_keys) and parse(rest[value_at..]) is some(stamp) {
+        return Found { stamp, doubt }
+      }
+
+      rest = rest[if is_quoted { try closing_quote(rest, value_at) } else { word.size }..]
+    } else {
+      if not is_bracketed and is_prose(word) { doubt += 1 }
+      rest = rest[word.size..]
+    }
+  }
+
+  none
+}
+
+fn is_prose(word: [u8]) -> Bool {
+  if word == "Error:".bytes { return true }  // Spelled this way, it begins a JavaScript trace.
+  letters = word.count(byte => byte.is_letter() or byte >= 128)
+  letters > 1 and not is_one_of(word.strip_suffix(":") else word, levels)
+}
