@@ -1,0 +1,92 @@
+// Decides which of a log's lines begin entries, and when those happened.
+import time
+import zone
+import ./search
+import ./stamps { Stamp, Written }
+
+// No mistake about a zone explains a time that's further ahead than this. Believing one would make
+// every entry after it late.
+const max_lead = 26h
+
+// How far times may disagree through ordinary drift, or because threads race to write.
+const jitter = 1m
+
+// What the operator knows about a log's timestamps.
+pub data Style { zone: zone.Zone, offset: Duration = 0s }
+
+pub type Role = begins(Moment?) | continues
+
+pub type Dater {
+  style: Style,
+  previous: Moment? = none,     // the latest entry's time, if it was believed
+  usual_doubt: Int? = none,     // the doubt about the latest timestamp that began an entry
+  rejected_doubt: Int? = none,  // the same, for the latest one since then that didn't
+  pub readonly has_run_ahead: Bool = false,
+}
+
+pub fn Dater.new(take style: Style) -> Dater { Dater { style } }
+
+pub fn Dater.role_of(edit self, line: [u8], now: Moment) -> Role {
+  if search.find(line, stamps.parse) is some(found) and @resolve(found.stamp, now) is some(moment) {
+    if @is_own_timestamp(found.doubt, moment) {
+      @usual_doubt = found.doubt
+      @rejected_doubt = none
+      if moment - now > jitter { @has_run_ahead = true }
+      if moment - now > max_lead { return :begins(none) }
+      @previous = moment
+      return :begins(moment)
+    }
+
+    @rejected_doubt = found.doubt
+  }
+
+  // Until a log shows a timestamp, indentation is all there is to go by.
+  if @usual_doubt is none and not search.is_indented(line) { :begins(none) } else { :continues }
+}
+
+// A timestamp that's deeper in its line than the log's usually are is just quoted in a trace. But
+// if that happens twice in a row while time moves on, the log's layout has changed.
+fn Dater.is_own_timestamp(self, doubt: Int, moment: Moment) -> Bool {
+  usual = @usual_doubt else return true
+  doubt <= usual or (@rejected_doubt == doubt and moment > (@previous else Moment.epoch()))
+}
+
+// Returns none for a date that doesn't exist.
+fn Dater.resolve(self, stamp: Stamp, now: Moment) -> Moment? {
+  written = match stamp {
+    :epoch(moment) => return moment + @style.offset
+    :calendar(calendar) => calendar
+  }
+
+  date = try date_of(written, now - @style.offset)
+  wall = date.start_of_day() + written.since_midnight
+  if written.offset is some(offset) { return wall - offset + @style.offset }
+
+  whole = wall.round_down(1s)
+  correction = (wall - whole) + @style.offset
+  local = zone.LocalTime { date: time.date(whole), time: time.time_of_day(whole) }
+  match @style.zone.to_moment(local) {
+    :unique(moment) | :skipped(_, moment) => moment + correction
+    :ambiguous(first, second) => @choose_pass(first + correction, second + correction, now)
+  }
+}
+
+// When the clocks go back, an hour of local time passes twice.
+fn Dater.choose_pass(self, first: Moment, second: Moment, now: Moment) -> Moment {
+  has_gone_back = @previous is some(previous) and previous - first > jitter
+  if has_gone_back or (second - now).abs() <= jitter { second } else { first }
+}
+
+// A date with no year is the latest such date that isn't in the future.
+fn date_of(written: Written, now: Moment) -> time.Date? {
+  if written.year is some(year) { return time.Date.of(year, written.month, written.day) }
+  latest = time.date(now + max_lead)
+
+  // Leap days can be eight years apart.
+  for years_ago in 0..=8 {
+    date = time.Date.of(latest.year - years_ago, written.month, written.day) else continue
+    if not date.is_after(latest) { return date }
+  }
+
+  none
+}

@@ -1,0 +1,69 @@
+fn moment(text: Str) -> Moment { time.parse(text) else panic("the test's time is valid") }
+fn utc() -> Style { Style { zone: zone.Zone.new_utc() } }
+
+fn berlin() -> Style {
+  Style { zone: zone.parse_posix("CET-1CEST,M3.5.0,M10.5.0/3") else panic("the rule is valid") }
+}
+
+// Each line's time, or ? for an entry with none, or + for a continuation.
+fn roles(take style: Style, lines: [Str], now: Str = "2027-01-06T12:00:00Z") -> Text {
+  var dater = Dater(style), shown = List<Text>()
+  for line in lines {
+    shown.push(match dater.role_of(line, moment(now)) {
+      :begins(some(at)) => zone.format("%FT%T%.f", at)
+      :begins(none) => "?"
+      :continues => "+"
+    })
+  }
+
+  shown.join(" ")
+}
+
+test "a trace continues its entry, even where it quotes a time or an id" {
+  lines = [
+    "2027-01-06 10:00:00 ERROR failed",
+    "Traceback (most recent call last):",
+    "  2027-01-06 10:00:01",
+    "",
+    "ValueError: 2026-01-01 00:00:00 has passed",
+    "1234567890",
+    "2027-01-06 10:00:02 INFO next",
+  ]
+  expect roles(utc(), lines) == "2027-01-06T10:00:00 + + + + + 2027-01-06T10:00:02"
+}
+
+test "a change of layout is picked up at its second line" {
+  lines = ["2027-01-06 10:00:00 start", "web 2027-01-06 10:00:01 a", "web 2027-01-06 10:00:02 b"]
+  expect roles(utc(), lines) == "2027-01-06T10:00:00 + 2027-01-06T10:00:02"
+}
+
+test "before any timestamp, an unindented line is an entry" {
+  expect roles(utc(), ["banner", "panic", "\tat main", "2027-02-30 10:00:00"]) == "? ? + ?"
+}
+
+test "the offset corrects every style, and the zone only those that have none" {
+  lines = ["1799229600", "2027-01-06 10:00:00.25", "2027-01-06 10:00:00-01:00"]
+  expect roles(Style { ..berlin(), offset: -1.5s }, lines)
+    == "2027-01-06T09:59:58.500 2027-01-06T08:59:58.750 2027-01-06T10:59:58.500"
+}
+
+test "a missing year is the latest that fits" {
+  lines = ["Feb 29 01:00:00", "Dec 31 23:59:59", "Jan  1 00:00:01"]
+  expect roles(utc(), lines, now: each("2026-12-31T23:59:59Z", "2027-01-06T12:00:00Z"))
+    == "2024-02-29T01:00:00 2026-12-31T23:59:59 2027-01-01T00:00:01"
+}
+
+test "time keeps going forward when the clocks go back" {
+  lines = ["2026-10-25 02:50:00", "2026-10-25 02:49:59", "2026-10-25 02:30:00"]
+  expect roles(berlin(), lines) == "2026-10-25T00:50:00 2026-10-25T00:49:59 2026-10-25T01:30:00"
+  expect roles(berlin(), lines[..1], now: "2026-10-25T01:50:01Z") == "2026-10-25T01:50:00"
+}
+
+test "a time in the far future begins an entry, but isn't believed" {
+  lines = ["9999-12-31 23:59:60", "trace", "0000-01-01 00:00:00", "2027-01-06 10:00:00"]
+  expect roles(utc(), lines) == "? + 0000-01-01T00:00:00 2027-01-06T10:00:00"
+}
+
+test "no offset causes a panic" (offset: Duration) {
+  _ = roles(Style { ..berlin(), offset }, ["Jan  1 00:00:01", "2027-01-06 10:00:00"])
+}
