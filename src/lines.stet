@@ -1,0 +1,40 @@
+// Holds back the part of a line that has been read before its ending.
+
+pub type LineBuffer { pub readonly unfinished: List<u8> }
+
+pub fn LineBuffer.new() -> LineBuffer { LineBuffer { unfinished: [] } }
+
+// Returns the lines that this chunk completes.
+pub fn LineBuffer.feed(edit self, chunk: [u8]) -> List<u8> {
+  // Half a line is never passed on, and no byte is lost or repeated.
+  claim result.is_empty() or result[result.size - 1] == '\n'
+  claim result + @unfinished == old @unfinished + chunk
+
+  // A whole line is never held back.
+  claim if not (old @unfinished).has('\n') { not @unfinished.has('\n') }
+
+  last_ending = chunk.find_last('\n') else {
+    @unfinished.extend(chunk)
+    return []
+  }
+
+  var whole = replace(edit @unfinished, copy chunk[last_ending + 1..])
+  whole.extend(chunk[..last_ending + 1])
+  whole
+}
+
+// Passes each line with its ending.
+pub fn each_line(text: [u8], handle: fn([u8])) {
+  var rest = text
+  while not rest.is_empty() {
+    ending = rest.find('\n') else panic("the text is made of whole lines")
+    handle(rest[..ending + 1])
+    rest = rest[ending + 1..]
+  }
+}
+
+test "a line waits for its ending" {
+  var buffer = LineBuffer()
+  expect buffer.feed("a").is_empty()
+  expect buffer.feed("b\nc\nd") == "ab\nc\n".bytes and buffer.unfinished == "d".bytes
+}

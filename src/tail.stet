@@ -1,0 +1,43 @@
+// Reads one open file as it grows.
+import io
+import ./lines { LineBuffer }
+
+const chunk_bytes = 64 << 10
+
+// The file had grown to `size` by the time `at`. An entry's hold counts from then, and not from
+// when it's read, or a silent file would delay every chunk of a backlog afresh.
+data Sighting { size: Int, at: MonotonicTime }
+
+pub data Batch { lines: List<u8>, seen: MonotonicTime }
+
+pub type Tail {
+  file: io.File,
+  identity: io.Stat,
+  size: Int = 0,
+  position: Int = 0,
+  buffer: LineBuffer = LineBuffer(),
+  sightings: Deque<Sighting> = Deque(),  // of the bytes that haven't been read
+}
+
+pub fn Tail.new(take file: io.File) -> Tail { Tail { identity: file.stat(), file } }
+
+pub fn Tail.is_file(self, stat: io.Stat) -> Bool { @identity.is_same_file(stat) }
+pub fn Tail.unread_bytes(self) -> Int { @size - @position }
+pub fn Tail.unfinished_line(self) -> [u8] { @buffer.unfinished }
+
+// Notes how far the file has grown.
+pub fn Tail.refresh(edit self, now: MonotonicTime) {
+  size = @file.size()
+  if size <= @size { return }
+  @size = size
+  @sightings.push_back(Sighting { size, at: now })
+}
+
+pub fn Tail.read(edit self) -> Batch {
+  sighting = copy (@sightings.first() else panic("there are unread bytes"))
+  size = min(sighting.size - @position, chunk_bytes)
+  chunk = @file.read_exact(@position, size) else fail @file.error(:changed)
+  @position += size
+  if @position == sighting.size { @sightings.pop_front() }
+  Batch { lines: @buffer.feed(chunk), seen: sighting.at }
+}
