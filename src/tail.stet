@@ -17,16 +17,22 @@ pub type Tail {
   position: Int = 0,
   buffer: LineBuffer = LineBuffer(),
   sightings: Deque<Sighting> = Deque(),  // of the bytes that haven't been read
+  has_failed: Bool = false,              // if so, it counts as silent until it's refreshed
 }
 
 pub fn Tail.new(take file: io.File) -> Tail { Tail { identity: file.stat(), file } }
 
 pub fn Tail.is_file(self, stat: io.Stat) -> Bool { @identity.is_same_file(stat) }
-pub fn Tail.unread_bytes(self) -> Int { @size - @position }
+
+pub fn Tail.unread_bytes(self) -> Int {
+  if @has_failed { 0 } else { @size - @position }
+}
+
 pub fn Tail.unfinished_line(self) -> [u8] { @buffer.unfinished }
 
 // Notes how far the file has grown.
 pub fn Tail.refresh(edit self, now: MonotonicTime) {
+  @has_failed = false
   size = @file.size()
   if size <= @size { return }
   @size = size
@@ -36,7 +42,11 @@ pub fn Tail.refresh(edit self, now: MonotonicTime) {
 pub fn Tail.read(edit self) -> Batch {
   sighting = copy (@sightings.first() else panic("there are unread bytes"))
   size = min(sighting.size - @position, chunk_bytes)
-  chunk = @file.read_exact(@position, size) else fail @file.error(:changed)
+  chunk = (@file.read_exact(@position, size) else fail @file.error(:changed)) catch e {
+    @has_failed = true
+    fail e
+  }
+
   @position += size
   if @position == sighting.size { @sightings.pop_front() }
   Batch { lines: @buffer.feed(chunk), seen: sighting.at }

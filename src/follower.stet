@@ -1,0 +1,151 @@
+// Moves lines from the files, through the merger, to the output.
+import file_details
+import io
+import printf
+import ./dating { Dater, Style }
+import ./display { Display }
+import ./lines
+import ./log { FollowedLog }
+import ./merge { Hold, Merger, Supply }
+import ./patterns { Match, Patterns }
+import ./tail { Batch, Tail }
+import ./warnings { Warnings }
+
+// Live logs are read at once, before rotation can take their bytes away. A backlog that's larger
+// than this is read only as the merge needs it.
+const read_ahead_bytes = 16 << 20
+
+// The files are looked at again after this much output.
+const round_bytes = 256 << 10
+
+pub type Follower {
+  patterns: Patterns,
+  style: Style,
+  display: Display,
+  merger: Merger,
+  logs: List<FollowedLog> = [],  // one for each of the merger's lanes
+  held_bytes: Int = 0,
+  warnings: Warnings = Warnings(),
+}
+
+pub data Round { output: List<u8>, has_more: Bool }
+
+pub fn Follower.new(
+  take patterns: Patterns,
+  take style: Style,
+  take display: Display,
+  hold: Hold,
+) -> Follower {
+  Follower { patterns, style, display, merger: Merger(hold) }
+}
+
+// Opens the files that have begun to match.
+pub fn Follower.discover(edit self) {
+  scan = @patterns.scan()
+  for problem in scan.problems { @warnings.failure(problem.unquoted()) }
+  for found in scan.matches {
+    if not @is_open(found.stat) {
+      @open(found) catch e { @warnings.failure(e.unquoted()) }
+    }
+  }
+}
+
+fn Follower.is_open(self, stat: io.Stat) -> Bool {
+  @logs.any(log => log.tails.any(tail => tail.is_file(stat)))
+}
+
+fn Follower.open(edit self, found: Match) {
+  // The name may have been removed, or given to another file, since the scan.
+  file = file_details.open_regular_file(
+    patterns.to_path(found.path)
+  ) catch io.Error { reason: :missing, .. } {
+    return
+  }
+
+  if @is_open(file.stat()) { return }
+  tail = Tail(file)
+  lane = @logs.find_where(log => log.path == found.path) else @add_log(found)
+  @logs[lane].tails.push(tail)
+}
+
+fn Follower.add_log(edit self, found: Match) -> Size {
+  label = printf.replace_control_chars(found.label)
+  @display.make_room_for(label)
+  @logs.push(FollowedLog { path: found.path, label, dater: Dater(@style) })
+  @merger.add_lane()
+  @logs.size - 1
+}
+
+// Notes what has been written to the open files.
+pub fn Follower.refresh(edit self, now: MonotonicTime) {
+  for edit log in @logs {
+    for edit tail in log.tails {
+      tail.refresh(now) catch e { @warnings.failure(e.unquoted()) }
+    }
+  }
+}
+
+// Returns the entries that are due. `now` has to be the time of the latest refresh: any later, and
+// a file that has spoken since would be taken for silent. If `is_ending`, silence isn't waited for.
+pub fn Follower.advance(edit self, now: MonotonicTime, is_ending: Bool) -> Round {
+  for lane in 0..@logs.size { @fill(lane, is_ending) }
+
+  var output = List<u8>()
+  while output.size < round_bytes {
+    release = @merger.release(now) else return Round { output, has_more: false }
+    @held_bytes -= release.entry.text.size
+    @display.show(release, @logs[release.lane].label, edit output)
+    @fill(release.lane, is_ending)
+  }
+
+  Round { output, has_more: true }
+}
+
+fn Follower.fill(edit self, lane: Size, is_ending: Bool) {
+  loop {
+    supply = supply_of(@logs[lane], is_ending)
+    @merger.set_supply(lane, supply)
+    if supply is not :unread { return }
+    fits = @logs[lane].unread_bytes() <= read_ahead_bytes - @held_bytes
+    if not fits and not @merger.lanes[lane].needs_reading() { return }
+    if @logs[lane].read(edit @warnings) is some(batch) { @add(lane, batch) }
+  }
+}
+
+fn supply_of(log: FollowedLog, is_ending: Bool) -> Supply {
+  if log.unread_bytes() > 0 { return :unread }
+  if is_ending { return :ended }
+  if log.is_mid_line() { :mid_line } else { :quiet }
+}
+
+fn Follower.add(edit self, lane: Size, batch: Batch) {
+  edit log = @logs[lane]
+  today = Clock.now()
+  @held_bytes += batch.lines.size
+  lines.each_line(batch.lines, line => {
+    role = if line.has(display.escape) {
+      log.dater.role_of(display.without_colors(line), today)
+    } else {
+      log.dater.role_of(line, today)
+    }
+
+    match role {
+      :begins(time) => @merger.begin(lane, time, line, batch.seen)
+      :continues => @merger.join(lane, line, batch.seen)
+    }
+  })
+
+  if log.dater.has_run_ahead {
+    @warnings.note("{log.label}: it has times in the future, so check its zone and its clock")
+  }
+}
+
+// Returns whether there was something to read, and all of it could be read.
+pub fn Follower.finish(edit self) -> Bool {
+  if @logs.is_empty() and not @warnings.has_failure { @warnings.failure("no file matches") }
+  for log in @logs {
+    for tail in log.tails { log.report_unfinished_line(tail, edit @warnings) }
+  }
+
+  not @warnings.has_failure
+}
