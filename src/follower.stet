@@ -28,6 +28,11 @@ pub type Follower {
   warnings: Warnings = Warnings(),
 }
 
+pub type Goal =
+  | follow       // wait for silent files, up to the limit
+  | read_to_end  // print all that the files held at the latest refresh
+  | stop         // the same, but give up on a backlog
+
 pub data Round { output: List<u8>, has_more: Bool }
 
 pub fn Follower.new(
@@ -39,8 +44,8 @@ pub fn Follower.new(
   Follower { patterns, style, display, merger: Merger(hold) }
 }
 
-// Opens the files that have begun to match.
-pub fn Follower.discover(edit self) {
+// Opens the files that have begun to match, and returns the folders that it looked in.
+pub fn Follower.discover(edit self) -> Set<Text> {
   scan = @patterns.scan()
   for problem in scan.problems { @warnings.failure(problem.unquoted()) }
   for found in scan.matches {
@@ -48,6 +53,9 @@ pub fn Follower.discover(edit self) {
       @open(found) catch e { @warnings.failure(e.unquoted()) }
     }
   }
+
+  if @logs.is_empty() and not @warnings.has_failure { @warnings.note("no file matches yet") }
+  scan.folders
 }
 
 fn Follower.is_open(self, stat: io.Stat) -> Bool {
@@ -86,35 +94,38 @@ pub fn Follower.refresh(edit self, now: MonotonicTime) {
 }
 
 // Returns the entries that are due. `now` has to be the time of the latest refresh: any later, and
-// a file that has spoken since would be taken for silent. If `is_ending`, silence isn't waited for.
-pub fn Follower.advance(edit self, now: MonotonicTime, is_ending: Bool) -> Round {
-  for lane in 0..@logs.size { @fill(lane, is_ending) }
+// a file that has spoken since would be taken for silent.
+pub fn Follower.advance(edit self, now: MonotonicTime, goal: Goal) -> Round {
+  for lane in 0..@logs.size { @fill(lane, goal) }
 
   var output = List<u8>()
   while output.size < round_bytes {
     release = @merger.release(now) else return Round { output, has_more: false }
     @held_bytes -= release.entry.text.size
     @display.show(release, @logs[release.lane].label, edit output)
-    @fill(release.lane, is_ending)
+    @fill(release.lane, goal)
   }
 
   Round { output, has_more: true }
 }
 
-fn Follower.fill(edit self, lane: Size, is_ending: Bool) {
+pub fn Follower.next_deadline(self) -> MonotonicTime? { @merger.next_deadline() }
+
+fn Follower.fill(edit self, lane: Size, goal: Goal) {
   loop {
-    supply = supply_of(@logs[lane], is_ending)
+    supply = supply_of(@logs[lane], goal)
     @merger.set_supply(lane, supply)
     if supply is not :unread { return }
     fits = @logs[lane].unread_bytes() <= read_ahead_bytes - @held_bytes
-    if not fits and not @merger.lanes[lane].needs_reading() { return }
+    is_needed = goal is not :stop and @merger.lanes[lane].needs_reading()
+    if not fits and not is_needed { return }
     if @logs[lane].read(edit @warnings) is some(batch) { @add(lane, batch) }
   }
 }
 
-fn supply_of(log: FollowedLog, is_ending: Bool) -> Supply {
+fn supply_of(log: FollowedLog, goal: Goal) -> Supply {
   if log.unread_bytes() > 0 { return :unread }
-  if is_ending { return :ended }
+  if goal is not :follow { return :ended }
   if log.is_mid_line() { :mid_line } else { :quiet }
 }
 
@@ -142,10 +153,9 @@ fn Follower.add(edit self, lane: Size, batch: Batch) {
 
 // Returns whether there was something to read, and all of it could be read.
 pub fn Follower.finish(edit self) -> Bool {
-  if @logs.is_empty() and not @warnings.has_failure { @warnings.failure("no file matches") }
   for log in @logs {
     for tail in log.tails { log.report_unfinished_line(tail, edit @warnings) }
   }
 
-  not @warnings.has_failure
+  not @logs.is_empty() and not @warnings.has_failure
 }

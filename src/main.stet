@@ -1,31 +1,36 @@
 // inorder [OPTIONS] PATTERN...
 import cli
 import io
+import sockets
 import system
 import zone
 import ./dating { Style }
 import ./display { Display }
 import ./follower { Follower }
+import ./merge { Hold }
 import ./patterns { Patterns }
+import ./run
 
-// Merges logs into one stream, in the order of their timestamps.
+// How long the held entries have to be printed after a signal, if the output is stuck.
+const grace = 5s
+
+// Follows logs, and merges them into one stream, in the order of their timestamps.
 data Options {
   patterns: PatternList,  // a file, or a quoted pattern such as 'logs/*.log'
+  hold: Hold = 2s,        // the longest that an entry waits for a silent file
+  once: Bool,             // print what the files hold now, and exit
 }
 
 type PatternList = List<Text> where it.size > 0
 
-Options is cli.Cli { patterns as "PATTERN" }
+Options is cli.Cli { patterns as "PATTERN", hold as "--hold DURATION" }
 
-fn merge_once(edit follower: Follower) {
-  now = Clock.monotonic()
-  follower.discover()
-  follower.refresh(now)
-  loop {
-    round = follower.advance(now, is_ending: true)
-    io.write_stdout(round.output)
-    if not round.has_more { return }
+fn print_stream(edit follower: Follower, is_once: Bool) -> u8 {
+  (if is_once { run.once(edit follower) } else { run.follow(edit follower) }) catch e {
+    return if e.reason is :closed { 141 } else { io.report(3, "inorder: output was lost: {e}") }
   }
+
+  if follower.finish() { 0 } else { 1 }
 }
 
 fn main() -> u8 {
@@ -36,10 +41,13 @@ fn main() -> u8 {
   }
 
   display = Display(local, Terminal.is_terminal(:output))
-  var follower = Follower(wanted, Style { zone: local }, display, 0s)
-  merge_once(edit follower) catch e {
-    return if e.reason is :closed { 141 } else { io.report(3, "inorder: output was lost: {e}") }
-  }
+  var follower = Follower(wanted, Style { zone: local }, display, options.hold)
+  if options.once { return print_stream(edit follower, is_once: true) }
 
-  if follower.finish() { 0 } else { 1 }
+  (exit_code, received) = sockets.until_signal([:int, :term, :hup], grace, () => {
+    print_stream(edit follower, is_once: false)
+  })
+
+  if received is some(signal) { Signals.exit_with_signal(signal) }
+  exit_code
 }

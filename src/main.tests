@@ -1,5 +1,8 @@
 // These tests run the real main on a simulated machine.
-import server/scenarios { CommandResult, main_host, run_command, start_command, write_file }
+import file_details
+import server/scenarios {
+  CommandResult, HostProcess, main_host, run_command, start_command, wait, write_file,
+}
 
 const api = """
   2020-01-06 10:00:01,500 ERROR failed
@@ -16,7 +19,7 @@ fn with_tool(scene: fn()) {
 
 test "logs in different styles become one story" with scenarios {
   with_tool(() => {
-    expect run_command("*.log api.log") == CommandResult {
+    expect run_command("--once *.log api.log") == CommandResult {
       stdout: """
         2020-01-06 10:00:01.000      web.log | 1578304801 asked
         2020-01-06 10:00:01.500      api.log | 2020-01-06 10:00:01,500 ERROR failed
@@ -33,19 +36,20 @@ test "logs in different styles become one story" with scenarios {
 test "a line that never ends stays out of the stream" with scenarios {
   with_tool(() => {
     write_file("half", "last wor")
-    expect run_command("half")
+    expect run_command("--once half")
       == CommandResult { stderr: "inorder: half: a line was left unfinished: last wor\n" }
   })
 }
 
 test "each exit code" with scenarios {
   with_tool(() => {
-    expect run_command("x") == CommandResult { exit_code: 1, stderr: "inorder: no file matches\n" }
+    expect run_command("--once x")
+      == CommandResult { exit_code: 1, stderr: "inorder: no file matches yet\n" }
     expect run_command("").exit_code == 2 and run_command("[[:x:]]").exit_code == 2
     expect run_command("--help").stdout.contains("usage")
 
     main_host().edit_disk(disk => disk.denied.push("api.log"))
-    result = run_command("*.log")
+    result = run_command("--once *.log")
     expect result.exit_code == 1 and result.stdout.lines().size == 2
     expect result.stderr == "inorder: api.log: access is denied\n"
   })
@@ -56,5 +60,101 @@ test "a reader that goes away ends the tool with 141" with scenarios {
     process = start_command("api.log")
     process.close_output()
     expect process.wait_for_exit(1m) == 141
+  })
+}
+
+// Runs a scene beside a follower that has had time to start, on a machine with no logs yet.
+fn following(arguments: Str, scene: fn(HostProcess)) {
+  scenarios.run(main, autostart: false, () => {
+    process = start_command(arguments)
+    wait(1s)
+    scene(process)
+    process.signal(:term)
+    expect process.wait_for_exit(1s) == 143
+  })
+}
+
+fn on_disk(change: fn() fails io.Error) {
+  main_host().run_function(() => change() catch e { panic("{e}") })
+}
+
+fn append(name: Str, text: Str) { on_disk(() => file_details.append("./{name}", text, 0o644)) }
+
+fn entry(second: Int, message: Str) -> Text { "{1_578_304_800 + second} {message}\n" }
+
+// The last word of each line that has been printed, with ! after it if the line is marked late.
+fn story(process: HostProcess) -> Text {
+  process.stdout()
+    .lines()
+    .map(line => {
+      mark = if line.contains(" LATE ") { "!" } else { "" }
+      "{line.cut_last(' ').1 else line}{mark}"
+    })
+    .join(" ")
+}
+
+test "files are picked up as they appear, and a slow one has time to catch up" with scenarios {
+  following("*.log", process => {
+    append("a.log", entry(5, "a5"))
+    wait(1s)
+    append("b.log", entry(4, "b4"))
+    wait(900ms)
+    expect story(process) == ""
+    wait(150ms)
+    expect story(process) == "b4 a5"
+
+    append("b.log", entry(3, "b3") + entry(6, "b6"))
+    wait(2050ms)
+    expect story(process) == "b4 a5 b3! b6"
+  })
+}
+
+test "a half-written line waits for its ending, and holds nobody up" with scenarios {
+  following("--hold 500ms *.log", process => {
+    append("a.log", "1578304809 fini")
+    append("b.log", entry(1, "b1"))
+    wait(550ms)
+    expect story(process) == "b1"
+    wait(1m)
+    append("a.log", "shed\n")
+    wait(550ms)
+    expect story(process) == "b1 finished"
+  })
+}
+
+test "a trace that's written slowly stays whole" with scenarios {
+  following("*.log", process => {
+    append("a.log", entry(1, "a1"))
+    append("b.log", entry(2, "b2"))
+    for frame in ["f", "g", "h"] {
+      wait(500ms)
+      append("a.log", "\tat {frame}\n")
+    }
+
+    wait(1s)
+    expect story(process) == "a1 f g h b2"
+  })
+}
+
+test "a signal prints what's being held" with scenarios {
+  following("--hold 1h *.log", process => {
+    append("a.log", entry(2, "a2"))
+    wait(1s)
+    append("b.log", entry(1, "b1"))
+    process.signal(:term)
+    wait(1s)
+    expect story(process) == "b1 a2"
+  })
+}
+
+test "it polls when the system has no watches left" with scenarios {
+  scenarios.run(main, autostart: false, () => {
+    main_host().edit_disk(disk => { disk.max_watches = 0 })
+    process = start_command("--hold 0s *.log")
+    wait(1s)
+    append("a.log", entry(1, "a1"))
+    wait(300ms)
+    expect story(process) == "a1"
+    process.signal(:kill)
   })
 }

@@ -25,10 +25,10 @@ cat > expected <<'END'
 2020-01-06 10:00:01.000      b.log | 2020-01-06 10:00:01 first
 2020-01-06 10:00:02.000      a.log | 2020-01-06 10:00:02 second
 END
-expect_exit 0 "$PROGRAM" '*.log'
+expect_exit 0 "$PROGRAM" --once '*.log'
 diff expected out
 
-expect_exit 1 "$PROGRAM" missing
+expect_exit 1 "$PROGRAM" --once missing
 expect_text err 'no file matches'
 
 expect_exit 0 "$PROGRAM" --help
