@@ -1,6 +1,5 @@
 // Moves lines from the files, through the merger, to the output.
 import file_details
-import io
 import printf
 import ./dating { Dater, Style }
 import ./display { Display }
@@ -8,7 +7,7 @@ import ./lines
 import ./log { FollowedLog }
 import ./merge { Hold, Merger, Supply }
 import ./patterns { Match, Patterns }
-import ./tail { Batch, Tail }
+import ./tail { Batch, FileId, Tail, id_of }
 import ./warnings { Warnings }
 
 // Live logs are read at once, before rotation can take their bytes away. A backlog that's larger
@@ -25,6 +24,7 @@ pub type Follower {
   merger: Merger,
   logs: List<FollowedLog> = [],  // one for each of the merger's lanes
   held_bytes: Int = 0,
+  has_matched: Bool = false,
   warnings: Warnings = Warnings(),
 }
 
@@ -45,35 +45,35 @@ pub fn Follower.new(
 }
 
 // Opens the files that have begun to match, and returns the folders that it looked in.
-pub fn Follower.discover(edit self) -> Set<Text> {
+pub fn Follower.discover(edit self, now: MonotonicTime) -> Set<Text> {
   scan = @patterns.scan()
   for problem in scan.problems { @warnings.failure(problem.unquoted()) }
-  for found in scan.matches {
-    if not @is_open(found.stat) {
-      @open(found) catch e { @warnings.failure(e.unquoted()) }
+
+  matched = Set.of(scan.matches.map(found => id_of(found.stat)))
+  var open = Set<FileId>()
+  for edit log in @logs {
+    for edit tail in log.tails {
+      open.add(tail.id)
+      if matched.has(tail.id) { tail.mark_active(now) }
     }
   }
 
-  if @logs.is_empty() and not @warnings.has_failure { @warnings.note("no file matches yet") }
-  scan.folders
-}
+  for found in scan.matches {
+    if open.has(id_of(found.stat)) { continue }
 
-fn Follower.is_open(self, stat: io.Stat) -> Bool {
-  @logs.any(log => log.tails.any(tail => tail.is_file(stat)))
-}
+    // The name may have been removed, or given to another file, since the scan.
+    tail = Tail(file_details.open_regular_file(patterns.to_path(found.path)), now) catch e {
+      if e.reason is not :missing { @warnings.failure(e.unquoted()) }
+      continue
+    }
 
-fn Follower.open(edit self, found: Match) {
-  // The name may have been removed, or given to another file, since the scan.
-  file = file_details.open_regular_file(
-    patterns.to_path(found.path)
-  ) catch io.Error { reason: :missing, .. } {
-    return
+    if not open.add(tail.id) { continue }
+    lane = @logs.find_where(log => log.path == found.path) else @add_log(found)
+    @logs[lane].tails.push(tail)
   }
 
-  if @is_open(file.stat()) { return }
-  tail = Tail(file)
-  lane = @logs.find_where(log => log.path == found.path) else @add_log(found)
-  @logs[lane].tails.push(tail)
+  if not @has_matched and not @warnings.has_failure { @warnings.note("no file matches yet") }
+  scan.folders
 }
 
 fn Follower.add_log(edit self, found: Match) -> Size {
@@ -81,14 +81,18 @@ fn Follower.add_log(edit self, found: Match) -> Size {
   @display.make_room_for(label)
   @logs.push(FollowedLog { path: found.path, label, dater: Dater(@style) })
   @merger.add_lane()
+  @has_matched = true
   @logs.size - 1
 }
 
 // Notes what has been written to the open files.
 pub fn Follower.refresh(edit self, now: MonotonicTime) {
-  for edit log in @logs {
-    for edit tail in log.tails {
-      tail.refresh(now) catch e { @warnings.failure(e.unquoted()) }
+  for lane in reverse 0..@logs.size {
+    @logs[lane].refresh(now, edit @warnings)
+    @logs[lane].close_abandoned(now, edit @warnings)
+    if @logs[lane].tails.is_empty() and @merger.lanes[lane].is_empty() {
+      _ = @logs.remove(lane)
+      @merger.remove_lane(lane)
     }
   }
 }
@@ -157,5 +161,5 @@ pub fn Follower.finish(edit self) -> Bool {
     for tail in log.tails { log.report_unfinished_line(tail, edit @warnings) }
   }
 
-  not @logs.is_empty() and not @warnings.has_failure
+  @has_matched and not @warnings.has_failure
 }

@@ -3,6 +3,10 @@ import ./dating { Dater }
 import ./tail { Batch, Tail }
 import ./warnings { Warnings }
 
+// A service goes on writing to a rotated file until it reopens its log, and its old workers may do
+// so for longer.
+const linger = 5m
+
 pub data FollowedLog {
   path: Text,
   label: Text,
@@ -23,6 +27,34 @@ pub fn FollowedLog.read(edit self, edit warnings: Warnings) -> Batch? {
     warnings.failure(e.unquoted())
     none
   }
+}
+
+// The newest file goes first. Whatever was written to an older one before that is then sure to be
+// seen too, so it's read first.
+pub fn FollowedLog.refresh(edit self, now: MonotonicTime, edit warnings: Warnings) {
+  for at in reverse 0..@tails.size {
+    @tails[at].refresh(now) catch e { warnings.failure(e.unquoted()) }
+  }
+}
+
+// Closes the files that their writers seem to be done with, so that their space can be freed.
+pub fn FollowedLog.close_abandoned(edit self, now: MonotonicTime, edit warnings: Warnings) {
+  for at in reverse 0..@tails.size {
+    if @is_abandoned(at, now) {
+      closed = @tails.remove(at)
+      @report_unfinished_line(closed, edit warnings)
+    }
+  }
+}
+
+// Until something is written to its successor, a renamed file may still be the one in use.
+fn FollowedLog.is_abandoned(self, at: Size, now: MonotonicTime) -> Bool {
+  tail = @tails[at]
+  if tail.unread_bytes() > 0 or now - tail.last_active < linger { return false }
+
+  // On a network disk, a file that has been deleted gives only errors, which `refresh` has
+  // reported.
+  @tails[at + 1..].any(newer => newer.size > 0) or (tail.is_deleted() catch _ { true })
 }
 
 // Half a line isn't an entry, but it may be a service's last words.

@@ -158,3 +158,52 @@ test "it polls when the system has no watches left" with scenarios {
     process.signal(:kill)
   })
 }
+
+fn rename(from: Str, to: Str) { on_disk(() => io.rename("./{from}", "./{to}")) }
+fn open_files() -> Int { main_host().edit_disk(disk => disk.open_count()) }
+
+test "a renamed log is finished before its successor, and isn't read again" with scenarios {
+  following(each("a.log", "a.log*"), process => {
+    append("a.log", entry(1, "a1"))
+    wait(3s)
+    rename("a.log", "a.log.1")
+    append("a.log", "")
+    wait(1s)
+    append("a.log.1", entry(2, "old"))
+    append("a.log", "\tat frame\n" + entry(2, "new"))
+    wait(3s)
+    expect story(process) == "a1 old frame new"
+    expect not process.stdout().contains("a.log.1")
+  })
+}
+
+test "a rotated file is kept open until its writer has moved on" with scenarios {
+  following("*.log", process => {
+    append("a.log", entry(1, "a1"))
+    wait(1s)
+    rename("a.log", "a.old")
+    append("a.log", "")
+    wait(6m)
+    append("a.old", entry(2, "a2") + "half")
+    append("a.log", entry(3, "a3"))
+    expect open_files() == 2
+    wait(6m)
+    expect story(process) == "a1 a2 a3" and open_files() == 1
+    expect process.stderr().ends_with("a.log: a line was left unfinished: half\n")
+  })
+}
+
+test "a deleted log is closed, and may come back" with scenarios {
+  following("*.log", process => {
+    append("a.log", entry(1, "a1"))
+    append("b.log", entry(2, "b2"))
+    wait(1s)
+    scenarios.remove_file("a.log")
+    wait(6m)
+    expect open_files() == 1
+    append("b.log", entry(4, "b4"))
+    append("a.log", entry(3, "a3"))
+    wait(3s)
+    expect story(process) == "a1 b2 a3 b4" and process.stdout().ends_with("b.log | 1578304804 b4\n")
+  })
+}

@@ -20,7 +20,7 @@ pub fn follow(edit follower: Follower) {
     has_more = tasks.uncanceled(forever, () => {
       now = Clock.monotonic()
       if now >= next_scan {
-        for folder in follower.discover() { alarm.watch(folder) }
+        for folder in follower.discover(now) { alarm.watch(folder) }
         next_scan = now + (Clock.monotonic() - now) * scan_share
       }
 
@@ -36,7 +36,7 @@ pub fn follow(edit follower: Follower) {
 
 fn print_rest(edit follower: Follower, goal: Goal) {
   now = Clock.monotonic()
-  _ = follower.discover()
+  _ = follower.discover(now)
   follower.refresh(now)
   while print_round(edit follower, now, goal) {}
 }

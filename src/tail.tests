@@ -6,7 +6,7 @@ with Fs, Disk, FileInfo, FileControl = FakeDisk.new()
 test "a line counts as seen when its ending was, however much later it's read" {
   start = MonotonicTime.distant_past()
   io.save("a.log", "one\ntw")
-  var tail = Tail(io.open("a.log"))
+  var tail = Tail(io.open("a.log"), start)
   tail.refresh(start)
   file_details.append("a.log", "o\nthr", 0o644)
   tail.refresh(start + 1s)
