@@ -4,9 +4,10 @@ import tasks
 import ./alarm { Alarm }
 import ./follower { Follower, Goal }
 
-// However many files there are, looking for new ones takes at most one part in this many of the
-// time.
-const scan_share = 10
+// Where there are many files, the search for new ones rests for this many times as long as it took.
+// The rest is limited, because a search also seems long if the program was suspended during it.
+const scan_rest_factor = 10
+const max_scan_rest = 1s
 
 // Prints what the files hold now.
 pub fn once(edit follower: Follower) { print_rest(edit follower, :read_to_end) }
@@ -21,7 +22,8 @@ pub fn follow(edit follower: Follower) {
       now = Clock.monotonic()
       if now >= next_scan {
         for folder in follower.discover(now) { alarm.watch(folder) }
-        next_scan = now + (Clock.monotonic() - now) * scan_share
+        scanned = Clock.monotonic()
+        next_scan = scanned + min((scanned - now) * scan_rest_factor, max_scan_rest)
       }
 
       follower.refresh(now)
