@@ -1,7 +1,8 @@
 // Decides which of a log's lines begin entries, and when those happened.
 import time
 import zone
-import ./search
+import ./display
+import ./search { Found }
 import ./stamps { Stamp, Written }
 
 // No mistake about a zone explains a time that's further ahead than this. Believing one would make
@@ -27,7 +28,7 @@ pub type Dater {
 pub fn Dater.new(take style: Style) -> Dater { Dater { style } }
 
 pub fn Dater.role_of(edit self, line: [u8], now: Moment) -> Role {
-  if search.find(line, stamps.parse) is some(found) and @resolve(found.stamp, now) is some(moment) {
+  if @find(line) is some(found) and @resolve(found.stamp, now) is some(moment) {
     if @is_own_timestamp(found.doubt, moment) {
       @usual_doubt = found.doubt
       @rejected_doubt = none
@@ -43,6 +44,20 @@ pub fn Dater.role_of(edit self, line: [u8], now: Moment) -> Role {
   // Until a log shows a timestamp, indentation is all there is to go by.
   if @usual_doubt is none and not search.is_indented(line) { :begins(none) } else { :continues }
 }
+
+pub fn Dater.has_timestamp(self, line: [u8]) -> Bool {
+  @find(line) is some(found) and found.doubt <= (@usual_doubt else found.doubt)
+}
+
+fn Dater.find(self, line: [u8]) -> Found? {
+  if line.has(display.escape) {
+    @find_in_plain(display.without_colors(line))
+  } else {
+    @find_in_plain(line)
+  }
+}
+
+fn Dater.find_in_plain(self, line: [u8]) -> Found? { search.find(line, stamps.parse) }
 
 // A timestamp that's deeper in its line than the log's usually are is just quoted in a trace. But
 // if that happens twice in a row while time moves on, the log's layout has changed.

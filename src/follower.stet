@@ -1,5 +1,4 @@
 // Moves lines from the files, through the merger, to the output.
-import file_details
 import printf
 import ./dating { Dater, Style }
 import ./display { Display }
@@ -7,7 +6,7 @@ import ./lines
 import ./log { FollowedLog }
 import ./merge { Hold, Merger, Supply }
 import ./patterns { Match, Patterns }
-import ./tail { Batch, FileId, Tail, id_of }
+import ./tail { Batch, FileId, Source, Tail, id_of }
 import ./warnings { Warnings }
 
 // Live logs are read at once, before rotation can take their bytes away. A backlog that's larger
@@ -53,8 +52,9 @@ pub fn Follower.discover(edit self, now: MonotonicTime) -> Set<Text> {
   var open = Set<FileId>()
   for edit log in @logs {
     for edit tail in log.tails {
-      open.add(tail.id)
-      if matched.has(tail.id) { tail.mark_active(now) }
+      id = tail.source?.id else continue
+      open.add(id)
+      if matched.has(id) { tail.mark_active(now) }
     }
   }
 
@@ -62,14 +62,14 @@ pub fn Follower.discover(edit self, now: MonotonicTime) -> Set<Text> {
     if open.has(id_of(found.stat)) { continue }
 
     // The name may have been removed, or given to another file, since the scan.
-    tail = Tail(file_details.open_regular_file(patterns.to_path(found.path)), now) catch e {
+    source = Source.open(patterns.to_path(found.path)) catch e {
       if e.reason is not :missing { @warnings.failure(e.unquoted()) }
       continue
     }
 
-    if not open.add(tail.id) { continue }
+    if not open.add(source.id) { continue }
     lane = @logs.find_where(log => log.path == found.path) else @add_log(found)
-    @logs[lane].tails.push(tail)
+    @logs[lane].tails.push(Tail(source, now))
   }
 
   if not @has_matched and not @warnings.has_failure { @warnings.note("no file matches yet") }
@@ -138,13 +138,7 @@ fn Follower.add(edit self, lane: Size, batch: Batch) {
   today = Clock.now()
   @held_bytes += batch.lines.size
   lines.each_line(batch.lines, line => {
-    role = if line.has(display.escape) {
-      log.dater.role_of(display.without_colors(line), today)
-    } else {
-      log.dater.role_of(line, today)
-    }
-
-    match role {
+    match log.dater.role_of(line, today) {
       :begins(time) => @merger.begin(lane, time, line, batch.seen)
       :continues => @merger.join(lane, line, batch.seen)
     }
@@ -158,7 +152,12 @@ fn Follower.add(edit self, lane: Size, batch: Batch) {
 // Returns whether there was something to read, and all of it could be read.
 pub fn Follower.finish(edit self) -> Bool {
   for log in @logs {
-    for tail in log.tails { log.report_unfinished_line(tail, edit @warnings) }
+    for tail in log.tails {
+      log.report_unfinished_line(tail, edit @warnings)
+      if tail.has_failed {
+        @warnings.failure("{log.label}: it couldn't be read to its end")
+      }
+    }
   }
 
   @has_matched and not @warnings.has_failure

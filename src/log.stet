@@ -1,4 +1,6 @@
 // A log is a path, and the files that have been there.
+import io
+import ./bookmark { Truncated }
 import ./dating { Dater }
 import ./tail { Batch, Tail }
 import ./warnings { Warnings }
@@ -23,17 +25,38 @@ pub fn FollowedLog.is_mid_line(self) -> Bool {
 // Reads from the oldest file that has more.
 pub fn FollowedLog.read(edit self, edit warnings: Warnings) -> Batch? {
   at = try @tails.find_where(tail => tail.unread_bytes() > 0)
-  @tails[at].read() catch e {
-    warnings.failure(e.unquoted())
-    none
+  is_first_line = @tails[at].is_on_first_line
+  var batch = @tails[at].read() catch e {
+    // The next refresh deals with a truncation.
+    if e is io.Error(cause) { warnings.failure(cause.unquoted()) }
+    return none
   }
+
+  // A writer that flushes whole blocks may be in the middle of a line when its file is truncated.
+  if is_first_line
+      and at > 0
+      and @tails[at - 1].was_cut_at_its_end()
+      and batch.lines.find('\n') is some(ending)
+      and not @dater.has_timestamp(batch.lines[..ending]) {
+    batch.lines = @tails[at - 1].take_unfinished_line() + batch.lines
+  }
+
+  batch
 }
 
 // The newest file goes first. Whatever was written to an older one before that is then sure to be
 // seen too, so it's read first.
 pub fn FollowedLog.refresh(edit self, now: MonotonicTime, edit warnings: Warnings) {
   for at in reverse 0..@tails.size {
-    @tails[at].refresh(now) catch e { warnings.failure(e.unquoted()) }
+    @tails[at].refresh(now) catch e {
+      match e {
+        io.Error(cause) => warnings.failure(cause.unquoted())
+        Truncated(_) => {
+          successor = @tails[at].split_off(now)
+          @tails.insert(at + 1, successor)
+        }
+      }
+    }
   }
 }
 
@@ -54,11 +77,11 @@ fn FollowedLog.is_abandoned(self, at: Size, now: MonotonicTime) -> Bool {
 
   // On a network disk, a file that has been deleted gives only errors, which `refresh` has
   // reported.
-  @tails[at + 1..].any(newer => newer.size > 0) or (tail.is_deleted() catch _ { true })
+  @tails[at + 1..].any(newer => newer.bookmark.size > 0) or (tail.is_gone() catch _ { true })
 }
 
 // Half a line isn't an entry, but it may be a service's last words.
 pub fn FollowedLog.report_unfinished_line(self, tail: Tail, edit warnings: Warnings) {
-  if tail.unread_bytes() > 0 or tail.unfinished_line().is_empty() { return }
+  if tail.bookmark.position < tail.bookmark.size or tail.unfinished_line().is_empty() { return }
   warnings.note("{@label}: a line was left unfinished: {tail.unfinished_line().utf8_lossy()}")
 }

@@ -207,3 +207,35 @@ test "a deleted log is closed, and may come back" with scenarios {
     expect story(process) == "a1 b2 a3 b4" and process.stdout().ends_with("b.log | 1578304804 b4\n")
   })
 }
+
+// Empties the file in place, as a shell's > does, and writes the text at an offset.
+fn overwrite(name: Str, text: Str, at: Int = 0) {
+  on_disk(() => {
+    file = io.open_to_write("./{name}")
+    file.resize(0)
+    file.write_at(at, text)
+  })
+}
+
+test "a truncated log is read from its start, whatever size it has grown back to" with scenarios {
+  following("a.log", process => {
+    append("a.log", entry(1, "first"))
+    wait(1s)
+    word = each("less", "equal", "greater")
+    overwrite("a.log", entry(2, word), at: each(0, 100_000))
+    wait(3s)
+    expect story(process) == "first {word}" and not process.stdout().contains("\0")
+  })
+}
+
+test "a line that truncation cuts in two is joined, but not to a new entry" with scenarios {
+  following("a.log", process => {
+    append("a.log", "1578304801 who")
+    wait(1s)
+    overwrite("a.log", "le\n1578304802 cras")
+    wait(1s)
+    overwrite("a.log", entry(3, "restart"))
+    wait(3s)
+    expect story(process) == "whole restart" and not process.stdout().contains("cras")
+  })
+}

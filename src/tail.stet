@@ -1,6 +1,7 @@
 // Reads one open file as it grows.
 import file_details
 import io
+import ./bookmark { Bookmark }
 import ./lines { LineBuffer }
 
 const chunk_bytes = 64 << 10
@@ -16,49 +17,86 @@ pub fn id_of(stat: io.Stat) -> FileId { (stat.device, stat.inode) }
 
 pub data Batch { lines: List<u8>, seen: MonotonicTime }
 
-pub type Tail {
-  file: io.File,
-  pub readonly id: FileId,
-  pub readonly last_active: MonotonicTime,  // when it last grew, or had a name that matches
-  pub readonly size: Int = 0,
-  position: Int = 0,
-  buffer: LineBuffer = LineBuffer(),
-  sightings: Deque<Sighting> = Deque(),  // of the bytes that haven't been read
-  has_failed: Bool = false,              // if so, it counts as silent until it's refreshed
+pub data Source { file: io.File, id: FileId }
+
+pub fn Source.open(path: Path) -> Source {
+  file = file_details.open_regular_file(path)
+  Source { id: id_of(file.stat()), file }
 }
 
-pub fn Tail.new(take file: io.File, now: MonotonicTime) -> Tail {
-  Tail { id: id_of(file.stat()), last_active: now, file }
+pub type Tail {
+  pub readonly source: Source?,  // none once truncation has taken these contents away
+  pub readonly bookmark: Bookmark = Bookmark(),
+  pub readonly last_active: MonotonicTime,  // when it last grew, or had a name that matches
+  pub readonly is_on_first_line: Bool = true,
+  pub readonly has_failed: Bool = false,  // if so, it counts as silent until it's refreshed
+  was_truncated: Bool = false,
+  last_stat: io.Stat? = none,
+  sightings: Deque<Sighting> = Deque(),  // of the bytes that haven't been read
+}
+
+pub fn Tail.new(take source: Source, now: MonotonicTime) -> Tail {
+  Tail { source, last_active: now }
 }
 
 pub fn Tail.mark_active(edit self, now: MonotonicTime) { @last_active = now }
-pub fn Tail.is_deleted(self) -> Bool { file_details.metadata_of(@file).links == 0 }
 
-pub fn Tail.unread_bytes(self) -> Int {
-  if @has_failed { 0 } else { @size - @position }
+pub fn Tail.is_gone(self) -> Bool {
+  source = @source else return true
+  file_details.metadata_of(source.file).links == 0
 }
 
-pub fn Tail.unfinished_line(self) -> [u8] { @buffer.unfinished }
+pub fn Tail.unread_bytes(self) -> Int {
+  if @has_failed or @source is none { 0 } else { @bookmark.size - @bookmark.position }
+}
 
-// Notes how far the file has grown.
+// Whether it was truncated, with nothing known to be lost.
+pub fn Tail.was_cut_at_its_end(self) -> Bool {
+  @was_truncated and @bookmark.position == @bookmark.size
+}
+
+pub fn Tail.unfinished_line(self) -> [u8] { @bookmark.buffer.unfinished }
+
+pub fn Tail.take_unfinished_line(edit self) -> List<u8> {
+  replace(edit @bookmark.buffer, LineBuffer()).unfinished
+}
+
+// Notes how far the file has grown, or fails with Truncated.
 pub fn Tail.refresh(edit self, now: MonotonicTime) {
   @has_failed = false
-  size = @file.size()
-  if size <= @size { return }
-  @size = size
-  @last_active = now
-  @sightings.push_back(Sighting { size, at: now })
+  source = @source else return
+  stat = source.file.stat()
+  if @last_stat == stat { return }
+
+  has_grown = stat.size > @bookmark.size
+  @bookmark.grow_to(source.file, stat.size)
+  @last_stat = stat
+  if has_grown {
+    @last_active = now
+    @sightings.push_back(Sighting { size: stat.size, at: now })
+  }
 }
 
 pub fn Tail.read(edit self) -> Batch {
-  sighting = copy (@sightings.first() else panic("there are unread bytes"))
-  size = min(sighting.size - @position, chunk_bytes)
-  chunk = (@file.read_exact(@position, size) else fail @file.error(:changed)) catch e {
+  require @unread_bytes() > 0
+
+  source = @source else panic("unread bytes are in a file")
+  sighting = copy (@sightings.first() else panic("unread bytes have been sighted"))
+  end = min(sighting.size, @bookmark.position + chunk_bytes)
+  whole = @bookmark.read_to(source.file, end) catch e {
     @has_failed = true
+    @last_stat = none
     fail e
   }
 
-  @position += size
-  if @position == sighting.size { @sightings.pop_front() }
-  Batch { lines: @buffer.feed(chunk), seen: sighting.at }
+  if not whole.is_empty() { @is_on_first_line = false }
+  if end == sighting.size { @sightings.pop_front() }
+  Batch { lines: whole, seen: sighting.at }
+}
+
+// Gives up a file that has been truncated, and returns a Tail for what it holds now.
+pub fn Tail.split_off(edit self, now: MonotonicTime) -> Tail {
+  @was_truncated = true
+  @last_active = now
+  Tail(@source.take() else panic("only a file can be truncated"), now)
 }

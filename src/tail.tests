@@ -6,7 +6,7 @@ with Fs, Disk, FileInfo, FileControl = FakeDisk.new()
 test "a line counts as seen when its ending was, however much later it's read" {
   start = MonotonicTime.distant_past()
   io.save("a.log", "one\ntw")
-  var tail = Tail(io.open("a.log"), start)
+  var tail = Tail(Source.open("a.log"), start)
   tail.refresh(start)
   file_details.append("a.log", "o\nthr", 0o644)
   tail.refresh(start + 1s)
@@ -14,4 +14,18 @@ test "a line counts as seen when its ending was, however much later it's read" {
   expect tail.read() == Batch { lines: "one\n".bytes, seen: start }
   expect tail.read() == Batch { lines: "two\n".bytes, seen: start + 1s }
   expect tail.unread_bytes() == 0 and tail.unfinished_line() == "thr".bytes
+}
+
+test "a file that's refilled after it was refreshed isn't read from the middle" {
+  now = MonotonicTime.distant_past()
+  writer = io.open_to_write("a.log")
+  var tail = Tail(Source.open("a.log"), now)
+  for line in ["one\n", "two\n"] {
+    writer.add(line)
+    tail.refresh(now)
+  }
+
+  _ = tail.read()
+  writer.write_at(0, "something else\n")
+  expect tail.read() fails bookmark.Truncated {}
 }

@@ -1,0 +1,64 @@
+// How far a file has been read, with enough of its bytes to know them again. A size and an inode
+// can't tell that a file was emptied and has grown back, or that another file is its copy.
+import io
+import ./lines { LineBuffer }
+
+const head_bytes = 16 << 10
+const recent_bytes = 1 << 10
+const nul = ascii_set("\0")
+
+// The file no longer holds what was seen in it.
+pub data Truncated {}
+
+pub type Bookmark {
+  pub readonly size: Int = 0,      // how large the file has been seen to be
+  pub readonly position: Int = 0,  // how much has been read
+  head: List<u8> = [],             // its first bytes
+  recent: List<u8> = [],           // the bytes just before `position`
+  pub buffer: LineBuffer = LineBuffer(),
+}
+
+pub fn Bookmark.new() -> Bookmark { Bookmark {} }
+
+pub fn Bookmark.grow_to(edit self, file: io.File, size: Int) {
+  if size < @size { fail Truncated {} }
+  head = read(file, 0, min(size, head_bytes))
+  if not head.starts_with(@head) or not @has_recent(file) { fail Truncated {} }
+  @head = head
+  @size = size
+}
+
+// Reads on to `end`, and returns the lines that this completes. The same read takes in the recent
+// bytes again, so that a truncation can't slip in between the check and the use.
+pub fn Bookmark.read_to(edit self, file: io.File, end: Int) -> List<u8> {
+  require @position < end <= @size
+
+  bytes = read(file, @position - @recent.size, end)
+  fresh = bytes.strip_prefix(@recent) else fail Truncated {}
+  @recent = bytes.last_items(recent_bytes)
+  @position = end
+
+  // A writer that isn't in append mode leaves a hole, as large as the file was before truncation.
+  @buffer.feed(if @buffer.unfinished.is_empty() { fresh[fresh.skip(0, nul)..] } else { fresh })
+}
+
+// Whether a file of this size has the same bytes, as far as both go and the samples show.
+pub fn Bookmark.agrees_with(self, file: io.File, size: Int) -> Bool {
+  shared = min(size, @head.size)
+  if shared == 0 or file.read_exact(0, shared) != @head[..shared] { return false }
+  size < @position or @has_recent(file)
+}
+
+// Forgets what was seen but not read, so that reading can go on in a copy that may be shorter.
+pub fn Bookmark.forget_unread(edit self) {
+  @size = @position
+  @head.truncate(@position)
+}
+
+fn Bookmark.has_recent(self, file: io.File) -> Bool {
+  file.read_exact(@position - @recent.size, @recent.size) == @recent
+}
+
+fn read(file: io.File, start: Int, end: Int) -> List<u8> {
+  file.read_exact(start, end - start) else fail Truncated {}
+}
