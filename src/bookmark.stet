@@ -49,10 +49,13 @@ pub fn Bookmark.agrees_with(self, file: io.File, size: Int) -> Bool {
   size < @position or @has_recent(file)
 }
 
-// Forgets what was seen but not read, so that reading can go on in a copy that may be shorter.
-pub fn Bookmark.forget_unread(edit self) {
-  @size = @position
-  @head.truncate(@position)
+// Takes up where the reading of another file with the same contents stopped.
+pub fn Bookmark.resume_from(edit self, other: Bookmark) {
+  require other.position <= @size
+
+  @position = other.position
+  @recent = other.recent
+  @buffer = other.buffer
 }
 
 fn Bookmark.has_recent(self, file: io.File) -> Bool {

@@ -42,8 +42,11 @@ pub fn Dater.role_of(edit self, line: [u8], now: Moment) -> Role {
   }
 
   // Until a log shows a timestamp, indentation is all there is to go by.
-  if @usual_doubt is none and not search.is_indented(line) { :begins(none) } else { :continues }
+  if not @is_dated() and not search.is_indented(line) { :begins(none) } else { :continues }
 }
+
+// Whether any line so far has had a timestamp.
+pub fn Dater.is_dated(self) -> Bool { @usual_doubt is not none }
 
 pub fn Dater.has_timestamp(self, line: [u8]) -> Bool {
   @find(line) is some(found) and found.doubt <= (@usual_doubt else found.doubt)

@@ -6,6 +6,7 @@ import ./lines
 import ./log { FollowedLog }
 import ./merge { Hold, Merger, Supply }
 import ./patterns { Match, Patterns }
+import ./rotation { Rotation }
 import ./tail { Batch, FileId, Source, Tail, id_of }
 import ./warnings { Warnings }
 
@@ -22,6 +23,7 @@ pub type Follower {
   display: Display,
   merger: Merger,
   logs: List<FollowedLog> = [],  // one for each of the merger's lanes
+  rotation: Rotation = Rotation(),
   held_bytes: Int = 0,
   has_matched: Bool = false,
   warnings: Warnings = Warnings(),
@@ -78,7 +80,6 @@ pub fn Follower.discover(edit self, now: MonotonicTime) -> Set<Text> {
 
 fn Follower.add_log(edit self, found: Match) -> Size {
   label = printf.replace_control_chars(found.label)
-  @display.make_room_for(label)
   @logs.push(FollowedLog { path: found.path, label, dater: Dater(@style) })
   @merger.add_lane()
   @has_matched = true
@@ -87,9 +88,9 @@ fn Follower.add_log(edit self, found: Match) -> Size {
 
 // Notes what has been written to the open files.
 pub fn Follower.refresh(edit self, now: MonotonicTime) {
+  @rotation.refresh(edit @logs, now, edit @warnings)
   for lane in reverse 0..@logs.size {
-    @logs[lane].refresh(now, edit @warnings)
-    @logs[lane].close_abandoned(now, edit @warnings)
+    if not @logs[lane].is_only_copies() { @display.make_room_for(@logs[lane].label) }
     if @logs[lane].tails.is_empty() and @merger.lanes[lane].is_empty() {
       _ = @logs.remove(lane)
       @merger.remove_lane(lane)
@@ -129,7 +130,7 @@ fn Follower.fill(edit self, lane: Size, goal: Goal) {
 
 fn supply_of(log: FollowedLog, goal: Goal) -> Supply {
   if log.unread_bytes() > 0 { return :unread }
-  if goal is not :follow { return :ended }
+  if goal is not :follow or log.is_only_copies() { return :ended }
   if log.is_mid_line() { :mid_line } else { :quiet }
 }
 

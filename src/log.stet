@@ -18,6 +18,8 @@ pub data FollowedLog {
 
 pub fn FollowedLog.unread_bytes(self) -> Int { @tails.sum(tail => tail.unread_bytes()) }
 
+pub fn FollowedLog.is_only_copies(self) -> Bool { @tails.all(tail => tail.standing is :copy) }
+
 pub fn FollowedLog.is_mid_line(self) -> Bool {
   @tails.any(tail => not tail.unfinished_line().is_empty())
 }
@@ -44,30 +46,49 @@ pub fn FollowedLog.read(edit self, edit warnings: Warnings) -> Batch? {
   batch
 }
 
-// The newest file goes first. Whatever was written to an older one before that is then sure to be
-// seen too, so it's read first.
-pub fn FollowedLog.refresh(edit self, now: MonotonicTime, edit warnings: Warnings) {
-  for at in reverse 0..@tails.size {
-    @tails[at].refresh(now) catch e {
-      match e {
-        io.Error(cause) => warnings.failure(cause.unquoted())
-        Truncated(_) => {
-          successor = @tails[at].split_off(now)
+pub type Refreshed = intact | truncated
+
+pub fn FollowedLog.refresh_tail(
+  edit self,
+  at: Size,
+  now: MonotonicTime,
+  edit warnings: Warnings,
+) -> Refreshed {
+  @tails[at].refresh(now) catch e {
+    match e {
+      io.Error(cause) => warnings.failure(cause.unquoted())
+      Truncated(_) => {
+        // An original stays behind without its file, so that its copy can be recognized.
+        successor = @tails[at].split_off(now)
+        if @tails[at].is_original() {
           @tails.insert(at + 1, successor)
+        } else {
+          @tails[at] = successor
         }
+
+        return :truncated
       }
     }
   }
+
+  :intact
 }
 
-// Closes the files that their writers seem to be done with, so that their space can be freed.
-pub fn FollowedLog.close_abandoned(edit self, now: MonotonicTime, edit warnings: Warnings) {
+// Removes the files that their writers seem to be done with, so that their space can be freed.
+pub fn FollowedLog.close_abandoned(
+  edit self,
+  now: MonotonicTime,
+  edit warnings: Warnings,
+) -> List<Tail> {
+  var closed = List<Tail>()
   for at in reverse 0..@tails.size {
     if @is_abandoned(at, now) {
-      closed = @tails.remove(at)
-      @report_unfinished_line(closed, edit warnings)
+      @report_unfinished_line(@tails[at], edit warnings)
+      closed.push(@tails.remove(at))
     }
   }
+
+  closed
 }
 
 // Until something is written to its successor, a renamed file may still be the one in use.
@@ -84,4 +105,13 @@ fn FollowedLog.is_abandoned(self, at: Size, now: MonotonicTime) -> Bool {
 pub fn FollowedLog.report_unfinished_line(self, tail: Tail, edit warnings: Warnings) {
   if tail.bookmark.position < tail.bookmark.size or tail.unfinished_line().is_empty() { return }
   warnings.note("{@label}: a line was left unfinished: {tail.unfinished_line().utf8_lossy()}")
+}
+
+pub fn FollowedLog.report_losses(self, edit warnings: Warnings) {
+  for tail in @tails {
+    lost = tail.bookmark.size - tail.bookmark.position
+    if tail.source is none and lost > 0 {
+      warnings.failure("{@label}: it was truncated with {lost.with_noun("byte", "bytes")} unread")
+    }
+  }
 }

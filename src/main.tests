@@ -239,3 +239,65 @@ test "a line that truncation cuts in two is joined, but not to a new entry" with
     expect story(process) == "whole restart" and not process.stdout().contains("cras")
   })
 }
+
+fn contents(name: Str) -> Text { scenarios.read_file(name) else panic("the file exists") }
+
+test "copy and truncate repeats nothing, and loses nothing that the copy has" with scenarios {
+  following(each("a.log", "a.log*"), process => {
+    for round in 0..3 {
+      append("a.log", entry(round, "seen{round}"))
+      wait(1s)
+      overwrite("a.log.1", contents("a.log")[..5])
+      wait(1s)
+
+      // The follower never gets to see this line in the log itself.
+      main_host().pause(1s)
+      append("a.log", entry(round, "unseen{round}"))
+      append("a.log.1", contents("a.log")[5..])
+      overwrite("a.log", "")
+      wait(2s)
+    }
+
+    wait(3s)
+    expect story(process) == "seen0 unseen0 seen1 unseen1 seen2 unseen2"
+    expect not process.stdout().contains("a.log.1")
+  })
+}
+
+test "a copy that lacks the last lines isn't printed, however late it's found" with scenarios {
+  following("a.log*", process => {
+    append("a.log", entry(1, "a1") + entry(2, "a2"))
+    wait(1s)
+    overwrite("a.log", entry(3, "a3"))
+    wait(each(0s, 6m))
+    append("a.log.1", entry(1, "a1"))
+    wait(3s)
+    expect story(process) == "a1 a2 a3"
+  })
+}
+
+test "a log that's replaced by a longer copy carries on where it was" with scenarios {
+  following("a.log", process => {
+    append("a.log", entry(1, "a1") + "1578304802 a")
+    wait(1s)
+    if each(true, false) { scenarios.remove_file("a.log") } else { overwrite("a.log", "") }
+    wait(each(0s, 6m))
+    append("a.log", entry(1, "a1") + entry(2, "a2"))
+    wait(3s)
+    expect story(process) == "a1 a2"
+  })
+}
+
+test "lines that are only alike are all printed" with scenarios {
+  following("*.log", process => {
+    for name in ["a.log", "b.log", "a-2.log"] { append(name, entry(1, "same")) }
+    append("plain.log", "beat\n")
+    wait(1s)
+    append("a-2.log", entry(2, "own"))
+    wait(3s)
+    rename("plain.log", "plain.old")
+    append("plain.log", "beat\n")
+    wait(3s)
+    expect story(process) == "beat same same same own beat"
+  })
+}

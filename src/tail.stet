@@ -24,7 +24,11 @@ pub fn Source.open(path: Path) -> Source {
   Source { id: id_of(file.stat()), file }
 }
 
+// Only an original is read. A copy is judged again whenever it grows.
+pub type Standing = unjudged | copy | original
+
 pub type Tail {
+  pub readonly standing: Standing = :unjudged,
   pub readonly source: Source?,  // none once truncation has taken these contents away
   pub readonly bookmark: Bookmark = Bookmark(),
   pub readonly last_active: MonotonicTime,  // when it last grew, or had a name that matches
@@ -39,6 +43,8 @@ pub fn Tail.new(take source: Source, now: MonotonicTime) -> Tail {
   Tail { source, last_active: now }
 }
 
+pub fn Tail.is_original(self) -> Bool { @standing is :original }
+pub fn Tail.set_standing(edit self, standing: Standing) { @standing = standing }
 pub fn Tail.mark_active(edit self, now: MonotonicTime) { @last_active = now }
 
 pub fn Tail.is_gone(self) -> Bool {
@@ -47,7 +53,8 @@ pub fn Tail.is_gone(self) -> Bool {
 }
 
 pub fn Tail.unread_bytes(self) -> Int {
-  if @has_failed or @source is none { 0 } else { @bookmark.size - @bookmark.position }
+  if @has_failed or @source is none or not @is_original() { return 0 }
+  @bookmark.size - @bookmark.position
 }
 
 // Whether it was truncated, with nothing known to be lost.
@@ -72,6 +79,7 @@ pub fn Tail.refresh(edit self, now: MonotonicTime) {
   @bookmark.grow_to(source.file, stat.size)
   @last_stat = stat
   if has_grown {
+    if @standing is :copy { @standing = :unjudged }
     @last_active = now
     @sightings.push_back(Sighting { size: stat.size, at: now })
   }
@@ -99,4 +107,19 @@ pub fn Tail.split_off(edit self, now: MonotonicTime) -> Tail {
   @was_truncated = true
   @last_active = now
   Tail(@source.take() else panic("only a file can be truncated"), now)
+}
+
+// Skips the part that has been read from another file.
+pub fn Tail.resume_from(edit self, bookmark: Bookmark) {
+  @standing = :original
+  @is_on_first_line = false
+  @bookmark.resume_from(bookmark)
+  @sightings.retain(sighting => sighting.size > bookmark.position)
+}
+
+// Carries on in a file that has the same contents, and more.
+pub fn Tail.move_to(edit self, take heir: Tail) {
+  heir.resume_from(@bookmark)
+  heir.was_truncated = @was_truncated
+  self = heir
 }

@@ -7,6 +7,7 @@ test "a line counts as seen when its ending was, however much later it's read" {
   start = MonotonicTime.distant_past()
   io.save("a.log", "one\ntw")
   var tail = Tail(Source.open("a.log"), start)
+  tail.set_standing(:original)
   tail.refresh(start)
   file_details.append("a.log", "o\nthr", 0o644)
   tail.refresh(start + 1s)
@@ -20,6 +21,7 @@ test "a file that's refilled after it was refreshed isn't read from the middle" 
   now = MonotonicTime.distant_past()
   writer = io.open_to_write("a.log")
   var tail = Tail(Source.open("a.log"), now)
+  tail.set_standing(:original)
   for line in ["one\n", "two\n"] {
     writer.add(line)
     tail.refresh(now)
