@@ -15,7 +15,7 @@ pub type Bookmark {
   pub readonly position: Int = 0,  // how much has been read
   head: List<u8> = [],             // its first bytes
   recent: List<u8> = [],           // the bytes just before `position`
-  pub buffer: LineBuffer = LineBuffer(),
+  pub readonly buffer: LineBuffer = LineBuffer(),
 }
 
 pub fn Bookmark.new() -> Bookmark { Bookmark {} }
@@ -56,6 +56,23 @@ pub fn Bookmark.resume_from(edit self, other: Bookmark) {
   @position = other.position
   @recent = other.recent
   @buffer = other.buffer
+}
+
+// Gives up the unfinished line, to be finished in another file. If there was nothing else, the
+// bookmark is left blank, so that a later line that begins the same way isn't taken for this one.
+pub fn Bookmark.take_unfinished_line(edit self) -> List<u8> {
+  line = replace(edit @buffer, LineBuffer()).unfinished
+  if line.size == @size { self = Bookmark() }
+  line
+}
+
+// If all that was seen is the start of one line, counts that as read, and returns true.
+pub fn Bookmark.salvage_half_line(edit self) -> Bool {
+  if @position > 0 or @size == 0 or @head.size < @size or @head.has('\n') { return false }
+  _ = @buffer.feed(@head)
+  @recent = @head.last_items(recent_bytes)
+  @position = @size
+  true
 }
 
 fn Bookmark.has_recent(self, file: io.File) -> Bool {

@@ -21,7 +21,8 @@ pub fn FollowedLog.unread_bytes(self) -> Int { @tails.sum(tail => tail.unread_by
 pub fn FollowedLog.is_only_copies(self) -> Bool { @tails.all(tail => tail.standing is :copy) }
 
 pub fn FollowedLog.is_mid_line(self) -> Bool {
-  @tails.any(tail => not tail.unfinished_line().is_empty())
+  latest = @tails.last_where(tail => tail.bookmark.position > 0) else return false
+  not latest.unfinished_line().is_empty()
 }
 
 // Reads from the oldest file that has more.
@@ -36,11 +37,11 @@ pub fn FollowedLog.read(edit self, edit warnings: Warnings) -> Batch? {
 
   // A writer that flushes whole blocks may be in the middle of a line when its file is truncated.
   if is_first_line
-      and at > 0
-      and @tails[at - 1].was_cut_at_its_end()
+      and @tails[..at].find_last_where(tail => tail.bookmark.position > 0) is some(previous)
+      and @tails[previous].was_cut_at_its_end()
       and batch.lines.find('\n') is some(ending)
       and not @dater.has_timestamp(batch.lines[..ending]) {
-    batch.lines = @tails[at - 1].take_unfinished_line() + batch.lines
+    batch.lines = @tails[previous].take_unfinished_line() + batch.lines
   }
 
   batch

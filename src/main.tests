@@ -232,6 +232,11 @@ test "a line that truncation cuts in two is joined, but not to a new entry" with
   following("a.log", process => {
     append("a.log", "1578304801 who")
     wait(1s)
+    if each(false, true) {  // An empty file may come between the two halves.
+      overwrite("a.log", "")
+      rename("a.log", "a.old")
+    }
+
     overwrite("a.log", "le\n1578304802 cras")
     wait(1s)
     overwrite("a.log", entry(3, "restart"))
@@ -288,6 +293,39 @@ test "a log that's replaced by a longer copy carries on where it was" with scena
   })
 }
 
+test "a replacement is judged by the longest of the files that it repeats" with scenarios {
+  following("a.log", process => {
+    for text in ["15783", "1578304801 a1\n", "1578304801 a1\n"] {
+      on_disk(() => io.save("a.log", text))
+      wait(3s)
+    }
+
+    expect story(process) == "a1"
+  })
+}
+
+test "half a line that looked like a copy survives a truncation" with scenarios {
+  following("a.log", process => {
+    for text in ["1578304801 first\n", "1578304801 fi", "nal\n"] {
+      overwrite("a.log", text)
+      wait(3s)
+    }
+
+    expect story(process) == "first final"
+  })
+}
+
+test "a line may begin as one that truncation cut in two did" with scenarios {
+  following("a.log", process => {
+    for text in ["1578304801 fi", "rst\n", "1578304801 final\n"] {
+      overwrite("a.log", text)
+      wait(3s)
+    }
+
+    expect story(process) == "first final"
+  })
+}
+
 test "lines that are only alike are all printed" with scenarios {
   following("*.log", process => {
     for name in ["a.log", "b.log", "a-2.log"] { append(name, entry(1, "same")) }
@@ -299,5 +337,71 @@ test "lines that are only alike are all printed" with scenarios {
     append("plain.log", "beat\n")
     wait(3s)
     expect story(process) == "beat same same same own beat"
+  })
+}
+
+type Service = a | b
+type Step = write | write_half | write_frame | rename | copy_and_truncate | replace | idle
+
+// What one service has written, and the part of it that hasn't reached its file.
+data Writer { words: List<Text> = [], unflushed: Text = "" }
+
+fn Writer.take_step(edit self, name: Str, step: Step, number: Int) {
+  word = "{name}-{number}"
+  match step {
+    :write | :write_half | :write_frame => {
+      is_frame = step is :write_frame and not @words.is_empty()
+      text = @unflushed + if is_frame { "\tat {word}\n" } else { entry(number * 7 % 11, word) }
+      flushed = text.size - if step is :write_half { 4 } else { 0 }
+      append(name, text[..flushed])
+      @unflushed = text[flushed..]
+      @words.push(word)
+    }
+    :rename => {
+      append(name, replace(edit @unflushed, ""))
+      rename(name, "{name}.{number}")
+      append(name, "")
+    }
+    :copy_and_truncate => {
+      append("{name}.{number}", contents(name))
+      overwrite(name, "")
+    }
+    :replace => {
+      text = contents(name)
+      scenarios.remove_file(name)
+      append(name, text)
+    }
+    :idle => wait(3s)
+  }
+}
+
+type Steps = List<(Service, Step, Bool)> where it.size <= 20
+
+test "however two logs are written and rotated, each line comes out once and in order" (
+  steps: Steps,
+  matches_rotated: Bool,
+) with scenarios {
+  following(if matches_rotated { "*.log*" } else { "*.log" }, process => {
+    var writers = [Writer {}, Writer {}]
+    for service in Service.all { append("{service.name}.log", "") }
+    wait(1s)
+
+    for number, (service, step, is_hurried) in steps {
+      // The follower has to get a look at each generation of a log, or it can't know of it.
+      is_rotation = step is :rename | :copy_and_truncate | :replace
+      if is_rotation or not is_hurried { wait(1500ms) }
+      writers[Int(service)].take_step("{service.name}.log", step, number)
+    }
+
+    for service in Service.all {
+      append("{service.name}.log", writers[Int(service)].unflushed)
+    }
+
+    wait(5s)
+    printed = story(process).replace("!", "")
+    for service in Service.all {
+      own = printed.words().filter(word => word.starts_with(service.name))
+      expect own.join(" ") == writers[Int(service)].words.join(" ")
+    }
   })
 }

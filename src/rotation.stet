@@ -24,10 +24,12 @@ pub fn Rotation.refresh(
 ) {
   // A copy is finished before its original is truncated, so after a truncation it needs another
   // look.
-  while refresh_tails(edit logs, now, edit warnings) {}
+  var any_truncated = false
+  while refresh_tails(edit logs, now, edit warnings) { any_truncated = true }
 
   for lane in 0..logs.size {
     for at in reverse 0..logs[lane].tails.size {
+      if logs[lane].tails[at].standing is :copy and not any_truncated { continue }
       @judge(edit logs, lane, at) catch e { warnings.failure(e.unquoted()) }
     }
   }
@@ -77,63 +79,66 @@ fn open_copy(edit logs: [FollowedLog], lane: Size, at: Size, now: MonotonicTime)
   }
 }
 
+// Another file that begins with the same bytes, and how large it has been seen to be.
+data Relative { place: Place, size: Int }
+type Place = open(lane: Size, at: Size) | remembered(Size)
+
 // Decides whether a file has new contents, only repeats others, or carries on from them.
 fn Rotation.judge(edit self, edit logs: [FollowedLog], lane: Size, at: Size) {
-  tail = logs[lane].tails[at]
-  size = tail.bookmark.size
-  if tail.is_original() or size == 0 { return }
-  source = tail.source else panic("only an original outlives its file")
+  standing = logs[lane].tails[at].standing
+  size = logs[lane].tails[at].bookmark.size
+  if standing is :original or size == 0 { return }
 
-  var is_copy = tail.standing is :copy
-  for other_lane in 0..logs.size {
-    log = logs[other_lane]
-    if not may_repeat(logs[lane].path, log.path, log.dater.is_dated()) { continue }
-    for other_at in 0..log.tails.size {
-      other = log.tails[other_at]
-      if other_lane == lane and not other.is_original() { continue }
-      is_heir = if other.source is none {
-        size > other.bookmark.position
-      } else {
-        other_lane == lane and size > other.bookmark.size
-      }
-
-      if is_heir and other.bookmark.agrees_with(source.file, size) {
-        heir = logs[lane].tails.remove(at)
-        moved_at = if other_lane == lane and other_at > at { other_at - 1 } else { other_at }
-        logs[other_lane].tails[moved_at].move_to(heir)
-        return
-      }
-
-      is_copy =
-        is_copy or (size <= other.bookmark.size and other.bookmark.agrees_with(source.file, size))
+  // Carrying on from any but the longest would repeat what that one has.
+  relatives = @relatives(logs, lane, at)
+  longest = relatives.max_by(relative => relative.size)
+  match longest?.place {
+    some(:open(other_lane, other_at))
+        if is_heir(size, logs[other_lane].tails[other_at], other_lane == lane) => {
+      heir = logs[lane].tails.remove(at)
+      moved_at = if other_lane == lane and other_at > at { other_at - 1 } else { other_at }
+      logs[other_lane].tails[moved_at].move_to(heir)
     }
-  }
-
-  if is_copy {
-    logs[lane].tails[at].set_standing(:copy)
-  } else {
-    @judge_by_memory(edit logs[lane], at)
+    some(:remembered(index)) if size > @remembered[index].bookmark.position =>
+      logs[lane].tails[at].resume_from(@remembered.remove(index).bookmark)
+    else => {
+      is_copy = standing is :copy or (longest is some(relative) and size <= relative.size)
+      logs[lane].tails[at].set_standing(if is_copy { :copy } else { :original })
+    }
   }
 }
 
-fn Rotation.judge_by_memory(edit self, edit log: FollowedLog, at: Size) {
-  source = log.tails[at].source else panic("only an original outlives its file")
-  size = log.tails[at].bookmark.size
-  for index in reverse 0..@remembered.size {
-    memory = @remembered[index]
-    is_related = may_repeat(log.path, memory.path, memory.is_dated)
-      or (memory.is_dated and memory.id == source.id)
-    if not is_related or not memory.bookmark.agrees_with(source.file, size) { continue }
-    if size <= memory.bookmark.position {
-      log.tails[at].set_standing(:copy)
-    } else {
-      log.tails[at].resume_from(@remembered.remove(index).bookmark)
-    }
+// Whether an agreeing file of this size takes over from `other`, which it has outlived or replaced.
+fn is_heir(size: Int, other: Tail, is_same_log: Bool) -> Bool {
+  if other.source is none { return size > other.bookmark.position }
+  is_same_log and size > other.bookmark.size
+}
 
-    return
+fn Rotation.relatives(self, logs: [FollowedLog], lane: Size, at: Size) -> List<Relative> {
+  path = logs[lane].path
+  size = logs[lane].tails[at].bookmark.size
+  source = logs[lane].tails[at].source else panic("only an original outlives its file")
+
+  var found = List<Relative>()
+  for other_lane, log in logs {
+    if not may_repeat(path, log.path, log.dater.is_dated()) { continue }
+    for other_at, other in log.tails {
+      if other.standing is :copy or (other_lane == lane and not other.is_original()) { continue }
+      if other.bookmark.agrees_with(source.file, size) {
+        found.push(Relative { place: :open(other_lane, other_at), size: other.bookmark.size })
+      }
+    }
   }
 
-  log.tails[at].set_standing(:original)
+  for index, memory in @remembered {
+    has_returned = memory.is_dated and memory.id == source.id
+    if not has_returned and not may_repeat(path, memory.path, memory.is_dated) { continue }
+    if memory.bookmark.agrees_with(source.file, size) {
+      found.push(Relative { place: :remembered(index), size: memory.bookmark.size })
+    }
+  }
+
+  found
 }
 
 fn Rotation.remember(edit self, log: FollowedLog, closed: Tail) {

@@ -2,7 +2,6 @@
 import file_details
 import io
 import ./bookmark { Bookmark }
-import ./lines { LineBuffer }
 
 const chunk_bytes = 64 << 10
 
@@ -64,9 +63,7 @@ pub fn Tail.was_cut_at_its_end(self) -> Bool {
 
 pub fn Tail.unfinished_line(self) -> [u8] { @bookmark.buffer.unfinished }
 
-pub fn Tail.take_unfinished_line(edit self) -> List<u8> {
-  replace(edit @bookmark.buffer, LineBuffer()).unfinished
-}
+pub fn Tail.take_unfinished_line(edit self) -> List<u8> { @bookmark.take_unfinished_line() }
 
 // Notes how far the file has grown, or fails with Truncated.
 pub fn Tail.refresh(edit self, now: MonotonicTime) {
@@ -104,6 +101,8 @@ pub fn Tail.read(edit self) -> Batch {
 
 // Gives up a file that has been truncated, and returns a Tail for what it holds now.
 pub fn Tail.split_off(edit self, now: MonotonicTime) -> Tail {
+  // Half a line may have looked like a copy by chance, and its ending is still to come.
+  if @bookmark.salvage_half_line() { @standing = :original }
   @was_truncated = true
   @last_active = now
   Tail(@source.take() else panic("only a file can be truncated"), now)
