@@ -3,7 +3,7 @@ import time
 import zone
 import ./display
 import ./search { Found }
-import ./stamps { Stamp, Written }
+import ./stamps { Format, Stamp, Written }
 
 // No mistake about a zone explains a time that's further ahead than this. Believing one would make
 // every entry after it late.
@@ -13,7 +13,11 @@ const max_lead = 26h
 const jitter = 1m
 
 // What the operator knows about a log's timestamps.
-pub data Style { zone: zone.Zone, offset: Duration = 0s }
+pub data Style {
+  zone: zone.Zone,         // for those that name none
+  offset: Duration = 0s,   // added to each
+  format: Format? = none,  // in place of the styles that are built in
+}
 
 pub type Role = begins(Moment?) | continues
 
@@ -60,7 +64,10 @@ fn Dater.find(self, line: [u8]) -> Found? {
   }
 }
 
-fn Dater.find_in_plain(self, line: [u8]) -> Found? { search.find(line, stamps.parse) }
+fn Dater.find_in_plain(self, line: [u8]) -> Found? {
+  format = @style.format else return search.find(line, stamps.parse)
+  search.find(line, text => format.parse(text))
+}
 
 // A timestamp that's deeper in its line than the log's usually are is just quoted in a trace. But
 // if that happens twice in a row while time moves on, the log's layout has changed.

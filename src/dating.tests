@@ -67,3 +67,9 @@ test "a time in the far future begins an entry, but isn't believed" {
 test "no offset causes a panic" (offset: Duration) {
   _ = roles(Style { ..berlin(), offset }, ["Jan  1 00:00:01", "2027-01-06 10:00:00"])
 }
+
+test "a format of the operator's may leave out the year" {
+  style = Style { ..utc(), format: Format.of("%m-%d %T%.f") }
+  expect roles(style, ["02-29 10:00:00.000123 x", "01-06 10:00:001"])
+    == "2024-02-29T10:00:00.000123 +"
+}

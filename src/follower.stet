@@ -1,12 +1,13 @@
 // Moves lines from the files, through the merger, to the output.
 import printf
-import ./dating { Dater, Style }
+import ./dating { Dater }
 import ./display { Display }
 import ./lines
 import ./log { FollowedLog }
 import ./merge { Hold, Merger, Supply }
 import ./patterns { Match, Patterns }
 import ./rotation { Rotation }
+import ./styles { Styles }
 import ./tail { Batch, FileId, Source, Tail, id_of }
 import ./warnings { Warnings }
 
@@ -19,7 +20,7 @@ const round_bytes = 256 << 10
 
 pub type Follower {
   patterns: Patterns,
-  style: Style,
+  styles: Styles,
   display: Display,
   merger: Merger,
   logs: List<FollowedLog> = [],  // one for each of the merger's lanes
@@ -38,11 +39,11 @@ pub data Round { output: List<u8>, has_more: Bool }
 
 pub fn Follower.new(
   take patterns: Patterns,
-  take style: Style,
+  take styles: Styles,
   take display: Display,
   hold: Hold,
 ) -> Follower {
-  Follower { patterns, style, display, merger: Merger(hold) }
+  Follower { patterns, styles, display, merger: Merger(hold) }
 }
 
 // Opens the files that have begun to match, and returns the folders that it looked in.
@@ -75,12 +76,14 @@ pub fn Follower.discover(edit self, now: MonotonicTime) -> Set<Text> {
   }
 
   if not @has_matched and not @warnings.has_failure { @warnings.note("no file matches yet") }
+  for name in @styles.unused_names(scan.matches) { @warnings.note("no log is named {name} yet") }
   scan.folders
 }
 
 fn Follower.add_log(edit self, found: Match) -> Size {
   label = printf.replace_control_chars(found.label)
-  @logs.push(FollowedLog { path: found.path, label, dater: Dater(@style) })
+  dater = Dater(@styles.for_log(found.path, label))
+  @logs.push(FollowedLog { path: found.path, label, dater })
   @merger.add_lane()
   @has_matched = true
   @logs.size - 1
@@ -146,7 +149,7 @@ fn Follower.add(edit self, lane: Size, batch: Batch) {
   })
 
   if log.dater.has_run_ahead {
-    @warnings.note("{log.label}: it has times in the future, so check its zone and its clock")
+    @warnings.note("{log.label}: it has times in the future, so it may need --zone or --offset")
   }
 }
 

@@ -4,26 +4,35 @@ import io
 import sockets
 import system
 import zone
-import ./dating { Style }
 import ./display { Display }
 import ./follower { Follower }
 import ./merge { Hold }
 import ./patterns { Patterns }
 import ./run
+import ./styles { Styles }
 
 // How long the held entries have to be printed after a signal, if the output is stuck.
 const grace = 5s
 
 // Follows logs, and merges them into one stream, in the order of their timestamps.
 data Options {
-  patterns: PatternList,  // a file, or a quoted pattern such as 'logs/*.log'
-  hold: Hold = 2s,        // the longest that an entry waits for a silent file
-  once: Bool,             // print what the files hold now, and exit
+  patterns: PatternList,       // a file, or a quoted pattern such as 'logs/*.log'
+  hold: Hold = 2s,             // the longest that an entry waits for a silent file
+  offset: List<(Text, Text)>,  // add this to a log's times: db.log=-2s if its clock is 2 s fast
+  zone: List<(Text, Text)>,    // a log's time zone, if it isn't this machine's
+  format: List<(Text, Text)>,  // a strptime pattern for a log's timestamps
+  once: Bool,                  // print what the files hold now, and exit
 }
 
 type PatternList = List<Text> where it.size > 0
 
-Options is cli.Cli { patterns as "PATTERN", hold as "--hold DURATION" }
+Options is cli.Cli {
+  patterns as "PATTERN"
+  hold as "--hold DURATION"
+  offset as "--offset NAME=DURATION"
+  zone as "--zone NAME=ZONE"
+  format as "--format NAME=FORMAT"
+}
 
 fn print_stream(edit follower: Follower, is_once: Bool) -> u8 {
   (if is_once { run.once(edit follower) } else { run.follow(edit follower) }) catch e {
@@ -40,8 +49,12 @@ fn main() -> u8 {
     return io.report(2, "inorder: {e.pattern}: {system.unquoted_line(e.reason)}")
   }
 
+  known = Styles(local, options.offset, options.zone, options.format) catch e {
+    return io.report(2, "inorder: {system.unquoted_line(e.message)}")
+  }
+
   display = Display(local, Terminal.is_terminal(:output))
-  var follower = Follower(wanted, Style { zone: local }, display, options.hold)
+  var follower = Follower(wanted, known, display, options.hold)
   if options.once { return print_stream(edit follower, is_once: true) }
 
   (exit_code, received) = sockets.until_signal([:int, :term, :hup], grace, () => {

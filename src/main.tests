@@ -33,6 +33,27 @@ test "logs in different styles become one story" with scenarios {
   })
 }
 
+test "offsets, zones and formats apply to the logs that they name" with scenarios {
+  scenarios.run(main, autostart: false, settings: ["TZ=JST-9"], () => {
+    write_file("logs/local", "2020-01-06 19:00:02\n")
+    write_file("logs/fast", "2020-01-06 10:00:03\n")
+    write_file("logs/odd", "INFO 06.01.2020/19:00:00.25: hello\n")
+    options = "--offset *=+1s --offset fast=-2.5s --zone logs/f*=UTC --zone typo=UTC"
+    result = run_command("--once logs/* {options} --format odd=%d.%m.%Y/%T%.f")
+    expect result.stderr == "inorder: no log is named typo yet\n"
+    expect result.stdout == """
+      2020-01-06 19:00:00.500      fast  | 2020-01-06 10:00:03
+      2020-01-06 19:00:01.250      odd   | INFO 06.01.2020/19:00:00.25: hello
+      2020-01-06 19:00:03.000      local | 2020-01-06 19:00:02
+
+      """
+
+    for wrong in ["--offset a=2", "--zone a=Mars", "--format a=%T", "--hold=-1s"] {
+      expect run_command("logs/* {wrong}").exit_code == 2
+    }
+  })
+}
+
 test "a line that never ends stays out of the stream" with scenarios {
   with_tool(() => {
     write_file("half", "last wor")
@@ -106,6 +127,17 @@ test "files are picked up as they appear, and a slow one has time to catch up" w
     append("b.log", entry(3, "b3") + entry(6, "b6"))
     wait(2050ms)
     expect story(process) == "b4 a5 b3! b6"
+  })
+}
+
+test "one time in the far future doesn't make everything after it late" with scenarios {
+  following("*.log", process => {
+    append("a.log", "2999-01-01 00:00:00 wild\n")
+    wait(3s)
+    append("b.log", entry(1, "b1"))
+    wait(3s)
+    expect story(process) == "wild b1"
+    expect process.stderr().contains("a.log: it has times in the future")
   })
 }
 

@@ -1,4 +1,5 @@
 // Reads the timestamp at the start of some bytes, in each of the styles that logs commonly use.
+import zone
 
 // A timestamp as it was written, which may leave out its year and its zone.
 pub data Written { year: Int?, month: Int, day: Int, since_midnight: Duration, offset: Duration? }
@@ -69,6 +70,48 @@ fn epoch(text: [u8]) -> Moment? {
   if size == 10 { _ = input.eat(".") }
   moment = Moment.from_seconds(seconds) + input.fraction()
   if input.is_in_word() { none } else { moment }
+}
+
+// A strptime pattern, for a style that isn't built in.
+pub type Format { pattern: Text, has_year: Bool, max_bytes: Int }
+
+// Returns none unless the pattern has a month, a day, an hour and a minute.
+pub fn Format.of(pattern: Str) -> Format? {
+  sample = Moment.from_seconds(1_000_000_000)  // 2001-09-09 01:46:40
+  text = zone.format(pattern, sample)
+  local = (try zone.parse(pattern, text)).local_time()
+  if local.date.month != 9 or local.date.day != 9 { return none }
+  if local.time.hour != 1 or local.time.minute != 46 { return none }
+
+  // Other timestamps may have longer names than the sample's, and a fraction.
+  Format { pattern, has_year: local.date.year == 2001, max_bytes: text.size + 24 }
+}
+
+// Reads the longest timestamp that the bytes start with.
+pub fn Format.parse(self, bytes: [u8]) -> Stamp? {
+  for end in reverse 1..=min(bytes.size, @max_bytes) {
+    if bytes[end - 1].is_space() or Input { rest: bytes[end..] }.is_in_word() { continue }
+    text = bytes[..end].utf8() else continue
+
+    // A leap year stands in for a missing one, so that any day can be read.
+    found = if @has_year {
+      zone.parse(@pattern, text)
+    } else {
+      zone.parse("%Y {@pattern}", "2000 {text}")
+    }
+
+    parsed = found else continue
+    local = parsed.local_time()
+    return :calendar(Written {
+      year: if @has_year { local.date.year } else { none },
+      month: local.date.month,
+      day: local.date.day,
+      since_midnight: 1ms * local.time.ms_since_midnight() + 1us * (parsed.extra_nanos / 1000),
+      offset: parsed.offset.map(seconds => 1s * seconds),
+    })
+  }
+
+  none
 }
 
 data Input { rest: [u8] }
