@@ -42,6 +42,24 @@ pub fn Bookmark.read_to(edit self, file: io.File, end: Int) -> List<u8> {
   @buffer.feed(if @buffer.unfinished.is_empty() { fresh[fresh.skip(0, nul)..] } else { fresh })
 }
 
+// Skips, without reading, to the start of the line that has this offset in it.
+pub fn Bookmark.skip_to_line_at(edit self, file: io.File, offset: Int) {
+  require @position == 0 and offset <= @size
+
+  var end = offset
+  while end > 0 {
+    start = max(end - recent_bytes, 0)
+    if read(file, start, end).find_last('\n') is some(ending) {
+      position = start + ending + 1
+      @recent = read(file, max(position - recent_bytes, 0), position)
+      @position = position
+      return
+    }
+
+    end = start
+  }
+}
+
 // Whether a file of this size has the same bytes, as far as both go and the samples show.
 pub fn Bookmark.agrees_with(self, file: io.File, size: Int) -> Bool {
   shared = min(size, @head.size)

@@ -1,4 +1,5 @@
 // Moves lines from the files, through the merger, to the output.
+import io
 import printf
 import ./dating { Dater }
 import ./display { Display }
@@ -23,6 +24,7 @@ pub type Follower {
   styles: Styles,
   display: Display,
   merger: Merger,
+  output_file: FileId?,
   logs: List<FollowedLog> = [],  // one for each of the merger's lanes
   rotation: Rotation = Rotation(),
   held_bytes: Int = 0,
@@ -43,7 +45,14 @@ pub fn Follower.new(
   take display: Display,
   hold: Hold,
 ) -> Follower {
-  Follower { patterns, styles, display, merger: Merger(hold) }
+  Follower { patterns, styles, display, merger: Merger(hold), output_file: output_file() }
+}
+
+// Following its own output, as in `inorder '*.log' > all.log`, would fill the disk. If this can't
+// be looked up, the output isn't a file that could be followed.
+fn output_file() -> FileId? {
+  stat = io.stat("/proc/self/fd/1") catch _ { none }
+  stat.map(found => id_of(found))
 }
 
 // Opens the files that have begun to match, and returns the folders that it looked in.
@@ -53,6 +62,7 @@ pub fn Follower.discover(edit self, now: MonotonicTime) -> Set<Text> {
 
   matched = Set.of(scan.matches.map(found => id_of(found.stat)))
   var open = Set<FileId>()
+  if @output_file is some(id) { open.add(id) }
   for edit log in @logs {
     for edit tail in log.tails {
       id = tail.source?.id else continue
@@ -99,6 +109,13 @@ pub fn Follower.refresh(edit self, now: MonotonicTime) {
       @merger.remove_lane(lane)
     }
   }
+}
+
+// Passes over what the files hold at the start. Those that appear later are still read in full.
+pub fn Follower.skip_history(edit self, now: MonotonicTime) {
+  _ = @discover(now)
+  @refresh(now)
+  for edit log in @logs { log.skip_history(Clock.now(), edit @warnings) }
 }
 
 // Returns the entries that are due. `now` has to be the time of the latest refresh: any later, and

@@ -2,6 +2,7 @@
 import io
 import ./bookmark { Truncated }
 import ./dating { Dater }
+import ./lines
 import ./tail { Batch, Tail }
 import ./warnings { Warnings }
 
@@ -45,6 +46,20 @@ pub fn FollowedLog.read(edit self, edit warnings: Warnings) -> Batch? {
   }
 
   batch
+}
+
+// Drops the whole lines that a log has at the start. The last few still show the dater its layout.
+pub fn FollowedLog.skip_history(edit self, now: Moment, edit warnings: Warnings) {
+  for edit tail in @tails {
+    // This only saves time. If it fails, the reading below meets the same trouble.
+    if tail.is_original() {
+      tail.skip_to_last_chunk() catch _ {}
+    }
+  }
+
+  while @read(edit warnings) is some(batch) {
+    lines.each_line(batch.lines, line => { _ = @dater.role_of(line, now) })
+  }
 }
 
 pub type Refreshed = intact | truncated

@@ -21,8 +21,9 @@ data Options {
   offset: List<(Text, Text)>,  // add this to a log's times: db.log=-2s if its clock is 2 s fast
   zone: List<(Text, Text)>,    // a log's time zone, if it isn't this machine's
   format: List<(Text, Text)>,  // a strptime pattern for a log's timestamps
+  from_end: Bool,              // skip what the files already hold
   once: Bool,                  // print what the files hold now, and exit
-}
+} where not (from_end and once), "--from-end leaves --once nothing to print"
 
 type PatternList = List<Text> where it.size > 0
 
@@ -56,6 +57,7 @@ fn main() -> u8 {
   display = Display(local, Terminal.is_terminal(:output))
   var follower = Follower(wanted, known, display, options.hold)
   if options.once { return print_stream(edit follower, is_once: true) }
+  if options.from_end { follower.skip_history(Clock.monotonic()) }
 
   (exit_code, received) = sockets.until_signal([:int, :term, :hup], grace, () => {
     print_stream(edit follower, is_once: false)

@@ -179,6 +179,20 @@ test "a signal prints what's being held" with scenarios {
   })
 }
 
+test "--from-end skips old lines, but not a half-written one or a new file's" with scenarios {
+  scenarios.run(main, autostart: false, () => {
+    half = "x".repeat(each(1, 70_000))
+    write_file("a.log", entry(1, "old").repeat(each(1, 10_000)) + "1578304802 {half}")
+    process = start_command("--from-end *.log")
+    wait(1s)
+    append("a.log", "y\n")
+    append("b.log", entry(3, "b3"))
+    wait(3s)
+    expect story(process) == "{half}y b3" and process.stdout().starts_with("2020")
+    process.signal(:kill)
+  })
+}
+
 test "it polls when the system has no watches left" with scenarios {
   scenarios.run(main, autostart: false, () => {
     main_host().edit_disk(disk => { disk.max_watches = 0 })

@@ -99,6 +99,11 @@ pub fn Tail.read(edit self) -> Batch {
   Batch { lines: whole, seen: sighting.at }
 }
 
+pub fn Tail.skip_to_last_chunk(edit self) {
+  source = @source else return
+  @bookmark.skip_to_line_at(source.file, @bookmark.size - chunk_bytes)
+}
+
 // Gives up a file that has been truncated, and returns a Tail for what it holds now.
 pub fn Tail.split_off(edit self, now: MonotonicTime) -> Tail {
   // Half a line may have looked like a copy by chance, and its ending is still to come.

@@ -28,6 +28,12 @@ END
 expect_exit 0 "$PROGRAM" --once '*.log'
 diff expected out
 
+# It doesn't follow its own output, and it ends by the signal that it's sent.
+code=0
+timeout --preserve-status 2 "$PROGRAM" --hold 10ms '*.log' > all.log || code=$?
+[ "$code" = 143 ]
+diff expected all.log
+
 expect_exit 1 "$PROGRAM" --once missing
 expect_text err 'no file matches'
 
