@@ -1,0 +1,26 @@
+#!/usr/bin/env python3
+"""A backlog far larger than the read-ahead is merged exactly, with one pause for a silent file."""
+import os
+import subprocess
+import threading
+
+FILES, ENTRIES = 12, 1_200_000
+
+for service in range(FILES):
+    with open(f"s{service}.log", "w") as log:
+        for number in range(service, ENTRIES, FILES):
+            log.write(f"{1_578_304_800_000 + number} INFO {'x' * 80} {number}\n")
+open("silent.log", "w").close()
+
+# A pause for each chunk, or even for each read-ahead, would take longer than this allows.
+follower = subprocess.Popen([os.environ["PROGRAM"], "--hold", "10s", "*.log"], stdout=subprocess.PIPE)
+timer = threading.Timer(60, follower.kill)
+timer.start()
+try:
+    for number in range(ENTRIES):
+        line = follower.stdout.readline()
+        assert line.endswith(b" %d\n" % number) and b"LATE" not in line, (number, line)
+finally:
+    timer.cancel()
+    follower.kill()
+    follower.wait()
