@@ -24,6 +24,7 @@ pub fn Bookmark.grow_to(edit self, file: io.File, size: Int) {
   if size < @size { fail Truncated {} }
   head = read(file, 0, min(size, head_bytes))
   if not head.starts_with(@head) or not @has_recent(file) { fail Truncated {} }
+  if file.size() < size { fail Truncated {} }  // The head may be from newer contents.
   @head = head
   @size = size
 }
@@ -35,6 +36,7 @@ pub fn Bookmark.read_to(edit self, file: io.File, end: Int) -> List<u8> {
 
   bytes = read(file, @position - @recent.size, end)
   fresh = bytes.strip_prefix(@recent) else fail Truncated {}
+  if @position == 0 and not fresh.starts_with(@head.first_items(end)) { fail Truncated {} }
   @recent = bytes.last_items(recent_bytes)
   @position = end
 
@@ -60,11 +62,12 @@ pub fn Bookmark.skip_to_line_at(edit self, file: io.File, offset: Int) {
   }
 }
 
-// Whether a file of this size has the same bytes, as far as both go and the samples show.
-pub fn Bookmark.agrees_with(self, file: io.File, size: Int) -> Bool {
-  shared = min(size, @head.size)
-  if shared == 0 or file.read_exact(0, shared) != @head[..shared] { return false }
-  size < @position or @has_recent(file)
+// Whether another file has the same bytes, as far as both go and the samples show. Its first bytes
+// come from its bookmark, since it may have been overwritten since its size was noted.
+pub fn Bookmark.agrees_with(self, other: Bookmark, other_file: io.File) -> Bool {
+  shared = min(@head.size, other.head.size)
+  if shared == 0 or @head[..shared] != other.head[..shared] { return false }
+  other.size < @position or @has_recent(other_file)
 }
 
 // Takes up where the reading of another file with the same contents stopped.

@@ -49,11 +49,15 @@ fn refresh_tails(edit logs: [FollowedLog], now: MonotonicTime, edit warnings: Wa
     for lane in reverse 0..logs.size {
       for at in reverse 0..logs[lane].tails.size {
         if logs[lane].tails[at].is_original() != are_originals { continue }
-        if logs[lane].refresh_tail(at, now, edit warnings) is :truncated and are_originals {
+        if logs[lane].refresh_tail(at, now, edit warnings) is :intact { continue }
+        if are_originals {
           any_truncated = true
 
           // If this fails, whatever is known to be lost gets reported.
           open_copy(edit logs, lane, at, now) catch _ {}
+        } else {
+          // A newer copy has overwritten this one, and may be needed in this very round.
+          _ = logs[lane].refresh_tail(at, now, edit warnings)
         }
       }
     }
@@ -71,8 +75,9 @@ fn open_copy(edit logs: [FollowedLog], lane: Size, at: Size, now: MonotonicTime)
     if not is_named_like_copy(path, logs[lane].path) { continue }
     source = Source.open(to_path(path)) catch _ { continue }
     if logs.any(log => log.tails.any(tail => tail.source?.id == source.id)) { continue }
-    size = source.file.size()
-    if size > bookmark.position and bookmark.agrees_with(source.file, size) {
+    var sample = Bookmark()
+    sample.grow_to(source.file, source.file.size()) catch _ { continue }
+    if sample.size > bookmark.position and bookmark.agrees_with(sample, source.file) {
       logs[lane].tails.push(Tail(source, now))
       return
     }
@@ -116,7 +121,7 @@ fn is_heir(size: Int, other: Tail, is_same_log: Bool) -> Bool {
 
 fn Rotation.relatives(self, logs: [FollowedLog], lane: Size, at: Size) -> List<Relative> {
   path = logs[lane].path
-  size = logs[lane].tails[at].bookmark.size
+  sample = logs[lane].tails[at].bookmark
   source = logs[lane].tails[at].source else panic("only an original outlives its file")
 
   var found = List<Relative>()
@@ -124,7 +129,7 @@ fn Rotation.relatives(self, logs: [FollowedLog], lane: Size, at: Size) -> List<R
     if not may_repeat(path, log.path, log.dater.is_dated()) { continue }
     for other_at, other in log.tails {
       if other.standing is :copy or (other_lane == lane and not other.is_original()) { continue }
-      if other.bookmark.agrees_with(source.file, size) {
+      if other.bookmark.agrees_with(sample, source.file) {
         found.push(Relative { place: :open(other_lane, other_at), size: other.bookmark.size })
       }
     }
@@ -133,7 +138,7 @@ fn Rotation.relatives(self, logs: [FollowedLog], lane: Size, at: Size) -> List<R
   for index, memory in @remembered {
     has_returned = memory.is_dated and memory.id == source.id
     if not has_returned and not may_repeat(path, memory.path, memory.is_dated) { continue }
-    if memory.bookmark.agrees_with(source.file, size) {
+    if memory.bookmark.agrees_with(sample, source.file) {
       found.push(Relative { place: :remembered(index), size: memory.bookmark.size })
     }
   }

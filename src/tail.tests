@@ -27,7 +27,7 @@ test "a file that's refilled after it was refreshed isn't read from the middle" 
     tail.refresh(now)
   }
 
-  _ = tail.read()
+  if each(true, false) { _ = tail.read() }
   writer.write_at(0, "something else\n")
   expect tail.read() fails bookmark.Truncated {}
 }

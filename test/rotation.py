@@ -74,4 +74,9 @@ for pattern in ["logs/*.log", "logs/*.log*"]:
             stamp = float(rest.split()[1])
             assert is_late == (stamp < latest), line
             latest = max(latest, stamp)
-    assert printed == {f"s{service}.log": lines for service, lines in enumerate(written)}, pattern
+    expected = {f"s{service}.log": lines for service, lines in enumerate(written)}
+    assert printed == expected, [
+        (pattern, label, len(printed.get(label, [])), len(expected.get(label, [])))
+        for label in {**printed, **expected}
+        if printed.get(label) != expected.get(label)
+    ]
