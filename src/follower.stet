@@ -15,6 +15,7 @@ import ./warnings { Warnings }
 // Live logs are read at once, before rotation can take their bytes away. A backlog that's larger
 // than this is read only as the merge needs it.
 const read_ahead_bytes = 16 << 20
+const entry_overhead = 80
 
 // The files are looked at again after this much output.
 const round_bytes = 256 << 10
@@ -126,7 +127,7 @@ pub fn Follower.advance(edit self, now: MonotonicTime, goal: Goal) -> Round {
   var output = List<u8>()
   while output.size < round_bytes {
     release = @merger.release(now) else return Round { output, has_more: false }
-    @held_bytes -= release.entry.text.size
+    @held_bytes -= memory_for(release.entry.text)
     @display.show(release, @logs[release.lane].label, edit output)
     @fill(release.lane, goal)
   }
@@ -148,6 +149,11 @@ fn Follower.fill(edit self, lane: Size, goal: Goal) {
   }
 }
 
+// Any line may be an entry of its own, which costs much more than a short line's bytes.
+fn memory_for(text: [u8]) -> Int {
+  text.size + entry_overhead * text.count(byte => byte == '\n')
+}
+
 fn supply_of(log: FollowedLog, goal: Goal) -> Supply {
   if log.unread_bytes() > 0 { return :unread }
   if goal is not :follow or log.is_only_copies() { return :ended }
@@ -157,7 +163,7 @@ fn supply_of(log: FollowedLog, goal: Goal) -> Supply {
 fn Follower.add(edit self, lane: Size, batch: Batch) {
   edit log = @logs[lane]
   today = Clock.now()
-  @held_bytes += batch.lines.size
+  @held_bytes += memory_for(batch.lines)
   lines.each_line(batch.lines, line => {
     match log.dater.role_of(line, today) {
       :begins(time) => @merger.begin(lane, time, line, batch.seen)
