@@ -29,7 +29,18 @@ pub type Lane { waiting: Deque<Entry>, supply: Supply, last_time: Moment? }
 pub type Merger {
   hold: Hold,
   pub readonly lanes: List<Lane>,
-  frontier: Moment?,  // the latest time that has been released
+  frontier: Moment?,                                   // the latest time that has been released
+  released: ProofOnly<List<Moment>> = proof_only([]),  // every time that has been
+}
+  claim every time in @released { @frontier is some(latest) and time <= latest }
+  claim if @frontier is some(latest) { @released.has(latest) }
+
+// The lines that a lane has been given and hasn't released.
+spec fn Lane.pending(self) -> List<u8> { @waiting.items().flat_map(entry => entry.text) }
+
+spec fn differ_only_at(lane: Int, before: [Lane], after: [Lane]) -> Bool {
+  after.size == before.size
+    and every other in 0..after.size { other == lane or identical(after[other], before[other]) }
 }
 
 pub fn Merger.new(hold: Hold) -> Merger { Merger { hold, lanes: [], frontier: none } }
@@ -47,6 +58,8 @@ pub fn Merger.remove_lane(edit self, lane: Size) {
 
 pub fn Merger.set_supply(edit self, lane: Size, supply: Supply) {
   require lane < @lanes.size
+  claim @lanes[lane].pending() == (old self).lanes[lane].pending()
+  claim differ_only_at(lane, old @lanes, @lanes)
 
   @lanes[lane].supply = supply
 }
@@ -54,6 +67,8 @@ pub fn Merger.set_supply(edit self, lane: Size, supply: Supply) {
 // Adds a line that begins an entry.
 pub fn Merger.begin(edit self, lane: Size, time: Moment?, line: [u8], seen: MonotonicTime) {
   require lane < @lanes.size
+  claim @lanes[lane].pending() == (old self).lanes[lane].pending() + line
+  claim differ_only_at(lane, old @lanes, @lanes)
 
   @lanes[lane].push(Entry { time, text: line, is_sequel: false, began: seen, seen })
 }
@@ -61,17 +76,59 @@ pub fn Merger.begin(edit self, lane: Size, time: Moment?, line: [u8], seen: Mono
 // Adds a line that belongs to the lane's latest entry.
 pub fn Merger.join(edit self, lane: Size, line: [u8], seen: MonotonicTime) {
   require lane < @lanes.size
+  claim @lanes[lane].pending() == (old self).lanes[lane].pending() + line
+  claim differ_only_at(lane, old @lanes, @lanes)
 
   @lanes[lane].join(line, seen)
 }
 
 // Returns the next entry to print, or none if it's too soon to say which that is.
 pub fn Merger.release(edit self, now: MonotonicTime) -> Release? {
+  // What's released is the front of its lane, and nothing else is lost, repeated or moved.
+  claim if result is some(next) {
+    next.lane < @lanes.size
+      and differ_only_at(next.lane, old @lanes, @lanes)
+      and next.entry.text + @lanes[next.lane].pending() == (old self).lanes[next.lane].pending()
+  } else {
+    identical(self, old self)
+  }
+
+  // An entry is late exactly when a later one has gone before it.
+  claim if result is some(next) {
+    if next.entry.time is some(time) {
+      @released == old @released + [time]
+        and next.is_late == any past in old @released { past > time }
+    } else {
+      @released == old @released and not next.is_late
+    }
+  }
+
+  // Silence never keeps an entry waiting past the limit.
+  claim if result is none and every lane in @lanes { lane.supply is not :unread } {
+    every lane in @lanes { lane.waiting.size == 0 or now - lane.waiting[0].seen < @hold }
+  }
+
+  // A silent log is waited for until some entry reaches the limit.
+  claim if result is not none {
+    (every lane in old @lanes { lane.waiting.size > 0 or lane.supply is :ended })
+      or any lane in old @lanes {
+        lane.waiting.size > 0 and now - lane.waiting[0].seen >= @hold
+      }
+  }
+
+  // An entry never overtakes an earlier one that's complete and at the front of its lane.
+  claim if result is some(next) and next.entry.time is some(time) {
+    every lane in old @lanes {
+      if lane.waiting.size > 1 and lane.waiting[0].time is some(other) { time <= other }
+    }
+  }
+
   if not @may_release(now) { return none }
   lane = try @earliest_ready(now)
   entry = @lanes[lane].pop()
   is_late = entry.time is not none and is_before(entry.time, @frontier)
   if is_before(@frontier, entry.time) { @frontier = entry.time }
+  if entry.time is some(time) { @released = proof_only(@released + [time]) }
   Release { lane, entry, is_late }
 }
 
@@ -89,14 +146,28 @@ fn Merger.may_release(self, now: MonotonicTime) -> Bool {
 
 // Entries with the same time go in the order they were seen, and then in the order of their lanes.
 fn Merger.earliest_ready(self, now: MonotonicTime) -> Size? {
+  claim @is_earliest(result, @lanes.size, now)
+
   var earliest: Size? = none
   for at, lane in @lanes {
+    invariant @is_earliest(earliest, at, now)
+
     if not lane.is_ready(@hold, now) { continue }
     if earliest is some(best) and not lane.waiting[0].precedes(@lanes[best].waiting[0]) { continue }
     earliest = at
   }
 
   earliest
+}
+
+// Whether no ready entry in the first `count` lanes comes before the chosen lane's.
+spec fn Merger.is_earliest(self, choice: Size?, count: Int, now: MonotonicTime) -> Bool {
+  best = choice else return every at in 0..count { not @lanes[at].is_ready(@hold, now) }
+  best < count and @lanes[best].is_ready(@hold, now) and every at in 0..count {
+    if @lanes[at].is_ready(@hold, now) {
+      not is_before(@lanes[at].waiting[0].time, @lanes[best].waiting[0].time)
+    }
+  }
 }
 
 fn Entry.precedes(self, other: Entry) -> Bool {
@@ -130,11 +201,15 @@ fn Lane.is_ready(self, hold: Hold, now: MonotonicTime) -> Bool {
 }
 
 fn Lane.push(edit self, take entry: Entry) {
+  claim @pending() == (old self).pending() + (old entry).text
+
   @last_time = entry.time
   @waiting.push_back(entry)
 }
 
 fn Lane.join(edit self, line: [u8], seen: MonotonicTime) {
+  claim @pending() == (old self).pending() + line
+
   if edit @waiting.last() is some(entry) and entry.has_room(seen) {
     entry.text.extend(line)
     entry.seen = seen
@@ -149,6 +224,8 @@ fn Entry.has_room(self, now: MonotonicTime) -> Bool {
 
 fn Lane.pop(edit self) -> Entry {
   require @waiting.size > 0
+  claim identical(result, (old self).waiting[0])
+  claim result.text + @pending() == (old self).pending()
 
   @waiting.pop_front() else panic("the lane has an entry")
 }
