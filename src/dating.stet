@@ -12,6 +12,8 @@ const max_lead = 26h
 // How far times may disagree through ordinary drift, or because threads race to write.
 const jitter = 1m
 
+const byte_order_mark = "\u{feff}"
+
 // What the operator knows about a log's timestamps.
 pub data Style {
   zone: zone.Zone,         // for those that name none
@@ -56,7 +58,8 @@ pub fn Dater.has_timestamp(self, line: [u8]) -> Bool {
   @find(line) is some(found) and found.doubt <= (@usual_doubt else found.doubt)
 }
 
-fn Dater.find(self, line: [u8]) -> Found? {
+fn Dater.find(self, raw: [u8]) -> Found? {
+  line = raw.strip_prefix(byte_order_mark) else raw
   if line.has(display.escape) {
     @find_in_plain(display.without_colors(line))
   } else {

@@ -73,3 +73,7 @@ test "a format of the operator's may leave out the year" {
   expect roles(style, ["02-29 10:00:00.000123 x", "01-06 10:00:001"])
     == "2024-02-29T10:00:00.000123 +"
 }
+
+test "a byte order mark doesn't hide the first timestamp" {
+  expect roles(utc(), ["\u{feff}2027-01-06 10:00:00"]) == "2027-01-06T10:00:00"
+}
