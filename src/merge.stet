@@ -46,12 +46,16 @@ spec fn differ_only_at(lane: Int, before: [Lane], after: [Lane]) -> Bool {
 pub fn Merger.new(hold: Hold) -> Merger { Merger { hold, lanes: [], frontier: none } }
 
 pub fn Merger.add_lane(edit self) {
+  claim identical(@lanes[..@lanes.size - 1], old @lanes) and @lanes[@lanes.size - 1].is_empty()
+
   @lanes.push(Lane { waiting: Deque(), supply: :quiet, last_time: none })
 }
 
 // The lanes after it move down by one.
 pub fn Merger.remove_lane(edit self, lane: Size) {
   require lane < @lanes.size and @lanes[lane].is_empty()
+  claim (old self).lanes[lane].pending().size == 0
+  claim identical(@lanes, (old @lanes)[..lane] + (old @lanes)[lane + 1..])
 
   _ = @lanes.remove(lane)
 }
