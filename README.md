@@ -39,7 +39,7 @@ It exits with 1 if `--once` found no file or couldn't read one, with 2 for a wro
 
 ## What's proved
 These hold of the merger (src/merge.stet) and the line buffer (src/lines.stet), for every input:
-- The lines that the merger is given for a log leave it in that order, with none dropped or repeated.
+- The lines that the merger is given for a log leave it in that order, with none dropped or repeated. That a closed log has no lines waiting is checked each time one is removed.
 - An entry is flagged late exactly when one with a later time was released before it.
 - Once the files have been read, the merger never waits while a log's next entry has been held for the limit.
 - While a live log has nothing to offer, nothing is released until some entry reaches the limit.

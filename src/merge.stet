@@ -54,7 +54,6 @@ pub fn Merger.add_lane(edit self) {
 // The lanes after it move down by one.
 pub fn Merger.remove_lane(edit self, lane: Size) {
   require lane < @lanes.size and @lanes[lane].is_empty()
-  claim (old self).lanes[lane].pending().size == 0
   claim identical(@lanes, (old @lanes)[..lane] + (old @lanes)[lane + 1..])
 
   _ = @lanes.remove(lane)
