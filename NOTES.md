@@ -1,15 +1,13 @@
 # Notes
 
 ## Open questions
-- Should it start with what the files already hold? It does, since an outage has usually begun before anyone looks. `--from-end` skips that.
-- What gives way when a trace is still being written as another file's entry reaches the limit? The limit holds. A trace that grew within the last tenth of the limit, or is followed by half a line, stays whole and is marked late. Otherwise it's printed in its place, and any later lines follow as a `+` piece with the same time.
-- What becomes of a line whose ending never comes? It stays out of the stream, and is quoted on standard error when its file is closed or the program ends.
+None.
 
 ## Rules that must always hold
 1. Entries from one file come out in the order they were written, and none is lost.
 2. No entry is printed twice, however its log is rotated.
 3. The stream is in time order, apart from entries marked late. An entry is marked only if one with a later time has already been printed.
-4. A stack trace stays with its entry, with no other file's lines inside it, unless its writer stalls (see above) or it never ends (see below).
+4. A stack trace stays with its entry, with no other file's lines inside it, unless its writer stalls or it never ends (see below for both).
 5. A half-written line isn't printed until its ending arrives.
 6. A silent file never delays another file's entry by more than the limit.
 
@@ -23,9 +21,11 @@ Entries and times:
 - Until a log shows a timestamp, each unindented line is an entry with no time. Such an entry goes before any that have one, and is never late.
 - A time over a minute ahead of this machine's gets a warning. One over 26 hours ahead counts as no time.
 - A date with no year is the latest that isn't in the future. Zone abbreviations other than UTC and GMT are ignored.
+- The limit holds even if a trace is still being written as another file's entry reaches it. A trace that grew within the last tenth of the limit, or is followed by half a line, stays whole and is marked late. Otherwise it's printed in its place, and any later lines follow as a `+` piece with the same time.
 - An entry that keeps growing is printed in pieces of 1 MiB or 10 seconds.
 
 Files:
+- It starts with what the files already hold, since an outage has usually begun before anyone looks. `--from-end` skips that.
 - Only regular files are followed, through links if need be. Names that end in .gz, .bz2, .xz, .zst, .lz4 or .zip are left out.
 - A rotated file keeps its log's label. One that was rotated before the program started is a log of its own.
 - A file that no longer matches is closed after five quiet minutes, provided that it's deleted or its successor has been written to. The last 256 that were closed are recognized if they come back.
@@ -36,5 +36,6 @@ Files:
 - A file that can't be read is reported once, and tried again.
 
 Output:
+- A line whose ending never comes stays out of the stream, and is quoted on standard error when its file is closed or the program ends.
 - SIGINT, SIGTERM and SIGHUP print the entries being held, but give up on a large backlog. The program then ends by that signal.
 - A pipe or a file gets each line's bytes unchanged, apart from leading NULs. On a terminal, colors are dropped and other control characters are replaced.
