@@ -33,6 +33,95 @@ test "logs in different styles become one story" with scenarios {
   })
 }
 
+fn expect_merged(logs: [(Str, Str)], stdout: Str) {
+  scenarios.run(main, autostart: false, () => {
+    for (name, text) in logs { write_file(name, text) }
+    expect run_command("--once *.log") == CommandResult { stdout }
+  })
+}
+
+test "an error with a shortened level comes after its cause" with scenarios {
+  api_log = """
+    INFO[2025-03-04 10:00:00] started
+    ERRO[2025-03-04 10:05:00] query failed
+
+    """
+
+  db_log = "2025-03-04 10:04:00 disk full\n"
+  expect_merged([("api.log", api_log), ("db.log", db_log)], """
+    2025-03-04 10:00:00.000      api.log | INFO[2025-03-04 10:00:00] started
+    2025-03-04 10:04:00.000      db.log  | 2025-03-04 10:04:00 disk full
+    2025-03-04 10:05:00.000      api.log | ERRO[2025-03-04 10:05:00] query failed
+
+    """)
+}
+
+test "ERR, CRIT and PANIC begin entries among INFO" with scenarios {
+  api_log = """
+    INFO 2025-03-04 10:00:00 started
+    ERR 2025-03-04 10:05:00 query failed
+    \tat Db.query(Db.java:7)
+    INFO 2025-03-04 10:06:00 retrying
+    CRIT 2025-03-04 10:07:00 pool empty
+    INFO 2025-03-04 10:08:00 retrying
+    PANIC 2025-03-04 10:08:00 giving up
+
+    """
+
+  db_log = "2025-03-04 10:04:00 disk full\n"
+  expect_merged([("api.log", api_log), ("db.log", db_log)], """
+    2025-03-04 10:00:00.000      api.log | INFO 2025-03-04 10:00:00 started
+    2025-03-04 10:04:00.000      db.log  | 2025-03-04 10:04:00 disk full
+    2025-03-04 10:05:00.000      api.log | ERR 2025-03-04 10:05:00 query failed
+                                 api.log + \tat Db.query(Db.java:7)
+    2025-03-04 10:06:00.000      api.log | INFO 2025-03-04 10:06:00 retrying
+    2025-03-04 10:07:00.000      api.log | CRIT 2025-03-04 10:07:00 pool empty
+    2025-03-04 10:08:00.000      api.log | INFO 2025-03-04 10:08:00 retrying
+    2025-03-04 10:08:00.000      api.log | PANIC 2025-03-04 10:08:00 giving up
+
+    """)
+}
+
+test "an IPv6 client begins an entry among IPv4 ones" with scenarios {
+  db_log = "2025-03-04 10:04:00 disk full\n"
+  lb_log = """
+    10.0.1.2:33317 [04/Mar/2025:10:00:00.655] http-in api/srv1 200
+    2001:db8::ab:33318 [04/Mar/2025:10:05:00.655] http-in api/srv1 503
+    10.0.1.2:33319 [04/Mar/2025:10:06:00.655] http-in api/srv1 503
+
+    """
+
+  expect_merged([("db.log", db_log), ("lb.log", lb_log)], """
+    2025-03-04 10:00:00.655      lb.log | 10.0.1.2:33317 [04/Mar/2025:10:00:00.655] http-in api/srv1 200
+    2025-03-04 10:04:00.000      db.log | 2025-03-04 10:04:00 disk full
+    2025-03-04 10:05:00.655      lb.log | 2001:db8::ab:33318 [04/Mar/2025:10:05:00.655] http-in api/srv1 503
+    2025-03-04 10:06:00.655      lb.log | 10.0.1.2:33319 [04/Mar/2025:10:06:00.655] http-in api/srv1 503
+
+    """)
+}
+
+test "a shortened level doesn't make a date in its trace an entry" with scenarios {
+  api_log = """
+    INFO 2025-03-04 10:00:00 started
+    ERR 2025-03-04 10:01:00 booking failed
+    Error: 2025-03-05 09:00:00 is taken
+        at book (a.js:3:9)
+    INFO 2025-03-04 10:05:00 next request
+
+    """
+
+  db_log = "2025-03-04 10:04:00 disk full\n"
+  expect_merged([("api.log", api_log), ("db.log", db_log)], """
+    2025-03-04 10:00:00.000      api.log | INFO 2025-03-04 10:00:00 started
+    2025-03-04 10:01:00.000      api.log | ERR 2025-03-04 10:01:00 booking failed
+                                 api.log + Error: 2025-03-05 09:00:00 is taken
+                                 api.log +     at book (a.js:3:9)
+    2025-03-04 10:04:00.000      db.log  | 2025-03-04 10:04:00 disk full
+    2025-03-04 10:05:00.000      api.log | INFO 2025-03-04 10:05:00 next request
+
+    """)
+}
+
 test "offsets, zones and formats apply to the logs that they name" with scenarios {
   scenarios.run(main, autostart: false, settings: ["TZ=JST-9"], () => {
     write_file("logs/local", "2020-01-06 19:00:02\n")
