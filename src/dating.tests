@@ -77,3 +77,54 @@ test "a format of the operator's may leave out the year" {
 test "a byte order mark doesn't hide the first timestamp" {
   expect roles(utc(), ["\u{feff}2027-01-06 10:00:00"]) == "2027-01-06T10:00:00"
 }
+
+// An entry with this word before its time is placed by that time, and so are those around it.
+fn expect_placed(word: Str, among: Str, gap: Str) {
+  lines = [
+    "{among}{gap}2027-01-06 10:00:00",
+    "{word}{gap}2027-01-06 10:00:01",
+    "\tat Db.query(Db.java:7)",
+    "{among}{gap}2027-01-06 10:00:02",
+  ]
+  expect roles(utc(), lines.map(line => line[..]))
+    == "2027-01-06T10:00:00 2027-01-06T10:00:01 + 2027-01-06T10:00:02"
+}
+
+type Capital = u8 where 'A' <= it <= 'Z'
+type Capitals = List<Capital> where it.size > 0
+
+test "an entry is placed by its own time, whatever its level in capitals" (letters: Capitals) {
+  level = letters.map(letter => "{Char(letter)}").join("")
+  for service in ["", "web ", "API ", "[main] "] {
+    for gap in [" ", "[", ": ", " | ", " db ", " DB "] {
+      expect_placed("{service}{level}", among: "{service}INFO", gap)
+    }
+  }
+}
+
+test "a level may be numbered, marked as short, or one of syslog's" {
+  level = each("DEBUG2", "ERR.", "ERR!", "err", "crit", "alert", "emerg", "panic")
+  expect_placed(level, among: "info", gap: " ")
+}
+
+test "an entry is placed by its own time, whatever its client" (v4: [u8; 4], v6: [u16; 8]) {
+  dotted = v4.map(part => "{part}").join(".")
+  groups = v6.map(group => Int(group).hex(1))
+  full = groups.join(":")
+  short = "{groups[0]}::{groups[7]}"
+  for address in [dotted, full, full.upper_ascii(), short, "::ffff:{dotted}", "{short}%eth0"] {
+    for client in ["{address}", "{address}:443", "[{address}]:443"] {
+      for gap in [" ", " [", ", ", " - - ["] { expect_placed(client, among: "10.0.1.2:443", gap) }
+    }
+  }
+}
+
+test "a name beside a level counts the same in capitals as in lower case" {
+  expect_placed(each("INFO DB", "DB INFO", "ERR DB", "DB ERR"), among: "INFO cache", gap: " ")
+}
+
+test "prose isn't taken for a level or an address" {
+  words = each("VALID UNTIL", "SQL ERROR:", "ORA-20001:", "panic:", "added", "std::bad_cast:")
+  lines = ["2027-01-06 10:00:00", "{words} 2027-01-06 11:00:00"]
+  expect roles(utc(), lines.map(line => line[..])) == "2027-01-06T10:00:00 +"
+}
