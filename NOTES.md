@@ -18,6 +18,7 @@ Entries and times:
 - Entries with equal times go in the order they were seen, and then in the order their logs were found.
 - An entry that's out of order within its own file keeps its place there, and is marked late.
 - A line continues the entry before it if it's indented, has no timestamp, or has more prose before its timestamp than the log's entries do. The second such timestamp in a row counts as a change of layout.
+- Prose is any word of two or more letters, except a level, an IPv4 or IPv6 address, a `key=value` or what's in square brackets. The known levels are the usual ones in any case, and a single capital. `Error:` isn't one, and nor are syslog's `err`, `crit`, `alert`, `emerg` and `panic` before a colon. In a line with no known level, one word in capitals is taken for its level.
 - Until a log shows a timestamp, each unindented line is an entry with no time. Such an entry goes before any that have one, and is never late.
 - A time over a minute ahead of this machine's gets a warning. One over 26 hours ahead counts as no time.
 - A date with no year is the latest that isn't in the future. Zone abbreviations other than UTC and GMT are ignored.

@@ -54,7 +54,14 @@ pub fn Dater.role_of(edit self, line: [u8], now: Moment) -> Role {
 // Whether any line so far has had a timestamp.
 pub fn Dater.is_dated(self) -> Bool { @usual_doubt is not none }
 
-pub fn Dater.has_timestamp(self, line: [u8]) -> Bool {
+// Whether a line is the rest of one that was cut after `start`, and not a new entry. The end of a
+// level in capitals looks like a level itself, so the timestamp after it doesn't tell.
+pub fn Dater.is_rest_of(self, start: [u8], line: [u8]) -> Bool {
+  is_between_capitals = start.last() is some('A'..='Z') and line.first() is some('A'..='Z')
+  not @has_timestamp(line) or (is_between_capitals and not @has_timestamp(start))
+}
+
+fn Dater.has_timestamp(self, line: [u8]) -> Bool {
   @find(line) is some(found) and found.doubt <= (@usual_doubt else found.doubt)
 }
 

@@ -120,7 +120,8 @@ test "an entry is placed by its own time, whatever its client" (v4: [u8; 4], v6:
 }
 
 test "a name beside a level counts the same in capitals as in lower case" {
-  expect_placed(each("INFO DB", "DB INFO", "ERR DB", "DB ERR"), among: "INFO cache", gap: " ")
+  words = each("INFO DB", "DB INFO", "ERR DB", "DB ERR", "DB E", "API A")
+  expect_placed(words, among: "INFO cache", gap: " ")
 }
 
 test "prose isn't taken for a level or an address" {

@@ -41,7 +41,7 @@ pub fn FollowedLog.read(edit self, edit warnings: Warnings) -> Batch? {
       and @tails[..at].find_last_where(tail => tail.bookmark.position > 0) is some(previous)
       and @tails[previous].was_cut_at_its_end()
       and batch.lines.find('\n') is some(ending)
-      and not @dater.has_timestamp(batch.lines[..ending]) {
+      and @dater.is_rest_of(@tails[previous].unfinished_line(), batch.lines[..ending]) {
     batch.lines = @tails[previous].take_unfinished_line() + batch.lines
   }
 

@@ -380,6 +380,23 @@ test "a line that truncation cuts in two is joined, but not to a new entry" with
   })
 }
 
+test "a line that truncation cuts inside its level is joined" with scenarios {
+  following("a.log", process => {
+    for text in [
+      "INFO 2020-01-06 10:00:00 first\nWA",
+      "RN 2020-01-06 10:00:01 whole\nINFO 2020-01-06 10:00:02 CRAS",
+    ] {
+      overwrite("a.log", text)
+      wait(1s)
+    }
+
+    overwrite("a.log", "ERR 2020-01-06 10:00:03 restart\n")
+    wait(3s)
+    expect story(process) == "first whole restart"
+    expect process.stdout().contains("| WARN ") and process.stdout().contains("| ERR ")
+  })
+}
+
 fn contents(name: Str) -> Text { scenarios.read_file(name) else panic("the file exists") }
 
 test "copy and truncate repeats nothing, and loses nothing that the copy has" with scenarios {

@@ -7,11 +7,15 @@ pub data Found { stamp: Stamp, doubt: Int }
 
 const max_doubt = 3
 const separator = ascii_set(" \t|[]()<>\"")
+const capital = ascii_set_where(c => c is 'A'..='Z')
 const time_keys = ["time", "ts", "timestamp", "@timestamp", "@t", "t", "asctime", "datetime"]
 
 const levels = [
   "trace", "debug", "info", "notice", "warn", "warning", "error", "severe", "critical", "fatal",
 ]
+
+// With a colon, these are likelier to be part of a trace, as Go's "panic:" is.
+const syslog_levels = ["err", "crit", "alert", "emerg", "panic"]
 
 pub fn is_indented(line: [u8]) -> Bool { line.starts_with("\t") or line.starts_with("  ") }
 
@@ -64,8 +68,9 @@ fn closing_quote(line: [u8], from: Int) -> Int? {
 }
 
 fn in_text(line: [u8], parse: fn([u8]) -> Stamp?) -> Found? {
-  var rest = line, doubt = 0, is_bracketed = false
-  while doubt <= max_doubt {
+  var rest = line, prefix = Prefix {}, is_bracketed = false
+  while prefix.doubt() <= max_doubt {
+    doubt = prefix.doubt()
     start = rest.skip(0, separator)
     for byte in rest[..start] {
       if byte is '[' | ']' { is_bracketed = byte == '[' }
@@ -97,7 +102,7 @@ fn in_text(line: [u8], parse: fn([u8]) -> Stamp?) -> Found? {
 
       rest = rest[if is_quoted { try closing_quote(rest, value_at) } else { word.size }..]
     } else {
-      if not is_bracketed and is_prose(word) { doubt += 1 }
+      if not is_bracketed { prefix.add(word) }
       rest = rest[word.size..]
     }
   }
@@ -105,8 +110,38 @@ fn in_text(line: [u8], parse: fn([u8]) -> Stamp?) -> Found? {
   none
 }
 
-fn is_prose(word: [u8]) -> Bool {
-  if word == "Error:".bytes { return true }  // Spelled this way, it begins a JavaScript trace.
-  letters = word.count(byte => byte.is_letter() or byte >= 128)
-  letters > 1 and not is_one_of(word.strip_suffix(":") else word, levels)
+// The words before a timestamp, leaving out numbers and addresses.
+type Prefix { has_known_level: Bool = false, other_words: Int = 0, has_capitals: Bool = false }
+
+fn Prefix.add(edit self, word: [u8]) {
+  if is_known_level(word) {
+    @has_known_level = true
+  } else if word.count(byte => byte.is_letter() or byte >= 128) > 1 and not is_ipv6(word) {
+    @other_words += 1
+    if is_in_capitals(word) { @has_capitals = true }
+  }
+}
+
+// No list has every level, so in a line with no known one, one word in capitals is taken for it.
+fn Prefix.doubt(self) -> Int {
+  if @has_capitals and not @has_known_level { @other_words - 1 } else { @other_words }
+}
+
+fn is_known_level(word: [u8]) -> Bool {
+  if word == "Error:".bytes { return false }  // Spelled this way, it begins a JavaScript trace.
+  name = word.strip_suffix(":") else word
+  name is ['A'..='Z'] or is_one_of(name, levels) or is_one_of(word, syslog_levels)
+}
+
+// ERRO, CRIT:, ERR! or DEBUG2
+fn is_in_capitals(word: [u8]) -> Bool {
+  name = word.strip_suffix(":") else word
+  name[name.skip(0, capital)..] is [] | ['0'..='9' | '.' | '!']
+}
+
+// This is loose, since logs attach ports and punctuation to an address in many ways.
+fn is_ipv6(word: [u8]) -> Bool {
+  (address, _interface) = word.cut('%')
+  address.count(byte => byte == ':') >= 2
+    and address.all(byte => byte.lower_ascii() is not 'g'..='z' | 128..=255)
 }
