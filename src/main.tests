@@ -122,6 +122,46 @@ test "a shortened level doesn't make a date in its trace an entry" with scenario
     """)
 }
 
+test "an hour that's padded with a space is read" with scenarios {
+  api_log = """
+    2025-03-04 03:00:00 nightly import started
+    2025-03-04 03:13:00 query failed
+
+    """
+
+  db_log = """
+    2025-03-03 22:00:00 0 [Note] ready
+    2025-03-04  3:12:00 0 [ERROR] out of memory
+
+    """
+
+  expect_merged([("api.log", api_log), ("db.log", db_log)], """
+    2025-03-03 22:00:00.000      db.log  | 2025-03-03 22:00:00 0 [Note] ready
+    2025-03-04 03:00:00.000      api.log | 2025-03-04 03:00:00 nightly import started
+    2025-03-04 03:12:00.000      db.log  | 2025-03-04  3:12:00 0 [ERROR] out of memory
+    2025-03-04 03:13:00.000      api.log | 2025-03-04 03:13:00 query failed
+
+    """)
+}
+
+test "a log may start with an hour that's padded with a space" with scenarios {
+  api_log = "2025-03-04 00:00:00 started\n"
+  db_log = """
+    2025-03-04  0:00:01 0 [Note] ready
+    2025-03-04  9:59:59 0 [Warning] slow
+    2025-03-04 10:00:00 0 [ERROR] out of memory
+
+    """
+
+  expect_merged([("api.log", api_log), ("db.log", db_log)], """
+    2025-03-04 00:00:00.000      api.log | 2025-03-04 00:00:00 started
+    2025-03-04 00:00:01.000      db.log  | 2025-03-04  0:00:01 0 [Note] ready
+    2025-03-04 09:59:59.000      db.log  | 2025-03-04  9:59:59 0 [Warning] slow
+    2025-03-04 10:00:00.000      db.log  | 2025-03-04 10:00:00 0 [ERROR] out of memory
+
+    """)
+}
+
 test "offsets, zones and formats apply to the logs that they name" with scenarios {
   scenarios.run(main, autostart: false, settings: ["TZ=JST-9"], () => {
     write_file("logs/local", "2020-01-06 19:00:02\n")
