@@ -129,3 +129,24 @@ test "prose isn't taken for a level or an address" {
   lines = ["2027-01-06 10:00:00", "{words} 2027-01-06 11:00:00"]
   expect roles(utc(), lines.map(line => line[..])) == "2027-01-06T10:00:00 +"
 }
+
+test "an entry is placed by its own time at every hour, in every style" {
+  date = each(
+    "2027-01-05 ",
+    "2027-01-05T",
+    "2027/01/05 ",
+    "Jan  5 ",
+    "Tue Jan 05 ",
+    "[05/Jan/2027:",
+    "05 Jan 2027 ",
+    "05-Jan-2027 ",
+    "E0105 ",
+    `time="2027-01-05 `,
+    `{"time":"2027-01-05 `,
+  )
+  for hour in 0..24 {
+    for written in [hour.zero_pad(2), "{hour}".pad_start(2), "{hour}"] {
+      expect roles(utc(), ["{date}{written}:12:00"]) == "2027-01-05T{hour.zero_pad(2)}:12:00"
+    }
+  }
+}
