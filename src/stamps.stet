@@ -139,6 +139,11 @@ fn Input.number(edit self, size: Size) -> Int? {
 
 fn Input.day(edit self) -> Int? { @number(2) else @number(1) }
 
+// An hour before ten may be padded with a zero, a space or nothing.
+fn Input.hour(edit self) -> Int? {
+  if @eat(" ") { @number(1) } else { @number(2) else @number(1) }
+}
+
 // Returns the name's position, counting from 1.
 fn Input.name(edit self, names: [Str]) -> Int? {
   for index, name in names {
@@ -164,7 +169,7 @@ fn Input.fraction(edit self) -> Duration {
 // Reads the time of day that follows a date, and its zone if it has one.
 fn Input.time_on(edit self, year: Int?, month: Int, day: Int) -> Written? {
   if not @eat_one_of("T :") { return none }
-  hour = try @number(2)
+  hour = try @hour()
   if not @eat(":") { return none }
   minute = try @number(2)
   if not @eat(":") { return none }
