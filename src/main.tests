@@ -162,6 +162,40 @@ test "a log may start with an hour that's padded with a space" with scenarios {
     """)
 }
 
+test "a chained exception that quotes a date twice stays whole" with scenarios {
+  api_log = """
+    2025-03-04 10:00:00 ERROR booking failed
+    Traceback (most recent call last):
+      File "a.py", line 1, in check
+    ValueError: 2025-03-05 09:00:00 is taken
+
+    During handling of the above exception, another exception occurred:
+
+    Traceback (most recent call last):
+      File "a.py", line 3, in book
+    BookingError: 2025-03-05 09:00:00 is taken
+    2025-03-04 10:00:01 INFO next request
+
+    """
+
+  db_log = "2025-03-04 10:04:00 disk full\n"
+  expect_merged([("api.log", api_log), ("db.log", db_log)], """
+    2025-03-04 10:00:00.000      api.log | 2025-03-04 10:00:00 ERROR booking failed
+                                 api.log + Traceback (most recent call last):
+                                 api.log +   File "a.py", line 1, in check
+                                 api.log + ValueError: 2025-03-05 09:00:00 is taken
+                                 api.log + 
+                                 api.log + During handling of the above exception, another exception occurred:
+                                 api.log + 
+                                 api.log + Traceback (most recent call last):
+                                 api.log +   File "a.py", line 3, in book
+                                 api.log + BookingError: 2025-03-05 09:00:00 is taken
+    2025-03-04 10:00:01.000      api.log | 2025-03-04 10:00:01 INFO next request
+    2025-03-04 10:04:00.000      db.log  | 2025-03-04 10:04:00 disk full
+
+    """)
+}
+
 test "offsets, zones and formats apply to the logs that they name" with scenarios {
   scenarios.run(main, autostart: false, settings: ["TZ=JST-9"], () => {
     write_file("logs/local", "2020-01-06 19:00:02\n")
@@ -294,6 +328,18 @@ test "a trace that's written slowly stays whole" with scenarios {
 
     wait(1s)
     expect story(process) == "a1 f g h b2"
+  })
+}
+
+test "a date that's quoted twice in a trace makes nothing late" with scenarios {
+  following("*.log", process => {
+    append("a.log", "2020-01-06 10:00:00 failed\nValueError: 2020-01-07 09:00:00 cause\n")
+    append("a.log", "  in book\nBookingError: 2020-01-07 09:00:00 effect\n")
+    wait(3s)
+    append("b.log", entry(1, "b1"))
+    append("a.log", "2020-01-06 10:00:02 next\n")
+    wait(3s)
+    expect story(process) == "failed cause book effect b1 next"
   })
 }
 
