@@ -150,3 +150,54 @@ test "an entry is placed by its own time at every hour, in every style" {
     }
   }
 }
+
+table Failure | heading: Str                     | is_named_as_exception: Bool {
+  python      | "ValueError:"                    | true
+  java        | "java.io.IOException: slot"      | true
+  cause       | "Caused by: app.StoreException:" | true
+  javascript  | "Error:"                         | false
+  custom      | "SlotTaken:"                     | false
+  second_line | "slot"                           | false
+}
+
+table Layout | entry: Str                    | is_deep: Bool {
+  plain      | "2027-01-06 10:00:00"         | false
+  level      | "ERRO[2027-01-06 10:00:00]"   | false
+  json       | `{"ts":1799229600}`           | false
+  epoch      | "1799229600"                  | true
+  service    | "web 2027-01-06 10:00:00"     | true
+  host       | "box web 2027-01-06 10:00:00" | true
+}
+
+test "a chained exception stays whole, whatever dates it quotes" (chain: List<(Failure, i16)>) {
+  for layout in Layout.all {
+    for frame in ["\tat Db.query(Db.java:7)", "", "#0 db.php(7)"] {
+      var lines: List<Text> = [layout.entry]
+      for (failure, minutes) in chain {
+        // Where entries have their timestamps as deep, only the name can show that one is quoted.
+        if layout.is_deep and not failure.is_named_as_exception { continue }
+        lines.push("{failure.heading} {moment("2027-01-06T10:00:00Z") + 1m * minutes} is taken")
+        lines.push(frame)
+      }
+
+      marks = "+ ".repeat(lines.size - 1)
+      lines.push(layout.entry)
+      expect roles(utc(), lines.map(line => line[..]))
+        == "2027-01-06T10:00:00 {marks}2027-01-06T10:00:00"
+    }
+  }
+}
+
+test "a log may start with a deeper layout or change to one, even within a second" {
+  words = each("web", "web:", "box web ERR", "Error:", "DbError:")
+  old_entry = "2027-01-06 10:00:00"
+  entry = "{words} 2027-01-06 10:00:01"
+  expect roles(utc(), [entry, "", entry]) == "2027-01-06T10:00:01 + 2027-01-06T10:00:01"
+  expect roles(utc(), [old_entry, "", entry, entry, "", entry])
+    == "2027-01-06T10:00:00 + + 2027-01-06T10:00:01 + 2027-01-06T10:00:01"
+}
+
+test "dates in the past aren't a change of layout" {
+  quote = "slot 2027-01-06 09:00:00"
+  expect roles(utc(), ["2027-01-06 10:00:00", quote, quote]) == "2027-01-06T10:00:00 + +"
+}
