@@ -10,6 +10,10 @@ None.
 4. A stack trace stays with its entry, with no other file's lines inside it, unless its writer stalls or it never ends (see below for both).
 5. A half-written line isn't printed until its ending arrives.
 6. A silent file never delays another file's entry by more than the limit.
+7. An entry is placed by its own timestamp, whatever its level, its client's address or the hour of the day.
+8. A date quoted in the messages of a chained exception doesn't tear the trace or make other entries late.
+
+Rules 7 and 8 rest on a guess where a line can't show whose its timestamp is. README.md gives the limits of that guess.
 
 ## Other rules
 Entries and times:
@@ -17,7 +21,7 @@ Entries and times:
 - A backlog isn't silence, and is merged exactly however long that takes.
 - Entries with equal times go in the order they were seen, and then in the order their logs were found.
 - An entry that's out of order within its own file keeps its place there, and is marked late.
-- A line continues the entry before it if it's indented, has no timestamp, or has more prose before its timestamp than the log's entries do. The second such timestamp in a row counts as a change of layout.
+- A line continues the entry before it if it's indented, has no timestamp, or only quotes one, by the rule in README.md.
 - Prose is any word of two or more letters, except a level, an IPv4 or IPv6 address, a `key=value` or what's in square brackets. The known levels are the usual ones in any case, and a single capital. `Error:` isn't one, and nor are syslog's `err`, `crit`, `alert`, `emerg` and `panic` before a colon. In a line with no known level, one word in capitals is taken for its level.
 - Until a log shows a timestamp, each unindented line is an entry with no time. Such an entry goes before any that have one, and is never late.
 - A time over a minute ahead of this machine's gets a warning. One over 26 hours ahead counts as no time.

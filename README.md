@@ -37,6 +37,16 @@ These styles are built in: ISO 8601 and its relatives from Java, Python, Go and 
 
 It exits with 1 if `--once` found no file or couldn't read one, with 2 for a wrong option, and with 3 if output was lost. NOTES.md has the finer rules.
 
+## Entries and quoted dates
+**A timestamp that's deeper in its line than the last entry's is only quoted, unless the line directly above has one just as deep.** Two such lines mean that the log has changed its layout, and the second begins an entry if its time is later than the last entry's.
+
+Depth is the number of words of prose before the timestamp. A level in capitals and a client's address don't count, and an exception's name, such as `ValueError:` or `IOException:`, outweighs any other words.
+
+That's a guess, and it gets these wrong:
+- Two adjacent lines of a trace that each quote a later date as deep, as in `slot 2025-03-05 09:00:00 is taken`. The second becomes an entry.
+- A quote that's no deeper than the log's own timestamps, which also becomes an entry. `DETAIL: 2025-03-05 09:00:00 is taken` seems to have a level, and `Conflict: 2025-03-05 09:00:00 is taken` is only as deep as `web 2025-03-04 10:00:00`.
+- The first entry in a deeper layout, which is a `+` line. So are those after it, until two are adjacent, which never happens if every one has a trace.
+
 ## What's proved
 These hold of the merger (src/merge.stet) and the line buffer (src/lines.stet), for every input:
 - The lines that the merger is given for a log leave it in that order, with none dropped or repeated. That a closed log has no lines waiting is checked each time one is removed.
@@ -47,6 +57,6 @@ These hold of the merger (src/merge.stet) and the line buffer (src/lines.stet), 
 - The line buffer passes on only whole lines, holds back only the unfinished one, and loses no byte.
 
 ## What's only tested
-Everything around those two: reading timestamps, keeping traces whole, finding files, reading each byte once through rotation, waking on time, and printing. Generated writes and rotations run on a simulated machine. The scripts in test/ run the built program against a dozen concurrent writers and a large backlog.
+Everything around those two: reading timestamps, telling them from quoted dates, keeping traces whole, finding files, reading each byte once through rotation, waking on time, and printing. Generated writes and rotations run on a simulated machine. The scripts in test/ run the built program against a dozen concurrent writers and a large backlog.
 
 Measured by hand, a dozen files with 1 GB and 8 million entries merge in 5 seconds and 35 MB of memory.

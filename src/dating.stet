@@ -27,17 +27,17 @@ pub type Dater {
   style: Style,
   previous: Moment? = none,     // the latest entry's time, if it was believed
   usual_doubt: Int? = none,     // the doubt about the latest timestamp that began an entry
-  rejected_doubt: Int? = none,  // the same, for the latest one since then that didn't
+  rejected_doubt: Int? = none,  // the same, for one on the latest line that didn't
   pub readonly has_run_ahead: Bool = false,
 }
 
 pub fn Dater.new(take style: Style) -> Dater { Dater { style } }
 
 pub fn Dater.role_of(edit self, line: [u8], now: Moment) -> Role {
+  doubt_above = @rejected_doubt.take()
   if @find(line) is some(found) and @resolve(found.stamp, now) is some(moment) {
-    if @is_own_timestamp(found.doubt, moment) {
+    if @is_own_timestamp(found.doubt, doubt_above, moment) {
       @usual_doubt = found.doubt
-      @rejected_doubt = none
       if moment - now > jitter { @has_run_ahead = true }
       if moment - now > max_lead { return :begins(none) }
       @previous = moment
@@ -80,10 +80,11 @@ fn Dater.find_in_plain(self, line: [u8]) -> Found? {
 }
 
 // A timestamp that's deeper in its line than the log's usually are is just quoted in a trace. But
-// if that happens twice in a row while time moves on, the log's layout has changed.
-fn Dater.is_own_timestamp(self, doubt: Int, moment: Moment) -> Bool {
+// if that happens on two adjacent lines while time moves on, the log's layout has changed. The
+// messages of a chained exception have other lines between them.
+fn Dater.is_own_timestamp(self, doubt: Int, doubt_above: Int?, moment: Moment) -> Bool {
   usual = @usual_doubt else return true
-  doubt <= usual or (@rejected_doubt == doubt and moment > (@previous else Moment.epoch()))
+  doubt <= usual or (doubt_above == doubt and moment > (@previous else Moment.epoch()))
 }
 
 // Returns none for a date that doesn't exist.

@@ -188,6 +188,11 @@ test "a chained exception stays whole, whatever dates it quotes" (chain: List<(F
   }
 }
 
+test "an exception may quote a line of an access log" {
+  quote = `ValueError: 10.0.1.2 - - [06/Jan/2027:11:00:00 +0000] "GET /" 200`
+  expect roles(utc(), ["2027-01-06 10:00:00", quote]) == "2027-01-06T10:00:00 +"
+}
+
 test "a log may start with a deeper layout or change to one, even within a second" {
   words = each("web", "web:", "box web ERR", "Error:", "DbError:")
   old_entry = "2027-01-06 10:00:00"

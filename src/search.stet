@@ -2,10 +2,10 @@
 import ./stamps { Stamp }
 
 // `doubt` counts the words of prose before the timestamp. It's 0 for "WARN [main] 2027-…", and 3
-// for "Error: expired on 2027-…".
+// for "Error: expired on 2027-…". An exception's name outweighs any amount of other prose.
 pub data Found { stamp: Stamp, doubt: Int }
 
-const max_doubt = 3
+const max_prose_words = 3
 const separator = ascii_set(" \t|[]()<>\"")
 const capital = ascii_set_where(c => c is 'A'..='Z')
 const time_keys = ["time", "ts", "timestamp", "@timestamp", "@t", "t", "asctime", "datetime"]
@@ -69,7 +69,7 @@ fn closing_quote(line: [u8], from: Int) -> Int? {
 
 fn in_text(line: [u8], parse: fn([u8]) -> Stamp?) -> Found? {
   var rest = line, prefix = Prefix {}, is_bracketed = false
-  while prefix.doubt() <= max_doubt {
+  while prefix.prose_words() <= max_prose_words {
     doubt = prefix.doubt()
     start = rest.skip(0, separator)
     for byte in rest[..start] {
@@ -86,7 +86,10 @@ fn in_text(line: [u8], parse: fn([u8]) -> Stamp?) -> Found? {
       }
       // An access log has a host and a user before its time, and a quoted request after it.
       some(:calendar(written)) => {
-        is_access_log = is_bracketed and rest.cut(']').1 is some(after) and after.starts_with(" \"")
+        is_access_log = is_bracketed
+          and not prefix.has_exception
+          and rest.cut(']').1 is some(after)
+          and after.starts_with(" \"")
         return Found { stamp: :calendar(written), doubt: if is_access_log { 0 } else { doubt } }
       }
       else => {}
@@ -111,7 +114,12 @@ fn in_text(line: [u8], parse: fn([u8]) -> Stamp?) -> Found? {
 }
 
 // The words before a timestamp, leaving out numbers and addresses.
-type Prefix { has_known_level: Bool = false, other_words: Int = 0, has_capitals: Bool = false }
+type Prefix {
+  has_known_level: Bool = false,
+  other_words: Int = 0,
+  has_capitals: Bool = false,
+  has_exception: Bool = false,
+}
 
 fn Prefix.add(edit self, word: [u8]) {
   if is_known_level(word) {
@@ -119,12 +127,23 @@ fn Prefix.add(edit self, word: [u8]) {
   } else if word.count(byte => byte.is_letter() or byte >= 128) > 1 and not is_ipv6(word) {
     @other_words += 1
     if is_in_capitals(word) { @has_capitals = true }
+    if is_exception(word) { @has_exception = true }
   }
 }
 
 // No list has every level, so in a line with no known one, one word in capitals is taken for it.
-fn Prefix.doubt(self) -> Int {
+fn Prefix.prose_words(self) -> Int {
   if @has_capitals and not @has_known_level { @other_words - 1 } else { @other_words }
+}
+
+fn Prefix.doubt(self) -> Int {
+  @prose_words() + if @has_exception { max_prose_words } else { 0 }
+}
+
+// "ValueError:" or "java.io.IOException:". Either ending alone may begin a log's own entries.
+fn is_exception(word: [u8]) -> Bool {
+  kind = word.strip_suffix("Error:") else word.strip_suffix("Exception:") else return false
+  not kind.is_empty()
 }
 
 fn is_known_level(word: [u8]) -> Bool {
