@@ -34,6 +34,9 @@ pub type Merger {
 }
   claim every time in @released { @frontier is some(latest) and time <= latest }
   claim if @frontier is some(latest) { @released.has(latest) }
+  claim every method {
+    @hold == old @hold and (old @released).is_prefix_of(@released)
+  }
 
 // The lines that a lane has been given and hasn't released.
 spec fn Lane.pending(self) -> List<u8> { @waiting.items().flat_map(entry => entry.text) }
@@ -43,7 +46,31 @@ spec fn differ_only_at(lane: Int, before: [Lane], after: [Lane]) -> Bool {
     and every other in 0..after.size { other == lane or identical(after[other], before[other]) }
 }
 
-pub fn Merger.new(hold: Hold) -> Merger { Merger { hold, lanes: [], frontier: none } }
+// Whether the lane has an entry to offer that's complete, as far as anyone can tell.
+spec fn Lane.is_settled(self, hold: Hold, now: MonotonicTime) -> Bool {
+  if @waiting.size != 1 { return @waiting.size > 1 }
+  match @supply {
+    :ended => true
+    :quiet => now - @waiting[0].seen >= hold / 10
+    :mid_line => now - @waiting[0].seen >= hold
+    :unread => false
+  }
+}
+
+// The order of the stream: no time before any time, then by time, by arrival and by lane.
+spec fn is_in_order(first: Entry, first_lane: Int, second: Entry, second_lane: Int) -> Bool {
+  if first.time == second.time {
+    return first.seen < second.seen or (first.seen == second.seen and first_lane <= second_lane)
+  }
+
+  first.time is none or (first.time is some(a) and second.time is some(b) and a < b)
+}
+
+pub fn Merger.new(hold: Hold) -> Merger {
+  claim result.hold == hold and result.lanes.is_empty() and result.released.size == 0
+
+  Merger { hold, lanes: [], frontier: none }
+}
 
 pub fn Merger.add_lane(edit self) {
   claim identical(@lanes[..@lanes.size - 1], old @lanes) and @lanes[@lanes.size - 1].is_empty()
@@ -119,11 +146,27 @@ pub fn Merger.release(edit self, now: MonotonicTime) -> Release? {
       }
   }
 
-  // An entry never overtakes an earlier one that's complete and at the front of its lane.
+  // An entry never overtakes one that's complete and at the front of its lane.
+  claim if result is some(next) {
+    every at, lane in old @lanes {
+      if lane.is_settled(@hold, now) { is_in_order(next.entry, next.lane, lane.waiting[0], at) }
+    }
+  }
+
+  // So the merger itself makes an entry late only if that may still be growing.
   claim if result is some(next) and next.entry.time is some(time) {
     every lane in old @lanes {
-      if lane.waiting.size > 1 and lane.waiting[0].time is some(other) { time <= other }
+      if lane.waiting.size > 0 and lane.waiting[0].time is some(other) and other < time {
+        lane.waiting.size == 1
+          and lane.supply is :quiet | :mid_line
+          and now - lane.waiting[0].seen < @hold
+      }
     }
+  }
+
+  // A backlog is always waited for.
+  claim if (any lane in old @lanes { lane.supply is :unread and lane.waiting.size < 2 }) {
+    result is none
   }
 
   if not @may_release(now) { return none }
@@ -168,7 +211,7 @@ spec fn Merger.is_earliest(self, choice: Size?, count: Int, now: MonotonicTime) 
   best = choice else return every at in 0..count { not @lanes[at].is_ready(@hold, now) }
   best < count and @lanes[best].is_ready(@hold, now) and every at in 0..count {
     if @lanes[at].is_ready(@hold, now) {
-      not is_before(@lanes[at].waiting[0].time, @lanes[best].waiting[0].time)
+      is_in_order(@lanes[best].waiting[0], best, @lanes[at].waiting[0], at)
     }
   }
 }
