@@ -25,6 +25,7 @@ pub type Supply =
 pub data Release { lane: Size, entry: Entry, is_late: Bool }
 
 pub type Lane { waiting: Deque<Entry>, supply: Supply, last_time: Moment? }
+  claim if @waiting.last() is some(entry) { entry.time == @last_time }
 
 pub type Merger {
   hold: Hold,
@@ -44,6 +45,36 @@ spec fn Lane.pending(self) -> List<u8> { @waiting.items().flat_map(entry => entr
 spec fn differ_only_at(lane: Int, before: [Lane], after: [Lane]) -> Bool {
   after.size == before.size
     and every other in 0..after.size { other == lane or identical(after[other], before[other]) }
+}
+
+// Whether it's `before` with one more entry, which is this line alone.
+spec fn Lane.has_new_entry(
+  self,
+  before: Lane,
+  time: Moment?,
+  line: [u8],
+  seen: MonotonicTime,
+  is_sequel: Bool,
+) -> Bool {
+  entry = @waiting.last() else return false
+  identical(@waiting.items(), before.waiting.items() + [entry])
+    and entry.time == time
+    and entry.text == line
+    and entry.is_sequel == is_sequel
+    and entry.began == seen
+    and entry.seen == seen
+}
+
+// Whether it's `before` with this line added to its last entry.
+spec fn Lane.has_longer_entry(self, before: Lane, line: [u8], seen: MonotonicTime) -> Bool {
+  entry = @waiting.last() else return false
+  shorter = before.waiting.last() else return false
+  identical(@waiting.items(), before.waiting.items()[..before.waiting.size - 1] + [entry])
+    and entry.time == shorter.time
+    and entry.text == shorter.text + line
+    and entry.is_sequel == shorter.is_sequel
+    and entry.began == shorter.began
+    and entry.seen == seen
 }
 
 // Whether the lane has an entry to offer that's complete, as far as anyone can tell.
@@ -74,6 +105,7 @@ pub fn Merger.new(hold: Hold) -> Merger {
 
 pub fn Merger.add_lane(edit self) {
   claim identical(@lanes[..@lanes.size - 1], old @lanes) and @lanes[@lanes.size - 1].is_empty()
+  claim @lanes[@lanes.size - 1].last_time is none
 
   @lanes.push(Lane { waiting: Deque(), supply: :quiet, last_time: none })
 }
@@ -88,7 +120,7 @@ pub fn Merger.remove_lane(edit self, lane: Size) {
 
 pub fn Merger.set_supply(edit self, lane: Size, supply: Supply) {
   require lane < @lanes.size
-  claim @lanes[lane].pending() == (old self).lanes[lane].pending()
+  claim identical(@lanes[lane], Lane { ..(old self).lanes[lane], supply })
   claim differ_only_at(lane, old @lanes, @lanes)
 
   @lanes[lane].supply = supply
@@ -100,6 +132,10 @@ pub fn Merger.begin(edit self, lane: Size, time: Moment?, line: [u8], seen: Mono
   claim @lanes[lane].pending() == (old self).lanes[lane].pending() + line
   claim differ_only_at(lane, old @lanes, @lanes)
 
+  spec before = (old self).lanes[lane]
+  claim @lanes[lane].has_new_entry(before, time, line, seen, is_sequel: false)
+  claim @lanes[lane].supply == before.supply
+
   @lanes[lane].push(Entry { time, text: line, is_sequel: false, began: seen, seen })
 }
 
@@ -108,6 +144,19 @@ pub fn Merger.join(edit self, lane: Size, line: [u8], seen: MonotonicTime) {
   require lane < @lanes.size
   claim @lanes[lane].pending() == (old self).lanes[lane].pending() + line
   claim differ_only_at(lane, old @lanes, @lanes)
+
+  // The line stays in its entry, unless that has been released or has grown for 1 MiB or 10
+  // seconds. Even then it keeps the entry's time.
+  spec before = (old self).lanes[lane]
+  claim if before.waiting.last() is some(entry)
+      and entry.text.size < 1 << 20
+      and seen - entry.began < 10s {
+    @lanes[lane].has_longer_entry(before, line, seen)
+  } else {
+    @lanes[lane].has_new_entry(before, before.last_time, line, seen, is_sequel: true)
+  }
+
+  claim @lanes[lane].supply == before.supply
 
   @lanes[lane].join(line, seen)
 }
@@ -121,6 +170,14 @@ pub fn Merger.release(edit self, now: MonotonicTime) -> Release? {
       and next.entry.text + @lanes[next.lane].pending() == (old self).lanes[next.lane].pending()
   } else {
     identical(self, old self)
+  }
+
+  // It leaves whole, with the time that it was given, and only once it seems to be complete.
+  claim if result is some(next) and (old self).lanes.get(next.lane) is some(before) {
+    before.is_settled(@hold, now)
+      and identical([next.entry] + @lanes[next.lane].waiting.items(), before.waiting.items())
+      and @lanes[next.lane].last_time == before.last_time
+      and @lanes[next.lane].supply == before.supply
   }
 
   // An entry is late exactly when a later one has gone before it.

@@ -111,6 +111,15 @@ test "an entry that never stops growing is shown in pieces" {
   expect merger.drain(11_000) == "+."
 }
 
+test "an entry is cut once it has a mebibyte, and keeps its time" {
+  var merger = three_lanes()
+  merger.log(0, 7, "x".repeat((1 << 20) - 1), 0)
+  for line in ["a", "b", "c"] { merger.join(0, line, at(0)) }
+  expect merger.release(at(1000))?.entry.text.size == 1 << 20
+  rest = merger.release(at(1000))?.entry else panic("a piece is left")
+  expect rest.text == "bc".bytes and rest.is_sequel and rest.time == Moment.from_seconds(7)
+}
+
 type LaneNumber = Size where it < 3
 type Step = begin(LaneNumber, u8) | join(LaneNumber) | supply(LaneNumber, Supply) | wait(u8)
 
@@ -140,5 +149,39 @@ test "every line comes out once and in order, and just the overtaken are late" (
   for index, next in released {
     time = next.entry.time else continue
     expect next.is_late == released[..index].any(past => past.entry.time is some(t) and t > time)
+  }
+}
+
+type Pause = Int where 0 <= it < 100
+
+// An entry of a few lines, which its writer may take up to 99 ms apiece to write.
+data Trace { lane: LaneNumber, second: u8?, pauses: [Pause; 4], supply_after: Supply, idle_ms: u16 }
+
+test "a trace that's written without a stall comes out whole, with its time" (traces: List<Trace>) {
+  var merger = three_lanes(), ms = 0, released = List<Release>()
+  for number, trace in traces {
+    merger.set_supply(trace.lane, :quiet)
+    merger.begin(trace.lane, trace.second.map(s => Moment.from_seconds(s)), "{number}", at(ms))
+    for pause in trace.pauses {
+      ms += pause
+      while merger.release(at(ms)) is some(next) { released.push(next) }
+      merger.join(trace.lane, ".", at(ms))
+    }
+
+    merger.set_supply(trace.lane, trace.supply_after)
+    ms += trace.idle_ms
+  }
+
+  for lane in 0..3 { merger.set_supply(lane, :ended) }
+  while merger.release(at(ms)) is some(next) { released.push(next) }
+
+  expect released.size == traces.size
+  for number, trace in traces {
+    expect released.any(next => {
+      next.entry.text == "{number}....".bytes
+        and next.lane == trace.lane
+        and next.entry.time?.seconds() == trace.second.map(second => Int(second))
+        and not next.entry.is_sequel
+    })
   }
 }
