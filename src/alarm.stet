@@ -27,12 +27,7 @@ pub fn Alarm.watch(self, folder: Str) {
 // Returns at a change, at the deadline, or when it's time to poll.
 pub fn Alarm.wait(self, deadline: MonotonicTime?) {
   _ = tasks.sleep(min_interval)
-  time = if deadline is some(due) {
-    min(due - Clock.monotonic(), poll_interval)
-  } else {
-    poll_interval
-  }
-
+  time = time_to_wait(deadline, Clock.monotonic())
   if time <= 0s { return }
   if @watcher is some(watcher)
       and tasks.limit_waits(time, () => Watch.read(watcher)) is not :failed(_) | :malformed {
@@ -40,4 +35,14 @@ pub fn Alarm.wait(self, deadline: MonotonicTime?) {
   }
 
   _ = tasks.sleep(time)
+}
+
+fn time_to_wait(deadline: MonotonicTime?, now: MonotonicTime) -> Duration {
+  claim result <= 250ms and if deadline is some(due) { result <= due - now }
+
+  // It doesn't spin while nothing is due.
+  claim if result <= 0s { deadline is some(due) and due <= now }
+
+  due = deadline else return poll_interval
+  min(due - now, poll_interval)
 }

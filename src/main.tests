@@ -3,6 +3,7 @@ import file_details
 import server/scenarios {
   CommandResult, HostProcess, main_host, run_command, start_command, wait, write_file,
 }
+import sim
 
 const api = """
   2020-01-06 10:00:01,500 ERROR failed
@@ -314,6 +315,42 @@ test "a half-written line waits for its ending, and holds nobody up" with scenar
     append("a.log", "shed\n")
     wait(550ms)
     expect story(process) == "b1 finished"
+  })
+}
+
+type Silence = empty | half_written | finished | deleted
+type Ticks = Int where 0 <= it <= 40
+type Writes = List<(Service, Ticks)> where 1 <= it.size <= 6
+
+// A tick is much shorter than the interval between polls, so only waking on time passes this.
+test "a silent file delays each entry by the limit, and no longer" (
+  silence: Silence,
+  hold: Ticks,
+  writes: Writes,
+) with scenarios {
+  sim.set_max_delay(0ms)
+  tick = 20ms
+  following("--hold {tick * hold} *.log", process => {
+    append("silent.log", match silence {
+      :empty => ""
+      :half_written => "1578304800 hal"
+      :finished | :deleted => entry(0, "old")
+    })
+
+    wait(2s)
+    if silence is :deleted { scenarios.remove_file("silent.log") }
+
+    var plan = List<Service?>()
+    for (service, pause) in writes { plan += [service] + List.filled(pause, none) }
+    plan.grow_by(hold + 1, none)
+
+    for now, writer in plan {
+      if writer is some(service) { append("{service.name}.log", entry(now + 1, "new")) }
+      wait(tick - 1ms)
+      due = plan.first_items(max(now - hold + 1, 0)).count(past => past is not none)
+      expect story(process).count("new") == due
+      wait(1ms)
+    }
   })
 }
 

@@ -88,6 +88,18 @@ spec fn Lane.is_settled(self, hold: Hold, now: MonotonicTime) -> Bool {
   }
 }
 
+// Whether some lane's next entry has been held for the limit.
+pub spec fn Merger.is_overdue(self, now: MonotonicTime) -> Bool {
+  any lane in @lanes {
+    lane.waiting.size > 0 and now - lane.waiting[0].seen >= @hold
+  }
+}
+
+// Whether some log's unread bytes could change what its lane offers next.
+pub spec fn Merger.awaits_reading(self) -> Bool {
+  any lane in @lanes { lane.supply is :unread and lane.waiting.size < 2 }
+}
+
 // The order of the stream: no time before any time, then by time, by arrival and by lane.
 spec fn is_in_order(first: Entry, first_lane: Int, second: Entry, second_lane: Int) -> Bool {
   if first.time == second.time {
@@ -191,16 +203,18 @@ pub fn Merger.release(edit self, now: MonotonicTime) -> Release? {
   }
 
   // Silence never keeps an entry waiting past the limit.
-  claim if result is none and every lane in @lanes { lane.supply is not :unread } {
-    every lane in @lanes { lane.waiting.size == 0 or now - lane.waiting[0].seen < @hold }
+  claim if result is none and not @awaits_reading() { not @is_overdue(now) }
+
+  // Nothing waits at all once every log has ended or has a complete entry to offer.
+  claim if result is none
+      and every lane in @lanes { lane.waiting.size > 1 or lane.supply is :ended } {
+    every lane in @lanes { lane.waiting.size == 0 }
   }
 
   // A silent log is waited for until some entry reaches the limit.
   claim if result is not none {
     (every lane in old @lanes { lane.waiting.size > 0 or lane.supply is :ended })
-      or any lane in old @lanes {
-        lane.waiting.size > 0 and now - lane.waiting[0].seen >= @hold
-      }
+      or (old self).is_overdue(now)
   }
 
   // An entry never overtakes one that's complete and at the front of its lane.
@@ -222,9 +236,7 @@ pub fn Merger.release(edit self, now: MonotonicTime) -> Release? {
   }
 
   // A backlog is always waited for.
-  claim if (any lane in old @lanes { lane.supply is :unread and lane.waiting.size < 2 }) {
-    result is none
-  }
+  claim if (old self).awaits_reading() { result is none }
 
   if not @may_release(now) { return none }
   lane = try @earliest_ready(now)
@@ -237,6 +249,16 @@ pub fn Merger.release(edit self, now: MonotonicTime) -> Release? {
 
 // Returns when the next entry's hold runs out, or none if nothing is waiting.
 pub fn Merger.next_deadline(self) -> MonotonicTime? {
+  claim (result is none) == every lane in @lanes { lane.waiting.size == 0 }
+
+  // Sleeping until then is never too long, and never too short. A very long hold outlasts the
+  // clock.
+  claim if result is some(deadline) {
+    every now: MonotonicTime {
+      if now < MonotonicTime.distant_future() { @is_overdue(now) == (now >= deadline) }
+    }
+  }
+
   @lanes.filter_map(lane => lane.waiting.first().map(entry => entry.seen + @hold)).min()
 }
 

@@ -14,6 +14,8 @@ pub fn once(edit follower: Follower) { print_rest(edit follower, :read_to_end) }
 
 // Prints entries as they come due, until the task is canceled, and then prints those being held.
 pub fn follow(edit follower: Follower) {
+  claim before Alarm.wait(_, deadline) { last Follower.next_deadline returned deadline }
+
   alarm = Alarm()
   var next_scan = MonotonicTime.distant_past()
   while not tasks.is_canceled() {
