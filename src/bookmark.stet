@@ -1,7 +1,7 @@
 // How far a file has been read, with enough of its bytes to know them again. A size and an inode
 // can't tell that a file was emptied and has grown back, or that another file is its copy.
 import io
-import ./lines { LineBuffer }
+import ./lines { LineBuffer, is_whole }
 
 const head_bytes = 16 << 10
 const recent_bytes = 1 << 10
@@ -17,10 +17,48 @@ pub type Bookmark {
   recent: List<u8> = [],           // the bytes just before `position`
   pub readonly buffer: LineBuffer = LineBuffer(),
 }
+  claim 0 <= @position <= @size
+  claim @head.size == min(@size, head_bytes) and @recent.size == min(@position, recent_bytes)
+
+// Whether all that the bookmark remembers is true of these contents.
+spec fn Bookmark.fits(self, contents: [u8]) -> Bool {
+  @size <= contents.size and @head.is_prefix_of(contents) and @follows_on_in(contents)
+}
+
+// Whether these contents still have the bytes that were read last, in the same place.
+spec fn Bookmark.follows_on_in(self, contents: [u8]) -> Bool {
+  @position <= contents.size and contents[@position - @recent.size..@position] == @recent
+}
+
+// Whether both go on from the same byte, with the same half of a line.
+pub spec fn Bookmark.is_level_with(self, other: Bookmark) -> Bool {
+  @position == other.position
+    and @recent == other.recent
+    and @buffer.unfinished == other.buffer.unfinished
+}
+
+// Whether `kept` is all of `bytes`, apart from NULs at the start.
+spec fn drops_only_a_hole(bytes: [u8], kept: [u8]) -> Bool {
+  hole = bytes.size - kept.size
+  hole >= 0 and bytes[hole..] == kept and every at in 0..hole { bytes[at] == 0 }
+}
 
 pub fn Bookmark.new() -> Bookmark { Bookmark {} }
 
 pub fn Bookmark.grow_to(edit self, file: io.File, size: Int) {
+  claim never uses files except [files.read]
+  claim if succeeds { @size == size >= old @size } else { identical(self, old self) }
+  claim @is_level_with(old self)
+
+  // A file that has only grown is never taken for a new one, which would repeat its lines. One
+  // whose first or latest bytes have changed always is.
+  claim every contents: List<u8> {
+    if io.holds(file.name, contents) and not fails io.Error(_) {
+      succeeds == ((old self).fits(contents) and old @size <= size <= contents.size)
+        and if succeeds { @fits(contents) }
+    }
+  }
+
   if size < @size { fail Truncated {} }
   head = read(file, 0, min(size, head_bytes))
   if not head.starts_with(@head) or not @has_recent(file) { fail Truncated {} }
@@ -33,6 +71,29 @@ pub fn Bookmark.grow_to(edit self, file: io.File, size: Int) {
 // bytes again, so that a truncation can't slip in between the check and the use.
 pub fn Bookmark.read_to(edit self, file: io.File, end: Int) -> List<u8> {
   require @position < end <= @size
+  claim never uses files except [files.read]
+  claim if succeeds { @position == end and is_whole(result) } else { identical(self, old self) }
+  claim @size == old @size
+
+  // Each byte up to `end` is passed on once and in order, or held back as half a line.
+  claim every contents: List<u8> {
+    if succeeds and io.holds(file.name, contents) {
+      end <= contents.size
+        and if (old self).buffer.unfinished.is_empty() {
+          drops_only_a_hole(contents[old @position..end], result + @buffer.unfinished)
+        } else {
+          result + @buffer.unfinished == (old self).buffer.unfinished + contents[old @position..end]
+        }
+    }
+  }
+
+  // It never reads on from the middle of other contents, and never gives up on the same ones.
+  claim every contents: List<u8> {
+    if io.holds(file.name, contents) and not fails io.Error(_) {
+      (if succeeds { (old self).follows_on_in(contents) })
+        and if (old self).fits(contents) { succeeds and @fits(contents) }
+    }
+  }
 
   bytes = read(file, @position - @recent.size, end)
   fresh = bytes.strip_prefix(@recent) else fail Truncated {}

@@ -1,17 +1,17 @@
 // Holds back the part of a line that has been read before its ending.
 
 pub type LineBuffer { pub readonly unfinished: List<u8> }
+  claim not @unfinished.has('\n')  // A whole line is never held back.
+
+pub spec fn is_whole(text: [u8]) -> Bool { text.size == 0 or text[text.size - 1] == '\n' }
 
 pub fn LineBuffer.new() -> LineBuffer { LineBuffer { unfinished: [] } }
 
 // Returns the lines that this chunk completes.
 pub fn LineBuffer.feed(edit self, chunk: [u8]) -> List<u8> {
   // Half a line is never passed on, and no byte is lost or repeated.
-  claim result.is_empty() or result[result.size - 1] == '\n'
+  claim is_whole(result)
   claim result + @unfinished == old @unfinished + chunk
-
-  // A whole line is never held back.
-  claim if not (old @unfinished).has('\n') { not @unfinished.has('\n') }
 
   last_ending = chunk.find_last('\n') else {
     @unfinished.extend(chunk)
