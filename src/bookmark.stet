@@ -17,7 +17,7 @@ pub type Bookmark {
   recent: List<u8> = [],           // the bytes just before `position`
   pub readonly buffer: LineBuffer = LineBuffer(),
 }
-  claim 0 <= @position <= @size
+  claim @buffer.unfinished.size <= @position <= @size
   claim @head.size == min(@size, head_bytes) and @recent.size == min(@position, recent_bytes)
 
 // Whether all that the bookmark remembers is true of these contents.
@@ -108,6 +108,13 @@ pub fn Bookmark.read_to(edit self, file: io.File, end: Int) -> List<u8> {
 // Skips, without reading, to the start of the line that has this offset in it.
 pub fn Bookmark.skip_to_line_at(edit self, file: io.File, offset: Int) {
   require @position == 0 and offset <= @size
+  claim never uses files except [files.read]
+  claim @size == old @size and @position <= max(offset, 0)
+  claim every contents: List<u8> {
+    if succeeds and io.holds(file.name, contents) and (old self).fits(contents) {
+      @fits(contents) and is_whole(contents[..@position])
+    }
+  }
 
   var end = offset
   while end > 0 {
@@ -126,6 +133,25 @@ pub fn Bookmark.skip_to_line_at(edit self, file: io.File, offset: Int) {
 // Whether another file has the same bytes, as far as both go and the samples show. Its first bytes
 // come from its bookmark, since it may have been overwritten since its size was noted.
 pub fn Bookmark.agrees_with(self, other: Bookmark, other_file: io.File) -> Bool {
+  claim never uses files except [files.read]
+
+  // A copy is recognized whether it's shorter or longer, so long as neither file is empty.
+  claim every whole: List<u8> {
+    every copied: List<u8> {
+      if succeeds and io.holds(other_file.name, copied) and copied.is_prefix_of(whole) {
+        if @fits(whole) and other.fits(copied) { result == (@size > 0 and other.size > 0) }
+      }
+    }
+  }
+
+  // A file that differs in the samples is never taken for one.
+  claim every contents: List<u8> {
+    if succeeds and result and io.holds(other_file.name, contents) {
+      (@head.is_prefix_of(other.head) or other.head.is_prefix_of(@head))
+        and if other.size >= @position { @follows_on_in(contents) }
+    }
+  }
+
   shared = min(@head.size, other.head.size)
   if shared == 0 or @head[..shared] != other.head[..shared] { return false }
   other.size < @position or @has_recent(other_file)
@@ -134,6 +160,12 @@ pub fn Bookmark.agrees_with(self, other: Bookmark, other_file: io.File) -> Bool 
 // Takes up where the reading of another file with the same contents stopped.
 pub fn Bookmark.resume_from(edit self, other: Bookmark) {
   require other.position <= @size
+  claim @is_level_with(other) and @size == old @size
+
+  // Where this file really is a copy, `read_to` goes on in it as it would have in the other.
+  claim every contents: List<u8> {
+    if (old self).fits(contents) and other.follows_on_in(contents) { @fits(contents) }
+  }
 
   @position = other.position
   @recent = other.recent
@@ -143,6 +175,10 @@ pub fn Bookmark.resume_from(edit self, other: Bookmark) {
 // Gives up the unfinished line, to be finished in another file. If there was nothing else, the
 // bookmark is left blank, so that a later line that begins the same way isn't taken for this one.
 pub fn Bookmark.take_unfinished_line(edit self) -> List<u8> {
+  claim result == (old self).buffer.unfinished and @buffer.unfinished.is_empty()
+  claim (@position == old @position and @size == old @size)
+    or (@size == 0 and result.size == old @size)
+
   line = replace(edit @buffer, LineBuffer()).unfinished
   if line.size == @size { self = Bookmark() }
   line
@@ -150,6 +186,12 @@ pub fn Bookmark.take_unfinished_line(edit self) -> List<u8> {
 
 // If all that was seen is the start of one line, counts that as read, and returns true.
 pub fn Bookmark.salvage_half_line(edit self) -> Bool {
+  claim @size == old @size and if not result { identical(self, old self) }
+  claim if result { old @position == 0 and @position == @size }
+  claim every contents: List<u8> {
+    if result and (old self).fits(contents) { @buffer.unfinished == contents[..@size] }
+  }
+
   if @position > 0 or @size == 0 or @head.size < @size or @head.has('\n') { return false }
   _ = @buffer.feed(@head)
   @recent = @head.last_items(recent_bytes)
