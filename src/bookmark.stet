@@ -37,10 +37,15 @@ pub spec fn Bookmark.is_level_with(self, other: Bookmark) -> Bool {
     and @buffer.unfinished == other.buffer.unfinished
 }
 
-// Whether `kept` is all of `bytes`, apart from NULs at the start.
-spec fn drops_only_a_hole(bytes: [u8], kept: [u8]) -> Bool {
-  hole = bytes.size - kept.size
-  hole >= 0 and bytes[hole..] == kept and every at in 0..hole { bytes[at] == 0 }
+// Whether each byte of `contents` that has been passed since `before` is in `whole` or is held
+// back, once and in order. Only NULs at the start of a line may be dropped.
+pub spec fn Bookmark.has_read(self, before: Bookmark, contents: [u8], whole: [u8]) -> Bool {
+  if not (before.position <= @position <= contents.size) { return false }
+  passed = contents[before.position..@position]
+  kept = whole + @buffer.unfinished
+  if before.buffer.unfinished.size > 0 { return kept == before.buffer.unfinished + passed }
+  hole = passed.size - kept.size
+  hole >= 0 and passed[hole..] == kept and every at in 0..hole { passed[at] == 0 }
 }
 
 pub fn Bookmark.new() -> Bookmark { Bookmark {} }
@@ -74,17 +79,8 @@ pub fn Bookmark.read_to(edit self, file: io.File, end: Int) -> List<u8> {
   claim never uses files except [files.read]
   claim if succeeds { @position == end and is_whole(result) } else { identical(self, old self) }
   claim @size == old @size
-
-  // Each byte up to `end` is passed on once and in order, or held back as half a line.
   claim every contents: List<u8> {
-    if succeeds and io.holds(file.name, contents) {
-      end <= contents.size
-        and if (old self).buffer.unfinished.is_empty() {
-          drops_only_a_hole(contents[old @position..end], result + @buffer.unfinished)
-        } else {
-          result + @buffer.unfinished == (old self).buffer.unfinished + contents[old @position..end]
-        }
-    }
+    if succeeds and io.holds(file.name, contents) { @has_read(old self, contents, result) }
   }
 
   // It never reads on from the middle of other contents, and never gives up on the same ones.

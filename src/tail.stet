@@ -2,6 +2,7 @@
 import file_details
 import io
 import ./bookmark { Bookmark }
+import ./lines { is_whole }
 
 const chunk_bytes = 64 << 10
 
@@ -37,6 +38,19 @@ pub type Tail {
   last_stat: io.Stat? = none,
   sightings: Deque<Sighting> = Deque(),  // of the bytes that haven't been read
 }
+  // Each unread byte has been sighted, and no sighting is of bytes that have been read.
+  claim if @source is not none {
+    spans(@sightings.items(), @bookmark.position, @bookmark.size)
+  }
+
+// Whether the sightings' sizes rise from above `position` to `size`.
+spec fn spans(sightings: [Sighting], position: Int, size: Int) -> Bool {
+  latest = sightings.last() else return position == size
+  latest.size == size and every at, sighting in sightings {
+    position < sighting.size <= size
+      and every earlier in 0..at { sightings[earlier].size < sighting.size }
+  }
+}
 
 pub fn Tail.new(take source: Source, now: MonotonicTime) -> Tail {
   Tail { source, last_active: now }
@@ -63,10 +77,25 @@ pub fn Tail.was_cut_at_its_end(self) -> Bool {
 
 pub fn Tail.unfinished_line(self) -> [u8] { @bookmark.buffer.unfinished }
 
-pub fn Tail.take_unfinished_line(edit self) -> List<u8> { @bookmark.take_unfinished_line() }
+pub fn Tail.take_unfinished_line(edit self) -> List<u8> {
+  claim result == (old self).unfinished_line() and @unfinished_line().is_empty()
+
+  @bookmark.take_unfinished_line()
+}
 
 // Notes how far the file has grown, or fails with Truncated.
 pub fn Tail.refresh(edit self, now: MonotonicTime) {
+  claim @bookmark.is_level_with(old @bookmark)
+
+  // New bytes count as seen now, and the older ones keep their times.
+  claim @sightings.items()
+    == (old @sightings).items()
+      + if @bookmark.size > (old @bookmark).size {
+        [Sighting { size: @bookmark.size, at: now }]
+      } else {
+        []
+      }
+
   @has_failed = false
   source = @source else return
   stat = source.file.stat()
@@ -84,6 +113,24 @@ pub fn Tail.refresh(edit self, now: MonotonicTime) {
 
 pub fn Tail.read(edit self) -> Batch {
   require @unread_bytes() > 0
+  claim never uses files except [files.read]
+  claim if fails { identical(@bookmark, old @bookmark) and @unread_bytes() == 0 }
+  claim if succeeds {
+    is_whole(result.lines) and @unread_bytes() < (old self).unread_bytes()
+  }
+
+  claim every contents: List<u8> {
+    if succeeds and @source is some(open) and io.holds(open.file.name, contents) {
+      @bookmark.has_read(old @bookmark, contents, result.lines)
+    }
+  }
+
+  // Its lines count as seen when the file first had them.
+  claim if succeeds {
+    (old @sightings).first() is some(first)
+      and result.seen == first.at
+      and @bookmark.position <= first.size
+  }
 
   source = @source else panic("unread bytes are in a file")
   sighting = copy (@sightings.first() else panic("unread bytes have been sighted"))
@@ -102,6 +149,7 @@ pub fn Tail.read(edit self) -> Batch {
 pub fn Tail.skip_to_last_chunk(edit self) {
   source = @source else return
   @bookmark.skip_to_line_at(source.file, @bookmark.size - chunk_bytes)
+  drop_up_to(edit @sightings, @bookmark.position)
 }
 
 // Gives up a file that has been truncated, and returns a Tail for what it holds now.
@@ -115,15 +163,33 @@ pub fn Tail.split_off(edit self, now: MonotonicTime) -> Tail {
 
 // Skips the part that has been read from another file.
 pub fn Tail.resume_from(edit self, bookmark: Bookmark) {
+  require @bookmark.position == 0
+  claim @is_original() and @bookmark.is_level_with(bookmark)
+
   @standing = :original
   @is_on_first_line = false
   @bookmark.resume_from(bookmark)
-  @sightings.retain(sighting => sighting.size > bookmark.position)
+  drop_up_to(edit @sightings, bookmark.position)
 }
 
 // Carries on in a file that has the same contents, and more.
 pub fn Tail.move_to(edit self, take heir: Tail) {
+  claim @bookmark.is_level_with(old @bookmark) and @bookmark.size == (old heir).bookmark.size
+
   heir.resume_from(@bookmark)
   heir.was_truncated = @was_truncated
   self = heir
+}
+
+fn drop_up_to(edit sightings: Deque<Sighting>, position: Int) {
+  while sightings.first() is some(first) and first.size <= position {
+    invariant sightings.size <= (old sightings).size
+
+    spec dropped = (old sightings).size - sightings.size
+
+    invariant sightings.items() == (old sightings).items()[dropped..]
+    invariant every at in 0..dropped { (old sightings)[at].size <= position }
+
+    sightings.pop_front()
+  }
 }
