@@ -26,12 +26,15 @@ pub type Follower {
   display: Display,
   merger: Merger,
   output_file: FileId?,
-  logs: List<FollowedLog> = [],  // one for each of the merger's lanes
+  logs: List<FollowedLog> = [],
   rotation: Rotation = Rotation(),
   held_bytes: Int = 0,
   has_matched: Bool = false,
   warnings: Warnings = Warnings(),
 }
+  // Each log has the lane at its own position, so that its entries get its label.
+  claim @logs.size == @merger.lanes.size
+    and every lane, log in @logs { @merger.lanes[lane].path == log.path }
 
 pub type Goal =
   | follow       // wait for silent files, up to the limit
@@ -95,7 +98,7 @@ fn Follower.add_log(edit self, found: Match) -> Size {
   label = printf.replace_control_chars(found.label)
   dater = Dater(@styles.for_log(found.path, label))
   @logs.push(FollowedLog { path: found.path, label, dater })
-  @merger.add_lane()
+  @merger.add_lane(proof_only(found.path))
   @has_matched = true
   @logs.size - 1
 }

@@ -24,7 +24,12 @@ pub type Supply =
 
 pub data Release { lane: Size, entry: Entry, is_late: Bool }
 
-pub type Lane { waiting: Deque<Entry>, supply: Supply, last_time: Moment? }
+pub type Lane {
+  pub readonly path: ProofOnly<Text>,  // of the log that it belongs to
+  waiting: Deque<Entry>,
+  supply: Supply,
+  last_time: Moment?,
+}
   claim if @waiting.last() is some(entry) { entry.time == @last_time }
 
 pub type Merger {
@@ -44,6 +49,7 @@ spec fn Lane.pending(self) -> List<u8> { @waiting.items().flat_map(entry => entr
 
 spec fn differ_only_at(lane: Int, before: [Lane], after: [Lane]) -> Bool {
   after.size == before.size
+    and after.get(lane)?.path == before.get(lane)?.path
     and every other in 0..after.size { other == lane or identical(after[other], before[other]) }
 }
 
@@ -115,16 +121,17 @@ pub fn Merger.new(hold: Hold) -> Merger {
   Merger { hold, lanes: [], frontier: none }
 }
 
-pub fn Merger.add_lane(edit self) {
+pub fn Merger.add_lane(edit self, path: ProofOnly<Text>) {
   claim identical(@lanes[..@lanes.size - 1], old @lanes) and @lanes[@lanes.size - 1].is_empty()
-  claim @lanes[@lanes.size - 1].last_time is none
+  claim @lanes[@lanes.size - 1].last_time is none and @lanes[@lanes.size - 1].path == path
 
-  @lanes.push(Lane { waiting: Deque(), supply: :quiet, last_time: none })
+  @lanes.push(Lane { path, waiting: Deque(), supply: :quiet, last_time: none })
 }
 
 // The lanes after it move down by one.
 pub fn Merger.remove_lane(edit self, lane: Size) {
   require lane < @lanes.size and @lanes[lane].is_empty()
+  proved require lane < @lanes.size and @lanes[lane].is_empty()
   claim identical(@lanes, (old @lanes)[..lane] + (old @lanes)[lane + 1..])
 
   _ = @lanes.remove(lane)

@@ -3,7 +3,7 @@ fn at(ms: Int) -> MonotonicTime { MonotonicTime.distant_past() + Duration.from_m
 // Three lanes, with a hold of one second.
 fn three_lanes() -> Merger {
   var merger = Merger(1s)
-  for _ in 0..3 { merger.add_lane() }
+  for name in ["a", "b", "c"] { merger.add_lane(proof_only(name)) }
   merger
 }
 
