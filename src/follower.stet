@@ -3,9 +3,9 @@ import io
 import printf
 import ./dating { Dater }
 import ./display { Display }
-import ./lines
+import ./lines { is_whole }
 import ./log { FollowedLog }
-import ./merge { Hold, Merger, Supply }
+import ./merge { Hold, Merger, Supply, differ_only_at }
 import ./patterns { Match, Patterns }
 import ./rotation { Rotation }
 import ./styles { Styles }
@@ -125,10 +125,24 @@ pub fn Follower.skip_history(edit self, now: MonotonicTime) {
 // Returns the entries that are due. `now` has to be the time of the latest refresh: any later, and
 // a file that has spoken since would be taken for silent.
 pub fn Follower.advance(edit self, now: MonotonicTime, goal: Goal) -> Round {
-  for lane in 0..@logs.size { @fill(lane, goal) }
+  // The follower never goes to sleep on an entry that has reached the limit.
+  claim if goal is :follow and not result.has_more { not @merger.is_overdue(now) }
+
+  // Reading to the end leaves no line waiting, and nothing that could be read.
+  claim if goal is :read_to_end and not result.has_more {
+    every lane, log in @logs { @merger.lanes[lane].is_empty() and log.unread_bytes() <= 0 }
+  }
+
+  for lane in 0..@logs.size {
+    invariant @logs.size == (old @logs).size and every done in 0..lane { @is_filled(done, goal) }
+
+    @fill(lane, goal)
+  }
 
   var output = List<u8>()
   while output.size < round_bytes {
+    invariant every lane in 0..@logs.size { @is_filled(lane, goal) }
+
     release = @merger.release(now) else return Round { output, has_more: false }
     @held_bytes -= memory_for(release.entry.text)
     @display.show(release, @logs[release.lane].label, edit output)
@@ -140,7 +154,17 @@ pub fn Follower.advance(edit self, now: MonotonicTime, goal: Goal) -> Round {
 
 pub fn Follower.next_deadline(self) -> MonotonicTime? { @merger.next_deadline() }
 
+// Whether the merger knows what the log has left, and doesn't have to wait for any of it.
+spec fn Follower.is_filled(self, lane: Size, goal: Goal) -> Bool {
+  @merger.lanes[lane].supply == supply_of(@logs[lane], goal)
+    and (goal is :stop or not @merger.lanes[lane].needs_reading())
+}
+
 fn Follower.fill(edit self, lane: Size, goal: Goal) {
+  require lane < @logs.size
+  claim differ_only_at(lane, (old @merger).lanes, @merger.lanes) and @is_filled(lane, goal)
+  claim every other, log in @logs { other == lane or identical(log, (old @logs)[other]) }
+
   loop {
     supply = supply_of(@logs[lane], goal)
     @merger.set_supply(lane, supply)
@@ -164,6 +188,11 @@ fn supply_of(log: FollowedLog, goal: Goal) -> Supply {
 }
 
 fn Follower.add(edit self, lane: Size, batch: Batch) {
+  require lane < @logs.size
+  proved require is_whole(batch.lines)
+  claim @merger.lanes[lane].pending() == (old @merger).lanes[lane].pending() + batch.lines
+  claim differ_only_at(lane, (old @merger).lanes, @merger.lanes)
+
   edit log = @logs[lane]
   today = Clock.now()
   @held_bytes += memory_for(batch.lines)

@@ -2,7 +2,7 @@
 import io
 import ./bookmark { Truncated }
 import ./dating { Dater }
-import ./lines
+import ./lines { is_whole }
 import ./tail { Batch, Tail }
 import ./warnings { Warnings }
 
@@ -28,6 +28,8 @@ pub fn FollowedLog.is_mid_line(self) -> Bool {
 
 // Reads from the oldest file that has more.
 pub fn FollowedLog.read(edit self, edit warnings: Warnings) -> Batch? {
+  claim if result is some(batch) { is_whole(batch.lines) }
+
   at = try @tails.find_where(tail => tail.unread_bytes() > 0)
   is_first_line = @tails[at].is_on_first_line
   var batch = @tails[at].read() catch e {

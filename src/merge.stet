@@ -27,7 +27,7 @@ pub data Release { lane: Size, entry: Entry, is_late: Bool }
 pub type Lane {
   pub readonly path: ProofOnly<Text>,  // of the log that it belongs to
   waiting: Deque<Entry>,
-  supply: Supply,
+  pub readonly supply: Supply,
   last_time: Moment?,
 }
   claim if @waiting.last() is some(entry) { entry.time == @last_time }
@@ -45,9 +45,9 @@ pub type Merger {
   }
 
 // The lines that a lane has been given and hasn't released.
-spec fn Lane.pending(self) -> List<u8> { @waiting.items().flat_map(entry => entry.text) }
+pub spec fn Lane.pending(self) -> List<u8> { @waiting.items().flat_map(entry => entry.text) }
 
-spec fn differ_only_at(lane: Int, before: [Lane], after: [Lane]) -> Bool {
+pub spec fn differ_only_at(lane: Int, before: [Lane], after: [Lane]) -> Bool {
   after.size == before.size
     and after.get(lane)?.path == before.get(lane)?.path
     and every other in 0..after.size { other == lane or identical(after[other], before[other]) }
