@@ -151,6 +151,127 @@ test "an entry is placed by its own time at every hour, in every style" {
   }
 }
 
+type Year = Int where 2002 <= it <= 2064  // Unix time is read only within these.
+type Month = Int where 1 <= it <= 12
+type Day = Int where 1 <= it <= 31
+type Hour = Int where 0 <= it < 24
+type Sixtieth = Int where 0 <= it < 60
+type Digit = Int where 0 <= it <= 9
+type Places = Size where it <= 9
+
+// A time as a wall clock shows it.
+data Reading {
+  year: Year,
+  month: Month,
+  day: Day,
+  hour: Hour,
+  minute: Sixtieth,
+  second: Sixtieth,
+  decimals: [Digit; 9],
+}
+
+// Every offset that's in use, in minutes.
+const offsets = [
+  -720, -660, -600, -570, -540, -480, -420, -360, -300, -240, -210, -180, -150, -120, -60, 0, 60,
+  120, 180, 210, 240, 270, 300, 330, 345, 360, 390, 420, 480, 525, 540, 570, 600, 630, 660, 720,
+  765, 780, 825, 840,
+]
+
+// Patterns for strftime, with ~ for the fraction. The library writes them, so that they share no
+// code with the parser.
+const with_offset = [
+  "%FT%T~%:z up",
+  "%FT%T~%z up",
+  "%F %T~%:z up",
+  "%F %T~ %z CET up",
+  "%F %T~ GMT%z up",
+  "<34>1 %FT%T~%:z host up",
+  `10.0.1.2 - - [%d/%b/%Y:%T~ %z] "GET /" 200`,
+  `level=info ts=%FT%T~%:z msg=up`,
+  `time="%FT%T~%:z" level=info`,
+  `{"msg":"up","@timestamp":"%FT%T~%:z"}`,
+]
+
+const in_utc = ["%FT%T~Z up", "%F %T~ UTC up", "%a %b %e %T~ GMT %Y up"]
+
+const in_local_time = [
+  "%FT%T~ up",
+  "INFO [%F %T~] up",
+  "%F %k:%M:%S~ up",
+  "%Y/%m/%d %T~ [error] up",
+  "[%a %b %d %T~ %Y] [core:error] up",
+  "1:M %d %b %Y %T~ * up",
+  "%d-%b-%Y %T~ INFO up",
+  "%b %e %T~ host up",
+  "%b %d %T~ host up",
+  "E%m%d %T~ 12 a.go:1] up",
+]
+
+fn fixed_zone(minutes: Int) -> zone.Zone {
+  rule = "XXX{if minutes > 0 { "-" } else { "" }}{minutes.abs() / 60}:{minutes.abs() % 60}"
+  zone.parse_posix(rule) else panic("the rule is valid")
+}
+
+test "any time is read back exactly, in every style" (
+  reading: Reading,
+  places: Places,
+  choice: u8,
+  correction_ms: i16,
+  age_in_days: u8,
+) {
+  Reading { year, month, day, hour, minute, second, decimals } = reading
+  date = time.Date.of(year, month, day) else time.Date.of(year, month, 28) else panic("it exists")
+  offset = offsets[Int(choice) % offsets.size]
+  local = fixed_zone(offset)
+  whole = date.start_of_day() + 1h * hour + 1m * (minute - offset) + 1s * second
+
+  digits = decimals[..places].map(digit => "{digit}").join("")
+  nanos = digits.pad_end(9, '0')
+  correction = 1ms * correction_ms
+  exact = whole + 1us * (nanos[..6].to_int() else panic("they're digits")) + correction
+  now = exact + 24h * age_in_days
+
+  // A timestamp that names its offset is read under another zone's clock.
+  for point in [".", ","] {
+    fraction = if places == 0 { "" } else { "{point}{digits}" }
+    for (patterns, written_in, read_in) in [
+      (with_offset[..], local, berlin().zone),
+      (in_utc[..], utc().zone, local),
+      (in_local_time[..], local, local),
+    ] {
+      for pattern in patterns {
+        line = written_in.format(pattern.replace("~", fraction), whole)
+        expect_time(Style { zone: read_in, offset: correction }, line, now, exact)
+      }
+    }
+  }
+
+  seconds = whole.seconds()
+  in_units = "{seconds}{nanos[..places.round_up(3)]}"
+  for number in [in_units, "{seconds}.{digits}".trim_suffix(".")] {
+    for line in ["{number} up", "[{number}] up", "ts={number} msg=up", "\{\"ts\":{number}}"] {
+      expect_time(Style { zone: local, offset: correction }, line, now, exact)
+    }
+  }
+}
+
+fn expect_time(take style: Style, line: Str, now: Moment, expected: Moment) {
+  var dater = Dater(style)
+  expect (line, dater.role_of("{line}\n", now)) == (line, Role.begins(expected))
+}
+
+test "every offset that's in use is read on the days around a new year and a leap day" {
+  for text in ["2026-12-31T23:59:59Z", "2027-01-01T00:00:00Z", "2024-02-29T12:00:00Z"] {
+    for offset in offsets {
+      local = fixed_zone(offset)
+      for pattern in with_offset[..] + in_local_time[..] {
+        line = local.format(pattern.replace("~", ""), moment(text))
+        expect_time(Style { zone: local }, line, moment(text), moment(text))
+      }
+    }
+  }
+}
+
 table Failure | heading: Str                     | is_named_as_exception: Bool {
   python      | "ValueError:"                    | true
   java        | "java.io.IOException: slot"      | true
