@@ -79,7 +79,7 @@ pub fn Follower.discover(edit self, now: MonotonicTime) -> Set<Text> {
     if open.has(id_of(found.stat)) { continue }
 
     // The name may have been removed, or given to another file, since the scan.
-    source = Source.open(patterns.to_path(found.path)) catch e {
+    source = Source.open(found.path) catch e {
       if e.reason is not :missing { @warnings.failure(e.unquoted()) }
       continue
     }

@@ -544,6 +544,24 @@ test "copy and truncate repeats nothing, and loses nothing that the copy has" wi
   })
 }
 
+test "a log with no timestamps isn't repeated when lines are recovered from its copy"
+    with scenarios {
+  following(each("a.log", "a.log*"), process => {
+    for round in 0..2 {
+      append("a.log", "seen{round}\n")
+      wait(1s)
+      main_host().pause(1s)
+      append("a.log", "unseen{round}\n")
+      overwrite("a.log.1", contents("a.log"))
+      overwrite("a.log", "")
+      wait(2s)
+    }
+
+    wait(3s)
+    expect story(process) == "seen0 unseen0 seen1 unseen1"
+  })
+}
+
 test "a copy that lacks the last lines isn't printed, however late it's found" with scenarios {
   following("a.log*", process => {
     append("a.log", entry(1, "a1") + entry(2, "a2"))
@@ -598,6 +616,21 @@ test "a line may begin as one that truncation cut in two did" with scenarios {
     }
 
     expect story(process) == "first final"
+  })
+}
+
+test "the rest of a line that repeats an earlier file's start waits until the file differs"
+    with scenarios {
+  following("a.log", process => {
+    for text in ["1578304801 a1", "0\n1578304802 a2", "0\n"] {
+      overwrite("a.log", text)
+      wait(3s)
+    }
+
+    expect story(process) == "a10"
+    append("a.log", entry(3, "a30"))
+    wait(3s)
+    expect story(process) == "a10 a20 a30"
   })
 }
 
@@ -678,5 +711,63 @@ test "however two logs are written and rotated, each line comes out once and in 
       own = printed.words().filter(word => word.starts_with(service.name))
       expect own.join(" ") == writers[Int(service)].words.join(" ")
     }
+  })
+}
+
+// What becomes of the last copy when the next is made.
+type OldCopy = kept | shifted | overwritten | deleted
+
+// The follower sees the first lines of a generation, and is suspended for the rest of it.
+data Generation { seen: Lines, unseen: Lines, ends_mid_line: Bool, old_copy: OldCopy }
+type Lines = Int where 0 <= it <= 3
+type Generations = List<Generation> where it.size <= 4
+
+test "however a log is copied and truncated, each line comes out once and in order" (
+  generations: Generations,
+  matches_copies: Bool,
+  is_dated: Bool,
+  is_large: Bool,
+) with scenarios {
+  // A large line is longer than the samples that are compared, and a few fill a chunk.
+  padding = if is_large { "x".repeat(24_000) } else { "" }
+  following(if matches_copies { "a.log*" } else { "a.log" }, process => {
+    var words = List<Text>(), unflushed = ""
+    for number, generation in generations {
+      for count in 0..=generation.seen + generation.unseen {
+        word = "w{words.size}"
+        text = unflushed
+          + if is_dated { entry(1, "{word}{padding} {word}") } else { "{word}{padding} {word}\n" }
+        is_cut = generation.ends_mid_line and count == generation.seen + generation.unseen
+        flushed = text.size - if is_cut { 2 } else { 0 }
+        append("a.log", text[..flushed])
+        unflushed = text[flushed..]
+        words.push(word)
+        if count == generation.seen {
+          wait(1500ms)
+          main_host().pause(1s)
+        }
+      }
+
+      if number > 0 {
+        match generation.old_copy {
+          :kept => rename("a.log.1", "a.log.old{number}")
+          :shifted => rename("a.log.1", "a.log.2")
+          :deleted => scenarios.remove_file("a.log.1")
+          :overwritten => {}
+        }
+      }
+
+      overwrite("a.log.1", contents("a.log"))
+      overwrite("a.log", "")
+      wait(2s)
+    }
+
+    // The rest of a line could repeat an earlier generation's start, and so be a copy until it
+    // grows.
+    append("a.log", unflushed + entry(1, "end"))
+    wait(5s)
+    expect story(process) == (words + ["end"]).join(" ")
+    expect process.stdout().lines().all(line => line.contains(" a.log "))
+    expect process.stderr() == "inorder: no file matches yet\n"
   })
 }

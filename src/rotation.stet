@@ -73,7 +73,7 @@ fn open_copy(edit logs: [FollowedLog], lane: Size, at: Size, now: MonotonicTime)
   for name in io.list_names(to_path(folder)) {
     path = "{folder}{name}"
     if not is_named_like_copy(path, logs[lane].path) { continue }
-    source = Source.open(to_path(path)) catch _ { continue }
+    source = Source.open(path) catch _ { continue }
     if logs.any(log => log.tails.any(tail => tail.source?.id == source.id)) { continue }
     var sample = Bookmark()
     sample.grow_to(source.file, source.file.size()) catch _ { continue }
@@ -120,13 +120,12 @@ fn is_heir(size: Int, other: Tail, is_same_log: Bool) -> Bool {
 }
 
 fn Rotation.relatives(self, logs: [FollowedLog], lane: Size, at: Size) -> List<Relative> {
-  path = logs[lane].path
   sample = logs[lane].tails[at].bookmark
   source = logs[lane].tails[at].source else panic("only an original outlives its file")
 
   var found = List<Relative>()
   for other_lane, log in logs {
-    if not may_repeat(path, log.path, log.dater.is_dated()) { continue }
+    if not may_repeat(source.path, log.path, log.dater.is_dated()) { continue }
     for other_at, other in log.tails {
       if other.standing is :copy or (other_lane == lane and not other.is_original()) { continue }
       if other.bookmark.agrees_with(sample, source.file) {
@@ -137,7 +136,7 @@ fn Rotation.relatives(self, logs: [FollowedLog], lane: Size, at: Size) -> List<R
 
   for index, memory in @remembered {
     has_returned = memory.is_dated and memory.id == source.id
-    if not has_returned and not may_repeat(path, memory.path, memory.is_dated) { continue }
+    if not has_returned and not may_repeat(source.path, memory.path, memory.is_dated) { continue }
     if memory.bookmark.agrees_with(sample, source.file) {
       found.push(Relative { place: :remembered(index), size: memory.bookmark.size })
     }

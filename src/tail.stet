@@ -3,6 +3,7 @@ import file_details
 import io
 import ./bookmark { Bookmark }
 import ./lines { is_whole }
+import ./patterns { to_path }
 
 const chunk_bytes = 64 << 10
 
@@ -17,11 +18,12 @@ pub fn id_of(stat: io.Stat) -> FileId { (stat.device, stat.inode) }
 
 pub data Batch { lines: List<u8>, seen: MonotonicTime }
 
-pub data Source { file: io.File, id: FileId }
+// `path` is the name that it was opened by, which for a copy isn't its log's.
+pub data Source { file: io.File, id: FileId, path: Text }
 
-pub fn Source.open(path: Path) -> Source {
-  file = file_details.open_regular_file(path)
-  Source { id: id_of(file.stat()), file }
+pub fn Source.open(path: Str) -> Source {
+  file = file_details.open_regular_file(to_path(path))
+  Source { id: id_of(file.stat()), file, path }
 }
 
 // Only an original is read. A copy is judged again whenever it grows.
