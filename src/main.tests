@@ -522,6 +522,11 @@ test "a line that truncation cuts inside its level is joined" with scenarios {
 
 fn contents(name: Str) -> Text { scenarios.read_file(name) else panic("the file exists") }
 
+fn copy_and_truncate(name: Str) {
+  overwrite("{name}.1", contents(name))
+  overwrite(name, "")
+}
+
 test "copy and truncate repeats nothing, and loses nothing that the copy has" with scenarios {
   following(each("a.log", "a.log*"), process => {
     for round in 0..3 {
@@ -552,8 +557,7 @@ test "a log with no timestamps isn't repeated when lines are recovered from its 
       wait(1s)
       main_host().pause(1s)
       append("a.log", "unseen{round}\n")
-      overwrite("a.log.1", contents("a.log"))
-      overwrite("a.log", "")
+      copy_and_truncate("a.log")
       wait(2s)
     }
 
@@ -631,6 +635,22 @@ test "the rest of a line that repeats an earlier file's start waits until the fi
     append("a.log", entry(3, "a30"))
     wait(3s)
     expect story(process) == "a10 a20 a30"
+  })
+}
+
+test "a copy that held only half a line isn't printed when it's overwritten" with scenarios {
+  following(each("a.log", "a.log*"), process => {
+    append("a.log", "1578304801 fi")
+    wait(1s)
+    main_host().pause(1s)
+    append("a.log", "r")
+    copy_and_truncate("a.log")
+    wait(2s)
+    append("a.log", "st\n" + entry(2, "second"))
+    wait(1s)
+    copy_and_truncate("a.log")
+    wait(3s)
+    expect story(process) == "first second"
   })
 }
 
@@ -757,8 +777,7 @@ test "however a log is copied and truncated, each line comes out once and in ord
         }
       }
 
-      overwrite("a.log.1", contents("a.log"))
-      overwrite("a.log", "")
+      copy_and_truncate("a.log")
       wait(2s)
     }
 

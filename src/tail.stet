@@ -82,7 +82,11 @@ pub fn Tail.unfinished_line(self) -> [u8] { @bookmark.buffer.unfinished }
 pub fn Tail.take_unfinished_line(edit self) -> List<u8> {
   claim result == (old self).unfinished_line() and @unfinished_line().is_empty()
 
-  @bookmark.take_unfinished_line()
+  line = @bookmark.take_unfinished_line()
+
+  // A blank bookmark couldn't tell that its file had been overwritten, and would read it again.
+  if @bookmark.size == 0 { @source = none }
+  line
 }
 
 // Notes how far the file has grown, or fails with Truncated.
