@@ -790,3 +790,29 @@ test "however a log is copied and truncated, each line comes out once and in ord
     expect process.stderr() == "inorder: no file matches yet\n"
   })
 }
+
+type Moved = renamed | replaced | copied
+
+test "one failed call on a file loses no line and repeats none" with scenarios {
+  (pattern, moved, call) = (each("a.log", "a.log*"), each(Moved.all), each(0..60))
+  following(pattern, process => {
+    append("a.log", entry(1, "seen"))
+    wait(1s)
+    main_host().pause(1s)
+    append("a.log", entry(2, "unseen"))
+    match moved {
+      :renamed => rename("a.log", "a.log.1")
+      :replaced => on_disk(() => io.save("a.log", io.read("a.log")))
+      :copied => overwrite("a.log.1", contents("a.log"))
+    }
+
+    main_host().edit_disk(disk => { disk.failing_calls = [call] })
+    wait(20s)  // Each poll makes at least one call.
+    expect main_host().edit_disk(disk => disk.failing_calls.is_empty())
+
+    if moved is :copied { overwrite("a.log", "") }
+    append("a.log", entry(3, "next"))
+    wait(3s)
+    expect story(process) == "seen unseen next"
+  })
+}

@@ -84,8 +84,9 @@ fn open_copy(edit logs: [FollowedLog], lane: Size, at: Size, now: MonotonicTime)
   }
 }
 
-// Another file that begins with the same bytes, and how large it has been seen to be.
-data Relative { place: Place, size: Int }
+// Another file that begins with the same bytes, and how large it has been seen to be. If it may be
+// longer by now, its copy would seem to have lines of its own.
+data Relative { place: Place, size: Int, may_be_longer: Bool = false }
 type Place = open(lane: Size, at: Size) | remembered(Size)
 
 // Decides whether a file has new contents, only repeats others, or carries on from them.
@@ -94,8 +95,10 @@ fn Rotation.judge(edit self, edit logs: [FollowedLog], lane: Size, at: Size) {
   size = logs[lane].tails[at].bookmark.size
   if standing is :original or size == 0 { return }
 
-  // Carrying on from any but the longest would repeat what that one has.
   relatives = @relatives(logs, lane, at)
+  if relatives.any(relative => relative.may_be_longer) { return }
+
+  // Carrying on from any but the longest would repeat what that one has.
   longest = relatives.max_by(relative => relative.size)
   match longest?.place {
     some(:open(other_lane, other_at))
@@ -129,7 +132,12 @@ fn Rotation.relatives(self, logs: [FollowedLog], lane: Size, at: Size) -> List<R
     for other_at, other in log.tails {
       if other.standing is :copy or (other_lane == lane and not other.is_original()) { continue }
       if other.bookmark.agrees_with(sample, source.file) {
-        found.push(Relative { place: :open(other_lane, other_at), size: other.bookmark.size })
+        found.push(Relative {
+          place: :open(other_lane, other_at),
+          size: other.bookmark.size,
+          // A replacement doesn't wait, since a deleted file on a network disk never answers again.
+          may_be_longer: other.is_stale and source.path != log.path,
+        })
       }
     }
   }

@@ -36,6 +36,7 @@ pub type Tail {
   pub readonly last_active: MonotonicTime,  // when it last grew, or had a name that matches
   pub readonly is_on_first_line: Bool = true,
   pub readonly has_failed: Bool = false,  // if so, it counts as silent until it's refreshed
+  pub readonly is_stale: Bool = false,    // whether it couldn't be looked at in the latest refresh
   was_truncated: Bool = false,
   last_stat: io.Stat? = none,
   sightings: Deque<Sighting> = Deque(),  // of the bytes that haven't been read
@@ -104,12 +105,17 @@ pub fn Tail.refresh(edit self, now: MonotonicTime) {
 
   @has_failed = false
   source = @source else return
+  @is_stale = true
   stat = source.file.stat()
-  if @last_stat == stat { return }
+  if @last_stat == stat {
+    @is_stale = false
+    return
+  }
 
   has_grown = stat.size > @bookmark.size
   @bookmark.grow_to(source.file, stat.size)
   @last_stat = stat
+  @is_stale = false
   if has_grown {
     if @standing is :copy { @standing = :unjudged }
     @last_active = now
@@ -163,6 +169,7 @@ pub fn Tail.split_off(edit self, now: MonotonicTime) -> Tail {
   // Half a line may have looked like a copy by chance, and its ending is still to come.
   if @bookmark.salvage_half_line() { @standing = :original }
   @was_truncated = true
+  @is_stale = false
   @last_active = now
   Tail(@source.take() else panic("only a file can be truncated"), now)
 }
