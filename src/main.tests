@@ -566,6 +566,22 @@ test "a log with no timestamps isn't repeated when lines are recovered from its 
   })
 }
 
+test "a copy is found past names that can't be read" with scenarios {
+  following("a.log", process => {
+    write_file("a.log-archive/old", "")
+    append("a.log.0", entry(0, "private"))
+    main_host().edit_disk(disk => disk.denied.push("a.log.0"))
+    append("a.log", entry(1, "seen"))
+    wait(1s)
+    main_host().pause(1s)
+    append("a.log", entry(2, "unseen"))
+    copy_and_truncate("a.log")
+    wait(4s)
+    expect story(process) == "seen unseen"
+    expect process.stderr() == "inorder: no file matches yet\n"
+  })
+}
+
 test "a copy that lacks the last lines isn't printed, however late it's found" with scenarios {
   following("a.log*", process => {
     append("a.log", entry(1, "a1") + entry(2, "a2"))
@@ -791,7 +807,7 @@ test "however a log is copied and truncated, each line comes out once and in ord
   })
 }
 
-type Moved = renamed | replaced | copied
+type Moved = renamed | replaced | copied | copied_and_truncated
 
 test "one failed call on a file loses no line and repeats none" with scenarios {
   (pattern, moved, call) = (each("a.log", "a.log*"), each(Moved.all), each(0..60))
@@ -804,6 +820,7 @@ test "one failed call on a file loses no line and repeats none" with scenarios {
       :renamed => rename("a.log", "a.log.1")
       :replaced => on_disk(() => io.save("a.log", io.read("a.log")))
       :copied => overwrite("a.log.1", contents("a.log"))
+      :copied_and_truncated => copy_and_truncate("a.log")
     }
 
     main_host().edit_disk(disk => { disk.failing_calls = [call] })

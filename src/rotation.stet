@@ -25,7 +25,11 @@ pub fn Rotation.refresh(
   // A copy is finished before its original is truncated, so after a truncation it needs another
   // look.
   var any_truncated = false
-  while refresh_tails(edit logs, now, edit warnings) { any_truncated = true }
+  open_copies(edit logs, now, edit warnings)  // This tries again where a search has failed.
+  while refresh_tails(edit logs, now, edit warnings) {
+    any_truncated = true
+    open_copies(edit logs, now, edit warnings)
+  }
 
   for lane in 0..logs.size {
     for at in reverse 0..logs[lane].tails.size {
@@ -52,9 +56,6 @@ fn refresh_tails(edit logs: [FollowedLog], now: MonotonicTime, edit warnings: Wa
         if logs[lane].refresh_tail(at, now, edit warnings) is :intact { continue }
         if are_originals {
           any_truncated = true
-
-          // If this fails, whatever is known to be lost gets reported.
-          open_copy(edit logs, lane, at, now) catch _ {}
         } else {
           // A newer copy has overwritten this one, and may be needed in this very round.
           _ = logs[lane].refresh_tail(at, now, edit warnings)
@@ -67,21 +68,58 @@ fn refresh_tails(edit logs: [FollowedLog], now: MonotonicTime, edit warnings: Wa
 }
 
 // The lines written just before a truncation may survive only in a copy that no pattern matches.
-fn open_copy(edit logs: [FollowedLog], lane: Size, at: Size, now: MonotonicTime) {
+fn open_copies(edit logs: [FollowedLog], now: MonotonicTime, edit warnings: Warnings) {
+  for lane in 0..logs.size {
+    for at in 0..logs[lane].tails.size {
+      if not logs[lane].tails[at].seeks_copy { continue }
+      found = find_copy(logs, lane, at) catch e {
+        if may_pass(e) {
+          warnings.failure(e.unquoted())
+          continue
+        }
+
+        none
+      }
+
+      logs[lane].tails[at].end_search()
+      if take found is some(source) { logs[lane].tails.push(Tail(source, now)) }
+    }
+  }
+}
+
+// Whether it's the disk or the system that has failed, and not a name that could never be read.
+fn may_pass(error: io.Error) -> Bool { error.reason is :other | :busy | :too_many }
+
+// Fails if there's no copy, but a file that couldn't be read for now may be one.
+fn find_copy(logs: [FollowedLog], lane: Size, at: Size) -> Source? {
   folder = folder_of(logs[lane].path)
-  bookmark = logs[lane].tails[at].bookmark
+  var failure: io.Error? = none
   for name in io.list_names(to_path(folder)) {
     path = "{folder}{name}"
     if not is_named_like_copy(path, logs[lane].path) { continue }
-    source = Source.open(path) catch _ { continue }
-    if logs.any(log => log.tails.any(tail => tail.source?.id == source.id)) { continue }
-    var sample = Bookmark()
-    sample.grow_to(source.file, source.file.size()) catch _ { continue }
-    if sample.size > bookmark.position and bookmark.agrees_with(sample, source.file) {
-      logs[lane].tails.push(Tail(source, now))
-      return
+    found = open_if_copy(path, logs[lane].tails[at].bookmark, logs) catch e {
+      if e is io.Error(cause) and may_pass(cause) { failure = cause }
+      continue
     }
+
+    if found is not none { return found }
   }
+
+  if failure is some(cause) { fail cause }
+  none
+}
+
+// Returns the file if it goes on past the bookmark, and isn't open already.
+fn open_if_copy(path: Str, bookmark: Bookmark, logs: [FollowedLog]) -> Source? {
+  source = Source.open(path)
+  if logs.any(log => log.tails.any(tail => tail.source?.id == source.id)) { return none }
+  var sample = Bookmark()
+  sample.grow_to(source.file, source.file.size())
+  if sample.size <= bookmark.position or not bookmark.agrees_with(sample, source.file) {
+    return none
+  }
+
+  source
 }
 
 // Another file that begins with the same bytes, and how large it has been seen to be. If it may be

@@ -37,6 +37,7 @@ pub type Tail {
   pub readonly is_on_first_line: Bool = true,
   pub readonly has_failed: Bool = false,  // if so, it counts as silent until it's refreshed
   pub readonly is_stale: Bool = false,    // whether it couldn't be looked at in the latest refresh
+  pub readonly seeks_copy: Bool = false,  // from its truncation until its folder has been searched
   was_truncated: Bool = false,
   last_stat: io.Stat? = none,
   sightings: Deque<Sighting> = Deque(),  // of the bytes that haven't been read
@@ -62,6 +63,7 @@ pub fn Tail.new(take source: Source, now: MonotonicTime) -> Tail {
 pub fn Tail.is_original(self) -> Bool { @standing is :original }
 pub fn Tail.set_standing(edit self, standing: Standing) { @standing = standing }
 pub fn Tail.mark_active(edit self, now: MonotonicTime) { @last_active = now }
+pub fn Tail.end_search(edit self) { @seeks_copy = false }
 
 pub fn Tail.is_gone(self) -> Bool {
   source = @source else return true
@@ -169,6 +171,7 @@ pub fn Tail.split_off(edit self, now: MonotonicTime) -> Tail {
   // Half a line may have looked like a copy by chance, and its ending is still to come.
   if @bookmark.salvage_half_line() { @standing = :original }
   @was_truncated = true
+  @seeks_copy = true
   @is_stale = false
   @last_active = now
   Tail(@source.take() else panic("only a file can be truncated"), now)
