@@ -318,6 +318,35 @@ test "a half-written line waits for its ending, and holds nobody up" with scenar
   })
 }
 
+type Millis = Int where 0 <= it < 3000
+type Frames = Int where 0 <= it <= 3
+data Written { service: Service, ms: Millis, frames: Frames, is_long: Bool }
+type Backlog = List<Written> where it.size <= 12
+
+test "a backlog is printed as a plain merge of its entries would be" (backlog: Backlog)
+    with scenarios {
+  var files: List<Text> = ["", ""], queues: List<List<(Int, List<Text>)>> = [[], []]
+  for number, written in backlog {
+    // Two long frames don't fit in one chunk.
+    frame = "\tat {number}{if written.is_long { "x".repeat(40_000) } else { "" }}\n"
+    lines = ["{1_578_304_800_000 + written.ms} {number}\n"] + List.filled(written.frames, frame)
+    files[Int(written.service)].add(lines.join(""))
+    queues[Int(written.service)].push((written.ms, lines))
+  }
+
+  var expected = "", latest = 0
+  while [0, 1].filter(at => not queues[at].is_empty()).min_by(at => queues[at][0].0) is some(at) {
+    (ms, lines) = queues[at].remove(0)
+    source = "{if ms < latest { "LATE" } else { "    " }} {Service.all[at].name}.log"
+    time = "2020-01-06 10:00:0{ms / 1000}.{(ms % 1000).zero_pad(3)}"
+    expected.add("{time} {source} | {lines[0]}")
+    for line in lines[1..] { expected.add("{" ".repeat(time.size)} {source} + {line}") }
+    latest = max(latest, ms)
+  }
+
+  expect_merged([("a.log", files[0]), ("b.log", files[1])], expected)
+}
+
 type Silence = empty | half_written | finished | deleted
 type Ticks = Int where 0 <= it <= 40
 type Writes = List<(Service, Ticks)> where 1 <= it.size <= 6
