@@ -34,6 +34,23 @@ pub type Dater {
 pub fn Dater.new(take style: Style) -> Dater { Dater { style } }
 
 pub fn Dater.role_of(edit self, line: [u8], now: Moment) -> Role {
+  // A frame never begins an entry, whatever it quotes. Nor does a deeper timestamp right after one.
+  claim if line.starts_with("\t") or line.starts_with("  ") {
+    result is :continues and @rejected_doubt is none
+  }
+
+  claim if old @rejected_doubt is none and old @usual_doubt is some(usual) {
+    if @find(line) is some(found) and found.doubt > usual { result is :continues }
+  }
+
+  // A quote leaves no mark on the log's time or layout.
+  claim if result is :continues {
+    @previous == old @previous and @usual_doubt == old @usual_doubt
+  }
+
+  // No time is believed that would make the next day's entries late.
+  claim if result is :begins(some(time)) { time - now <= 26h }
+
   doubt_above = @rejected_doubt.take()
   if @find(line) is some(found) and @resolve(found.stamp, now) is some(moment) {
     if @is_own_timestamp(found.doubt, doubt_above, moment) {
@@ -66,6 +83,8 @@ fn Dater.has_timestamp(self, line: [u8]) -> Bool {
 }
 
 fn Dater.find(self, raw: [u8]) -> Found? {
+  claim if raw.starts_with("\t") or raw.starts_with("  ") { result is none }
+
   line = raw.strip_prefix(byte_order_mark) else raw
   if line.has(display.escape) {
     @find_in_plain(display.without_colors(line))
