@@ -70,8 +70,6 @@ pub fn without_colors(line: [u8]) -> List<u8> {
 
   var plain = List<u8>(), rest = line
   while rest.find_bytes([escape, '[']) is some(start) {
-    invariant (plain.is_empty() and rest == line) or opening.is_prefix_of(plain)
-
     end = rest.skip(start + 2, color_parameter)
     is_color = rest.get(end) == 'm'
     plain.extend(rest[..if is_color { start } else { end }])

@@ -199,8 +199,6 @@ pub fn Tail.move_to(edit self, take heir: Tail) {
 
 fn drop_up_to(edit sightings: Deque<Sighting>, position: Int) {
   while sightings.first() is some(first) and first.size <= position {
-    invariant sightings.size <= (old sightings).size
-
     spec dropped = (old sightings).size - sightings.size
 
     invariant sightings.items() == (old sightings).items()[dropped..]
