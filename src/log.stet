@@ -26,6 +26,12 @@ pub fn FollowedLog.is_mid_line(self) -> Bool {
   not latest.unfinished_line().is_empty()
 }
 
+// Whether a file held only half a line, and the log has since gone on in a later one.
+pub fn FollowedLog.is_dead_end(self, at: Size) -> Bool {
+  @tails[at].unfinished_line().size == @tails[at].bookmark.size
+    and @tails[at + 1..].any(newer => newer.bookmark.position > 0)
+}
+
 // Reads from the oldest file that has more.
 pub fn FollowedLog.read(edit self, edit warnings: Warnings) -> Batch? {
   claim if result is some(batch) { is_whole(batch.lines) }

@@ -646,6 +646,23 @@ test "a replacement is judged by the longest of the files that it repeats" with 
   })
 }
 
+test "a cut line is joined after its log has been replaced by the same bytes" with scenarios {
+  following("a.log", process => {
+    is_in_place = each(true, false)
+    for text in List.filled(3, "1578304801 fi")
+        + List.filled(2, "1578304801 first\n1578304802 sec") {
+      if is_in_place { overwrite("a.log", "") }
+      wait(1s)
+      on_disk(() => io.save("a.log", text))
+      wait(1s)
+    }
+
+    overwrite("a.log", "ond\n")
+    wait(3s)
+    expect story(process) == "first second"
+  })
+}
+
 test "half a line that looked like a copy survives a truncation" with scenarios {
   following("a.log", process => {
     for text in ["1578304801 first\n", "1578304801 fi", "nal\n"] {
@@ -699,6 +716,20 @@ test "a copy that held only half a line isn't printed when it's overwritten" wit
   })
 }
 
+test "a line may begin as one that was never finished did" with scenarios {
+  following("a.log", process => {
+    for text in ["15783", "1600000000 first\n", "1578304802 sec", ""] {
+      overwrite("a.log", text)
+      wait(3s)
+    }
+
+    rename("a.log", "a.old")
+    append("a.log", "ond\n")
+    wait(3s)
+    expect story(process) == "first second!"
+  })
+}
+
 test "lines that are only alike are all printed" with scenarios {
   following("*.log", process => {
     for name in ["a.log", "b.log", "a-2.log"] { append(name, entry(1, "same")) }
@@ -714,7 +745,7 @@ test "lines that are only alike are all printed" with scenarios {
 }
 
 type Service = a | b
-type Step = write | write_half | write_frame | rename | copy_and_truncate | replace | idle
+type Step = write | write_half | write_frame | rename | copy_and_truncate | replace | save | idle
 
 // What one service has written, and the part of it that hasn't reached its file.
 data Writer { words: List<Text> = [], unflushed: Text = "" }
@@ -744,6 +775,8 @@ fn Writer.take_step(edit self, name: Str, step: Step, number: Int) {
       scenarios.remove_file(name)
       append(name, text)
     }
+    // The simulator empties a file that a scene removes. This leaves the old one as it was.
+    :save => on_disk(() => io.save("./{name}", io.read("./{name}")))
     :idle => wait(3s)
   }
 }
@@ -761,7 +794,7 @@ test "however two logs are written and rotated, each line comes out once and in 
 
     for number, (service, step, is_hurried) in steps {
       // The follower has to get a look at each generation of a log, or it can't know of it.
-      is_rotation = step is :rename | :copy_and_truncate | :replace
+      is_rotation = step is :rename | :copy_and_truncate | :replace | :save
       if is_rotation or not is_hurried { wait(1500ms) }
       writers[Int(service)].take_step("{service.name}.log", step, number)
     }

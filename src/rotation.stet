@@ -138,9 +138,10 @@ fn Rotation.judge(edit self, edit logs: [FollowedLog], lane: Size, at: Size) {
 
   // Carrying on from any but the longest would repeat what that one has.
   longest = relatives.max_by(relative => relative.size)
+  has_logs_name = logs[lane].tails[at].source?.path == logs[lane].path
   match longest?.place {
     some(:open(other_lane, other_at))
-        if is_heir(size, logs[other_lane].tails[other_at], other_lane == lane) => {
+        if is_heir(size, logs[other_lane].tails[other_at], other_lane == lane, has_logs_name) => {
       heir = logs[lane].tails.remove(at)
       moved_at = if other_lane == lane and other_at > at { other_at - 1 } else { other_at }
       logs[other_lane].tails[moved_at].move_to(heir)
@@ -155,7 +156,9 @@ fn Rotation.judge(edit self, edit logs: [FollowedLog], lane: Size, at: Size) {
 }
 
 // Whether an agreeing file of this size takes over from `other`, which it has outlived or replaced.
-fn is_heir(size: Int, other: Tail, is_same_log: Bool) -> Bool {
+fn is_heir(size: Int, other: Tail, is_same_log: Bool, has_logs_name: Bool) -> Bool {
+  // A replacement is where the log goes on, even if it has nothing new yet.
+  if is_same_log and has_logs_name and size == other.bookmark.size { return true }
   if other.source is none { return size > other.bookmark.position }
   is_same_log and size > other.bookmark.size
 }
@@ -169,6 +172,9 @@ fn Rotation.relatives(self, logs: [FollowedLog], lane: Size, at: Size) -> List<R
     if not may_repeat(source.path, log.path, log.dater.is_dated()) { continue }
     for other_at, other in log.tails {
       if other.standing is :copy or (other_lane == lane and not other.is_original()) { continue }
+
+      // A new line may begin as an abandoned one did, and mustn't take its place among the files.
+      if source.path == log.path and log.is_dead_end(other_at) { continue }
       if other.bookmark.agrees_with(sample, source.file) {
         found.push(Relative {
           place: :open(other_lane, other_at),
