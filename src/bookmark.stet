@@ -153,6 +153,10 @@ pub fn Bookmark.agrees_with(self, other: Bookmark, other_file: io.File) -> Bool 
   other.size < @position or @has_recent(other_file)
 }
 
+pub fn Bookmark.has_same_start_and_size(self, other: Bookmark) -> Bool {
+  @size == other.size and @head == other.head
+}
+
 // Takes up where the reading of another file with the same contents stopped.
 pub fn Bookmark.resume_from(edit self, other: Bookmark) {
   require other.position <= @size

@@ -82,6 +82,8 @@ pub fn FollowedLog.refresh_tail(
     match e {
       io.Error(cause) => warnings.failure(cause.unquoted())
       Truncated(_) => {
+        if @replaced_by(at) is some(original) { @tails[original].mark_truncated() }
+
         // An original stays behind without its file, so that its copy can be recognized.
         successor = @tails[at].split_off(now)
         if @tails[at].is_original() {
@@ -96,6 +98,15 @@ pub fn FollowedLog.refresh_tail(
   }
 
   :intact
+}
+
+// The earlier file that this one has replaced, if it has just the same bytes so far.
+fn FollowedLog.replaced_by(self, at: Size) -> Size? {
+  tail = @tails[at]
+  if tail.standing is not :copy or tail.source?.path != @path { return none }
+  @tails[..at].find_last_where(
+    older => older.is_original() and older.bookmark.has_same_start_and_size(tail.bookmark)
+  )
 }
 
 // Removes the files that their writers seem to be done with, so that their space can be freed.

@@ -635,6 +635,35 @@ test "a log that's replaced by a longer copy carries on where it was" with scena
   })
 }
 
+test "a service is still followed in its old file after an editor saves the log" with scenarios {
+  following("a.log", process => {
+    append("a.log", entry(1, "a1"))
+    wait(1s)
+    rename("a.log", "a.log~")
+    append("a.log", entry(1, "a1"))
+    wait(1s)
+    append("a.log~", entry(2, "a2"))
+    wait(3s)
+    expect story(process) == "a1 a2"
+  })
+}
+
+test "unseen lines are recovered after a log is replaced, and then copied and truncated"
+    with scenarios {
+  following("a.log", process => {
+    for _ in 0..2 {
+      on_disk(() => io.save("a.log", entry(1, "seen")))
+      wait(1s)
+    }
+
+    main_host().pause(1s)
+    append("a.log", entry(2, "unseen"))
+    copy_and_truncate("a.log")
+    wait(4s)
+    expect story(process) == "seen unseen"
+  })
+}
+
 test "a replacement is judged by the longest of the files that it repeats" with scenarios {
   following("a.log", process => {
     for text in ["15783", "1578304801 a1\n", "1578304801 a1\n"] {

@@ -157,10 +157,9 @@ fn Rotation.judge(edit self, edit logs: [FollowedLog], lane: Size, at: Size) {
 
 // Whether an agreeing file of this size takes over from `other`, which it has outlived or replaced.
 fn is_heir(size: Int, other: Tail, is_same_log: Bool, has_logs_name: Bool) -> Bool {
-  // A replacement is where the log goes on, even if it has nothing new yet.
-  if is_same_log and has_logs_name and size == other.bookmark.size { return true }
-  if other.source is none { return size > other.bookmark.position }
-  is_same_log and size > other.bookmark.size
+  // While a replacement has nothing new, the service may still be writing to the old file.
+  if other.source is not none { return is_same_log and size > other.bookmark.size }
+  size > other.bookmark.position or (is_same_log and has_logs_name and size == other.bookmark.size)
 }
 
 fn Rotation.relatives(self, logs: [FollowedLog], lane: Size, at: Size) -> List<Relative> {

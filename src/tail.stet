@@ -166,12 +166,17 @@ pub fn Tail.skip_to_last_chunk(edit self) {
   drop_up_to(edit @sightings, @bookmark.position)
 }
 
-// Gives up a file that has been truncated, and returns a Tail for what it holds now.
-pub fn Tail.split_off(edit self, now: MonotonicTime) -> Tail {
-  // Half a line may have looked like a copy by chance, and its ending is still to come.
-  if @bookmark.salvage_half_line() { @standing = :original }
+pub fn Tail.mark_truncated(edit self) {
   @was_truncated = true
   @seeks_copy = true
+}
+
+// Gives up a file that has been truncated, and returns a Tail for what it holds now.
+pub fn Tail.split_off(edit self, now: MonotonicTime) -> Tail {
+  @mark_truncated()
+
+  // Half a line may have looked like a copy by chance, and its ending is still to come.
+  if @bookmark.salvage_half_line() { @standing = :original }
   @is_stale = false
   @last_active = now
   Tail(@source.take() else panic("only a file can be truncated"), now)
