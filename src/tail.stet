@@ -47,6 +47,8 @@ pub type Tail {
     spans(@sightings.items(), @bookmark.position, @bookmark.size)
   }
 
+  claim if @source is not none and @last_stat is some(stat) { stat.size == @bookmark.size }
+
 // Whether the sightings' sizes rise from above `position` to `size`.
 spec fn spans(sightings: [Sighting], position: Int, size: Int) -> Bool {
   latest = sightings.last() else return position == size
@@ -95,6 +97,9 @@ pub fn Tail.take_unfinished_line(edit self) -> List<u8> {
 // Notes how far the file has grown, or fails with Truncated.
 pub fn Tail.refresh(edit self, now: MonotonicTime) {
   claim @bookmark.is_level_with(old @bookmark)
+  claim if succeeds and @source is not none {
+    last io.File.stat returned stat and @bookmark.size == stat.size
+  }
 
   // New bytes count as seen now, and the older ones keep their times.
   claim @sightings.items()
