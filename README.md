@@ -46,17 +46,40 @@ That's a guess, and it gets these wrong:
 - Two adjacent lines of a trace that each quote a later date as deep, as in `slot 2025-03-05 09:00:00 is taken`. The second becomes an entry.
 - A quote that's no deeper than the log's own timestamps, which also becomes an entry. `DETAIL: 2025-03-05 09:00:00 is taken` seems to have a level, and `Conflict: 2025-03-05 09:00:00 is taken` is only as deep as `web 2025-03-04 10:00:00`.
 - The first entry in a deeper layout, which is a `+` line. So are those after it, until two are adjacent, which never happens if every one has a trace.
+- An entry whose level is right-aligned with two or more spaces, which counts as indented.
 
 ## What's proved
-These hold of the merger (src/merge.stet) and the line buffer (src/lines.stet), for every input:
-- The lines that the merger is given for a log leave it in that order, with none dropped or repeated. That a closed log has no lines waiting is checked each time one is removed.
+**Merging** (src/merge.stet), for any lines and times that the merger is given:
+- A log's lines leave in the order they came, with none dropped or repeated.
+- An entry keeps the time that it was given. A continuation stays in its entry, unless that has been released, or has grown for 1 MiB or 10 seconds. It then begins a piece with the same time.
+- Only a complete entry is released. That's one that has another after it, or whose log has ended, or that hasn't grown for a tenth of the limit, or for the whole limit if half a line follows it.
+- An entry never overtakes a complete one that's next in another log and is earlier. Ties go by arrival, and then by log. Nothing is released while unread bytes could change what's next.
 - An entry is flagged late exactly when one with a later time was released before it.
-- Once the files have been read, the merger never waits while a log's next entry has been held for the limit.
-- While a live log has nothing to offer, nothing is released until some entry reaches the limit.
-- An entry never overtakes an earlier one that's next in another log and has an entry after it.
-- The line buffer passes on only whole lines, holds back only the unfinished one, and loses no byte.
+- While a live log has nothing to offer, nothing is released until some entry reaches the limit. Once every log has ended or has two entries waiting, nothing waits.
+
+**The limit** (src/follower.stet, src/run.stet and src/alarm.stet):
+- A round of following leaves no log's next entry waiting past the limit, unless it says that more is due.
+- The alarm is given the moment when the next entry reaches the limit, and the wait that it works out ends by then. The sleeping itself, which begins with a pause of 5 ms, is only tested.
+
+**Reading one file** (src/bookmark.stet, src/tail.stet and src/lines.stet). Those that speak of a file's bytes assume that it doesn't change during one look at it:
+- Each look at a file notes all of its growth. Each read passes on the next bytes, once and in order, as whole lines. It holds back only an unfinished line, and drops only NULs at a line's start. One that fails doesn't move on.
+- A file that has only grown is never taken for truncated. One that has shrunk, or changed in its first 16 KiB or the last 1 KiB that was read, always is when it's next compared. A change elsewhere isn't seen. That it's compared whenever its size or time changes is only tested.
+- A true copy passes the comparison with its original, unless one is empty, and a file that differs in those samples doesn't. A file that takes over goes on from the same byte, with the same half line.
+
+**From a file to the merger** (src/follower.stet and src/dating.stet):
+- Each log keeps its own lane in the merger, and a lane is removed only when it's empty. A batch of lines is added to its lane whole and in order.
+- A round of `--once` leaves no line waiting and no bytes counted as unread, unless it says that more is due. That count, which leaves out copies and files that have failed, is only tested.
+- An indented line never begins an entry. Nor does a deeper timestamp right after one, and a quote doesn't change the log's time or layout. No time over 26 hours ahead is believed.
+
+Each proof covers one step, and the calls that return. None rules out a panic: indexes, sums and a few conditions, such as that a file is long enough to take over, are checked at run time.
 
 ## What's only tested
-Everything around those two: reading timestamps, telling them from quoted dates, keeping traces whole, finding files, reading each byte once through rotation, waking on time, and printing. Generated writes and rotations run on a simulated machine. The scripts in test/ run the built program against a dozen concurrent writers and a large backlog.
+- **Rotation as a whole:** which files are compared, which takes over, when one is closed, and joining a line that truncation cuts. So it's tested, and not proved, that no entry is lost or repeated across rotations. Generated writes and rotations run on a simulated machine, with and without timestamps, and with each of the first calls on a file failing in turn.
+- **Timestamps:** finding and reading them, and how deep they are. Generated dates, fractions and offsets are read back in every built-in style.
+- **Waking on time:** on the simulated machine, generated entries come out within 20 ms of the limit.
+- **The loops that join the proved steps,** and telling the merger whether a log is live, in the middle of a line or ended.
+- **Finding files, `--from-end`, signals and printing,** including the labels and the `LATE` mark. A generated backlog's whole output is compared with a plain merge.
+
+The scripts in test/ run the built program against a dozen concurrent writers, and a large backlog with traces.
 
 Measured by hand, a dozen files with 1 GB and 8 million entries merge in 5 seconds and 35 MB of memory.
