@@ -549,6 +549,20 @@ test "a line that truncation cuts inside its level is joined" with scenarios {
   })
 }
 
+test "a line that truncation cuts inside its client's address is joined" with scenarios {
+  following("a.log", process => {
+    for text in [
+      "10.0.1.2 - - [06/Jan/2020:10:00:00 +0000] \"GET /\" 200\n19",
+      "2.168.1.2 - - [06/Jan/2020:10:00:01 +0000] \"GET /\" 502\n",
+    ] {
+      overwrite("a.log", text)
+      wait(3s)
+    }
+
+    expect story(process) == "200 502" and process.stdout().contains("| 192.168.1.2 ")
+  })
+}
+
 fn contents(name: Str) -> Text { scenarios.read_file(name) else panic("the file exists") }
 
 fn copy_and_truncate(name: Str) {
