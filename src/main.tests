@@ -563,6 +563,33 @@ test "a line that truncation cuts inside its client's address is joined" with sc
   })
 }
 
+const layouts = [
+  "2020-01-06 10:00:0~,500 ERROR failed",
+  "WARN [main] 2020-01-06 10:00:0~ slow",
+  "web [2020-01-06T10:00:0~Z] up",
+  "[Mon Jan 06 10:00:0~.25 2020] [core:error] up",
+  "1:M 16 Jan 2019 10:00:0~.123 * Ready",
+  "157830480~123456789 up",
+  `192.168.1.2 - bob [16/Jan/2019:10:00:0~ +0000] "GET /" 200`,
+  `level=info ts=2020-01-06T10:00:0~Z msg=up`,
+  `{"level":"error","time":"2020-01-06T10:00:0~Z","msg":"up"}`,
+]
+
+test "wherever truncation cuts a line, it's printed as it was written" with scenarios {
+  layout = each(layouts)
+  written = ["1", "2", "3"].map(second => layout.replace("~", second))
+  cut = each(1..=layout.size)
+  following("a.log", process => {
+    for text in ["{written[0]}\n{written[1][..cut]}", "{written[1][cut..]}\n{written[2]}\n"] {
+      overwrite("a.log", text)
+      wait(3s)
+    }
+
+    expect process.stdout().lines().map(line => line.cut_text(" | ").1 else line).join("\n")
+      == written.join("\n")
+  })
+}
+
 fn contents(name: Str) -> Text { scenarios.read_file(name) else panic("the file exists") }
 
 fn copy_and_truncate(name: Str) {
