@@ -71,11 +71,21 @@ pub fn Dater.role_of(edit self, line: [u8], now: Moment) -> Role {
 // Whether any line so far has had a timestamp.
 pub fn Dater.is_dated(self) -> Bool { @usual_doubt is not none }
 
-// Whether a line is the rest of one that was cut after `start`, and not a new entry. The end of a
-// level in capitals looks like a level itself, so the timestamp after it doesn't tell.
+// Whether a line is the rest of one that was cut after `start`, and not a new entry.
 pub fn Dater.is_rest_of(self, start: [u8], line: [u8]) -> Bool {
-  is_between_capitals = start.last() is some('A'..='Z') and line.first() is some('A'..='Z')
-  not @has_timestamp(line) or (is_between_capitals and not @has_timestamp(start))
+  if not @has_timestamp(line) { return true }
+
+  // A cut before the timestamp leaves it in the rest. A service that was restarted in the middle of
+  // a line would more likely begin the same way again.
+  if @has_timestamp(start) or line.starts_with(start) { return false }
+  whole = start + line
+  @has_timestamp(whole) and @time_of_day(whole) == @time_of_day(line)
+}
+
+// As it's written, so there's none for Unix time, whose last digits can look like another.
+fn Dater.time_of_day(self, line: [u8]) -> Duration? {
+  :calendar(written) = (try @find(line)).stamp else return none
+  written.since_midnight
 }
 
 fn Dater.has_timestamp(self, line: [u8]) -> Bool {

@@ -575,18 +575,21 @@ const layouts = [
   `{"level":"error","time":"2020-01-06T10:00:0~Z","msg":"up"}`,
 ]
 
-test "wherever truncation cuts a line, it's printed as it was written" with scenarios {
+test "wherever truncation cuts a line, it's printed as it was written or not at all"
+    with scenarios {
   layout = each(layouts)
   written = ["1", "2", "3"].map(second => layout.replace("~", second))
   cut = each(1..=layout.size)
+  is_finished = each(true, false)  // If not, the service was restarted.
+  rest = if is_finished { "{written[1][cut..]}\n" } else { "" }
   following("a.log", process => {
-    for text in ["{written[0]}\n{written[1][..cut]}", "{written[1][cut..]}\n{written[2]}\n"] {
+    for text in ["{written[0]}\n{written[1][..cut]}", "{rest}{written[2]}\n"] {
       overwrite("a.log", text)
       wait(3s)
     }
 
     expect process.stdout().lines().map(line => line.cut_text(" | ").1 else line).join("\n")
-      == written.join("\n")
+      == (if is_finished { written } else { [written[0], written[2]] }).join("\n")
   })
 }
 
