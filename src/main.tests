@@ -4,6 +4,7 @@ import server/scenarios {
   CommandResult, HostProcess, main_host, run_command, start_command, wait, write_file,
 }
 import sim
+import ./patterns { to_path }
 
 const api = """
   2020-01-06 10:00:01,500 ERROR failed
@@ -263,7 +264,9 @@ fn on_disk(change: fn() fails io.Error) {
   main_host().run_function(() => change() catch e { panic("{e}") })
 }
 
-fn append(name: Str, text: Str) { on_disk(() => file_details.append("./{name}", text, 0o644)) }
+fn append(name: Str, text: Str) {
+  on_disk(() => file_details.append(to_path(name), text, 0o644))
+}
 
 fn entry(second: Int, message: Str) -> Text { "{1_578_304_800 + second} {message}\n" }
 
@@ -446,7 +449,7 @@ test "it polls when the system has no watches left" with scenarios {
   })
 }
 
-fn rename(from: Str, to: Str) { on_disk(() => io.rename("./{from}", "./{to}")) }
+fn rename(from: Str, to: Str) { on_disk(() => io.rename(to_path(from), to_path(to))) }
 fn open_files() -> Int { main_host().edit_disk(disk => disk.open_count()) }
 
 test "a renamed log is finished before its successor, and isn't read again" with scenarios {
@@ -498,7 +501,7 @@ test "a deleted log is closed, and may come back" with scenarios {
 // Empties the file in place, as a shell's > does, and writes the text at an offset.
 fn overwrite(name: Str, text: Str, at: Int = 0) {
   on_disk(() => {
-    file = io.open_to_write("./{name}")
+    file = io.open_to_write(to_path(name))
     file.resize(0)
     file.write_at(at, text)
   })
@@ -636,6 +639,31 @@ test "a log with no timestamps isn't repeated when lines are recovered from its 
 
     wait(3s)
     expect story(process) == "seen0 unseen0 seen1 unseen1"
+  })
+}
+
+test "a copy in another folder isn't printed again" with scenarios {
+  following("**", process => {
+    on_disk(() => io.make_folders("old"))
+    append("a.log", entry(1, "a1"))
+    wait(1s)
+    append("old/a.log.1", contents("a.log"))
+    overwrite("a.log", entry(2, "a2"))
+    wait(3s)
+    expect story(process) == "a1 a2"
+  })
+}
+
+test "unseen lines are recovered from a copy beside a link's target" with scenarios {
+  following("a.log", process => {
+    write_file("service/out.log", entry(1, "seen"))
+    on_disk(() => file_details.make_symlink("service/out.log", "a.log"))
+    wait(1s)
+    main_host().pause(1s)
+    append("service/out.log", entry(2, "unseen"))
+    copy_and_truncate("service/out.log")
+    wait(4s)
+    expect story(process) == "seen unseen"
   })
 }
 
