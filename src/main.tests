@@ -667,6 +667,53 @@ test "unseen lines are recovered from a copy beside a link's target" with scenar
   })
 }
 
+// The service writes logs/web.log. links/a.log and logs/current.log lead to it, and alias to logs.
+table Reach    | patterns: Str                   | copy_folder: Str {
+  two_ways     | "./logs/web.log logs/web.log.*" | "logs"
+  roundabout   | "logs/*.log* links/../logs/*"   | "logs"
+  link         | "links/*"                       | "logs"
+  link_and_all | "links/* logs/*"                | "logs"
+  link_beside  | "logs/*"                        | "logs"
+  folder_link  | "alias/web.log logs/web.log.*"  | "logs"
+  archive      | "logs/web.log old/*"            | "old"
+  link_archive | "links/* old/*"                 | "old"
+}
+
+test "however a log and its copy are reached, each line comes out once" with scenarios {
+  (reach, is_dated, unseen) = (each(Reach.all), each(true, false), each(0..3))
+
+  // Without timestamps, the same lines in another folder may well be another service's.
+  if reach.copy_folder != "logs" and not is_dated { return }
+
+  following(reach.patterns, process => {
+    on_disk(() => {
+      for folder in ["logs", "links", "old"] { io.make_folders("./{folder}") }
+      file_details.make_symlink("../logs/web.log", "links/a.log")
+      file_details.make_symlink("web.log", "logs/current.log")
+      file_details.make_symlink("logs", "alias")
+    })
+
+    var words = List<Text>()
+    for _ in 0..3 {
+      for count in 0..=unseen {
+        word = "w{words.size}"
+        append("logs/web.log", if is_dated { entry(1, word) } else { "{word}\n" })
+        words.push(word)
+        if count == 0 {
+          wait(1500ms)
+          main_host().pause(1s)
+        }
+      }
+
+      overwrite("{reach.copy_folder}/web.log.1", contents("logs/web.log"))
+      overwrite("logs/web.log", "")
+      wait(4s)
+    }
+
+    expect story(process) == words.join(" ")
+  })
+}
+
 test "a copy is found past names that can't be read" with scenarios {
   following("a.log", process => {
     write_file("a.log-archive/old", "")
