@@ -6,6 +6,7 @@ import ./display { Display }
 import ./lines { is_whole }
 import ./log { FollowedLog }
 import ./merge { Hold, Merger, Supply, differ_only_at }
+import ./names { Name }
 import ./patterns { Match, Patterns }
 import ./rotation { Rotation }
 import ./styles { Styles }
@@ -34,7 +35,7 @@ pub type Follower {
 }
   // Each log has the lane at its own position, so that its entries get its label.
   claim @logs.size == @merger.lanes.size
-    and every lane, log in @logs { @merger.lanes[lane].path == log.path }
+    and every lane, log in @logs { @merger.lanes[lane].path == log.name.path }
 
 pub type Goal =
   | follow       // wait for silent files, up to the limit
@@ -85,7 +86,8 @@ pub fn Follower.discover(edit self, now: MonotonicTime) -> Set<Text> {
     }
 
     if not open.add(source.id) { continue }
-    lane = @logs.find_where(log => log.path == found.path) else @add_log(found)
+    lane = @logs.find_where(log => log.name.path == found.path) else @add_log(found, source.name)
+    @logs[lane].name.real_path = source.name.real_path  // A link may have been pointed elsewhere.
     @logs[lane].tails.push(Tail(source, now))
   }
 
@@ -94,11 +96,11 @@ pub fn Follower.discover(edit self, now: MonotonicTime) -> Set<Text> {
   scan.folders
 }
 
-fn Follower.add_log(edit self, found: Match) -> Size {
+fn Follower.add_log(edit self, found: Match, name: Name) -> Size {
   label = printf.replace_control_chars(found.label)
   dater = Dater(@styles.for_log(found.path, label))
-  @logs.push(FollowedLog { path: found.path, label, dater })
-  @merger.add_lane(proof_only(found.path))
+  @logs.push(FollowedLog { name, label, dater })
+  @merger.add_lane(proof_only(name.path))
   @has_matched = true
   @logs.size - 1
 }

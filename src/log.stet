@@ -3,6 +3,7 @@ import io
 import ./bookmark { Truncated }
 import ./dating { Dater }
 import ./lines { is_whole }
+import ./names { Name }
 import ./tail { Batch, Tail }
 import ./warnings { Warnings }
 
@@ -11,7 +12,7 @@ import ./warnings { Warnings }
 const linger = 5m
 
 pub data FollowedLog {
-  path: Text,
+  name: Name,
   label: Text,
   dater: Dater,
   tails: List<Tail> = [],  // oldest first
@@ -103,7 +104,7 @@ pub fn FollowedLog.refresh_tail(
 // The earlier file that this one has replaced, if it has just the same bytes so far.
 fn FollowedLog.replaced_by(self, at: Size) -> Size? {
   tail = @tails[at]
-  if tail.standing is not :copy or tail.source?.path != @path { return none }
+  if tail.standing is not :copy or tail.source?.name.path != @name.path { return none }
   @tails[..at].find_last_where(
     older => older.is_original() and older.bookmark.has_same_start_and_size(tail.bookmark)
   )

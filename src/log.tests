@@ -9,9 +9,11 @@ test "a truncation is a failure just if it takes bytes that were seen and not re
   now = MonotonicTime.distant_past()
   writer = io.open_to_write("a.log")
   writer.add("one\n")
+  source = Source.open("a.log")
   dater = Dater(Style { zone: zone.Zone.new_utc() })
-  var log = FollowedLog { path: "a.log", label: "a.log", dater }, warnings = Warnings()
-  log.tails.push(Tail(Source.open("a.log"), now))
+  var log = FollowedLog { name: source.name, label: "a.log", dater }
+  var warnings = Warnings()
+  log.tails.push(Tail(source, now))
   log.tails[0].set_standing(:original)
   expect log.refresh_tail(0, now, edit warnings) == :intact
 

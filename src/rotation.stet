@@ -3,14 +3,15 @@
 import io
 import ./bookmark { Bookmark, Truncated }
 import ./log { FollowedLog }
-import ./patterns { folder_of, name_of, to_path }
-import ./tail { FileId, Source, Tail }
+import ./names { Name, is_named_like_copy }
+import ./patterns { folder_of, to_path }
+import ./tail { FileId, Source, Tail, may_pass }
 import ./warnings { Warnings }
 
 const max_remembered = 256
 
 // A file that has been closed.
-data Memory { path: Text, id: FileId?, is_dated: Bool, bookmark: Bookmark }
+data Memory { name: Name, id: FileId?, is_dated: Bool, bookmark: Bookmark }
 
 pub type Rotation { remembered: Deque<Memory> = Deque() }
 
@@ -73,12 +74,8 @@ fn open_copies(edit logs: [FollowedLog], now: MonotonicTime, edit warnings: Warn
     for at in 0..logs[lane].tails.size {
       if not logs[lane].tails[at].seeks_copy { continue }
       found = find_copy(logs, lane, at) catch e {
-        if may_pass(e) {
-          warnings.failure(e.unquoted())
-          continue
-        }
-
-        none
+        warnings.failure(e.unquoted())
+        continue
       }
 
       logs[lane].tails[at].end_search()
@@ -87,22 +84,26 @@ fn open_copies(edit logs: [FollowedLog], now: MonotonicTime, edit warnings: Warn
   }
 }
 
-// Whether it's the disk or the system that has failed, and not a name that could never be read.
-fn may_pass(error: io.Error) -> Bool { error.reason is :other | :busy | :too_many }
-
 // Fails if there's no copy, but a file that couldn't be read for now may be one.
 fn find_copy(logs: [FollowedLog], lane: Size, at: Size) -> Source? {
-  folder = folder_of(logs[lane].path)
   var failure: io.Error? = none
-  for name in io.list_names(to_path(folder)) {
-    path = "{folder}{name}"
-    if not is_named_like_copy(path, logs[lane].path) { continue }
-    found = open_if_copy(path, logs[lane].tails[at].bookmark, logs) catch e {
-      if e is io.Error(cause) and may_pass(cause) { failure = cause }
+  for original in [logs[lane].name.path[..], logs[lane].name.real_path[..]] {
+    folder = folder_of(original)
+    listing = io.list_names(to_path(folder)) catch e {
+      if may_pass(e) { failure = e }
       continue
     }
 
-    if found is not none { return found }
+    for name in listing {
+      path = "{folder}{name}"
+      if not is_named_like_copy(path, original) { continue }
+      found = open_if_copy(path, logs[lane].tails[at].bookmark, logs) catch e {
+        if e is io.Error(cause) and may_pass(cause) { failure = cause }
+        continue
+      }
+
+      if found is not none { return found }
+    }
   }
 
   if failure is some(cause) { fail cause }
@@ -138,7 +139,7 @@ fn Rotation.judge(edit self, edit logs: [FollowedLog], lane: Size, at: Size) {
 
   // Carrying on from any but the longest would repeat what that one has.
   longest = relatives.max_by(relative => relative.size)
-  has_logs_name = logs[lane].tails[at].source?.path == logs[lane].path
+  has_logs_name = logs[lane].tails[at].source?.name.path == logs[lane].name.path
   match longest?.place {
     some(:open(other_lane, other_at))
         if is_heir(size, logs[other_lane].tails[other_at], other_lane == lane, has_logs_name) => {
@@ -168,18 +169,19 @@ fn Rotation.relatives(self, logs: [FollowedLog], lane: Size, at: Size) -> List<R
 
   var found = List<Relative>()
   for other_lane, log in logs {
-    if not may_repeat(source.path, log.path, log.dater.is_dated()) { continue }
+    if not source.name.may_repeat(log.name, log.dater.is_dated()) { continue }
+    has_logs_name = source.name.path == log.name.path
     for other_at, other in log.tails {
       if other.standing is :copy or (other_lane == lane and not other.is_original()) { continue }
 
       // A new line may begin as an abandoned one did, and mustn't take its place among the files.
-      if source.path == log.path and log.is_dead_end(other_at) { continue }
+      if has_logs_name and log.is_dead_end(other_at) { continue }
       if other.bookmark.agrees_with(sample, source.file) {
         found.push(Relative {
           place: :open(other_lane, other_at),
           size: other.bookmark.size,
           // A replacement doesn't wait, since a deleted file on a network disk never answers again.
-          may_be_longer: other.is_stale and source.path != log.path,
+          may_be_longer: other.is_stale and not has_logs_name,
         })
       }
     }
@@ -187,7 +189,7 @@ fn Rotation.relatives(self, logs: [FollowedLog], lane: Size, at: Size) -> List<R
 
   for index, memory in @remembered {
     has_returned = memory.is_dated and memory.id == source.id
-    if not has_returned and not may_repeat(source.path, memory.path, memory.is_dated) { continue }
+    if not has_returned and not source.name.may_repeat(memory.name, memory.is_dated) { continue }
     if memory.bookmark.agrees_with(sample, source.file) {
       found.push(Relative { place: :remembered(index), size: memory.bookmark.size })
     }
@@ -200,35 +202,9 @@ fn Rotation.remember(edit self, log: FollowedLog, closed: Tail) {
   if not closed.is_original() { return }
   if @remembered.size == max_remembered { @remembered.pop_front() }
   @remembered.push_back(Memory {
-    path: log.path,
+    name: log.name,
     id: closed.source?.id,
     is_dated: log.dater.is_dated(),
     bookmark: closed.bookmark,
   })
-}
-
-// Equal bytes aren't enough to make a copy. Two services may write the same lines, and so may one
-// service twice over if its lines have no timestamps.
-fn may_repeat(path: Str, original: Str, is_dated: Bool) -> Bool {
-  if path == original { is_dated } else { is_named_like_copy(path, original) }
-}
-
-// Beside app.log, that's a name such as app.log.1, app.log.bak, app.1.log or app-2027-01-06.log.
-fn is_named_like_copy(path: Str, original: Str) -> Bool {
-  if folder_of(path) != folder_of(original) { return false }
-  if path.strip_prefix(original) is some(suffix) {
-    return suffix.get(0) is some('.' | '-' | '_' | '~')
-  }
-
-  (stem, some(extension)) = name_of(original).cut_last('.') else return false
-  middle = name_of(path).strip_prefix(stem)?.strip_suffix(".{extension}") else return false
-  middle.bytes is ['.' | '-' | '_', '0'..='9', ..]
-}
-
-test "which names are like a copy's" {
-  expect is_named_like_copy(
-    each("a.log.1", "a.log-20270106", "a.1.log", "a-2027-01-06.log"),
-    "a.log",
-  )
-  expect not is_named_like_copy(each("a.log", "a.logs", "a2.log", "a-b.log", "x/a.log.1"), "a.log")
 }

@@ -3,6 +3,7 @@ import file_details
 import io
 import ./bookmark { Bookmark }
 import ./lines { is_whole }
+import ./names { Name }
 import ./patterns { to_path }
 
 const chunk_bytes = 64 << 10
@@ -18,13 +19,23 @@ pub fn id_of(stat: io.Stat) -> FileId { (stat.device, stat.inode) }
 
 pub data Batch { lines: List<u8>, seen: MonotonicTime }
 
-// `path` is the name that it was opened by, which for a copy isn't its log's.
-pub data Source { file: io.File, id: FileId, path: Text }
+// `name` is what it was opened by, which for a copy isn't its log's.
+pub data Source { file: io.File, id: FileId, name: Name }
 
 pub fn Source.open(path: Str) -> Source {
   file = file_details.open_regular_file(to_path(path))
-  Source { id: id_of(file.stat()), file, path }
+
+  // Some files can be read but have no real path, such as a deleted one that's named through /proc.
+  real_path = io.real_path(to_path(path)) catch e {
+    if may_pass(e) { fail e }
+    "{path}"
+  }
+
+  Source { id: id_of(file.stat()), file, name: Name { path, real_path } }
 }
+
+// Whether it's the disk or the system that has failed, and not a name that could never be read.
+pub fn may_pass(error: io.Error) -> Bool { error.reason is :other | :busy | :too_many }
 
 // Only an original is read. A copy is judged again whenever it grows.
 pub type Standing = unjudged | copy | original

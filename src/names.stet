@@ -1,0 +1,47 @@
+// Tells from their names whether one file may be a copy of another.
+import ./patterns { folder_of, name_of }
+
+// A file's path as it was found, and with its links resolved. Rotation may go by either.
+pub data Name { path: Text, real_path: Text }
+
+// Equal bytes aren't enough to make a copy. Two services may write the same lines, and so may one
+// service twice over if its lines have no timestamps.
+pub fn Name.may_repeat(self, original: Name, is_dated: Bool) -> Bool {
+  if @path == original.path { return is_dated }
+  may_be_copy(@path, original.path, is_dated)
+    or may_be_copy(@real_path, original.real_path, is_dated)
+}
+
+fn may_be_copy(path: Str, original: Str, is_dated: Bool) -> Bool {
+  is_named_like_copy(path, original)
+    or (is_dated and is_named_like_copy(name_of(path), name_of(original)))
+}
+
+// Beside app.log, that's a name such as app.log.1, app.log.bak, app.1.log or app-2027-01-06.log.
+pub fn is_named_like_copy(path: Str, original: Str) -> Bool {
+  if folder_of(path) != folder_of(original) { return false }
+  if path.strip_prefix(original) is some(suffix) {
+    return suffix.get(0) is some('.' | '-' | '_' | '~')
+  }
+
+  (stem, some(extension)) = name_of(original).cut_last('.') else return false
+  middle = name_of(path).strip_prefix(stem)?.strip_suffix(".{extension}") else return false
+  middle.bytes is ['.' | '-' | '_', '0'..='9', ..]
+}
+
+test "which names are like a copy's" {
+  expect is_named_like_copy(
+    each("a.log.1", "a.log-20270106", "a.1.log", "a-2027-01-06.log"),
+    "a.log",
+  )
+  expect not is_named_like_copy(each("a.log", "a.logs", "a2.log", "a-b.log", "x/a.log.1"), "a.log")
+}
+
+test "a file in another folder may be a copy only by its name and its timestamps" {
+  original = Name { path: "a/x.log", real_path: "/a/x.log" }
+  for (path, is_copy) in [("b/x.log.1", true), ("b/x.log", false), ("b/y.log.1", false)] {
+    name = Name { path, real_path: "/{path}" }
+    expect name.may_repeat(original, is_dated: true) == is_copy
+    expect not name.may_repeat(original, is_dated: false)
+  }
+}
