@@ -783,6 +783,19 @@ test "unseen lines are recovered after a log is replaced, and then copied and tr
   })
 }
 
+test "a copy that's renamed over its log carries on as that log" with scenarios {
+  following("a.log*", process => {
+    append("a.log", entry(1, "a1"))
+    wait(1s)
+    append("a.log.tmp", contents("a.log"))
+    wait(1s)
+    rename("a.log.tmp", "a.log")
+    append("a.log", entry(2, "a2"))
+    wait(3s)
+    expect story(process) == "a1 a2" and not process.stdout().contains("a.log.tmp")
+  })
+}
+
 test "a replacement is judged by the longest of the files that it repeats" with scenarios {
   following("a.log", process => {
     for text in ["15783", "1578304801 a1\n", "1578304801 a1\n"] {
