@@ -906,7 +906,18 @@ test "lines that are only alike are all printed" with scenarios {
 }
 
 type Service = a | b
-type Step = write | write_half | write_frame | rename | copy_and_truncate | replace | save | idle
+
+type Step =
+  | write
+  | write_half
+  | write_frame
+  | rename
+  | rename_with_spare
+  | copy_and_truncate
+  | replace
+  | save
+  | save_slowly
+  | idle
 
 // What one service has written, and the part of it that hasn't reached its file.
 data Writer { words: List<Text> = [], unflushed: Text = "" }
@@ -927,6 +938,13 @@ fn Writer.take_step(edit self, name: Str, step: Step, number: Int) {
       rename(name, "{name}.{number}")
       append(name, "")
     }
+    :rename_with_spare => {
+      append(name, replace(edit @unflushed, ""))
+      append("{name}.new", "")
+      wait(1s)
+      rename(name, "{name}.{number}")
+      rename("{name}.new", name)
+    }
     :copy_and_truncate => {
       append("{name}.{number}", contents(name))
       overwrite(name, "")
@@ -938,6 +956,11 @@ fn Writer.take_step(edit self, name: Str, step: Step, number: Int) {
     }
     // The simulator empties a file that a scene removes. This leaves the old one as it was.
     :save => on_disk(() => io.save("./{name}", io.read("./{name}")))
+    :save_slowly => {
+      append("{name}.tmp", contents(name))
+      wait(1s)
+      rename("{name}.tmp", name)
+    }
     :idle => wait(3s)
   }
 }
@@ -955,7 +978,7 @@ test "however two logs are written and rotated, each line comes out once and in 
 
     for number, (service, step, is_hurried) in steps {
       // The follower has to get a look at each generation of a log, or it can't know of it.
-      is_rotation = step is :rename | :copy_and_truncate | :replace | :save
+      is_rotation = step is not :write | :write_half | :write_frame | :idle
       if is_rotation or not is_hurried { wait(1500ms) }
       writers[Int(service)].take_step("{service.name}.log", step, number)
     }
@@ -970,6 +993,9 @@ test "however two logs are written and rotated, each line comes out once and in 
       own = printed.words().filter(word => word.starts_with(service.name))
       expect own.join(" ") == writers[Int(service)].words.join(" ")
     }
+
+    // Each line has its own log's label, and a word that begins with that label.
+    for line in process.stdout().lines() { expect line.contains(" {line[29..].cut(' ').0}-") }
   })
 }
 
