@@ -32,7 +32,7 @@ Entries and times:
 Files:
 - It starts with what the files already hold, since an outage has usually begun before anyone looks. `--from-end` skips that.
 - Only regular files are followed, through links if need be. Names that end in .gz, .bz2, .xz, .zst, .lz4 or .zip are left out.
-- A rotated file keeps its log's label. One that was rotated before the program started is a log of its own.
+- A rotated file keeps its log's label. One that was rotated before the program started is a log of its own. An empty file or a copy that's named after a log, such as app.log.tmp, joins that log if it's renamed over it.
 - A file that no longer matches is closed after five quiet minutes, provided that it's deleted or its successor has been written to. The last 256 that were closed are recognized if they come back.
 - A file is a copy, and isn't printed, while its bytes repeat those of a log that it's named after, as app.log.1 and app-2.log are after app.log. A link has its target's name too. Unless the log has timestamps, both have to be in one folder. Once it differs, it's printed from its start. Only its first 16 KiB and one later sample are compared. While the log can't be looked at, its copy waits. If the log has never been read, the copy is a log of its own.
 - A log with timestamps that's replaced by the same bytes and more carries on where it was. One that's edited in any other way is read as new. While the replacement only repeats an earlier file of the log, nothing of it is printed, and the old file is still followed.

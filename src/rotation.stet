@@ -5,7 +5,7 @@ import ./bookmark { Bookmark, Truncated }
 import ./log { FollowedLog }
 import ./names { Name, is_named_like_copy }
 import ./patterns { folder_of, to_path }
-import ./tail { FileId, Source, Tail, may_pass }
+import ./tail { FileId, Source, Tail, id_of, may_pass }
 import ./warnings { Warnings }
 
 const max_remembered = 256
@@ -34,8 +34,15 @@ pub fn Rotation.refresh(
 
   for lane in 0..logs.size {
     for at in reverse 0..logs[lane].tails.size {
-      if logs[lane].tails[at].standing is :copy and not any_truncated { continue }
-      @judge(edit logs, lane, at) catch e { warnings.failure(e.unquoted()) }
+      if logs[lane].tails[at].is_original() or logs[lane].tails[at].bookmark.size == 0 { continue }
+      {
+        (home, home_at) = move_home(edit logs, lane, at)
+        if logs[home].tails[home_at].standing is :unjudged or any_truncated {
+          @judge(edit logs, home, home_at)
+        }
+      } catch e {
+        warnings.failure(e.unquoted())
+      }
     }
   }
 
@@ -123,6 +130,31 @@ fn open_if_copy(path: Str, bookmark: Bookmark, logs: [FollowedLog]) -> Source? {
   source
 }
 
+// A file that was prepared under a name such as app.log.tmp, and renamed to app.log before any of
+// it was read, belongs to that log. Returns where it is now.
+fn move_home(edit logs: [FollowedLog], lane: Size, at: Size) -> (Size, Size) {
+  source = logs[lane].tails[at].source else panic("only an original outlives its file")
+  home = renamed_to(logs, source) else return (lane, at)
+  var tail = logs[lane].tails.remove(at)
+  tail.rename(logs[home].name)
+  logs[home].tails.push(tail)
+  (home, logs[home].tails.size - 1)
+}
+
+fn renamed_to(logs: [FollowedLog], source: Source) -> Size? {
+  for lane, log in logs {
+    if source.name.path == log.name.path { continue }
+    if not source.name.may_repeat(log.name, log.dater.is_dated()) { continue }
+    stat = io.stat(to_path(log.name.path)) catch e {
+      if may_pass(e) { fail e } else { none }
+    }
+
+    if stat is some(found) and id_of(found) == source.id { return lane }
+  }
+
+  none
+}
+
 // Another file that begins with the same bytes, and how large it has been seen to be. If it may be
 // longer by now, its copy would seem to have lines of its own.
 data Relative { place: Place, size: Int, may_be_longer: Bool = false }
@@ -132,8 +164,6 @@ type Place = open(lane: Size, at: Size) | remembered(Size)
 fn Rotation.judge(edit self, edit logs: [FollowedLog], lane: Size, at: Size) {
   standing = logs[lane].tails[at].standing
   size = logs[lane].tails[at].bookmark.size
-  if standing is :original or size == 0 { return }
-
   relatives = @relatives(logs, lane, at)
   if relatives.any(relative => relative.may_be_longer) { return }
 

@@ -78,6 +78,10 @@ pub fn Tail.set_standing(edit self, standing: Standing) { @standing = standing }
 pub fn Tail.mark_active(edit self, now: MonotonicTime) { @last_active = now }
 pub fn Tail.end_search(edit self) { @seeks_copy = false }
 
+pub fn Tail.rename(edit self, name: Name) {
+  if edit @source is some(source) { source.name = name }
+}
+
 pub fn Tail.is_gone(self) -> Bool {
   source = @source else return true
   file_details.metadata_of(source.file).links == 0
