@@ -1,0 +1,37 @@
+import system { FakeDisk }
+import zone
+import ./dating { Dater, Style }
+
+with Fs, Disk, FileInfo, FileControl = FakeDisk.new()
+
+data Outcome { lines: Text, has_failure: Bool }
+
+// Follows a log that's copied and truncated while part of it is still unread, as a backlog is. Each
+// number is a count of the first bytes of `text`. The log then goes on with `next`.
+fn rotated(text: Str, read: Int, copied: Int, seen: Int, next: Str) -> Outcome {
+  now = MonotonicTime.distant_past()
+  writer = io.open_to_write("a.log")
+  source = Source.open("a.log")
+  dater = Dater(Style { zone: zone.Zone.new_utc() })
+  var logs = [FollowedLog { name: source.name, label: "a.log", dater }]
+  var rotation = Rotation(), warnings = Warnings(), lines = List<u8>()
+  logs[0].tails.push(Tail(source, now))
+
+  writer.add(text[..read])
+  rotation.refresh(edit logs, now, edit warnings)
+  while logs[0].read(edit warnings) is some(batch) { lines.extend(batch.lines) }
+  writer.add(text[read..seen])
+  rotation.refresh(edit logs, now, edit warnings)
+
+  io.save("a.log.1", text[..copied])
+  writer.resize(0)
+  writer.write_at(0, next)
+  rotation.refresh(edit logs, now, edit warnings)
+  while logs[0].read(edit warnings) is some(batch) { lines.extend(batch.lines) }
+  Outcome { lines: lines.utf8_lossy(), has_failure: warnings.has_failure }
+}
+
+test "a line that was seen after the copy was made is reported as lost" {
+  expect rotated("one\ntwo\nsix\n", read: 4, copied: 8, seen: 12, next: "ten\n")
+    == Outcome { lines: "one\ntwo\nten\n", has_failure: true }
+}
