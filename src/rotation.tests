@@ -35,3 +35,19 @@ test "a line that was seen after the copy was made is reported as lost" {
   expect rotated("one\ntwo\nsix\n", read: 4, copied: 8, seen: 12, next: "ten\n")
     == Outcome { lines: "one\ntwo\nten\n", has_failure: true }
 }
+
+test "each byte that was seen is read or reported, and no line is joined across a gap" {
+  // Only the start has a capital. A log that begins again with all that it held has just grown.
+  text = "One\ntwo\nsix\n"
+  read = each(1..=text.size)
+  seen = each(read..=text.size)
+  copied = each(0..=text.size)
+  kept = max(read, copied)
+  written = max(seen, copied)
+  next = "{text[written..]}ten\n"
+
+  is_lost = kept < written
+  whole_end = (text[..kept].find_last('\n') else -1) + 1
+  lines = text[..if is_lost { whole_end } else { kept }] + next
+  expect rotated(text, read, copied, seen, next) == Outcome { lines, has_failure: is_lost }
+}
