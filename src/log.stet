@@ -145,9 +145,13 @@ pub fn FollowedLog.report_unfinished_line(self, tail: Tail, edit warnings: Warni
 
 pub fn FollowedLog.report_losses(self, edit warnings: Warnings) {
   for tail in @tails {
-    lost = tail.bookmark.size - tail.bookmark.position
-    if tail.source is none and lost > 0 {
-      warnings.failure("{@label}: it was truncated with {lost.with_noun("byte", "bytes")} unread")
+    if tail.source is none {
+      @report_loss(tail.bookmark.size - tail.bookmark.position, edit warnings)
     }
   }
+}
+
+pub fn FollowedLog.report_loss(self, lost: Int, edit warnings: Warnings) {
+  if lost <= 0 { return }
+  warnings.failure("{@label}: it was truncated with {lost.with_noun("byte", "bytes")} unread")
 }

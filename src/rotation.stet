@@ -38,7 +38,7 @@ pub fn Rotation.refresh(
       {
         (home, home_at) = move_home(edit logs, lane, at)
         if logs[home].tails[home_at].standing is :unjudged or any_truncated {
-          @judge(edit logs, home, home_at)
+          @judge(edit logs, home, home_at, edit warnings)
         }
       } catch e {
         warnings.failure(e.unquoted())
@@ -161,7 +161,13 @@ data Relative { place: Place, size: Int, may_be_longer: Bool = false }
 type Place = open(lane: Size, at: Size) | remembered(Size)
 
 // Decides whether a file has new contents, only repeats others, or carries on from them.
-fn Rotation.judge(edit self, edit logs: [FollowedLog], lane: Size, at: Size) {
+fn Rotation.judge(
+  edit self,
+  edit logs: [FollowedLog],
+  lane: Size,
+  at: Size,
+  edit warnings: Warnings,
+) {
   standing = logs[lane].tails[at].standing
   size = logs[lane].tails[at].bookmark.size
   relatives = @relatives(logs, lane, at)
@@ -173,6 +179,10 @@ fn Rotation.judge(edit self, edit logs: [FollowedLog], lane: Size, at: Size) {
   match longest?.place {
     some(:open(other_lane, other_at))
         if is_heir(size, logs[other_lane].tails[other_at], other_lane == lane, has_logs_name) => {
+      // What was written between a copy and the truncation is in neither file.
+      lost = logs[other_lane].tails[other_at].bookmark.size - size
+      logs[other_lane].report_loss(lost, edit warnings)
+
       heir = logs[lane].tails.remove(at)
       moved_at = if other_lane == lane and other_at > at { other_at - 1 } else { other_at }
       logs[other_lane].tails[moved_at].move_to(heir)

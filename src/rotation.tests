@@ -44,7 +44,9 @@ test "each byte that was seen is read or reported, and no line is joined across 
   copied = each(0..=text.size)
   kept = max(read, copied)
   written = max(seen, copied)
-  next = "{text[written..]}ten\n"
+
+  // No time passes here, so only the size shows a change.
+  next = "{text[written..]}a longer line\n"
 
   is_lost = kept < written
   whole_end = (text[..kept].find_last('\n') else -1) + 1

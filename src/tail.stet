@@ -49,7 +49,7 @@ pub type Tail {
   pub readonly has_failed: Bool = false,  // if so, it counts as silent until it's refreshed
   pub readonly is_stale: Bool = false,    // whether it couldn't be looked at in the latest refresh
   pub readonly seeks_copy: Bool = false,  // from its truncation until its folder has been searched
-  was_truncated: Bool = false,
+  was_truncated: Bool = false,            // with no known gap after this file's end
   last_stat: io.Stat? = none,
   sightings: Deque<Sighting> = Deque(),  // of the bytes that haven't been read
 }
@@ -213,12 +213,12 @@ pub fn Tail.resume_from(edit self, bookmark: Bookmark) {
   drop_up_to(edit @sightings, bookmark.position)
 }
 
-// Carries on in a file that has the same contents, and more.
+// Carries on in a file that has the same contents, at least as far as they've been read.
 pub fn Tail.move_to(edit self, take heir: Tail) {
   claim @bookmark.is_level_with(old @bookmark) and @bookmark.size == (old heir).bookmark.size
 
   heir.resume_from(@bookmark)
-  heir.was_truncated = @was_truncated
+  heir.was_truncated = @was_truncated and heir.bookmark.size >= @bookmark.size
   self = heir
 }
 
