@@ -5,16 +5,20 @@ import ./tail { Source }
 
 with Fs, Disk, FileInfo, FileControl = FakeDisk.new()
 
+fn open_log(now: MonotonicTime) -> FollowedLog {
+  source = Source.open("a.log")
+  dater = Dater(Style { zone: zone.Zone.new_utc() })
+  var log = FollowedLog { name: source.name, label: "a.log", dater }
+  log.tails.push(Tail(source, now))
+  log.tails[0].set_standing(:original)
+  log
+}
+
 test "a truncation is a failure just if it takes bytes that were seen and not read" {
   now = MonotonicTime.distant_past()
   writer = io.open_to_write("a.log")
   writer.add("one\n")
-  source = Source.open("a.log")
-  dater = Dater(Style { zone: zone.Zone.new_utc() })
-  var log = FollowedLog { name: source.name, label: "a.log", dater }
-  var warnings = Warnings()
-  log.tails.push(Tail(source, now))
-  log.tails[0].set_standing(:original)
+  var log = open_log(now), warnings = Warnings()
   expect log.refresh_tail(0, now, edit warnings) == :intact
 
   is_read = each(true, false)
@@ -23,4 +27,15 @@ test "a truncation is a failure just if it takes bytes that were seen and not re
   expect log.refresh_tail(0, now, edit warnings) == :truncated
   log.report_losses(edit warnings)
   expect warnings.has_failure == not is_read
+}
+
+test "one failed call doesn't close a renamed file that its service may still write to" {
+  now = MonotonicTime.distant_past()
+  io.save("a.log", "")
+  var log = open_log(now), warnings = Warnings()
+  io.rename("a.log", "a.old")
+  expect log.refresh_tail(0, now, edit warnings) == :intact
+
+  FileInfo.stat_of.answer_next(:failed(:other))
+  expect log.close_abandoned(now + 1h, edit warnings).is_empty()
 }
