@@ -39,3 +39,26 @@ test "one failed call doesn't close a renamed file that its service may still wr
   FileInfo.stat_of.answer_next(:failed(:other))
   expect log.close_abandoned(now + 1h, edit warnings).is_empty()
 }
+
+test "a quiet file is closed silently only if it's deleted or its successor is in use" {
+  (is_deleted, successor) = (each(false, true), each("", "new\n"))
+  (refresh_fails, check_fails) = (each(false, true), each(false, true))
+  now = MonotonicTime.distant_past()
+  io.save("a.log", "")
+  var log = open_log(now), warnings = Warnings()
+  if is_deleted { io.remove("a.log") } else { io.rename("a.log", "a.old") }
+  io.save("a.log", successor)
+  log.tails.push(Tail(Source.open("a.log"), now + 1h))
+  expect log.refresh_tail(1, now + 1h, edit warnings) == :intact
+
+  if refresh_fails { Disk.failing_calls = [0] }
+  expect log.refresh_tail(0, now + 1h, edit warnings) == :intact
+  if check_fails and successor.is_empty() { FileInfo.stat_of.answer_next(:failed(:other)) }
+  is_closed = not log.close_abandoned(now + 1h, edit warnings).is_empty()
+
+  is_done_with = is_deleted or not successor.is_empty()
+  if is_closed { expect is_done_with or warnings.has_failure }
+
+  // A deleted file on a network disk fails every call.
+  if is_done_with and (refresh_fails or not check_fails) { expect is_closed }
+}
