@@ -134,7 +134,8 @@ fn FollowedLog.is_abandoned(self, at: Size, now: MonotonicTime) -> Bool {
 
   // On a network disk, a file that has been deleted gives only errors, which `refresh` has
   // reported.
-  @tails[at + 1..].any(newer => newer.bookmark.size > 0) or (tail.is_gone() catch _ { true })
+  @tails[at + 1..].any(newer => newer.bookmark.size > 0)
+    or (tail.is_gone() catch _ { tail.is_stale })
 }
 
 // Half a line isn't an entry, but it may be a service's last words.

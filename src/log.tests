@@ -51,8 +51,9 @@ test "a quiet file is closed silently only if it's deleted or its successor is i
   log.tails.push(Tail(Source.open("a.log"), now + 1h))
   expect log.refresh_tail(1, now + 1h, edit warnings) == :intact
 
-  if refresh_fails { Disk.failing_calls = [0] }
+  if refresh_fails { Disk.stat_file.answer_next(:failed(:other)) }
   expect log.refresh_tail(0, now + 1h, edit warnings) == :intact
+  expect warnings.has_failure == refresh_fails
   if check_fails and successor.is_empty() { FileInfo.stat_of.answer_next(:failed(:other)) }
   is_closed = not log.close_abandoned(now + 1h, edit warnings).is_empty()
 
