@@ -164,6 +164,22 @@ test "a log may start with an hour that's padded with a space" with scenarios {
     """)
 }
 
+test "a time is read to its end: PM, a short offset, and a year after a zone" with scenarios {
+  cron_log = """
+    Tue Mar  4 10:00:00 CET 2014 first
+    2014-03-04 15:00:00 GMT+1 second
+    Tue Mar  4 03:12:00 PM UTC 2014 third
+
+    """
+
+  expect_merged([("cron.log", cron_log)], """
+    2014-03-04 10:00:00.000      cron.log | Tue Mar  4 10:00:00 CET 2014 first
+    2014-03-04 14:00:00.000      cron.log | 2014-03-04 15:00:00 GMT+1 second
+    2014-03-04 15:12:00.000      cron.log | Tue Mar  4 03:12:00 PM UTC 2014 third
+
+    """)
+}
+
 test "a chained exception that quotes a date twice stays whole" with scenarios {
   api_log = """
     2025-03-04 10:00:00 ERROR booking failed
