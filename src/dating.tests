@@ -185,6 +185,7 @@ const with_offset = [
   "%F %T~%:z up",
   "%F %T~ %z CET up",
   "%F %T~ GMT%z up",
+  "%F %I:%M:%S~ %p %:z up",
   "<34>1 %FT%T~%:z host up",
   `10.0.1.2 - - [%d/%b/%Y:%T~ %z] "GET /" 200`,
   `level=info ts=%FT%T~%:z msg=up`,
@@ -192,7 +193,13 @@ const with_offset = [
   `{"msg":"up","@timestamp":"%FT%T~%:z"}`,
 ]
 
-const in_utc = ["%FT%T~Z up", "%F %T~ UTC up", "%a %b %e %T~ GMT %Y up"]
+const in_utc = [
+  "%FT%T~Z up",
+  "%F %T~ UTC up",
+  "%a %b %e %T~ GMT %Y up",
+  "%a %b %e %I:%M:%S~ %p UTC %Y up",
+  "%a %d %b %Y %I:%M:%S~ %p UTC: up",
+]
 
 const in_local_time = [
   "%FT%T~ up",
@@ -205,6 +212,12 @@ const in_local_time = [
   "%b %e %T~ host up",
   "%b %d %T~ host up",
   "E%m%d %T~ 12 a.go:1] up",
+  "%F %I:%M:%S~ %p up",
+  "[%F %-I:%M:%S~%p] up",
+  "%b %e %l:%M:%S~ %p: up",
+  "%a %b %e %T~ CEST %Y up",
+  "%a %b %e %I:%M:%S~ %p EST %Y: up",
+  "%a %b %d %T~ +03 %Y up",
 ]
 
 fn fixed_zone(minutes: Int) -> zone.Zone {
@@ -244,6 +257,17 @@ test "any time is read back exactly, in every style" (
         expect_time(Style { zone: read_in, offset: correction }, line, now, exact)
       }
     }
+  }
+
+  // An offset that follows GMT may be as short as it can be.
+  minutes = if offset % 60 == 0 { "" } else { ":{offset.abs() % 60}" }
+  short = "GMT{if offset < 0 { "-" } else { "+" }}{offset.abs() / 60}{minutes}"
+  expect_time(berlin(), local.format("%F %T {short} up", whole), whole, whole)
+
+  // A year that's written is read, however long ago it was.
+  for pattern in in_utc[..] + in_local_time[..] {
+    if not pattern.contains("%Y") and not pattern.contains("%F") { continue }
+    expect_time(utc(), zone.format(pattern.replace("~", ""), whole), whole + 24h * 1000, whole)
   }
 
   seconds = whole.seconds()
