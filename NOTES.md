@@ -25,7 +25,8 @@ Entries and times:
 - Prose is any word of two or more letters, except a level, an IPv4 or IPv6 address, a `key=value` or what's in square brackets. The known levels are the usual ones in any case, and a single capital. `Error:` isn't one, and nor are syslog's `err`, `crit`, `alert`, `emerg` and `panic` before a colon. In a line with no known level, one word in capitals is taken for its level.
 - Until a log shows a timestamp, each unindented line is an entry with no time. Such an entry goes before any that have one, and is never late.
 - A time over a minute ahead of this machine's gets a warning. One over 26 hours ahead counts as no time.
-- A date with no year is the latest that isn't in the future. Zone abbreviations other than UTC and GMT are ignored.
+- A date with no year is the latest that doesn't begin over 26 hours from now.
+- Zone abbreviations other than UTC and GMT are ignored, and so is a bare `+03` after a space. A year that follows one counts if it fits the weekday. `AM` and `PM` count only in capitals, as a word of their own.
 - The limit holds even if a trace is still being written as another file's entry reaches it. A trace that grew within the last tenth of the limit, or is followed by half a line, stays whole and is marked late. Otherwise it's printed in its place, and any later lines follow as a `+` piece with the same time.
 - An entry that keeps growing is printed in pieces of 1 MiB or 10 seconds.
 

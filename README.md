@@ -33,7 +33,7 @@ Quote a pattern, or your shell expands it and new files are missed. Patterns hav
 
 The name before `=` is a label, a file name or a path, and may have `*` and `?`. Those three options can be repeated, and the last that fits wins.
 
-These styles are built in: ISO 8601 and its relatives from Java, Python, Go and nginx; syslog; access logs; Apache's error log; Redis and Tomcat; glog; and Unix time in seconds down to nanoseconds. They're found near the start of a line, or in a JSON or logfmt field such as `time`, `ts` or `@timestamp`. An hour before ten may be padded with a zero, a space or nothing.
+These styles are built in: ISO 8601 and its relatives from Java, Python, Go and nginx; syslog; access logs; Apache's error log; Redis and Tomcat; glog; and Unix time in seconds down to nanoseconds. They're found near the start of a line, or in a JSON or logfmt field such as `time`, `ts` or `@timestamp`. An hour before ten may be padded with a zero, a space or nothing, and `AM` or `PM` may follow the time.
 
 It exits with 1 if `--once` found no file or couldn't read one, with 2 for a wrong option, and with 3 if output was lost. NOTES.md has the finer rules.
 

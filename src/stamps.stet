@@ -1,4 +1,5 @@
 // Reads the timestamp at the start of some bytes, in each of the styles that logs commonly use.
+import time
 import zone
 
 // A timestamp as it was written, which may leave out its year and its zone.
@@ -7,6 +8,8 @@ pub data Written { year: Int?, month: Int, day: Int, since_midnight: Duration, o
 pub type Stamp = calendar(Written) | epoch(Moment)
 
 const digit = ascii_set("0123456789")
+const zone_letter = ascii_set_where(c => c is 'A'..='Z' | '0'..='9' | '+' | '-')
+const after_half_day = ascii_set(" \t\r\n:,|])\"")
 const months = ["Jan", "Feb", "Mar", "Apr", "May", "Jun", "Jul", "Aug", "Sep", "Oct", "Nov", "Dec"]
 const weekdays = ["Mon", "Tue", "Wed", "Thu", "Fri", "Sat", "Sun"]
 
@@ -26,18 +29,29 @@ fn year_first(text: [u8]) -> Written? {
   input.time_on(year, month, day)
 }
 
-// Jan  6 05:46:34, or Wed Jan 06 05:46:34.123456 2027
+// Jan  6 05:46:34, Wed Jan 06 05:46:34.123456 2027 or Wed Jan  6 05:46:34 CET 2027
 fn month_first(text: [u8]) -> Written? {
   var input = Input { rest: text }
-  has_weekday = input.name(weekdays) is not none
-  if has_weekday and not input.eat(" ") { return none }
+  weekday = input.name(weekdays)
+  if weekday is not none and not input.eat(" ") { return none }
   month = try input.name(months)
   if not (input.eat("  ") or input.eat(" ")) { return none }
   day = try input.day()
   written = try input.time_on(none, month, day)
 
   // In syslog's style, a number after the time is part of the message.
-  Written { ..written, year: if has_weekday and input.eat(" ") { input.number(4) } else { none } }
+  if weekday is none or not input.eat(" ") { return written }
+  Written { ..written, year: input.number(4) else input.year_after_zone(weekday, month, day) }
+}
+
+// A level and a number look much like a zone and a year, so the year has to fit the weekday.
+fn Input.year_after_zone(edit self, weekday: Int?, month: Int, day: Int) -> Int? {
+  size = @rest.skip(0, zone_letter)
+  @rest = @rest[size..]
+  if size is not 3..=5 or not @eat(" ") { return none }
+  year = try @number(4)
+  if year is not 2000..=2099 or @is_in_word() { return none }
+  if time.Date.of(year, month, day)?.weekday() == weekday { year } else { none }
 }
 
 // 06/Jan/2027:05:46:34 +0000, 06 Jan 2027 05:46:34.123 or 06-Jan-2027 05:46:34.123
@@ -176,12 +190,21 @@ fn Input.time_on(edit self, year: Int?, month: Int, day: Int) -> Written? {
   second = try @number(2)
   if hour > 23 or minute > 59 or second > 60 { return none }
   fraction = if @eat_one_of(".,") { @fraction() } else { 0s }
-  since_midnight = 1h * hour + 1m * minute + 1s * second + fraction
+  since_midnight = 1h * @hour_of_day(hour) + 1m * minute + 1s * second + fraction
 
   var ahead = Input { rest: @rest }
   offset = ahead.offset()
   if offset is not none { @rest = ahead.rest }
   Written { year, month, day, since_midnight, offset }
+}
+
+// Reads AM or PM if one follows, and returns the hour as a 24-hour clock has it.
+fn Input.hour_of_day(edit self, hour: Int) -> Int {
+  word = @rest.strip_prefix(" ") else @rest
+  if hour is not 1..=12 or word is not ['A' | 'P', 'M', ..] { return hour }
+  if word.get(2) is some(next) and not after_half_day.has(next) { return hour }
+  @rest = word[2..]
+  hour % 12 + if word[0] == 'P' { 12 } else { 0 }
 }
 
 // After a space, only what can't be mistaken for the start of a message is taken for a zone.
@@ -194,7 +217,7 @@ fn Input.offset(edit self) -> Duration? {
     return if is_named and not @is_in_word() { 0s } else { none }
   }
 
-  hours = try @number(2)
+  hours = try (@number(2) else if is_named { @number(1) } else { none })
   if @rest.get(1) is some('0'..='9') { _ = @eat(":") }
   minutes = @number(2)
   if is_apart and not is_named and minutes is none { return none }

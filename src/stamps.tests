@@ -36,6 +36,14 @@ test "a zone is told from a message" {
   expect shown("2027-01-06 01:00:02 {message}") == "2027-1-6 3602s ?"
 }
 
+test "PM and a year are told from a message" {
+  message = each("PM2 started", "PM-7 closed", "PM.Scheduler", "pm started", "P")
+  expect shown("2027-01-06 01:00:02 {message}") == "2027-1-6 3602s ?"
+  expect shown("2027-01-06 00:00:02 PM") == "2027-1-6 2s ?"
+  count = each("INFO 2048 bytes", "INFO 1024 bytes", "PID 20270", "rows 2027")
+  expect shown("Wed Jan  6 01:00:02 {count}") == "?-1-6 3602s ?"
+}
+
 test "what isn't a timestamp" {
   text = each("", "2027-01-06", "2027-01-06 25:00:00", "January", "9799214394", "1799214394abc")
   expect shown(text) == "none"
