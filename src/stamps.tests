@@ -21,6 +21,7 @@ test "each style" {
   expect shown("06/Jan/2027:01:00:02 -0800]") == "2027-1-6 3602s -480"
   expect shown("06 Jan 2027 01:00:02.123 * Ready") == "2027-1-6 3602.123s ?"
   expect shown("E0106 01:00:02.000007 12 a.go:1]") == "?-1-6 3602.000007s ?"
+  expect shown("I20270106 01:00:02.000007 12 a.cc:1]") == "2027-1-6 3602.000007s ?"
 }
 
 test "an epoch time in any unit" {
