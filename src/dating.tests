@@ -212,6 +212,7 @@ const in_local_time = [
   "%b %e %T~ host up",
   "%b %d %T~ host up",
   "E%m%d %T~ 12 a.go:1] up",
+  "I%Y%m%d %T~ 12 a.cc:1] up",
   "%F %I:%M:%S~ %p up",
   "[%F %-I:%M:%S~%p] up",
   "%b %e %l:%M:%S~ %p: up",
