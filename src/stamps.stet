@@ -65,13 +65,14 @@ fn day_first(text: [u8]) -> Written? {
   input.time_on(year, month, day)
 }
 
-// E0106 05:46:34.123456
+// E0106 05:46:34.123456 or E20270106 05:46:34.123456
 fn glog(text: [u8]) -> Written? {
   var input = Input { rest: text }
   if not input.eat_one_of("IWEF") { return none }
+  year = if input.rest.skip(0, digit) == 8 { input.number(4) } else { none }
   month = try input.number(2)
   day = try input.number(2)
-  input.time_on(none, month, day)
+  input.time_on(year, month, day)
 }
 
 // Seconds, milliseconds, microseconds or nanoseconds since 1970, told apart by their length. Only
