@@ -59,6 +59,12 @@ test "time keeps going forward when the clocks go back" {
   expect roles(berlin(), lines[..1], now: "2026-10-25T01:50:01Z") == "2026-10-25T01:50:00"
 }
 
+test "a slow request doesn't move its log into an hour that's yet to be repeated" {
+  lines = ["2026-10-25 02:20:00", "2026-10-25 02:18:00", "2026-10-25 02:20:01"]
+  expect roles(berlin(), lines, now: "2026-10-25T00:20:01Z")
+    == "2026-10-25T00:20:00 2026-10-25T00:18:00 2026-10-25T00:20:01"
+}
+
 test "a time in the far future begins an entry, but isn't believed" {
   lines = ["9999-12-31 23:59:60", "trace", "0000-01-01 00:00:00", "2027-01-06 10:00:00"]
   expect roles(utc(), lines) == "? + 0000-01-01T00:00:00 2027-01-06T10:00:00"
