@@ -65,6 +65,20 @@ test "a slow request doesn't move its log into an hour that's yet to be repeated
     == "2026-10-25T00:20:00 2026-10-25T00:18:00 2026-10-25T00:20:01"
 }
 
+type Lag = Int where 0 <= it < 30  // in minutes
+
+test "a live log is dated exactly on the night that the clocks go back" (lags: List<Lag>) {
+  var dater = Dater(berlin())
+  change = moment("2026-10-25T01:00:00Z")
+  for minutes in -90..90 {
+    now = change + 1m * minutes
+    lag = if lags.is_empty() { 0 } else { lags[(minutes + 90) % lags.size] }
+    written = now - 1m * lag
+    line = berlin().zone.format("%F %T\n", written)
+    expect (now, dater.role_of(line, now)) == (now, Role.begins(written))
+  }
+}
+
 test "a time in the far future begins an entry, but isn't believed" {
   lines = ["9999-12-31 23:59:60", "trace", "0000-01-01 00:00:00", "2027-01-06 10:00:00"]
   expect roles(utc(), lines) == "? + 0000-01-01T00:00:00 2027-01-06T10:00:00"
