@@ -26,6 +26,7 @@ Entries and times:
 - Until a log shows a timestamp, each unindented line is an entry with no time. Such an entry goes before any that have one, and is never late.
 - A time over a minute ahead of this machine's gets a warning. One over 26 hours ahead counts as no time.
 - A date with no year is the latest that doesn't begin over 26 hours from now.
+- In the hour that's repeated when the clocks go back, a time is of the second pass if that's within a minute of now. So is one that's over a minute before the log's last, unless the first pass is nearer to now.
 - Zone abbreviations other than UTC and GMT are ignored, and so is a bare `+03` after a space. A year that follows one counts if it fits the weekday. `AM` and `PM` count only in capitals, as a word of their own.
 - The limit holds even if a trace is still being written as another file's entry reaches it. A trace that grew within the last tenth of the limit, or is followed by half a line, stays whole and is marked late. Otherwise it's printed in its place, and any later lines follow as a `+` piece with the same time.
 - An entry that keeps growing is printed in pieces of 1 MiB or 10 seconds.

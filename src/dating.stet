@@ -138,6 +138,7 @@ fn Dater.resolve(self, stamp: Stamp, now: Moment) -> Moment? {
 
 // When the clocks go back, an hour of local time passes twice.
 fn Dater.choose_pass(self, first: Moment, second: Moment, now: Moment) -> Moment {
+  if second - now > now - first { return first }  // It's too soon for the second.
   has_gone_back = @previous is some(previous) and previous - first > jitter
   if has_gone_back or (second - now).abs() <= jitter { second } else { first }
 }
