@@ -94,6 +94,11 @@ test "a format of the operator's may leave out the year" {
     == "2024-02-29T10:00:00.000123 +"
 }
 
+test "a format of the operator's may have the brackets around the time" {
+  style = Style { ..utc(), format: Format.of("[%d.%m.%Y %T]") }
+  expect roles(style, ["[06.01.2027 10:00:00] up"]) == "2027-01-06T10:00:00"
+}
+
 test "a byte order mark doesn't hide the first timestamp" {
   expect roles(utc(), ["\u{feff}2027-01-06 10:00:00"]) == "2027-01-06T10:00:00"
 }
