@@ -99,6 +99,20 @@ test "a format of the operator's may have the brackets around the time" {
   expect roles(style, ["[06.01.2027 10:00:00] up"]) == "2027-01-06T10:00:00"
 }
 
+test "a format reads what it writes, whatever punctuation is around the time" {
+  written = moment("2027-01-06T10:00:00Z")
+  marks = `!"#$&'()*+,-./:;<=>?@[\]^_{|}~`.char_list().map(mark => "{mark}")
+  for opening in marks + ["", " [", `["`, "at=", `{"when":"`] {
+    for closing in marks + [" "] {
+      pattern = "{opening}%d.%m.%Y %T{closing}"
+      style = Style { ..utc(), format: Format.of(pattern) else panic("{pattern} was refused") }
+      for level in ["", "INFO "] {
+        expect_time(style, "{level}{zone.format(pattern, written)}up", written, written)
+      }
+    }
+  }
+}
+
 test "a byte order mark doesn't hide the first timestamp" {
   expect roles(utc(), ["\u{feff}2027-01-06 10:00:00"]) == "2027-01-06T10:00:00"
 }
