@@ -1,12 +1,11 @@
 // Finds the timestamp in a line, and says how likely it is to be the line's own.
-import ./stamps { Stamp }
+import ./stamps { Stamp, separator }
 
 // `doubt` counts the words of prose before the timestamp. It's 0 for "WARN [main] 2027-…", and 3
 // for "Error: expired on 2027-…". An exception's name outweighs any amount of other prose.
 pub data Found { stamp: Stamp, doubt: Int }
 
 const max_prose_words = 3
-const separator = ascii_set(" \t|[]()<>\"")
 const capital = ascii_set_where(c => c is 'A'..='Z')
 const time_keys = ["time", "ts", "timestamp", "@timestamp", "@t", "t", "asctime", "datetime"]
 
@@ -22,8 +21,10 @@ pub fn is_indented(line: [u8]) -> Bool { line.starts_with("\t") or line.starts_w
 // `parse` reads a timestamp at the start of what it's given.
 pub fn find(line: [u8], parse: fn([u8]) -> Stamp?) -> Found? {
   if is_indented(line) { return none }
-  if line.starts_with("\{") { return Found { stamp: try in_json(line, parse), doubt: 0 } }
-  in_text(line, parse)
+  if not line.starts_with("\{") { return in_text(line, parse) }
+
+  // An operator's format may spell out the line's start.
+  Found { stamp: try (in_json(line, parse) else parse(line)), doubt: 0 }
 }
 
 fn is_one_of(word: [u8], names: [Str]) -> Bool {

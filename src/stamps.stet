@@ -7,6 +7,9 @@ pub data Written { year: Int?, month: Int, day: Int, since_midnight: Duration, o
 
 pub type Stamp = calendar(Written) | epoch(Moment)
 
+// What's stepped over before a timestamp is looked for.
+pub const separator = ascii_set(" \t|[]()<>\"")
+
 const digit = ascii_set("0123456789")
 const zone_letter = ascii_set_where(c => c is 'A'..='Z' | '0'..='9' | '+' | '-')
 const after_half_day = ascii_set(" \t\r\n:,|])\"")
@@ -91,7 +94,8 @@ fn epoch(text: [u8]) -> Moment? {
 pub type Format { pattern: Text, has_year: Bool, max_bytes: Int }
 
 // Returns none unless the pattern has a month, a day, an hour and a minute.
-pub fn Format.of(pattern: Str) -> Format? {
+pub fn Format.of(given: Str) -> Format? {
+  pattern = given[given.skip(0, separator)..]
   sample = Moment.from_seconds(1_000_000_000)  // 2001-09-09 01:46:40
   text = zone.format(pattern, sample)
   local = (try zone.parse(pattern, text)).local_time()
@@ -105,7 +109,8 @@ pub fn Format.of(pattern: Str) -> Format? {
 // Reads the longest timestamp that the bytes start with.
 pub fn Format.parse(self, bytes: [u8]) -> Stamp? {
   for end in reverse 1..=min(bytes.size, @max_bytes) {
-    if bytes[end - 1].is_space() or Input { rest: bytes[end..] }.is_in_word() { continue }
+    splits_word = [end - 1, end].all(at => Input { rest: bytes[at..] }.is_in_word())
+    if bytes[end - 1].is_space() or splits_word { continue }
     text = bytes[..end].utf8() else continue
 
     // A leap year stands in for a missing one, so that any day can be read.
