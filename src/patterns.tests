@@ -27,6 +27,11 @@ test "patterns match as in a shell, and labels leave out the folder that they sh
   expect labels(["/here/outside", "logs/w[1].txt"]) == "/here/outside logs/w[1].txt"
 }
 
+test "alternatives may be in different folders" {
+  expect labels([`logs/{api/app,db/old/app}.log`]) == "api/app.log db/old/app.log"
+  expect labels([`{/here/outside,logs/{a,w}.*.1}`]) == "/here/outside logs/a.log.1"
+}
+
 test "compressed files, folders and missing folders match nothing" {
   expect labels(["logs/a*", "logs/later/*"]) == "a.log a.log.1"
 }
