@@ -5,6 +5,7 @@ import system
 
 const shell_rules = glob.Options { literal_leading_dot: true }
 const special = ascii_set(`*?[{\`)
+const max_alternatives = 4096
 
 // Rotation leaves these beside a log, where a pattern such as app.log* matches them.
 const compressed = [".gz", ".bz2", ".xz", ".zst", ".lz4", ".zip"]
@@ -39,13 +40,20 @@ pub fn name_of(path: Str) -> Str { path[folder_of(path).size..] }
 pub fn Patterns.new(texts: [Text]) -> Patterns {
   require texts.size > 0
 
-  all = texts.map(text => parse(text))
+  all = texts.flat_map(text => alternatives(text)).map(text => parse(text))
   var shared_folder = all[0].folder[..]
   while not all.all(pattern => pattern.folder.starts_with(shared_folder)) {
     shared_folder = folder_of(shared_folder.trim_suffix("/"))
   }
 
   Patterns { shared_folder, all }
+}
+
+// A pattern is matched one name at a time, so braces with a slash in them are expanded first.
+fn alternatives(pattern: Str) -> List<Text> {
+  if pattern.split('/').all(part => part.count("\{") == part.count("}")) { return [pattern] }
+  glob.expand_braces(pattern, max_alternatives)
+    else fail InvalidPattern { pattern, reason: glob.ErrorKind.bad_braces.message }
 }
 
 fn parse(pattern: Str) -> Pattern {
