@@ -84,6 +84,17 @@ test "ERR, CRIT and PANIC begin entries among INFO" with scenarios {
     """)
 }
 
+test "a log whose levels are right-aligned is merged" with scenarios {
+  api_log = "    INFO 2025-03-04 10:00:00 started\n   ERROR 2025-03-04 10:05:00 query failed\n"
+  db_log = "2025-03-04 10:04:00 disk full\n"
+  expect_merged([("api.log", api_log), ("db.log", db_log)], """
+    2025-03-04 10:00:00.000      api.log |     INFO 2025-03-04 10:00:00 started
+    2025-03-04 10:04:00.000      db.log  | 2025-03-04 10:04:00 disk full
+    2025-03-04 10:05:00.000      api.log |    ERROR 2025-03-04 10:05:00 query failed
+
+    """)
+}
+
 test "an IPv6 client begins an entry among IPv4 ones" with scenarios {
   db_log = "2025-03-04 10:04:00 disk full\n"
   lb_log = """
