@@ -141,6 +141,34 @@ test "an entry is placed by its own time, whatever its level in capitals" (lette
   }
 }
 
+table Level | word: Str {
+  short     | "ERR"
+  info      | "INFO"
+  error     | "error"
+  severe    | "SEVERE:"
+  critical  | "CRITICAL"
+}
+
+type Width = Size where 9 <= it <= 12
+type Indent = Size where 2 <= it <= 8
+
+test "levels may be right-aligned, and a trace may still quote a log line" (
+  entries: List<(Level, Level, Indent)>,
+  width: Width?,
+) {
+  var lines = List<Text>()
+  for (level, quoted, indent) in entries {
+    lines.push("{level.word.pad_start(width else 0)} 2027-01-06 10:00:00 failed")
+
+    // An indented quote from this log, and one with a tab.
+    quote = "{quoted.word.pad_start(width else 0)} 2027-01-06 11:00:00 cause"
+    lines += [" ".repeat(indent) + quote, "\t{quote}"]
+  }
+
+  expect roles(utc(), lines.map(line => line[..]))
+    == entries.map(_ => "2027-01-06T10:00:00 + +").join(" ")
+}
+
 test "a level may be numbered, marked as short, or one of syslog's" {
   level = each("DEBUG2", "ERR.", "ERR!", "err", "crit", "alert", "emerg", "panic")
   expect_placed(level, among: "info", gap: " ")
