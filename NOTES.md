@@ -1,7 +1,7 @@
 # Notes
 
 ## Open questions
-- Should an entry whose level is right-aligned, as in `    INFO 2025-03-04 10:00:00`, begin an entry? Rule 7 says so, but an indented line continues the entry before it, and a trace may quote log lines that way. For now it's a continuation.
+None.
 
 ## Rules that must always hold
 1. Entries from one file come out in the order they were written, and none is lost.
@@ -21,7 +21,7 @@ Entries and times:
 - A backlog isn't silence, and is merged exactly however long that takes.
 - Entries with equal times go in the order they were seen, and then in the order their logs were found.
 - An entry that's out of order within its own file keeps its place there, and is marked late.
-- A line continues the entry before it if it's indented, has no timestamp, or only quotes one, by the rule in README.md.
+- A line continues the entry before it if it's indented, has no timestamp, or only quotes one, by the rules in README.md.
 - Prose is any word of two or more letters, except a level, an IPv4 or IPv6 address, a `key=value` or what's in square brackets. The known levels are the usual ones in any case, and a single capital. `Error:` isn't one, and nor are syslog's `err`, `crit`, `alert`, `emerg` and `panic` before a colon. In a line with no known level, one word in capitals is taken for its level.
 - Until a log shows a timestamp, each unindented line is an entry with no time. Such an entry goes before any that have one, and is never late.
 - A time over a minute ahead of this machine's gets a warning. One over 26 hours ahead counts as no time.

@@ -28,6 +28,7 @@ pub type Dater {
   previous: Moment? = none,     // the latest entry's time, if it was believed
   usual_doubt: Int? = none,     // the doubt about the latest timestamp that began an entry
   rejected_doubt: Int? = none,  // the same, for one on the latest line that didn't
+  level_end: Int? = none,       // the column that its levels are right-aligned to, if they are
   pub readonly has_run_ahead: Bool = false,
 }
 
@@ -35,17 +36,20 @@ pub fn Dater.new(take style: Style) -> Dater { Dater { style } }
 
 pub fn Dater.role_of(edit self, line: [u8], now: Moment) -> Role {
   // A frame never begins an entry, whatever it quotes. Nor does a deeper timestamp right after one.
-  claim if line.starts_with("\t") or line.starts_with("  ") {
-    result is :continues and @rejected_doubt is none
+  claim if (old self).is_frame(line) { result is :continues and @rejected_doubt is none }
+
+  // In a log with right-aligned levels, an indented entry has its level in the same column.
+  claim if line.starts_with("  ") and (old self).is_dated() and result is :begins(_) {
+    old @level_end is not none and @level_end == old @level_end
   }
 
   claim if old @rejected_doubt is none and old @usual_doubt is some(usual) {
-    if @find(line) is some(found) and found.doubt > usual { result is :continues }
+    if (old self).find(line) is some(found) and found.doubt > usual { result is :continues }
   }
 
   // A quote leaves no mark on the log's time or layout.
   claim if result is :continues {
-    @previous == old @previous and @usual_doubt == old @usual_doubt
+    @previous == old @previous and @usual_doubt == old @usual_doubt and @level_end == old @level_end
   }
 
   // No time is believed that would make the next day's entries late.
@@ -55,6 +59,7 @@ pub fn Dater.role_of(edit self, line: [u8], now: Moment) -> Role {
   if @find(line) is some(found) and @resolve(found.stamp, now) is some(moment) {
     if @is_own_timestamp(found.doubt, doubt_above, moment) {
       @usual_doubt = found.doubt
+      @level_end = found.level_end else @level_end
       if moment - now > jitter { @has_run_ahead = true }
       if moment - now > max_lead { return :begins(none) }
       @previous = moment
@@ -66,6 +71,11 @@ pub fn Dater.role_of(edit self, line: [u8], now: Moment) -> Role {
 
   // Until a log shows a timestamp, indentation is all there is to go by.
   if not @is_dated() and not search.is_indented(line) { :begins(none) } else { :continues }
+}
+
+// Whether the line is indented in a way that no padding of this log's levels explains.
+spec fn Dater.is_frame(self, line: [u8]) -> Bool {
+  line.starts_with("\t") or (line.starts_with("  ") and @is_dated() and @level_end is none)
 }
 
 // Whether any line so far has had a timestamp.
@@ -93,7 +103,10 @@ fn Dater.has_timestamp(self, line: [u8]) -> Bool {
 }
 
 fn Dater.find(self, raw: [u8]) -> Found? {
-  claim if raw.starts_with("\t") or raw.starts_with("  ") { result is none }
+  claim if @is_frame(raw) { result is none }
+  claim if raw.starts_with("  ") and @is_dated() and result is some(found) {
+    found.level_end == @level_end
+  }
 
   line = raw.strip_prefix(byte_order_mark) else raw
   if line.has(display.escape) {
@@ -104,8 +117,15 @@ fn Dater.find(self, raw: [u8]) -> Found? {
 }
 
 fn Dater.find_in_plain(self, line: [u8]) -> Found? {
-  format = @style.format else return search.find(line, stamps.parse)
-  search.find(line, text => format.parse(text))
+  // Spaces before a level are padding, and not indentation, if the log's entries are aligned so.
+  level_end = search.padded_level_end(line)
+  is_aligned = level_end is not none and (level_end == @level_end or not @is_dated())
+  found = try search.find(if is_aligned { line.trim_start() } else { line }, text => @parse(text))
+  Found { ..found, level_end }
+}
+
+fn Dater.parse(self, text: [u8]) -> Stamp? {
+  if @style.format is some(format) { format.parse(text) } else { stamps.parse(text) }
 }
 
 // A timestamp that's deeper in its line than the log's usually are is just quoted in a trace. But

@@ -3,7 +3,11 @@ import ./stamps { Stamp, separator }
 
 // `doubt` counts the words of prose before the timestamp. It's 0 for "WARN [main] 2027-…", and 3
 // for "Error: expired on 2027-…". An exception's name outweighs any amount of other prose.
-pub data Found { stamp: Stamp, doubt: Int }
+pub data Found {
+  stamp: Stamp,
+  doubt: Int,
+  level_end: Int? = none,  // the column where a level ends, if spaces pad it on the left
+}
 
 const max_prose_words = 3
 const capital = ascii_set_where(c => c is 'A'..='Z')
@@ -17,6 +21,17 @@ const levels = [
 const syslog_levels = ["err", "crit", "alert", "emerg", "panic"]
 
 pub fn is_indented(line: [u8]) -> Bool { line.starts_with("\t") or line.starts_with("  ") }
+
+// Returns the column where the line's first word ends, if that's a level with spaces before it.
+pub fn padded_level_end(line: [u8]) -> Int? {
+  claim if result is not none { line.starts_with(" ") }
+
+  if not line.starts_with(" ") { return none }
+  rest = line[line.skip(0, " ")..]
+  word = rest[..rest.find_in(separator) else rest.size]
+  is_level = is_known_level(word) or (word.first() is some('A'..='Z') and is_in_capitals(word))
+  if is_level { line.size - rest.size + word.size } else { none }
+}
 
 // `parse` reads a timestamp at the start of what it's given.
 pub fn find(line: [u8], parse: fn([u8]) -> Stamp?) -> Found? {
