@@ -154,7 +154,16 @@ pub fn Follower.advance(edit self, now: MonotonicTime, goal: Goal) -> Round {
   Round { output, has_more: true }
 }
 
-pub fn Follower.next_deadline(self) -> MonotonicTime? { @merger.next_deadline() }
+pub fn Follower.next_deadline(self) -> MonotonicTime? {
+  // Sleeping until then, or for good if there's none, leaves no entry past the limit.
+  claim every now: MonotonicTime {
+    if now < MonotonicTime.distant_future() {
+      @merger.is_overdue(now) == (result is some(deadline) and now >= deadline)
+    }
+  }
+
+  @merger.next_deadline()
+}
 
 // Whether the merger knows what the log has left, and doesn't have to wait for any of it.
 spec fn Follower.is_filled(self, lane: Size, goal: Goal) -> Bool {
