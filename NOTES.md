@@ -1,7 +1,14 @@
 # Notes
 
 ## Open questions
-None.
+The first five are cases where a rule below doesn't hold today.
+1. **Should a rotated file that's still written to be merged apart from its successor?** The two share one queue. If both are written at once, their entries aren't sorted against each other, and a frame written to the old file joins an entry that the new one has just had (rule 4). With a queue each, a trace that crosses a rotation would be split instead.
+2. **Should a log that's edited be printed again?** It is now, in full, if it's trimmed at either end, filled in after being preallocated, or replaced by a longer file that a pattern has already matched under another name (rule 2). Skipping up to the last line that was read would avoid that, but could drop new lines that are only alike.
+3. **Should a file that repeats an earlier file of its log be printed?** It's taken for a copy until it differs. So if each restart empties a dated log and writes the same `panic: no db`, only the first is shown (rule 1). The rest of a cut line can be held back likewise. Printing them would repeat lines when an editor saves a log.
+4. **Should newer lines wait while a disk error keeps older ones from being recovered?** They don't, so the order of rule 1 gives way. Waiting would silence the log until the disk answers.
+5. **Is the guess about quoted dates good enough?** README.md lists what it gets wrong (rules 7 and 8). At worst, one line with a shallower timestamp, such as a JSON body, turns every later entry of a log into a `+` line if each has a trace. An option that fixes a log's layout would end the guessing.
+6. **Should a pattern that matches nothing be reported while others match?** `--once api.log tpyo.log` says nothing and exits with 0. A warning would also be given for a file that's yet to appear.
+7. **Should it know its own output after `| tee all.log`?** If a pattern matches that file, it repeats itself without end. Skipping lines in its own format would stop that, and would also stop it from merging saved streams.
 
 ## Rules that must always hold
 1. Entries from one file come out in the order they were written, and none is lost.
@@ -32,7 +39,7 @@ Entries and times:
 - An entry that keeps growing is printed in pieces of 1 MiB or 10 seconds.
 
 Files:
-- It starts with what the files already hold, since an outage has usually begun before anyone looks. `--from-end` skips that.
+- It starts with what the files already hold, since an outage has usually begun before anyone looks. `--from-end` skips that, except in a file that's taken for a copy at first.
 - Only regular files are followed, through links if need be. Names that end in .gz, .bz2, .xz, .zst, .lz4 or .zip are left out.
 - A rotated file keeps its log's label. One that was rotated before the program started is a log of its own. An empty file or a copy that's named after a log, such as app.log.tmp, joins that log if it's renamed over it.
 - A file that no longer matches is closed after five quiet minutes, provided that it's deleted or its successor has been written to. The last 256 that were closed are recognized if they come back.

@@ -77,7 +77,7 @@ That's a guess, and it gets these wrong:
 Each proof covers one step, and the calls that return. None rules out a panic: indexes, sums and a few conditions, such as that a file is long enough to take over, are checked at run time.
 
 ## What's only tested
-- **Rotation as a whole:** which files are compared, which takes over, when one is closed, and joining a line that truncation cuts. So it's tested, and not proved, that no entry is lost or repeated across rotations. Generated writes and rotations run on a simulated machine, with and without timestamps, and with each of the first calls on a file failing in turn.
+- **Rotation as a whole:** which files are compared, which takes over, when one is closed, and joining a line that truncation cuts. So it's tested, and not proved, that no entry is lost or repeated across rotations. Generated writes and rotations run on a simulated machine, with and without timestamps, and with each of the first opens and reads failing in turn. So do copies through links and in other folders, and a cut at every byte of a line. NOTES.md's open questions give the cases where a line is still lost or repeated.
 - **Timestamps:** finding and reading them, and how deep they are. Generated dates, fractions and offsets are read back in every built-in style.
 - **Waking on time:** on the simulated machine, generated entries come out within 20 ms of the limit.
 - **The loops that join the proved steps,** and telling the merger whether a log is live, in the middle of a line or ended.
