@@ -49,7 +49,8 @@ That's a guess, and it gets these wrong:
 - A quote that's no deeper than the log's own timestamps, which also becomes an entry. `DETAIL: 2025-03-05 09:00:00 is taken` seems to have a level, and `Conflict: 2025-03-05 09:00:00 is taken` is only as deep as `web 2025-03-04 10:00:00`.
 - The first entry in a deeper layout, which is a `+` line. So are those after it, until two are adjacent, which never happens if every one has a trace.
 - An entry whose level is neither in capitals nor a usual one, such as `fail:` among `info:`. It's deeper, as above.
-- In a log with right-aligned levels, those with two or more spaces, if its first entry has none and until an entry has one. A quoted log line whose level ends in the same column becomes an entry.
+- Right-aligned levels in a log whose first level fills the width, as `CRITICAL` may. They count as indented until one is padded by a single space.
+- A quoted log line whose level ends in the same column as the log's own right-aligned ones, which becomes an entry.
 
 ## What's proved
 **Merging** (src/merge.stet), for any lines and times that the merger is given:
@@ -72,7 +73,7 @@ That's a guess, and it gets these wrong:
 **From a file to the merger** (src/follower.stet and src/dating.stet):
 - Each log keeps its own lane in the merger, and a lane is removed only when it's empty. A batch of lines is added to its lane whole and in order.
 - A round of `--once` leaves no line waiting and no bytes counted as unread, unless it says that more is due. That count, which leaves out copies and files that have failed, is only tested.
-- A line that begins with a tab never begins an entry. Once a log has a timestamp, nor does one with two spaces, unless the log has right-aligned levels. Finding a level's column is only tested. A deeper timestamp right after such a frame doesn't either, and a quote doesn't change the log's time or layout. No time over 26 hours ahead is believed.
+- A line that begins with a tab never begins an entry. Once a log has a timestamp, nor does one with two spaces, unless the log has been found to have right-aligned levels. That finding is only tested. A deeper timestamp right after such a frame never begins one either, and a quote doesn't change the log's time or layout. No time over 26 hours ahead is believed.
 
 Each proof covers one step, and the calls that return. None rules out a panic: indexes, sums and a few conditions, such as that a file is long enough to take over, are checked at run time.
 
