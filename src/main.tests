@@ -1109,3 +1109,50 @@ test "one failed call on a file loses no line and repeats none" with scenarios {
     expect story(process) == "seen unseen next"
   })
 }
+
+// Writes to the files in turn, 20 ms apart.
+fn append_in_turn(writes: [(Str, Str)]) {
+  for (name, text) in writes {
+    append(name, text)
+    wait(20ms)
+  }
+}
+
+test "a frame in a rotated file stays under that file's entry" with scenarios {
+  following(each("a.log", "a.log*"), process => {
+    append("a.log", "2025-03-04 10:00:00 INFO started\n")
+    wait(3s)
+    rename("a.log", "a.log.1")
+    append_in_turn([
+      ("a.log.1", "2025-03-04 10:00:01 ERROR failed\n"),
+      ("a.log", "2025-03-04 10:00:02 INFO ok\n"),
+      ("a.log.1", "\tat Db.query(Db.java:7)\n"),
+    ])
+
+    wait(3s)
+    expect process.stdout() == """
+      2025-03-04 10:00:00.000      a.log | 2025-03-04 10:00:00 INFO started
+      2025-03-04 10:00:01.000      a.log | 2025-03-04 10:00:01 ERROR failed
+                                   a.log + \tat Db.query(Db.java:7)
+      2025-03-04 10:00:02.000      a.log | 2025-03-04 10:00:02 INFO ok
+
+      """
+  })
+}
+
+test "a rotated file and its successor are merged by time while both are written to"
+    with scenarios {
+  following("a.log", process => {
+    append("a.log", entry(0, "0"))
+    wait(3s)
+    if each(false, true) { main_host().pause(1s) }
+    rename("a.log", "a.log.1")
+    (first, second) = each(("a.log", "a.log.1"), ("a.log.1", "a.log"))
+    for time in [2, 4, 6] {
+      append_in_turn([(first, entry(time, "{time}")), (second, entry(time - 1, "{time - 1}"))])
+    }
+
+    wait(4s)
+    expect story(process) == "0 1 2 3 4 5 6"
+  })
+}
