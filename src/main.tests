@@ -1156,3 +1156,99 @@ test "a rotated file and its successor are merged by time while both are written
     expect story(process) == "0 1 2 3 4 5 6"
   })
 }
+
+// A worker writes to the file that was current so many rotations ago, or to the oldest there is.
+type Age = Int where 0 <= it <= 2
+type Work = entry(Age) | frame(Age) | rotate
+type Works = List<Work> where it.size <= 24
+
+// Each entry is in the place that its time gives it, and has the words of all of its lines.
+data Placed { second: Int, words: List<Text> }
+
+test "whichever of a log's files are written to, each frame is under its own entry" (
+  works: Works,
+  matches_rotated: Bool,
+  is_dated: Bool,
+  has_silent_log: Bool,
+) with scenarios {
+  sim.set_max_delay(0ms)
+  following(if matches_rotated { "*.log*" } else { "*.log" }, process => {
+    if has_silent_log { append("silent.log", "") }
+    var entries = List<Placed>()
+    var latest: List<Size?> = [none]  // each file's last entry, with the oldest file first
+    for number, work in [Work.entry(0)] + works {
+      newest = latest.size - 1
+      :entry(age) | :frame(age) = work else {
+        if latest[newest] is not none {
+          rename("a.log", "a.log.{newest}")
+          append("a.log", "")
+          latest.push(none)
+          wait(20ms)
+        }
+
+        continue
+      }
+
+      file = max(newest - age, 0)
+      name = if file == newest { "a.log" } else { "a.log.{file}" }
+      if work is :frame(_) {
+        owner = latest[file] else latest[file - 1] else panic("a rotated file has had an entry")
+        entries[owner].words.push("w{number}")
+        append_in_turn([(name, "\tat w{number}\n")])
+      } else {
+        // Where it can't make an entry late, an old worker lags behind the new ones.
+        second = 10 * number - if has_silent_log { 13 * (newest - file) } else { 0 }
+        latest[file] = entries.size
+        entries.push(Placed { second, words: ["w{number}"] })
+        line = if is_dated { entry(second, "w{number}") } else { "w{number}\n" }
+        append_in_turn([(name, line)])
+      }
+    }
+
+    wait(3s)
+    printed = process.stdout()
+      .split_text("| ")
+      .list()[1..]
+      .map(text => { text.words().filter(word => word.starts_with("w")).join(" ") })
+
+    expect printed.sorted() == entries.map(placed => placed.words.join(" ")).sorted()
+    if is_dated {
+      expect story(process)
+        == entries.sorted_by(placed => placed.second).flat_map(placed => placed.words).join(" ")
+    }
+
+    expect process.stdout().lines().all(line => line[29..].starts_with("a.log "))
+  })
+}
+
+test "a file that has stopped at its rotation comes before its successor, as it was written"
+    with scenarios {
+  following("*.log", process => {
+    is_dated = each(true, false)
+    for name in ["a.log", "silent.log"] { append(name, "") }
+
+    // This reaches the limit while the old file's last entry is still fresh.
+    append("b.log", entry(0, "b"))
+    wait(1900ms)
+    append("a.log", if is_dated { entry(5, "old") } else { "old\n" })
+    if is_dated or each(true, false) { wait(50ms) }
+    rename("a.log", "a.old")
+    append("a.log", if is_dated { entry(3, "new") + entry(6, "newer") } else { "new\nnewer\n" })
+    wait(3s)
+    expect story(process).replace("b ", "") == "old new{if is_dated { "!" } else { "" }} newer"
+  })
+}
+
+test "a rotated file that has fallen silent holds nothing up for longer than one limit"
+    with scenarios {
+  following(each("a.log", "a.log*"), process => {
+    append("a.log", entry(1, "a1"))
+    wait(1s)
+    rename("a.log", "a.log.1")
+    append("a.log", entry(2, "a2"))
+    wait(2100ms)
+    append("a.log", entry(3, "a3") + entry(4, "a4"))
+    wait(100ms)
+    expect story(process) == "a1 a2 a3"
+  })
+}
