@@ -1,14 +1,13 @@
 # Notes
 
 ## Open questions
-The first five are cases where a rule below doesn't hold today.
-1. **Should a rotated file that's still written to be merged apart from its successor?** The two share one queue. If both are written at once, their entries aren't sorted against each other, and a frame written to the old file joins an entry that the new one has just had (rule 4). With a queue each, a trace that crosses a rotation would be split instead.
-2. **Should a log that's edited be printed again?** It is now, in full, if it's trimmed at either end, filled in after being preallocated, or replaced by a longer file that a pattern has already matched under another name (rule 2). Skipping up to the last line that was read would avoid that, but could drop new lines that are only alike.
-3. **Should a file that repeats an earlier file of its log be printed?** It's taken for a copy until it differs. So if each restart empties a dated log and writes the same `panic: no db`, only the first is shown (rule 1). The rest of a cut line can be held back likewise. Printing them would repeat lines when an editor saves a log.
-4. **Should newer lines wait while a disk error keeps older ones from being recovered?** They don't, so the order of rule 1 gives way. Waiting would silence the log until the disk answers.
-5. **Is the guess about quoted dates good enough?** README.md lists what it gets wrong (rules 7 and 8). At worst, one line with a shallower timestamp, such as a JSON body, turns every later entry of a log into a `+` line if each has a trace. An option that fixes a log's layout would end the guessing.
-6. **Should a pattern that matches nothing be reported while others match?** `--once api.log tpyo.log` says nothing and exits with 0. A warning would also be given for a file that's yet to appear.
-7. **Should it know its own output after `| tee all.log`?** If a pattern matches that file, it repeats itself without end. Skipping lines in its own format would stop that, and would also stop it from merging saved streams.
+The first four are cases where a rule below doesn't hold today.
+1. **Should a log that's edited be printed again?** It is now, in full, if it's trimmed at either end, filled in after being preallocated, or replaced by a longer file that a pattern has already matched under another name (rule 2). Skipping up to the last line that was read would avoid that, but could drop new lines that are only alike.
+2. **Should a file that repeats an earlier file of its log be printed?** It's taken for a copy until it differs. So if each restart empties a dated log and writes the same `panic: no db`, only the first is shown (rule 1). The rest of a cut line can be held back likewise. Printing them would repeat lines when an editor saves a log.
+3. **Should newer lines wait while a disk error keeps older ones from being recovered?** They don't, so the order of rule 1 gives way. Waiting would silence the log until the disk answers.
+4. **Is the guess about quoted dates good enough?** README.md lists what it gets wrong (rules 7 and 8). At worst, one line with a shallower timestamp, such as a JSON body, turns every later entry of a log into a `+` line if each has a trace. An option that fixes a log's layout would end the guessing.
+5. **Should a pattern that matches nothing be reported while others match?** `--once api.log tpyo.log` says nothing and exits with 0. A warning would also be given for a file that's yet to appear.
+6. **Should it know its own output after `| tee all.log`?** If a pattern matches that file, it repeats itself without end. Skipping lines in its own format would stop that, and would also stop it from merging saved streams.
 
 ## Rules that must always hold
 1. Entries from one file come out in the order they were written, and none is lost.
@@ -19,6 +18,7 @@ The first five are cases where a rule below doesn't hold today.
 6. A silent file never delays another file's entry by more than the limit.
 7. An entry is placed by its own timestamp, whatever its level, its client's address or the hour of the day.
 8. A date quoted in the messages of a chained exception doesn't tear the trace or make other entries late.
+9. A frame is never shown under another file's entry once its own file has had one. If its writer stalls, it's a `+` piece with its own entry's time.
 
 Rules 7 and 8 rest on a guess where a line can't show whose its timestamp is. README.md gives the limits of that guess.
 
@@ -42,6 +42,8 @@ Files:
 - It starts with what the files already hold, since an outage has usually begun before anyone looks. `--from-end` skips that, except in a file that's taken for a copy at first.
 - Only regular files are followed, through links if need be. Names that end in .gz, .bz2, .xz, .zst, .lz4 or .zip are left out.
 - A rotated file keeps its log's label. One that was rotated before the program started is a log of its own. An empty file or a copy that's named after a log, such as app.log.tmp, joins that log if it's renamed over it.
+- While a rotated file and its successor are both written to, their entries are merged by time. Lines before the new file's first timestamp continue the old file's last entry. If the old file wasn't written to after its rotation, all of its entries come first. A write that's seen together with the rotation counts as after it, unless the log has no timestamps.
+- A rotated file is waited for until the limit has passed since its successor's first entry. If it's written to after that entry, it's waited for until it's closed.
 - A file that no longer matches is closed after five quiet minutes, provided that it's deleted or its successor has been written to. The last 256 that were closed are recognized if they come back.
 - A file is a copy, and isn't printed, while its bytes repeat those of a log that it's named after, as app.log.1 and app-2.log are after app.log. A link has its target's name too. Unless the log has timestamps, both have to be in one folder. Once it differs, it's printed from its start. Only its first 16 KiB and one later sample are compared. While the log can't be looked at, its copy waits. If the log has never been read, the copy is a log of its own.
 - A log with timestamps that's replaced by the same bytes and more carries on where it was. One that's edited in any other way is read as new. While the replacement only repeats an earlier file of the log, nothing of it is printed, and the old file is still followed.

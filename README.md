@@ -53,13 +53,14 @@ That's a guess, and it gets these wrong:
 - A quoted log line whose level ends in the same column as the log's own right-aligned ones, which becomes an entry.
 
 ## What's proved
-**Merging** (src/merge.stet), for any lines and times that the merger is given:
+**Merging** (src/merge.stet), for any lines and times that the merger is given. Here a rotated file and its successor count as two logs, once the successor has an entry:
 - A log's lines leave in the order they came, with none dropped or repeated.
 - An entry keeps the time that it was given. A continuation stays in its entry, unless that has been released, or has grown for 1 MiB or 10 seconds. It then begins a piece with the same time.
 - Only a complete entry is released. That's one that has another after it, or whose log has ended, or that hasn't grown for a tenth of the limit, or for the whole limit if half a line follows it.
 - An entry never overtakes a complete one that's next in another log and is earlier. Ties go by arrival, and then by log. Nothing is released while unread bytes could change what's next.
 - An entry is flagged late exactly when one with a later time was released before it.
 - While a live log has nothing to offer, nothing is released until some entry reaches the limit. Once every log has ended or has two entries waiting, nothing waits.
+- After an ordinary rotation, the successor is set aside until the old file's entries are out, and the last three rules and the limit pass over it meanwhile. A round never ends with a file set aside, unless an earlier file of its log has an entry waiting or more is due.
 
 **The limit** (src/follower.stet, src/run.stet and src/alarm.stet):
 - A round of following leaves no log's next entry waiting past the limit, unless it says that more is due.
@@ -78,12 +79,12 @@ That's a guess, and it gets these wrong:
 Each proof covers one step, and the calls that return. None rules out a panic: indexes, sums and a few conditions, such as that a file is long enough to take over, are checked at run time.
 
 ## What's only tested
-- **Rotation as a whole:** which files are compared, which takes over, when one is closed, and joining a line that truncation cuts. So it's tested, and not proved, that no entry is lost or repeated across rotations. Generated writes and rotations run on a simulated machine, with and without timestamps, and with each of the first opens and reads failing in turn. So do copies through links and in other folders, and a cut at every byte of a line. NOTES.md's open questions give the cases where a line is still lost or repeated.
+- **Rotation as a whole:** which files are compared, which takes over, when a successor is merged apart or set aside, when one is closed, and joining a line that truncation cuts. So it's tested, and not proved, that no entry is lost or repeated across rotations. Generated writes and rotations run on a simulated machine, with and without timestamps, and with each of the first opens and reads failing in turn. So do writes to three generations of a log at once, copies through links and in other folders, and a cut at every byte of a line. NOTES.md's open questions give the cases where a line is still lost or repeated.
 - **Timestamps:** finding and reading them, and how deep they are. Generated dates, fractions and offsets are read back in every built-in style.
 - **Waking on time:** on the simulated machine, generated entries come out within 20 ms of the limit.
 - **The loops that join the proved steps,** and telling the merger whether a log is live, in the middle of a line or ended.
 - **Finding files, `--from-end`, signals and printing,** including the labels and the `LATE` mark. A generated backlog's whole output is compared with a plain merge.
 
-The scripts in test/ run the built program against a dozen concurrent writers, and a large backlog with traces.
+The scripts in test/ run the built program against a dozen concurrent writers, a large backlog with traces, and a backlog in both a rotated file and its successor.
 
 Measured by hand, a dozen files with 1 GB and 8 million entries merge in 5 seconds and 35 MB of memory.

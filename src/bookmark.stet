@@ -11,10 +11,10 @@ const nul = ascii_set("\0")
 pub data Truncated {}
 
 pub type Bookmark {
-  pub readonly size: Int = 0,      // how large the file has been seen to be
-  pub readonly position: Int = 0,  // how much has been read
-  head: List<u8> = [],             // its first bytes
-  recent: List<u8> = [],           // the bytes just before `position`
+  pub readonly size: Int = 0,        // how large the file has been seen to be
+  pub readonly position: Int = 0,    // how much has been read
+  pub readonly head: List<u8> = [],  // its first bytes
+  recent: List<u8> = [],             // the bytes just before `position`
   pub readonly buffer: LineBuffer = LineBuffer(),
 }
   claim @buffer.unfinished.size <= @position <= @size

@@ -81,6 +81,17 @@ spec fn Dater.is_frame(self, line: [u8]) -> Bool {
 // Whether any line so far has had a timestamp.
 pub fn Dater.is_dated(self) -> Bool { @usual_doubt is not none }
 
+// Returns where the first entry in these lines would begin, if they came next.
+pub fn Dater.first_entry_in(self, text: [u8], now: Moment) -> Size? {
+  var trial = copy self, start = 0
+  while text[start..].find('\n') is some(ending) {
+    if trial.role_of(text[start..start + ending + 1], now) is :begins(_) { return start }
+    start += ending + 1
+  }
+
+  none
+}
+
 // Whether a line is the rest of one that was cut after `start`, and not a new entry.
 pub fn Dater.is_rest_of(self, start: [u8], line: [u8]) -> Bool {
   if not @has_timestamp(line) { return true }

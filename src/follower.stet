@@ -4,7 +4,7 @@ import printf
 import ./dating { Dater }
 import ./display { Display }
 import ./lines { is_whole }
-import ./log { FollowedLog }
+import ./log { FollowedLog, has_successor }
 import ./merge { Hold, Merger, Supply, differ_only_at }
 import ./names { Name }
 import ./patterns { Match, Patterns }
@@ -66,6 +66,7 @@ pub fn Follower.discover(edit self, now: MonotonicTime) -> Set<Text> {
   for problem in scan.problems { @warnings.failure(problem.unquoted()) }
 
   matched = Set.of(scan.matches.map(found => id_of(found.stat)))
+  named = Map.of(scan.matches, found => (found.path, id_of(found.stat)))
   var open = Set<FileId>()
   if @output_file is some(id) { open.add(id) }
   for edit log in @logs {
@@ -73,6 +74,7 @@ pub fn Follower.discover(edit self, now: MonotonicTime) -> Set<Text> {
       id = tail.source?.id else continue
       open.add(id)
       if matched.has(id) { tail.mark_active(now) }
+      if named.get(log.name.path) == id { tail.mark_named(now) }
     }
   }
 
@@ -86,7 +88,8 @@ pub fn Follower.discover(edit self, now: MonotonicTime) -> Set<Text> {
     }
 
     if not open.add(source.id) { continue }
-    lane = @logs.find_where(log => log.name.path == found.path) else @add_log(found, source.name)
+    lane =
+      @logs.find_last_where(log => log.name.path == found.path) else @add_log(found, source.name)
     @logs[lane].name.real_path = source.name.real_path  // A link may have been pointed elsewhere.
     @logs[lane].tails.push(Tail(source, now))
   }
@@ -100,7 +103,7 @@ fn Follower.add_log(edit self, found: Match, name: Name) -> Size {
   label = printf.replace_control_chars(found.label)
   dater = Dater(@styles.for_log(found.path, label))
   @logs.push(FollowedLog { name, label, dater })
-  @merger.add_lane(proof_only(name.path))
+  @merger.insert_lane(@logs.size - 1, proof_only(name.path))
   @has_matched = true
   @logs.size - 1
 }
@@ -130,6 +133,13 @@ pub fn Follower.advance(edit self, now: MonotonicTime, goal: Goal) -> Round {
   // The follower never goes to sleep on an entry that has reached the limit.
   claim if goal is :follow and not result.has_more { not @merger.is_overdue(now) }
 
+  // A lane is passed over only while an earlier file of its log has an entry to go first.
+  claim if not result.has_more {
+    every at, lane in @merger.lanes {
+      if lane.supply is :behind { @has_older_entry(at) }
+    }
+  }
+
   // Reading to the end leaves no line waiting, and nothing that could be read.
   claim if goal is :read_to_end and not result.has_more {
     every lane, log in @logs { @merger.lanes[lane].is_empty() and log.unread_bytes() <= 0 }
@@ -138,17 +148,24 @@ pub fn Follower.advance(edit self, now: MonotonicTime, goal: Goal) -> Round {
   for lane in 0..@logs.size {
     invariant @logs.size == (old @logs).size and every done in 0..lane { @is_filled(done, goal) }
 
-    @fill(lane, goal)
+    if @fill(lane, now, goal) is :split { return Round { output: [], has_more: true } }
   }
 
   var output = List<u8>()
   while output.size < round_bytes {
     invariant every lane in 0..@logs.size { @is_filled(lane, goal) }
 
+    spec before = self
     release = @merger.release(now) else return Round { output, has_more: false }
     @held_bytes -= memory_for(release.entry.text)
     @display.show(release, @logs[release.lane].label, edit output)
-    @fill(release.lane, goal)
+    if @fill(release.lane, now, goal) is :split or @has_made_way(release.lane) { break }
+    prove every lane in 0..@logs.size { @logs[lane].name.path == before.logs[lane].name.path }
+    prove every lane in 0..@logs.size {
+      if lane != release.lane and @merger.lanes[lane].supply is :behind {
+        before.has_older_entry(lane) and @has_older_entry(lane)
+      }
+    }
   }
 
   Round { output, has_more: true }
@@ -167,24 +184,56 @@ pub fn Follower.next_deadline(self) -> MonotonicTime? {
 
 // Whether the merger knows what the log has left, and doesn't have to wait for any of it.
 spec fn Follower.is_filled(self, lane: Size, goal: Goal) -> Bool {
-  @merger.lanes[lane].supply == supply_of(@logs[lane], goal)
+  supply = @merger.lanes[lane].supply
+  if supply is :behind { return goal is not :read_to_end and @has_older_entry(lane) }
+  (supply is :unread) == (@logs[lane].unread_bytes() > 0)
+    and (goal is :follow or supply is :unread | :ended)
     and (goal is :stop or not @merger.lanes[lane].needs_reading())
 }
 
-fn Follower.fill(edit self, lane: Size, goal: Goal) {
+// Once a log is split, the lanes have moved, and have to be filled again.
+type Filled = done | split
+
+fn Follower.fill(edit self, lane: Size, now: MonotonicTime, goal: Goal) -> Filled {
   require lane < @logs.size
-  claim differ_only_at(lane, (old @merger).lanes, @merger.lanes) and @is_filled(lane, goal)
-  claim every other, log in @logs { other == lane or identical(log, (old @logs)[other]) }
+  claim if result is :done {
+    differ_only_at(lane, (old @merger).lanes, @merger.lanes)
+      and @is_filled(lane, goal)
+      and ((old @merger).lanes[lane].is_empty() or not @merger.lanes[lane].is_empty())
+      and every other, log in @logs { other == lane or identical(log, (old @logs)[other]) }
+  }
 
   loop {
-    supply = supply_of(@logs[lane], goal)
-    @merger.set_supply(lane, supply)
-    if supply is not :unread { return }
-    fits = @logs[lane].unread_bytes() <= read_ahead_bytes - @held_bytes
+    invariant (old @merger).lanes[lane].is_empty() or not @merger.lanes[lane].is_empty()
+
+    @merger.set_supply(lane, @supply(lane, now, goal))
+    unread = @logs[lane].unread_bytes()
+    fits = 0 < unread <= read_ahead_bytes - @held_bytes
     is_needed = goal is not :stop and @merger.lanes[lane].needs_reading()
-    if not fits and not is_needed { return }
-    if @logs[lane].read(edit @warnings) is some(batch) { @add(lane, batch) }
+    if not fits and not is_needed { return :done }
+
+    split_point = @logs[lane].split_point()
+    batch = @logs[lane].read(edit @warnings) else continue
+    if split_point is some(at)
+        and @logs[lane].dater.first_entry_in(batch.lines, Clock.now()) is some(start) {
+      @add(lane, Batch { lines: batch.lines[..start], seen: batch.seen })
+      @split(lane, at, batch.seen)
+      @add(lane + 1, Batch { lines: batch.lines[start..], seen: batch.seen })
+      return :split
+    }
+
+    @add(lane, batch)
   }
+}
+
+// Gives a log's files from `at` on a lane of their own, just after the older ones'.
+fn Follower.split(edit self, lane: Size, at: Size, seen: MonotonicTime) {
+  require lane < @logs.size
+  claim @logs.size == (old @logs).size + 1
+
+  successor = @logs[lane].split_off(at, seen)
+  @merger.insert_lane(lane + 1, proof_only(successor.name.path))
+  @logs.insert(lane + 1, successor)
 }
 
 // Any line may be an entry of its own, which costs much more than a short line's bytes.
@@ -192,10 +241,60 @@ fn memory_for(text: [u8]) -> Int {
   text.size + entry_overhead * text.count(byte => byte == '\n')
 }
 
-fn supply_of(log: FollowedLog, goal: Goal) -> Supply {
+fn Follower.supply(self, lane: Size, now: MonotonicTime, goal: Goal) -> Supply {
+  log = @logs[lane]
+  if goal is not :read_to_end and @is_behind(lane) { return :behind }
   if log.unread_bytes() > 0 { return :unread }
-  if goal is not :follow or log.is_only_copies() { return :ended }
+  if goal is not :follow or log.is_only_copies() or @is_retired(lane, now) { return :ended }
   if log.is_mid_line() { :mid_line } else { :quiet }
+}
+
+// An ordinary rotation keeps the order in which the log was written.
+fn Follower.is_behind(self, lane: Size) -> Bool {
+  claim if result { @has_older_entry(lane) }
+
+  split_at = @logs[lane].split_at else return false
+  for older in reverse 0..lane {
+    if @logs[older].name.path != @logs[lane].name.path { break }
+    if not @merger.lanes[older].is_empty() and @logs[older].precedes_successor(split_at) {
+      return true
+    }
+  }
+
+  false
+}
+
+// Whether an earlier file of the same log has an entry waiting.
+spec fn Follower.has_older_entry(self, lane: Size) -> Bool {
+  any older in 0..lane {
+    @logs[older].name.path == @logs[lane].name.path and not @merger.lanes[older].is_empty()
+  }
+}
+
+// Whether a lane may have been behind this one, which has run out of entries.
+fn Follower.has_made_way(self, lane: Size) -> Bool {
+  claim if not result and @merger.lanes[lane].is_empty() {
+    every newer in lane + 1..@logs.size {
+      @merger.lanes[newer].supply is not :behind or @logs[newer].name.path != @logs[lane].name.path
+    }
+  }
+
+  if not @merger.lanes[lane].is_empty() { return false }
+  for newer in lane + 1..@logs.size {
+    if @merger.lanes[newer].supply is :behind and @logs[newer].name.path == @logs[lane].name.path {
+      return true
+    }
+  }
+
+  false
+}
+
+// A rotated file has as long as the limit to show that it's still in use.
+fn Follower.is_retired(self, lane: Size, now: MonotonicTime) -> Bool {
+  has_successor(@logs, lane)
+    and @logs[lane + 1].split_at is some(split_at)
+    and now - split_at >= @merger.hold
+    and not @logs[lane].has_grown_since(split_at)
 }
 
 fn Follower.add(edit self, lane: Size, batch: Batch) {
@@ -203,6 +302,7 @@ fn Follower.add(edit self, lane: Size, batch: Batch) {
   proved require is_whole(batch.lines)
   claim @merger.lanes[lane].pending() == (old @merger).lanes[lane].pending() + batch.lines
   claim differ_only_at(lane, (old @merger).lanes, @merger.lanes)
+  claim (old @merger).lanes[lane].is_empty() or not @merger.lanes[lane].is_empty()
 
   edit log = @logs[lane]
   today = Clock.now()

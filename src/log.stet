@@ -1,4 +1,5 @@
-// A log is a path, and the files that have been there.
+// A log is a path, and the files that have been there. A rotated file may still be written to, so
+// once its successor has an entry, the log is split in two, which stay side by side in the list.
 import io
 import ./bookmark { Truncated }
 import ./dating { Dater }
@@ -15,7 +16,21 @@ pub data FollowedLog {
   name: Name,
   label: Text,
   dater: Dater,
-  tails: List<Tail> = [],  // oldest first
+  tails: List<Tail> = [],           // oldest first
+  split_at: MonotonicTime? = none,  // when its first entry was seen, if that split it off
+}
+
+pub fn has_successor(logs: [FollowedLog], lane: Size) -> Bool {
+  lane + 1 < logs.size
+    and logs[lane + 1].split_at is not none
+    and logs[lane + 1].name.path == logs[lane].name.path
+}
+
+// Whether the log has shown a timestamp, in these files or in later ones.
+pub fn is_dated(logs: [FollowedLog], lane: Size) -> Bool {
+  var latest = lane
+  while has_successor(logs, latest) { latest += 1 }
+  logs[lane..latest + 1].any(log => log.dater.is_dated())
 }
 
 pub fn FollowedLog.unread_bytes(self) -> Int { @tails.sum(tail => tail.unread_bytes()) }
@@ -28,16 +43,70 @@ pub fn FollowedLog.is_mid_line(self) -> Bool {
 }
 
 // Whether a file held only half a line, and the log has since gone on in a later one.
-pub fn FollowedLog.is_dead_end(self, at: Size) -> Bool {
+pub fn FollowedLog.is_dead_end(self, at: Size, is_succeeded: Bool) -> Bool {
   @tails[at].unfinished_line().size == @tails[at].bookmark.size
-    and @tails[at + 1..].any(newer => newer.bookmark.position > 0)
+    and (is_succeeded or @tails[at + 1..].any(newer => newer.bookmark.position > 0))
 }
 
-// Reads from the oldest file that has more.
+pub fn FollowedLog.has_grown_since(self, time: MonotonicTime) -> Bool {
+  @tails.any(tail => tail.is_original() and tail.last_grown > time)
+}
+
+// Whether all of its entries come before those of a successor that was split off at this time.
+pub fn FollowedLog.precedes_successor(self, split_at: MonotonicTime) -> Bool {
+  if @has_grown_since(split_at) { return false }
+
+  // What was written between the rotation and then can be placed only by its timestamps.
+  not @dater.is_dated()
+    or not @tails.any(tail => tail.is_original() and tail.last_grown > tail.last_named)
+}
+
+// If the next read is from a file that an older one may be written beside, returns where the log
+// has to be split once that has an entry.
+pub fn FollowedLog.split_point(self) -> Size? { @split_point_for(try @next_to_read()) }
+
+fn FollowedLog.split_point_for(self, at: Size) -> Size? {
+  first = try @tails.find_where(tail => tail.opened == @tails[at].opened)
+  if @tails[..first].any(older => older.source is not none) { first } else { none }
+}
+
+pub fn FollowedLog.split_off(edit self, at: Size, seen: MonotonicTime) -> FollowedLog {
+  claim result.name.path == @name.path == old @name.path
+
+  FollowedLog {
+    name: @name,
+    label: @label,
+    dater: @dater,
+    tails: @tails.split_off(at),
+    split_at: seen,
+  }
+}
+
+// The oldest file that has more, unless the next can be split off without waiting for its backlog.
+fn FollowedLog.next_to_read(self) -> Size? {
+  oldest = try @tails.find_where(tail => tail.unread_bytes() > 0)
+  for at in oldest + 1..@tails.size {
+    if @stands_alone(at) { return at }
+  }
+
+  oldest
+}
+
+// Whether a new file begins with an entry, and so takes nothing from the end of the one before.
+fn FollowedLog.stands_alone(self, at: Size) -> Bool {
+  tail = @tails[at]
+  if tail.unread_bytes() <= 0 or tail.bookmark.position > 0 { return false }
+  previous = @tails[..at].last_where(older => older.bookmark.size > 0) else return false
+  previous.bookmark.position > 0
+    and not previous.was_truncated
+    and @split_point_for(at) == at
+    and @dater.first_entry_in(tail.bookmark.head, Clock.now()) == 0
+}
+
 pub fn FollowedLog.read(edit self, edit warnings: Warnings) -> Batch? {
   claim if result is some(batch) { is_whole(batch.lines) }
 
-  at = try @tails.find_where(tail => tail.unread_bytes() > 0)
+  at = try @next_to_read()
   is_first_line = @tails[at].is_on_first_line
   var batch = @tails[at].read() catch e {
     // The next refresh deals with a truncation.
@@ -83,8 +152,6 @@ pub fn FollowedLog.refresh_tail(
     match e {
       io.Error(cause) => warnings.failure(cause.unquoted())
       Truncated(_) => {
-        if @replaced_by(at) is some(original) { @tails[original].mark_truncated() }
-
         // An original stays behind without its file, so that its copy can be recognized.
         successor = @tails[at].split_off(now)
         if @tails[at].is_original() {
@@ -101,24 +168,16 @@ pub fn FollowedLog.refresh_tail(
   :intact
 }
 
-// The earlier file that this one has replaced, if it has just the same bytes so far.
-fn FollowedLog.replaced_by(self, at: Size) -> Size? {
-  tail = @tails[at]
-  if tail.standing is not :copy or tail.source?.name.path != @name.path { return none }
-  @tails[..at].find_last_where(
-    older => older.is_original() and older.bookmark.has_same_start_and_size(tail.bookmark)
-  )
-}
-
 // Removes the files that their writers seem to be done with, so that their space can be freed.
 pub fn FollowedLog.close_abandoned(
   edit self,
   now: MonotonicTime,
   edit warnings: Warnings,
+  is_succeeded: Bool = false,
 ) -> List<Tail> {
   var closed = List<Tail>()
   for at in reverse 0..@tails.size {
-    if @is_abandoned(at, now) {
+    if @is_abandoned(at, now, is_succeeded) {
       @report_unfinished_line(@tails[at], edit warnings)
       closed.push(@tails.remove(at))
     }
@@ -128,13 +187,14 @@ pub fn FollowedLog.close_abandoned(
 }
 
 // Until something is written to its successor, a renamed file may still be the one in use.
-fn FollowedLog.is_abandoned(self, at: Size, now: MonotonicTime) -> Bool {
+fn FollowedLog.is_abandoned(self, at: Size, now: MonotonicTime, is_succeeded: Bool) -> Bool {
   tail = @tails[at]
   if tail.unread_bytes() > 0 or now - tail.last_active < linger { return false }
 
   // On a network disk, a file that has been deleted gives only errors, which `refresh` has
   // reported.
-  @tails[at + 1..].any(newer => newer.bookmark.size > 0)
+  is_succeeded
+    or @tails[at + 1..].any(newer => newer.bookmark.size > 0)
     or (tail.is_gone() catch _ { tail.is_stale })
 }
 

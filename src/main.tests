@@ -947,7 +947,15 @@ type Step =
   | idle
 
 // What one service has written, and the part of it that hasn't reached its file.
-data Writer { words: List<Text> = [], unflushed: Text = "" }
+data Writer {
+  words: List<Text> = [],
+  unflushed: Text = "",
+
+  // A file that grows just as it's renamed is merged with its successor by time, so the order of
+  // the words may start afresh with the next entry.
+  has_overlap: Bool = false,
+  fresh_starts: List<Size> = [0],
+}
 
 fn Writer.take_step(edit self, name: Str, step: Step, number: Int) {
   word = "{name}-{number}"
@@ -958,9 +966,11 @@ fn Writer.take_step(edit self, name: Str, step: Step, number: Int) {
       flushed = text.size - if step is :write_half { 4 } else { 0 }
       append(name, text[..flushed])
       @unflushed = text[flushed..]
+      if not is_frame and replace(edit @has_overlap, false) { @fresh_starts.push(@words.size) }
       @words.push(word)
     }
     :rename => {
+      if not @unflushed.is_empty() { @has_overlap = true }
       append(name, replace(edit @unflushed, ""))
       rename(name, "{name}.{number}")
       append(name, "")
@@ -1018,7 +1028,12 @@ test "however two logs are written and rotated, each line comes out once and in 
     printed = story(process).replace("!", "")
     for service in Service.all {
       own = printed.words().filter(word => word.starts_with(service.name))
-      expect own.join(" ") == writers[Int(service)].words.join(" ")
+      writer = writers[Int(service)]
+      expect own.size == writer.words.size
+      for at, start in writer.fresh_starts {
+        written = writer.words[start..writer.fresh_starts.get(at + 1) else writer.words.size]
+        expect own.filter(word => written.has(word)).join(" ") == written.join(" ")
+      }
     }
 
     // Each line has its own log's label, and a word that begins with that label.
@@ -1241,6 +1256,7 @@ test "a file that has stopped at its rotation comes before its successor, as it 
 
 test "a rotated file that has fallen silent holds nothing up for longer than one limit"
     with scenarios {
+  sim.set_max_delay(0ms)  // Otherwise the new file may not be found until the next poll.
   following(each("a.log", "a.log*"), process => {
     append("a.log", entry(1, "a1"))
     wait(1s)
@@ -1250,5 +1266,22 @@ test "a rotated file that has fallen silent holds nothing up for longer than one
     append("a.log", entry(3, "a3") + entry(4, "a4"))
     wait(100ms)
     expect story(process) == "a1 a2 a3"
+  })
+}
+
+test "a rotated file that gets its name back doesn't hold up the one that had it" with scenarios {
+  following("*.log", process => {
+    append("a.log", entry(1, "old"))
+    wait(1s)
+    rename("a.log", "a.old")
+    append("a.log", entry(2, "interim"))
+    wait(500ms)
+    rename("a.old", "a.log")
+    for second in 3..10 {
+      append("a.log", entry(second, "old"))
+      wait(500ms)
+    }
+
+    expect story(process).starts_with("old interim old")
   })
 }

@@ -21,6 +21,7 @@ pub type Supply =
   | quiet     // nothing for now
   | mid_line  // half a line, which may belong to the last entry
   | ended     // nothing that's worth waiting for
+  | behind    // whatever it has comes after another lane's entries, so it offers nothing yet
 
 pub data Release { lane: Size, entry: Entry, is_late: Bool }
 
@@ -33,7 +34,7 @@ pub type Lane {
   claim if @waiting.last() is some(entry) { entry.time == @last_time }
 
 pub type Merger {
-  hold: Hold,
+  pub readonly hold: Hold,
   pub readonly lanes: List<Lane>,
   frontier: Moment?,                                   // the latest time that has been released
   released: ProofOnly<List<Moment>> = proof_only([]),  // every time that has been
@@ -85,20 +86,18 @@ spec fn Lane.has_longer_entry(self, before: Lane, line: [u8], seen: MonotonicTim
 
 // Whether the lane has an entry to offer that's complete, as far as anyone can tell.
 spec fn Lane.is_settled(self, hold: Hold, now: MonotonicTime) -> Bool {
-  if @waiting.size != 1 { return @waiting.size > 1 }
+  if @waiting.size != 1 { return @waiting.size > 1 and @supply is not :behind }
   match @supply {
     :ended => true
     :quiet => now - @waiting[0].seen >= hold / 10
     :mid_line => now - @waiting[0].seen >= hold
-    :unread => false
+    :unread | :behind => false
   }
 }
 
 // Whether some lane's next entry has been held for the limit.
 pub spec fn Merger.is_overdue(self, now: MonotonicTime) -> Bool {
-  any lane in @lanes {
-    lane.waiting.size > 0 and now - lane.waiting[0].seen >= @hold
-  }
+  any lane in @lanes { lane.has_offer() and now - lane.waiting[0].seen >= @hold }
 }
 
 // Whether some log's unread bytes could change what its lane offers next.
@@ -121,11 +120,13 @@ pub fn Merger.new(hold: Hold) -> Merger {
   Merger { hold, lanes: [], frontier: none }
 }
 
-pub fn Merger.add_lane(edit self, path: ProofOnly<Text>) {
-  claim identical(@lanes[..@lanes.size - 1], old @lanes) and @lanes[@lanes.size - 1].is_empty()
-  claim @lanes[@lanes.size - 1].last_time is none and @lanes[@lanes.size - 1].path == path
+// The lanes from there on move up by one.
+pub fn Merger.insert_lane(edit self, lane: Size, path: ProofOnly<Text>) {
+  require lane <= @lanes.size
+  claim identical(@lanes, (old @lanes)[..lane] + [@lanes[lane]] + (old @lanes)[lane..])
+  claim @lanes[lane].is_empty() and @lanes[lane].last_time is none and @lanes[lane].path == path
 
-  @lanes.push(Lane { path, waiting: Deque(), supply: :quiet, last_time: none })
+  @lanes.insert(lane, Lane { path, waiting: Deque(), supply: :quiet, last_time: none })
 }
 
 // The lanes after it move down by one.
@@ -214,13 +215,13 @@ pub fn Merger.release(edit self, now: MonotonicTime) -> Release? {
 
   // Nothing waits at all once every log has ended or has a complete entry to offer.
   claim if result is none
-      and every lane in @lanes { lane.waiting.size > 1 or lane.supply is :ended } {
-    every lane in @lanes { lane.waiting.size == 0 }
+      and every lane in @lanes { lane.waiting.size > 1 or lane.supply is :ended | :behind } {
+    every lane in @lanes { not lane.has_offer() }
   }
 
   // A silent log is waited for until some entry reaches the limit.
   claim if result is not none {
-    (every lane in old @lanes { lane.waiting.size > 0 or lane.supply is :ended })
+    (every lane in old @lanes { lane.waiting.size > 0 or lane.supply is :ended | :behind })
       or (old self).is_overdue(now)
   }
 
@@ -234,7 +235,7 @@ pub fn Merger.release(edit self, now: MonotonicTime) -> Release? {
   // So the merger itself makes an entry late only if that may still be growing.
   claim if result is some(next) and next.entry.time is some(time) {
     every lane in old @lanes {
-      if lane.waiting.size > 0 and lane.waiting[0].time is some(other) and other < time {
+      if lane.has_offer() and lane.waiting[0].time is some(other) and other < time {
         lane.waiting.size == 1
           and lane.supply is :quiet | :mid_line
           and now - lane.waiting[0].seen < @hold
@@ -256,7 +257,7 @@ pub fn Merger.release(edit self, now: MonotonicTime) -> Release? {
 
 // Returns when the next entry's hold runs out, or none if nothing is waiting.
 pub fn Merger.next_deadline(self) -> MonotonicTime? {
-  claim (result is none) == every lane in @lanes { lane.waiting.size == 0 }
+  claim (result is none) == every lane in @lanes { not lane.has_offer() }
 
   // Sleeping until then is never too long, and never too short. A very long hold outlasts the
   // clock.
@@ -266,7 +267,9 @@ pub fn Merger.next_deadline(self) -> MonotonicTime? {
     }
   }
 
-  @lanes.filter_map(lane => lane.waiting.first().map(entry => entry.seen + @hold)).min()
+  @lanes
+    .filter_map(lane => if lane.has_offer() { lane.waiting[0].seen + @hold } else { none })
+    .min()
 }
 
 // Only silence has a time limit. A log with unread bytes is always waited for, so that a backlog is
@@ -315,20 +318,22 @@ fn is_before(first: Moment?, second: Moment?) -> Bool {
 
 pub fn Lane.is_empty(self) -> Bool { @waiting.is_empty() }
 
+fn Lane.has_offer(self) -> Bool { @waiting.size > 0 and @supply is not :behind }
+
 // Whether the merge can't go on until more of this log has been read.
 pub fn Lane.needs_reading(self) -> Bool { @supply is :unread and not @is_decided() }
 
 // Whether no further line could change what this lane offers next.
-fn Lane.is_decided(self) -> Bool { @waiting.size > 1 or @supply is :ended }
+fn Lane.is_decided(self) -> Bool { @waiting.size > 1 or @supply is :ended | :behind }
 
 fn Lane.has_waited(self, time: Duration, now: MonotonicTime) -> Bool {
-  @waiting.size > 0 and now - @waiting[0].seen >= time
+  @has_offer() and now - @waiting[0].seen >= time
 }
 
 // An entry that seems to be in the middle of being written is passed over. It's better for a stack
 // trace to be late than to be torn.
 fn Lane.is_ready(self, hold: Hold, now: MonotonicTime) -> Bool {
-  if @is_decided() { return @waiting.size > 0 }
+  if @is_decided() { return @has_offer() }
   @has_waited(if @supply is :mid_line { hold } else { hold / 10 }, now)
 }
 

@@ -3,7 +3,7 @@ fn at(ms: Int) -> MonotonicTime { MonotonicTime.distant_past() + Duration.from_m
 // Three lanes, with a hold of one second.
 fn three_lanes() -> Merger {
   var merger = Merger(1s)
-  for name in ["a", "b", "c"] { merger.add_lane(proof_only(name)) }
+  for lane, name in ["a", "b", "c"] { merger.insert_lane(lane, proof_only(name)) }
   merger
 }
 
@@ -184,4 +184,16 @@ test "a trace that's written without a stall comes out whole, with its time" (tr
         and not next.entry.is_sequel
     })
   }
+}
+
+test "a lane that's behind offers nothing, and holds nobody up" {
+  var merger = three_lanes()
+  merger.set_supply(2, :ended)
+  merger.log(0, 5, "a5", 500)
+  merger.log(1, 3, "b3", 0)
+  merger.set_supply(1, :behind)
+  expect merger.drain(1499) == "" and merger.next_deadline() == at(1500)
+  expect merger.drain(1500) == "a5"
+  merger.set_supply(1, :quiet)
+  expect merger.drain(1500) == "b3!"
 }

@@ -2,7 +2,7 @@
 // rename needs no work, since the file stays open. This deals with truncation and with copies.
 import io
 import ./bookmark { Bookmark, Truncated }
-import ./log { FollowedLog }
+import ./log { FollowedLog, has_successor, is_dated }
 import ./names { Name, is_named_like_copy }
 import ./patterns { folder_of, to_path }
 import ./tail { FileId, Source, Tail, id_of, may_pass }
@@ -46,9 +46,11 @@ pub fn Rotation.refresh(
     }
   }
 
-  for edit log in logs {
-    log.report_losses(edit warnings)
-    for closed in log.close_abandoned(now, edit warnings) { @remember(log, closed) }
+  for lane in 0..logs.size {
+    logs[lane].report_losses(edit warnings)
+    is_succeeded = has_successor(logs, lane)
+    closed = logs[lane].close_abandoned(now, edit warnings, is_succeeded)
+    for tail in closed { @remember(logs, lane, tail) }
   }
 }
 
@@ -61,7 +63,12 @@ fn refresh_tails(edit logs: [FollowedLog], now: MonotonicTime, edit warnings: Wa
     for lane in reverse 0..logs.size {
       for at in reverse 0..logs[lane].tails.size {
         if logs[lane].tails[at].is_original() != are_originals { continue }
+        replaced = replaced_by(logs, lane, at)
         if logs[lane].refresh_tail(at, now, edit warnings) is :intact { continue }
+        if replaced is some((other_lane, other_at)) {
+          logs[other_lane].tails[other_at].mark_truncated()
+        }
+
         if are_originals {
           any_truncated = true
         } else {
@@ -73,6 +80,23 @@ fn refresh_tails(edit logs: [FollowedLog], now: MonotonicTime, edit warnings: Wa
   }
 
   any_truncated
+}
+
+// The earlier file that this one has replaced, if it has just the same bytes so far.
+fn replaced_by(logs: [FollowedLog], lane: Size, at: Size) -> (Size, Size)? {
+  tail = logs[lane].tails[at]
+  if tail.standing is not :copy or tail.source?.name.path != logs[lane].name.path { return none }
+  for other_lane in reverse 0..lane + 1 {
+    log = logs[other_lane]
+    if log.name.path != logs[lane].name.path { break }
+    found = log.tails[..if other_lane == lane { at } else { log.tails.size }].find_last_where(
+      older => older.is_original() and older.bookmark.has_same_start_and_size(tail.bookmark)
+    )
+
+    if found is some(other_at) { return (other_lane, other_at) }
+  }
+
+  none
 }
 
 // The lines written just before a truncation may survive only in a copy that no pattern matches.
@@ -143,8 +167,8 @@ fn move_home(edit logs: [FollowedLog], lane: Size, at: Size) -> (Size, Size) {
 
 fn renamed_to(logs: [FollowedLog], source: Source) -> Size? {
   for lane, log in logs {
-    if source.name.path == log.name.path { continue }
-    if not source.name.may_repeat(log.name, log.dater.is_dated()) { continue }
+    if source.name.path == log.name.path or has_successor(logs, lane) { continue }
+    if not source.name.may_repeat(log.name, is_dated(logs, lane)) { continue }
     stat = io.stat(to_path(log.name.path)) catch e {
       if may_pass(e) { fail e } else { none }
     }
@@ -178,7 +202,12 @@ fn Rotation.judge(
   has_logs_name = logs[lane].tails[at].source?.name.path == logs[lane].name.path
   match longest?.place {
     some(:open(other_lane, other_at))
-        if is_heir(size, logs[other_lane].tails[other_at], other_lane == lane, has_logs_name) => {
+        if is_heir(
+          size,
+          logs[other_lane].tails[other_at],
+          is_same_log(logs, lane, other_lane),
+          has_logs_name,
+        ) => {
       // What was written between a copy and the truncation is in neither file.
       lost = logs[other_lane].tails[other_at].bookmark.size - size
       logs[other_lane].report_loss(lost, edit warnings)
@@ -196,11 +225,16 @@ fn Rotation.judge(
   }
 }
 
+fn is_same_log(logs: [FollowedLog], lane: Size, other_lane: Size) -> Bool {
+  logs[lane].name.path == logs[other_lane].name.path
+}
+
 // Whether an agreeing file of this size takes over from `other`, which it has outlived or replaced.
-fn is_heir(size: Int, other: Tail, is_same_log: Bool, has_logs_name: Bool) -> Bool {
+fn is_heir(size: Int, other: Tail, is_in_its_log: Bool, has_logs_name: Bool) -> Bool {
   // While a replacement has nothing new, the service may still be writing to the old file.
-  if other.source is not none { return is_same_log and size > other.bookmark.size }
-  size > other.bookmark.position or (is_same_log and has_logs_name and size == other.bookmark.size)
+  if other.source is not none { return is_in_its_log and size > other.bookmark.size }
+  size > other.bookmark.position
+    or (is_in_its_log and has_logs_name and size == other.bookmark.size)
 }
 
 fn Rotation.relatives(self, logs: [FollowedLog], lane: Size, at: Size) -> List<Relative> {
@@ -209,13 +243,16 @@ fn Rotation.relatives(self, logs: [FollowedLog], lane: Size, at: Size) -> List<R
 
   var found = List<Relative>()
   for other_lane, log in logs {
-    if not source.name.may_repeat(log.name, log.dater.is_dated()) { continue }
+    if not source.name.may_repeat(log.name, is_dated(logs, other_lane)) { continue }
     has_logs_name = source.name.path == log.name.path
     for other_at, other in log.tails {
-      if other.standing is :copy or (other_lane == lane and not other.is_original()) { continue }
+      if other.standing is :copy
+          or (is_same_log(logs, lane, other_lane) and not other.is_original()) {
+        continue
+      }
 
       // A new line may begin as an abandoned one did, and mustn't take its place among the files.
-      if has_logs_name and log.is_dead_end(other_at) { continue }
+      if has_logs_name and log.is_dead_end(other_at, has_successor(logs, other_lane)) { continue }
       if other.bookmark.agrees_with(sample, source.file) {
         found.push(Relative {
           place: :open(other_lane, other_at),
@@ -238,13 +275,13 @@ fn Rotation.relatives(self, logs: [FollowedLog], lane: Size, at: Size) -> List<R
   found
 }
 
-fn Rotation.remember(edit self, log: FollowedLog, closed: Tail) {
+fn Rotation.remember(edit self, logs: [FollowedLog], lane: Size, closed: Tail) {
   if not closed.is_original() { return }
   if @remembered.size == max_remembered { @remembered.pop_front() }
   @remembered.push_back(Memory {
-    name: log.name,
+    name: logs[lane].name,
     id: closed.source?.id,
-    is_dated: log.dater.is_dated(),
+    is_dated: is_dated(logs, lane),
     bookmark: closed.bookmark,
   })
 }

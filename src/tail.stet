@@ -44,12 +44,15 @@ pub type Tail {
   pub readonly standing: Standing = :unjudged,
   pub readonly source: Source?,  // none once truncation has taken these contents away
   pub readonly bookmark: Bookmark = Bookmark(),
+  pub readonly opened: MonotonicTime,       // the same for all that one file has held in turn
   pub readonly last_active: MonotonicTime,  // when it last grew, or had a name that matches
+  pub readonly last_named: MonotonicTime,   // when its log's path last led to it
+  pub readonly last_grown: MonotonicTime = MonotonicTime.distant_past(),
   pub readonly is_on_first_line: Bool = true,
   pub readonly has_failed: Bool = false,  // if so, it counts as silent until it's refreshed
-  pub readonly is_stale: Bool = false,    // whether it couldn't be looked at in the latest refresh
+  pub readonly is_stale: Bool = false,  // whether it couldn't be looked at in the latest refresh
   pub readonly seeks_copy: Bool = false,  // from its truncation until its folder has been searched
-  was_truncated: Bool = false,            // with no known gap after this file's end
+  pub readonly was_truncated: Bool = false,  // with no known gap after this file's end
   last_stat: io.Stat? = none,
   sightings: Deque<Sighting> = Deque(),  // of the bytes that haven't been read
 }
@@ -70,12 +73,13 @@ spec fn spans(sightings: [Sighting], position: Int, size: Int) -> Bool {
 }
 
 pub fn Tail.new(take source: Source, now: MonotonicTime) -> Tail {
-  Tail { source, last_active: now }
+  Tail { source, opened: now, last_active: now, last_named: now }
 }
 
 pub fn Tail.is_original(self) -> Bool { @standing is :original }
 pub fn Tail.set_standing(edit self, standing: Standing) { @standing = standing }
 pub fn Tail.mark_active(edit self, now: MonotonicTime) { @last_active = now }
+pub fn Tail.mark_named(edit self, now: MonotonicTime) { @last_named = now }
 pub fn Tail.end_search(edit self) { @seeks_copy = false }
 
 pub fn Tail.rename(edit self, name: Name) {
@@ -141,6 +145,7 @@ pub fn Tail.refresh(edit self, now: MonotonicTime) {
   if has_grown {
     if @standing is :copy { @standing = :unjudged }
     @last_active = now
+    @last_grown = now
     @sightings.push_back(Sighting { size: stat.size, at: now })
   }
 }
@@ -199,7 +204,7 @@ pub fn Tail.split_off(edit self, now: MonotonicTime) -> Tail {
   if @bookmark.salvage_half_line() { @standing = :original }
   @is_stale = false
   @last_active = now
-  Tail(@source.take() else panic("only a file can be truncated"), now)
+  Tail { ..Tail(@source.take() else panic("only a file can be truncated"), now), opened: @opened }
 }
 
 // Skips the part that has been read from another file.
@@ -219,6 +224,7 @@ pub fn Tail.move_to(edit self, take heir: Tail) {
 
   heir.resume_from(@bookmark)
   heir.was_truncated = @was_truncated and heir.bookmark.size >= @bookmark.size
+  heir.opened = @opened
   self = heir
 }
 
