@@ -97,7 +97,9 @@ spec fn Lane.is_settled(self, hold: Hold, now: MonotonicTime) -> Bool {
 
 // Whether some lane's next entry has been held for the limit.
 pub spec fn Merger.is_overdue(self, now: MonotonicTime) -> Bool {
-  any lane in @lanes { lane.has_offer() and now - lane.waiting[0].seen >= @hold }
+  any lane in @lanes {
+    lane.waiting.size > 0 and lane.supply is not :behind and now - lane.waiting[0].seen >= @hold
+  }
 }
 
 // Whether some log's unread bytes could change what its lane offers next.
@@ -216,7 +218,7 @@ pub fn Merger.release(edit self, now: MonotonicTime) -> Release? {
   // Nothing waits at all once every log has ended or has a complete entry to offer.
   claim if result is none
       and every lane in @lanes { lane.waiting.size > 1 or lane.supply is :ended | :behind } {
-    every lane in @lanes { not lane.has_offer() }
+    every lane in @lanes { lane.waiting.size == 0 or lane.supply is :behind }
   }
 
   // A silent log is waited for until some entry reaches the limit.
@@ -235,7 +237,10 @@ pub fn Merger.release(edit self, now: MonotonicTime) -> Release? {
   // So the merger itself makes an entry late only if that may still be growing.
   claim if result is some(next) and next.entry.time is some(time) {
     every lane in old @lanes {
-      if lane.has_offer() and lane.waiting[0].time is some(other) and other < time {
+      if lane.waiting.size > 0
+          and lane.supply is not :behind
+          and lane.waiting[0].time is some(other)
+          and other < time {
         lane.waiting.size == 1
           and lane.supply is :quiet | :mid_line
           and now - lane.waiting[0].seen < @hold
@@ -257,7 +262,8 @@ pub fn Merger.release(edit self, now: MonotonicTime) -> Release? {
 
 // Returns when the next entry's hold runs out, or none if nothing is waiting.
 pub fn Merger.next_deadline(self) -> MonotonicTime? {
-  claim (result is none) == every lane in @lanes { not lane.has_offer() }
+  claim (result is none)
+    == every lane in @lanes { lane.waiting.size == 0 or lane.supply is :behind }
 
   // Sleeping until then is never too long, and never too short. A very long hold outlasts the
   // clock.
