@@ -1285,3 +1285,60 @@ test "a rotated file that gets its name back doesn't hold up the one that had it
     expect story(process).starts_with("old interim old")
   })
 }
+
+const api_text =
+  "2025-03-04 10:00:00 started\n2025-03-04 10:00:02 ERROR query failed\n\tat Db.query(Db.java:7)\n"
+
+const api_alone = """
+  2025-03-04 10:00:00.000      api.log | 2025-03-04 10:00:00 started
+  2025-03-04 10:00:02.000      api.log | 2025-03-04 10:00:02 ERROR query failed
+                               api.log + \tat Db.query(Db.java:7)
+
+  """
+
+const api_and_db = """
+  2025-03-04 10:00:00.000      api.log | 2025-03-04 10:00:00 started
+  2025-03-04 10:00:01.000      db.log  | 2025-03-04 10:00:01 disk full
+  2025-03-04 10:00:02.000      api.log | 2025-03-04 10:00:02 ERROR query failed
+                               api.log + \tat Db.query(Db.java:7)
+
+  """
+
+fn with_api_and_db(scene: fn()) {
+  db_text = "2025-03-04 10:00:01 disk full\n"
+  scenarios.run(main, autostart: false, files: [("api.log", api_text), ("db.log", db_text)], scene)
+}
+
+fn no_match(pattern: Str) -> Text { "inorder: {pattern}: no file matches yet\n" }
+
+test "--once names a mistyped pattern, prints the rest and exits with 1" with scenarios {
+  with_api_and_db(() => {
+    write_file("workers/w1.log", "2025-03-04 10:00:03 job lost\n")
+    expect run_command("--once api.log tpyo.log")
+      == CommandResult { exit_code: 1, stdout: api_alone, stderr: no_match("tpyo.log") }
+    expect run_command("--once *.log wrokers/*.log")
+      == CommandResult { exit_code: 1, stdout: api_and_db, stderr: no_match("wrokers/*.log") }
+  })
+}
+
+test "a pattern isn't named if it matches what's left out, or one of its alternatives"
+    with scenarios {
+  with_api_and_db(() => {
+    write_file("api.log.2.gz", "x")
+    write_file("old/notes.txt", "x\n")
+    patterns = each("*.log db.log api.log.2.gz old", `{api,cache}.log db.log`)
+    expect run_command("--once {patterns}") == CommandResult { stdout: api_and_db }
+  })
+}
+
+test "a missing file is named once, and followed when it appears" with scenarios {
+  with_api_and_db(() => {
+    process = start_command("{each("", "--from-end")} db.log later.log")
+    wait(3s)
+    append("later.log", entry(1, "here"))
+    scenarios.remove_file("db.log")
+    wait(3s)
+    expect process.stdout().ends_with(" here\n") and process.stderr() == no_match("later.log")
+    process.signal(:kill)
+  })
+}
