@@ -1342,3 +1342,52 @@ test "a missing file is named once, and followed when it appears" with scenarios
     process.signal(:kill)
   })
 }
+
+// Beside api.log and db.log, there are old/a.log.gz and a link to nothing.
+table Given     | pattern: Str      | is_named: Bool | has_log: Bool {
+  file          | "api.log"         | false          | true
+  wildcard      | "*.log"           | false          | true
+  some_braces   | `{x,db}.log`      | false          | true
+  some_folders  | `{x/a,./db}.log`  | false          | true
+  compressed    | "**/*.gz"         | false          | false
+  folder        | "old"             | false          | false
+  folder_slash  | "old/"            | false          | false
+  no_file       | "tpyo.log"        | true           | false
+  no_wildcard   | "old/*.log"       | true           | false
+  no_folder     | "new/**"          | true           | false
+  not_a_folder  | "api.log/x"       | true           | false
+  no_braces     | `{x,y}.log`       | true           | false
+  no_folders    | `{x/a,old/b}.log` | true           | false
+  dangling_link | "link"            | true           | false
+  empty         | ""                | true           | false
+}
+
+type Givens = List<Given> where 1 <= it.size <= 5
+
+test "just the patterns that match nothing are named, once each" (givens: Givens) with scenarios {
+  with_api_and_db(() => {
+    write_file("old/a.log.gz", "x")
+    on_disk(() => file_details.make_symlink("nothing", "link"))
+    result = run_command("--once {givens.map(given => "'{given.pattern}'").join(" ")}")
+
+    unmatched = Set.of(givens.filter(given => given.is_named)).keys()
+    has_log = givens.any(given => given.has_log)
+    expect result.exit_code == if has_log and unmatched.is_empty() { 0 } else { 1 }
+    expect result.stdout.is_empty() == not has_log
+    expect result.stderr
+      == if has_log or not unmatched.is_empty() {
+        unmatched.map(given => no_match(given.pattern)).join("")
+      } else {
+        "inorder: no file matches yet\n"
+      }
+  })
+}
+
+test "a pattern is named even if a folder that it searches can't be read" with scenarios {
+  with_api_and_db(() => {
+    write_file("private/a.log", "")
+    on_disk(() => file_details.chmod("private", 0))
+    result = run_command("--once api.log **/tpyo.log")
+    expect result.exit_code == 1 and result.stderr.ends_with(no_match("**/tpyo.log"))
+  })
+}
