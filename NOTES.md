@@ -6,8 +6,7 @@ The first four are cases where a rule below doesn't hold today.
 2. **Should a file that repeats an earlier file of its log be printed?** It's taken for a copy until it differs. So if each restart empties a dated log and writes the same `panic: no db`, only the first is shown (rule 1). The rest of a cut line can be held back likewise. Printing them would repeat lines when an editor saves a log.
 3. **Should newer lines wait while a disk error keeps older ones from being recovered?** They don't, so the order of rule 1 gives way. Waiting would silence the log until the disk answers.
 4. **Is the guess about quoted dates good enough?** README.md lists what it gets wrong (rules 7 and 8). At worst, one line with a shallower timestamp, such as a JSON body, turns every later entry of a log into a `+` line if each has a trace. An option that fixes a log's layout would end the guessing.
-5. **Should a pattern that matches nothing be reported while others match?** `--once api.log tpyo.log` says nothing and exits with 0. A warning would also be given for a file that's yet to appear.
-6. **Should it know its own output after `| tee all.log`?** If a pattern matches that file, it repeats itself without end. Skipping lines in its own format would stop that, and would also stop it from merging saved streams.
+5. **Should it know its own output after `| tee all.log`?** If a pattern matches that file, it repeats itself without end. Skipping lines in its own format would stop that, and would also stop it from merging saved streams.
 
 ## Rules that must always hold
 1. Entries from one file come out in the order they were written, and none is lost.
@@ -19,6 +18,7 @@ The first four are cases where a rule below doesn't hold today.
 7. An entry is placed by its own timestamp, whatever its level, its client's address or the hour of the day.
 8. A date quoted in the messages of a chained exception doesn't tear the trace or make other entries late.
 9. A frame is never shown under another file's entry once its own file has had one. If its writer stalls, it's a `+` piece with its own entry's time.
+10. A name that matches nothing is never passed over in silence.
 
 Rules 7 and 8 rest on a guess where a line can't show whose its timestamp is. README.md gives the limits of that guess.
 
@@ -41,6 +41,7 @@ Entries and times:
 Files:
 - It starts with what the files already hold, since an outage has usually begun before anyone looks. `--from-end` skips that, except in a file that's taken for a copy at first.
 - Only regular files are followed, through links if need be. Names that end in .gz, .bz2, .xz, .zst, .lz4 or .zip are left out.
+- Each pattern that matches nothing at the start is named once on standard error. One with braces counts as one. It isn't named if it matches only what's left out, or what another pattern has matched. A link to nothing is no match.
 - A rotated file keeps its log's label. One that was rotated before the program started is a log of its own. An empty file or a copy that's named after a log, such as app.log.tmp, joins that log if it's renamed over it.
 - While a rotated file and its successor are both written to, their entries are merged by time. Lines before the new file's first timestamp continue the old file's last entry. If the old file wasn't written to after its rotation, all of its entries come first. A write that's seen together with the rotation counts as after it, unless the log has no timestamps.
 - A rotated file is waited for until the limit has passed since its successor's first entry. If it's written to after that entry, it's waited for until it's closed.

@@ -35,7 +35,9 @@ The name before `=` is a label, a file name or a path, and may have `*` and `?`.
 
 These styles are built in: ISO 8601 and its relatives from Java, Python, Go and nginx; syslog; access logs; Apache's error log; Redis and Tomcat; glog; and Unix time in seconds down to nanoseconds. They're found near the start of a line, or in a JSON or logfmt field such as `time`, `ts` or `@timestamp`. An hour before ten may be padded with a zero, a space or nothing, and `AM` or `PM` may follow the time.
 
-It exits with 1 if `--once` found no file or couldn't read one, with 2 for a wrong option, and with 3 if output was lost. NOTES.md has the finer rules.
+A pattern that matches nothing at the start is named on standard error, and its file is still picked up if it appears.
+
+It exits with 1 if `--once` had such a pattern, found no file or couldn't read one, with 2 for a wrong option, and with 3 if output was lost. NOTES.md has the finer rules.
 
 ## Entries and quoted dates
 **A timestamp that's deeper in its line than the last entry's is only quoted, unless the line directly above has one just as deep.** Two such lines mean that the log has changed its layout, and the second begins an entry if its time is later than the last entry's.

@@ -30,6 +30,7 @@ pub type Follower {
   logs: List<FollowedLog> = [],
   rotation: Rotation = Rotation(),
   held_bytes: Int = 0,
+  has_scanned: Bool = false,
   has_matched: Bool = false,
   warnings: Warnings = Warnings(),
 }
@@ -64,6 +65,9 @@ fn output_file() -> FileId? {
 pub fn Follower.discover(edit self, now: MonotonicTime) -> Set<Text> {
   scan = @patterns.scan()
   for problem in scan.problems { @warnings.failure(problem.unquoted()) }
+  if not replace(edit @has_scanned, true) {
+    for pattern in scan.unmatched { @warnings.failure("{pattern}: no file matches yet") }
+  }
 
   matched = Set.of(scan.matches.map(found => id_of(found.stat)))
   named = Map.of(scan.matches, found => (found.path, id_of(found.stat)))

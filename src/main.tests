@@ -256,8 +256,7 @@ test "a line that never ends stays out of the stream" with scenarios {
 
 test "each exit code" with scenarios {
   with_tool(() => {
-    expect run_command("--once x")
-      == CommandResult { exit_code: 1, stderr: "inorder: no file matches yet\n" }
+    expect run_command("--once x") == CommandResult { exit_code: 1, stderr: no_match("x") }
     expect run_command("").exit_code == 2 and run_command("[[:x:]]").exit_code == 2
     expect run_command("--help").stdout.contains("usage")
 
@@ -753,7 +752,7 @@ test "a copy is found past names that can't be read" with scenarios {
     copy_and_truncate("a.log")
     wait(4s)
     expect story(process) == "seen unseen"
-    expect process.stderr() == "inorder: no file matches yet\n"
+    expect process.stderr() == no_match("a.log")
   })
 }
 
@@ -1057,7 +1056,8 @@ test "however a log is copied and truncated, each line comes out once and in ord
 ) with scenarios {
   // A large line is longer than the samples that are compared, and a few fill a chunk.
   padding = if is_large { "x".repeat(24_000) } else { "" }
-  following(if matches_copies { "a.log*" } else { "a.log" }, process => {
+  pattern = if matches_copies { "a.log*" } else { "a.log" }
+  following(pattern, process => {
     var words = List<Text>(), unflushed = ""
     for number, generation in generations {
       for count in 0..=generation.seen + generation.unseen {
@@ -1094,7 +1094,7 @@ test "however a log is copied and truncated, each line comes out once and in ord
     wait(5s)
     expect story(process) == (words + ["end"]).join(" ")
     expect process.stdout().lines().all(line => line.contains(" a.log "))
-    expect process.stderr() == "inorder: no file matches yet\n"
+    expect process.stderr() == no_match(pattern)
   })
 }
 
@@ -1389,5 +1389,7 @@ test "a pattern is named even if a folder that it searches can't be read" with s
     on_disk(() => file_details.chmod("private", 0))
     result = run_command("--once api.log **/tpyo.log")
     expect result.exit_code == 1 and result.stderr.ends_with(no_match("**/tpyo.log"))
+    expect run_command("--once api.log private/a.log").stderr
+      == "inorder: private/a.log: access is denied\n"
   })
 }

@@ -16,7 +16,10 @@ type Part = name(Text) | wildcard(Text, glob.Pattern) | any_folders
 // `folder` is where the search starts. A folder is written with its final slash, or is empty.
 type Pattern { folder: Text, parts: List<Part> }
 
-pub type Patterns { all: List<Pattern>, shared_folder: Text }
+// A pattern as the operator wrote it, and those that its braces stand for.
+type Given { text: Text, alternatives: List<Pattern> }
+
+pub type Patterns { all: List<Given>, shared_folder: Text }
 
 pub data InvalidPattern { pattern: Text, reason: Text }
 
@@ -26,6 +29,8 @@ pub data Scan {
   matches: List<Match> = [],
   folders: Set<Text> = Set(),  // where a change may bring a new match
   problems: List<io.Error> = [],
+  unmatched: List<Text> = [],  // the patterns that found nothing, not even what's left out
+  found: Int = 0,              // how many names have matched, including those that are left out
 }
 
 // Links are followed wherever they lead, as a shell's patterns follow them, because folders such as
@@ -40,9 +45,10 @@ pub fn name_of(path: Str) -> Str { path[folder_of(path).size..] }
 pub fn Patterns.new(texts: [Text]) -> Patterns {
   require texts.size > 0
 
-  all = texts.flat_map(text => alternatives(text)).map(text => parse(text))
-  var shared_folder = all[0].folder[..]
-  while not all.all(pattern => pattern.folder.starts_with(shared_folder)) {
+  all = texts.map(text => Given { text, alternatives: alternatives(text).map(one => parse(one)) })
+  folders = all.flat_map(given => given.alternatives.map(pattern => pattern.folder))
+  var shared_folder = folders[0][..]
+  while not folders.all(folder => folder.starts_with(shared_folder)) {
     shared_folder = folder_of(shared_folder.trim_suffix("/"))
   }
 
@@ -75,7 +81,16 @@ fn parse_part(text: Str) -> Part {
 
 pub fn Patterns.scan(self) -> Scan {
   var scan = Scan {}
-  for pattern in @all { @search(pattern.folder, pattern.parts, edit scan) }
+  for given in @all {
+    found_before = scan.found
+    for pattern in given.alternatives { @search(pattern.folder, pattern.parts, edit scan) }
+
+    // A name that couldn't be looked up may well exist, and is reported as a problem.
+    if scan.found == found_before and not scan.problems.any(e => e.path == given.text) {
+      scan.unmatched.push(given.text)
+    }
+  }
+
   scan
 }
 
@@ -92,8 +107,11 @@ fn Patterns.search(self, folder: Str, parts: [Part], edit scan: Scan) {
     } else if look_up(path, true, edit scan) is some(stat) {
       if parts.size > 1 {
         if stat.kind is :folder { @search("{path}/", parts[1..], edit scan) }
-      } else if stat.kind is :file and not compressed.any(suffix => name.ends_with(suffix)) {
-        scan.matches.push(Match { label: path.trim_prefix(@shared_folder), path, stat })
+      } else if not path.is_empty() {
+        scan.found += 1
+        if stat.kind is :file and not compressed.any(suffix => name.ends_with(suffix)) {
+          scan.matches.push(Match { label: path.trim_prefix(@shared_folder), path, stat })
+        }
       }
     }
   }
