@@ -1393,3 +1393,18 @@ test "a pattern is named even if a folder that it searches can't be read" with s
       == "inorder: private/a.log: access is denied\n"
   })
 }
+
+test "each restart of a crash loop is shown" with scenarios {
+  following("a.log", process => {
+    append("a.log", entry(1, "started"))
+    for _ in 0..3 {
+      wait(1s)
+      overwrite("a.log", "")
+      wait(1s)
+      append("a.log", "panic: no db\n")
+    }
+
+    wait(3s)
+    expect story(process) == "started db db db"
+  })
+}
