@@ -1,12 +1,11 @@
 # Notes
 
 ## Open questions
-The first four are cases where a rule below doesn't hold today.
+The first three are cases where a rule below doesn't hold today.
 1. **Should a log that's edited be printed again?** It is now, in full, if it's trimmed at either end, filled in after being preallocated, or replaced by a longer file that a pattern has already matched under another name (rule 2). Skipping up to the last line that was read would avoid that, but could drop new lines that are only alike.
-2. **Should a file that repeats an earlier file of its log be printed?** It's taken for a copy until it differs. So if each restart empties a dated log and writes the same `panic: no db`, only the first is shown (rule 1). The rest of a cut line can be held back likewise. Printing them would repeat lines when an editor saves a log.
-3. **Should newer lines wait while a disk error keeps older ones from being recovered?** They don't, so the order of rule 1 gives way. Waiting would silence the log until the disk answers.
-4. **Is the guess about quoted dates good enough?** README.md lists what it gets wrong (rules 7 and 8). At worst, one line with a shallower timestamp, such as a JSON body, turns every later entry of a log into a `+` line if each has a trace. An option that fixes a log's layout would end the guessing.
-5. **Should it know its own output after `| tee all.log`?** If a pattern matches that file, it repeats itself without end. Skipping lines in its own format would stop that, and would also stop it from merging saved streams.
+2. **Should newer lines wait while a disk error keeps older ones from being recovered?** They don't, so the order of rule 1 gives way. Waiting would silence the log until the disk answers.
+3. **Is the guess about quoted dates good enough?** README.md lists what it gets wrong (rules 7 and 8). At worst, one line with a shallower timestamp, such as a JSON body, turns every later entry of a log into a `+` line if each has a trace. An option that fixes a log's layout would end the guessing.
+4. **Should it know its own output after `| tee all.log`?** If a pattern matches that file, it repeats itself without end. Skipping lines in its own format would stop that, and would also stop it from merging saved streams.
 
 ## Rules that must always hold
 1. Entries from one file come out in the order they were written, and none is lost.
@@ -48,9 +47,10 @@ Files:
 - A file that no longer matches is closed after five quiet minutes, provided that it's deleted or its successor has been written to. The last 256 that were closed are recognized if they come back.
 - A file is a copy, and isn't printed, while its bytes repeat those of a log that it's named after, as app.log.1 and app-2.log are after app.log. A link has its target's name too. Unless the log has timestamps, both have to be in one folder. Once it differs, it's printed from its start. Only its first 16 KiB and one later sample are compared. While the log can't be looked at, its copy waits. If the log has never been read, the copy is a log of its own.
 - A log with timestamps that's replaced by the same bytes and more carries on where it was. One that's edited in any other way is read as new. While the replacement only repeats an earlier file of the log, nothing of it is printed, and the old file is still followed.
+- Earlier contents with no timestamp at all never make their replacement, under the log's own name, count as a copy. So each restart of a crash loop is shown, and so is an editor's save of such contents. A quoted date counts as a timestamp here. Contents that are only half a line are still carried on from.
 - After a truncation, unread lines are recovered from a copy beside the log or the file that it links to, whether or not a pattern matches it. If there's none, or it ends too soon, the bytes known to be lost are reported. If the disk fails meanwhile, that's reported and tried again, so the recovered lines may come after newer ones.
 - A line that truncation cuts is joined to the first line after it, unless that has a timestamp. Even then it's joined if the cut could have come before that timestamp, and the line doesn't begin with the first half over again.
-- Contents that come and go unseen, as while the output is blocked, are found only if a pattern matches their new name.
+- Contents that come and go unseen, as while the output is blocked, are found only if a pattern matches their new name. A log that's emptied and refilled with the same bytes between two looks seems unchanged.
 - A file that can't be read is reported once, and tried again.
 
 Output:

@@ -153,6 +153,10 @@ pub fn Bookmark.agrees_with(self, other: Bookmark, other_file: io.File) -> Bool 
   other.size < @position or @has_recent(other_file)
 }
 
+pub fn Bookmark.has_whole_line(self) -> Bool {
+  @head.has('\n') or @position > @buffer.unfinished.size
+}
+
 pub fn Bookmark.has_same_start_and_size(self, other: Bookmark) -> Bool {
   @size == other.size and @head == other.head
 }
@@ -203,6 +207,6 @@ fn Bookmark.has_recent(self, file: io.File) -> Bool {
   file.read_exact(@position - @recent.size, @recent.size) == @recent
 }
 
-fn read(file: io.File, start: Int, end: Int) -> List<u8> {
+pub fn read(file: io.File, start: Int, end: Int) -> List<u8> {
   file.read_exact(start, end - start) else fail Truncated {}
 }

@@ -2,6 +2,7 @@
 import time
 import zone
 import ./display
+import ./lines
 import ./search { Found }
 import ./stamps { Format, Stamp, Written }
 
@@ -83,14 +84,12 @@ pub fn Dater.is_dated(self) -> Bool { @usual_doubt is not none }
 
 // Returns where the first entry in these lines would begin, if they came next.
 pub fn Dater.first_entry_in(self, text: [u8], now: Moment) -> Size? {
-  var trial = copy self, start = 0
-  while text[start..].find('\n') is some(ending) {
-    if trial.role_of(text[start..start + ending + 1], now) is :begins(_) { return start }
-    start += ending + 1
-  }
-
-  none
+  var trial = copy self
+  lines.find_line(text, line => trial.role_of(line, now) is :begins(_))
 }
+
+// Whether a line has a timestamp at all, even one that would be taken for a quote.
+pub fn Dater.sees_timestamp(self, line: [u8]) -> Bool { @find(line) is not none }
 
 // Whether a line is the rest of one that was cut after `start`, and not a new entry.
 pub fn Dater.is_rest_of(self, start: [u8], line: [u8]) -> Bool {

@@ -33,6 +33,17 @@ pub fn each_line(text: [u8], handle: fn([u8])) {
   }
 }
 
+// Returns where the first whole line that passes the test starts.
+pub fn find_line(text: [u8], is_wanted: fn([u8]) -> Bool) -> Size? {
+  var start = 0
+  while text[start..].find('\n') is some(ending) {
+    if is_wanted(text[start..start + ending + 1]) { return start }
+    start += ending + 1
+  }
+
+  none
+}
+
 test "a line waits for its ending" {
   var buffer = LineBuffer()
   expect buffer.feed("a").is_empty()

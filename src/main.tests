@@ -958,6 +958,14 @@ data Writer {
 
 fn Writer.take_step(edit self, name: Str, step: Step, number: Int) {
   word = "{name}-{number}"
+
+  // Lines with no timestamp that are written again are taken for a restart's, and printed again.
+  if step is :replace | :save | :save_slowly
+      and contents(name).contains("\n")
+      and not contents(name).contains("15783048") {
+    return
+  }
+
   match step {
     :write | :write_half | :write_frame => {
       is_frame = step is :write_frame and not @words.is_empty()

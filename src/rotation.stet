@@ -2,6 +2,8 @@
 // rename needs no work, since the file stays open. This deals with truncation and with copies.
 import io
 import ./bookmark { Bookmark, Truncated }
+import ./contents
+import ./dating { Dater }
 import ./log { FollowedLog, has_successor, is_dated }
 import ./names { Name, is_named_like_copy }
 import ./patterns { folder_of, to_path }
@@ -41,7 +43,8 @@ pub fn Rotation.refresh(
           @judge(edit logs, home, home_at, edit warnings)
         }
       } catch e {
-        warnings.failure(e.unquoted())
+        // The next refresh deals with a truncation.
+        if e is io.Error(cause) { warnings.failure(cause.unquoted()) }
       }
     }
   }
@@ -181,7 +184,13 @@ fn renamed_to(logs: [FollowedLog], source: Source) -> Size? {
 
 // Another file that begins with the same bytes, and how large it has been seen to be. If it may be
 // longer by now, its copy would seem to have lines of its own.
-data Relative { place: Place, size: Int, may_be_longer: Bool = false }
+data Relative {
+  place: Place,
+  size: Int,
+  may_be_longer: Bool = false,
+  may_be_earlier_run: Bool,  // whether it had the same name, and begins with no timestamp
+}
+
 type Place = open(lane: Size, at: Size) | remembered(Size)
 
 // Decides whether a file has new contents, only repeats others, or carries on from them.
@@ -241,6 +250,8 @@ fn Rotation.relatives(self, logs: [FollowedLog], lane: Size, at: Size) -> List<R
   sample = logs[lane].tails[at].bookmark
   source = logs[lane].tails[at].source else panic("only an original outlives its file")
 
+  dater = logs[lane].dater
+
   var found = List<Relative>()
   for other_lane, log in logs {
     if not source.name.may_repeat(log.name, is_dated(logs, other_lane)) { continue }
@@ -259,6 +270,9 @@ fn Rotation.relatives(self, logs: [FollowedLog], lane: Size, at: Size) -> List<R
           size: other.bookmark.size,
           // A replacement doesn't wait, since a deleted file on a network disk never answers again.
           may_be_longer: other.is_stale and not has_logs_name,
+          may_be_earlier_run: has_logs_name
+            and (other_lane, other_at) < (lane, at)
+            and begins_undated(other.bookmark, dater),
         })
       }
     }
@@ -268,19 +282,43 @@ fn Rotation.relatives(self, logs: [FollowedLog], lane: Size, at: Size) -> List<R
     has_returned = memory.is_dated and memory.id == source.id
     if not has_returned and not source.name.may_repeat(memory.name, memory.is_dated) { continue }
     if memory.bookmark.agrees_with(sample, source.file) {
-      found.push(Relative { place: :remembered(index), size: memory.bookmark.size })
+      found.push(Relative {
+        place: :remembered(index),
+        size: memory.bookmark.size,
+        may_be_earlier_run: not has_returned
+          and source.name.path == memory.name.path
+          and begins_undated(memory.bookmark, dater),
+      })
     }
+  }
+
+  // Only a timestamp tells a copy from a restart that writes the same lines again. Beyond their
+  // samples, the earlier contents are known by this file, which agrees with them.
+  if found.any(relative => relative.may_be_earlier_run) {
+    dated_from = contents.find_line(source.file, sample.size, line => dater.sees_timestamp(line))
+    found.retain(relative => {
+      not relative.may_be_earlier_run or (dated_from is some(start) and start < relative.size)
+    })
   }
 
   found
 }
 
+// Half a line doesn't count, since none of it has been printed, and its rest may be yet to come.
+fn begins_undated(bookmark: Bookmark, dater: Dater) -> Bool {
+  bookmark.has_whole_line()
+    and not bookmark.head.split('\n').any(line => dater.sees_timestamp(line))
+}
+
 fn Rotation.remember(edit self, logs: [FollowedLog], lane: Size, closed: Tail) {
   if not closed.is_original() { return }
   if @remembered.size == max_remembered { @remembered.pop_front() }
+
+  // A deleted file can't come back, and a new one may get its id.
+  is_gone = closed.is_gone() catch _ { false }
   @remembered.push_back(Memory {
     name: logs[lane].name,
-    id: closed.source?.id,
+    id: if is_gone { none } else { closed.source?.id },
     is_dated: is_dated(logs, lane),
     bookmark: closed.bookmark,
   })
