@@ -1471,3 +1471,27 @@ test "contents with a timestamp anywhere aren't printed again when they're saved
     expect story(process) == "{before} next"
   })
 }
+
+// Does what `| tee all.log` would for this many seconds, a few bytes at a time if need be.
+fn tee(process: HostProcess, seconds: Int, max_bytes: Size = 1 << 20) {
+  for _ in 0..seconds * 4 {
+    wait(250ms)
+    append("all.log", process.stdout()[contents("all.log").size..].first_bytes(max_bytes))
+  }
+}
+
+const own_output_note = "inorder: all.log: it's this run's own output, so it isn't followed\n"
+
+test "output that tee writes to a matching file isn't followed" with scenarios {
+  scenarios.run(
+    main,
+    autostart: false,
+    files: [("api.log", entry(1, "a1")), ("all.log", "")],
+    () => {
+      process = start_command("*.log")
+      tee(process, 10)
+      expect story(process) == "a1" and process.stderr() == own_output_note
+      process.signal(:kill)
+    },
+  )
+}
