@@ -34,6 +34,13 @@ timeout --preserve-status 2 "$PROGRAM" --hold 10ms '*.log' > all.log || code=$?
 [ "$code" = 143 ]
 diff expected all.log
 
+# Nor does it follow its output through tee.
+rm all.log
+timeout 2 "$PROGRAM" --hold 100ms '*.log' 2> err | tee all.log > /dev/null
+tr -s ' ' < all.log > squeezed
+tr -s ' ' < expected | diff - squeezed
+expect_text err 'own output'
+
 expect_exit 1 "$PROGRAM" --once missing
 expect_text err 'no file matches'
 
