@@ -5,7 +5,6 @@ The first three are cases where a rule below doesn't hold today.
 1. **Should a log that's edited be printed again?** It is now, in full, if it's trimmed at either end, filled in after being preallocated, or replaced by a longer file that a pattern has already matched under another name (rule 2). Skipping up to the last line that was read would avoid that, but could drop new lines that are only alike.
 2. **Should newer lines wait while a disk error keeps older ones from being recovered?** They don't, so the order of rule 1 gives way. Waiting would silence the log until the disk answers.
 3. **Is the guess about quoted dates good enough?** README.md lists what it gets wrong (rules 7 and 8). At worst, one line with a shallower timestamp, such as a JSON body, turns every later entry of a log into a `+` line if each has a trace. An option that fixes a log's layout would end the guessing.
-4. **Should it know its own output after `| tee all.log`?** If a pattern matches that file, it repeats itself without end. Skipping lines in its own format would stop that, and would also stop it from merging saved streams.
 
 ## Rules that must always hold
 1. Entries from one file come out in the order they were written, and none is lost.

@@ -20,7 +20,9 @@ It prints this, and goes on until Ctrl-C:
 
 The first column is the corrected time, in your zone. `|` begins an entry, and `+` continues one. `LATE` means that an entry with a later time had already been printed.
 
-Quote a pattern, or your shell expands it and new files are missed. Patterns have `*`, `?`, `[a-z]`, `{a,b}` and `**`. Output that's redirected to a matching file isn't followed, but don't `tee` it to one.
+Quote a pattern, or your shell expands it and new files are missed. Patterns have `*`, `?`, `[a-z]`, `{a,b}` and `**`.
+
+Its own output isn't followed, whether that's redirected to a matching file or goes there through `| tee all.log`. It knows the second kind as a file that comes, after the start, to begin with the first line that this run printed (or that line's first 16 KiB), and says so once. Any other saved stream is merged like a log. So it still repeats itself without end if the file begins any other way: after `tee -a` to a file that isn't empty, through a filter that drops or changes the first line, or once the file has been emptied under `tee`.
 
 | Option | What it does |
 |-|-|

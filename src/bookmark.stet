@@ -153,6 +153,11 @@ pub fn Bookmark.agrees_with(self, other: Bookmark, other_file: io.File) -> Bool 
   other.size < @position or @has_recent(other_file)
 }
 
+// Only as much as the head holds is compared.
+pub fn Bookmark.starts_with(self, text: [u8]) -> Bool {
+  @head.starts_with(text.first_items(head_bytes))
+}
+
 pub fn Bookmark.has_whole_line(self) -> Bool {
   @head.has('\n') or @position > @buffer.unfinished.size
 }

@@ -30,6 +30,7 @@ pub type Follower {
   logs: List<FollowedLog> = [],
   rotation: Rotation = Rotation(),
   held_bytes: Int = 0,
+  first_line: List<u8>? = none,  // of this run's output
   has_scanned: Bool = false,
   has_matched: Bool = false,
   warnings: Warnings = Warnings(),
@@ -116,12 +117,21 @@ fn Follower.add_log(edit self, found: Match, name: Name) -> Size {
 pub fn Follower.refresh(edit self, now: MonotonicTime) {
   @rotation.refresh(edit @logs, now, edit @warnings)
   for lane in reverse 0..@logs.size {
-    if not @logs[lane].is_only_copies() { @display.make_room_for(@logs[lane].label) }
+    if @first_line is some(line) { @logs[lane].leave_out_output(line, edit @warnings) }
+    if not @logs[lane].is_left_out() { @display.make_room_for(@logs[lane].label) }
     if @logs[lane].tails.is_empty() and @merger.lanes[lane].is_empty() {
       _ = @logs.remove(lane)
       @merger.remove_lane(lane)
     }
   }
+}
+
+// Has to be told of the output before it's written, so that it can be known if it comes back.
+pub fn Follower.note_output(edit self, output: [u8]) {
+  if @first_line is not none { return }
+  line = output[..(output.find('\n') else panic("the output is made of whole lines")) + 1]
+  for edit log in @logs { log.note_saved_streams(line) }
+  @first_line = line
 }
 
 // Passes over what the files hold at the start. Those that appear later are still read in full.
@@ -249,7 +259,7 @@ fn Follower.supply(self, lane: Size, now: MonotonicTime, goal: Goal) -> Supply {
   log = @logs[lane]
   if goal is not :read_to_end and @is_behind(lane) { return :behind }
   if log.unread_bytes() > 0 { return :unread }
-  if goal is not :follow or log.is_only_copies() or @is_retired(lane, now) { return :ended }
+  if goal is not :follow or log.is_left_out() or @is_retired(lane, now) { return :ended }
   if log.is_mid_line() { :mid_line } else { :quiet }
 }
 

@@ -35,7 +35,27 @@ pub fn is_dated(logs: [FollowedLog], lane: Size) -> Bool {
 
 pub fn FollowedLog.unread_bytes(self) -> Int { @tails.sum(tail => tail.unread_bytes()) }
 
-pub fn FollowedLog.is_only_copies(self) -> Bool { @tails.all(tail => tail.standing is :copy) }
+// Whether it has only copies, or has become the file that this run's output goes to.
+pub fn FollowedLog.is_left_out(self) -> Bool {
+  @tails.all(tail => tail.standing is :copy)
+    or @tails.last_where(tail => tail.source is not none)?.standing == :output
+}
+
+// Notes the files that begin with this line already, before this run has printed it.
+pub fn FollowedLog.note_saved_streams(edit self, first_line: [u8]) {
+  for edit tail in @tails {
+    if tail.bookmark.starts_with(first_line) { tail.mark_saved_stream() }
+  }
+}
+
+// Any other file that begins with it is being given this run's output, as by `| tee all.log`.
+pub fn FollowedLog.leave_out_output(edit self, first_line: [u8], edit warnings: Warnings) {
+  for edit tail in @tails {
+    if tail.is_saved_stream or not tail.bookmark.starts_with(first_line) { continue }
+    tail.mark_output()
+    warnings.note("{@label}: it's this run's own output, so it isn't followed")
+  }
+}
 
 pub fn FollowedLog.is_mid_line(self) -> Bool {
   latest = @tails.last_where(tail => tail.bookmark.position > 0) else return false

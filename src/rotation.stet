@@ -36,7 +36,8 @@ pub fn Rotation.refresh(
 
   for lane in 0..logs.size {
     for at in reverse 0..logs[lane].tails.size {
-      if logs[lane].tails[at].is_original() or logs[lane].tails[at].bookmark.size == 0 { continue }
+      tail = logs[lane].tails[at]
+      if tail.standing is :original | :output or tail.bookmark.size == 0 { continue }
       {
         (home, home_at) = move_home(edit logs, lane, at)
         if logs[home].tails[home_at].standing is :unjudged or any_truncated {

@@ -48,6 +48,10 @@ fn print_rest(edit follower: Follower, goal: Goal) {
 // Returns whether more is due already.
 fn print_round(edit follower: Follower, now: MonotonicTime, goal: Goal) -> Bool {
   round = follower.advance(now, goal)
-  if not round.output.is_empty() { io.write_stdout(round.output) }
+  if not round.output.is_empty() {
+    follower.note_output(round.output)
+    io.write_stdout(round.output)
+  }
+
   round.has_more
 }

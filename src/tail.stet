@@ -37,8 +37,9 @@ pub fn Source.open(path: Str) -> Source {
 // Whether it's the disk or the system that has failed, and not a name that could never be read.
 pub fn may_pass(error: io.Error) -> Bool { error.reason is :other | :busy | :too_many }
 
-// Only an original is read. A copy is judged again whenever it grows.
-pub type Standing = unjudged | copy | original
+// Only an original is read. A copy is judged again whenever it grows, and this run's own output
+// only once it's truncated.
+pub type Standing = unjudged | copy | original | output
 
 pub type Tail {
   pub readonly standing: Standing = :unjudged,
@@ -53,6 +54,8 @@ pub type Tail {
   pub readonly is_stale: Bool = false,  // whether it couldn't be looked at in the latest refresh
   pub readonly seeks_copy: Bool = false,  // from its truncation until its folder has been searched
   pub readonly was_truncated: Bool = false,  // with no known gap after this file's end
+  // it began as this run's output does, before that did
+  pub readonly is_saved_stream: Bool = false,
   last_stat: io.Stat? = none,
   sightings: Deque<Sighting> = Deque(),  // of the bytes that haven't been read
 }
@@ -81,6 +84,18 @@ pub fn Tail.set_standing(edit self, standing: Standing) { @standing = standing }
 pub fn Tail.mark_active(edit self, now: MonotonicTime) { @last_active = now }
 pub fn Tail.mark_named(edit self, now: MonotonicTime) { @last_named = now }
 pub fn Tail.end_search(edit self) { @seeks_copy = false }
+
+pub fn Tail.mark_saved_stream(edit self) { @is_saved_stream = true }
+
+pub fn Tail.mark_output(edit self) {
+  @standing = :output
+
+  // It grows for as long as the run lasts, and is never read.
+  if @sightings.pop_back() is some(latest) {
+    @sightings = Deque()
+    @sightings.push_back(latest)
+  }
+}
 
 pub fn Tail.rename(edit self, name: Name) {
   if edit @source is some(source) { source.name = name }
