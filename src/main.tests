@@ -1453,7 +1453,7 @@ test "whatever restarts write without a timestamp is shown each time" (
     }
 
     wait(3s)
-    expect story(process) == written.lines().map(line => line.cut_last(' ').1 else line).join(" ")
+    expect story(process) == last_words(written)
   })
 }
 
@@ -1561,4 +1561,34 @@ test "--once merges a saved stream" with scenarios {
                                  api.log   + \tat Db.query(Db.java:7)
 
     """)
+}
+
+// A second apart, with their numbers for words.
+fn numbered(from: Int, to: Int) -> Text {
+  List.filled_by(to - from, at => entry(from + at, "{from + at}")).join("")
+}
+
+fn last_words(text: Str) -> Text {
+  text.lines().map(line => line.cut_last(' ').1 else line).join(" ")
+}
+
+type Swap = moved_over | written_in_place
+
+fn swap_in(text: Str, how: Swap) {
+  match how {
+    :moved_over => on_disk(() => io.save("a.log", text))
+    :written_in_place => overwrite("a.log", text)
+  }
+}
+
+test "a log that's trimmed to its last 100 lines isn't printed again" with scenarios {
+  following("a.log", process => {
+    append("a.log", numbered(0, 1000))
+    wait(3s)
+    swap_in(numbered(900, 1000), each(Swap.all))
+    wait(1s)
+    append("a.log", numbered(1000, 1002))
+    wait(3s)
+    expect story(process) == last_words(numbered(0, 1002))
+  })
 }
