@@ -56,6 +56,16 @@ That's a guess, and it gets these wrong:
 - Right-aligned levels in a log whose first level fills the width, as `CRITICAL` may. They count as indented until one is padded by a single space.
 - A quoted log line whose level ends in the same column as the log's own right-aligned ones, which becomes an entry.
 
+## Trimmed logs
+**If a dated log's new contents begin earlier than its last entry, and hold the last 1 KiB that was read, unchanged and in just one place, it carries on from there.** So nothing is repeated after `tail -n 100 a.log > t`, and then `mv t a.log` or `cat t > a.log`. That 1 KiB has to end in an entry with the last one's time, since another entry may have the same trace.
+
+Other contents are read from their start. So what was kept is printed again if:
+- It's less than 1 KiB, all has the last entry's time or has no timestamps.
+- It has that 1 KiB more than once, or lacks some of it. That happens if lines were written and read after `tail` ran, or if the follower had fallen behind all that was kept.
+- The follower sees it before it's all there, which can happen when many megabytes are written in place. `mv` avoids that.
+- A pattern matches `t`, which is then a log of its own.
+- The log had been missing or empty for five minutes.
+
 ## What's proved
 **Merging** (src/merge.stet), for any lines and times that the merger is given. Here a rotated file and its successor count as two logs, once the successor has an entry:
 - A log's lines leave in the order they came, with none dropped or repeated.
@@ -83,7 +93,7 @@ That's a guess, and it gets these wrong:
 Each proof covers one step, and the calls that return. None rules out a panic: indexes, sums and a few conditions, such as that a file is long enough to take over, are checked at run time.
 
 ## What's only tested
-- **Rotation as a whole:** which files are compared, which takes over, when a successor is merged apart or set aside, when one is closed, and joining a line that truncation cuts. So it's tested, and not proved, that no entry is lost or repeated across rotations. Generated writes and rotations run on a simulated machine, with and without timestamps, and with each of the first opens and reads failing in turn. So do writes to three generations of a log at once, copies through links and in other folders, and a cut at every byte of a line. NOTES.md's open questions give the cases where a line is still lost or repeated.
+- **Rotation as a whole:** which files are compared, which takes over, when a successor is merged apart or set aside, when one is closed, and joining a line that truncation cuts. So it's tested, and not proved, that no entry is lost or repeated across rotations. Generated writes and rotations run on a simulated machine, with and without timestamps, and with each of the first opens and reads failing in turn. So do writes to three generations of a log at once, copies through links and in other folders, trims, crash loops, and a cut at every byte of a line. NOTES.md's open questions give the cases where a line is still lost or repeated.
 - **Timestamps:** finding and reading them, and how deep they are. Generated dates, fractions and offsets are read back in every built-in style.
 - **Waking on time:** on the simulated machine, generated entries come out within 20 ms of the limit.
 - **The loops that join the proved steps,** and telling the merger whether a log is live, in the middle of a line or ended.

@@ -4,17 +4,17 @@ import io
 import ./lines { LineBuffer, is_whole }
 
 const head_bytes = 16 << 10
-const recent_bytes = 1 << 10
+pub const recent_bytes = 1 << 10
 const nul = ascii_set("\0")
 
 // The file no longer holds what was seen in it.
 pub data Truncated {}
 
 pub type Bookmark {
-  pub readonly size: Int = 0,        // how large the file has been seen to be
-  pub readonly position: Int = 0,    // how much has been read
-  pub readonly head: List<u8> = [],  // its first bytes
-  recent: List<u8> = [],             // the bytes just before `position`
+  pub readonly size: Int = 0,          // how large the file has been seen to be
+  pub readonly position: Int = 0,      // how much has been read
+  pub readonly head: List<u8> = [],    // its first bytes
+  pub readonly recent: List<u8> = [],  // the bytes just before `position`
   pub readonly buffer: LineBuffer = LineBuffer(),
 }
   claim @buffer.unfinished.size <= @position <= @size

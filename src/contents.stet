@@ -17,3 +17,31 @@ pub fn find_line(file: io.File, size: Int, is_wanted: fn([u8]) -> Bool) -> Int? 
 
   if start < size and is_wanted(buffer.unfinished) { start } else { none }
 }
+
+// Returns where these bytes end, if the file has them in just one place.
+pub fn end_of_only(file: io.File, size: Int, wanted: [u8]) -> Int? {
+  var end: Int? = none
+  for at in 0..size by chunk_bytes {
+    // This is long enough for any match that starts in the chunk, and for no other.
+    window = read(file, at, min(at + chunk_bytes + wanted.size - 1, size))
+    start = window.find_bytes(wanted) else continue
+    if end is not none or window[start + 1..].contains(wanted) { return none }
+    end = at + start + wanted.size
+  }
+
+  end
+}
+
+// Returns how many bytes two files have in common from these offsets on, up to `most`.
+pub fn common_size(a: io.File, a_start: Int, b: io.File, b_start: Int, most: Int) -> Int {
+  for at in 0..most by chunk_bytes {
+    end = min(at + chunk_bytes, most)
+    ours = read(a, a_start + at, a_start + end)
+    theirs = read(b, b_start + at, b_start + end)
+    for offset, byte in ours {
+      if byte != theirs[offset] { return at + offset }
+    }
+  }
+
+  most
+}

@@ -26,10 +26,10 @@ pub type Role = begins(Moment?) | continues
 
 pub type Dater {
   style: Style,
-  previous: Moment? = none,     // the latest entry's time, if it was believed
-  usual_doubt: Int? = none,     // the doubt about the latest timestamp that began an entry
+  pub readonly previous: Moment? = none,  // the latest entry's time, if it was believed
+  usual_doubt: Int? = none,  // the doubt about the latest timestamp that began an entry
   rejected_doubt: Int? = none,  // the same, for one on the latest line that didn't
-  level_end: Int? = none,       // the column that its levels are right-aligned to, if they are
+  level_end: Int? = none,  // the column that its levels are right-aligned to, if they are
   pub readonly has_run_ahead: Bool = false,
 }
 
@@ -81,6 +81,9 @@ spec fn Dater.is_frame(self, line: [u8]) -> Bool {
 
 // Whether any line so far has had a timestamp.
 pub fn Dater.is_dated(self) -> Bool { @usual_doubt is not none }
+
+// Returns a dater that knows the log's layout, for going over earlier lines.
+pub fn Dater.rewound(self) -> Dater { Dater { ..self, previous: none, rejected_doubt: none } }
 
 // Returns where the first entry in these lines would begin, if they came next.
 pub fn Dater.first_entry_in(self, text: [u8], now: Moment) -> Size? {

@@ -221,13 +221,14 @@ fn FollowedLog.is_abandoned(self, at: Size, now: MonotonicTime, is_succeeded: Bo
 // Half a line isn't an entry, but it may be a service's last words.
 pub fn FollowedLog.report_unfinished_line(self, tail: Tail, edit warnings: Warnings) {
   if tail.bookmark.position < tail.bookmark.size or tail.unfinished_line().is_empty() { return }
+  if tail.kept_up_to == tail.bookmark.size { return }
   warnings.note("{@label}: a line was left unfinished: {tail.unfinished_line().utf8_lossy()}")
 }
 
 pub fn FollowedLog.report_losses(self, edit warnings: Warnings) {
   for tail in @tails {
     if tail.source is none {
-      @report_loss(tail.bookmark.size - tail.bookmark.position, edit warnings)
+      @report_loss(tail.bookmark.size - max(tail.bookmark.position, tail.kept_up_to), edit warnings)
     }
   }
 }

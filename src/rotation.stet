@@ -8,6 +8,7 @@ import ./log { FollowedLog, has_successor, is_dated }
 import ./names { Name, is_named_like_copy }
 import ./patterns { folder_of, to_path }
 import ./tail { FileId, Source, Tail, id_of, may_pass }
+import ./trimming
 import ./warnings { Warnings }
 
 const max_remembered = 256
@@ -51,6 +52,16 @@ pub fn Rotation.refresh(
   }
 
   for lane in 0..logs.size {
+    // This comes after the judging, since a copy may have added to the old contents.
+    for at in 1..logs[lane].tails.size {
+      trimming.skip_what_was_kept(edit logs[lane], at, edit warnings) catch e {
+        if e is io.Error(cause) {
+          warnings.failure(cause.unquoted())
+          logs[lane].tails[at].set_standing(:unjudged)
+        }
+      }
+    }
+
     logs[lane].report_losses(edit warnings)
     is_succeeded = has_successor(logs, lane)
     closed = logs[lane].close_abandoned(now, edit warnings, is_succeeded)

@@ -56,6 +56,7 @@ pub type Tail {
   pub readonly was_truncated: Bool = false,  // with no known gap after this file's end
   // it began as this run's output does, before that did
   pub readonly is_saved_stream: Bool = false,
+  pub readonly kept_up_to: Int = 0,  // how far a trimmed copy of its log has its bytes
   last_stat: io.Stat? = none,
   sightings: Deque<Sighting> = Deque(),  // of the bytes that haven't been read
 }
@@ -83,6 +84,7 @@ pub fn Tail.is_original(self) -> Bool { @standing is :original }
 pub fn Tail.set_standing(edit self, standing: Standing) { @standing = standing }
 pub fn Tail.mark_active(edit self, now: MonotonicTime) { @last_active = now }
 pub fn Tail.mark_named(edit self, now: MonotonicTime) { @last_named = now }
+pub fn Tail.mark_kept(edit self, up_to: Int) { @kept_up_to = up_to }
 pub fn Tail.end_search(edit self) { @seeks_copy = false }
 
 pub fn Tail.mark_saved_stream(edit self) { @is_saved_stream = true }
@@ -200,9 +202,12 @@ pub fn Tail.read(edit self) -> Batch {
   Batch { lines: whole, seen: sighting.at }
 }
 
-pub fn Tail.skip_to_last_chunk(edit self) {
+pub fn Tail.skip_to_last_chunk(edit self) { @skip_to_line_at(@bookmark.size - chunk_bytes) }
+
+pub fn Tail.skip_to_line_at(edit self, offset: Int) {
   source = @source else return
-  @bookmark.skip_to_line_at(source.file, @bookmark.size - chunk_bytes)
+  @bookmark.skip_to_line_at(source.file, offset)
+  if @bookmark.position > 0 { @is_on_first_line = false }
   drop_up_to(edit @sightings, @bookmark.position)
 }
 

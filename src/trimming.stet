@@ -1,0 +1,60 @@
+// Knows a log again after its start has been cut off, as by `tail -n 100 a.log > t; mv t a.log`.
+import io
+import ./bookmark { recent_bytes }
+import ./contents
+import ./dating { Dater }
+import ./log { FollowedLog }
+import ./warnings { Warnings }
+
+// If a file that hasn't been read yet is what's left of the log, skips the part that it had before.
+// The old file is still followed, since a service that has it open goes on writing there.
+pub fn skip_what_was_kept(edit log: FollowedLog, at: Size, edit warnings: Warnings) {
+  tail = log.tails[at]
+  source = tail.source else return
+  if not tail.is_original() or tail.bookmark.position > 0 { return }
+  if source.name.path != log.name.path { return }
+  old_at = log.tails[..at].find_last_where(older => older.bookmark.position > 0) else return
+  before = log.tails[old_at]
+  end = end_of_kept(source.file, tail.bookmark.size, before.bookmark.recent, log.dater) else return
+
+  // The old contents may go on past what was read. If they're gone, the rest is read from here.
+  // Otherwise it's read from there, and whatever this file has of it is skipped too.
+  var unread = min(before.bookmark.size - before.bookmark.position, tail.bookmark.size - end)
+  var skipped = end
+  if before.source is some(old_source) {
+    start = before.bookmark.position
+    unread = contents.common_size(
+      old_source.file, start, source.file, end, unread,
+    ) catch io.Error(e) {
+      warnings.failure(e.unquoted())
+      0
+    }
+
+    skipped += unread
+  }
+
+  kept_up_to = before.bookmark.position + unread
+  log.tails[at].skip_to_line_at(skipped)
+  log.tails[old_at].mark_kept(kept_up_to)
+}
+
+// Returns where the bytes that were read last end in a file, if it's a trimmed copy of their log.
+fn end_of_kept(file: io.File, size: Int, recent: [u8], dater: Dater) -> Int? {
+  last_time = try dater.previous
+  if recent.size < recent_bytes { return none }
+
+  var first = dater.rewound()
+  now = Clock.now()
+  _ = contents.find_line(file, size, line => first.role_of(line, now) is :begins(some(_)))
+  if (try first.previous) >= last_time { return none }
+  end = try contents.end_of_only(file, size, recent)
+
+  // Those bytes may all be frames, which another entry could have as well.
+  var last = dater.rewound()
+  _ = contents.find_line(file, end, line => {
+    if line.ends_with("\n") { _ = last.role_of(line, now) }
+    false
+  })
+
+  if last.previous == last_time { end } else { none }
+}
