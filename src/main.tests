@@ -1702,3 +1702,13 @@ test "one failed call while a log is trimmed loses no line and repeats none" wit
     expect story(process) == last_words(numbered(0, 202))
   })
 }
+
+test "a long unfinished line is quoted only in part" with scenarios {
+  with_api_and_db(() => {
+    append("api.log", "x".repeat(1500))
+    expect run_command("--once *.log") == CommandResult {
+      stdout: api_and_db,
+      stderr: "inorder: api.log: a line was left unfinished: {"x".repeat(1000)}... (1500 bytes)\n",
+    }
+  })
+}
