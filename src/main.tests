@@ -1712,3 +1712,18 @@ test "a long unfinished line is quoted only in part" with scenarios {
     }
   })
 }
+
+test "an unfinished line of any size is quoted up to 1,000 bytes, in whole characters"
+    with scenarios {
+  line = "x".repeat(each(0..4)) + each("y", "é", "€", "😀").repeat(each(249, 333, 499, 998, 40_000))
+  quote = if line.size <= 1000 { line } else { "{line.first_bytes(1000)}... ({line.size} bytes)" }
+  following("a.log", process => {
+    append("a.log", line)
+    wait(1s)
+    if each(false, true) { process.signal(:term) } else { scenarios.remove_file("a.log") }
+
+    wait(6m)
+    expect process.stderr()
+      == no_match("a.log") + "inorder: a.log: a line was left unfinished: {quote}\n"
+  })
+}
