@@ -54,6 +54,6 @@ Files:
 - A file that can't be read is reported once, and tried again.
 
 Output:
-- A line whose ending never comes stays out of the stream, and is quoted on standard error when its file is closed or the program ends.
+- A line whose ending never comes stays out of the stream, and is quoted on standard error when its file is closed or the program ends. Of one over 1,000 bytes, the quote has the whole characters in the first 1,000, and then its full size.
 - SIGINT, SIGTERM and SIGHUP print the entries being held, but give up on a large backlog. The program then ends by that signal.
 - A pipe or a file gets each line's bytes unchanged, apart from leading NULs. On a terminal, colors are dropped and other control characters are replaced.

@@ -12,6 +12,8 @@ import ./warnings { Warnings }
 // so for longer.
 const linger = 5m
 
+const max_quoted_bytes = 1000
+
 pub data FollowedLog {
   name: Name,
   label: Text,
@@ -222,7 +224,12 @@ fn FollowedLog.is_abandoned(self, at: Size, now: MonotonicTime, is_succeeded: Bo
 pub fn FollowedLog.report_unfinished_line(self, tail: Tail, edit warnings: Warnings) {
   if tail.bookmark.position < tail.bookmark.size or tail.unfinished_line().is_empty() { return }
   if tail.kept_up_to == tail.bookmark.size { return }
-  warnings.note("{@label}: a line was left unfinished: {tail.unfinished_line().utf8_lossy()}")
+  warnings.note("{@label}: a line was left unfinished: {quote(tail.unfinished_line())}")
+}
+
+fn quote(line: [u8]) -> Text {
+  if line.size <= max_quoted_bytes { return line.utf8_lossy() }
+  "{line[..max_quoted_bytes].trim_partial_char().utf8_lossy()}... ({line.size} bytes)"
 }
 
 pub fn FollowedLog.report_losses(self, edit warnings: Warnings) {
