@@ -1,10 +1,7 @@
 # Notes
 
 ## Open questions
-The first three are cases where a rule below doesn't hold today.
 1. **Is the last 1 KiB enough to know a trimmed log?** A new file could begin earlier than the old one's last entry, and have an entry with that same time and the same last 1 KiB, as two workers might in one outage. If all of that is there when it's first seen, it's taken for a trim, and its lines up to there are lost (rules 1 and 11). Comparing more would stop that, but a log that's trimmed in place leaves nothing more to compare.
-2. **Should newer lines wait while a disk error keeps older ones from being recovered?** They don't, so the order of rule 1 gives way. Waiting would silence the log until the disk answers.
-3. **Is the guess about quoted dates good enough?** README.md lists what it gets wrong (rules 7 and 8). At worst, one line with a shallower timestamp, such as a JSON body, turns every later entry of a log into a `+` line if each has a trace. An option that fixes a log's layout would end the guessing.
 
 ## Rules that must always hold
 1. Entries from one file come out in the order they were written, and none is lost.
@@ -17,9 +14,9 @@ The first three are cases where a rule below doesn't hold today.
 8. A date quoted in the messages of a chained exception doesn't tear the trace or make other entries late.
 9. A frame is never shown under another file's entry once its own file has had one. If its writer stalls, it's a `+` piece with its own entry's time.
 10. A name that matches nothing is never passed over in silence.
-11. Knowing a copy or a trimmed log never costs a line that's only alike.
+11. A rotated log's new lines aren't skipped as a trim just because they're like the old ones.
 
-Rules 7 and 8 rest on a guess where a line can't show whose its timestamp is. README.md gives the limits of that guess.
+Rules 7 and 8 rest on a guess where a line can't show whose its timestamp is. README.md gives the limits of that guess. The owner has accepted those, and the limits at the end of this page.
 
 ## Other rules
 Entries and times:
@@ -48,7 +45,7 @@ Files:
 - A file is a copy, and isn't printed, while its bytes repeat those of a log that it's named after, as app.log.1 and app-2.log are after app.log. A link has its target's name too. Unless the log has timestamps, both have to be in one folder. Once it differs, it's printed from its start. Only its first 16 KiB and one later sample are compared. While the log can't be looked at, its copy waits. If the log has never been read, the copy is a log of its own.
 - A log with timestamps that's replaced by the same bytes and more carries on where it was. So does one that's trimmed, by the rule in README.md, and its old file is still followed. One that's edited in any other way is read as new. While the replacement only repeats an earlier file of the log, nothing of it is printed, and the old file is still followed.
 - Earlier contents with no timestamp at all never make their replacement, under the log's own name, count as a copy. So each restart of a crash loop is shown, and so is an editor's save of such contents. A quoted date counts as a timestamp here. Contents that are only half a line are still carried on from.
-- After a truncation, unread lines are recovered from a copy beside the log or the file that it links to, whether or not a pattern matches it. If there's none, or it ends too soon, the bytes known to be lost are reported. If the disk fails meanwhile, that's reported and tried again, so the recovered lines may come after newer ones.
+- After a truncation, unread lines are recovered from a copy beside the log or the file that it links to, whether or not a pattern matches it. If there's none, or it ends too soon, the bytes known to be lost are reported. If the disk fails meanwhile, that's reported and tried again.
 - A line that truncation cuts is joined to the first line after it, unless that has a timestamp. Even then it's joined if the cut could have come before that timestamp, and the line doesn't begin with the first half over again.
 - Contents that come and go unseen, as while the output is blocked, are found only if a pattern matches their new name. A log that's emptied and refilled with the same bytes between two looks seems unchanged.
 - A file that can't be read is reported once, and tried again.
@@ -57,3 +54,11 @@ Output:
 - A line whose ending never comes stays out of the stream, and is quoted on standard error when its file is closed or the program ends. Of one over 1,000 bytes, the quote has the whole characters in the first 1,000, and then its full size.
 - SIGINT, SIGTERM and SIGHUP print the entries being held, but give up on a large backlog. The program then ends by that signal.
 - A pipe or a file gets each line's bytes unchanged, apart from leading NULs. On a terminal, colors are dropped and other control characters are replaced.
+
+Limits:
+- A preallocated log, one that's edited in any way but trimming or appending, and a longer replacement that was already followed under another name may be printed again (rule 2).
+- Newer lines don't wait for a disk error to clear, so lines that are recovered afterward come after them (rule 1).
+- A file that repeats the start of its log's earlier contents, if those had a timestamp, is held back until it differs, even if a restart wrote it. So is the rest of a cut line (rule 1).
+- The guess about quoted dates and right-aligned levels stands, and no option overrides it. At worst, one line with a shallower timestamp, such as a JSON body, turns every later entry of a log into a `+` line if each has a trace (rules 7 and 8).
+- A 24-hour log whose message begins with `AM` or `PM` can be misread, unless it's given a `--format` (rule 7).
+- Thousands of files merge slowly, and an unfinished line is held in memory.

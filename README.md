@@ -35,7 +35,7 @@ Its own output isn't followed, whether that's redirected to a matching file or g
 
 The name before `=` is a label, a file name or a path, and may have `*` and `?`. Those three options can be repeated, and the last that fits wins.
 
-These styles are built in: ISO 8601 and its relatives from Java, Python, Go and nginx; syslog; access logs; Apache's error log; Redis and Tomcat; glog; and Unix time in seconds down to nanoseconds. They're found near the start of a line, or in a JSON or logfmt field such as `time`, `ts` or `@timestamp`. An hour before ten may be padded with a zero, a space or nothing, and `AM` or `PM` may follow the time.
+These styles are built in: ISO 8601 and its relatives from Java, Python, Go and nginx; syslog; access logs; Apache's error log; Redis and Tomcat; glog; and Unix time in seconds down to nanoseconds. They're found near the start of a line, or in a JSON or logfmt field such as `time`, `ts` or `@timestamp`. An hour before ten may be padded with a zero, a space or nothing, and `AM` or `PM` may follow the time. So a 24-hour log whose message begins with `AM` or `PM`, as in `10:00:00 PM: suspend entry`, can be misread. A format such as `--format 'host.log=%F %T'` avoids that.
 
 A pattern that matches nothing at the start is named on standard error, and its file is still picked up if it appears.
 
@@ -93,7 +93,7 @@ Other contents are read from their start. So what was kept is printed again if:
 Each proof covers one step, and the calls that return. None rules out a panic: indexes, sums and a few conditions, such as that a file is long enough to take over, are checked at run time.
 
 ## What's only tested
-- **Rotation as a whole:** which files are compared, which takes over, when a successor is merged apart or set aside, when one is closed, and joining a line that truncation cuts. So it's tested, and not proved, that no entry is lost or repeated across rotations. Generated writes and rotations run on a simulated machine, with and without timestamps, and with each of the first opens and reads failing in turn. So do writes to three generations of a log at once, copies through links and in other folders, trims, crash loops, and a cut at every byte of a line. NOTES.md's open questions give the cases where a line is still lost or repeated.
+- **Rotation as a whole:** which files are compared, which takes over, when a successor is merged apart or set aside, when one is closed, and joining a line that truncation cuts. So it's tested, and not proved, that no entry is lost or repeated across rotations. Generated writes and rotations run on a simulated machine, with and without timestamps, and with each of the first opens and reads failing in turn. So do writes to three generations of a log at once, copies through links and in other folders, trims, crash loops, and a cut at every byte of a line. NOTES.md's open question and limits, and "Trimmed logs" above, give the cases where a line is still lost or repeated.
 - **Timestamps:** finding and reading them, and how deep they are. Generated dates, fractions and offsets are read back in every built-in style.
 - **Waking on time:** on the simulated machine, generated entries come out within 20 ms of the limit.
 - **The loops that join the proved steps,** and telling the merger whether a log is live, in the middle of a line or ended.
@@ -101,4 +101,4 @@ Each proof covers one step, and the calls that return. None rules out a panic: i
 
 The scripts in test/ run the built program against a dozen concurrent writers, a large backlog with traces, and a backlog in both a rotated file and its successor.
 
-Measured by hand, a dozen files with 1 GB and 8 million entries merge in 5 seconds and 35 MB of memory.
+Measured by hand, a dozen files with 1 GB and 8 million entries merge in 5 seconds and 35 MB of memory. Thousands of files merge slowly, since the cost is entries times files, and an unfinished line is held in memory however long it grows.

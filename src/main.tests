@@ -1727,3 +1727,20 @@ test "an unfinished line of any size is quoted up to 1,000 bytes, in whole chara
       == no_match("a.log") + "inorder: a.log: a line was left unfinished: {quote}\n"
   })
 }
+
+test "--format keeps a message that begins with PM from being read as part of the time"
+    with scenarios {
+  host = "2025-03-04 10:00:00 PM: suspend entry\n2025-03-04 10:00:02 PM: suspend exit\n"
+  with_api_and_db(() => {
+    scenarios.remove_file("api.log")
+    write_file("host.log", host)
+    expect run_command("--once --format 'host.log=%F %T' *.log") == CommandResult {
+      stdout: """
+        2025-03-04 10:00:00.000      host.log | 2025-03-04 10:00:00 PM: suspend entry
+        2025-03-04 10:00:01.000      db.log   | 2025-03-04 10:00:01 disk full
+        2025-03-04 10:00:02.000      host.log | 2025-03-04 10:00:02 PM: suspend exit
+
+        """,
+    }
+  })
+}
