@@ -74,7 +74,7 @@ Other contents are read from their start. So what was kept is printed again if:
 - An entry never overtakes a complete one that's next in another log and is earlier. Ties go by arrival, and then by log. Nothing is released while unread bytes could change what's next.
 - An entry is flagged late exactly when one with a later time was released before it.
 - While a live log has nothing to offer, nothing is released until some entry reaches the limit. Once every log has ended or has two entries waiting, nothing waits.
-- After an ordinary rotation, the successor is set aside until the old file's entries are out, and the last three rules and the limit pass over it meanwhile. A round never ends with a file set aside, unless an earlier file of its log has an entry waiting or more is due.
+- After an ordinary rotation, the successor is set aside until the old file's entries are out, and meanwhile it may be overtaken, isn't waited for and has no limit of its own. A round never ends with a file set aside, unless an earlier file of its log has an entry waiting or more is due.
 
 **The limit** (src/follower.stet, src/run.stet and src/alarm.stet):
 - A round of following leaves no log's next entry waiting past the limit, unless it says that more is due.
@@ -86,7 +86,7 @@ Other contents are read from their start. So what was kept is printed again if:
 - A true copy passes the comparison with its original, unless one is empty, and a file that differs in those samples doesn't. A file that takes over goes on from the same byte, with the same half line.
 
 **From a file to the merger** (src/follower.stet and src/dating.stet):
-- Each log keeps its own lane in the merger, and a lane is removed only when it's empty. A batch of lines is added to its lane whole and in order.
+- Each log keeps its own lane in the merger, and a lane is removed only when it's empty. A batch of lines is added to its lane whole and in order. Dividing one between a rotated file's lane and its successor's is only tested, and so is that a frame stays with its own file's entry.
 - A round of `--once` leaves no line waiting and no bytes counted as unread, unless it says that more is due. That count, which leaves out copies and files that have failed, is only tested.
 - A line that begins with a tab never begins an entry. Once a log has a timestamp, nor does one with two spaces, unless the log has been found to have right-aligned levels. That finding is only tested. A deeper timestamp right after such a frame never begins one either, and a quote doesn't change the log's time or layout. No time over 26 hours ahead is believed.
 
@@ -97,7 +97,7 @@ Each proof covers one step, and the calls that return. None rules out a panic: i
 - **Timestamps:** finding and reading them, and how deep they are. Generated dates, fractions and offsets are read back in every built-in style.
 - **Waking on time:** on the simulated machine, generated entries come out within 20 ms of the limit.
 - **The loops that join the proved steps,** and telling the merger whether a log is live, in the middle of a line or ended.
-- **Finding files, `--from-end`, signals and printing,** including the labels and the `LATE` mark. A generated backlog's whole output is compared with a plain merge.
+- **Finding files, naming the patterns that match none, knowing its own output, `--from-end`, signals and printing,** including the labels and the `LATE` mark. A generated backlog's whole output is compared with a plain merge.
 
 The scripts in test/ run the built program against a dozen concurrent writers, a large backlog with traces, and a backlog in both a rotated file and its successor.
 

@@ -261,7 +261,6 @@ fn is_heir(size: Int, other: Tail, is_in_its_log: Bool, has_logs_name: Bool) -> 
 fn Rotation.relatives(self, logs: [FollowedLog], lane: Size, at: Size) -> List<Relative> {
   sample = logs[lane].tails[at].bookmark
   source = logs[lane].tails[at].source else panic("only an original outlives its file")
-
   dater = logs[lane].dater
 
   var found = List<Relative>()

@@ -45,18 +45,21 @@ pub type Tail {
   pub readonly standing: Standing = :unjudged,
   pub readonly source: Source?,  // none once truncation has taken these contents away
   pub readonly bookmark: Bookmark = Bookmark(),
-  pub readonly opened: MonotonicTime,       // the same for all that one file has held in turn
+  pub readonly is_on_first_line: Bool = true,
+
+  pub readonly opened: MonotonicTime,       // shared by the contents that one file has held in turn
   pub readonly last_active: MonotonicTime,  // when it last grew, or had a name that matches
   pub readonly last_named: MonotonicTime,   // when its log's path last led to it
   pub readonly last_grown: MonotonicTime = MonotonicTime.distant_past(),
-  pub readonly is_on_first_line: Bool = true,
+
   pub readonly has_failed: Bool = false,  // if so, it counts as silent until it's refreshed
-  pub readonly is_stale: Bool = false,  // whether it couldn't be looked at in the latest refresh
+  pub readonly is_stale: Bool = false,    // whether it couldn't be looked at in the latest refresh
   pub readonly seeks_copy: Bool = false,  // from its truncation until its folder has been searched
-  pub readonly was_truncated: Bool = false,  // with no known gap after this file's end
-  // it began as this run's output does, before that did
-  pub readonly is_saved_stream: Bool = false,
-  pub readonly kept_up_to: Int = 0,  // how far a trimmed copy of its log has its bytes
+
+  pub readonly was_truncated: Bool = false,    // with no known gap after this file's end
+  pub readonly kept_up_to: Int = 0,            // how far the trimmed log has these contents
+  pub readonly is_saved_stream: Bool = false,  // whether it had this run's first line beforehand
+
   last_stat: io.Stat? = none,
   sightings: Deque<Sighting> = Deque(),  // of the bytes that haven't been read
 }

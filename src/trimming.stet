@@ -17,25 +17,24 @@ pub fn skip_what_was_kept(edit log: FollowedLog, at: Size, edit warnings: Warnin
   before = log.tails[old_at]
   end = end_of_kept(source.file, tail.bookmark.size, before.bookmark.recent, log.dater) else return
 
-  // The old contents may go on past what was read. If they're gone, the rest is read from here.
-  // Otherwise it's read from there, and whatever this file has of it is skipped too.
-  var unread = min(before.bookmark.size - before.bookmark.position, tail.bookmark.size - end)
-  var skipped = end
-  if before.source is some(old_source) {
-    start = before.bookmark.position
-    unread = contents.common_size(
-      old_source.file, start, source.file, end, unread,
+  // The old contents may go on past what was read. If they're gone, the rest is read from this
+  // file. Otherwise it's read from the old one, so whatever this one has of it is skipped too.
+  position = before.bookmark.position
+  most = min(before.bookmark.size - position, tail.bookmark.size - end)
+  var rest_kept = most, skipped = end
+  if before.source is some(other) {
+    rest_kept = contents.common_size(
+      other.file, position, source.file, end, most,
     ) catch io.Error(e) {
-      warnings.failure(e.unquoted())
+      warnings.failure(e.unquoted())  // Newer lines don't wait for the old file to answer.
       0
     }
 
-    skipped += unread
+    skipped += rest_kept
   }
 
-  kept_up_to = before.bookmark.position + unread
   log.tails[at].skip_to_line_at(skipped)
-  log.tails[old_at].mark_kept(kept_up_to)
+  log.tails[old_at].mark_kept(position + rest_kept)
 }
 
 // Returns where the bytes that were read last end in a file, if it's a trimmed copy of their log.
