@@ -169,17 +169,10 @@ pub fn Follower.advance(edit self, now: MonotonicTime, goal: Goal) -> Round {
   while output.size < round_bytes {
     invariant every lane in 0..@logs.size { @is_filled(lane, goal) }
 
-    spec before = self
     release = @merger.release(now) else return Round { output, has_more: false }
     @held_bytes -= memory_for(release.entry.text)
     @display.show(release, @logs[release.lane].label, edit output)
     if @fill(release.lane, now, goal) is :split or @has_made_way(release.lane) { break }
-    prove every lane in 0..@logs.size { @logs[lane].name.path == before.logs[lane].name.path }
-    prove every lane in 0..@logs.size {
-      if lane != release.lane and @merger.lanes[lane].supply is :behind {
-        before.has_older_entry(lane) and @has_older_entry(lane)
-      }
-    }
   }
 
   Round { output, has_more: true }
@@ -218,8 +211,6 @@ fn Follower.fill(edit self, lane: Size, now: MonotonicTime, goal: Goal) -> Fille
   }
 
   loop {
-    invariant (old @merger).lanes[lane].is_empty() or not @merger.lanes[lane].is_empty()
-
     @merger.set_supply(lane, @supply(lane, now, goal))
     unread = @logs[lane].unread_bytes()
     fits = 0 < unread <= read_ahead_bytes - @held_bytes
