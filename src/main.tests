@@ -1744,3 +1744,18 @@ test "--format keeps a message that begins with PM from being read as part of th
     }
   })
 }
+
+test "a restart is shown even if its log was never seen to be empty" with scenarios {
+  crash = each(Crash.panic, :trace, :dump).text
+  following("a.log", process => {
+    append("a.log", entry(1, "started"))
+    for _ in 0..3 {
+      wait(2s)
+      main_host().pause(1s)
+      overwrite("a.log", crash)
+    }
+
+    wait(4s)
+    expect story(process) == "started {last_words(crash.repeat(3))}"
+  })
+}

@@ -46,3 +46,21 @@ expect_text err 'no file matches'
 
 expect_exit 0 "$PROGRAM" --help
 expect_text out usage
+
+# Each restart of a crash loop is shown, however fast it writes, and touching the log is no restart.
+echo '2020-01-06 10:00:00 started' > crash.out
+timeout 30 "$PROGRAM" --hold 10ms crash.out > out &
+await_lines() {
+  until [ "$(wc -l < out)" -ge "$1" ]; do kill -0 $!; sleep 0.05; done
+  sleep 0.3
+}
+for printed in 1 2 3; do
+  await_lines $printed
+  echo 'panic: no db' > crash.out
+done
+await_lines 4
+touch crash.out
+sleep 0.5
+kill $!
+wait $! || true
+[ "$(grep -c panic out)" = 3 ]
