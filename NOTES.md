@@ -44,10 +44,10 @@ Files:
 - A file that no longer matches is closed after five quiet minutes, provided that it's deleted or its successor has been written to. The last 256 that were closed are recognized if they come back.
 - A file is a copy, and isn't printed, while its bytes repeat those of a log that it's named after, as app.log.1 and app-2.log are after app.log. A link has its target's name too. Unless the log has timestamps, both have to be in one folder. Once it differs, it's printed from its start. Only its first 16 KiB and one later sample are compared. While the log can't be looked at, its copy waits. If the log has never been read, the copy is a log of its own.
 - A log with timestamps that's replaced by the same bytes and more carries on where it was. So does one that's trimmed, by the rule in README.md, and its old file is still followed. One that's edited in any other way is read as new. While the replacement only repeats an earlier file of the log, nothing of it is printed, and the old file is still followed.
-- Earlier contents with no timestamp at all never make their replacement, under the log's own name, count as a copy. So each restart of a crash loop is shown, and so is an editor's save of such contents. A quoted date counts as a timestamp here. Contents that are only half a line are still carried on from.
+- Earlier contents with no timestamp at all never make their replacement, under the log's own name, count as a copy. So each restart of a crash loop is shown, and so is an editor's save of such contents. If a dated log is emptied and refilled with just the same lines between two looks, only its file's times show that: `touch` isn't taken for it, but `touch -m` is. If it's refilled with those and more, it seems to have only grown. A quoted date counts as a timestamp here. Contents that are only half a line are still carried on from.
 - After a truncation, unread lines are recovered from a copy beside the log or the file that it links to, whether or not a pattern matches it. If there's none, or it ends too soon, the bytes known to be lost are reported. If the disk fails meanwhile, that's reported and tried again.
 - A line that truncation cuts is joined to the first line after it, unless that has a timestamp. Even then it's joined if the cut could have come before that timestamp, and the line doesn't begin with the first half over again.
-- Contents that come and go unseen, as while the output is blocked, are found only if a pattern matches their new name. A log that's emptied and refilled with the same bytes between two looks seems unchanged.
+- Contents that come and go unseen, as while the output is blocked, are found only if a pattern matches their new name.
 - A file that can't be read is reported once, and tried again.
 
 Output:

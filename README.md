@@ -82,7 +82,7 @@ Other contents are read from their start. So what was kept is printed again if:
 
 **Reading one file** (src/bookmark.stet, src/tail.stet and src/lines.stet). Those that speak of a file's bytes assume that it doesn't change during one look at it:
 - Each look at a file notes all of its growth. Each read passes on the next bytes, once and in order, as whole lines. It holds back only an unfinished line, and drops only NULs at a line's start. One that fails doesn't move on.
-- A file that has only grown is never taken for truncated. One that has shrunk, or changed in its first 16 KiB or the last 1 KiB that was read, always is when it's next compared. A change elsewhere isn't seen. That it's compared whenever its size or time changes is only tested.
+- The comparison never takes a file that has only grown for truncated. One that has shrunk, or changed in its first 16 KiB or the last 1 KiB that was read, always is when it's next compared. A change elsewhere isn't seen. That it's compared whenever its size or time changes is only tested, and so is knowing by its times that a restart wrote the same undated lines again.
 - A true copy passes the comparison with its original, unless one is empty, and a file that differs in those samples doesn't. A file that takes over goes on from the same byte, with the same half line.
 
 **From a file to the merger** (src/follower.stet and src/dating.stet):

@@ -1,7 +1,9 @@
 // A log is a path, and the files that have been there. A rotated file may still be written to, so
 // once its successor has an entry, the log is split in two, which stay side by side in the list.
 import io
+import tasks
 import ./bookmark { Truncated }
+import ./contents
 import ./dating { Dater }
 import ./lines { is_whole }
 import ./names { Name }
@@ -11,6 +13,9 @@ import ./warnings { Warnings }
 // A service goes on writing to a rotated file until it reopens its log, and its old workers may do
 // so for longer.
 const linger = 5m
+
+// An append changes a file's time first, and its size within this long.
+const append_time = 5ms
 
 const max_quoted_bytes = 1000
 
@@ -170,7 +175,10 @@ pub fn FollowedLog.refresh_tail(
   now: MonotonicTime,
   edit warnings: Warnings,
 ) -> Refreshed {
-  @tails[at].refresh(now) catch e {
+  {
+    @tails[at].refresh(now)
+    if @has_restarted(@tails[at]) { fail Truncated {} }
+  } catch e {
     match e {
       io.Error(cause) => warnings.failure(cause.unquoted())
       Truncated(_) => {
@@ -188,6 +196,21 @@ pub fn FollowedLog.refresh_tail(
   }
 
   :intact
+}
+
+// Whether a file was emptied between two looks, and given the same lines again. With a timestamp
+// among them they're only a copy.
+fn FollowedLog.has_restarted(self, tail: Tail) -> Bool {
+  source = tail.source else return false
+  if not (tail.seems_rewritten and tail.is_original() and @dater.is_dated()) { return false }
+  size = tail.bookmark.size
+  if not tail.bookmark.has_whole_line() { return false }
+  if contents.find_line(source.file, size, line => @dater.sees_timestamp(line)) is not none {
+    return false
+  }
+
+  _ = tasks.sleep(append_time)
+  source.file.size() == size
 }
 
 // Removes the files that their writers seem to be done with, so that their space can be freed.

@@ -56,6 +56,9 @@ pub type Tail {
   pub readonly is_stale: Bool = false,    // whether it couldn't be looked at in the latest refresh
   pub readonly seeks_copy: Bool = false,  // from its truncation until its folder has been searched
 
+  // Whether the latest refresh found that it had been written to, with no change to be seen.
+  pub readonly seems_rewritten: Bool = false,
+
   pub readonly was_truncated: Bool = false,    // with no known gap after this file's end
   pub readonly kept_up_to: Int = 0,            // how far the trimmed log has these contents
   pub readonly is_saved_stream: Bool = false,  // whether it had this run's first line beforehand
@@ -150,6 +153,7 @@ pub fn Tail.refresh(edit self, now: MonotonicTime) {
       }
 
   @has_failed = false
+  @seems_rewritten = false
   source = @source else return
   @is_stale = true
   stat = source.file.stat()
@@ -159,7 +163,9 @@ pub fn Tail.refresh(edit self, now: MonotonicTime) {
   }
 
   has_grown = stat.size > @bookmark.size
+  is_rewritten = @last_stat?.size == stat.size and was_last_written(source.file)
   @bookmark.grow_to(source.file, stat.size)
+  @seems_rewritten = is_rewritten
   @last_stat = stat
   @is_stale = false
   if has_grown {
@@ -168,6 +174,13 @@ pub fn Tail.refresh(edit self, now: MonotonicTime) {
     @last_grown = now
     @sightings.push_back(Sighting { size: stat.size, at: now })
   }
+}
+
+// Whether a write set the file's time, and not `touch`, which sets the time of access as well. So
+// may a read, which therefore has to come after this.
+fn was_last_written(file: io.File) -> Bool {
+  times = file_details.metadata_of(file)
+  times.modified == times.changed and times.accessed != times.modified
 }
 
 pub fn Tail.read(edit self) -> Batch {
