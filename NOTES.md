@@ -1,10 +1,10 @@
 # Notes
 
 ## Open questions
-1. **Is the last 1 KiB enough to know a trimmed log?** A new file could begin earlier than the old one's last entry, and have an entry with that same time and the same last 1 KiB, as two workers might in one outage. If all of that is there when it's first seen, it's taken for a trim, and its lines up to there are lost (rules 1 and 11). Comparing more would stop that, but a log that's trimmed in place leaves nothing more to compare.
+1. **May a backlog of left-out entries hold others up?** Rule 13 says that such an entry neither makes another late nor delays it past the limit. But it's known to be outside the window only once it's read, and one that's inside may come after it. So a backlog is waited for, as it always was, and with `--since` alone nothing is printed until the history has been read through once.
 
 ## Rules that must always hold
-1. Entries from one file come out in the order they were written, and none is lost.
+1. Entries from one file come out in the order they were written, and none is lost, unless it's outside the window.
 2. No entry is printed twice, however its log is rotated.
 3. The stream is in time order, apart from entries marked late. An entry is marked only if one with a later time has already been printed.
 4. A stack trace stays with its entry, with no other file's lines inside it, unless its writer stalls or it never ends (see below for both).
@@ -15,6 +15,9 @@
 9. A frame is never shown under another file's entry once its own file has had one. If its writer stalls, it's a `+` piece with its own entry's time.
 10. A name that matches nothing is never passed over in silence.
 11. A rotated log's new lines aren't skipped as a trim just because they're like the old ones.
+12. Every entry in the window is printed once and whole, whichever of its log's files holds it, and no line of an entry outside it is printed.
+13. An entry that's left out never makes another late, or delays it past the limit.
+14. A rotated file that's needed and can't be read is never passed over in silence.
 
 Rules 7 and 8 rest on a guess where a line can't show whose its timestamp is. README.md gives the limits of that guess. The owner has accepted those, and the limits at the end of this page.
 
@@ -36,9 +39,9 @@ Entries and times:
 
 Files:
 - It starts with what the files already hold, since an outage has usually begun before anyone looks. `--from-end` skips that, except in a file that's taken for a copy at first.
-- Only regular files are followed, through links if need be. Names that end in .gz, .bz2, .xz, .zst, .lz4 or .zip are left out.
+- Only regular files are followed, through links if need be. Names that end in .gz, .bz2, .xz, .zst, .lz4 or .zip are left out, except that .gz is read with a window.
 - Each pattern that matches nothing at the start is named once on standard error. One with braces counts as one. It isn't named if it matches only what's left out, or what another pattern has matched. A link to nothing is no match.
-- A rotated file keeps its log's label. One that was rotated before the program started is a log of its own. An empty file or a copy that's named after a log, such as app.log.tmp, joins that log if it's renamed over it.
+- A rotated file keeps its log's label. Without a window, one that was rotated before the program started is a log of its own. An empty file or a copy that's named after a log, such as app.log.tmp, joins that log if it's renamed over it.
 - While a rotated file and its successor are both written to, their entries are merged by time. Lines before the new file's first timestamp continue the old file's last entry. If the old file wasn't written to after its rotation, all of its entries come first. A write that's seen together with the rotation counts as after it, unless the log has no timestamps.
 - A rotated file is waited for until the limit has passed since its successor's first entry. If it's written to after that entry, it's waited for until it's closed.
 - A file that no longer matches is closed after five quiet minutes, provided that it's deleted or its successor has been written to. The last 256 that were closed are recognized if they come back.
@@ -47,8 +50,23 @@ Files:
 - Earlier contents with no timestamp at all never make their replacement, under the log's own name, count as a copy. So each restart of a crash loop is shown, and so is an editor's save of such contents. If a dated log is emptied and refilled with just the same lines between two looks, only its file's times show that: `touch` isn't taken for it, but `touch -m` is. If it's refilled with those and more, it seems to have only grown. A quoted date counts as a timestamp here. Contents that are only half a line are still carried on from.
 - After a truncation, unread lines are recovered from a copy beside the log or the file that it links to, whether or not a pattern matches it. If there's none, or it ends too soon, the bytes known to be lost are reported. If the disk fails meanwhile, that's reported and tried again.
 - A line that truncation cuts is joined to the first line after it, unless that has a timestamp. Even then it's joined if the cut could have come before that timestamp, and the line doesn't begin with the first half over again.
-- Contents that come and go unseen, as while the output is blocked, are found only if a pattern matches their new name.
+- Contents that come and go unseen, as while the output is blocked, are found only if a pattern matches their new name, or there's a window and it's a rotated file's name.
 - A file that can't be read is reported once, and tried again.
+
+The window (`--since` or `--until`):
+- Each entry is judged by its own corrected time, and its continuation lines go with it. The rest are merged and marked late as if it had never been written.
+- An entry with no time is left out if it's there at the start, and its log is named once. So are lines that have no entry to continue. A time over 26 hours ahead counts as none here too.
+- A TIME that the clocks skip is the moment when they jump. A time of day with an offset is on today's date in this machine's zone.
+
+Rotated history, with a window:
+- A log's rotated files are read with its label and options, and merged by time, the older first on a tie. A link has those beside its target too. They're still read if the log itself can't be.
+- A date in a name is 20250304 or 2025-03-04, and the first kind may go on with the hour, minute and second. Any other digits are a number. Where a log has both, the numbered files count as older.
+- A rotated file is a copy, and isn't printed, if the next newer one that isn't empty begins with all of its bytes.
+- Lines before a file's first timestamp continue the next older file's last entry. They're left out if that file was skipped or couldn't be read to its end.
+- What comes before the damage in a .gz file is printed. A wrong checksum shows only at the end, so such a file is named, but its lines may be garbled.
+- With `--since` alone, the newest rotated file is followed too, and so is any that was written in the five minutes before the start, unless it's compressed. What's added to another isn't read.
+- If a log appears after the start, its rotated files are read then, as if it had just been rotated.
+- A .gz file that's a log of its own is read whatever its age. One that appears later is read once it's been unchanged for two seconds. It isn't printed if its first 16 KiB repeat a log that it's named after.
 
 Output:
 - A line whose ending never comes stays out of the stream, and is quoted on standard error when its file is closed or the program ends. Of one over 1,000 bytes, the quote has the whole characters in the first 1,000, and then its full size.
@@ -57,6 +75,8 @@ Output:
 
 Limits:
 - A preallocated log, one that's edited in any way but trimming or appending, and a longer replacement that was already followed under another name may be printed again (rule 2).
+- A new file could begin earlier than the old one's last entry, and have an entry with that same time and the same last 1 KiB, as two workers might in one outage. If all of that is there when it's first seen, it's taken for a trim, and its lines up to there are lost (rules 1 and 11).
+- A rotated file that was last modified over two days before `--since` is skipped, whatever times it holds (rule 12).
 - Newer lines don't wait for a disk error to clear, so lines that are recovered afterward come after them (rule 1).
 - A file that repeats the start of its log's earlier contents, if those had a timestamp, is held back until it differs, even if a restart wrote it. So is the rest of a cut line (rule 1).
 - The guess about quoted dates and right-aligned levels stands, and no option overrides it. At worst, one line with a shallower timestamp, such as a JSON body, turns every later entry of a log into a `+` line if each has a trace (rules 7 and 8).
