@@ -9,9 +9,11 @@ import ./merge { Hold, Merger, Supply, differ_only_at }
 import ./names { Name }
 import ./patterns { Match, Patterns }
 import ./rotation { Rotation }
+import ./sieve { Line, Sieve }
 import ./styles { Styles }
 import ./tail { Batch, FileId, Source, Tail, id_of }
 import ./warnings { Warnings }
+import ./window { Window }
 
 // Live logs are read at once, before rotation can take their bytes away. A backlog that's larger
 // than this is read only as the merge needs it.
@@ -26,12 +28,13 @@ pub type Follower {
   styles: Styles,
   display: Display,
   merger: Merger,
+  window: Window?,
   output_file: FileId?,
   logs: List<FollowedLog> = [],
   rotation: Rotation = Rotation(),
   held_bytes: Int = 0,
-  first_line: List<u8>? = none,  // of this run's output
-  has_scanned: Bool = false,
+  first_line: List<u8>? = none,    // of this run's output
+  started: MonotonicTime? = none,  // the time of the first scan
   has_matched: Bool = false,
   warnings: Warnings = Warnings(),
 }
@@ -51,8 +54,9 @@ pub fn Follower.new(
   take styles: Styles,
   take display: Display,
   hold: Hold,
+  window: Window?,
 ) -> Follower {
-  Follower { patterns, styles, display, merger: Merger(hold), output_file: output_file() }
+  Follower { patterns, styles, display, merger: Merger(hold), window, output_file: output_file() }
 }
 
 // Following its own output, as in `inorder '*.log' > all.log`, would fill the disk. If this can't
@@ -66,7 +70,8 @@ fn output_file() -> FileId? {
 pub fn Follower.discover(edit self, now: MonotonicTime) -> Set<Text> {
   scan = @patterns.scan()
   for problem in scan.problems { @warnings.failure(problem.unquoted()) }
-  if not replace(edit @has_scanned, true) {
+  if @started is none {
+    @started = now
     for pattern in scan.unmatched { @warnings.failure("{pattern}: no file matches yet") }
   }
 
@@ -107,7 +112,7 @@ pub fn Follower.discover(edit self, now: MonotonicTime) -> Set<Text> {
 fn Follower.add_log(edit self, found: Match, name: Name) -> Size {
   label = printf.replace_control_chars(found.label)
   dater = Dater(@styles.for_log(found.path, label))
-  @logs.push(FollowedLog { name, label, dater })
+  @logs.push(FollowedLog { name, label, dater, sieve: @window.map(window => Sieve(window)) })
   @merger.insert_lane(@logs.size - 1, proof_only(name.path))
   @has_matched = true
   @logs.size - 1
@@ -305,22 +310,47 @@ fn Follower.is_retired(self, lane: Size, now: MonotonicTime) -> Bool {
 fn Follower.add(edit self, lane: Size, batch: Batch) {
   require lane < @logs.size
   proved require is_whole(batch.lines)
-  claim @merger.lanes[lane].pending() == (old @merger).lanes[lane].pending() + batch.lines
+  claim if (old @logs)[lane].sieve is none {
+    @merger.lanes[lane].pending() == (old @merger).lanes[lane].pending() + batch.lines
+  }
+
   claim differ_only_at(lane, (old @merger).lanes, @merger.lanes)
   claim (old @merger).lanes[lane].is_empty() or not @merger.lanes[lane].is_empty()
 
   edit log = @logs[lane]
   today = Clock.now()
-  @held_bytes += memory_for(batch.lines)
-  lines.each_line(batch.lines, line => {
-    match log.dater.role_of(line, today) {
-      :begins(time) => @merger.begin(lane, time, line, batch.seen)
-      :continues => @merger.join(lane, line, batch.seen)
-    }
-  })
+  if edit log.sieve is some(sieve) {
+    kept = sieve.sift(edit log.dater, batch.lines, is_old: batch.seen == @started, now: today)
+    @add_kept(lane, kept, batch.seen)
+  } else {
+    @held_bytes += memory_for(batch.lines)
+    lines.each_line(batch.lines, line => {
+      match log.dater.role_of(line, today) {
+        :begins(time) => @merger.begin(lane, time, line, batch.seen)
+        :continues => @merger.join(lane, line, batch.seen)
+      }
+    })
+  }
 
-  if log.dater.has_run_ahead {
-    @warnings.note("{log.label}: it has times in the future, so it may need --zone or --offset")
+  @logs[lane].report_odd_times(edit @warnings)
+}
+
+fn Follower.add_kept(edit self, lane: Size, kept: [Line], seen: MonotonicTime) {
+  require lane < @logs.size
+  claim @merger.lanes[lane].pending()
+    == (old @merger).lanes[lane].pending() + kept.flat_map(line => line.text)
+  claim differ_only_at(lane, (old @merger).lanes, @merger.lanes)
+  claim (old @merger).lanes[lane].is_empty() or not @merger.lanes[lane].is_empty()
+
+  // Lines that were left out can't change when or how anything else is released.
+  claim if kept.is_empty() { identical(@merger, old @merger) }
+
+  for line in kept {
+    @held_bytes += memory_for(line.text)
+    match line.role {
+      :begins(time) => @merger.begin(lane, time, line.text, seen)
+      :continues => @merger.join(lane, line.text, seen)
+    }
   }
 }
 

@@ -7,6 +7,7 @@ import ./contents
 import ./dating { Dater }
 import ./lines { is_whole }
 import ./names { Name }
+import ./sieve { Sieve }
 import ./tail { Batch, Tail }
 import ./warnings { Warnings }
 
@@ -23,6 +24,7 @@ pub data FollowedLog {
   name: Name,
   label: Text,
   dater: Dater,
+  sieve: Sieve? = none,             // if there's a window
   tails: List<Tail> = [],           // oldest first
   split_at: MonotonicTime? = none,  // when its first entry was seen, if that split it off
 }
@@ -66,7 +68,8 @@ pub fn FollowedLog.leave_out_output(edit self, first_line: [u8], edit warnings: 
 
 pub fn FollowedLog.is_mid_line(self) -> Bool {
   latest = @tails.last_where(tail => tail.bookmark.position > 0) else return false
-  not latest.unfinished_line().is_empty()
+  half = latest.unfinished_line()
+  not half.is_empty() and not (@sieve?.rules_out(@dater, half, Clock.now()) else false)
 }
 
 // Whether a file held only half a line, and the log has since gone on in a later one.
@@ -104,6 +107,7 @@ pub fn FollowedLog.split_off(edit self, at: Size, seen: MonotonicTime) -> Follow
     name: @name,
     label: @label,
     dater: @dater,
+    sieve: @sieve,
     tails: @tails.split_off(at),
     split_at: seen,
   }
@@ -253,6 +257,16 @@ pub fn FollowedLog.report_unfinished_line(self, tail: Tail, edit warnings: Warni
 fn quote(line: [u8]) -> Text {
   if line.size <= max_quoted_bytes { return line.utf8_lossy() }
   "{line[..max_quoted_bytes].trim_partial_char().utf8_lossy()}... ({line.size} bytes)"
+}
+
+pub fn FollowedLog.report_odd_times(self, edit warnings: Warnings) {
+  if @dater.has_run_ahead {
+    warnings.note("{@label}: it has times in the future, so it may need --zone or --offset")
+  }
+
+  if @sieve?.has_left_out_undated == true {
+    warnings.note("{@label}: its entries with no time were left out")
+  }
 }
 
 pub fn FollowedLog.report_losses(self, edit warnings: Warnings) {

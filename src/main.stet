@@ -10,6 +10,7 @@ import ./merge { Hold }
 import ./patterns { Patterns }
 import ./run
 import ./styles { Styles }
+import ./window { Window }
 
 // How long the held entries have to be printed after a signal, if the output is stuck.
 const grace = 5s
@@ -21,9 +22,14 @@ data Options {
   offset: List<(Text, Text)>,  // add this to a log's times: db.log=-2s if its clock is 2 s fast
   zone: List<(Text, Text)>,    // a log's time zone, if it isn't this machine's
   format: List<(Text, Text)>,  // a strptime pattern for a log's timestamps
+  since: Text?,                // leave out what's before this: '2025-03-04 10:00', 10:00 or 15m
+  until: Text?,                // leave out what isn't before this, and exit
   from_end: Bool,              // skip what the files already hold
   once: Bool,                  // print what the files hold now, and exit
-} where not (from_end and once), "--from-end leaves --once nothing to print"
+}
+  where not (from_end and since is not none), "--from-end can't be used with --since",
+    not (from_end and until is not none), "--from-end can't be used with --until",
+    not (from_end and once), "--from-end leaves --once nothing to print"
 
 type PatternList = List<Text> where it.size > 0
 
@@ -33,6 +39,8 @@ Options is cli.Cli {
   offset as "--offset NAME=DURATION"
   zone as "--zone NAME=ZONE"
   format as "--format NAME=FORMAT"
+  since as "--since TIME"
+  until as "--until TIME"
 }
 
 fn print_stream(edit follower: Follower, is_once: Bool) -> u8 {
@@ -46,6 +54,10 @@ fn print_stream(edit follower: Follower, is_once: Bool) -> u8 {
 fn main() -> u8 {
   options = cli.read<Options>("inorder") catch e { return cli.report(e) }
   local = zone.local(system.time_zone()) catch e { return io.report(2, "inorder: {e}") }
+  window = Window.read(options.since, options.until, local, Clock.now()) catch e {
+    return io.report(2, "inorder: {system.unquoted_line(e.message)}")
+  }
+
   wanted = Patterns(options.patterns) catch e {
     return io.report(2, "inorder: {e.pattern}: {system.unquoted_line(e.reason)}")
   }
@@ -55,8 +67,8 @@ fn main() -> u8 {
   }
 
   display = Display(local, Terminal.is_terminal(:output))
-  var follower = Follower(wanted, known, display, options.hold)
-  if options.once { return print_stream(edit follower, is_once: true) }
+  var follower = Follower(wanted, known, display, options.hold, window)
+  if options.once or options.until is not none { return print_stream(edit follower, is_once: true) }
   if options.from_end { follower.skip_history(Clock.monotonic()) }
 
   (exit_code, received) = sockets.until_signal([:int, :term, :hup], grace, () => {

@@ -1759,3 +1759,163 @@ test "a restart is shown even if its log was never seen to be empty" with scenar
     expect story(process) == "started {last_words(crash.repeat(3))}"
   })
 }
+
+test "a window keeps whole entries, by their corrected times" with scenarios {
+  scenarios.run(main, autostart: false, () => {
+    write_file(
+      "api.log",
+      """
+        2025-03-04 09:59:59.999 ERROR too early
+        \tat Early.run(Early.java:1)
+        2025-03-04 10:00:00.000 INFO first
+        2025-03-04 10:09:59.999 ERROR last
+        \tat Db.query(Db.java:7)
+        Caused by: java.io.IOException: reset
+        2025-03-04 10:10:00.000 ERROR too late
+        \tat Late.run(Late.java:1)
+
+        """,
+    )
+    write_file(
+      "sql.log",
+      """
+        2025-03-04 10:00:01 LOG before, once corrected
+        2025-03-04 10:05:00 LOG out of memory
+        2025-03-04 10:10:01 LOG inside, once corrected
+        2025-03-04 10:10:02 LOG after
+
+        """,
+    )
+    result =
+      run_command("--since 2025-03-04T10:00 --until 2025-03-04T10:10:00 --offset sql.log=-2s *.log")
+    expect result.stdout == """
+      2025-03-04 10:00:00.000      api.log | 2025-03-04 10:00:00.000 INFO first
+      2025-03-04 10:04:58.000      sql.log | 2025-03-04 10:05:00 LOG out of memory
+      2025-03-04 10:09:59.000      sql.log | 2025-03-04 10:10:01 LOG inside, once corrected
+      2025-03-04 10:09:59.999      api.log | 2025-03-04 10:09:59.999 ERROR last
+                                   api.log + \tat Db.query(Db.java:7)
+                                   api.log + Caused by: java.io.IOException: reset
+
+      """
+    expect result.exit_code == 0
+    expect result.stderr == ""
+  })
+}
+
+test "an entry that's left out makes no other late" with scenarios {
+  scenarios.run(main, autostart: false, () => {
+    write_file(
+      "a.log",
+      """
+        2025-03-04 10:00:01 INFO one
+        2025-03-04 11:00:00 INFO clock jumped
+        \tat Jump.run(Jump.java:1)
+        2025-03-04 10:00:02 INFO two
+        2025-03-04 09:00:00 INFO replayed
+        2025-03-04 10:00:05 INFO five
+        2025-03-04 10:00:04 INFO four
+
+        """,
+    )
+    write_file("b.log", "2025-03-04 10:00:03 INFO three\n")
+    result = run_command("--since 2025-03-04T10:00 --until 2025-03-04T10:30 a.log b.log")
+    expect result.stdout == """
+      2025-03-04 10:00:01.000      a.log | 2025-03-04 10:00:01 INFO one
+      2025-03-04 10:00:02.000      a.log | 2025-03-04 10:00:02 INFO two
+      2025-03-04 10:00:03.000      b.log | 2025-03-04 10:00:03 INFO three
+      2025-03-04 10:00:05.000      a.log | 2025-03-04 10:00:05 INFO five
+      2025-03-04 10:00:04.000 LATE a.log | 2025-03-04 10:00:04 INFO four
+
+      """
+    expect result.exit_code == 0
+    expect result.stderr == ""
+  })
+}
+
+test "an empty window is refused" with scenarios {
+  scenarios.run(main, autostart: false, () => {
+    write_file("a.log", "2025-03-04 10:00:02 INFO current\n")
+    result = run_command("--since 2025-03-04T10:00 --until 2025-03-04T10:00 a.log")
+    expect result.stdout == ""
+    expect result.exit_code == 2
+    expect result.stderr.lines().size == 1 and result.stderr.contains("--since")
+  })
+}
+
+test "without a window, a rotated file is a log of its own" with scenarios {
+  scenarios.run(main, autostart: false, () => {
+    write_file("a.log.2.gz", "this is not gzip\n")
+    write_file("a.log.1", "2025-03-04 10:00:01 INFO rotated\n")
+    write_file("a.log", "2025-03-04 10:00:02 INFO current\n")
+    result = run_command("--once *.log*")
+    expect result.stdout == """
+      2025-03-04 10:00:01.000      a.log.1 | 2025-03-04 10:00:01 INFO rotated
+      2025-03-04 10:00:02.000      a.log   | 2025-03-04 10:00:02 INFO current
+
+      """
+    expect result.exit_code == 0
+    expect result.stderr == ""
+  })
+}
+
+test "a wrong window is named, and nothing is printed" with scenarios {
+  with_tool(() => {
+    for option in ["--since", "--until"] {
+      for rest in ["noon", "10:00 --from-end", "10:00 --from-end --once"] {
+        result = run_command("api.log {option} {rest}")
+        expect result.exit_code == 2 and result.stdout == "" and result.stderr.contains(option)
+      }
+    }
+  })
+}
+
+// Entries from `entry(0, …)` on are in this window.
+const since_ten = "--since 2020-01-06T10:00"
+
+test "a frame goes with its entry, even after a stall" with scenarios {
+  following("{since_ten} *.log", process => {
+    for text in [
+      entry(1, "a1"),
+      "\tat kept\n",
+      entry(-1, "old"),
+      "\tat dropped\n",
+      entry(2, "a2"),
+    ] {
+      append("a.log", text)
+      wait(20s)
+    }
+
+    expect story(process) == "a1 kept a2"
+  })
+}
+
+test "entries with no time are left out at the start, and printed later" with scenarios {
+  scenarios.run(main, autostart: false, () => {
+    write_file("a.log", each("one\ntwo\n", "\tat frame\n"))
+    process = start_command("{since_ten} *.log")
+    wait(1s)
+    append("a.log", "\tat old\nnew\n\tat its\n")
+    append("b.log", "\tat other\n")
+    wait(3s)
+    expect story(process) == "new its other"
+    expect process.stderr() == "inorder: a.log: its entries with no time were left out\n"
+    process.signal(:kill)
+  })
+}
+
+test "an entry that's left out, or half of one, neither delays another nor makes it late"
+    with scenarios {
+  sim.set_max_delay(0ms)
+  noise = each(entry(-1, "old") + "\tat frame\n", entry(-1, "old") + "\tat hal", "1578304700 hal")
+  following("{since_ten} *.log", process => {
+    append("b.log", entry(2, "b2"))
+    wait(1s)
+    append("a.log", entry(1, "a1"))
+    wait(950ms)
+    append("a.log", noise)
+    wait(40ms)
+    expect story(process) == ""
+    wait(30ms)
+    expect story(process) == "a1 b2"
+  })
+}
