@@ -3,7 +3,7 @@
 import io
 import ./lines { LineBuffer, is_whole }
 
-const head_bytes = 16 << 10
+pub const head_bytes = 16 << 10
 pub const recent_bytes = 1 << 10
 const nul = ascii_set("\0")
 
