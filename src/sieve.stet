@@ -48,6 +48,9 @@ pub fn Sieve.keeps(edit self, role: Role, is_old: Bool) -> Bool {
   is_kept
 }
 
+// Leaves out whatever comes before the next entry.
+pub fn Sieve.lose_track(edit self) { @latest = :left_out }
+
 // Returns those of the log's next lines that are kept.
 pub fn Sieve.sift(
   edit self,

@@ -1,0 +1,110 @@
+// Reads the spans that a survey found in one log's files, and merges them by time. A span isn't
+// touched until its first entry is next, so only those that overlap are in memory together.
+import ./dating { Dater }
+import ./lines
+import ./piece { LineReader, Piece, Place, without_hole }
+import ./sieve { Line, Sieve }
+import ./survey { Span }
+import ./warnings { Warnings }
+import ./window { Window }
+
+// A span that's being read, or is waiting its turn.
+type Run {
+  piece: Size,
+  reader: LineReader,
+  end: Place,
+  dater: Dater,
+  sieve: Sieve,
+  first_time: Moment?,     // until its first line has been read
+  carried: List<u8> = [],  // half a line from earlier pieces
+  ready: Deque<Line> = Deque(),
+}
+
+pub type Replay { runs: List<Run> = [], unread: Int = 0, now: Moment = Moment.epoch() }
+
+pub fn Replay.empty() -> Replay { Replay {} }
+
+// `now` has to be the survey's, so that each line is read the same way again.
+pub fn Replay.new(spans: [Span], window: Window, now: Moment) -> Replay {
+  runs = spans.map(span => Run {
+    piece: span.start.piece,
+    reader: LineReader(span.start.offset),
+    end: span.end,
+    dater: span.dater,
+    sieve: Sieve(window),
+    first_time: span.time,
+  })
+
+  Replay { runs, unread: spans.sum(span => span.kept_bytes), now }
+}
+
+// A run has to be read once more to find that it has ended.
+pub fn Replay.unread_bytes(self) -> Int {
+  if @runs.is_empty() { 0 } else { max(@unread, 1) }
+}
+
+// Returns the next lines, which may be none even though there are more.
+pub fn Replay.read(edit self, edit pieces: [Piece], edit warnings: Warnings) -> List<Line> {
+  at = @earliest(except: none) else return []
+  rival = @earliest(except: at).map(other => @rank(other))
+  edit run = @runs[at]
+  if run.ready.is_empty() {
+    has_more = run.read_on(edit pieces, @now) catch e {
+      warnings.failure(e.message)
+      false
+    }
+
+    if not has_more {
+      _ = @runs.remove(at)
+      return []
+    }
+  }
+
+  var next = List<Line>()
+  while not run.ready.is_empty() and not (rival is some(rank) and rank < (run.next_time(), at)) {
+    line = run.ready.pop_front() else panic("there's a line ready")
+    @unread -= line.text.size
+    next.push(line)
+  }
+
+  next
+}
+
+fn Replay.earliest(self, except: Size?) -> Size? {
+  var best: Size? = none
+  for at in 0..@runs.size {
+    if at != except and (best is not some(other) or @rank(at) < @rank(other)) { best = at }
+  }
+
+  best
+}
+
+// The older file goes first on a tie.
+fn Replay.rank(self, at: Size) -> (Int, Size) { (@runs[at].next_time(), at) }
+
+// In microseconds. A run that may be in the middle of an entry comes before any other.
+fn Run.next_time(self) -> Int {
+  if @ready.first()?.role is some(:begins(some(time))) { return time.micros() }
+  @first_time?.micros() else Int.min_value()
+}
+
+// Returns false at the end of the span.
+fn Run.read_on(edit self, edit pieces: [Piece], now: Moment) -> Bool {
+  is_last = @piece == @end.piece
+  limit = if is_last { @end.offset } else { Int.max_value() }
+  whole = @reader.next(edit pieces[@piece], limit) else {
+    if is_last { return false }
+    @carried.extend(@reader.half_line())
+    @piece += 1
+    @reader = LineReader(0)
+    return true
+  }
+
+  lines.each_line(whole, raw => {
+    text = replace(edit @carried, []) + without_hole(raw)
+    role = if @first_time.take() is some(time) { :begins(time) } else { @dater.role_of(text, now) }
+    if @sieve.keeps(role, is_old: true) { @ready.push_back(Line { role, text }) }
+  })
+
+  true
+}
