@@ -50,6 +50,18 @@ pub spec fn Bookmark.has_read(self, before: Bookmark, contents: [u8], whole: [u8
 
 pub fn Bookmark.new() -> Bookmark { Bookmark {} }
 
+pub fn Bookmark.of_half_line(half: [u8]) -> Bookmark {
+  var buffer = LineBuffer()
+  _ = buffer.feed(half)
+  Bookmark {
+    size: half.size,
+    position: half.size,
+    head: half.first_items(head_bytes),
+    recent: half.last_items(recent_bytes),
+    buffer,
+  }
+}
+
 pub fn Bookmark.grow_to(edit self, file: io.File, size: Int) {
   claim never uses files except [files.read]
   claim if succeeds { @size == size >= old @size } else { identical(self, old self) }

@@ -3,6 +3,7 @@ import io
 import printf
 import ./dating { Dater }
 import ./display { Display }
+import ./history { History }
 import ./lines { is_whole }
 import ./log { FollowedLog, has_successor }
 import ./merge { Hold, Merger, Supply, differ_only_at }
@@ -10,6 +11,7 @@ import ./names { Name }
 import ./patterns { Match, Patterns }
 import ./rotation { Rotation }
 import ./sieve { Line, Sieve }
+import ./snapshot { Snapshot }
 import ./styles { Styles }
 import ./tail { Batch, FileId, Source, Tail, id_of }
 import ./warnings { Warnings }
@@ -32,6 +34,7 @@ pub type Follower {
   output_file: FileId?,
   logs: List<FollowedLog> = [],
   rotation: Rotation = Rotation(),
+  history: History = History(),
   held_bytes: Int = 0,
   first_line: List<u8>? = none,    // of this run's output
   started: MonotonicTime? = none,  // the time of the first scan
@@ -88,28 +91,42 @@ pub fn Follower.discover(edit self, now: MonotonicTime) -> Set<Text> {
     }
   }
 
-  for found in scan.matches {
+  var unopened = scan.matches.filter(found => not open.has(id_of(found.stat)))
+  if @window is not none { unopened = @history.logs_among(unopened) }
+  for found in unopened {
     if open.has(id_of(found.stat)) { continue }
 
     // The name may have been removed, or given to another file, since the scan.
     source = Source.open(found.path) catch e {
       if e.reason is not :missing { @warnings.failure(e.unquoted()) }
+      if @window is not none and @started == now {
+        // Its rotated files may still be readable.
+        _ = @lane_for(found, Name { path: found.path, real_path: found.path })
+      }
+
       continue
     }
 
     if not open.add(source.id) { continue }
-    lane =
-      @logs.find_last_where(log => log.name.path == found.path) else @add_log(found, source.name)
+    lane = @lane_for(found, source.name)
     @logs[lane].name.real_path = source.name.real_path  // A link may have been pointed elsewhere.
     @logs[lane].tails.push(Tail(source, now))
   }
 
   if not @has_matched and not @warnings.has_failure { @warnings.note("no file matches yet") }
-  for name in @styles.unused_names(scan.matches) { @warnings.note("no log is named {name} yet") }
+  named_logs = if @window is none {
+    scan.matches
+  } else {
+    scan.matches.filter(found => @logs.any(log => log.name.path == found.path))
+  }
+
+  for name in @styles.unused_names(named_logs) { @warnings.note("no log is named {name} yet") }
   scan.folders
 }
 
-fn Follower.add_log(edit self, found: Match, name: Name) -> Size {
+// Returns the log's newest lane, which is added if it has none.
+fn Follower.lane_for(edit self, found: Match, name: Name) -> Size {
+  if @logs.find_last_where(log => log.name.path == found.path) is some(lane) { return lane }
   label = printf.replace_control_chars(found.label)
   dater = Dater(@styles.for_log(found.path, label))
   @logs.push(FollowedLog { name, label, dater, sieve: @window.map(window => Sieve(window)) })
@@ -121,14 +138,61 @@ fn Follower.add_log(edit self, found: Match, name: Name) -> Size {
 // Notes what has been written to the open files.
 pub fn Follower.refresh(edit self, now: MonotonicTime) {
   @rotation.refresh(edit @logs, now, edit @warnings)
+  @tidy()
+}
+
+fn Follower.tidy(edit self) {
+  if @logs.all(log => log.replay.unread_bytes() == 0) { @history.close() }
   for lane in reverse 0..@logs.size {
     if @first_line is some(line) { @logs[lane].leave_out_output(line, edit @warnings) }
-    if not @logs[lane].is_left_out() { @display.make_room_for(@logs[lane].label) }
-    if @logs[lane].tails.is_empty() and @merger.lanes[lane].is_empty() {
+    has_history = @logs[lane].replay.unread_bytes() > 0
+    if has_history or not @logs[lane].is_left_out() { @display.make_room_for(@logs[lane].label) }
+    if @logs[lane].tails.is_empty() and not has_history and @merger.lanes[lane].is_empty() {
       _ = @logs.remove(lane)
       @merger.remove_lane(lane)
     }
   }
+}
+
+// Takes the first look at the files. With a window, that reads their whole history through once.
+pub fn Follower.start(edit self, now: MonotonicTime) {
+  _ = @discover(now)
+  @rotation.refresh(edit @logs, now, edit @warnings)
+  if @window is some(window) { @read_history(window.since, now) }
+  @tidy()
+}
+
+fn Follower.read_history(edit self, since: Moment?, now: MonotonicTime) {
+  var taken = Set.of(@logs.flat_map(log => log.tails.filter_map(tail => tail.source?.id)))
+  if @output_file is some(id) { taken.add(id) }
+
+  // Every file is opened before any is read, since the next rotation may delete it.
+  var snapshots = List<Snapshot>()
+  for log in @logs {
+    own = log.tails.filter_map(tail => tail.source?.id)
+    for id in own { _ = taken.swap_remove(id) }
+    snapshot = Snapshot.of(log, since, taken, now)
+    taken.extend(own + snapshot.ids())
+    snapshots.push(snapshot)
+  }
+
+  var lane = 0
+  for snapshot in take snapshots {
+    for older in take @history.read(snapshot, edit @logs[lane], now, edit @warnings) {
+      @insert_log(lane, older)
+      lane += 1
+    }
+
+    lane += 1
+  }
+}
+
+fn Follower.insert_log(edit self, lane: Size, take log: FollowedLog) {
+  require lane <= @logs.size
+  claim @logs.size == (old @logs).size + 1
+
+  @merger.insert_lane(lane, proof_only(log.name.path))
+  @logs.insert(lane, log)
 }
 
 // Has to be told of the output before it's written, so that it can be known if it comes back.
@@ -141,8 +205,7 @@ pub fn Follower.note_output(edit self, output: [u8]) {
 
 // Passes over what the files hold at the start. Those that appear later are still read in full.
 pub fn Follower.skip_history(edit self, now: MonotonicTime) {
-  _ = @discover(now)
-  @refresh(now)
+  @start(now)
   for edit log in @logs { log.skip_history(Clock.now(), edit @warnings) }
 }
 
@@ -222,6 +285,12 @@ fn Follower.fill(edit self, lane: Size, now: MonotonicTime, goal: Goal) -> Fille
     is_needed = goal is not :stop and @merger.lanes[lane].needs_reading()
     if not fits and not is_needed { return :done }
 
+    if @logs[lane].replay.unread_bytes() > 0 {
+      kept = @history.replay(edit @logs[lane].replay, edit @warnings)
+      @add_kept(lane, kept, @started else panic("history is read at the start"))
+      continue
+    }
+
     split_point = @logs[lane].split_point()
     batch = @logs[lane].read(edit @warnings) else continue
     if split_point is some(at)
@@ -242,8 +311,7 @@ fn Follower.split(edit self, lane: Size, at: Size, seen: MonotonicTime) {
   claim @logs.size == (old @logs).size + 1
 
   successor = @logs[lane].split_off(at, seen)
-  @merger.insert_lane(lane + 1, proof_only(successor.name.path))
-  @logs.insert(lane + 1, successor)
+  @insert_log(lane + 1, successor)
 }
 
 // Any line may be an entry of its own, which costs much more than a short line's bytes.
@@ -264,6 +332,7 @@ fn Follower.is_behind(self, lane: Size) -> Bool {
   claim if result { @has_older_entry(lane) }
 
   split_at = @logs[lane].split_at else return false
+  if @window is not none and split_at == @started { return false }  // History is merged by time.
   for older in reverse 0..lane {
     if @logs[older].name.path != @logs[lane].name.path { break }
     if not @merger.lanes[older].is_empty() and @logs[older].precedes_successor(split_at) {

@@ -7,6 +7,7 @@ import ./contents
 import ./dating { Dater }
 import ./lines { is_whole }
 import ./names { Name }
+import ./replay { Replay }
 import ./sieve { Sieve }
 import ./tail { Batch, Tail }
 import ./warnings { Warnings }
@@ -25,6 +26,7 @@ pub data FollowedLog {
   label: Text,
   dater: Dater,
   sieve: Sieve? = none,             // if there's a window
+  replay: Replay = Replay.empty(),  // of its history, which comes before its tails
   tails: List<Tail> = [],           // oldest first
   split_at: MonotonicTime? = none,  // when its first entry was seen, if that split it off
 }
@@ -42,7 +44,9 @@ pub fn is_dated(logs: [FollowedLog], lane: Size) -> Bool {
   logs[lane..latest + 1].any(log => log.dater.is_dated())
 }
 
-pub fn FollowedLog.unread_bytes(self) -> Int { @tails.sum(tail => tail.unread_bytes()) }
+pub fn FollowedLog.unread_bytes(self) -> Int {
+  @replay.unread_bytes() + @tails.sum(tail => tail.unread_bytes())
+}
 
 // Whether it has only copies, or has become the file that this run's output goes to.
 pub fn FollowedLog.is_left_out(self) -> Bool {
@@ -251,7 +255,11 @@ fn FollowedLog.is_abandoned(self, at: Size, now: MonotonicTime, is_succeeded: Bo
 pub fn FollowedLog.report_unfinished_line(self, tail: Tail, edit warnings: Warnings) {
   if tail.bookmark.position < tail.bookmark.size or tail.unfinished_line().is_empty() { return }
   if tail.kept_up_to == tail.bookmark.size { return }
-  warnings.note("{@label}: a line was left unfinished: {quote(tail.unfinished_line())}")
+  report_half_line(@label, tail.unfinished_line(), edit warnings)
+}
+
+pub fn report_half_line(label: Str, half: [u8], edit warnings: Warnings) {
+  warnings.note("{label}: a line was left unfinished: {quote(half)}")
 }
 
 fn quote(line: [u8]) -> Text {

@@ -3,7 +3,9 @@ import file_details
 import server/scenarios {
   CommandResult, HostProcess, main_host, run_command, start_command, wait, write_file,
 }
+import gzip
 import sim
+import system { FileTime }
 import ./patterns { to_path }
 
 const api = """
@@ -1917,5 +1919,162 @@ test "an entry that's left out, or half of one, neither delays another nor makes
     expect story(process) == ""
     wait(30ms)
     expect story(process) == "a1 b2"
+  })
+}
+
+test "a log's rotated files are read as that log" with scenarios {
+  scenarios.run(main, autostart: false, () => {
+    write_file("a.log.10", "2025-03-04 10:00:01 INFO too early\n2025-03-04 10:00:03 INFO in ten\n")
+    write_file(
+      "a.log.2",
+      """
+        2025-03-04 10:00:03 INFO in two
+        2025-03-04 10:00:05 ERROR failed
+        \tat A.a(A.java:1)
+
+        """,
+    )
+    write_file("a.log.1", "\tat A.b(A.java:2)\n2025-03-04 10:00:07 INFO in one\n")
+    write_file("a.log", "2025-03-04 10:00:07 INFO current\n")
+    write_file("a.log.bak", "2025-03-04 10:00:06 INFO not a rotated file\n")
+    write_file("b.log", "2025-03-04 10:00:02 INFO b starts\n2025-03-04 10:00:04 INFO b waits\n")
+    result = run_command("--once --since 2025-03-04T10:00 --offset a.log=-2s *.log")
+    expect result.stdout == """
+      2025-03-04 10:00:01.000      a.log | 2025-03-04 10:00:03 INFO in ten
+      2025-03-04 10:00:01.000      a.log | 2025-03-04 10:00:03 INFO in two
+      2025-03-04 10:00:02.000      b.log | 2025-03-04 10:00:02 INFO b starts
+      2025-03-04 10:00:03.000      a.log | 2025-03-04 10:00:05 ERROR failed
+                                   a.log + \tat A.a(A.java:1)
+                                   a.log + \tat A.b(A.java:2)
+      2025-03-04 10:00:04.000      b.log | 2025-03-04 10:00:04 INFO b waits
+      2025-03-04 10:00:05.000      a.log | 2025-03-04 10:00:07 INFO in one
+      2025-03-04 10:00:05.000      a.log | 2025-03-04 10:00:07 INFO current
+
+      """
+    expect result.exit_code == 0
+    expect result.stderr == ""
+  })
+}
+
+test "an entry or a line may lie across two files" with scenarios {
+  scenarios.run(main, autostart: false, () => {
+    write_file("a.log.1", "2025-03-04 09:59:00 ERROR too early\n\tat A.a(A.java:1)\n")
+    write_file("a.log", "\tat A.b(A.java:2)\n2025-03-04 10:00:02 INFO shown\n")
+    write_file("b.log.1", "2025-03-04 10:00:01 INFO whole\n2025-03-04 10:00:03 INFO cut ")
+    write_file("b.log", "in two\n2025-03-04 10:00:04 INFO next\n")
+    write_file("c.log", "no time here\nnor here\n")
+    result = run_command("--once --since 2025-03-04T10:00 *.log")
+    expect result.stdout == """
+      2025-03-04 10:00:01.000      b.log | 2025-03-04 10:00:01 INFO whole
+      2025-03-04 10:00:02.000      a.log | 2025-03-04 10:00:02 INFO shown
+      2025-03-04 10:00:03.000      b.log | 2025-03-04 10:00:03 INFO cut in two
+      2025-03-04 10:00:04.000      b.log | 2025-03-04 10:00:04 INFO next
+
+      """
+    expect result.exit_code == 0
+    expect result.stderr.lines().size == 1 and result.stderr.contains("c.log")
+  })
+}
+
+test "a damaged file is named, and the rest is printed" with scenarios {
+  scenarios.run(main, autostart: false, () => {
+    write_file("a.log.2.gz", "this is not gzip\n")
+    write_file("a.log.1", "2025-03-04 10:00:01 INFO rotated\n")
+    write_file("a.log", "2025-03-04 10:00:02 INFO current\n")
+    result = run_command("--once --since 2025-03-04 a.log")
+    expect result.stdout == """
+      2025-03-04 10:00:01.000      a.log | 2025-03-04 10:00:01 INFO rotated
+      2025-03-04 10:00:02.000      a.log | 2025-03-04 10:00:02 INFO current
+
+      """
+    expect result.exit_code == 1
+    expect result.stderr.lines().size == 1 and result.stderr.contains("a.log.2.gz")
+  })
+}
+
+// A file whose name ends in .gz is compressed.
+fn with_history(files: [(Text, Text)], scene: fn()) {
+  scenarios.run(main, autostart: false, () => {
+    for (name, text) in files {
+      write_file(name, if name.ends_with(".gz") { gzip.compress(text) } else { copy text.bytes })
+    }
+
+    scene()
+  })
+}
+
+fn three_generations() -> List<(Text, Text)> {
+  [("a.log.2.gz", entry(1, "two")), ("a.log.1", entry(2, "one")), ("a.log", entry(3, "own"))]
+}
+
+test "rotated files are read once as their log, however the patterns reach them" with scenarios {
+  with_history(three_generations(), () => {
+    patterns = each("a.log", "a.log*", "a.log.1 a.log", "./a.log a.log.*")
+    result = run_command("--once {since_ten} {patterns}")
+    expect last_words(result.stdout) == "two one own" and result.stderr == ""
+    expect result.stdout.lines().all(line => line.contains("a.log | "))
+  })
+}
+
+test "each file that can't be read is named once, and the rest is printed" with scenarios {
+  with_history([("a.log.6", entry(1, "six")), ("a.log.1", "\tat lost\n" + entry(3, "one"))], () => {
+    write_file("a.log.5.xz", "")
+    write_file("a.log.4", entry(2, "private"))
+    on_disk(() => file_details.make_symlink("nowhere", "a.log.3"))
+    packed = gzip.compress(entry(2, "two"))
+    write_file("a.log.2.gz", packed[..packed.size - 1])
+    write_file("a.log", entry(4, "private"))
+    for name in ["a.log", "a.log.4"] { on_disk(() => file_details.chmod(to_path(name), 0)) }
+
+    result = run_command("--once {since_ten} {each("a.log", "a.log*")}")
+    expect last_words(result.stdout) == "six two one" and result.exit_code == 1
+    expect result.stderr == """
+      inorder: ./a.log: access is denied
+      inorder: a.log.5.xz: its compression isn't supported
+      inorder: ./a.log.4: access is denied
+      inorder: a.log.3: no such file or folder
+      inorder: a.log.2.gz: the gzip data is truncated
+
+      """
+  })
+}
+
+test "a file that's over two days older than --since isn't read" with scenarios {
+  with_history([("a.log.1", entry(1, "one")), ("a.log", "\tat frame\n" + entry(2, "own"))], () => {
+    write_file("a.log.2.gz", "damaged")
+    is_skipped = each(true, false)
+    limit = Moment.from_seconds(1_578_304_800) - 48h
+    for (name, is_old) in [("a.log.2.gz", true), ("a.log.1", is_skipped)] {
+      time = FileTime.of(if is_old { limit - 1s } else { limit })
+      on_disk(() => file_details.set_times(to_path(name), time, time))
+    }
+
+    result = run_command("--once {since_ten} a.log")
+    expect last_words(result.stdout) == if is_skipped { "own" } else { "one frame own" }
+    expect result.exit_code == 0 and result.stderr == ""
+    expect run_command("--until 2021-01-01 a.log").exit_code == 1
+  })
+}
+
+test "a log that's a link to its newest file is read once" with scenarios {
+  with_history([("a.log.20200105", entry(1, "old")), ("a.log.20200106", entry(2, "new"))], () => {
+    on_disk(() => file_details.make_symlink("a.log.20200106", "a.log"))
+    result =
+      run_command("--once {since_ten} {each("a.log", "a.log*", "/here/a.log*", "a.log.* a.log")}")
+    expect last_words(result.stdout) == "old new" and result.stdout.count(" a.log | ") == 2
+  })
+}
+
+test "--since goes on from the history, even in the middle of an entry or a line" with scenarios {
+  (older, newer) = each(("\tat ", ""), ("\tat ", "cu"), ("", "\tat cu"), ("\tat c", "u"))
+  second = each(-1, 1)
+  with_history([("a.log.1.gz", entry(second, "one") + older), ("a.log", newer)], () => {
+    process = start_command("{since_ten} a.log*")
+    wait(5s)
+    append("a.log", "\tat cut\n"[older.size + newer.size..] + entry(2, "own"))
+    wait(3s)
+    expect story(process) == if second < 0 { "own" } else { "one cut own" }
+    expect process.stderr() == "" and open_files() == 1
+    process.signal(:kill)
   })
 }

@@ -10,7 +10,11 @@ const scan_rest_factor = 10
 const max_scan_rest = 1s
 
 // Prints what the files hold now.
-pub fn once(edit follower: Follower) { print_rest(edit follower, :read_to_end) }
+pub fn once(edit follower: Follower) {
+  now = Clock.monotonic()
+  follower.start(now)
+  while print_round(edit follower, now, :read_to_end) {}
+}
 
 // Prints entries as they come due, until the task is canceled, and then prints those being held.
 pub fn follow(edit follower: Follower) {
@@ -35,14 +39,14 @@ pub fn follow(edit follower: Follower) {
     if has_more { _ = tasks.yield_now() } else { alarm.wait(follower.next_deadline()) }
   }
 
-  tasks.uncanceled(forever, () => print_rest(edit follower, :stop))
+  tasks.uncanceled(forever, () => print_held(edit follower))
 }
 
-fn print_rest(edit follower: Follower, goal: Goal) {
+fn print_held(edit follower: Follower) {
   now = Clock.monotonic()
   _ = follower.discover(now)
   follower.refresh(now)
-  while print_round(edit follower, now, goal) {}
+  while print_round(edit follower, now, :stop) {}
 }
 
 // Returns whether more is due already.

@@ -86,6 +86,29 @@ pub fn Tail.new(take source: Source, now: MonotonicTime) -> Tail {
   Tail { source, opened: now, last_active: now, last_named: now }
 }
 
+// Follows a file from the end of the whole lines that it has now.
+pub fn Tail.at_end_of(path: Str, now: MonotonicTime) -> Tail {
+  var tail = Tail(Source.open(path), now)
+  tail.refresh(now)
+  if tail.bookmark.size > 0 { tail.set_standing(:original) }
+  tail.skip_to_line_at(tail.bookmark.size)
+  while tail.unread_bytes() > 0 { _ = tail.read() }
+  tail
+}
+
+// Stands for a file that isn't followed, and that rotation cut in the middle of this line.
+pub fn Tail.of_cut_line(half: [u8], now: MonotonicTime) -> Tail {
+  Tail {
+    standing: :original,
+    source: none,
+    bookmark: Bookmark.of_half_line(half),
+    opened: now,
+    last_active: now,
+    last_named: now,
+    was_truncated: true,
+  }
+}
+
 pub fn Tail.is_original(self) -> Bool { @standing is :original }
 pub fn Tail.set_standing(edit self, standing: Standing) { @standing = standing }
 pub fn Tail.mark_active(edit self, now: MonotonicTime) { @last_active = now }
