@@ -1,6 +1,5 @@
 // What the logs held at the start, in their rotated files too. It's read only if there's a window.
 import io
-import ./archive { Archive }
 import ./log { FollowedLog, report_half_line }
 import ./patterns { Match, to_path }
 import ./piece { Piece }
@@ -61,6 +60,7 @@ pub fn History.read(
   for problem in snapshot.problems { warnings.failure(problem) }
   ids = snapshot.ids()
   log.tails.retain(tail => not ids.any(id => tail.source?.id == id))
+  snapshot.drop_copies(edit warnings)
 
   today = Clock.now()
   first = @pieces.size
@@ -68,18 +68,12 @@ pub fn History.read(
   var survey = Survey(log.dater, log.sieve else panic("there's a window"), today)
   var tails = List<Tail>()
   for file in take snapshot.rotated {
-    @survey(
-      edit survey,
-      take file.archive,
-      is_current: false,
-      label: label,
-      warnings: edit warnings,
-    )
+    @survey(edit survey, take file.piece, is_current: false, label: label, warnings: edit warnings)
   }
 
   if take snapshot.current is some(file) {
-    Opened { archive, tail } = take file
-    @survey(edit survey, archive, is_current: true, label: label, warnings: edit warnings)
+    Opened { piece, tail } = take file
+    @survey(edit survey, piece, is_current: true, label: label, warnings: edit warnings)
     if take tail is some(followed) { tails.push(followed) }
   }
 
@@ -111,13 +105,13 @@ pub fn History.read(
 fn History.survey(
   edit self,
   edit survey: Survey,
-  take archive: Archive?,
+  take piece: Piece,
   is_current: Bool,
   label: Str,
   edit warnings: Warnings,
 ) {
   at = @pieces.size
-  @pieces.push(Piece(archive))
+  @pieces.push(piece)
   if @pieces[at].is_gap() {
     return survey.skip_gap(half => report_half_line(label, half, edit warnings))
   }

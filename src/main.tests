@@ -2078,3 +2078,69 @@ test "--since goes on from the history, even in the middle of an entry or a line
     process.signal(:kill)
   })
 }
+
+test "overlapping files are merged by time, and a copy repeats nothing" with scenarios {
+  scenarios.run(main, autostart: false, () => {
+    write_file(
+      "a.log-20250303",
+      """
+        2025-03-04 00:00:01 INFO old worker
+        2025-03-04 00:00:03 INFO old worker ends
+
+        """,
+    )
+    write_file("a.log-20250303.gz", "half written")
+    write_file(
+      "a.log",
+      """
+        2025-03-04 00:00:02 INFO new worker
+        2025-03-04 00:00:03 INFO new worker goes on
+
+        """,
+    )
+    write_file("b.log.1", "2025-03-04 00:00:04 INFO copied\n")
+    write_file(
+      "b.log",
+      """
+        2025-03-04 00:00:04 INFO copied
+        2025-03-04 00:00:05 INFO after the copy
+
+        """,
+    )
+    result = run_command("--until 2025-03-05 *.log*")
+    expect result.stdout == """
+      2025-03-04 00:00:01.000      a.log | 2025-03-04 00:00:01 INFO old worker
+      2025-03-04 00:00:02.000      a.log | 2025-03-04 00:00:02 INFO new worker
+      2025-03-04 00:00:03.000      a.log | 2025-03-04 00:00:03 INFO old worker ends
+      2025-03-04 00:00:03.000      a.log | 2025-03-04 00:00:03 INFO new worker goes on
+      2025-03-04 00:00:04.000      b.log | 2025-03-04 00:00:04 INFO copied
+      2025-03-04 00:00:05.000      b.log | 2025-03-04 00:00:05 INFO after the copy
+
+      """
+    expect result.exit_code == 0
+    expect result.stderr == ""
+  })
+}
+
+test "a copy repeats nothing, however far it has got, and a file that's only alike is printed"
+    with scenarios {
+  common = entry(1, "{"x".repeat(70_000)} long") + entry(2, "second")
+  (older, expected) = each(
+    (common, "long second own"),
+    (copy common[..40_000], "long second own"),
+    (common + entry(2, "other"), "long long second other second own"),
+  )
+
+  name = each("a.log.1", "a.log.2", "a.log.2.gz")
+  with_history([("a.log.1", ""), (name, older), ("a.log", common + entry(3, "own"))], () => {
+    result = run_command("--once {since_ten} a.log")
+    expect last_words(result.stdout) == expected and result.stderr == ""
+  })
+}
+
+test "a log that has only its header so far doesn't make its last file a copy" with scenarios {
+  header = entry(0, "header")
+  with_history([("a.log.1", header + entry(1, "one")), ("a.log", header)], () => {
+    expect last_words(run_command("--once {since_ten} a.log").stdout) == "header header one"
+  })
+}

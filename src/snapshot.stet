@@ -1,11 +1,13 @@
 // Opens all of a log's files as they are at one moment, so that rotation can't move any unseen.
 import ./archive { Archive }
 import ./log { FollowedLog }
+import ./piece { Piece }
 import ./rotated
 import ./tail { FileId, Tail, id_of }
+import ./warnings { Warnings }
 
 // With a tail, it's followed from where the archive ends.
-pub data Opened { archive: Archive?, tail: Tail? = none }
+pub data Opened { piece: Piece, tail: Tail? = none }
 
 pub data Snapshot {
   rotated: List<Opened> = [],  // oldest first
@@ -33,7 +35,7 @@ pub fn Snapshot.of(
       { archive = Archive.open(file.path) } catch e { snapshot.problems.push(e.message) }
     }
 
-    snapshot.rotated.push(Opened { archive })
+    snapshot.rotated.push(Opened { piece: Piece(archive) })
   }
 
   // A copy of another log is left as it's been judged. So is a file that fails here, since its
@@ -43,16 +45,35 @@ pub fn Snapshot.of(
   }
 
   // The log may be a link to its newest file.
-  if snapshot.current?.archive?.id() is some(id) {
-    snapshot.rotated.retain(file => file.archive?.id() != id)
+  if snapshot.current?.piece.id() is some(id) {
+    snapshot.rotated.retain(file => file.piece.id() != id)
   }
 
   snapshot
 }
 
 pub fn Snapshot.ids(self) -> List<FileId> {
-  @rotated.filter_map(file => file.archive?.id())
-    + if @current?.archive is some(archive) { [archive.id()] } else { [] }
+  @rotated.filter_map(file => file.piece.id())
+    + if @current?.piece.id() is some(id) { [id] } else { [] }
+}
+
+// Drops each file that the next newer one repeats, passing over any that are empty or can't be
+// read.
+pub fn Snapshot.drop_copies(edit self, edit warnings: Warnings) {
+  for at in reverse 0..@rotated.size {
+    if @is_copy(at, edit warnings) { _ = @rotated.remove(at) }
+  }
+}
+
+fn Snapshot.is_copy(edit self, at: Size, edit warnings: Warnings) -> Bool {
+  if @rotated[at].piece.is_gap() { return false }
+  for newer in at + 1..@rotated.size {
+    if @rotated[newer].piece.is_gap() or @rotated[newer].piece.is_empty() { continue }
+    return @rotated.edit_two(at, newer, (a, b) => a.piece.is_copy_of(edit b.piece, edit warnings))
+  }
+
+  edit current = @current else return false
+  @rotated[at].piece.is_copy_of(edit current.piece, edit warnings)
 }
 
 fn open_followed(path: Str, now: MonotonicTime) -> Opened {
@@ -62,5 +83,5 @@ fn open_followed(path: Str, now: MonotonicTime) -> Opened {
     fail archive.changed()
   }
 
-  Opened { archive, tail }
+  Opened { piece: Piece(archive), tail }
 }
