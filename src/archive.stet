@@ -11,6 +11,9 @@ import ./tail { FileId, id_of, may_pass }
 
 pub const chunk_bytes = 64 << 10
 
+// How often to try what may have failed only because of a rotation or a passing fault.
+pub const max_tries = 4
+
 // How gzip, xz and zstd begin. Under a plain name, they would pass for an old entry's trace.
 const signatures: List<List<u8>> = [
   [0x1f, 0x8b],
@@ -35,7 +38,7 @@ fn unreadable(error: io.Error) -> Unreadable {
 }
 
 // Enough to know some bytes again.
-pub data Sample { start: Int, size: Int, checksum: u32 }
+pub data Sample { start: Int, size: Size, checksum: u32 }
 
 pub fn Sample.of(bytes: [u8], start: Int = 0) -> Sample {
   Sample { start, size: bytes.size, checksum: crc.crc32(0, bytes) }

@@ -58,8 +58,7 @@ pub fn History.read(
   claim every lane in result { lane.name.path == log.name.path }
 
   for problem in snapshot.problems { warnings.failure(problem) }
-  ids = snapshot.ids()
-  log.tails.retain(tail => not ids.any(id => tail.source?.id == id))
+  log.tails.retain(tail => not snapshot.replaces(tail))
   snapshot.drop_copies(edit warnings)
 
   today = Clock.now()

@@ -2144,3 +2144,97 @@ test "a log that has only its header so far doesn't make its last file a copy" w
     expect last_words(run_command("--once {since_ten} a.log").stdout) == "header header one"
   })
 }
+
+// Starts the tool, which is held up at the `stalled` file until `meanwhile` has run.
+fn start_stalled(arguments: Str, stalled: Str, meanwhile: fn()) -> HostProcess {
+  expect main_host().edit_disk(disk => disk.stall(stalled))
+  process = start_command(arguments)
+  wait(1s)
+  expect process.stdout() == ""
+  meanwhile()
+  _ = main_host().edit_disk(disk => disk.stall(none))
+  process
+}
+
+type Method = by_rename | by_copy
+
+// Rotates a.log as logrotate does, leaving `plain` of its rotated files uncompressed.
+fn rotate(method: Method, plain: Int) {
+  on_disk(() => {
+    for number in reverse 1..9 {
+      for suffix in ["", ".gz"] {
+        name = to_path("a.log.{number}{suffix}")
+        if io.exists(name) { io.rename(name, to_path("a.log.{number + 1}{suffix}")) }
+      }
+    }
+
+    match method {
+      :by_rename => io.rename("a.log", "a.log.1")
+      :by_copy => io.save("a.log.1", io.read("a.log"))
+    }
+
+    io.open_to_write("a.log").resize(0)
+    name = to_path("a.log.{plain + 1}")
+    if io.exists(name) {
+      io.save(to_path("a.log.{plain + 1}.gz"), gzip.compress(io.read(name)))
+      io.remove(name)
+    }
+  })
+}
+
+test "rotations while the history is being read lose and repeat nothing" with scenarios {
+  (method, plain, times) = (each(Method.all), each(0, 1), each(1, 2))
+  with_history(three_generations() + [("z.log", ""), ("z.log.1", "")], () => {
+    process = start_stalled("--once {since_ten} a.log* z.log", "z.log.1", () => {
+      for _ in 0..times {
+        rotate(method, plain)
+        append("a.log", entry(4, "later"))
+      }
+    })
+
+    expect process.wait_for_exit(1m) == 0 and process.stderr() == ""
+    expect story(process) == "two one own"
+  })
+}
+
+test "lines that a truncation takes from the history are reported" with scenarios {
+  has_copy = each(true, false)
+  text = entry(1, "copied") + entry(2, "lost")
+  with_history([("a.log", text), ("z.log", ""), ("z.log.1", "")], () => {
+    process = start_stalled("--once {since_ten} *.log", "z.log.1", () => {
+      if has_copy { write_file("a.log.1", entry(1, "copied")) }
+      overwrite("a.log", entry(3, "new").repeat(3))
+    })
+
+    expect process.wait_for_exit(1m) == 1 and process.stderr().starts_with("inorder: a.log: it was")
+    expect story(process) == if has_copy { "copied" } else { "" }
+  })
+}
+
+test "a rotation while a log's files are being opened loses and repeats nothing" with scenarios {
+  (method, plain) = (each(Method.all), each(0, 1))
+  with_history(three_generations() + [("old/a.log.3", entry(0, "three"))], () => {
+    on_disk(() => file_details.make_symlink("old/a.log.3", "a.log-3"))
+    process = start_stalled("--once {since_ten} a.log", "old/a.log.3", () => rotate(method, plain))
+    expect process.wait_for_exit(1m) == 0 and process.stderr() == ""
+    expect story(process).words().list().sorted().join(" ") == "one own three two"
+  })
+}
+
+test "one failed call while the history is read loses nothing in silence" with scenarios {
+  call = each(0..120)
+  with_history(three_generations(), () => {
+    main_host().edit_disk(disk => { disk.failing_calls = [call] })
+    result = run_command("--once {since_ten} a.log")
+    printed = last_words(result.stdout)
+    if result.stderr.contains("time zone's file") {
+      expect result.exit_code == 2 and printed == ""
+    } else if result.exit_code == 0 {
+      expect printed == "two one own"
+    } else {
+      // Only the log itself is lost, where --once would have lost it without a window too.
+      expect result.exit_code == 1 and result.stderr.contains("a.log")
+      expect printed is "" | "two one" | "two one own"
+    }
+  })
+}

@@ -1,6 +1,8 @@
 // A log's history is a row of pieces, one for each of its files, from the oldest to the log itself.
-import ./archive { Archive, Cursor, chunk_bytes }
+import ./archive { Archive, Cursor, Sample, Unreadable, chunk_bytes, max_tries }
 import ./lines { LineBuffer }
+import ./names { Name }
+import ./rotated
 import ./tail { FileId }
 import ./warnings { Warnings }
 
@@ -10,11 +12,16 @@ const nul = ascii_set("\0")
 pub data Place { piece: Size, offset: Int }
 
 pub type Piece {
+  log: Name,
   archive: Archive?,  // none if it was skipped, couldn't be opened or is no longer needed
-  end: Int? = none,   // known once it's been read, or half a line has been dropped from it
+  end: Int?,          // which for gzip isn't known until it's been read
+  head: List<u8>,     // kept only of a file that may have grown since it was copied
 }
 
-pub fn Piece.new(take archive: Archive?) -> Piece { Piece { archive } }
+pub fn Piece.new(log: Name, take archive: Archive?, head: [u8] = []) -> Piece {
+  end = if archive is some(open) and not open.is_packed { open.stat.size } else { none }
+  Piece { log, archive, end, head }
+}
 
 pub fn Piece.id(self) -> FileId? { @archive?.id() }
 pub fn Piece.is_gap(self) -> Bool { @archive is none }
@@ -29,12 +36,54 @@ pub fn Piece.end_at(edit self, offset: Int) { @end = offset }
 
 // Returns the next bytes before `limit`, or none of them at the end.
 pub fn Piece.read(edit self, edit cursor: Cursor, limit: Int = Int.max_value()) -> List<u8> {
-  archive = @archive else panic("only an open piece is read")
   most = min(min(limit, @end else limit) - cursor.position, chunk_bytes)
   if most <= 0 { return [] }
-  bytes = archive.read(edit cursor, most)
-  if bytes.is_empty() and @end is not none { fail archive.changed() }
-  bytes
+  var tries = 0
+  loop {
+    tries += 1
+    archive = @archive else panic("only an open piece is read")
+    bytes = archive.read(edit cursor, most) catch e {
+      if tries == max_tries or e.trouble is not :passing | :changed { fail e }
+      if e.trouble is :changed and take @find_copy(archive) is some(found) { @archive = found }
+      continue
+    }
+
+    if bytes.is_empty() and @end is not none {
+      fail Unreadable {
+        message: "{@log.path}: it was truncated with lines unread",
+        trouble: :lasting,
+      }
+    }
+
+    return bytes
+  }
+}
+
+// A rename or a deletion doesn't affect an open file, but a truncation leaves only the copy.
+fn Piece.find_copy(self, lost: Archive) -> Archive? {
+  for file in reverse (rotated.list(@log) catch _ { [] }) {
+    candidate = Archive.open(file.path) catch _ { continue }
+    if (@is_copied_in(candidate, lost) catch _ { false }) { return candidate }
+  }
+
+  none
+}
+
+fn Piece.is_copied_in(self, candidate: Archive, lost: Archive) -> Bool {
+  if lost.is_packed { return candidate.is_packed and candidate.ends == lost.ends }
+  for sample in lost.ends {
+    bytes = candidate.peek(sample.start, sample.size)
+
+    // What was written between the copy and the truncation is in neither file.
+    if bytes.size < sample.size {
+      head = candidate.head()
+      return not head.is_empty() and @head.starts_with(head)
+    }
+
+    if Sample.of(bytes, sample.start) != sample { return false }
+  }
+
+  true
 }
 
 // Whether `newer` begins with all that can be read of this piece, as a log does with its copy

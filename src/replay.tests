@@ -3,6 +3,7 @@ import system { FakeDisk }
 import zone
 import ./archive { Archive }
 import ./dating { Style }
+import ./names { Name }
 import ./survey { Survey }
 
 with Fs, Disk, FileInfo, FileControl = FakeDisk.new()
@@ -13,7 +14,7 @@ fn replayed(files: [Text], is_packed: Bool = false) -> Text {
   for at, text in files {
     name = if is_packed { "a.{at}.gz" } else { "a.{at}" }
     Fs.files[name] = if is_packed { gzip.compress(text) } else { copy text.bytes }
-    pieces.push(Piece(Archive.open(name)))
+    pieces.push(Piece(Name { path: "a", real_path: "/here/a" }, Archive.open(name)))
   }
 
   ten = Moment.from_seconds(1_578_304_800)
