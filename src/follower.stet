@@ -11,7 +11,7 @@ import ./names { Name }
 import ./patterns { Match, Patterns }
 import ./rotation { Rotation }
 import ./sieve { Line, Sieve }
-import ./snapshot { Snapshot }
+import ./snapshot { Plan, Snapshot }
 import ./styles { Styles }
 import ./tail { Batch, FileId, Source, Tail, id_of }
 import ./warnings { Warnings }
@@ -155,14 +155,17 @@ fn Follower.tidy(edit self) {
 }
 
 // Takes the first look at the files. With a window, that reads their whole history through once.
-pub fn Follower.start(edit self, now: MonotonicTime) {
+pub fn Follower.start(edit self, now: MonotonicTime, goal: Goal) {
   _ = @discover(now)
   @rotation.refresh(edit @logs, now, edit @warnings)
-  if @window is some(window) { @read_history(window.since, now) }
+  if @window is some(window) {
+    @read_history(Plan { since: window.since, is_following: goal is :follow, now })
+  }
+
   @tidy()
 }
 
-fn Follower.read_history(edit self, since: Moment?, now: MonotonicTime) {
+fn Follower.read_history(edit self, plan: Plan) {
   var taken = Set.of(@logs.flat_map(log => log.tails.filter_map(tail => tail.source?.id)))
   if @output_file is some(id) { taken.add(id) }
 
@@ -171,14 +174,14 @@ fn Follower.read_history(edit self, since: Moment?, now: MonotonicTime) {
   for log in @logs {
     own = log.tails.filter_map(tail => tail.source?.id)
     for id in own { _ = taken.swap_remove(id) }
-    snapshot = Snapshot.of(log, since, taken, now)
+    snapshot = Snapshot.of(log, plan, taken)
     taken.extend(own + snapshot.ids())
     snapshots.push(snapshot)
   }
 
   var lane = 0
   for snapshot in take snapshots {
-    for older in take @history.read(snapshot, edit @logs[lane], now, edit @warnings) {
+    for older in take @history.read(snapshot, edit @logs[lane], plan.now, edit @warnings) {
       @insert_log(lane, older)
       lane += 1
     }
@@ -205,7 +208,7 @@ pub fn Follower.note_output(edit self, output: [u8]) {
 
 // Passes over what the files hold at the start. Those that appear later are still read in full.
 pub fn Follower.skip_history(edit self, now: MonotonicTime) {
-  @start(now)
+  @start(now, :follow)
   for edit log in @logs { log.skip_history(Clock.now(), edit @warnings) }
 }
 

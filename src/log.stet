@@ -14,7 +14,7 @@ import ./warnings { Warnings }
 
 // A service goes on writing to a rotated file until it reopens its log, and its old workers may do
 // so for longer.
-const linger = 5m
+pub const linger = 5m
 
 // An append changes a file's time first, and its size within this long.
 const append_time = 5ms

@@ -72,7 +72,7 @@ fn main() -> u8 {
   if options.from_end { follower.skip_history(Clock.monotonic()) }
 
   // Nothing is held yet, so a signal may end this at once.
-  if window is not none { follower.start(Clock.monotonic()) }
+  if window is not none { follower.start(Clock.monotonic(), :follow) }
 
   (exit_code, received) = sockets.until_signal([:int, :term, :hup], grace, () => {
     print_stream(edit follower, is_once: false)

@@ -2238,3 +2238,43 @@ test "one failed call while the history is read loses nothing in silence" with s
     }
   })
 }
+
+test "rotated files that are still being written to are followed" with scenarios {
+  own = each("", entry(3, "own"))
+  files: List<(Text, Text)> = [
+    ("a.log.3", entry(-1, "early")),
+    ("a.log.2", entry(1, "two")),
+    ("a.log.1", entry(2, "one") + "1578304805 fini"),
+    ("a.log", own),
+  ]
+
+  with_history(files, () => {
+    process = start_command("{since_ten} {each("a.log", "a.log*")}")
+    wait(5s)
+    expect story(process) == if own.is_empty() { "two one" } else { "two one own" }
+
+    append_in_turn([
+      ("a.log.3", "\tat early\n" + entry(7, "three")),
+      ("a.log.1", "shed\n"),
+      ("a.log", entry(4, "new")),
+      ("a.log.1", "\tat its\n"),
+      ("a.log.2", entry(6, "worker")),
+    ])
+
+    wait(3s)
+    expect story(process).ends_with("new finished its worker three")
+    expect not story(process).contains("early") and process.stderr() == ""
+    process.signal(:kill)
+  })
+}
+
+test "a cut line is joined when its rest comes after the start" with scenarios {
+  with_history([("a.log.1", "1578304801 fi"), ("a.log", each("", "r"))], () => {
+    process = start_command("{since_ten} a.log")
+    wait(5s)
+    append("a.log", "rst\n"[contents("a.log").size..])
+    wait(6m)
+    expect story(process) == "first" and process.stderr() == "" and open_files() == 1
+    process.signal(:kill)
+  })
+}

@@ -12,7 +12,7 @@ const max_scan_rest = 1s
 // Prints what the files hold now.
 pub fn once(edit follower: Follower) {
   now = Clock.monotonic()
-  follower.start(now)
+  follower.start(now, :read_to_end)
   while print_round(edit follower, now, :read_to_end) {}
 }
 

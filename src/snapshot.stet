@@ -1,7 +1,7 @@
 // Opens all of a log's files as they are at one moment, so that rotation can't move any unseen.
 import io
 import ./archive { Archive, Unreadable, max_tries }
-import ./log { FollowedLog }
+import ./log { FollowedLog, linger }
 import ./names { Name }
 import ./patterns { to_path }
 import ./piece { Piece }
@@ -19,18 +19,15 @@ pub data Snapshot {
   may_mend: Bool = false,  // whether another try may do better
 }
 
+pub data Plan { since: Moment?, is_following: Bool, now: MonotonicTime }
+
 // `taken` has the files that are read as other logs, or mustn't be read.
-pub fn Snapshot.of(
-  log: FollowedLog,
-  since: Moment?,
-  taken: Set<FileId>,
-  now: MonotonicTime,
-) -> Snapshot {
+pub fn Snapshot.of(log: FollowedLog, plan: Plan, taken: Set<FileId>) -> Snapshot {
   var tries = 0
   loop {
     tries += 1
     before = look_at(log.name)
-    snapshot = open_all(log, before, since, taken, now)
+    snapshot = open_all(log, before, plan, taken)
     after = look_at(log.name)
     if before.names() != after.names() { continue }
 
@@ -51,30 +48,19 @@ fn Look.names(self) -> (FileId?, List<(Text, FileId?)>) {
   (@current, @rotated.map(file => (file.path, file.stat.map(stat => id_of(stat)))))
 }
 
-fn open_all(
-  log: FollowedLog,
-  look: Look,
-  since: Moment?,
-  taken: Set<FileId>,
-  now: MonotonicTime,
-) -> Snapshot {
+fn open_all(log: FollowedLog, look: Look, plan: Plan, taken: Set<FileId>) -> Snapshot {
   var snapshot = Snapshot {}
   if look.failure is some(message) { snapshot.note(Unreadable { message, trouble: :passing }) }
-  for file in look.rotated {
+  for at, file in look.rotated {
     if file.stat is some(stat) and taken.has(id_of(stat)) { continue }
-    var archive: Archive? = none
-    if not file.is_too_old(since) {
-      { archive = Archive.open(file.path) } catch e { snapshot.note(e) }
-    }
-
-    snapshot.rotated.push(Opened { piece: Piece(log.name, archive) })
+    snapshot.rotated.push(snapshot.open_rotated(log.name, file, look.rotated.size - at, plan))
   }
 
   // A copy of another log is left as it's been judged. So is a file that fails here, since its
   // tail reports that, and tries again.
   if log.tails is [tail] and (tail.is_original() or tail.bookmark.size == 0) {
     {
-      snapshot.current = open_followed(log.name, log.name.path, now)
+      snapshot.current = open_followed(log.name, log.name.path, 0, plan.now)
     } catch _ {
       snapshot.may_mend = true
     }
@@ -86,6 +72,28 @@ fn open_all(
   }
 
   snapshot
+}
+
+// The log's newest rotated file has an age of 1.
+fn Snapshot.open_rotated(edit self, log: Name, file: RotatedFile, age: Int, plan: Plan) -> Opened {
+  if file.is_too_old(plan.since) { return Opened { piece: Piece(log, none) } }
+  if plan.is_following and may_be_in_use(file, age) {
+    { return open_followed(log, file.path, age, plan.now) } catch _ { @may_mend = true }
+  }
+
+  archive: Archive? = Archive.open(file.path) catch e {
+    @note(e)
+    none
+  }
+
+  Opened { piece: Piece(log, archive) }
+}
+
+// A service goes on writing to a rotated file until it reopens its log.
+fn may_be_in_use(file: RotatedFile, age: Int) -> Bool {
+  stat = file.stat else return false
+  rotated.packing_of(file.path) is :plain
+    and (age == 1 or Clock.now() - stat.modified.moment() < linger)
 }
 
 fn Snapshot.note(edit self, failure: Unreadable) {
@@ -124,8 +132,9 @@ fn Snapshot.is_copy(edit self, at: Size, edit warnings: Warnings) -> Bool {
   @rotated[at].piece.is_copy_of(edit current.piece, edit warnings)
 }
 
-fn open_followed(log: Name, path: Str, now: MonotonicTime) -> Opened {
-  tail = Tail.at_end_of(path, now)
+fn open_followed(log: Name, path: Str, age: Int, now: MonotonicTime) -> Opened {
+  // Tails that were opened at the same time are taken for one file's contents in turn.
+  tail = Tail.at_end_of(path, opened: now - 1us * age, now: now)
   archive = Archive.open(path, tail.bookmark.size)
   if tail.source?.id != archive.id() or archive.head() != tail.bookmark.head {
     fail archive.changed()

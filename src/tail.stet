@@ -87,8 +87,8 @@ pub fn Tail.new(take source: Source, now: MonotonicTime) -> Tail {
 }
 
 // Follows a file from the end of the whole lines that it has now.
-pub fn Tail.at_end_of(path: Str, now: MonotonicTime) -> Tail {
-  var tail = Tail(Source.open(path), now)
+pub fn Tail.at_end_of(path: Str, opened: MonotonicTime, now: MonotonicTime) -> Tail {
+  var tail = Tail { ..Tail(Source.open(path), now), opened }
   tail.refresh(now)
   if tail.bookmark.size > 0 { tail.set_standing(:original) }
   tail.skip_to_line_at(tail.bookmark.size)
@@ -105,7 +105,6 @@ pub fn Tail.of_cut_line(half: [u8], now: MonotonicTime) -> Tail {
     opened: now,
     last_active: now,
     last_named: now,
-    was_truncated: true,
   }
 }
 
@@ -114,6 +113,7 @@ pub fn Tail.set_standing(edit self, standing: Standing) { @standing = standing }
 pub fn Tail.mark_active(edit self, now: MonotonicTime) { @last_active = now }
 pub fn Tail.mark_named(edit self, now: MonotonicTime) { @last_named = now }
 pub fn Tail.mark_kept(edit self, up_to: Int) { @kept_up_to = up_to }
+pub fn Tail.mark_cut(edit self) { @was_truncated = true }
 pub fn Tail.end_search(edit self) { @seeks_copy = false }
 
 pub fn Tail.mark_saved_stream(edit self) { @is_saved_stream = true }

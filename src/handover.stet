@@ -1,0 +1,167 @@
+// Surveys one log's history, and divides it into lanes. A file that's followed may get more lines
+// for its last entry, so that entry's span has a lane to itself, and the file's tail comes next in
+// it. The spans in between share a lane.
+import ./dating { Dater }
+import ./log { FollowedLog, report_half_line }
+import ./piece { Piece }
+import ./replay { Replay }
+import ./sieve { Sieve }
+import ./snapshot { Opened, Snapshot }
+import ./survey { Cut, Survey }
+import ./tail { Tail }
+import ./warnings { Warnings }
+
+// The followed files whose latest entry began in one piece, and what their next lines follow.
+data Home { entry_piece: Size?, dater: Dater, sieve: Sieve, tails: List<Tail> = [] }
+
+type Homes {
+  label: Text,
+  all: List<Home> = [],
+
+  // A file that ends in half a line is followed only if the next file doesn't finish that.
+  undecided: Tail? = none,
+}
+
+// Gives the log the newest lane, and returns those that go before it. The files that any of them
+// need are added to `pieces`.
+pub fn hand_over(
+  take snapshot: Snapshot,
+  edit log: FollowedLog,
+  edit pieces: List<Piece>,
+  now: MonotonicTime,
+  edit warnings: Warnings,
+) -> List<FollowedLog> {
+  claim log.name.path == old log.name.path
+
+  today = Clock.now()
+  first = pieces.size
+  var survey = Survey(log.dater, log.sieve else panic("there's a window"), today)
+  var homes = Homes { label: log.label }
+  for file in take snapshot.rotated {
+    homes.add_rotated(file, edit survey, edit pieces, edit warnings)
+  }
+
+  var current: Tail? = none
+  if take snapshot.current is some(file) {
+    // Its own half line is its tail's to finish.
+    _ = homes.read(take file.piece, edit survey, edit pieces, edit warnings)
+    current = take file.tail
+  }
+
+  homes.settle(survey)
+  if survey.cut is some(cut) {
+    var tail = homes.take_owner_of(cut.text) else Tail.of_cut_line(cut.text, now)
+    tail.mark_cut()
+    homes.push(tail)
+  }
+
+  if take current is some(tail) { homes.push(tail) }
+  for tail in take replace(edit log.tails, []) { homes.push(tail) }
+  for at in first..pieces.size {
+    if not survey.spans.any(span => span.start.piece <= at <= span.end.piece) { pieces[at].close() }
+  }
+
+  var lanes = into_lanes(homes.all, survey, log, today, now)
+  newest = lanes.pop() else panic("the newest entry has a home")
+  log = FollowedLog { ..newest, name: log.name }
+  log.report_odd_times(edit warnings)
+  lanes
+}
+
+fn Homes.add_rotated(
+  edit self,
+  take file: Opened,
+  edit survey: Survey,
+  edit pieces: List<Piece>,
+  edit warnings: Warnings,
+) {
+  Opened { piece, tail } = take file
+  half = @read(piece, edit survey, edit pieces, edit warnings)
+  if tail is not none { @settle(survey) }
+  if half is some(cut) and not cut.text.is_empty() {
+    survey.carry(cut, edit pieces, dead_end => @give_up_on(dead_end, edit warnings))
+    @undecided = tail
+  } else if take tail is some(followed) {
+    @push(followed)
+  }
+}
+
+// Returns the piece's last half line, or none if it couldn't be read to its end.
+fn Homes.read(
+  edit self,
+  take piece: Piece,
+  edit survey: Survey,
+  edit pieces: List<Piece>,
+  edit warnings: Warnings,
+) -> Cut? {
+  at = pieces.size
+  pieces.push(piece)
+  if not pieces[at].is_gap() {
+    {
+      return survey.read(edit pieces, at, half => @give_up_on(half, edit warnings))
+    } catch e {
+      warnings.failure(e.message)
+    }
+  }
+
+  survey.skip_gap(half => @give_up_on(half, edit warnings))
+  none
+}
+
+// Makes the last home that of the survey's latest entry.
+fn Homes.settle(edit self, survey: Survey) {
+  var home = Home { entry_piece: survey.entry_piece, dater: survey.dater, sieve: survey.sieve }
+  if @all.last() is some(last) and last.entry_piece == survey.entry_piece {
+    home.tails = take (@all.pop() else panic("there's a last home")).tails
+  }
+
+  @all.push(home)
+}
+
+fn Homes.push(edit self, take tail: Tail) { @all[@all.size - 1].tails.push(tail) }
+
+// The next file doesn't finish this half line, but its own file still may.
+fn Homes.give_up_on(edit self, half: [u8], edit warnings: Warnings) {
+  match take @take_owner_of(half) {
+    some(tail) => @push(tail)
+    none => report_half_line(@label, half, edit warnings)
+  }
+}
+
+fn Homes.take_owner_of(edit self, half: [u8]) -> Tail? {
+  tail = try @undecided.take()
+  if tail.unfinished_line() == half { tail } else { none }
+}
+
+fn into_lanes(
+  take homes: List<Home>,
+  survey: Survey,
+  log: FollowedLog,
+  today: Moment,
+  now: MonotonicTime,
+) -> List<FollowedLog> {
+  window = survey.sieve.window
+  var lanes = List<FollowedLog>(), rest = survey.spans[..]
+  for home in take homes {
+    older = rest.count(span => home.entry_piece is some(piece) and span.start.piece < piece)
+    own = rest.count(span => span.start.piece == home.entry_piece)
+    if older > 0 {
+      replay = Replay(rest[..older], window, today)
+      lanes.push(FollowedLog { name: log.name, label: log.label, dater: home.dater, replay })
+    }
+
+    lanes.push(FollowedLog {
+      name: log.name,
+      label: log.label,
+      dater: home.dater,
+      sieve: home.sieve,
+      replay: Replay(rest[older..older + own], window, today),
+      tails: take home.tails,
+    })
+
+    rest = rest[older + own..]
+  }
+
+  for edit lane in lanes[1..] { lane.split_at = now }
+  lanes
+}
