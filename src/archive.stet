@@ -25,7 +25,7 @@ pub type Trouble = missing | passing | lasting | damaged | changed
 
 pub data Unreadable { message: Text, trouble: Trouble }
 
-fn unreadable(error: io.Error) -> Unreadable {
+pub fn unreadable(error: io.Error) -> Unreadable {
   trouble: Trouble = if error.reason is :missing {
     :missing
   } else if may_pass(error) {
@@ -92,6 +92,7 @@ pub fn Archive.id(self) -> FileId { id_of(@stat) }
 pub fn Archive.read(self, edit cursor: Cursor, most: Size = chunk_bytes) -> List<u8> {
   require most > 0
   claim never uses files except [files.read]
+  claim if succeeds { result.size <= most }
 
   bytes = if @is_packed { @unpack(edit cursor, most) } else { @read_checked(cursor.position, most) }
   cursor.position += bytes.size
@@ -112,6 +113,19 @@ pub fn Archive.peek(self, start: Int, size: Size) -> List<u8> {
 
 // As much as a Bookmark keeps.
 pub fn Archive.head(self) -> List<u8> { @peek(0, head_bytes) }
+
+// Returns how many bytes can be read, and what's wrong with the rest.
+pub fn Archive.measure(self) -> (Int, Text?) {
+  var cursor = Cursor()
+  loop {
+    bytes = @read(edit cursor) catch e {
+      if e.trouble is :damaged { return (cursor.position, e.message) }
+      fail e
+    }
+
+    if bytes.is_empty() { return (cursor.position, none) }
+  }
+}
 
 fn Archive.unpack(self, edit cursor: Cursor, most: Size) -> List<u8> {
   if cursor.unpacking?.id != @id() {

@@ -106,8 +106,15 @@ pub fn Bookmark.read_to(edit self, file: io.File, end: Int) -> List<u8> {
   bytes = read(file, @position - @recent.size, end)
   fresh = bytes.strip_prefix(@recent) else fail Truncated {}
   if @position == 0 and not fresh.starts_with(@head.first_items(end)) { fail Truncated {} }
-  @recent = bytes.last_items(recent_bytes)
-  @position = end
+  @pass(fresh)
+}
+
+// Moves past the next bytes, and returns the lines that they complete.
+pub fn Bookmark.pass(edit self, fresh: [u8]) -> List<u8> {
+  require fresh.size <= @size - @position
+
+  @recent = (@recent + fresh.last_items(recent_bytes)).last_items(recent_bytes)
+  @position += fresh.size
 
   // A writer that isn't in append mode leaves a hole, as large as the file was before truncation.
   @buffer.feed(if @buffer.unfinished.is_empty() { fresh[fresh.skip(0, nul)..] } else { fresh })
@@ -191,6 +198,15 @@ pub fn Bookmark.resume_from(edit self, other: Bookmark) {
   @position = other.position
   @recent = other.recent
   @buffer = other.buffer
+}
+
+// Takes the size and the first bytes of a copy that can't be read as a file.
+pub fn Bookmark.adopt(edit self, size: Int, head: [u8]) {
+  require @position <= size and head.size == min(size, head_bytes)
+  claim @is_level_with(old self) and @size == size
+
+  @size = size
+  @head = head
 }
 
 // Gives up the unfinished line, to be finished in another file. If there was nothing else, the

@@ -6,6 +6,7 @@ import ./display { Display }
 import ./history { History }
 import ./lines { is_whole }
 import ./log { FollowedLog, has_successor }
+import ./lookout { Lookout }
 import ./merge { Hold, Merger, Supply, differ_only_at }
 import ./names { Name }
 import ./patterns { Match, Patterns }
@@ -33,7 +34,7 @@ pub type Follower {
   window: Window?,
   output_file: FileId?,
   logs: List<FollowedLog> = [],
-  rotation: Rotation = Rotation(),
+  rotation: Rotation,
   history: History = History(),
   held_bytes: Int = 0,
   first_line: List<u8>? = none,    // of this run's output
@@ -59,7 +60,9 @@ pub fn Follower.new(
   hold: Hold,
   window: Window?,
 ) -> Follower {
-  Follower { patterns, styles, display, merger: Merger(hold), window, output_file: output_file() }
+  own = output_file()
+  rotation = Rotation(window.map(given => Lookout(given.since, own)))
+  Follower { patterns, styles, display, merger: Merger(hold), window, output_file: own, rotation }
 }
 
 // Following its own output, as in `inorder '*.log' > all.log`, would fill the disk. If this can't
@@ -92,7 +95,10 @@ pub fn Follower.discover(edit self, now: MonotonicTime) -> Set<Text> {
   }
 
   var unopened = scan.matches.filter(found => not open.has(id_of(found.stat)))
-  if @window is not none { unopened = @history.logs_among(unopened) }
+  if @rotation.lookout is some(lookout) {
+    unopened = @history.logs_among(unopened.filter(found => not lookout.is_done_with(found.stat)))
+  }
+
   for found in unopened {
     if open.has(id_of(found.stat)) { continue }
 
@@ -176,9 +182,14 @@ fn Follower.read_history(edit self, plan: Plan) {
     for id in own { _ = taken.swap_remove(id) }
     snapshot = Snapshot.of(log, plan, taken)
     taken.extend(own + snapshot.ids())
+    if plan.is_following and edit @rotation.lookout is some(lookout) {
+      snapshot.tell(log.name.path, edit lookout)
+    }
+
     snapshots.push(snapshot)
   }
 
+  if edit @rotation.lookout is some(lookout) { lookout.begin() }
   var lane = 0
   for snapshot in take snapshots {
     for older in take @history.read(snapshot, edit @logs[lane], plan.now, edit @warnings) {

@@ -2,6 +2,7 @@
 // once its successor has an entry, the log is split in two, which stay side by side in the list.
 import io
 import tasks
+import ./archive { Archive, Unreadable }
 import ./bookmark { Truncated }
 import ./contents
 import ./dating { Dater }
@@ -146,6 +147,7 @@ pub fn FollowedLog.read(edit self, edit warnings: Warnings) -> Batch? {
   var batch = @tails[at].read() catch e {
     // The next refresh deals with a truncation.
     if e is io.Error(cause) { warnings.failure(cause.unquoted()) }
+    if e is Unreadable(cause) { warnings.failure(cause.message) }
     return none
   }
 
@@ -173,6 +175,35 @@ pub fn FollowedLog.skip_history(edit self, now: Moment, edit warnings: Warnings)
   while @read(edit warnings) is some(batch) {
     lines.each_line(batch.lines, line => { _ = @dater.role_of(line, now) })
   }
+}
+
+// Adds a file that was rotated unseen, whose last line may go on in the next.
+pub fn FollowedLog.add_rotated(edit self, take tail: Tail) {
+  tail.mark_cut()
+  @tails.push(tail)
+}
+
+// Puts the files that haven't been begun in order of age, with the log's own last.
+pub fn FollowedLog.sort_new_tails(edit self) {
+  first = (@tails.find_last_where(tail => tail.bookmark.position > 0) else -1) + 1
+  own = @tails.last_where(tail => tail.source?.name.path == @name.path)?.source?.id
+  @tails[first..].sort_by(tail => (own is not none and tail.source?.id == own, tail.opened))
+}
+
+// Reads the rest of a truncated file's contents from their gzip copy, if that has any.
+pub fn FollowedLog.carry_on_in(
+  edit self,
+  at: Size,
+  take archive: Archive,
+  size: Int,
+  head: [u8],
+  now: MonotonicTime,
+  edit warnings: Warnings,
+) {
+  known = @tails[at].bookmark
+  if size <= if @tails[at].has_contents() { known.size } else { known.position } { return }
+  @report_loss(known.size - size, edit warnings)
+  @tails[at].carry_on_in(archive, size, head, now)
 }
 
 pub type Refreshed = intact | truncated
@@ -279,7 +310,7 @@ pub fn FollowedLog.report_odd_times(self, edit warnings: Warnings) {
 
 pub fn FollowedLog.report_losses(self, edit warnings: Warnings) {
   for tail in @tails {
-    if tail.source is none {
+    if not tail.has_contents() {
       @report_loss(tail.bookmark.size - max(tail.bookmark.position, tail.kept_up_to), edit warnings)
     }
   }

@@ -2278,3 +2278,70 @@ test "a cut line is joined when its rest comes after the start" with scenarios {
     process.signal(:kill)
   })
 }
+
+data Turn { method: Method, plain: Plain, lines: Lines, is_seen: Bool }
+type Plain = Int where 0 <= it <= 1
+type Turns = List<Turn> where it.size <= 4
+
+test "however a log is rotated and compressed after the start, each line comes out once" (
+  turns: Turns,
+  matches_rotated: Bool,
+  lingers: Bool,
+) with scenarios {
+  with_history(three_generations(), () => {
+    process = start_command("{since_ten} {if matches_rotated { "a.log*" } else { "a.log" }}")
+    var words: List<Text> = ["two", "one", "own"]
+    wait(1s)
+    main_host().pause(1s)
+    for turn in turns {
+      for _ in 0..turn.lines {
+        word = "w{words.size}"
+        append("a.log", entry(words.size + 1, word))
+        words.push(word)
+      }
+
+      rotate(turn.method, turn.plain)
+      if turn.is_seen {
+        wait(if lingers { 6m } else { 5s })
+        main_host().pause(1s)
+      }
+    }
+
+    append("a.log", entry(99, "end"))
+    wait(10s)
+    expect story(process) == (words + ["end"]).join(" ") and process.stderr() == ""
+    expect process.stdout().lines().all(line => line.contains(" a.log | "))
+    process.signal(:kill)
+  })
+}
+
+test "a log that appears later brings its rotated files" with scenarios {
+  with_history(three_generations()[..2], () => {
+    process = start_command("{since_ten} a.log")
+    wait(1s)
+    append("a.log", entry(3, "own"))
+    wait(5s)
+    expect story(process) == "two one own"
+    process.signal(:kill)
+  })
+}
+
+test "a gzip file that turns up is called damaged only if it stays so" with scenarios {
+  with_history([("a.log", "")], () => {
+    process = start_command("{since_ten} a.log")
+    packed = gzip.compress(entry(1, "one"))
+    wait(1s)
+    write_file("a.log.1.gz", packed[..5])
+    wait(1s)
+    is_finished = each(true, false)
+    if is_finished {
+      on_disk(() => file_details.append("a.log.1.gz", packed[5..], 0o644))
+    }
+
+    wait(10s)
+    expect story(process) == if is_finished { "one" } else { "" }
+    expect process.stderr()
+      == if is_finished { "" } else { "inorder: a.log.1.gz: the gzip data is truncated\n" }
+    process.signal(:kill)
+  })
+}

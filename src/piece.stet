@@ -31,6 +31,11 @@ pub fn Piece.is_empty(edit self) -> Bool {
   not @is_gap() and (@read(edit cursor, 1).is_empty() catch _ { false })
 }
 
+// If this fails, so will its survey, which reports that.
+pub fn Piece.first_bytes(self) -> List<u8> {
+  (@archive?.head() catch _ { none }) else []
+}
+
 pub fn Piece.close(edit self) { @archive = none }
 pub fn Piece.end_at(edit self, offset: Int) { @end = offset }
 

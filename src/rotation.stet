@@ -5,6 +5,7 @@ import ./bookmark { Bookmark, Truncated }
 import ./contents
 import ./dating { Dater }
 import ./log { FollowedLog, has_successor, is_dated }
+import ./lookout { Lookout }
 import ./names { Name, is_named_like_copy }
 import ./patterns { folder_of, to_path }
 import ./tail { FileId, Source, Tail, id_of, may_pass }
@@ -16,9 +17,12 @@ const max_remembered = 256
 // A file that has been closed.
 data Memory { name: Name, id: FileId?, is_dated: Bool, bookmark: Bookmark }
 
-pub type Rotation { remembered: Deque<Memory> = Deque() }
+pub type Rotation {
+  remembered: Deque<Memory> = Deque(),
+  pub lookout: Lookout?,  // if there's a window
+}
 
-pub fn Rotation.new() -> Rotation { Rotation {} }
+pub fn Rotation.new(take lookout: Lookout? = none) -> Rotation { Rotation { lookout } }
 
 pub fn Rotation.refresh(
   edit self,
@@ -29,13 +33,14 @@ pub fn Rotation.refresh(
   // A copy is finished before its original is truncated, so after a truncation it needs another
   // look.
   var any_truncated = false
-  open_copies(edit logs, now, edit warnings)  // This tries again where a search has failed.
+  @open_copies(edit logs, now, edit warnings)  // This tries again where a search has failed.
   while refresh_tails(edit logs, now, edit warnings) {
     any_truncated = true
-    open_copies(edit logs, now, edit warnings)
+    @open_copies(edit logs, now, edit warnings)
   }
 
   for lane in 0..logs.size {
+    if @lookout is not none { logs[lane].sort_new_tails() }
     for at in reverse 0..logs[lane].tails.size {
       tail = logs[lane].tails[at]
       if tail.standing is :original | :output or tail.bookmark.size == 0 { continue }
@@ -51,6 +56,7 @@ pub fn Rotation.refresh(
     }
   }
 
+  if edit @lookout is some(lookout) { lookout.place_arrivals(edit logs, now, edit warnings) }
   for lane in 0..logs.size {
     // This comes after the judging, since a copy may have added to the old contents.
     for at in 1..logs[lane].tails.size {
@@ -115,7 +121,13 @@ fn replaced_by(logs: [FollowedLog], lane: Size, at: Size) -> (Size, Size)? {
 }
 
 // The lines written just before a truncation may survive only in a copy that no pattern matches.
-fn open_copies(edit logs: [FollowedLog], now: MonotonicTime, edit warnings: Warnings) {
+fn Rotation.open_copies(
+  edit self,
+  edit logs: [FollowedLog],
+  now: MonotonicTime,
+  edit warnings: Warnings,
+) {
+  if edit @lookout is some(lookout) { lookout.gather(edit logs, now, edit warnings) }
   for lane in 0..logs.size {
     for at in 0..logs[lane].tails.size {
       if not logs[lane].tails[at].seeks_copy { continue }
@@ -322,6 +334,10 @@ fn begins_undated(bookmark: Bookmark, dater: Dater) -> Bool {
 }
 
 fn Rotation.remember(edit self, logs: [FollowedLog], lane: Size, closed: Tail) {
+  if edit @lookout is some(lookout) {
+    lookout.note_contents(logs[lane].name.path, closed.source?.id, closed.bookmark.head)
+  }
+
   if not closed.is_original() { return }
   if @remembered.size == max_remembered { @remembered.pop_front() }
 

@@ -2,6 +2,7 @@
 import io
 import ./archive { Archive, Unreadable, max_tries }
 import ./log { FollowedLog, linger }
+import ./lookout { Lookout }
 import ./names { Name }
 import ./patterns { to_path }
 import ./piece { Piece }
@@ -15,6 +16,7 @@ pub data Opened { piece: Piece, tail: Tail? = none }
 pub data Snapshot {
   rotated: List<Opened> = [],  // oldest first
   current: Opened? = none,     // the log itself, unless it's left to the tail that it has
+  listed: List<io.Stat> = [],  // of every rotated file
   problems: List<Text> = [],
   may_mend: Bool = false,  // whether another try may do better
 }
@@ -49,7 +51,7 @@ fn Look.names(self) -> (FileId?, List<(Text, FileId?)>) {
 }
 
 fn open_all(log: FollowedLog, look: Look, plan: Plan, taken: Set<FileId>) -> Snapshot {
-  var snapshot = Snapshot {}
+  var snapshot = Snapshot { listed: look.rotated.filter_map(file => file.stat) }
   if look.failure is some(message) { snapshot.note(Unreadable { message, trouble: :passing }) }
   for at, file in look.rotated {
     if file.stat is some(stat) and taken.has(id_of(stat)) { continue }
@@ -104,6 +106,14 @@ fn Snapshot.note(edit self, failure: Unreadable) {
 pub fn Snapshot.ids(self) -> List<FileId> {
   @rotated.filter_map(file => file.piece.id())
     + if @current?.piece.id() is some(id) { [id] } else { [] }
+}
+
+// Keeps these files from being read again, even once they've been renamed and compressed.
+pub fn Snapshot.tell(self, log_path: Str, edit lookout: Lookout) {
+  for stat in @listed { lookout.note_file(stat) }
+  for file in @rotated {
+    lookout.note_contents(log_path, file.piece.id(), file.piece.first_bytes())
+  }
 }
 
 // Since the log was first opened, its file may have been rotated, and even compressed and deleted.

@@ -1,6 +1,7 @@
 // Reads one open file as it grows.
 import file_details
 import io
+import ./archive { Archive, Cursor }
 import ./bookmark { Bookmark }
 import ./lines { is_whole }
 import ./names { Name }
@@ -41,6 +42,9 @@ pub fn may_pass(error: io.Error) -> Bool { error.reason is :other | :busy | :too
 // only once it's truncated.
 pub type Standing = unjudged | copy | original | output
 
+// A gzip file that has contents whose own file is gone.
+data Packed { archive: Archive, cursor: Cursor }
+
 pub type Tail {
   pub readonly standing: Standing = :unjudged,
   pub readonly source: Source?,  // none once truncation has taken these contents away
@@ -63,14 +67,16 @@ pub type Tail {
   pub readonly kept_up_to: Int = 0,            // how far the trimmed log has these contents
   pub readonly is_saved_stream: Bool = false,  // whether it had this run's first line beforehand
 
+  packed: Packed? = none,  // until it's been read
   last_stat: io.Stat? = none,
   sightings: Deque<Sighting> = Deque(),  // of the bytes that haven't been read
 }
   // Each unread byte has been sighted, and no sighting is of bytes that have been read.
-  claim if @source is not none {
+  claim if @source is not none or @packed is not none {
     spans(@sightings.items(), @bookmark.position, @bookmark.size)
   }
 
+  claim @source is none or @packed is none
   claim if @source is not none and @last_stat is some(stat) { stat.size == @bookmark.size }
 
 // Whether the sightings' sizes rise from above `position` to `size`.
@@ -86,9 +92,37 @@ pub fn Tail.new(take source: Source, now: MonotonicTime) -> Tail {
   Tail { source, opened: now, last_active: now, last_named: now }
 }
 
+pub fn Tail.opened_at(take source: Source, opened: MonotonicTime, now: MonotonicTime) -> Tail {
+  Tail { source, opened, last_active: now, last_named: now }
+}
+
+fn Tail.without_file(take bookmark: Bookmark, now: MonotonicTime) -> Tail {
+  Tail {
+    standing: :original,
+    source: none,
+    bookmark,
+    opened: now,
+    last_active: now,
+    last_named: now,
+  }
+}
+
+// Reads a gzip file that holds `size` bytes, and begins with `head`.
+pub fn Tail.of_packed(
+  take archive: Archive,
+  size: Int,
+  head: [u8],
+  opened: MonotonicTime,
+  now: MonotonicTime,
+) -> Tail {
+  var tail = Tail.without_file(Bookmark(), opened)
+  tail.carry_on_in(archive, size, head, now)
+  tail
+}
+
 // Follows a file from the end of the whole lines that it has now.
 pub fn Tail.at_end_of(path: Str, opened: MonotonicTime, now: MonotonicTime) -> Tail {
-  var tail = Tail { ..Tail(Source.open(path), now), opened }
+  var tail = Tail.opened_at(Source.open(path), opened, now)
   tail.refresh(now)
   if tail.bookmark.size > 0 { tail.set_standing(:original) }
   tail.skip_to_line_at(tail.bookmark.size)
@@ -98,14 +132,7 @@ pub fn Tail.at_end_of(path: Str, opened: MonotonicTime, now: MonotonicTime) -> T
 
 // Stands for a file that isn't followed, and that rotation cut in the middle of this line.
 pub fn Tail.of_cut_line(half: [u8], now: MonotonicTime) -> Tail {
-  Tail {
-    standing: :original,
-    source: none,
-    bookmark: Bookmark.of_half_line(half),
-    opened: now,
-    last_active: now,
-    last_named: now,
-  }
+  Tail.without_file(Bookmark.of_half_line(half), now)
 }
 
 pub fn Tail.is_original(self) -> Bool { @standing is :original }
@@ -137,8 +164,10 @@ pub fn Tail.is_gone(self) -> Bool {
   file_details.metadata_of(source.file).links == 0
 }
 
+pub fn Tail.has_contents(self) -> Bool { @source is not none or @packed is not none }
+
 pub fn Tail.unread_bytes(self) -> Int {
-  if @has_failed or @source is none or not @is_original() { return 0 }
+  if @has_failed or not @has_contents() or not @is_original() { return 0 }
   @bookmark.size - @bookmark.position
 }
 
@@ -227,18 +256,29 @@ pub fn Tail.read(edit self) -> Batch {
       and @bookmark.position <= first.size
   }
 
-  source = @source else panic("unread bytes are in a file")
   sighting = copy (@sightings.first() else panic("unread bytes have been sighted"))
   end = min(sighting.size, @bookmark.position + chunk_bytes)
-  whole = @bookmark.read_to(source.file, end) catch e {
+  whole = match @source {
+    some(source) => @bookmark.read_to(source.file, end)
+    none => unpack(edit @packed, edit @bookmark, end)
+  } catch e {
     @has_failed = true
     @last_stat = none
     fail e
   }
 
   if not whole.is_empty() { @is_on_first_line = false }
-  if end == sighting.size { @sightings.pop_front() }
+  if @bookmark.position == sighting.size { @sightings.pop_front() }
+  if @bookmark.position == @bookmark.size { @packed = none }
   Batch { lines: whole, seen: sighting.at }
+}
+
+// Reads on, but not past `end`, and returns the lines that this completes.
+fn unpack(edit packed: Packed?, edit bookmark: Bookmark, end: Int) -> List<u8> {
+  edit open = packed else panic("unread bytes are in a file")
+  fresh = open.archive.read(edit open.cursor, end - bookmark.position)
+  if fresh.is_empty() { fail open.archive.changed() }
+  bookmark.pass(fresh)
 }
 
 pub fn Tail.skip_to_last_chunk(edit self) { @skip_to_line_at(@bookmark.size - chunk_bytes) }
@@ -285,6 +325,25 @@ pub fn Tail.move_to(edit self, take heir: Tail) {
   heir.was_truncated = @was_truncated and heir.bookmark.size >= @bookmark.size
   heir.opened = @opened
   self = heir
+}
+
+// Carries on in a gzip file that has the same contents, and more of them than have been read.
+pub fn Tail.carry_on_in(
+  edit self,
+  take archive: Archive,
+  size: Int,
+  head: [u8],
+  now: MonotonicTime,
+) {
+  require @source is none and @bookmark.position < size
+  claim @bookmark.is_level_with(old @bookmark) and @bookmark.size == size
+
+  @was_truncated = @was_truncated and size >= @bookmark.size
+  @bookmark.adopt(size, head)
+  @packed = Packed { archive, cursor: Cursor(@bookmark.position) }
+  @last_active = now
+  @sightings = Deque()
+  @sightings.push_back(Sighting { size, at: now })
 }
 
 fn drop_up_to(edit sightings: Deque<Sighting>, position: Int) {

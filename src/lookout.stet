@@ -1,0 +1,223 @@
+// With a window, watches for rotated files that turn up after the start. A log can be rotated more
+// than once, or copied, truncated and compressed, while its history is read or the output is stuck.
+import io
+import ./archive { Archive, Sample, unreadable }
+import ./log { FollowedLog, has_successor }
+import ./patterns { folder_of, to_path }
+import ./rotated { RotatedFile, logs_of }
+import ./tail { FileId, Source, Tail, id_of }
+import ./warnings { Warnings }
+
+// How long a file or a folder has to be unchanged before it's taken to be finished.
+const settling_time = 2s
+
+// Contents that have been dealt with, and that no tail has any more.
+data Mark { log_path: Text, id: FileId?, head: Sample }
+
+// A gzip file, which is compared with the tails once they've been refreshed.
+data Arrival { log_path: Text, archive: Archive, head: List<u8>, opened: MonotonicTime }
+
+// A change may leave a folder's time as it was, so each is followed by a second look.
+data Watch { folders: List<io.Stat?> = [], look_again: MonotonicTime? = none }
+
+pub type Lookout {
+  since: Moment?,
+  output_file: FileId?,
+  is_watching: Bool = false,
+  done: Set<io.Stat> = Set(),  // which a rename doesn't change
+  marks: List<Mark> = [],
+  watches: Map<Text, Watch> = Map(),
+  unchanged_since: Map<FileId, (io.Stat, MonotonicTime)> = Map(),
+  arrivals: List<Arrival> = [],
+}
+
+pub fn Lookout.new(since: Moment?, output_file: FileId?) -> Lookout {
+  Lookout { since, output_file }
+}
+
+// The files that were there until now belong to the history.
+pub fn Lookout.begin(edit self) { @is_watching = true }
+
+pub fn Lookout.is_done_with(self, stat: io.Stat) -> Bool { @done.has(stat) }
+pub fn Lookout.note_file(edit self, stat: io.Stat) { @done.add(stat) }
+
+pub fn Lookout.note_contents(edit self, log_path: Str, id: FileId?, head: [u8]) {
+  if not head.is_empty() { @marks.push(Mark { log_path, id, head: Sample.of(head) }) }
+}
+
+// Opens the rotated files that are new. This has to come before the tails are refreshed, so that a
+// copy is never seen to be larger than its original.
+pub fn Lookout.gather(
+  edit self,
+  edit logs: [FollowedLog],
+  now: MonotonicTime,
+  edit warnings: Warnings,
+) {
+  if not @is_watching { return }
+  for lane in 0..logs.size {
+    if has_successor(logs, lane) or not @is_due(logs[lane], now) { continue }
+    files = rotated.list(logs[lane].name) catch e {
+      warnings.failure(e.unquoted())
+      @look_again(logs[lane].name.path, now)
+      continue
+    }
+
+    for at, file in files {
+      if not @is_new(file, logs) { continue }
+
+      // The times keep the files in order, and apart from the contents that one file held in turn.
+      @open(file.path, edit logs[lane], opened: now - 1us * (files.size - at), now: now) catch e {
+        if e.trouble is not :missing | :changed { warnings.failure(e.message) }
+        if e.trouble is :passing | :changed { @look_again(logs[lane].name.path, now) }
+      }
+    }
+  }
+}
+
+fn Lookout.is_due(edit self, log: FollowedLog, now: MonotonicTime) -> Bool {
+  folders = [log.name.path[..], log.name.real_path[..]].map(
+    path => io.stat(to_path(folder_of(path))) catch _ { none }
+  )
+
+  edit watch = @watches.get_or_insert(log.name.path, Watch {})
+  if watch.folders != folders or log.tails.any(tail => tail.seeks_copy) {
+    watch = Watch { folders, look_again: now + settling_time }
+    return true
+  }
+
+  if watch.look_again is not some(time) or now < time { return false }
+  watch.look_again = none
+  true
+}
+
+fn Lookout.look_again(edit self, log_path: Str, now: MonotonicTime) {
+  @watches.get_or_insert(log_path, Watch {}).look_again = now + settling_time
+}
+
+fn Lookout.is_new(self, file: RotatedFile, logs: [FollowedLog]) -> Bool {
+  stat = file.stat else return true
+  id = id_of(stat)
+  not (file.is_too_old(@since) or @done.has(stat) or @output_file == id)
+    and not @arrivals.any(arrival => arrival.archive.id() == id)
+    and not logs.any(log => log.tails.any(tail => tail.source?.id == id))
+}
+
+// A plain file is followed, and judged like any other that may be a copy.
+fn Lookout.open(
+  edit self,
+  path: Str,
+  edit log: FollowedLog,
+  opened: MonotonicTime,
+  now: MonotonicTime,
+) {
+  archive = Archive.open(path)
+  head = archive.head()
+  if archive.is_packed {
+    @arrivals.push(Arrival { log_path: log.name.path, archive, head, opened })
+  } else if @has_mark(log.name.path, archive, head) {
+    @done.add(archive.stat)
+  } else {
+    source = Source.open(path) catch e { fail unreadable(e) }
+    if source.id != archive.id() { fail archive.changed() }
+    log.add_rotated(Tail.opened_at(source, opened, now))
+  }
+}
+
+// A file that has only grown is still the same one.
+fn Lookout.has_mark(self, log_path: Str, archive: Archive, head: [u8]) -> Bool {
+  @marks.any(mark => {
+    is_kin(log_path, mark.log_path)
+      and (mark.head.size == head.size or mark.id == archive.id())
+      and mark.head == Sample.of(head.first_items(mark.head.size))
+  })
+}
+
+// A rotated file is a log of its own if it's found before its log is.
+fn is_kin(log_path: Str, other: Str) -> Bool {
+  log_path == other or logs_of(other).any(log => log == log_path)
+}
+
+// Gives whatever is new in each gzip file to its log.
+pub fn Lookout.place_arrivals(
+  edit self,
+  edit logs: [FollowedLog],
+  now: MonotonicTime,
+  edit warnings: Warnings,
+) {
+  for arrival in take replace(edit @arrivals, []) {
+    log_path = arrival.log_path
+    @place(arrival, edit logs, now, edit warnings) catch e {
+      if e.trouble is not :changed { warnings.failure(e.message) }
+      @look_again(log_path, now)
+    }
+  }
+}
+
+fn Lookout.place(
+  edit self,
+  take arrival: Arrival,
+  edit logs: [FollowedLog],
+  now: MonotonicTime,
+  edit warnings: Warnings,
+) {
+  Arrival { log_path, archive, head, opened } = take arrival
+  stat = archive.stat
+  earlier = find_truncated(logs, log_path, archive, head)
+  if is_still_open(logs, log_path, head)
+      or (earlier is none and @has_mark(log_path, archive, head)) {
+    @done.add(stat)
+    return
+  }
+
+  (size, damage) = archive.measure()
+  if damage is some(message) {
+    if not @is_settled(stat, now) { return @look_again(log_path, now) }
+    warnings.failure(message)
+  }
+
+  @done.add(stat)
+  if earlier is some((lane, at)) {
+    logs[lane].carry_on_in(at, archive, size, head, now, edit warnings)
+  } else if size > 0 {
+    lane = logs.find_last_where(log => log.name.path == log_path) else panic("its log has a lane")
+    logs[lane].add_rotated(Tail.of_packed(archive, size, head, opened, now))
+    logs[lane].sort_new_tails()
+  }
+}
+
+// Whether a file has been just as it is now for long enough.
+fn Lookout.is_settled(edit self, stat: io.Stat, now: MonotonicTime) -> Bool {
+  edit seen = @unchanged_since.get_or_insert(id_of(stat), (stat, now))
+  if seen.0 != stat { seen = (stat, now) }
+  now - seen.1 >= settling_time
+}
+
+fn is_still_open(logs: [FollowedLog], log_path: Str, head: [u8]) -> Bool {
+  not head.is_empty() and logs.any(log => {
+    is_kin(log_path, log.name.path)
+      and log.tails.any(tail => tail.source is not none and tail.bookmark.head.starts_with(head))
+  })
+}
+
+// Returns the tail that had these contents until its file was truncated.
+fn find_truncated(
+  logs: [FollowedLog],
+  log_path: Str,
+  archive: Archive,
+  head: [u8],
+) -> (Size, Size)? {
+  for lane, log in reverse logs {
+    if not is_kin(log_path, log.name.path) { continue }
+    for at, tail in reverse log.tails {
+      known = tail.bookmark
+      if tail.source is not none or head.is_empty() or known.size == 0 { continue }
+      if not (known.head.starts_with(head) or head.starts_with(known.head)) { continue }
+
+      // The copy may end before what was read last.
+      recent = archive.peek(known.position - known.recent.size, known.recent.size)
+      if known.recent.starts_with(recent) { return (lane, at) }
+    }
+  }
+
+  none
+}
