@@ -10,6 +10,7 @@ import ./lookout { Lookout }
 import ./merge { Hold, Merger, Supply, differ_only_at }
 import ./names { Name }
 import ./patterns { Match, Patterns }
+import ./rotated { is_gzip }
 import ./rotation { Rotation }
 import ./sieve { Line, Sieve }
 import ./snapshot { Plan, Snapshot }
@@ -102,6 +103,12 @@ pub fn Follower.discover(edit self, now: MonotonicTime) -> Set<Text> {
   for found in unopened {
     if open.has(id_of(found.stat)) { continue }
 
+    if is_gzip(found.path) {
+      @open_packed_log(found, now)
+      open.add(id_of(found.stat))
+      continue
+    }
+
     // The name may have been removed, or given to another file, since the scan.
     source = Source.open(found.path) catch e {
       if e.reason is not :missing { @warnings.failure(e.unquoted()) }
@@ -120,14 +127,16 @@ pub fn Follower.discover(edit self, now: MonotonicTime) -> Set<Text> {
   }
 
   if not @has_matched and not @warnings.has_failure { @warnings.note("no file matches yet") }
-  named_logs = if @window is none {
-    scan.matches
-  } else {
-    scan.matches.filter(found => @logs.any(log => log.name.path == found.path))
-  }
-
+  named_logs = scan.matches.filter(found => @window is none or not @history.has(found.path))
   for name in @styles.unused_names(named_logs) { @warnings.note("no log is named {name} yet") }
   scan.folders
+}
+
+fn Follower.open_packed_log(edit self, found: Match, now: MonotonicTime) {
+  edit lookout = @rotation.lookout else panic("gzip files match only if there's a window")
+  if lookout.open_packed_log(found, now, edit @warnings) {
+    _ = @lane_for(found, Name { path: found.path, real_path: found.path })
+  }
 }
 
 // Returns the log's newest lane, which is added if it has none.
@@ -338,6 +347,7 @@ fn Follower.supply(self, lane: Size, now: MonotonicTime, goal: Goal) -> Supply {
   if goal is not :read_to_end and @is_behind(lane) { return :behind }
   if log.unread_bytes() > 0 { return :unread }
   if goal is not :follow or log.is_left_out() or @is_retired(lane, now) { return :ended }
+  if is_gzip(log.name.path) { return :ended }  // It's read only once.
   if log.is_mid_line() { :mid_line } else { :quiet }
 }
 

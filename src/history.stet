@@ -5,7 +5,7 @@ import ./log { FollowedLog }
 import ./patterns { Match, to_path }
 import ./piece { Piece }
 import ./replay { Replay }
-import ./rotated
+import ./rotated { is_gzip }
 import ./sieve { Line }
 import ./snapshot { Snapshot }
 import ./tail { FileId, id_of }
@@ -21,16 +21,30 @@ pub fn History.new() -> History { History {} }
 // Of the matches that aren't open, returns those that aren't some log's rotated files.
 pub fn History.logs_among(edit self, matches: [Match]) -> List<Match> {
   var paths = copy @log_paths, ids = Set<FileId>()
-  for found in matches { paths.add(found.path) }
-  for found in matches {
+  plain = matches.filter(found => not is_gzip(found.path))
+  for found in plain { paths.add(found.path) }
+  for found in plain {
     if is_rotated(found.path, paths, found.path) or not ids.add(id_of(found.stat)) { continue }
     @log_paths.extend([found.path, real_path(found.path)])
   }
 
   matches.filter(found => {
-    not is_rotated(found.path, @log_paths, found.path)
+    not @has(found.path)
+      and not @is_being_packed(found.path)
       and not is_rotated(real_path(found.path), @log_paths, found.path)
   })
+}
+
+// Whether this is the name of a log's rotated file.
+pub fn History.has(self, path: Str) -> Bool { is_rotated(path, @log_paths, path) }
+
+// Whether it's a file such as app.log.1.gz, and app.log.1 is matched as well.
+fn History.is_being_packed(self, path: Str) -> Bool {
+  plain = rotated.unpacked_name(path)
+  plain != path
+    and not rotated.logs_of(path).is_empty()
+    and @log_paths.has(plain)
+    and (io.exists(to_path(plain)) catch _ { false })
 }
 
 // A log may be a link to a file that's named after it, so its `own_path` doesn't count.

@@ -3,8 +3,9 @@
 import io
 import ./archive { Archive, Sample, unreadable }
 import ./log { FollowedLog, has_successor }
-import ./patterns { folder_of, to_path }
-import ./rotated { RotatedFile, logs_of }
+import ./names { is_named_like_copy }
+import ./patterns { Match, folder_of, name_of, to_path }
+import ./rotated { RotatedFile, is_gzip, logs_of, unpacked_name }
 import ./tail { FileId, Source, Tail, id_of }
 import ./warnings { Warnings }
 
@@ -55,7 +56,8 @@ pub fn Lookout.gather(
 ) {
   if not @is_watching { return }
   for lane in 0..logs.size {
-    if has_successor(logs, lane) or not @is_due(logs[lane], now) { continue }
+    if has_successor(logs, lane) or is_gzip(logs[lane].name.path) { continue }
+    if not @is_due(logs[lane], now) { continue }
     files = rotated.list(logs[lane].name) catch e {
       warnings.failure(e.unquoted())
       @look_again(logs[lane].name.path, now)
@@ -123,6 +125,27 @@ fn Lookout.open(
   }
 }
 
+// Opens a gzip file that's a log of its own, and returns whether it now needs a lane. One that
+// appears after the start may still be being written.
+pub fn Lookout.open_packed_log(
+  edit self,
+  found: Match,
+  now: MonotonicTime,
+  edit warnings: Warnings,
+) -> Bool {
+  if @is_watching and not @is_settled(found.stat, now) { return false }
+  {
+    archive = Archive.open(found.path)
+    head = archive.head()
+    @arrivals.push(Arrival { log_path: found.path, archive, head, opened: now })
+  } catch e {
+    if e.trouble is not :missing { warnings.failure(e.message) }
+    return false
+  }
+
+  true
+}
+
 // A file that has only grown is still the same one.
 fn Lookout.has_mark(self, log_path: Str, archive: Archive, head: [u8]) -> Bool {
   @marks.any(mark => {
@@ -132,9 +155,15 @@ fn Lookout.has_mark(self, log_path: Str, archive: Archive, head: [u8]) -> Bool {
   })
 }
 
-// A rotated file is a log of its own if it's found before its log is.
+// Whether a log's files may repeat another's. A rotated file is a log of its own if it's found
+// before its log is, and a gzip file may have been made from a log that it's named after.
 fn is_kin(log_path: Str, other: Str) -> Bool {
-  log_path == other or logs_of(other).any(log => log == log_path)
+  if log_path == other or logs_of(other).has(log_path) { return true }
+  plain = unpacked_name(log_path)
+  is_gzip(log_path)
+    and (plain == other
+      or is_named_like_copy(name_of(plain), name_of(other))
+      or logs_of(plain).any(log => logs_of(other).has(log)))
 }
 
 // Gives whatever is new in each gzip file to its log.
@@ -171,7 +200,7 @@ fn Lookout.place(
 
   (size, damage) = archive.measure()
   if damage is some(message) {
-    if not @is_settled(stat, now) { return @look_again(log_path, now) }
+    if @is_watching and not @is_settled(stat, now) { return @look_again(log_path, now) }
     warnings.failure(message)
   }
 

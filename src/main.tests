@@ -2345,3 +2345,49 @@ test "a gzip file that turns up is called damaged only if it stays so" with scen
     process.signal(:kill)
   })
 }
+
+test "any other gzip file is a log of its own" with scenarios {
+  files: List<(Text, Text)> = [
+    ("a.log", entry(2, "plain")),
+    ("a.log.gz", entry(-1, "early") + entry(1, "other") + entry(4, "again")),
+    ("b.log.1", entry(3, "first")),
+    ("b.log.2.gz", "undated\n" + entry(2, "orphan")),
+  ]
+
+  with_history(files, () => {
+    write_file("b.log.1.gz", "half written")
+    result = run_command("--once {since_ten} --offset a.log.gz=1s *.log* ./a.log.gz")
+    expect result.stdout == """
+      2020-01-06 10:00:00.000      a.log.gz   | 1578304799 early
+      2020-01-06 10:00:02.000      a.log      | 1578304802 plain
+      2020-01-06 10:00:02.000      a.log.gz   | 1578304801 other
+      2020-01-06 10:00:02.000      b.log.2.gz | 1578304802 orphan
+      2020-01-06 10:00:03.000      b.log.1    | 1578304803 first
+      2020-01-06 10:00:05.000      a.log.gz   | 1578304804 again
+
+      """
+
+    expect result.stderr == "inorder: b.log.2.gz: its entries with no time were left out\n"
+    expect result.exit_code == 0
+    expect run_command("--once {since_ten} b.log.1.gz")
+      == CommandResult { exit_code: 1, stderr: "inorder: b.log.1.gz: the gzip data is corrupt\n" }
+  })
+}
+
+test "a gzip log is read once, whenever it appears, and isn't waited for" with scenarios {
+  with_history([("a.gz", entry(1, "a1")), ("c.log", entry(2, "c2") + entry(3, "c3"))], () => {
+    process = start_command("{since_ten} --hold 1m *")
+    wait(1s)
+    expect story(process) == "a1 c2"
+
+    packed = gzip.compress(entry(4, "b4"))
+    write_file("b.gz", packed[..12])
+    wait(1s)
+    on_disk(() => file_details.append("b.gz", packed[12..], 0o644))
+    rename("a.gz", "moved.gz")
+    write_file(each("c.log.gz", "c-20200106.log.gz"), gzip.compress(contents("c.log")))
+    wait(10m)
+    expect story(process) == "a1 c2 c3 b4" and process.stderr() == "" and open_files() == 1
+    process.signal(:kill)
+  })
+}

@@ -7,8 +7,9 @@ const shell_rules = glob.Options { literal_leading_dot: true }
 const special = ascii_set(`*?[{\`)
 const max_alternatives = 4096
 
-// Rotation leaves these beside a log, where a pattern such as app.log* matches them.
-const compressed = [".gz", ".bz2", ".xz", ".zst", ".lz4", ".zip"]
+// Rotation leaves these beside a log, where a pattern such as app.log* matches them. So it does
+// with .gz, which only a run with a window reads.
+const compressed = [".bz2", ".xz", ".zst", ".lz4", ".zip"]
 
 // What a pattern has between two slashes.
 type Part = name(Text) | wildcard(Text, glob.Pattern) | any_folders
@@ -19,7 +20,7 @@ type Pattern { folder: Text, parts: List<Part> }
 // A pattern as the operator wrote it, and those that its braces stand for.
 type Given { text: Text, alternatives: List<Pattern> }
 
-pub type Patterns { all: List<Given>, shared_folder: Text }
+pub type Patterns { all: List<Given>, shared_folder: Text, reads_gzip: Bool }
 
 pub data InvalidPattern { pattern: Text, reason: Text }
 
@@ -42,7 +43,7 @@ pub fn to_path(text: Str) -> Path {
 pub fn folder_of(path: Str) -> Str { path[..(path.find_last('/') else -1) + 1] }
 pub fn name_of(path: Str) -> Str { path[folder_of(path).size..] }
 
-pub fn Patterns.new(texts: [Text]) -> Patterns {
+pub fn Patterns.new(texts: [Text], reads_gzip: Bool = false) -> Patterns {
   require texts.size > 0
 
   all = texts.map(text => Given { text, alternatives: alternatives(text).map(one => parse(one)) })
@@ -52,7 +53,7 @@ pub fn Patterns.new(texts: [Text]) -> Patterns {
     shared_folder = folder_of(shared_folder.trim_suffix("/"))
   }
 
-  Patterns { shared_folder, all }
+  Patterns { shared_folder, all, reads_gzip }
 }
 
 // A pattern is matched one name at a time, so braces with a slash in them are expanded first.
@@ -109,7 +110,7 @@ fn Patterns.search(self, folder: Str, parts: [Part], edit scan: Scan) {
         if stat.kind is :folder { @search("{path}/", parts[1..], edit scan) }
       } else if not path.is_empty() {
         scan.found += 1
-        if stat.kind is :file and not compressed.any(suffix => name.ends_with(suffix)) {
+        if stat.kind is :file and not @leaves_out(name) {
           scan.matches.push(Match { label: path.trim_prefix(@shared_folder), path, stat })
         }
       }
@@ -117,6 +118,14 @@ fn Patterns.search(self, folder: Str, parts: [Part], edit scan: Scan) {
   }
 
   if parts[0] is :any_folders { @search(folder, parts[1..], edit scan) }
+}
+
+fn Patterns.leaves_out(self, name: Str) -> Bool {
+  if name.ends_with(".gz") {
+    not @reads_gzip
+  } else {
+    compressed.any(suffix => name.ends_with(suffix))
+  }
 }
 
 fn names_in(folder: Str, part: Part, edit scan: Scan) -> List<Text> {

@@ -32,6 +32,8 @@ pub fn RotatedFile.is_too_old(self, since: Moment?) -> Bool {
   start - stat.modified.moment() > max_staleness
 }
 
+pub fn is_gzip(path: Str) -> Bool { packing_of(path) is :gzip }
+
 pub fn packing_of(path: Str) -> Packing {
   if path.ends_with(".gz") { return :gzip }
   if other_compressions.any(suffix => path.ends_with(suffix)) { :other } else { :plain }

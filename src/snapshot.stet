@@ -25,6 +25,8 @@ pub data Plan { since: Moment?, is_following: Bool, now: MonotonicTime }
 
 // `taken` has the files that are read as other logs, or mustn't be read.
 pub fn Snapshot.of(log: FollowedLog, plan: Plan, taken: Set<FileId>) -> Snapshot {
+  if rotated.is_gzip(log.name.path) { return Snapshot {} }  // It has no history but its tail.
+
   var tries = 0
   loop {
     tries += 1
