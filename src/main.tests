@@ -1016,8 +1016,10 @@ type Steps = List<(Service, Step, Bool)> where it.size <= 20
 test "however two logs are written and rotated, each line comes out once and in order" (
   steps: Steps,
   matches_rotated: Bool,
+  has_window: Bool,
 ) with scenarios {
-  following(if matches_rotated { "*.log*" } else { "*.log" }, process => {
+  pattern = if matches_rotated { "*.log*" } else { "*.log" }
+  following(if has_window { "{since_ten} {pattern}" } else { pattern }, process => {
     var writers = [Writer {}, Writer {}]
     for service in Service.all { append("{service.name}.log", "") }
     wait(1s)
@@ -1063,11 +1065,12 @@ test "however a log is copied and truncated, each line comes out once and in ord
   matches_copies: Bool,
   is_dated: Bool,
   is_large: Bool,
+  has_window: Bool,
 ) with scenarios {
   // A large line is longer than the samples that are compared, and a few fill a chunk.
   padding = if is_large { "x".repeat(24_000) } else { "" }
   pattern = if matches_copies { "a.log*" } else { "a.log" }
-  following(pattern, process => {
+  following(if has_window { "{since_ten} {pattern}" } else { pattern }, process => {
     var words = List<Text>(), unflushed = ""
     for number, generation in generations {
       for count in 0..=generation.seen + generation.unseen {
@@ -2389,5 +2392,58 @@ test "a gzip log is read once, whenever it appears, and isn't waited for" with s
     wait(10m)
     expect story(process) == "a1 c2 c3 b4" and process.stderr() == "" and open_files() == 1
     process.signal(:kill)
+  })
+}
+
+type Second = Int where 0 <= it <= 9
+type FileAge = Int where 0 <= it <= 3
+type Storage = plain | packed | in_members
+data Stored { service: Service, age: FileAge, second: Second, frames: Frames }
+type Shelf = List<Stored> where it.size <= 12
+
+// The model knows only the entries in the window, so the others can't affect what it expects.
+test "a window is a plain merge of its entries, whichever files are compressed" (
+  shelf: Shelf,
+  storage: [Storage; 8],
+  since: Second,
+  length: Second,
+) with scenarios {
+  // Each log has four files, oldest first.
+  var texts = List<Text>(), queues = List.filled(8, List<(Int, List<Text>)>())
+  texts.grow_to(8, "")
+  for number, stored in shelf {
+    at = 4 * Int(stored.service) + 3 - stored.age
+    lines = [entry(stored.second, "{number}")] + List.filled(stored.frames, "\tat {number}\n")
+    texts[at].add(lines.join(""))
+    if since <= stored.second <= since + length { queues[at].push((stored.second, lines)) }
+  }
+
+  var expected = "", latest = 0
+  while queues.find_min_by(queue => queue.first()?.0 else 99) is some(at) and queues[at].size > 0 {
+    (second, lines) = queues[at].remove(0)
+    source = "{if second < latest { "LATE" } else { "    " }} {Service.all[at / 4].name}.log"
+    time = "2020-01-06 10:00:0{second}.000"
+    expected.add("{time} {source} | {lines[0]}")
+    for line in lines[1..] { expected.add("{" ".repeat(time.size)} {source} + {line}") }
+    latest = max(latest, second)
+  }
+
+  scenarios.run(main, autostart: false, () => {
+    for at, text in texts {
+      log = "{Service.all[at / 4].name}.log"
+      name = if at % 4 == 3 { log } else { "{log}.{3 - at % 4}" }
+      match if name == log { Storage.plain } else { storage[at] } {
+        :plain => write_file(name, text)
+        :packed => write_file("{name}.gz", gzip.compress(text))
+        :in_members => {
+          half = text.size / 2
+          write_file("{name}.gz", gzip.compress(text[..half]) + gzip.compress(text[half..]))
+        }
+      }
+    }
+
+    ends = [since, since + length + 1].map(second => "2020-01-06T10:00:{second.zero_pad(2)}")
+    expect run_command("--since {ends[0]} --until {ends[1]} *.log*")
+      == CommandResult { stdout: expected }
   })
 }
