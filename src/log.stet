@@ -187,7 +187,9 @@ pub fn FollowedLog.add_rotated(edit self, take tail: Tail) {
 pub fn FollowedLog.sort_new_tails(edit self) {
   first = (@tails.find_last_where(tail => tail.bookmark.position > 0) else -1) + 1
   own = @tails.last_where(tail => tail.source?.name.path == @name.path)?.source?.id
-  @tails[first..].sort_by(tail => (own is not none and tail.source?.id == own, tail.opened))
+  @tails[first..].sort_by(
+    tail => (own is not none and tail.source?.id == own, tail.rank else tail.opened)
+  )
 }
 
 // Reads the rest of a truncated file's contents from their gzip copy, if that has any.

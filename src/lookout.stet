@@ -65,10 +65,14 @@ pub fn Lookout.gather(
     }
 
     for at, file in files {
-      if not @is_new(file, logs) { continue }
-
       // The times keep the files in order, and apart from the contents that one file held in turn.
-      @open(file.path, edit logs[lane], opened: now - 1us * (files.size - at), now: now) catch e {
+      rank = now - 1us * (files.size - at)
+      for edit tail in logs[lane].tails {
+        if file.stat is some(stat) and tail.source?.id == id_of(stat) { tail.set_rank(rank) }
+      }
+
+      if not @is_new(file, logs) { continue }
+      @open(file.path, edit logs[lane], opened: rank, now: now) catch e {
         if e.trouble is not :missing | :changed { warnings.failure(e.message) }
         if e.trouble is :passing | :changed { @look_again(logs[lane].name.path, now) }
       }
@@ -191,9 +195,15 @@ fn Lookout.place(
 ) {
   Arrival { log_path, archive, head, opened } = take arrival
   stat = archive.stat
+  if find_open(logs, log_path, head) is some((lane, at)) {
+    logs[lane].tails[at].set_rank(opened)
+    logs[lane].sort_new_tails()
+    @done.add(stat)
+    return
+  }
+
   earlier = find_truncated(logs, log_path, archive, head)
-  if is_still_open(logs, log_path, head)
-      or (earlier is none and @has_mark(log_path, archive, head)) {
+  if earlier is none and @has_mark(log_path, archive, head) {
     @done.add(stat)
     return
   }
@@ -221,11 +231,17 @@ fn Lookout.is_settled(edit self, stat: io.Stat, now: MonotonicTime) -> Bool {
   now - seen.1 >= settling_time
 }
 
-fn is_still_open(logs: [FollowedLog], log_path: Str, head: [u8]) -> Bool {
-  not head.is_empty() and logs.any(log => {
-    is_kin(log_path, log.name.path)
-      and log.tails.any(tail => tail.source is not none and tail.bookmark.head.starts_with(head))
-  })
+// Returns the tail whose own file still has these contents.
+fn find_open(logs: [FollowedLog], log_path: Str, head: [u8]) -> (Size, Size)? {
+  if head.is_empty() { return none }
+  for lane, log in logs {
+    if not is_kin(log_path, log.name.path) { continue }
+    for at, tail in log.tails {
+      if tail.source is not none and tail.bookmark.head.starts_with(head) { return (lane, at) }
+    }
+  }
+
+  none
 }
 
 // Returns the tail that had these contents until its file was truncated.

@@ -2291,6 +2291,18 @@ test "however a log is rotated and compressed after the start, each line comes o
   matches_rotated: Bool,
   lingers: Bool,
 ) with scenarios {
+  expect_each_line_once(turns, matches_rotated, lingers)
+}
+
+test "a file that's truncated and then renamed keeps its place among unseen ones" with scenarios {
+  plain = each(0, 1)
+  methods = each([Method.by_copy, :by_copy, :by_rename], [Method.by_copy, :by_rename, :by_copy])
+  turns = methods.map(method => Turn { method, plain, lines: 1, is_seen: false })
+  expect_each_line_once(turns, matches_rotated: false, lingers: false)
+}
+
+// The follower is suspended until a turn is seen.
+fn expect_each_line_once(turns: [Turn], matches_rotated: Bool, lingers: Bool) {
   with_history(three_generations(), () => {
     process = start_command("{since_ten} {if matches_rotated { "a.log*" } else { "a.log" }}")
     var words: List<Text> = ["two", "one", "own"]

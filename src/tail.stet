@@ -51,9 +51,10 @@ pub type Tail {
   pub readonly bookmark: Bookmark = Bookmark(),
   pub readonly is_on_first_line: Bool = true,
 
-  pub readonly opened: MonotonicTime,       // shared by the contents that one file has held in turn
+  pub readonly opened: MonotonicTime,  // shared by the contents that one file has held in turn
   pub readonly last_active: MonotonicTime,  // when it last grew, or had a name that matches
-  pub readonly last_named: MonotonicTime,   // when its log's path last led to it
+  pub readonly last_named: MonotonicTime,  // when its log's path last led to it
+  pub readonly rank: MonotonicTime? = none,  // its place by age, once it has a rotated name
   pub readonly last_grown: MonotonicTime = MonotonicTime.distant_past(),
 
   pub readonly has_failed: Bool = false,  // if so, it counts as silent until it's refreshed
@@ -140,6 +141,7 @@ pub fn Tail.set_standing(edit self, standing: Standing) { @standing = standing }
 pub fn Tail.mark_active(edit self, now: MonotonicTime) { @last_active = now }
 pub fn Tail.mark_named(edit self, now: MonotonicTime) { @last_named = now }
 pub fn Tail.mark_kept(edit self, up_to: Int) { @kept_up_to = up_to }
+pub fn Tail.set_rank(edit self, rank: MonotonicTime) { @rank = rank }
 pub fn Tail.mark_cut(edit self) { @was_truncated = true }
 pub fn Tail.end_search(edit self) { @seeks_copy = false }
 
