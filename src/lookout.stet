@@ -12,7 +12,7 @@ import ./warnings { Warnings }
 // How long a file or a folder has to be unchanged before it's taken to be finished.
 const settling_time = 2s
 
-// Contents that have been dealt with, and that no tail has any more.
+// Contents that have been dealt with, which no tail may have any more.
 data Mark { log_path: Text, id: FileId?, head: Sample }
 
 // A gzip file, which is compared with the tails once they've been refreshed.
@@ -120,13 +120,19 @@ fn Lookout.open(
   head = archive.head()
   if archive.is_packed {
     @arrivals.push(Arrival { log_path: log.name.path, archive, head, opened })
-  } else if @has_mark(log.name.path, archive, head) {
-    @done.add(archive.stat)
-  } else {
+    return
+  }
+
+  if not @has_mark(log.name.path, archive, head) {
     source = Source.open(path) catch e { fail unreadable(e) }
     if source.id != archive.id() { fail archive.changed() }
     log.add_rotated(Tail.opened_at(source, opened, now))
+
+    // A tail forgets its file if that has only half a line, which the next one finishes.
+    @note_contents(log.name.path, archive.id(), head)
   }
+
+  @done.add(archive.stat)
 }
 
 // Opens a gzip file that's a log of its own, and returns whether it now needs a lane. One that

@@ -2282,7 +2282,7 @@ test "a cut line is joined when its rest comes after the start" with scenarios {
   })
 }
 
-data Turn { method: Method, plain: Plain, lines: Lines, is_seen: Bool }
+data Turn { method: Method, plain: Plain, lines: Lines, is_seen: Bool, cuts_line: Bool = false }
 type Plain = Int where 0 <= it <= 1
 type Turns = List<Turn> where it.size <= 4
 
@@ -2301,17 +2301,33 @@ test "a file that's truncated and then renamed keeps its place among unseen ones
   expect_each_line_once(turns, matches_rotated: false, lingers: false)
 }
 
+test "a rotated file with only half a line isn't read again" with scenarios {
+  turns = [
+    Turn { method: :by_copy, plain: 0, lines: 0, is_seen: false },
+    Turn { method: :by_copy, plain: 1, lines: 1, is_seen: false, cuts_line: true },
+    Turn { method: :by_copy, plain: each(0, 1), lines: 2, is_seen: true, cuts_line: true },
+  ]
+
+  expect_each_line_once(turns, matches_rotated: false, lingers: false)
+}
+
 // The follower is suspended until a turn is seen.
 fn expect_each_line_once(turns: [Turn], matches_rotated: Bool, lingers: Bool) {
   with_history(three_generations(), () => {
     process = start_command("{since_ten} {if matches_rotated { "a.log*" } else { "a.log" }}")
-    var words: List<Text> = ["two", "one", "own"]
+    var words: List<Text> = ["two", "one", "own"], unflushed = ""
     wait(1s)
     main_host().pause(1s)
     for turn in turns {
-      for _ in 0..turn.lines {
+      for count in 1..=turn.lines {
         word = "w{words.size}"
-        append("a.log", entry(words.size + 1, word))
+        text = unflushed + entry(words.size + 1, word)
+
+        // After five quiet minutes a truncated file is closed, and its half line is only quoted.
+        is_cut = turn.cuts_line and turn.method is :by_copy and count == turn.lines and not lingers
+        flushed = text.size - if is_cut { word.size + 1 } else { 0 }
+        append("a.log", text[..flushed])
+        unflushed = text[flushed..]
         words.push(word)
       }
 
@@ -2322,7 +2338,7 @@ fn expect_each_line_once(turns: [Turn], matches_rotated: Bool, lingers: Bool) {
       }
     }
 
-    append("a.log", entry(99, "end"))
+    append("a.log", unflushed + entry(99, "end"))
     wait(10s)
     expect story(process) == (words + ["end"]).join(" ") and process.stderr() == ""
     expect process.stdout().lines().all(line => line.contains(" a.log | "))
