@@ -183,10 +183,13 @@ pub fn FollowedLog.add_rotated(edit self, take tail: Tail) {
   @tails.push(tail)
 }
 
-// Puts the files that haven't been begun in order of age, with the log's own last.
+// Puts the files that haven't been begun in order of age, with the log's own last unless it has
+// been rotated since it was opened.
 pub fn FollowedLog.sort_new_tails(edit self) {
   first = (@tails.find_last_where(tail => tail.bookmark.position > 0) else -1) + 1
-  own = @tails.last_where(tail => tail.source?.name.path == @name.path)?.source?.id
+  own = @tails.last_where(
+    tail => tail.source?.name.path == @name.path and tail.rank is none
+  )?.source?.id
   @tails[first..].sort_by(
     tail => (own is not none and tail.source?.id == own, tail.rank else tail.opened)
   )
