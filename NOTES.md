@@ -19,7 +19,7 @@
 13. An entry that's left out never makes another late, or delays it past the limit.
 14. A rotated file that's needed and can't be read is never passed over in silence.
 
-Rules 7 and 8 rest on a guess where a line can't show whose its timestamp is. README.md gives the limits of that guess. The owner has accepted those, and the limits at the end of this page.
+Rules 7 and 8 rest on a guess where a line can't show whose its timestamp is. README.md gives the limits of that guess. The owner has accepted those, and the limits at the end of this page, apart from the two on a history that changes while it's read, which are new.
 
 ## Other rules
 Entries and times:
@@ -65,7 +65,7 @@ Rotated history, with a window:
 - Lines before a file's first timestamp continue the next older file's last entry. They're left out if that file was skipped or couldn't be read to its end.
 - What comes before the damage in a .gz file is printed. A wrong checksum shows only at the end, so such a file is named, but its lines may be garbled.
 - With `--since` alone, the newest rotated file is followed too, and so is any that was written in the five minutes before the start, unless it's compressed. What's added to another isn't read.
-- If a log appears after the start, its rotated files are read then, as if it had just been rotated.
+- A rotated file that turns up after the start is read if its first 16 KiB are new, and a gzip copy gives up what a truncation took. A gzip file is called damaged once it's been so for two seconds. If a log appears after the start, its rotated files are read then, oldest first.
 - A .gz file that's a log of its own is read whatever its age. One that appears later is read once it's been unchanged for two seconds. It isn't printed if its first 16 KiB repeat a log that it's named after.
 
 Output:
@@ -77,6 +77,8 @@ Limits:
 - A preallocated log, one that's edited in any way but trimming or appending, and a longer replacement that was already followed under another name may be printed again (rule 2).
 - A new file could begin earlier than the old one's last entry, and have an entry with that same time and the same last 1 KiB, as two workers might in one outage. If all of that is there when it's first seen, it's taken for a trim, and its lines up to there are lost (rules 1 and 11).
 - A rotated file that was last modified over two days before `--since` is skipped, whatever times it holds (rule 12).
+- If a log is trimmed in place, or truncated with no copy under a rotated name, before its history has been printed, the rest of that file is lost. That's reported (rule 12).
+- While a window is followed, a file that's rotated again just as it's found may come after its successor, and is then marked late.
 - Newer lines don't wait for a disk error to clear, so lines that are recovered afterward come after them (rule 1).
 - A file that repeats the start of its log's earlier contents, if those had a timestamp, is held back until it differs, even if a restart wrote it. So is the rest of a cut line (rule 1).
 - The guess about quoted dates and right-aligned levels stands, and no option overrides it. At worst, one line with a shallower timestamp, such as a JSON body, turns every later entry of a log into a `+` line if each has a trace (rules 7 and 8).

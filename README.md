@@ -30,16 +30,34 @@ Its own output isn't followed, whether that's redirected to a matching file or g
 | `--offset db.log=-2s` | Adds this to a log's times. |
 | `--zone db.log=Europe/Berlin` | Sets the zone of timestamps that have no offset. The default is yours. |
 | `--format 'db.log=%d.%m.%Y %T%.f'` | Gives a strptime pattern, for a style that isn't built in. |
+| `--since 10:00` | Leaves out the entries before this time, and reads rotated files too. |
+| `--until 10:10` | Leaves out those from this time on, reads rotated files too, and exits. |
 | `--from-end` | Skips what the files already hold. |
 | `--once` | Prints what the files hold now, and exits. |
 
-The name before `=` is a label, a file name or a path, and may have `*` and `?`. Those three options can be repeated, and the last that fits wins.
+The name before `=` is a label, a file name or a path, and may have `*` and `?`. `--offset`, `--zone` and `--format` can be repeated, and the last that fits wins.
 
 These styles are built in: ISO 8601 and its relatives from Java, Python, Go and nginx; syslog; access logs; Apache's error log; Redis and Tomcat; glog; and Unix time in seconds down to nanoseconds. They're found near the start of a line, or in a JSON or logfmt field such as `time`, `ts` or `@timestamp`. An hour before ten may be padded with a zero, a space or nothing, and `AM` or `PM` may follow the time. So a 24-hour log whose message begins with `AM` or `PM`, as in `10:00:00 PM: suspend entry`, can be misread. A format such as `--format 'host.log=%F %T'` avoids that.
 
 A pattern that matches nothing at the start is named on standard error, and its file is still picked up if it appears.
 
 It exits with 1 if `--once` had such a pattern, found no file or couldn't read one, with 2 for a wrong option, and with 3 if output was lost. NOTES.md has the finer rules.
+
+## Reading just the outage
+
+    inorder --since '2025-03-04 03:00' --until '2025-03-04 03:10' 'logs/*.log'
+
+That prints each entry whose corrected time is at or after `--since` and before `--until`, with its trace, as if no other had been written. `--until` implies `--once`. `--since` alone goes on following. Neither goes with `--from-end`.
+
+A time is `2025-03-04 10:00`, with optional seconds and fraction, `T` for the space, and `Z` or an offset. Otherwise it's in your zone, and in a repeated hour it means the wider window. A date alone is its midnight, `10:00` is today's, and `15m` is that long before the start.
+
+An entry with no time that's there at the start is left out, and its log is named once on standard error. One that's written later is printed.
+
+With either option, each log's rotated files in its folder are read too, under its label and with its options, whether or not a pattern matches them. Their names are the log's, then `.` or `-`, a number or a date, and perhaps `.gz`: api.log.1, api.log.10.gz, api.log-20250304, api.log.2025-03-04.gz. Any other .gz file that a pattern matches is a log of its own. Nothing is written to disk.
+
+**A rotated file that was last modified over two days before `--since` is skipped unread.** So its entries are missed if their corrected times are over two days later than that, as with a large `--offset`. The other files are read through before anything is printed, since any entry may be out of order. So `--until` alone reads every archive. Each file stays open until then, and counts against the hard limit on open files.
+
+A rotated file that can't be read, is damaged or has another compression is named once on standard error. The rest is printed, and `--once` exits with 1.
 
 ## Entries and quoted dates
 **A timestamp that's deeper in its line than the last entry's is only quoted, unless the line directly above has one just as deep.** Two such lines mean that the log has changed its layout, and the second begins an entry if its time is later than the last entry's.
@@ -86,19 +104,25 @@ Other contents are read from their start. So what was kept is printed again if:
 - A true copy passes the comparison with its original, unless one is empty, and a file that differs in those samples doesn't. A file that takes over goes on from the same byte, with the same half line.
 
 **From a file to the merger** (src/follower.stet and src/dating.stet):
-- Each log keeps its own lane in the merger, and a lane is removed only when it's empty. A batch of lines is added to its lane whole and in order. Dividing one between a rotated file's lane and its successor's is only tested, and so is that a frame stays with its own file's entry.
+- Each log keeps its own lane in the merger, and a lane is removed only when it's empty. A batch of lines is added to its lane whole and in order, or with a window, the lines of it that are kept. Dividing one between a rotated file's lane and its successor's is only tested, and so is that a frame stays with its own file's entry.
 - A round of `--once` leaves no line waiting and no bytes counted as unread, unless it says that more is due. That count, which leaves out copies and files that have failed, is only tested.
 - A line that begins with a tab never begins an entry. Once a log has a timestamp, nor does one with two spaces, unless the log has been found to have right-aligned levels. That finding is only tested. A deeper timestamp right after such a frame never begins one either, and a quote doesn't change the log's time or layout. No time over 26 hours ahead is believed.
+
+**The window** (src/window.stet, src/sieve.stet and src/rotated.stet), for the times and lines that it's given:
+- A line that begins an entry with a time is kept exactly when that's at or after `--since` and before `--until`. A continuation is kept exactly when its entry was. One with no time is left out exactly when it's said to be old, and that's remembered for the warning.
+- A batch of which nothing is kept leaves the merger as it was. That a left-out entry makes no other late, or delays none, is otherwise only tested.
+- A window that's accepted isn't empty. A file counts as too old exactly when it's known to have been modified over 48 hours before `--since`.
 
 Each proof covers one step, and the calls that return. None rules out a panic: indexes, sums and a few conditions, such as that a file is long enough to take over, are checked at run time.
 
 ## What's only tested
 - **Rotation as a whole:** which files are compared, which takes over, when a successor is merged apart or set aside, when one is closed, and joining a line that truncation cuts. So it's tested, and not proved, that no entry is lost or repeated across rotations. Generated writes and rotations run on a simulated machine, with and without timestamps, and with each of the first opens and reads failing in turn. So do writes to three generations of a log at once, copies through links and in other folders, trims, crash loops, and a cut at every byte of a line. NOTES.md's open question and limits, and "Trimmed logs" above, give the cases where a line is still lost or repeated.
+- **The history:** reading `--since` and `--until`, finding rotated files, unpacking them, knowing a copy, joining an entry or a line across files, merging them, and naming those that can't be read. So it's tested, and not proved, that every entry in the window is printed once. Generated logs are cut at any byte, gzipped in one member or two, and compared with a plain merge. Generated rotations, with and without compression, run while the follower is suspended.
 - **Timestamps:** finding and reading them, and how deep they are. Generated dates, fractions and offsets are read back in every built-in style.
 - **Waking on time:** on the simulated machine, generated entries come out within 20 ms of the limit.
 - **The loops that join the proved steps,** and telling the merger whether a log is live, in the middle of a line or ended.
 - **Finding files, naming the patterns that match none, knowing its own output, `--from-end`, signals and printing,** including the labels and the `LATE` mark. A generated backlog's whole output is compared with a plain merge.
 
-The scripts in test/ run the built program against a dozen concurrent writers, a large backlog with traces, and a backlog in both a rotated file and its successor.
+The scripts in test/ run the built program against a dozen concurrent writers, a large backlog with traces, a backlog in both a rotated file and its successor, and a history of 200 files that's rotated while the output is stuck.
 
-Measured by hand, a dozen files with 1 GB and 8 million entries merge in 5 seconds and 35 MB of memory. Thousands of files merge slowly, since the cost is entries times files, and an unfinished line is held in memory however long it grows.
+Measured by hand, a dozen files with 1 GB and 8 million entries merge in 5 seconds and 35 MB of memory. Ten minutes are found among 2.8 million lines in under a second and 13 MB, and a year of a dozen logs, in 4,400 gzip files with 7 million lines, is printed in 10 seconds and 46 MB. Thousands of files merge slowly, since the cost is entries times files, and an unfinished line is held in memory however long it grows.
