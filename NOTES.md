@@ -61,8 +61,9 @@ The window (`--since` or `--until`):
 Rotated history, with a window:
 - A log's rotated files are read with its label and options, and merged by time, the older first on a tie. A link has those beside its target too. They're still read if the log itself can't be.
 - A date in a name is 20250304 or 2025-03-04, and the first kind may go on with the hour, minute and second. Any other digits are a number. Where a log has both, the numbered files count as older.
-- A rotated file is a copy, and isn't printed, if the next newer one that isn't empty begins with all of its bytes.
+- A rotated file is a copy, and isn't printed, if the log itself, or the next newer file that isn't empty, begins with all of its bytes.
 - Lines before a file's first timestamp continue the next older file's last entry. They're left out if that file was skipped or couldn't be read to its end.
+- A file of the history that can't be read is tried a few times at once, and not again after it's been named.
 - What comes before the damage in a .gz file is printed. A wrong checksum shows only at the end, so such a file is named, but its lines may be garbled.
 - With `--since` alone, the newest rotated file is followed too, and so is any that was written in the five minutes before the start, unless it's compressed. What's added to another isn't read.
 - A rotated file that turns up after the start is read if its first 16 KiB are new, and a gzip copy gives up what a truncation took. A gzip file is called damaged once it's been so for two seconds. If a log appears after the start, its rotated files are read then, oldest first.

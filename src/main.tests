@@ -2141,6 +2141,16 @@ test "a copy repeats nothing, however far it has got, and a file that's only ali
   })
 }
 
+test "a copy of the log is known even if other files' names make them seem newer" with scenarios {
+  copied = entry(2, "copied")
+  with_history(
+    [("a.log.1", copied), ("a.log-20200105", entry(1, "old")), ("a.log", copied)],
+    () => {
+      expect last_words(run_command("--once {since_ten} a.log").stdout) == "old copied"
+    },
+  )
+}
+
 test "a log that has only its header so far doesn't make its last file a copy" with scenarios {
   header = entry(0, "header")
   with_history([("a.log.1", header + entry(1, "one")), ("a.log", header)], () => {

@@ -125,8 +125,7 @@ pub fn Snapshot.replaces(self, tail: Tail) -> Bool {
     or (not @rotated.is_empty() and (tail.is_gone() catch _ { false }))
 }
 
-// Drops each file that the next newer one repeats, passing over any that are empty or can't be
-// read.
+// Drops each file that's repeated by the log itself, or by the next newer file that has anything.
 pub fn Snapshot.drop_copies(edit self, edit warnings: Warnings) {
   for at in reverse 0..@rotated.size {
     if @is_copy(at, edit warnings) { _ = @rotated.remove(at) }
@@ -137,7 +136,11 @@ fn Snapshot.is_copy(edit self, at: Size, edit warnings: Warnings) -> Bool {
   if @rotated[at].piece.is_gap() { return false }
   for newer in at + 1..@rotated.size {
     if @rotated[newer].piece.is_gap() or @rotated[newer].piece.is_empty() { continue }
-    return @rotated.edit_two(at, newer, (a, b) => a.piece.is_copy_of(edit b.piece, edit warnings))
+    if @rotated.edit_two(at, newer, (a, b) => a.piece.is_copy_of(edit b.piece, edit warnings)) {
+      return true
+    }
+
+    break
   }
 
   edit current = @current else return false
