@@ -98,19 +98,19 @@ Other contents are read from their start. So what was kept is printed again if:
 - A round of following leaves no log's next entry waiting past the limit, unless it says that more is due.
 - The alarm is given the moment when the next entry reaches the limit, and the wait that it works out ends by then. The sleeping itself, which begins with a pause of 5 ms, is only tested.
 
-**Reading one file** (src/bookmark.stet, src/tail.stet and src/lines.stet). Those that speak of a file's bytes assume that it doesn't change during one look at it:
+**Reading one file** (src/bookmark.stet, src/tail.stet and src/lines.stet). Those that speak of a file's bytes assume that it doesn't change during one look at it, and don't cover gzip files or a window's history:
 - Each look at a file notes all of its growth. Each read passes on the next bytes, once and in order, as whole lines. It holds back only an unfinished line, and drops only NULs at a line's start. One that fails doesn't move on.
 - The comparison never takes a file that has only grown for truncated. One that has shrunk, or changed in its first 16 KiB or the last 1 KiB that was read, always is when it's next compared. A change elsewhere isn't seen. That it's compared whenever its size or time changes is only tested, and so is knowing by its times that a restart wrote the same undated lines again.
 - A true copy passes the comparison with its original, unless one is empty, and a file that differs in those samples doesn't. A file that takes over goes on from the same byte, with the same half line.
 
 **From a file to the merger** (src/follower.stet and src/dating.stet):
-- Each log keeps its own lane in the merger, and a lane is removed only when it's empty. A batch of lines is added to its lane whole and in order, or with a window, the lines of it that are kept. Dividing one between a rotated file's lane and its successor's is only tested, and so is that a frame stays with its own file's entry.
+- Each log keeps its own lane in the merger, and a lane is removed only when it's empty. Without a window, a batch of lines is added to its lane whole and in order. Dividing one between a rotated file's lane and its successor's is only tested, and so is that a frame stays with its own file's entry.
 - A round of `--once` leaves no line waiting and no bytes counted as unread, unless it says that more is due. That count, which leaves out copies and files that have failed, is only tested.
 - A line that begins with a tab never begins an entry. Once a log has a timestamp, nor does one with two spaces, unless the log has been found to have right-aligned levels. That finding is only tested. A deeper timestamp right after such a frame never begins one either, and a quote doesn't change the log's time or layout. No time over 26 hours ahead is believed.
 
 **The window** (src/window.stet, src/sieve.stet and src/rotated.stet), for the times and lines that it's given:
 - A line that begins an entry with a time is kept exactly when that's at or after `--since` and before `--until`. A continuation is kept exactly when its entry was. One with no time is left out exactly when it's said to be old, and that's remembered for the warning.
-- A batch of which nothing is kept leaves the merger as it was. That a left-out entry makes no other late, or delays none, is otherwise only tested.
+- The kept lines are added to their lane whole and in order, and if there are none, the merger stays as it was. Collecting them is only tested. That a left-out entry makes no other late, or delays none, is otherwise only tested.
 - A window that's accepted isn't empty. A file counts as too old exactly when it's known to have been modified over 48 hours before `--since`.
 
 Each proof covers one step, and the calls that return. None rules out a panic: indexes, sums and a few conditions, such as that a file is long enough to take over, are checked at run time.
