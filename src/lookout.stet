@@ -1,7 +1,7 @@
 // With a window, watches for rotated files that turn up after the start. A log can be rotated more
 // than once, or copied, truncated and compressed, while its history is read or the output is stuck.
 import io
-import ./archive { Archive, Sample, unreadable }
+import ./archive { Archive, Sample, max_tries, unreadable }
 import ./log { FollowedLog, has_successor }
 import ./names { is_named_like_copy }
 import ./patterns { Match, folder_of, name_of, to_path }
@@ -58,25 +58,46 @@ pub fn Lookout.gather(
   for lane in 0..logs.size {
     if has_successor(logs, lane) or is_gzip(logs[lane].name.path) { continue }
     if not @is_due(logs[lane], now) { continue }
-    files = rotated.list(logs[lane].name) catch e {
+    @gather_for(edit logs, lane, now, edit warnings) catch e {
       warnings.failure(e.unquoted())
       @look_again(logs[lane].name.path, now)
-      continue
     }
+  }
+}
 
+// A file that's renamed between the listing and its opening would come after its successor.
+fn Lookout.gather_for(
+  edit self,
+  edit logs: [FollowedLog],
+  lane: Size,
+  now: MonotonicTime,
+  edit warnings: Warnings,
+) {
+  var files = rotated.list(logs[lane].name)
+  for _ in 0..max_tries {
     for at, file in files {
       // The times keep the files in order, and apart from the contents that one file held in turn.
       rank = now - 1us * (files.size - at)
-      for edit tail in logs[lane].tails {
-        if file.stat is some(stat) and tail.source?.id == id_of(stat) { tail.set_rank(rank) }
-      }
-
+      if file.stat is some(stat) { @set_rank(id_of(stat), rank, edit logs[lane]) }
       if not @is_new(file, logs) { continue }
       @open(file.path, edit logs[lane], opened: rank, now: now) catch e {
         if e.trouble is not :missing | :changed { warnings.failure(e.message) }
         if e.trouble is :passing | :changed { @look_again(logs[lane].name.path, now) }
       }
     }
+
+    before = replace(edit files, rotated.list(logs[lane].name))
+    if before == files { return }
+  }
+}
+
+fn Lookout.set_rank(edit self, id: FileId, rank: MonotonicTime, edit log: FollowedLog) {
+  for edit tail in log.tails {
+    if tail.source?.id == id { tail.set_rank(rank) }
+  }
+
+  for edit arrival in @arrivals {
+    if arrival.archive.id() == id { arrival.opened = rank }
   }
 }
 
