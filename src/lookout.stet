@@ -46,15 +46,16 @@ pub fn Lookout.note_contents(edit self, log_path: Str, id: FileId?, head: [u8]) 
   if not head.is_empty() { @marks.push(Mark { log_path, id, head: Sample.of(head) }) }
 }
 
-// Opens the rotated files that are new. This has to come before the tails are refreshed, so that a
-// copy is never seen to be larger than its original.
+// Opens the rotated files that are new, and returns whether there were any. If so, the tails have
+// to be refreshed afterward, so that a copy is never seen to be larger than its original.
 pub fn Lookout.gather(
   edit self,
   edit logs: [FollowedLog],
   now: MonotonicTime,
   edit warnings: Warnings,
-) {
-  if not @is_watching { return }
+) -> Bool {
+  if not @is_watching { return false }
+  known = @done.size + @arrivals.size
   for lane in 0..logs.size {
     if has_successor(logs, lane) or is_gzip(logs[lane].name.path) { continue }
     if not @is_due(logs[lane], now) { continue }
@@ -63,6 +64,8 @@ pub fn Lookout.gather(
       @look_again(logs[lane].name.path, now)
     }
   }
+
+  @done.size + @arrivals.size > known
 }
 
 // A file that's renamed between the listing and its opening would come after its successor.

@@ -34,9 +34,15 @@ pub fn Rotation.refresh(
   // look.
   var any_truncated = false
   @open_copies(edit logs, now, edit warnings)  // This tries again where a search has failed.
-  while refresh_tails(edit logs, now, edit warnings) {
-    any_truncated = true
-    @open_copies(edit logs, now, edit warnings)
+  loop {
+    while refresh_tails(edit logs, now, edit warnings) {
+      any_truncated = true
+      @open_copies(edit logs, now, edit warnings)
+    }
+
+    // If a log was empty at the last look, only its copy shows that it has been truncated since.
+    edit lookout = @lookout else break
+    if not lookout.gather(edit logs, now, edit warnings) { break }
   }
 
   for lane in 0..logs.size {
@@ -127,7 +133,7 @@ fn Rotation.open_copies(
   now: MonotonicTime,
   edit warnings: Warnings,
 ) {
-  if edit @lookout is some(lookout) { lookout.gather(edit logs, now, edit warnings) }
+  if edit @lookout is some(lookout) { _ = lookout.gather(edit logs, now, edit warnings) }
   for lane in 0..logs.size {
     for at in 0..logs[lane].tails.size {
       if not logs[lane].tails[at].seeks_copy { continue }
