@@ -1,10 +1,10 @@
 # Notes
 
 ## Open questions
-1. **May a backlog of left-out entries hold others up?** Rule 13 says that such an entry neither makes another late nor delays it past the limit. But it's known to be outside the window only once it's read, and one that's inside may come after it. So a backlog is waited for, as it always was, and with `--since` alone nothing is printed until the history has been read through once.
+1. **May `--grep` give up on an entry that never ends?** Its next line could have the text, and all of its lines are then due. So each log's latest entry is held in memory until it has the text or the next begins, however long it grows. That matters in a log that shows one timestamp and then no more. A limit would lose the first lines of such an entry, so there's none.
 
 ## Rules that must always hold
-1. Entries from one file come out in the order they were written, and none is lost, unless it's outside the window.
+1. Entries from one file come out in the order they were written, and none is lost, unless it's outside the window or `--grep` leaves it out.
 2. No entry is printed twice, however its log is rotated.
 3. The stream is in time order, apart from entries marked late. An entry is marked only if one with a later time has already been printed.
 4. A stack trace stays with its entry, with no other file's lines inside it, unless its writer stalls or it never ends (see below for both).
@@ -15,11 +15,12 @@
 9. A frame is never shown under another file's entry once its own file has had one. If its writer stalls, it's a `+` piece with its own entry's time.
 10. A name that matches nothing is never passed over in silence.
 11. A rotated log's new lines aren't skipped as a trim just because they're like the old ones.
-12. Every entry in the window is printed once and whole, whichever of its log's files holds it, and no line of an entry outside it is printed.
-13. An entry that's left out never makes another late, or delays it past the limit.
+12. Every entry in the window is printed once and whole, whichever of its log's files holds it, unless `--grep` leaves it out. No line of an entry outside it is printed.
+13. An entry that's left out, by the window or by `--grep`, never makes another late, or delays it past the limit.
 14. A rotated file that's needed and can't be read is never passed over in silence.
+15. Of the entries that would be printed without `--grep`, each that has the text is printed with all of its lines, and no line of one that hasn't.
 
-Rules 7 and 8 rest on a guess where a line can't show whose its timestamp is. README.md gives the limits of that guess. The owner has accepted those, and the limits at the end of this page, apart from the two on a history that changes while it's read, which are new.
+Rules 7 and 8 rest on a guess where a line can't show whose its timestamp is. README.md gives the limits of that guess. The owner has accepted those, and the limits at the end of this page.
 
 ## Other rules
 Entries and times:
@@ -69,12 +70,20 @@ Rotated history, with a window:
 - A rotated file that turns up after the start is read if its first 16 KiB are new, and a gzip copy gives up what a truncation took. A gzip file is called damaged once it's been so for two seconds. If a log appears after the start, its rotated files are read then, oldest first.
 - A .gz file that's a log of its own is read whatever its age. One that appears later is read once it's been unchanged for two seconds. It isn't printed if its first 16 KiB repeat a log that it's named after.
 
+Searching (`--grep`):
+- The entries that have the text are merged and marked late as if no other had been written. So a log that writes only others is waited for like a silent one.
+- If the text comes after the writer has stalled, the entry is printed then, from its first line. It's marked late if its place has passed.
+- Lines that have no entry to continue are judged together, as one entry. What `--from-end` skips isn't searched, so the rest of an entry that began before the start is judged by itself.
+- TEXT is compared byte for byte, and needn't be UTF-8. A color code in the middle of a word keeps it from matching, even on a terminal.
+- The argument after `--grep` is its TEXT, even if it begins with a dash. A carriage return in it counts as a line break.
+
 Output:
 - A line whose ending never comes stays out of the stream, and is quoted on standard error when its file is closed or the program ends. Of one over 1,000 bytes, the quote has the whole characters in the first 1,000, and then its full size.
 - SIGINT, SIGTERM and SIGHUP print the entries being held, but give up on a large backlog. The program then ends by that signal.
 - A pipe or a file gets each line's bytes unchanged, apart from leading NULs. On a terminal, colors are dropped and other control characters are replaced.
 
 Limits:
+- A backlog holds others up while it's read, even if all of its entries are left out. With `--since` alone, nothing is printed until the history has been read through once (rule 13).
 - A preallocated log, one that's edited in any way but trimming or appending, and a longer replacement that was already followed under another name may be printed again (rule 2).
 - A new file could begin earlier than the old one's last entry, and have an entry with that same time and the same last 1 KiB, as two workers might in one outage. If all of that is there when it's first seen, it's taken for a trim, and its lines up to there are lost (rules 1 and 11).
 - A rotated file that was last modified over two days before `--since` is skipped, whatever times it holds (rule 12).
