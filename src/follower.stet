@@ -1,8 +1,9 @@
 // Moves lines from the files, through the merger, to the output.
 import io
 import printf
-import ./dating { Dater }
+import ./dating { Dater, Role }
 import ./display { Display }
+import ./grep { Grep }
 import ./history { History }
 import ./lines { is_whole }
 import ./log { FollowedLog, has_successor }
@@ -33,6 +34,7 @@ pub type Follower {
   display: Display,
   merger: Merger,
   window: Window?,
+  grep: Grep?,
   output_file: FileId?,
   logs: List<FollowedLog> = [],
   rotation: Rotation,
@@ -60,10 +62,12 @@ pub fn Follower.new(
   take display: Display,
   hold: Hold,
   window: Window?,
+  take grep: Grep?,
 ) -> Follower {
   own = output_file()
   rotation = Rotation(window.map(given => Lookout(given.since, own)))
-  Follower { patterns, styles, display, merger: Merger(hold), window, output_file: own, rotation }
+  merger = Merger(hold)
+  Follower { patterns, styles, display, merger, window, grep, output_file: own, rotation }
 }
 
 // Following its own output, as in `inorder '*.log' > all.log`, would fill the disk. If this can't
@@ -403,7 +407,7 @@ fn Follower.is_retired(self, lane: Size, now: MonotonicTime) -> Bool {
 fn Follower.add(edit self, lane: Size, batch: Batch) {
   require lane < @logs.size
   proved require is_whole(batch.lines)
-  claim if (old @logs)[lane].sieve is none {
+  claim if (old @logs)[lane].sieve is none and @grep is none {
     @merger.lanes[lane].pending() == (old @merger).lanes[lane].pending() + batch.lines
   }
 
@@ -416,12 +420,9 @@ fn Follower.add(edit self, lane: Size, batch: Batch) {
     kept = sieve.sift(edit log.dater, batch.lines, is_old: batch.seen == @started, now: today)
     @add_kept(lane, kept, batch.seen)
   } else {
-    @held_bytes += memory_for(batch.lines)
     lines.each_line(batch.lines, line => {
-      match log.dater.role_of(line, today) {
-        :begins(time) => @merger.begin(lane, time, line, batch.seen)
-        :continues => @merger.join(lane, line, batch.seen)
-      }
+      role = @logs[lane].dater.role_of(line, today)
+      @add_line(lane, role, line, batch.seen)
     })
   }
 
@@ -430,20 +431,39 @@ fn Follower.add(edit self, lane: Size, batch: Batch) {
 
 fn Follower.add_kept(edit self, lane: Size, kept: [Line], seen: MonotonicTime) {
   require lane < @logs.size
-  claim @merger.lanes[lane].pending()
-    == (old @merger).lanes[lane].pending() + kept.flat_map(line => line.text)
+  claim if @grep is none {
+    @merger.lanes[lane].pending()
+      == (old @merger).lanes[lane].pending() + kept.flat_map(line => line.text)
+  }
+
   claim differ_only_at(lane, (old @merger).lanes, @merger.lanes)
   claim (old @merger).lanes[lane].is_empty() or not @merger.lanes[lane].is_empty()
 
   // Lines that were left out can't change when or how anything else is released.
   claim if kept.is_empty() { identical(@merger, old @merger) }
 
-  for line in kept {
-    @held_bytes += memory_for(line.text)
-    match line.role {
-      :begins(time) => @merger.begin(lane, time, line.text, seen)
-      :continues => @merger.join(lane, line.text, seen)
-    }
+  for line in kept { @add_line(lane, line.role, line.text, seen) }
+}
+
+fn Follower.add_line(edit self, lane: Size, role: Role, line: [u8], seen: MonotonicTime) {
+  require lane < @logs.size
+
+  grep = @grep else return @give_to_merger(lane, role, line, seen)
+  wanted = @logs[lane].candidate.feed(grep, role, line) else return
+  var next_role = wanted.role
+  lines.each_line(wanted.lines, next => {
+    @give_to_merger(lane, next_role, next, seen)
+    next_role = :continues
+  })
+}
+
+fn Follower.give_to_merger(edit self, lane: Size, role: Role, line: [u8], seen: MonotonicTime) {
+  require lane < @logs.size
+
+  @held_bytes += memory_for(line)
+  match role {
+    :begins(time) => @merger.begin(lane, time, line, seen)
+    :continues => @merger.join(lane, line, seen)
   }
 }
 

@@ -6,6 +6,7 @@ import ./archive { Archive, Unreadable }
 import ./bookmark { Truncated }
 import ./contents
 import ./dating { Dater }
+import ./grep { Candidate }
 import ./lines { is_whole }
 import ./names { Name }
 import ./replay { Replay }
@@ -26,10 +27,11 @@ pub data FollowedLog {
   name: Name,
   label: Text,
   dater: Dater,
-  sieve: Sieve? = none,             // if there's a window
-  replay: Replay = Replay.empty(),  // of its history, which comes before its tails
-  tails: List<Tail> = [],           // oldest first
-  split_at: MonotonicTime? = none,  // when its first entry was seen, if that split it off
+  sieve: Sieve? = none,                // if there's a window
+  candidate: Candidate = Candidate(),  // used only with --grep
+  replay: Replay = Replay.empty(),     // of its history, which comes before its tails
+  tails: List<Tail> = [],              // oldest first
+  split_at: MonotonicTime? = none,     // when its first entry was seen, if that split it off
 }
 
 pub fn has_successor(logs: [FollowedLog], lane: Size) -> Bool {

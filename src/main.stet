@@ -6,6 +6,7 @@ import system
 import zone
 import ./display { Display }
 import ./follower { Follower }
+import ./grep { Grep }
 import ./merge { Hold }
 import ./patterns { Patterns }
 import ./run
@@ -24,12 +25,15 @@ data Options {
   format: List<(Text, Text)>,  // a strptime pattern for a log's timestamps
   since: Text?,                // leave out what's before this: '2025-03-04 10:00', 10:00 or 15m
   until: Text?,                // leave out what isn't before this, and exit
+  grep: List<cli.AnyText>,     // print only the entries that have one of these texts in some line
   from_end: Bool,              // skip what the files already hold
   once: Bool,                  // print what the files hold now, and exit
 }
   where not (from_end and since is not none), "--from-end can't be used with --since",
     not (from_end and until is not none), "--from-end can't be used with --until",
-    not (from_end and once), "--from-end leaves --once nothing to print"
+    not (from_end and once), "--from-end leaves --once nothing to print",
+    grep.all(given => not given.text().is_empty()), "--grep can't be empty",
+    grep.all(given => is_one_line(given.text())), "--grep can't have a line break"
 
 type PatternList = List<Text> where it.size > 0
 
@@ -41,7 +45,10 @@ Options is cli.Cli {
   format as "--format NAME=FORMAT"
   since as "--since TIME"
   until as "--until TIME"
+  grep as "--grep TEXT"
 }
+
+fn is_one_line(text: Str) -> Bool { not text.has('\n') and not text.has('\r') }
 
 fn print_stream(edit follower: Follower, is_once: Bool) -> u8 {
   (if is_once { run.once(edit follower) } else { run.follow(edit follower) }) catch e {
@@ -66,8 +73,10 @@ fn main() -> u8 {
     return io.report(2, "inorder: {system.unquoted_line(e.message)}")
   }
 
+  texts = options.grep.map(given => system.raw_name_bytes(given.text()))
+  grep: Grep? = if texts.is_empty() { none } else { Grep { texts } }
   display = Display(local, Terminal.is_terminal(:output))
-  var follower = Follower(wanted, known, display, options.hold, window)
+  var follower = Follower(wanted, known, display, options.hold, window, grep)
   if options.once or options.until is not none { return print_stream(edit follower, is_once: true) }
   if options.from_end { follower.skip_history(Clock.monotonic()) }
 

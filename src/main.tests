@@ -2485,3 +2485,225 @@ test "a window is a plain merge of its entries, whichever files are compressed" 
       == CommandResult { stdout: expected }
   })
 }
+
+fn expect_printed(arguments: Str, files: [(Text, Text)], stdout: Str) {
+  with_history(files, () => { expect run_command(arguments) == CommandResult { stdout } })
+}
+
+test "--grep prints one request's entries, with their traces" with scenarios {
+  api_log = """
+    2025-03-04 10:00:01 INFO req=7f3 GET /pay
+    2025-03-04 10:00:02 INFO req=a10 GET /cart
+    2025-03-04 10:00:05 ERROR req=7f3 query failed
+    java.sql.SQLTimeoutException: pool
+    \tat Db.query(Db.java:7)
+    2025-03-04 10:00:06 ERROR req=a10 no such cart
+    \tat Cart.get(Cart.java:3)
+
+    """
+
+  db_log = """
+    2025-03-04 10:00:03 WARN req=7f3 waiting for a lock
+    2025-03-04 10:00:04 INFO checkpoint
+
+    """
+
+  worker_log = """
+    2025-03-04 10:00:02 INFO idle
+
+    """
+
+  expect_printed(
+    "--once --grep req=7f3 *.log",
+    [("api.log", api_log), ("db.log", db_log), ("worker.log", worker_log)],
+    """
+      2025-03-04 10:00:01.000      api.log    | 2025-03-04 10:00:01 INFO req=7f3 GET /pay
+      2025-03-04 10:00:03.000      db.log     | 2025-03-04 10:00:03 WARN req=7f3 waiting for a lock
+      2025-03-04 10:00:05.000      api.log    | 2025-03-04 10:00:05 ERROR req=7f3 query failed
+                                   api.log    + java.sql.SQLTimeoutException: pool
+                                   api.log    + \tat Db.query(Db.java:7)
+
+      """,
+  )
+}
+
+test "a text in a continuation line brings the whole entry" with scenarios {
+  api_log = """
+    2025-03-04 10:00:01 ERROR payment failed
+    a.PayException: declined
+    \tat Pay.run(Pay.java:4)
+    2025-03-04 10:00:03 ERROR order failed
+    a.OrderException: not saved
+    \tat Order.save(Order.java:9)
+
+    Caused by: java.sql.SQLTimeoutException: pool
+    \tat Db.query(Db.java:7)
+    2025-03-04 10:00:04 INFO retrying
+
+    """
+
+  db_log = """
+    2025-03-04 10:00:02 ERROR vacuum failed
+    \tat Vacuum.run(Vacuum.java:2)
+    \tat SQLTimeout
+
+    """
+
+  arguments = "--once --grep SQLTimeout *.log"
+  expect_printed(arguments, [("api.log", api_log), ("db.log", db_log)], """
+    2025-03-04 10:00:02.000      db.log  | 2025-03-04 10:00:02 ERROR vacuum failed
+                                 db.log  + \tat Vacuum.run(Vacuum.java:2)
+                                 db.log  + \tat SQLTimeout
+    2025-03-04 10:00:03.000      api.log | 2025-03-04 10:00:03 ERROR order failed
+                                 api.log + a.OrderException: not saved
+                                 api.log + \tat Order.save(Order.java:9)
+                                 api.log + 
+                                 api.log + Caused by: java.sql.SQLTimeoutException: pool
+                                 api.log + \tat Db.query(Db.java:7)
+
+    """)
+}
+
+test "an entry that has any of the texts is printed once" with scenarios {
+  api_log = """
+    2025-03-04 10:00:01 ERROR upload failed
+    2025-03-04 10:00:02 WARN disk slow
+    2025-03-04 10:00:04 ERROR disk full
+    \tat Store.put(Store.java:5)
+
+    """
+
+  db_log = """
+    2025-03-04 10:00:03 WARN disk full
+    2025-03-04 10:00:05 WARN out of disk
+     full scan stopped
+
+    """
+
+  arguments = "--once --grep ERROR --grep 'disk full' *.log"
+  expect_printed(arguments, [("api.log", api_log), ("db.log", db_log)], """
+    2025-03-04 10:00:01.000      api.log | 2025-03-04 10:00:01 ERROR upload failed
+    2025-03-04 10:00:03.000      db.log  | 2025-03-04 10:00:03 WARN disk full
+    2025-03-04 10:00:04.000      api.log | 2025-03-04 10:00:04 ERROR disk full
+                                 api.log + \tat Store.put(Store.java:5)
+
+    """)
+}
+
+test "a text has no special characters, and case matters" with scenarios {
+  api_log = """
+    2025-03-04 10:00:01 INFO read abc1
+    2025-03-04 10:00:02 INFO read A.C[1]*
+    2025-03-04 10:00:03 INFO read data.c[1]*2
+    2025-03-04 10:00:04 INFO read a.c[1]
+
+    """
+
+  arguments = "--once --grep 'a.c[1]*' *.log"
+  expect_printed(arguments, [("api.log", api_log)], """
+    2025-03-04 10:00:03.000      api.log | 2025-03-04 10:00:03 INFO read data.c[1]*2
+
+    """)
+}
+
+test "the time and the label aren't searched, and an entry with no time is" with scenarios {
+  boot_log = """
+    opening db.log
+      as root
+    opening web.log
+      as www
+
+    """
+
+  db_log = """
+    2025-03-04 10:00:01 INFO ready
+    2025-03-04 10:00:02 INFO reopened db.log
+
+    """
+
+  arguments = "--once --grep db.log --grep 01.000 *.log"
+  expect_printed(arguments, [("boot.log", boot_log), ("db.log", db_log)], """
+                                 boot.log | opening db.log
+                                 boot.log +   as root
+    2025-03-04 10:00:02.000      db.log   | 2025-03-04 10:00:02 INFO reopened db.log
+
+    """)
+}
+
+test "an entry has to have the text and be in the window" with scenarios {
+  api_log_1 = """
+    2025-03-04 10:00:10 ERROR too early
+    2025-03-04 10:01:02 ERROR first
+    \tat Db.query(Db.java:7)
+    2025-03-04 10:01:10 INFO retrying
+
+    """
+
+  api_log = """
+    2025-03-04 10:01:40 ERROR third
+    2025-03-04 10:02:02 ERROR too late
+
+    """
+
+  db_log = """
+    2025-03-04 10:01:05 ERROR second
+    2025-03-04 10:01:20 INFO checkpoint
+
+    """
+
+  arguments =
+    "--since '2025-03-04 10:01' --until '2025-03-04 10:02' --offset api.log=-2s --grep ERROR *.log"
+  expect_printed(
+    arguments,
+    [("api.log.1", api_log_1), ("api.log", api_log), ("db.log", db_log)],
+    """
+      2025-03-04 10:01:00.000      api.log | 2025-03-04 10:01:02 ERROR first
+                                   api.log + \tat Db.query(Db.java:7)
+      2025-03-04 10:01:05.000      db.log  | 2025-03-04 10:01:05 ERROR second
+      2025-03-04 10:01:38.000      api.log | 2025-03-04 10:01:40 ERROR third
+
+      """,
+  )
+}
+
+test "finding nothing isn't an error" with scenarios {
+  api_log = """
+    2025-03-04 10:00:01 INFO ready
+    2025-03-04 10:00:02 ERROR not fatal
+    \tat Api.get(Api.java:9)
+
+    """
+
+  expect_printed("--once --grep FATAL *.log", [("api.log", api_log)], "")
+}
+
+test "a text that's empty or has a line break is refused" with scenarios {
+  with_tool(() => {
+    for text in ["", "\n", "failed\njava", "failed\r"] {
+      result = run_command("{each("--once", "")} --grep ERROR --grep '{text}' *.log")
+      expect result.exit_code == 2 and result.stdout == ""
+      expect result.stderr.lines()[0].contains("--grep")
+    }
+
+    expect run_command("--help").stdout.contains("--grep TEXT")
+  })
+}
+
+test "a text may begin with a dash" with scenarios {
+  wanted = entry(1, "push --force")
+  stdout = "2020-01-06 10:00:01.000      a.log | {wanted}"
+  expect_printed("--once --grep --force a.log", [("a.log", wanted + entry(2, "push"))], stdout)
+}
+
+test "--grep changes no warning or exit code" with scenarios {
+  files: List<(Text, Text)> = [
+    ("a.log", "banner\n2999-01-01 00:00:00 wild\nlast wor"),
+    ("a.log.1.xz", "packed"),
+  ]
+  arguments = "--once {each("", since_ten)} a.log missing"
+  with_history(files, () => {
+    usual = run_command(arguments)
+    expect usual.exit_code == 1 and usual.stderr.lines().size >= 3
+    expect run_command("{arguments} --grep absent") == CommandResult { ..usual, stdout: "" }
+  })
+}

@@ -44,6 +44,11 @@ expect_text err 'own output'
 expect_exit 1 "$PROGRAM" --once missing
 expect_text err 'no file matches'
 
+# A text needn't be UTF-8.
+printf 'caf\351 closed\ncaf\350 open\n' > latin.out
+expect_exit 0 "$PROGRAM" --once --grep "$(printf 'caf\351')" latin.out
+printf '%29slatin.out | caf\351 closed\n' '' | cmp - out
+
 expect_exit 0 "$PROGRAM" --help
 expect_text out usage
 
