@@ -352,7 +352,7 @@ fn Follower.supply(self, lane: Size, now: MonotonicTime, goal: Goal) -> Supply {
   if log.unread_bytes() > 0 { return :unread }
   if goal is not :follow or log.is_left_out() or @is_retired(lane, now) { return :ended }
   if is_gzip(log.name.path) { return :ended }  // It's read only once.
-  if log.is_mid_line() { :mid_line } else { :quiet }
+  if log.is_mid_line(has_grep: @grep is not none) { :mid_line } else { :quiet }
 }
 
 // An ordinary rotation keeps the order in which the log was written.

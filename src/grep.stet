@@ -1,5 +1,5 @@
 // Leaves out a log's entries that have none of the texts, before the merger can know of them.
-import ./dating { Role }
+import ./dating { Dater, Role }
 
 pub data Grep { texts: List<List<u8>> }
 
@@ -41,4 +41,10 @@ pub fn Candidate.feed(edit self, grep: Grep, role: Role, line: [u8]) -> Passage?
   @held.lines.extend(line)
   @has_matched = @has_matched or grep.matches(line)
   if @has_matched { replace(edit @held, Passage {}) } else { none }
+}
+
+// Whether this half line seems to continue an entry that has a text. Any other may yet be left out.
+pub fn Candidate.awaits(self, dater: Dater, half: [u8], now: Moment) -> Bool {
+  var trial = copy dater
+  @has_matched and trial.role_of(half, now) is :continues
 }

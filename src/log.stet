@@ -73,10 +73,12 @@ pub fn FollowedLog.leave_out_output(edit self, first_line: [u8], edit warnings: 
   }
 }
 
-pub fn FollowedLog.is_mid_line(self) -> Bool {
+pub fn FollowedLog.is_mid_line(self, has_grep: Bool) -> Bool {
   latest = @tails.last_where(tail => tail.bookmark.position > 0) else return false
   half = latest.unfinished_line()
-  not half.is_empty() and not (@sieve?.rules_out(@dater, half, Clock.now()) else false)
+  not half.is_empty()
+    and not (@sieve?.rules_out(@dater, half, Clock.now()) else false)
+    and (not has_grep or @candidate.awaits(@dater, half, Clock.now()))
 }
 
 // Whether a file held only half a line, and the log has since gone on in a later one.

@@ -2707,3 +2707,119 @@ test "--grep changes no warning or exit code" with scenarios {
     expect run_command("{arguments} --grep absent") == CommandResult { ..usual, stdout: "" }
   })
 }
+
+test "an entry is printed whole, however long its writer stalls" with scenarios {
+  following("--grep hit {each("", since_ten)} *.log", process => {
+    for (name, text) in [
+      ("a.log", entry(1, "a1")),
+      ("a.log", "\tat before\n"),
+      ("b.log", entry(2, "hit b2")),
+      ("a.log", "\tat hit\n"),
+      ("a.log", "\tat after\n"),
+      ("a.log", entry(3, "a3")),
+      ("a.log", "\tat dropped\n"),
+    ] {
+      append(name, text)
+      wait(20s)
+    }
+
+    expect process.stdout() == """
+      2020-01-06 10:00:02.000      b.log | 1578304802 hit b2
+      2020-01-06 10:00:01.000 LATE a.log | 1578304801 a1
+                              LATE a.log + \tat before
+                              LATE a.log + \tat hit
+      2020-01-06 10:00:01.000 LATE a.log + \tat after
+
+      """
+  })
+}
+
+test "an entry without the text, or half of one, neither delays another nor makes it late"
+    with scenarios {
+  sim.set_max_delay(0ms)
+  noise = each(entry(9, "a9") + "\tat frame\n", entry(9, "a9") + "\tat hal", "1578304809 hal")
+  following("--grep hit {each("", since_ten)} *.log", process => {
+    append("c.log", entry(8, "c8"))
+    wait(3s)
+    append("b.log", entry(2, "hit b2"))
+    wait(1s)
+    append("a.log", entry(7, "a7") + entry(1, "hit a1"))
+    wait(950ms)
+    append("a.log", noise)
+    wait(40ms)
+    expect story(process) == ""
+    wait(30ms)
+    expect story(process) == "a1 b2"
+  })
+}
+
+test "an entry with the text still waits for its own half line" with scenarios {
+  sim.set_max_delay(0ms)
+  following("--grep hit *.log", process => {
+    append("b.log", entry(2, "hit b2"))
+    wait(1s)
+    append("a.log", entry(1, "hit a1") + "\tat fra")
+    wait(1500ms)
+    append("a.log", "me\n")
+    wait(3s)
+    expect story(process) == "b2 a1! frame!"
+  })
+}
+
+test "an entry is judged as one across a rotation, even if that cuts the text" with scenarios {
+  (method, older, newer) = each(
+    (Method.by_rename, "", "\tat hit\n"),
+    (Method.by_rename, "\tat hit\n", ""),
+    (Method.by_copy, "\tat h", "it\n"),
+  )
+
+  following("--grep hit {each("", since_ten)} a.log", process => {
+    append("a.log", entry(1, "a1") + older)
+    wait(3s)
+    rotate(method, 1)
+    append("a.log", "{newer}\tat its\n{entry(2, "a2")}\tat dropped\n{entry(3, "hit a3")}")
+    wait(3s)
+    expect story(process) == "a1 hit its a3"
+  })
+}
+
+test "a rotated file's last entry is judged apart from its successor's" with scenarios {
+  (wanted, other) = each(("a.log", "a.log.1"), ("a.log.1", "a.log"))
+  following("--grep hit a.log", process => {
+    append("a.log", entry(1, "a.log.1"))
+    wait(3s)
+    rename("a.log", "a.log.1")
+    append("a.log", entry(2, "a.log"))
+    wait(3s)
+    append_in_turn([(wanted, "\tat hit\n"), (other, "\tat dropped\n"), (wanted, "\tat its\n")])
+    wait(3s)
+    expect story(process) == "{wanted} hit its"
+  })
+}
+
+test "the history's last entry may get the text after the start" with scenarios {
+  second = each(-1, 1)
+  older = entry(0, "zero") + entry(second, "one")
+  with_history([("a.log.1.gz", older), ("a.log", "\tat old\n")], () => {
+    process = start_command("--grep hit {since_ten} a.log")
+    wait(5s)
+    append("a.log", "\tat hit\n")
+    wait(3s)
+    expect story(process) == if second < 0 { "" } else { "one old hit" }
+    process.signal(:kill)
+  })
+}
+
+test "what --from-end skips isn't searched, and a signal prints only what has the text"
+    with scenarios {
+  (skipped, frame) = each(("hit", "miss"), ("miss", "hit"))
+  with_history([("a.log", entry(1, skipped))], () => {
+    process = start_command("--from-end --hold 1h --grep hit a.log")
+    wait(1s)
+    append("a.log", "\tat first\n\tat {frame}\n{entry(2, "hit a2")}{entry(3, "a3")}")
+    wait(1s)
+    process.signal(:term)
+    expect process.wait_for_exit(1s) == 143
+    expect story(process) == if frame == "hit" { "first hit a2" } else { "a2" }
+  })
+}
