@@ -28,6 +28,9 @@ const entry_overhead = 80
 // The files are looked at again after this much output.
 const round_bytes = 256 << 10
 
+// With --grep there may be no output, so a round also ends once this much has been searched.
+const round_search_bytes = 16 << 20
+
 pub type Follower {
   patterns: Patterns,
   styles: Styles,
@@ -40,6 +43,7 @@ pub type Follower {
   rotation: Rotation,
   history: History = History(),
   held_bytes: Int = 0,
+  searched_bytes: Int = 0,         // in this round
   first_line: List<u8>? = none,    // of this run's output
   started: MonotonicTime? = none,  // the time of the first scan
   has_matched: Bool = false,
@@ -254,6 +258,7 @@ pub fn Follower.advance(edit self, now: MonotonicTime, goal: Goal) -> Round {
     every lane, log in @logs { @merger.lanes[lane].is_empty() and log.unread_bytes() <= 0 }
   }
 
+  @searched_bytes = 0
   for lane in 0..@logs.size {
     invariant @logs.size == (old @logs).size and every done in 0..lane { @is_filled(done, goal) }
 
@@ -264,7 +269,7 @@ pub fn Follower.advance(edit self, now: MonotonicTime, goal: Goal) -> Round {
   while output.size < round_bytes {
     invariant every lane in 0..@logs.size { @is_filled(lane, goal) }
 
-    release = @merger.release(now) else return Round { output, has_more: false }
+    release = @merger.release(now) else return Round { output, has_more: @has_searched_enough() }
     @held_bytes -= memory_for(release.entry.text)
     @display.show(release, @logs[release.lane].label, edit output)
     if @fill(release.lane, now, goal) is :split or @has_made_way(release.lane) { break }
@@ -284,13 +289,15 @@ pub fn Follower.next_deadline(self) -> MonotonicTime? {
   @merger.next_deadline()
 }
 
-// Whether the merger knows what the log has left, and doesn't have to wait for any of it.
+fn Follower.has_searched_enough(self) -> Bool { @searched_bytes >= round_search_bytes }
+
+// Whether the merger knows what the log has left, and waits for none that this round would read.
 spec fn Follower.is_filled(self, lane: Size, goal: Goal) -> Bool {
   supply = @merger.lanes[lane].supply
   if supply is :behind { return goal is not :read_to_end and @has_older_entry(lane) }
   (supply is :unread) == (@logs[lane].unread_bytes() > 0)
     and (goal is :follow or supply is :unread | :ended)
-    and (goal is :stop or not @merger.lanes[lane].needs_reading())
+    and (goal is :stop or @has_searched_enough() or not @merger.lanes[lane].needs_reading())
 }
 
 // Once a log is split, the lanes have moved, and have to be filled again.
@@ -309,7 +316,8 @@ fn Follower.fill(edit self, lane: Size, now: MonotonicTime, goal: Goal) -> Fille
     @merger.set_supply(lane, @supply(lane, now, goal))
     unread = @logs[lane].unread_bytes()
     fits = 0 < unread <= read_ahead_bytes - @held_bytes
-    is_needed = goal is not :stop and @merger.lanes[lane].needs_reading()
+    is_needed =
+      goal is not :stop and not @has_searched_enough() and @merger.lanes[lane].needs_reading()
     if not fits and not is_needed { return :done }
 
     if @logs[lane].replay.unread_bytes() > 0 {
@@ -449,6 +457,7 @@ fn Follower.add_line(edit self, lane: Size, role: Role, line: [u8], seen: Monoto
   require lane < @logs.size
 
   grep = @grep else return @give_to_merger(lane, role, line, seen)
+  @searched_bytes += line.size
   wanted = @logs[lane].candidate.feed(grep, role, line) else return
   var next_role = wanted.role
   lines.each_line(wanted.lines, next => {
