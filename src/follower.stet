@@ -41,7 +41,7 @@ pub type Follower {
   output_file: FileId?,
   logs: List<FollowedLog> = [],
   rotation: Rotation,
-  history: History = History(),
+  history: History,
   held_bytes: Int = 0,
   searched_bytes: Int = 0,         // in this round
   first_line: List<u8>? = none,    // of this run's output
@@ -66,12 +66,21 @@ pub fn Follower.new(
   take display: Display,
   hold: Hold,
   window: Window?,
-  take grep: Grep?,
+  grep: Grep?,
 ) -> Follower {
   own = output_file()
   rotation = Rotation(window.map(given => Lookout(given.since, own)))
-  merger = Merger(hold)
-  Follower { patterns, styles, display, merger, window, grep, output_file: own, rotation }
+  Follower {
+    patterns,
+    styles,
+    display,
+    merger: Merger(hold),
+    window,
+    grep,
+    output_file: own,
+    rotation,
+    history: History(grep),
+  }
 }
 
 // Following its own output, as in `inorder '*.log' > all.log`, would fill the disk. If this can't
@@ -289,6 +298,10 @@ pub fn Follower.next_deadline(self) -> MonotonicTime? {
   @merger.next_deadline()
 }
 
+fn Follower.count_searched(edit self, bytes: Size) {
+  if @grep is not none { @searched_bytes += bytes }
+}
+
 fn Follower.has_searched_enough(self) -> Bool { @searched_bytes >= round_search_bytes }
 
 // Whether the merger knows what the log has left, and waits for none that this round would read.
@@ -322,12 +335,14 @@ fn Follower.fill(edit self, lane: Size, now: MonotonicTime, goal: Goal) -> Fille
 
     if @logs[lane].replay.unread_bytes() > 0 {
       kept = @history.replay(edit @logs[lane].replay, edit @warnings)
+      @count_searched(unread - @logs[lane].unread_bytes())
       @add_kept(lane, kept, @started else panic("history is read at the start"))
       continue
     }
 
     split_point = @logs[lane].split_point()
     batch = @logs[lane].read(edit @warnings) else continue
+    @count_searched(batch.lines.size)
     if split_point is some(at)
         and @logs[lane].dater.first_entry_in(batch.lines, Clock.now()) is some(start) {
       @add(lane, Batch { lines: batch.lines[..start], seen: batch.seen })
@@ -457,13 +472,8 @@ fn Follower.add_line(edit self, lane: Size, role: Role, line: [u8], seen: Monoto
   require lane < @logs.size
 
   grep = @grep else return @give_to_merger(lane, role, line, seen)
-  @searched_bytes += line.size
   wanted = @logs[lane].candidate.feed(grep, role, line) else return
-  var next_role = wanted.role
-  lines.each_line(wanted.lines, next => {
-    @give_to_merger(lane, next_role, next, seen)
-    next_role = :continues
-  })
+  wanted.each_line((its_role, text) => @give_to_merger(lane, its_role, text, seen))
 }
 
 fn Follower.give_to_merger(edit self, lane: Size, role: Role, line: [u8], seen: MonotonicTime) {

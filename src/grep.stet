@@ -1,15 +1,27 @@
 // Leaves out a log's entries that have none of the texts, before the merger can know of them.
 import ./dating { Dater, Role }
+import ./lines
 
 pub data Grep { texts: List<List<u8>> }
 
-fn Grep.matches(self, line: [u8]) -> Bool { @texts.any(text => line.contains(text)) }
+pub fn Grep.matches(self, line: [u8]) -> Bool { @texts.any(text => line.contains(text)) }
 
 // Whole lines of one entry. The role is the first one's, and the others continue it.
 pub data Passage { role: Role = :continues, lines: List<u8> = [] }
 
+pub fn Passage.each_line(self, handle: fn(Role, [u8])) {
+  var role = @role
+  lines.each_line(@lines, line => {
+    handle(role, line)
+    role = :continues
+  })
+}
+
 // A log's latest entry. Its lines are held until one has a text, however late that comes.
-pub type Candidate { pub readonly has_matched: Bool = false, held: Passage = Passage {} }
+pub type Candidate {
+  pub readonly has_matched: Bool = false,
+  pub readonly held: Passage = Passage {},
+}
   // Once an entry has a text, none of it is kept back, and it's never begun again.
   claim if @has_matched { @held.lines.is_empty() and @held.role is :continues }
 

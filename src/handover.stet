@@ -2,6 +2,7 @@
 // for its last entry, so that entry's span has a lane to itself, and the file's tail comes next in
 // it. The spans in between share a lane.
 import ./dating { Dater }
+import ./grep { Grep }
 import ./log { FollowedLog, report_half_line }
 import ./piece { Piece }
 import ./replay { Replay }
@@ -28,6 +29,7 @@ pub fn hand_over(
   take snapshot: Snapshot,
   edit log: FollowedLog,
   edit pieces: List<Piece>,
+  grep: Grep?,
   now: MonotonicTime,
   edit warnings: Warnings,
 ) -> List<FollowedLog> {
@@ -35,7 +37,7 @@ pub fn hand_over(
 
   today = Clock.now()
   first = pieces.size
-  var survey = Survey(log.dater, log.sieve else panic("there's a window"), today)
+  var survey = Survey(log.dater, log.sieve else panic("there's a window"), today, grep)
   var homes = Homes { label: log.label }
   for file in take snapshot.rotated {
     homes.add_rotated(file, edit survey, edit pieces, edit warnings)

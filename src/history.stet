@@ -1,5 +1,6 @@
 // What the logs held at the start, in their rotated files too. It's read only if there's a window.
 import io
+import ./grep { Grep }
 import ./handover
 import ./log { FollowedLog }
 import ./patterns { Match, to_path }
@@ -12,11 +13,12 @@ import ./tail { FileId, id_of }
 import ./warnings { Warnings }
 
 pub type History {
+  grep: Grep?,
   log_paths: Set<Text> = Set(),  // of every log so far, with its links resolved and not
   pieces: List<Piece> = [],
 }
 
-pub fn History.new() -> History { History {} }
+pub fn History.new(grep: Grep?) -> History { History { grep } }
 
 // Of the matches that aren't open, returns those that aren't some log's rotated files.
 pub fn History.logs_among(edit self, matches: [Match]) -> List<Match> {
@@ -72,11 +74,11 @@ pub fn History.read(
   for problem in snapshot.problems { warnings.failure(problem) }
   log.tails.retain(tail => not snapshot.replaces(tail))
   snapshot.drop_copies(edit warnings)
-  handover.hand_over(snapshot, edit log, edit @pieces, now, edit warnings)
+  handover.hand_over(snapshot, edit log, edit @pieces, @grep, now, edit warnings)
 }
 
 pub fn History.replay(edit self, edit replay: Replay, edit warnings: Warnings) -> List<Line> {
-  replay.read(edit @pieces, edit warnings)
+  replay.read(edit @pieces, edit warnings, @grep)
 }
 
 // Closes the files, once every replay has ended.

@@ -2823,3 +2823,89 @@ test "what --from-end skips isn't searched, and a signal prints only what has th
     expect story(process) == if frame == "hit" { "first hit a2" } else { "a2" }
   })
 }
+
+// The first two are searched for.
+type Word = hit | found | hi | miss
+type Words = List<Word> where 1 <= it.size <= 3
+data Worded { service: Service, age: FileAge, second: Second, words: Words }
+type Wordeds = List<Worded> where it.size <= 12
+
+const grep_both = "--grep hit --grep found"
+
+test "--grep prints what it would if no other entry had been written" (
+  written: Wordeds,
+  has_window: Bool,
+) with scenarios {
+  var all = Map<Text, Text>(), wanted = Map<Text, Text>()
+  for name in ["a.log", "b.log"] { all[name] = "" }
+  for number, item in written {
+    name = "{item.service.name}.log{if has_window and item.age > 0 { ".{item.age}" } else { "" }}"
+    text = entry(item.second, item.words.map(word => "{word.name} {number}").join("\n\tat "))
+    all.get_or_insert(name, "").add(text)
+    if item.words.any(word => word is :hit | :found) { wanted.get_or_insert(name, "").add(text) }
+  }
+
+  arguments = "--once *.log {if has_window { "{since_ten}:03" } else { "" }}"
+  scenarios.run(main, autostart: false, () => {
+    for name, _ in all { write_file(name, wanted.get(name) else "") }
+    stdout = run_command(arguments).stdout
+    for name, text in all { write_file(name, text) }
+    expect run_command("{grep_both} {arguments}") == CommandResult { stdout }
+  })
+}
+
+table Stall  | time: Duration {
+  brief      | 20ms
+  past_hold  | 3s
+  past_piece | 11s
+}
+
+data Said { service: Service, is_frame: Bool, word: Word, stall: Stall, rotates: Bool }
+type Talk = List<Said> where it.size <= 12
+
+test "however writers stall and rotate, just the entries with a text are followed" (
+  talk: Talk,
+  is_dated: Bool,
+) with scenarios {
+  following("{grep_both} *.log", process => {
+    // A log's first frames may have no entry to continue.
+    var entries: List<List<Text>> = [[""], [""]]
+    for number, said in talk {
+      name = "{said.service.name}.log"
+      start = if said.is_frame {
+        "\tat"
+      } else if is_dated {
+        "{1_578_304_800 + number}"
+      } else {
+        "-"
+      }
+
+      line = "{start} {said.word.name} {number}\n"
+      edit own = entries[Int(said.service)]
+      if said.is_frame { own[own.size - 1].add(line) } else { own.push(line) }
+      append(name, line)
+      wait(if said.rotates { max(said.stall.time, 1s) } else { said.stall.time })
+      if said.rotates { rename(name, "{name}.{number}") }
+    }
+
+    wait(3s)
+    for service in Service.all {
+      printed = process.stdout().lines().filter(line => line[29..].starts_with(service.name))
+      wanted = entries[Int(service)].filter(text => text.contains("hit") or text.contains("found"))
+      expect printed.map(line => "{line[37..]}\n").join("") == wanted.join("")
+      expect printed.all(line => line.contains(" + ") == line.contains("\tat"))
+    }
+  })
+}
+
+test "an entry without the text doesn't put a log's rotated files out of order" with scenarios {
+  newer = each("", entry(1, "hit 1")) + entry(9, "miss") + entry(2, "hit 2")
+  with_history(
+    [("a.log.2", entry(3, "hit 3")), ("a.log.1", newer), ("a.log", entry(4, "miss"))],
+    () => {
+      stdout = run_command("--once --grep hit {since_ten} a.log").stdout
+      expect last_words(stdout) == if newer.contains("hit 1") { "1 2 3" } else { "2 3" }
+      expect not stdout.contains("LATE")
+    },
+  )
+}

@@ -1,6 +1,7 @@
 // Reads the spans that a survey found in one log's files, and merges them by time. A span isn't
 // touched until its first entry is next, so only those that overlap are in memory together.
 import ./dating { Dater }
+import ./grep { Candidate, Grep, Passage }
 import ./lines
 import ./piece { LineReader, Piece, Place, without_hole }
 import ./sieve { Line, Sieve }
@@ -15,6 +16,8 @@ type Run {
   end: Place,
   dater: Dater,
   sieve: Sieve,
+  candidate: Candidate = Candidate(),
+  due: Moment?,            // its span's
   first_time: Moment?,     // until its first line has been read
   carried: List<u8> = [],  // half a line from earlier pieces
   ready: Deque<Line> = Deque(),
@@ -32,6 +35,7 @@ pub fn Replay.new(spans: [Span], window: Window, now: Moment) -> Replay {
     end: span.end,
     dater: span.dater,
     sieve: Sieve(window),
+    due: span.due,
     first_time: span.time,
   })
 
@@ -43,13 +47,20 @@ pub fn Replay.unread_bytes(self) -> Int {
   if @runs.is_empty() { 0 } else { max(@unread, 1) }
 }
 
-// Returns the next lines, which may be none even though there are more.
-pub fn Replay.read(edit self, edit pieces: [Piece], edit warnings: Warnings) -> List<Line> {
+// Returns the next lines, which may be none even though there are more. Entries without the text
+// are dropped before the merge, where they could put others out of order. A span's last entry is
+// passed on regardless, since the text may be in a line that's yet to be written.
+pub fn Replay.read(
+  edit self,
+  edit pieces: [Piece],
+  edit warnings: Warnings,
+  grep: Grep? = none,
+) -> List<Line> {
   at = @earliest(except: none) else return []
   rival = @earliest(except: at).map(other => @rank(other))
   edit run = @runs[at]
   if run.ready.is_empty() {
-    has_more = run.read_on(edit pieces, @now) catch e {
+    has_more = run.read_on(edit pieces, grep, @now, edit @unread) catch e {
       warnings.failure(e.message)
       false
     }
@@ -62,9 +73,7 @@ pub fn Replay.read(edit self, edit pieces: [Piece], edit warnings: Warnings) -> 
 
   var next = List<Line>()
   while not run.ready.is_empty() and not (rival is some(rank) and rank < (run.next_time(), at)) {
-    line = run.ready.pop_front() else panic("there's a line ready")
-    @unread -= line.text.size
-    next.push(line)
+    next.push(run.ready.pop_front() else panic("there's a line ready"))
   }
 
   next
@@ -85,15 +94,25 @@ fn Replay.rank(self, at: Size) -> (Int, Size) { (@runs[at].next_time(), at) }
 // In microseconds. A run that may be in the middle of an entry comes before any other.
 fn Run.next_time(self) -> Int {
   if @ready.first()?.role is some(:begins(some(time))) { return time.micros() }
-  @first_time?.micros() else Int.min_value()
+  if @first_time is not none and @due is some(time) { time.micros() } else { Int.min_value() }
 }
 
 // Returns false at the end of the span.
-fn Run.read_on(edit self, edit pieces: [Piece], now: Moment) -> Bool {
+fn Run.read_on(
+  edit self,
+  edit pieces: [Piece],
+  grep: Grep?,
+  now: Moment,
+  edit unread: Int,
+) -> Bool {
   is_last = @piece == @end.piece
   limit = if is_last { @end.offset } else { Int.max_value() }
   whole = @reader.next(edit pieces[@piece], limit) else {
-    if is_last { return false }
+    if is_last {
+      @push(replace(edit @candidate, Candidate()).held)
+      return not @ready.is_empty()
+    }
+
     @carried.extend(@reader.half_line())
     @piece += 1
     @reader = LineReader(0)
@@ -103,8 +122,15 @@ fn Run.read_on(edit self, edit pieces: [Piece], now: Moment) -> Bool {
   lines.each_line(whole, raw => {
     text = replace(edit @carried, []) + without_hole(raw)
     role = if @first_time.take() is some(time) { :begins(time) } else { @dater.role_of(text, now) }
-    if @sieve.keeps(role, is_old: true) { @ready.push_back(Line { role, text }) }
+    if not @sieve.keeps(role, is_old: true) { return }
+    unread -= text.size
+    wanted = grep else return @ready.push_back(Line { role, text })
+    if @candidate.feed(wanted, role, text) is some(passage) { @push(passage) }
   })
 
   true
+}
+
+fn Run.push(edit self, passage: Passage) {
+  passage.each_line((role, text) => @ready.push_back(Line { role, text }))
 }

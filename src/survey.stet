@@ -1,6 +1,7 @@
 // Reads a log's history through once, oldest first, to find where the window's entries are. Only
 // that shows which entry a file's first lines continue, and any entry may be out of order.
 import ./dating { Dater }
+import ./grep { Grep }
 import ./lines
 import ./piece { LineReader, Piece, Place, without_hole }
 import ./sieve { Sieve }
@@ -12,6 +13,7 @@ pub data Span {
   time: Moment,  // of its first line
   dater: Dater,  // as it was after that line
   kept_bytes: Int,
+  due: Moment? = none,  // the time of its first entry that --grep doesn't leave out
 }
 
 // Half a line at the end of a file.
@@ -20,14 +22,15 @@ pub data Cut { start: Place, text: List<u8> }
 pub type Survey {
   pub readonly dater: Dater,
   pub readonly sieve: Sieve,
+  grep: Grep?,
   now: Moment,
   pub readonly spans: List<Span> = [],
   pub readonly cut: Cut? = none,
   pub readonly entry_piece: Size? = none,  // where the latest entry began
 }
 
-pub fn Survey.new(take dater: Dater, sieve: Sieve, now: Moment) -> Survey {
-  Survey { dater, sieve, now }
+pub fn Survey.new(take dater: Dater, sieve: Sieve, now: Moment, grep: Grep? = none) -> Survey {
+  Survey { dater, sieve, grep, now }
 }
 
 // Reads the next piece's whole lines, and returns the half line that's left. If the last cut turns
@@ -91,4 +94,5 @@ fn Survey.note(edit self, line: [u8], start: Place, end: Place) {
   edit span = @spans.last() else panic("an old line is kept only in an entry that has a time")
   span.end = end
   span.kept_bytes += line.size
+  if span.due is none and (@grep?.matches(line) else true) { span.due = @dater.previous }
 }
