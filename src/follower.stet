@@ -479,7 +479,7 @@ fn Follower.add_line(edit self, lane: Size, role: Role, line: [u8], seen: Monoto
 fn Follower.give_to_merger(edit self, lane: Size, role: Role, line: [u8], seen: MonotonicTime) {
   require lane < @logs.size
 
-  @held_bytes += memory_for(line)
+  @held_bytes += line.size + entry_overhead  // This is `memory_for`, without counting the endings.
   match role {
     :begins(time) => @merger.begin(lane, time, line, seen)
     :continues => @merger.join(lane, line, seen)
