@@ -32,6 +32,7 @@ Its own output isn't followed, whether that's redirected to a matching file or g
 | `--format 'db.log=%d.%m.%Y %T%.f'` | Gives a strptime pattern, for a style that isn't built in. |
 | `--since 10:00` | Leaves out the entries before this time, and reads rotated files too. |
 | `--until 10:10` | Leaves out those from this time on, reads rotated files too, and exits. |
+| `--grep SQLTimeout` | Prints only the entries that have this text in some line. |
 | `--from-end` | Skips what the files already hold. |
 | `--once` | Prints what the files hold now, and exits. |
 
@@ -58,6 +59,16 @@ With either option, each log's rotated files in its folder are read too, under i
 **A rotated file that was last modified over two days before `--since` is skipped unread.** So its entries are missed if their corrected times are over two days later than that, as with a large `--offset`. The other files are read through before anything is printed, since any entry may be out of order. So `--until` alone reads every archive. Each file stays open until then, and counts against the hard limit on open files.
 
 A rotated file that can't be read, is damaged or has another compression is named once on standard error. The rest is printed, and `--once` exits with 1.
+
+## Finding one request or exception
+
+    inorder --grep req=7f3 --grep SQLTimeout 'logs/*.log'
+
+That prints each entry that has either text in any of its lines, once and with all of its lines, as if no other had been written. With `--since` or `--until`, it has to be in the window too. Finding nothing isn't an error.
+
+A text has no special characters, and case matters. It's looked for within one line, as the log has it, so the time and label that are printed before the line aren't searched. One that's empty or has a line break is refused.
+
+An entry's lines are kept until one has a text or the next entry begins, so a trace is printed from its start even if its writer stalls before the text. **That takes as much memory as the entry has bytes,** and a log that shows one timestamp and then no more is all one entry.
 
 ## Entries and quoted dates
 **A timestamp that's deeper in its line than the last entry's is only quoted, unless the line directly above has one just as deep.** Two such lines mean that the log has changed its layout, and the second begins an entry if its time is later than the last entry's.
@@ -104,25 +115,30 @@ Other contents are read from their start. So what was kept is printed again if:
 - A true copy passes the comparison with its original, unless one is empty, and a file that differs in those samples doesn't. A file that takes over goes on from the same byte, with the same half line.
 
 **From a file to the merger** (src/follower.stet and src/dating.stet):
-- Each log keeps its own lane in the merger, and a lane is removed only when it's empty. Without a window, a batch of lines is added to its lane whole and in order. Dividing one between a rotated file's lane and its successor's is only tested, and so is that a frame stays with its own file's entry.
+- Each log keeps its own lane in the merger, and a lane is removed only when it's empty. Without a window or `--grep`, a batch of lines is added to its lane whole and in order. Dividing one between a rotated file's lane and its successor's is only tested, and so is that a frame stays with its own file's entry.
 - A round of `--once` leaves no line waiting and no bytes counted as unread, unless it says that more is due. That count, which leaves out copies and files that have failed, is only tested.
 - A line that begins with a tab never begins an entry. Once a log has a timestamp, nor does one with two spaces, unless the log has been found to have right-aligned levels. That finding is only tested. A deeper timestamp right after such a frame never begins one either, and a quote doesn't change the log's time or layout. No time over 26 hours ahead is believed.
 
 **The window** (src/window.stet, src/sieve.stet and src/rotated.stet), for the times and lines that it's given:
 - A line that begins an entry with a time is kept exactly when that's at or after `--since` and before `--until`. A continuation is kept exactly when its entry was. One with no time is left out exactly when it's said to be old, and that's remembered for the warning.
-- The kept lines are added to their lane whole and in order, and if there are none, the merger stays as it was. Collecting them is only tested. That a left-out entry makes no other late, or delays none, is otherwise only tested.
+- Without `--grep`, the kept lines are added to their lane whole and in order. If there are none, the merger stays as it was. Collecting them is only tested. That a left-out entry makes no other late, or delays none, is otherwise only tested.
 - A window that's accepted isn't empty. A file counts as too old exactly when it's known to have been modified over 48 hours before `--since`.
+
+**Searching** (src/grep.stet and src/follower.stet), for the lines that it's given, and where it's told that entries begin:
+- An entry counts as a match exactly from the first of its lines that has one of the texts. Until then its lines are held, and leave the merger as it was.
+- Then they're added to their lane once and in order, with no line of an earlier entry, and so is each later line. That the merger is told the entry's time and where it begins is only tested.
 
 Each proof covers one step, and the calls that return. None rules out a panic: indexes, sums and a few conditions, such as that a file is long enough to take over, are checked at run time.
 
 ## What's only tested
 - **Rotation as a whole:** which files are compared, which takes over, when a successor is merged apart or set aside, when one is closed, and joining a line that truncation cuts. So it's tested, and not proved, that no entry is lost or repeated across rotations. Generated writes and rotations run on a simulated machine, with and without timestamps, and with each of the first opens and reads failing in turn. So do writes to three generations of a log at once, copies through links and in other folders, trims, crash loops, and a cut at every byte of a line. NOTES.md's open question and limits, and "Trimmed logs" above, give the cases where a line is still lost or repeated.
 - **The history:** reading `--since` and `--until`, finding rotated files, unpacking them, knowing a copy, joining an entry or a line across files, merging them, and naming those that can't be read. So it's tested, and not proved, that every entry in the window is printed once. Generated logs are cut at any byte, gzipped in one member or two, and compared with a plain merge. Generated rotations, with and without compression, run while the follower is suspended.
+- **`--grep` as a whole:** reading the option, searching rotated files, half lines, and ending a round during a long search. So it's tested, and not proved, that just the entries with a text are printed, and that the others make none late. Generated logs are compared with ones that hold only the wanted entries, and are followed through stalls and rotations.
 - **Timestamps:** finding and reading them, and how deep they are. Generated dates, fractions and offsets are read back in every built-in style.
 - **Waking on time:** on the simulated machine, generated entries come out within 20 ms of the limit.
 - **The loops that join the proved steps,** and telling the merger whether a log is live, in the middle of a line or ended.
 - **Finding files, naming the patterns that match none, knowing its own output, `--from-end`, signals and printing,** including the labels and the `LATE` mark. A generated backlog's whole output is compared with a plain merge.
 
-The scripts in test/ run the built program against a dozen concurrent writers, a large backlog with traces, a backlog in both a rotated file and its successor, and a history of 200 files that's rotated while the output is stuck.
+The scripts in test/ run the built program against a dozen concurrent writers, a large backlog with traces, a backlog in both a rotated file and its successor, a history of 200 files that's rotated while the output is stuck, and searches of huge entries and of a backlog.
 
 Measured by hand, a dozen files with 1 GB and 8 million entries merge in 5 seconds and 35 MB of memory. Ten minutes are found among 2.8 million lines in under a second and 13 MB, and a year of a dozen logs, in 4,400 gzip files with 7 million lines, is printed in 10 seconds and 46 MB. Thousands of files merge slowly, since the cost is entries times files, and an unfinished line is held in memory however long it grows.

@@ -3,7 +3,7 @@ import io
 import printf
 import ./dating { Dater, Role }
 import ./display { Display }
-import ./grep { Grep }
+import ./grep { Grep, Passage }
 import ./history { History }
 import ./lines { is_whole }
 import ./log { FollowedLog, has_successor }
@@ -325,7 +325,14 @@ fn Follower.fill(edit self, lane: Size, now: MonotonicTime, goal: Goal) -> Fille
       and every other, log in @logs { other == lane or identical(log, (old @logs)[other]) }
   }
 
+  claim @searched_bytes >= old @searched_bytes
+
   loop {
+    invariant differ_only_at(lane, (old @merger).lanes, @merger.lanes)
+    invariant (old @merger).lanes[lane].is_empty() or not @merger.lanes[lane].is_empty()
+    invariant every other, log in @logs { other == lane or identical(log, (old @logs)[other]) }
+    invariant @searched_bytes >= old @searched_bytes
+
     @merger.set_supply(lane, @supply(lane, now, goal))
     unread = @logs[lane].unread_bytes()
     fits = 0 < unread <= read_ahead_bytes - @held_bytes
@@ -436,6 +443,7 @@ fn Follower.add(edit self, lane: Size, batch: Batch) {
 
   claim differ_only_at(lane, (old @merger).lanes, @merger.lanes)
   claim (old @merger).lanes[lane].is_empty() or not @merger.lanes[lane].is_empty()
+  claim every other, log in @logs { other == lane or identical(log, (old @logs)[other]) }
 
   edit log = @logs[lane]
   today = Clock.now()
@@ -461,6 +469,7 @@ fn Follower.add_kept(edit self, lane: Size, kept: [Line], seen: MonotonicTime) {
 
   claim differ_only_at(lane, (old @merger).lanes, @merger.lanes)
   claim (old @merger).lanes[lane].is_empty() or not @merger.lanes[lane].is_empty()
+  claim every other, log in @logs { other == lane or identical(log, (old @logs)[other]) }
 
   // Lines that were left out can't change when or how anything else is released.
   claim if kept.is_empty() { identical(@merger, old @merger) }
@@ -470,14 +479,43 @@ fn Follower.add_kept(edit self, lane: Size, kept: [Line], seen: MonotonicTime) {
 
 fn Follower.add_line(edit self, lane: Size, role: Role, line: [u8], seen: MonotonicTime) {
   require lane < @logs.size
+  claim differ_only_at(lane, (old @merger).lanes, @merger.lanes)
+  claim (old @merger).lanes[lane].is_empty() or not @merger.lanes[lane].is_empty()
+  claim every other, log in @logs { other == lane or identical(log, (old @logs)[other]) }
+
+  spec before = (old @merger).lanes[lane].pending()
+  spec held = (old @logs)[lane].candidate.held.lines
+  claim if @grep is none { @merger.lanes[lane].pending() == before + line }
+
+  // An entry without the text can't be printed, or change when or how another is released.
+  claim if @grep is not none and not @logs[lane].candidate.has_matched {
+    identical(@merger, old @merger)
+  }
+
+  // One that has it reaches its lane from its first line, and with no line of an earlier entry.
+  claim if @grep is not none and @logs[lane].candidate.has_matched {
+    @merger.lanes[lane].pending() == before + if role is :continues { held + line } else { line }
+  }
 
   grep = @grep else return @give_to_merger(lane, role, line, seen)
   wanted = @logs[lane].candidate.feed(grep, role, line) else return
-  wanted.each_line((its_role, text) => @give_to_merger(lane, its_role, text, seen))
+  @add_passage(lane, wanted, seen)
+}
+
+fn Follower.add_passage(edit self, lane: Size, passage: Passage, seen: MonotonicTime) {
+  require lane < @logs.size
+  claim @merger.lanes[lane].pending() == (old @merger).lanes[lane].pending() + passage.lines
+  claim differ_only_at(lane, (old @merger).lanes, @merger.lanes)
+  claim (old @merger).lanes[lane].is_empty() or not @merger.lanes[lane].is_empty()
+
+  passage.each_line((role, line) => @give_to_merger(lane, role, line, seen))
 }
 
 fn Follower.give_to_merger(edit self, lane: Size, role: Role, line: [u8], seen: MonotonicTime) {
   require lane < @logs.size
+  claim @merger.lanes[lane].pending() == (old @merger).lanes[lane].pending() + line
+  claim differ_only_at(lane, (old @merger).lanes, @merger.lanes)
+  claim not @merger.lanes[lane].is_empty()
 
   @held_bytes += line.size + entry_overhead  // This is `memory_for`, without counting the endings.
   match role {
