@@ -484,17 +484,25 @@ fn Follower.add_line(edit self, lane: Size, role: Role, line: [u8], seen: Monoto
   claim every other, log in @logs { other == lane or identical(log, (old @logs)[other]) }
 
   spec before = (old @merger).lanes[lane].pending()
-  spec held = (old @logs)[lane].candidate.held.lines
   claim if @grep is none { @merger.lanes[lane].pending() == before + line }
 
-  // An entry without the text can't be printed, or change when or how another is released.
+  // Every line is searched, and a find lasts until the next entry begins.
+  spec earlier = (old @logs)[lane].candidate
+  claim if @grep is some(given) {
+    @logs[lane].candidate.has_matched
+      == ((any text in given.texts { line.contains(text) })
+        or (role is :continues and earlier.has_matched))
+  }
+
+  // An entry without the text is held, and can't change when or how another is released.
+  spec due = if role is :continues { earlier.held.lines + line } else { line }
   claim if @grep is not none and not @logs[lane].candidate.has_matched {
-    identical(@merger, old @merger)
+    identical(@merger, old @merger) and @logs[lane].candidate.held.lines == due
   }
 
   // One that has it reaches its lane from its first line, and with no line of an earlier entry.
   claim if @grep is not none and @logs[lane].candidate.has_matched {
-    @merger.lanes[lane].pending() == before + if role is :continues { held + line } else { line }
+    @merger.lanes[lane].pending() == before + due
   }
 
   grep = @grep else return @give_to_merger(lane, role, line, seen)
