@@ -68,7 +68,7 @@ That prints each entry that has either text in any of its lines, once and with a
 
 A text has no special characters, and case matters. It's looked for within one line, as the log has it, so the time and label that are printed before the line aren't searched. One that's empty or has a line break is refused.
 
-An entry's lines are kept until one has a text or the next entry begins, so a trace is printed from its start even if its writer stalls before the text. **That takes as much memory as the entry has bytes,** and a log that shows one timestamp and then no more is all one entry.
+An entry's lines are kept until one has a text or the next entry begins, so a trace is printed from its start even if its writer stalls before the text. **That takes as much memory as the entry has bytes, or a few times that if it's printed or there's a window,** and a log that shows one timestamp and then no more is all one entry.
 
 ## Entries and quoted dates
 **A timestamp that's deeper in its line than the last entry's is only quoted, unless the line directly above has one just as deep.** Two such lines mean that the log has changed its layout, and the second begins an entry if its time is later than the last entry's.
@@ -131,7 +131,7 @@ Other contents are read from their start. So what was kept is printed again if:
 Each proof covers one step, and the calls that return. None rules out a panic: indexes, sums and a few conditions, such as that a file is long enough to take over, are checked at run time.
 
 ## What's only tested
-- **Rotation as a whole:** which files are compared, which takes over, when a successor is merged apart or set aside, when one is closed, and joining a line that truncation cuts. So it's tested, and not proved, that no entry is lost or repeated across rotations. Generated writes and rotations run on a simulated machine, with and without timestamps, and with each of the first opens and reads failing in turn. So do writes to three generations of a log at once, copies through links and in other folders, trims, crash loops, and a cut at every byte of a line. NOTES.md's open question and limits, and "Trimmed logs" above, give the cases where a line is still lost or repeated.
+- **Rotation as a whole:** which files are compared, which takes over, when a successor is merged apart or set aside, when one is closed, and joining a line that truncation cuts. So it's tested, and not proved, that no entry is lost or repeated across rotations. Generated writes and rotations run on a simulated machine, with and without timestamps, and with each of the first opens and reads failing in turn. So do writes to three generations of a log at once, copies through links and in other folders, trims, crash loops, and a cut at every byte of a line. NOTES.md's limits and "Trimmed logs" above give the cases where a line is still lost or repeated.
 - **The history:** reading `--since` and `--until`, finding rotated files, unpacking them, knowing a copy, joining an entry or a line across files, merging them, and naming those that can't be read. So it's tested, and not proved, that every entry in the window is printed once. Generated logs are cut at any byte, gzipped in one member or two, and compared with a plain merge. Generated rotations, with and without compression, run while the follower is suspended.
 - **`--grep` as a whole:** reading the option, searching rotated files, half lines, and ending a round during a long search. So it's tested, and not proved, that just the entries with a text are printed, and that the others make none late. Generated logs are compared with ones that hold only the wanted entries, and are followed through stalls and rotations.
 - **Timestamps:** finding and reading them, and how deep they are. Generated dates, fractions and offsets are read back in every built-in style.
@@ -141,4 +141,4 @@ Each proof covers one step, and the calls that return. None rules out a panic: i
 
 The scripts in test/ run the built program against a dozen concurrent writers, a large backlog with traces, a backlog in both a rotated file and its successor, a history of 200 files that's rotated while the output is stuck, and searches of huge entries and of a backlog.
 
-Measured by hand, a dozen files with 1 GB and 8 million entries merge in 5 seconds and 35 MB of memory. Ten minutes are found among 2.8 million lines in under a second and 13 MB, and a year of a dozen logs, in 4,400 gzip files with 7 million lines, is printed in 10 seconds and 46 MB. Thousands of files merge slowly, since the cost is entries times files, and an unfinished line is held in memory however long it grows.
+Measured by hand, a dozen files with 1 GB and 8 million entries merge in 5 seconds and 35 MB of memory, and are searched for a rare text in half that time and 13 MB. Searching a single entry of 300 MB takes from 300 MB to 1.2 GB. Ten minutes are found among 2.8 million lines in under a second and 13 MB, and a year of a dozen logs, in 4,400 gzip files with 7 million lines, is printed in 10 seconds and 46 MB. Thousands of files merge slowly, since the cost is entries times files, and an unfinished line is held in memory however long it grows.
