@@ -329,8 +329,14 @@ fn Follower.fill(edit self, lane: Size, now: MonotonicTime, goal: Goal) -> Fille
 
   loop {
     invariant differ_only_at(lane, (old @merger).lanes, @merger.lanes)
+
+    // A lane that's behind this one still has an entry to wait for.
     invariant (old @merger).lanes[lane].is_empty() or not @merger.lanes[lane].is_empty()
+
+    // The other logs have as much to read as their lanes were told.
     invariant every other, log in @logs { other == lane or identical(log, (old @logs)[other]) }
+
+    // Once the round has searched enough, the lanes that stopped for that stay filled.
     invariant @searched_bytes >= old @searched_bytes
 
     @merger.set_supply(lane, @supply(lane, now, goal))
