@@ -96,45 +96,57 @@ Other contents are read from their start. So what was kept is printed again if:
 - The log had been missing or empty for five minutes.
 
 ## What's proved
-**Merging** (src/merge.stet), for any lines and times that the merger is given. Here a rotated file and its successor count as two logs, once the successor has an entry:
-- A log's lines leave in the order they came, with none dropped or repeated.
-- An entry keeps the time that it was given. A continuation stays in its entry, unless that has been released, or has grown for 1 MiB or 10 seconds. It then begins a piece with the same time.
-- Only a complete entry is released. That's one that has another after it, or whose log has ended, or that hasn't grown for a tenth of the limit, or for the whole limit if half a line follows it.
-- An entry never overtakes a complete one that's next in another log and is earlier. Ties go by arrival, and then by log. Nothing is released while unread bytes could change what's next.
-- An entry is flagged late exactly when one with a later time was released before it.
-- While a live log has nothing to offer, nothing is released until some entry reaches the limit. Once every log has ended or has two entries waiting, nothing waits.
-- After an ordinary rotation, the successor is set aside until the old file's entries are out, and meanwhile it may be overtaken, isn't waited for and has no limit of its own. A round never ends with a file set aside, unless an earlier file of its log has an entry waiting or more is due.
+The program works in rounds. Each looks at the files, reads their new lines, leaves out what the window or `--grep` rules out, and queues the rest for merging, in one queue for each log. "The limit" is `--hold`.
+
+**Each proof covers one of those steps, for what that step is given.** That the steps add up to the right output is only tested. No proof rules out a panic or a loop that never ends.
+
+**Merging** (src/merge.stet). Here a rotated file and its successor count as two logs, once the successor has an entry:
+- A log's lines come out in the order they were queued, with none dropped or repeated.
+- An entry keeps its time. A continuation stays in its entry, unless that has already come out, or has grown for 1 MiB or 10 seconds. It then comes out separately, with the same time.
+- An entry comes out only once it seems complete: another follows it, its log has ended, or it hasn't grown for a tenth of the limit. If half a line follows it, that's the whole limit.
+- An entry never overtakes an earlier one that's complete and is next in another log. Ties go by arrival, and then by log. Nothing comes out while unread bytes could change what's next.
+- An entry is flagged late exactly when one with a later time came out before it.
+- While a live log has nothing queued, nothing comes out until some entry reaches the limit. Once every log has ended or has two entries queued, nothing waits.
+
+After a rotation, the successor may be set aside, so that the old file's entries go first. Meanwhile it may be overtaken, isn't waited for and has no limit. It's proved to stay aside only while an older file of its log has an entry queued, or another round is due at once (src/follower.stet). That it's set aside when it should be, which keeps a log in order across a rotation, is only tested.
 
 **The limit** (src/follower.stet, src/run.stet and src/alarm.stet):
-- A round of following leaves no log's next entry waiting past the limit, unless it says that more is due.
-- The alarm is given the moment when the next entry reaches the limit, and the wait that it works out ends by then. The sleeping itself, which begins with a pause of 5 ms, is only tested.
+- A round never leaves a log's next entry waiting past the limit, unless it asks for another round at once. It may keep asking, so this puts no bound on the delay while a backlog is read or searched.
+- The wait that's worked out between rounds ends by the time the next entry reaches the limit. The sleeping itself, which begins with a pause of 5 ms, is only tested.
 
-**Reading one file** (src/bookmark.stet, src/tail.stet and src/lines.stet). Those that speak of a file's bytes assume that it doesn't change during one look at it, and don't cover gzip files or a window's history:
-- Each look at a file notes all of its growth. Each read passes on the next bytes, once and in order, as whole lines. It holds back only an unfinished line, and drops only NULs at a line's start. One that fails doesn't move on.
-- The comparison never takes a file that has only grown for truncated. One that has shrunk, or changed in its first 16 KiB or the last 1 KiB that was read, always is when it's next compared. A change elsewhere isn't seen. That it's compared whenever its size or time changes is only tested, and so is knowing by its times that a restart wrote the same undated lines again.
-- A true copy passes the comparison with its original, unless one is empty, and a file that differs in those samples doesn't. A file that takes over goes on from the same byte, with the same half line.
+**Reading one file** (src/bookmark.stet, src/tail.stet and src/lines.stet). These assume that the file doesn't change during one look at it. They don't cover gzip files or, with a window, anything that a log held at the start:
+- Each look notes all of the file's growth. Each read passes on the next bytes, once and in order, as whole lines. It holds back only an unfinished line, and drops only NULs at a line's start. A read that fails skips nothing.
+- The check for truncation passes a file that has only grown. It catches one that has shrunk, or has changed in its first 16 KiB or in the last 1 KiB that was read, and misses a change elsewhere. That it's run whenever the file's size or time changes is only tested, and so is noticing that a restart wrote the same undated lines again.
+- The check for a copy passes a true copy, unless either file is empty. It rejects a file that differs in the first 16 KiB, or that reaches as far as the log has been read and differs in the last 1 KiB of that. **A different file can pass, and is then left out:** at the start, or if it's shorter than what has been read, only the first 16 KiB count.
+- When reading moves to a copy or a replacement, it goes on from the same byte, with the same half line.
 
-**From a file to the merger** (src/follower.stet and src/dating.stet):
-- Each log keeps its own lane in the merger, and a lane is removed only when it's empty. Without a window or `--grep`, a batch of lines is added to its lane whole and in order. Dividing one between a rotated file's lane and its successor's is only tested, and so is that a frame stays with its own file's entry.
-- A round of `--once` leaves no line waiting and no bytes counted as unread, unless it says that more is due. That count, which leaves out copies and files that have failed, is only tested.
-- A line that begins with a tab never begins an entry. Once a log has a timestamp, nor does one with two spaces, unless the log has been found to have right-aligned levels. That finding is only tested. A deeper timestamp right after such a frame never begins one either, and a quote doesn't change the log's time or layout. No time over 26 hours ahead is believed.
+**Entries** (src/dating.stet):
+- A line that begins with a tab never begins an entry. Once a log has a timestamp, nor does one that begins with two spaces, unless the log was found to have right-aligned levels.
+- Right after such a line, a timestamp that's found to be deeper than the log's own never begins an entry.
+- A continuation never changes the log's time or layout, and no time over 26 hours ahead is believed.
 
-**The window** (src/window.stet, src/sieve.stet and src/rotated.stet), for the times and lines that it's given:
-- A line that begins an entry with a time is kept exactly when that's at or after `--since` and before `--until`. A continuation is kept exactly when its entry was. One with no time is left out exactly when it's said to be old, and that's remembered for the warning.
-- Without `--grep`, the kept lines are added to their lane whole and in order. If there are none, the merger stays as it was. Collecting them is only tested. That a left-out entry makes no other late, or delays none, is otherwise only tested.
-- A window that's accepted isn't empty. A file counts as too old exactly when it's known to have been modified over 48 hours before `--since`.
+**Queuing** (src/follower.stet):
+- Each log has its own queue, which is removed only when it's empty.
+- Without `--grep`, the lines that are handed to a queue all go in, in order. Choosing between a rotated file's queue and its successor's is only tested, and so is that a frame stays with its own file's entry.
+- `--once` ends with nothing queued and no bytes counted as unread. That count, which leaves out copies and files that have failed, is only tested.
 
-**Searching** (src/grep.stet and src/follower.stet), for the lines that it's given, and where it's told that entries begin:
-- An entry counts as a match exactly from the first of its lines that has one of the texts. Until then its lines are held, and leave the merger as it was.
-- Then they're added to their lane once and in order, with no line of an earlier entry, and so is each later line. That the merger is told the entry's time and where it begins is only tested.
+**The window** (src/window.stet, src/sieve.stet and src/rotated.stet):
+- An entry with a time is kept exactly when that's at or after `--since` and before `--until`. A continuation is kept exactly when its entry was. That all the kept lines are then handed to the queue is only tested.
+- An entry with no time is left out exactly when it's said to have been there at the start, and that's remembered for the warning.
+- If no line is kept, nothing is queued. Beyond that, it's only tested that a left-out entry makes no other late and delays none.
+- A window that's accepted isn't empty. A rotated file counts as too old exactly when it's known to have been modified over 48 hours before `--since`.
 
-Each proof covers one step, and the calls that return. None rules out a panic: indexes, sums and a few conditions, such as that a file is long enough to take over, are checked at run time.
+**Searching** (src/grep.stet and src/follower.stet):
+- An entry matches exactly when one of its lines so far has one of the texts. Until then its lines are held, and nothing of it is queued.
+- Once it matches, its lines are queued once and in order, with no line of an earlier entry, and so is each later line. That it's queued as an entry of its own, with its time, is only tested.
+
+With a window, all that the logs held at the start, rotated or not, goes through an earlier search that's only tested. So it isn't proved that `--grep` with `--since` or `--until` misses none of that.
 
 ## What's only tested
-- **Rotation as a whole:** which files are compared, which takes over, when a successor is merged apart or set aside, when one is closed, and joining a line that truncation cuts. So it's tested, and not proved, that no entry is lost or repeated across rotations. Generated writes and rotations run on a simulated machine, with and without timestamps, and with each of the first opens and reads failing in turn. So do writes to three generations of a log at once, copies through links and in other folders, trims, crash loops, and a cut at every byte of a line. NOTES.md's limits and "Trimmed logs" above give the cases where a line is still lost or repeated.
+- **Rotation as a whole:** which files are compared, which takes over, when a successor is merged apart or set aside, when one is closed, and joining a line that truncation cuts. So it's tested, and not proved, that no entry is lost or repeated across rotations. Generated writes and rotations run on a simulated machine, with and without timestamps, and with each of the first opens and reads failing in turn. So do writes to three generations of a log at once, copies through links and in other folders, trims, crash loops, and a cut at every byte of a line. NOTES.md's limits, "Trimmed logs" above and REVIEWS.md give the known cases where a line is still lost or repeated.
 - **The history:** reading `--since` and `--until`, finding rotated files, unpacking them, knowing a copy, joining an entry or a line across files, merging them, and naming those that can't be read. So it's tested, and not proved, that every entry in the window is printed once. Generated logs are cut at any byte, gzipped in one member or two, and compared with a plain merge. Generated rotations, with and without compression, run while the follower is suspended.
-- **`--grep` as a whole:** reading the option, searching rotated files, half lines, and ending a round during a long search. So it's tested, and not proved, that just the entries with a text are printed, and that the others make none late. Generated logs are compared with ones that hold only the wanted entries, and are followed through stalls and rotations.
-- **Timestamps:** finding and reading them, and how deep they are. Generated dates, fractions and offsets are read back in every built-in style.
+- **`--grep` as a whole:** reading the option, searching a window's history, half lines, and ending a round during a long search. So it's tested, and not proved, that just the entries with a text are printed, and that the others make none late. Generated logs are compared with ones that hold only the wanted entries, and are followed through stalls and rotations.
+- **Timestamps:** finding and reading them, how deep they are, and whether a log's levels are right-aligned. Generated dates, fractions and offsets are read back in every built-in style.
 - **Waking on time:** on the simulated machine, generated entries come out within 20 ms of the limit.
 - **The loops that join the proved steps,** and telling the merger whether a log is live, in the middle of a line or ended.
 - **Finding files, naming the patterns that match none, knowing its own output, `--from-end`, signals and printing,** including the labels and the `LATE` mark. A generated backlog's whole output is compared with a plain merge.
