@@ -62,3 +62,86 @@ Each of these follows a rule or a limit that's been written down. Each was seen,
 9. **`| tee -a all.log` repeats itself without end,** if all.log matches and isn't empty (accepted).
 10. **One time that's hours ahead makes other logs' entries late.** This one has a warning.
 11. **`--grep` holds all of an entry that never ends.** That's the open question in NOTES.md.
+
+## 2027-01-07, at 1c394cd
+
+This looked where the review above didn't, and its bugs still stand, since no code has changed. Tried on the built program: 15 cases that wait out the five-minute timers, two dozen `--format` patterns, odd timestamps and values of `TZ`, a repeated hour across a rotation, links, renames, unpacking an archive, long half lines, a terminal, `nohup`, and a full or closed output. 1,500 random odd logs gave the same output with a window as without.
+
+Disk errors were injected into each open, read, stat and listing of three `--once` runs, and none gave a wrong output with exit 0. In 100 live runs with rotations and such errors, nothing was repeated, and the four that lost lines each reported the error. Permissions and network disks weren't tried.
+
+### Bugs
+The inputs use bash, `TZ=UTC`, an empty folder and `e` from above. There's no warning unless that's said.
+
+**1. `--offset` and `--zone` are ignored if the pattern also matches a link to the log.**
+
+    e 12 1 db > db.log; ln -s db.log current.log; e 11 1 api > api.log
+    inorder --once --offset db.log=-2h '*.log'
+
+It should print the `db` entry first, at 10:00, as it does for `api.log db.log`. It prints it second, at 12:00, as current.log, and exits with 0. The usual warning that no log has that name isn't given. With `--since '2025-03-04 10:00' --until '2025-03-04 10:10'` it prints nothing (rule 12). An option that names the link is ignored too, if the target's name sorts first, as with db.log pointing to db-20250304.log.
+
+**2. A progress meter at the end of one log stalls every log for minutes, with `--since` or `--grep`.** This is curl's meter after three hours, which is an unfinished line of 780 KB:
+
+    e 08 20000 step > job.log; e 09 1 step > api.log
+    for i in $(seq 10000); do printf '\r 12  100G   12 12.3G    0     0  1234k      0  5:01:22  0:00:10  0:01:12 1234k'; done >> job.log
+    inorder --since 2025-03-04 '*.log'
+
+The logs have 1.5 MB in all, so this should take the 2 seconds that it takes without the option (rule 6). The first line comes after 56 seconds, and api.log's entry after five and a half minutes. `--grep step` is as slow. `--until` takes under 0.1 seconds.
+
+**3. A web client can choose its own entry's time, and so hide it from a window.** An access log's third field is the user name that the client sent, even if it was refused.
+
+    echo '6.6.6.6 - t=1000000000 [04/Mar/2025:10:00:01 +0000] "GET /admin" 401' > web.log
+    inorder --once --since '2025-03-04 10:00' web.log
+
+It should print the entry, whose own time is 10:00:01 (rules 7 and 12). It prints nothing. Without the window, it shows the time as 2001-09-09. A name with tomorrow's time makes the other logs' new entries late, with a warning about `--zone`.
+
+**4. The first entry after a run of NULs is glued to an older one.** A power cut often leaves such a run in the middle of a log.
+
+    { e 08 1 before; head -c 300 /dev/zero; e 10 1 boot; } > a.log; e 09 1 other > b.log
+    inorder --once '*.log'
+
+It should print `before`, `other` and `boot`, since leading NULs are dropped (NOTES.md) and an entry is placed by its own time (rule 7). So it does with `--until 2025-03-05`. Here `boot` is a `+` line of the 08:00 entry, NULs and all, and comes ahead of `other`. `--grep boot` prints `before` too.
+
+**5. After a log is renamed, its next copytruncate repeats or loses lines.**
+
+    e 08 1 a > api.log; inorder '*.log*' & sleep 1
+    mv api.log pay.log; sleep 1; cp pay.log pay.log.1; : > pay.log
+
+It should print `a` once (rule 2). It prints the whole log again, as pay.log.1. With `'*.log'`, a line that's written just before that copy, while the follower is suspended, is never printed, though pay.log.1 has it (rule 1).
+
+**6. With `--since`, unpacking an archive prints all of it again.**
+
+    e 07 3 old | gzip > app.log.1.gz; e 09 1 new > app.log
+    inorder --since 2025-03-04 app.log & sleep 4
+    zcat app.log.1.gz > app.log.1
+
+Nothing more should be printed, since the file's first 16 KiB aren't new (NOTES.md, and rules 2 and 12). The three `old` entries come again, marked late. It's a race, but it happened in all seven tries, one of them with 100,000 entries. It didn't in six tries with `gunzip` on a small file.
+
+**7. With `--since`, a small rotated file is printed again if it gets a late line and is then compressed.**
+
+    e 08 2 a > app.log; inorder --since 2025-03-04 app.log & sleep 1
+    mv app.log app.log.1; e 09 1 b > app.log; sleep 310
+    e 10 1 late >> app.log.1; gzip app.log.1
+
+It should print each `a` once (rule 2), as it does if the wait is 3 seconds. It prints both again, marked late.
+
+**8. A trim repeats what was kept, if the log was replaced by the same bytes over five minutes before.** This is minor, since the log has to be quiet all that time.
+
+    { e 08 40 a; e 09 40 b; } > app.log; inorder app.log & sleep 1
+    cp app.log t; mv t app.log; sleep 312
+    tail -n 60 app.log > t; mv t app.log
+
+It should print 80 entries, as it does if the wait is 3 seconds, since none of README.md's exceptions for trimmed logs fits. It prints the last 60 again.
+
+### For the owner to decide
+Each of these follows a rule or a gap that's been written down. Each was seen, and gives no warning unless that's said.
+1. **A preallocated log's new entries are never printed,** once it has over 16 KiB of text and they're written over its NULs. The accepted limit says only that such a log may be printed again.
+2. **A service that's quiet for five minutes is dropped,** if its log has been deleted, or has been renamed and the new file has a line, such as "logfile turned over". What it writes next isn't printed.
+3. **With a window, worker-1 and worker-2 are taken for rotated files of a log named worker.** They get its label and not their own `--offset`, which does get a warning. worker-2's new entries aren't printed if it was quiet for five minutes before the start.
+4. **A window misses Kubernetes' rotated files,** such as 0.log.20250304-080000.
+5. **A window prints a backup twice,** if app.log.20250304 is a copy of the start of app.log.1.
+6. **A user name of four words hides a request.** `6.6.6.6 - Juan de la Cruz [04/Mar/2025:10:05:00 +0000] "GET /admin" 401` is a `+` line of the request before it, so a window that leaves that one out loses both.
+7. **Some numbers are misread as part of the time.** `10:00:00-12-INFO` and `10:00:00,123-1230-INFO` are taken to have offsets, and `Tue Mar  4 10:00:00 12345` is in the year 1234. A `--format` with `%Z` is accepted, but finds no time in a line with `CET`.
+8. **`2>&1 | tee all.log` repeats itself without end,** if all.log matches and a warning comes first. README.md's examples don't include that.
+9. **`--once` doesn't look for the copy** of a large log that's copytruncated while the output is blocked. It printed 8,226 of a million entries, said that it couldn't read the rest, and exited with 1.
+10. **An undated log is printed again** if its link is pointed elsewhere for over five minutes, and then back. NOTES.md says that closed files are recognized if they come back, but also that undated contents never make a copy.
+11. **A line that copytruncate cuts is torn** if its rest comes over five minutes later. Its first half is quoted on standard error.
