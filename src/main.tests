@@ -2909,3 +2909,32 @@ test "an entry without the text doesn't put a log's rotated files out of order" 
     },
   )
 }
+
+fn nuls(count: Int) -> Text { "\0".repeat(count) }
+
+test "two logs that begin with NULs are both printed" with scenarios {
+  one = "2025-03-04 10:00:01 INFO one is up\n2025-03-04 10:00:03 ERROR one failed\n"
+  two = "2025-03-04 10:00:02 INFO two is up\n"
+  expect_merged([("app.log", nuls(17_000) + one), ("app-2.log", nuls(17_000) + two)], """
+    2025-03-04 10:00:01.000      app.log   | 2025-03-04 10:00:01 INFO one is up
+    2025-03-04 10:00:02.000      app-2.log | 2025-03-04 10:00:02 INFO two is up
+    2025-03-04 10:00:03.000      app.log   | 2025-03-04 10:00:03 ERROR one failed
+
+    """)
+}
+
+test "unseen lines are recovered from the copy of a log that begins with NULs" with scenarios {
+  first = entry(1, "{"x".repeat(17_000)} first")
+  with_history([("a.log", nuls(first.size) + entry(2, "seen")), ("a.log.1", first)], () => {
+    process = start_command(each("a.log*", "{since_ten} a.log"))
+    wait(3s)
+    main_host().pause(1s)
+    append("a.log", entry(3, "unseen"))
+    size = contents("a.log").size
+    copy_and_truncate("a.log")
+    overwrite("a.log", entry(4, "next"), at: size)
+    wait(5s)
+    expect story(process) == "first seen unseen next" and process.stderr() == ""
+    process.signal(:kill)
+  })
+}
