@@ -1052,6 +1052,25 @@ test "however two logs are written and rotated, each line comes out once and in 
   })
 }
 
+fn nuls(count: Int) -> Text { "\0".repeat(count) }
+
+// How many NULs a file begins with. Past the first two, they outlast a sample and then a chunk.
+table Hole | size: Int {
+  no_hole  | 0
+  small    | 100
+  large    | 17_000
+  huge     | 70_000
+}
+
+// A service's a.log. Unless that's in append mode, it goes on at its own offset after a truncation.
+data Output { offset: Int? }
+
+fn Output.write(edit self, text: Str) {
+  at = @offset else return append("a.log", text)
+  on_disk(() => io.open_to_write("a.log").write_at(at, text))
+  @offset = at + text.size
+}
+
 // What becomes of the last copy when the next is made.
 type OldCopy = kept | shifted | overwritten | deleted
 
@@ -1066,12 +1085,13 @@ test "however a log is copied and truncated, each line comes out once and in ord
   is_dated: Bool,
   is_large: Bool,
   has_window: Bool,
+  first_hole: Hole?,  // none in append mode
 ) with scenarios {
   // A large line is longer than the samples that are compared, and a few fill a chunk.
   padding = if is_large { "x".repeat(24_000) } else { "" }
   pattern = if matches_copies { "a.log*" } else { "a.log" }
   following(if has_window { "{since_ten} {pattern}" } else { pattern }, process => {
-    var words = List<Text>(), unflushed = ""
+    var words = List<Text>(), unflushed = "", output = Output { offset: first_hole?.size }
     for number, generation in generations {
       for count in 0..=generation.seen + generation.unseen {
         word = "w{words.size}"
@@ -1079,7 +1099,7 @@ test "however a log is copied and truncated, each line comes out once and in ord
           + if is_dated { entry(1, "{word}{padding} {word}") } else { "{word}{padding} {word}\n" }
         is_cut = generation.ends_mid_line and count == generation.seen + generation.unseen
         flushed = text.size - if is_cut { 2 } else { 0 }
-        append("a.log", text[..flushed])
+        output.write(text[..flushed])
         unflushed = text[flushed..]
         words.push(word)
         if count == generation.seen {
@@ -1103,7 +1123,7 @@ test "however a log is copied and truncated, each line comes out once and in ord
 
     // The rest of a line could repeat an earlier generation's start, and so be a copy until it
     // grows.
-    append("a.log", unflushed + entry(1, "end"))
+    output.write(unflushed + entry(1, "end"))
     wait(5s)
     expect story(process) == (words + ["end"]).join(" ")
     expect process.stdout().lines().all(line => line.contains(" a.log "))
@@ -1616,9 +1636,11 @@ type Trims = List<Trim> where it.size <= 3
 test "however a log is trimmed, each line comes out once and in order" (
   trims: Trims,
   matches_backup: Bool,
+  hole: Hole,
 ) with scenarios {
   pattern = if matches_backup { "a.log*" } else { "a.log" }
   following(pattern, process => {
+    append("a.log", nuls(hole.size))
     var written = "", flushed = 0, next = 0
     for number, trim in trims {
       written.add(numbered(next, next + 200))
@@ -2197,7 +2219,9 @@ fn rotate(method: Method, plain: Int) {
 
 test "rotations while the history is being read lose and repeat nothing" with scenarios {
   (method, plain, times) = (each(Method.all), each(0, 1), each(1, 2))
-  with_history(three_generations() + [("z.log", ""), ("z.log.1", "")], () => {
+  hole = nuls(each(Hole.all).size)
+  files = three_generations().map(((name, text)) => (name, hole + text))
+  with_history(files + [("z.log", ""), ("z.log.1", "")], () => {
     process = start_stalled("--once {since_ten} a.log* z.log", "z.log.1", () => {
       for _ in 0..times {
         rotate(method, plain)
@@ -2212,10 +2236,10 @@ test "rotations while the history is being read lose and repeat nothing" with sc
 
 test "lines that a truncation takes from the history are reported" with scenarios {
   has_copy = each(true, false)
-  text = entry(1, "copied") + entry(2, "lost")
-  with_history([("a.log", text), ("z.log", ""), ("z.log.1", "")], () => {
+  copied = nuls(each(Hole.all).size) + entry(1, "copied")
+  with_history([("a.log", copied + entry(2, "lost")), ("z.log", ""), ("z.log.1", "")], () => {
     process = start_stalled("--once {since_ten} *.log", "z.log.1", () => {
-      if has_copy { write_file("a.log.1", entry(1, "copied")) }
+      if has_copy { write_file("a.log.1", copied) }
       overwrite("a.log", entry(3, "new").repeat(3))
     })
 
@@ -2300,8 +2324,9 @@ test "however a log is rotated and compressed after the start, each line comes o
   turns: Turns,
   matches_rotated: Bool,
   lingers: Bool,
+  first_hole: Hole?,
 ) with scenarios {
-  expect_each_line_once(turns, matches_rotated, lingers)
+  expect_each_line_once(turns, matches_rotated, lingers, first_hole)
 }
 
 test "a file that's truncated and then renamed keeps its place among unseen ones" with scenarios {
@@ -2322,8 +2347,15 @@ test "a rotated file with only half a line isn't read again" with scenarios {
 }
 
 // The follower is suspended until a turn is seen.
-fn expect_each_line_once(turns: [Turn], matches_rotated: Bool, lingers: Bool) {
-  with_history(three_generations(), () => {
+fn expect_each_line_once(
+  turns: [Turn],
+  matches_rotated: Bool,
+  lingers: Bool,
+  first_hole: Hole? = none,  // none in append mode
+) {
+  files = three_generations().map(((name, text)) => (name, nuls(first_hole?.size else 0) + text))
+  with_history(files, () => {
+    var output = Output { offset: first_hole.map(_ => contents("a.log").size) }
     process = start_command("{since_ten} {if matches_rotated { "a.log*" } else { "a.log" }}")
     var words: List<Text> = ["two", "one", "own"], unflushed = ""
     wait(1s)
@@ -2336,7 +2368,7 @@ fn expect_each_line_once(turns: [Turn], matches_rotated: Bool, lingers: Bool) {
         // After five quiet minutes a truncated file is closed, and its half line is only quoted.
         is_cut = turn.cuts_line and turn.method is :by_copy and count == turn.lines and not lingers
         flushed = text.size - if is_cut { word.size + 1 } else { 0 }
-        append("a.log", text[..flushed])
+        output.write(text[..flushed])
         unflushed = text[flushed..]
         words.push(word)
       }
@@ -2348,7 +2380,7 @@ fn expect_each_line_once(turns: [Turn], matches_rotated: Bool, lingers: Bool) {
       }
     }
 
-    append("a.log", unflushed + entry(99, "end"))
+    output.write(unflushed + entry(99, "end"))
     wait(10s)
     expect story(process) == (words + ["end"]).join(" ") and process.stderr() == ""
     expect process.stdout().lines().all(line => line.contains(" a.log | "))
@@ -2443,12 +2475,13 @@ type Shelf = List<Stored> where it.size <= 12
 test "a window is a plain merge of its entries, whichever files are compressed" (
   shelf: Shelf,
   storage: [Storage; 8],
+  holes: [Hole; 8],
   since: Second,
   length: Second,
 ) with scenarios {
   // Each log has four files, oldest first.
-  var texts = List<Text>(), queues = List.filled(8, List<(Int, List<Text>)>())
-  texts.grow_to(8, "")
+  var texts = holes.map(hole => nuls(hole.size))
+  var queues = List.filled(8, List<(Int, List<Text>)>())
   for number, stored in shelf {
     at = 4 * Int(stored.service) + 3 - stored.age
     lines = [entry(stored.second, "{number}")] + List.filled(stored.frames, "\tat {number}\n")
@@ -2910,8 +2943,6 @@ test "an entry without the text doesn't put a log's rotated files out of order" 
   )
 }
 
-fn nuls(count: Int) -> Text { "\0".repeat(count) }
-
 test "two logs that begin with NULs are both printed" with scenarios {
   one = "2025-03-04 10:00:01 INFO one is up\n2025-03-04 10:00:03 ERROR one failed\n"
   two = "2025-03-04 10:00:02 INFO two is up\n"
@@ -2936,5 +2967,99 @@ test "unseen lines are recovered from the copy of a log that begins with NULs" w
     wait(5s)
     expect story(process) == "first seen unseen next" and process.stderr() == ""
     process.signal(:kill)
+  })
+}
+
+// The first two are named like copies of a.log.
+const alike_names = ["a-2.log", "a.log.bak", "a.log"]
+
+// Each file has the first few of one of two services' lines.
+data Alike { service: Service, lines: Lines }
+
+fn Alike.text(self) -> Text {
+  List.filled_by(@lines, at => entry(at, "{@service.name}{at}")).join("")
+}
+
+test "NULs before their lines don't change which files are printed" (
+  files: [Alike; 3],
+  hole: Hole,
+  has_window: Bool,
+) with scenarios {
+  arguments = "--once * {if has_window { since_ten } else { "" }}"
+  scenarios.run(main, autostart: false, () => {
+    for at, file in files { write_file(alike_names[at], file.text()) }
+    usual = run_command(arguments)
+    for at, file in files { write_file(alike_names[at], nuls(hole.size) + file.text()) }
+    expect run_command(arguments) == usual
+  })
+}
+
+// What a log holds in turn, where that takes some judging.
+const successions: List<List<Text>> = [
+  ["1578304801 a1\n", "1578304801 a1\n", "1578304801 a1\n1578304802 a2\n"],
+  ["1578304801 first\n", "1578304801 fi", "nal\n"],
+  ["1578304801 fi", "rst\n", "1578304801 final\n"],
+  ["1578304801 started\n", "panic: no db\n", "", "panic: no db\n"],
+  ["15783", "1600000000 first\n", "1578304802 sec", "", "ond\n"],
+]
+
+test "NULs before a log's lines don't change what's printed when it's rewritten" with scenarios {
+  (texts, how, hole) = (each(successions), each(Swap.all), each(Hole.small, :large, :huge))
+  scenarios.run(main, autostart: false, () => {
+    var printed = List<Text>()
+    for size in [0, hole.size] {
+      write_file("a.log", "")
+      process = start_command("a.log")
+      for text in texts {
+        swap_in(nuls(size) + text, how)
+        wait(3s)
+      }
+
+      printed.push(process.stdout() + process.stderr())
+      process.signal(:kill)
+    }
+
+    expect printed[1] == printed[0]
+  })
+}
+
+test "a copy repeats nothing, even if it's seen while it has only some of the NULs" with scenarios {
+  hole = each(Hole.small, :large, :huge)
+  following("{each("", since_ten)} a.log*", process => {
+    text = nuls(hole.size) + entry(1, "a1")
+    append("a.log", text)
+    for part in [text[..hole.size / 2], text[hole.size / 2..hole.size], text[hole.size..]] {
+      wait(3s)
+      append("a.log.1", part)
+    }
+
+    overwrite("a.log", entry(2, "a2"), at: text.size)
+    wait(3s)
+    expect story(process) == "a1 a2"
+  })
+}
+
+test "a rotated file with only NULs doesn't hide that an older one is a copy" with scenarios {
+  files: List<(Text, Text)> = [
+    ("a.log.3", entry(1, "one")),
+    ("a.log.2", nuls(each(Hole.all).size)),
+    ("a.log.1", entry(1, "one")),
+    ("a.log", entry(2, "own")),
+  ]
+
+  with_history(files, () => {
+    expect last_words(run_command("--once {since_ten} a.log").stdout) == "one own"
+  })
+}
+
+test "lines that are written over a log's NULs are printed" with scenarios {
+  hole = each(Hole.small, :large, :huge)
+  following("a.log", process => {
+    append("a.log", nuls(hole.size))
+    wait(1s)
+    var output = Output { offset: each(0, hole.size - 5) }
+    output.write(entry(1, "a1"))
+    wait(3s)
+    expect story(process) == "a1"
   })
 }

@@ -31,3 +31,17 @@ test "a file that's refilled after it was refreshed isn't read from the middle" 
   writer.write_at(0, "something else\n")
   expect tail.read() fails bookmark.Truncated {}
 }
+
+test "lines that have turned to NULs since the refresh aren't passed over" {
+  now = MonotonicTime.distant_past()
+  hole = each(0, 100, 17_000, 70_000)
+  writer = io.open_to_write("a.log")
+  writer.write_at(hole, "one\n")
+  var tail = Tail(Source.open("a.log"), now)
+  tail.set_standing(:original)
+  tail.refresh(now)
+
+  writer.resize(0)
+  writer.write_at(hole + 4, "two\n")
+  expect tail.read() fails bookmark.Truncated {}
+}
