@@ -19,6 +19,7 @@
 13. An entry that's left out, by the window or by `--grep`, never makes another late, or delays it past the limit.
 14. A rotated file that's needed and can't be read is never passed over in silence.
 15. Of the entries that would be printed without `--grep`, each that has the text is printed with all of its lines, and no line of one that hasn't.
+16. No entry is lost or printed twice because a log or its copy begins with NULs.
 
 Rules 7 and 8 rest on a guess where a line can't show whose its timestamp is. README.md gives the limits of that guess. The owner has accepted those, and the limits at the end of this page.
 
@@ -47,6 +48,7 @@ Files:
 - A rotated file is waited for until the limit has passed since its successor's first entry. If it's written to after that entry, it's waited for until it's closed.
 - A file that no longer matches is closed after five quiet minutes, provided that it's deleted or its successor has been written to. The last 256 that were closed are recognized if they come back.
 - A file is a copy, and isn't printed, while its bytes repeat those of a log that it's named after, as app.log.1 and app-2.log are after app.log. A link has its target's name too. Unless the log has timestamps, both have to be in one folder. Once it differs, it's printed from its start. Only its first 16 KiB and one later sample are compared. While the log can't be looked at, its copy waits. If the log has never been read, the copy is a log of its own.
+- A file's first 16 KiB, here and in README.md, count from the end of any NULs that it begins with. A copy has just as many NULs as its log, and a file that has nothing else counts as empty. They take time to read, but no memory.
 - A log with timestamps that's replaced by the same bytes and more carries on where it was. So does one that's trimmed, by the rule in README.md, and its old file is still followed. One that's edited in any other way is read as new. While the replacement only repeats an earlier file of the log, nothing of it is printed, and the old file is still followed.
 - Earlier contents with no timestamp at all never make their replacement, under the log's own name, count as a copy. So each restart of a crash loop is shown, and so is an editor's save of such contents. If a dated log is emptied and refilled with just the same lines between two looks, only its file's times show that: `touch` isn't taken for it, but `touch -m` is. If it's refilled with those and more, it seems to have only grown. A quoted date counts as a timestamp here. Contents that are only half a line are still carried on from.
 - After a truncation, unread lines are recovered from a copy beside the log or the file that it links to, whether or not a pattern matches it. If there's none, or it ends too soon, the bytes known to be lost are reported. If the disk fails meanwhile, that's reported and tried again.

@@ -115,9 +115,9 @@ After a rotation, the successor may be set aside, so that the old file's entries
 - The wait that's worked out between rounds ends by the time the next entry reaches the limit. The sleeping itself, which begins with a pause of 5 ms, is only tested.
 
 **Reading one file** (src/bookmark.stet, src/tail.stet and src/lines.stet). These assume that the file doesn't change during one look at it. They don't cover gzip files or, with a window, anything that a log held at the start:
-- Each look notes all of the file's growth. Each read passes on the next bytes, once and in order, as whole lines. It holds back only an unfinished line, and drops only NULs at a line's start. A read that fails skips nothing.
-- The check for truncation passes a file that has only grown. It catches one that has shrunk, or has changed in its first 16 KiB or in the last 1 KiB that was read, and misses a change elsewhere. That it's run whenever the file's size or time changes is only tested, and so is noticing that a restart wrote the same undated lines again.
-- The check for a copy passes a true copy, unless either file is empty. It rejects a file that differs in the first 16 KiB, or that reaches as far as the log has been read and differs in the last 1 KiB of that. **A different file can pass, and is then left out:** at the start, or if it's shorter than what has been read, only the first 16 KiB count.
+- Each look notes all of the file's growth, and passes over only the NULs that it begins with. Each read passes on the next bytes, once and in order, as whole lines. It holds back only an unfinished line, and drops only NULs at a line's start. A read that fails skips nothing.
+- The check for truncation passes a file that has only grown. It catches one that has shrunk, or has changed in its first 16 KiB, in the first 16 KiB after any NULs that it begins with, or in the last 1 KiB that was read, and may miss a change elsewhere. That it's run whenever the file's size or time changes is only tested, and so is noticing that a restart wrote the same undated lines again.
+- The check for a copy passes a true copy, unless either file is empty or has only NULs. It rejects a file that begins with another number of NULs, that differs in the 16 KiB after those, or that reaches as far as the log has been read and differs in the last 1 KiB of that. **A different file can pass, and is then left out:** at the start, or if it's shorter than what has been read, only the NULs and those 16 KiB count.
 - When reading moves to a copy or a replacement, it goes on from the same byte, with the same half line.
 
 **Entries** (src/dating.stet):
@@ -143,7 +143,7 @@ After a rotation, the successor may be set aside, so that the old file's entries
 With a window, all that the logs held at the start, rotated or not, goes through an earlier search that's only tested. So it isn't proved that `--grep` with `--since` or `--until` misses none of that.
 
 ## What's only tested
-- **Rotation as a whole:** which files are compared, which takes over, when a successor is merged apart or set aside, when one is closed, and joining a line that truncation cuts. So it's tested, and not proved, that no entry is lost or repeated across rotations. Generated writes and rotations run on a simulated machine, with and without timestamps, and with each of the first opens and reads failing in turn. So do writes to three generations of a log at once, copies through links and in other folders, trims, crash loops, and a cut at every byte of a line. NOTES.md's limits, "Trimmed logs" above and REVIEWS.md give the known cases where a line is still lost or repeated.
+- **Rotation as a whole:** which files are compared, which takes over, when a successor is merged apart or set aside, when one is closed, and joining a line that truncation cuts. So it's tested, and not proved, that no entry is lost or repeated across rotations. Generated writes and rotations run on a simulated machine, with and without timestamps, in append mode and not, and with each of the first opens and reads failing in turn. So do writes to three generations of a log at once, copies through links and in other folders, trims, crash loops, and a cut at every byte of a line. NOTES.md's limits, "Trimmed logs" above and REVIEWS.md give the known cases where a line is still lost or repeated.
 - **The history:** reading `--since` and `--until`, finding rotated files, unpacking them, knowing a copy, joining an entry or a line across files, merging them, and naming those that can't be read. So it's tested, and not proved, that every entry in the window is printed once. Generated logs are cut at any byte, gzipped in one member or two, and compared with a plain merge. Generated rotations, with and without compression, run while the follower is suspended.
 - **`--grep` as a whole:** reading the option, searching a window's history, half lines, and ending a round during a long search. So it's tested, and not proved, that just the entries with a text are printed, and that the others make none late. Generated logs are compared with ones that hold only the wanted entries, and are followed through stalls and rotations.
 - **Timestamps:** finding and reading them, how deep they are, and whether a log's levels are right-aligned. Generated dates, fractions and offsets are read back in every built-in style.
@@ -151,6 +151,6 @@ With a window, all that the logs held at the start, rotated or not, goes through
 - **The loops that join the proved steps,** and telling the merger whether a log is live, in the middle of a line or ended.
 - **Finding files, naming the patterns that match none, knowing its own output, `--from-end`, signals and printing,** including the labels and the `LATE` mark. A generated backlog's whole output is compared with a plain merge.
 
-The scripts in test/ run the built program against a dozen concurrent writers, a large backlog with traces, a backlog in both a rotated file and its successor, a history of 200 files that's rotated while the output is stuck, and searches of huge entries and of a backlog.
+The scripts in test/ run the built program against a dozen concurrent writers, a large backlog with traces, a backlog in both a rotated file and its successor, a history of 200 files that's rotated while the output is stuck, searches of huge entries and of a backlog, and logs that begin with up to 1 GiB of NULs.
 
 Measured by hand, a dozen files with 1 GB and 8 million entries merge in 5 seconds and 35 MB of memory, and are searched for a rare text in half that time and 13 MB. Searching a single entry of 300 MB takes from 300 MB to 1.2 GB. Ten minutes are found among 2.8 million lines in under a second and 13 MB, and a year of a dozen logs, in 4,400 gzip files with 7 million lines, is printed in 10 seconds and 46 MB. Thousands of files merge slowly, since the cost is entries times files, and an unfinished line is held in memory however long it grows.

@@ -4,7 +4,8 @@ import crc
 import file_details
 import gzip
 import io
-import ./bookmark { head_bytes, recent_bytes }
+import ./bookmark { recent_bytes }
+import ./head { Head, head_bytes, hole_in }
 import ./patterns { to_path }
 import ./rotated { packing_of }
 import ./tail { FileId, id_of, may_pass }
@@ -101,7 +102,12 @@ pub fn Archive.read(self, edit cursor: Cursor, most: Size = chunk_bytes) -> List
 
 // Returns this many bytes, or fewer if the contents end or are damaged first.
 pub fn Archive.peek(self, start: Int, size: Size) -> List<u8> {
-  var bytes = List<u8>(), cursor = Cursor(start)
+  var cursor = Cursor(start)
+  @read_up_to(edit cursor, size)
+}
+
+fn Archive.read_up_to(self, edit cursor: Cursor, size: Size) -> List<u8> {
+  var bytes = List<u8>()
   while bytes.size < size {
     more = @read(edit cursor, size - bytes.size) catch Unreadable { trouble: :damaged, .. } { [] }
     if more.is_empty() { break }
@@ -112,9 +118,20 @@ pub fn Archive.peek(self, start: Int, size: Size) -> List<u8> {
 }
 
 // As much as a Bookmark keeps.
-pub fn Archive.head(self) -> List<u8> { @peek(0, head_bytes) }
+pub fn Archive.head(self) -> Head {
+  var cursor = Cursor(), hole = 0
+  loop {
+    bytes = @read_up_to(edit cursor, head_bytes)
+    nuls = hole_in(bytes)
+    hole += nuls
+    if bytes.size < head_bytes { return Head { hole, text: bytes[nuls..] } }
+    if nuls < head_bytes {
+      return Head { hole, text: bytes[nuls..] + @read_up_to(edit cursor, nuls) }
+    }
+  }
+}
 
-// Returns how many bytes can be read, and what's wrong with the rest.
+// Returns how many bytes can be read, counting the hole, and what's wrong with the rest.
 pub fn Archive.measure(self) -> (Int, Text?) {
   var cursor = Cursor()
   loop {

@@ -4,9 +4,9 @@ import io
 import tasks
 import ./archive { Archive, Unreadable }
 import ./bookmark { Truncated }
-import ./contents
 import ./dating { Dater }
 import ./grep { Candidate }
+import ./head { Head }
 import ./lines { is_whole }
 import ./names { Name }
 import ./replay { Replay }
@@ -140,7 +140,7 @@ fn FollowedLog.stands_alone(self, at: Size) -> Bool {
   previous.bookmark.position > 0
     and not previous.was_truncated
     and @split_point_for(at) == at
-    and @dater.first_entry_in(tail.bookmark.head, Clock.now()) == 0
+    and @dater.first_entry_in(tail.bookmark.head.text, Clock.now()) == 0
 }
 
 pub fn FollowedLog.read(edit self, edit warnings: Warnings) -> Batch? {
@@ -205,7 +205,7 @@ pub fn FollowedLog.carry_on_in(
   at: Size,
   take archive: Archive,
   size: Int,
-  head: [u8],
+  head: Head,
   now: MonotonicTime,
   edit warnings: Warnings,
 ) {
@@ -249,16 +249,13 @@ pub fn FollowedLog.refresh_tail(
 // Whether a file was emptied between two looks, and given the same lines again. With a timestamp
 // among them they're only a copy.
 fn FollowedLog.has_restarted(self, tail: Tail) -> Bool {
-  source = tail.source else return false
+  contents = tail.contents() else return false
   if not (tail.seems_rewritten and tail.is_original() and @dater.is_dated()) { return false }
-  size = tail.bookmark.size
   if not tail.bookmark.has_whole_line() { return false }
-  if contents.find_line(source.file, size, line => @dater.sees_timestamp(line)) is not none {
-    return false
-  }
+  if contents.find_line(line => @dater.sees_timestamp(line)) is not none { return false }
 
   _ = tasks.sleep(append_time)
-  source.file.size() == size
+  contents.file.size() == tail.bookmark.file_size()
 }
 
 // Removes the files that their writers seem to be done with, so that their space can be freed.

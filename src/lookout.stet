@@ -2,6 +2,7 @@
 // than once, or copied, truncated and compressed, while its history is read or the output is stuck.
 import io
 import ./archive { Archive, Sample, max_tries, unreadable }
+import ./head { Head }
 import ./log { FollowedLog, has_successor }
 import ./names { is_named_like_copy }
 import ./patterns { Match, folder_of, name_of, to_path }
@@ -16,7 +17,7 @@ const settling_time = 2s
 data Mark { log_path: Text, id: FileId?, head: Sample }
 
 // A gzip file, which is compared with the tails once they've been refreshed.
-data Arrival { log_path: Text, archive: Archive, head: List<u8>, opened: MonotonicTime }
+data Arrival { log_path: Text, archive: Archive, head: Head, opened: MonotonicTime }
 
 // A change may leave a folder's time as it was, so each is followed by a second look.
 data Watch { folders: List<io.Stat?> = [], look_again: MonotonicTime? = none }
@@ -42,8 +43,10 @@ pub fn Lookout.begin(edit self) { @is_watching = true }
 pub fn Lookout.is_done_with(self, stat: io.Stat) -> Bool { @done.has(stat) }
 pub fn Lookout.note_file(edit self, stat: io.Stat) { @done.add(stat) }
 
-pub fn Lookout.note_contents(edit self, log_path: Str, id: FileId?, head: [u8]) {
-  if not head.is_empty() { @marks.push(Mark { log_path, id, head: Sample.of(head) }) }
+pub fn Lookout.note_contents(edit self, log_path: Str, id: FileId?, head: Head) {
+  if not head.is_empty() {
+    @marks.push(Mark { log_path, id, head: Sample.of(head.text, head.hole) })
+  }
 }
 
 // Opens the rotated files that are new, and returns whether there were any. If so, the tails have
@@ -181,11 +184,11 @@ pub fn Lookout.open_packed_log(
 }
 
 // A file that has only grown is still the same one.
-fn Lookout.has_mark(self, log_path: Str, archive: Archive, head: [u8]) -> Bool {
+fn Lookout.has_mark(self, log_path: Str, archive: Archive, head: Head) -> Bool {
   @marks.any(mark => {
     is_kin(log_path, mark.log_path)
-      and (mark.head.size == head.size or mark.id == archive.id())
-      and mark.head == Sample.of(head.first_items(mark.head.size))
+      and (mark.head.size == head.text.size or mark.id == archive.id())
+      and mark.head == Sample.of(head.text.first_items(mark.head.size), head.hole)
   })
 }
 
@@ -238,7 +241,8 @@ fn Lookout.place(
     return
   }
 
-  (size, damage) = archive.measure()
+  (file_size, damage) = archive.measure()
+  size = file_size - head.hole
   if damage is some(message) {
     if @is_watching and not @is_settled(stat, now) { return @look_again(log_path, now) }
     warnings.failure(message)
@@ -262,7 +266,7 @@ fn Lookout.is_settled(edit self, stat: io.Stat, now: MonotonicTime) -> Bool {
 }
 
 // Returns the tail whose own file still has these contents.
-fn find_open(logs: [FollowedLog], log_path: Str, head: [u8]) -> (Size, Size)? {
+fn find_open(logs: [FollowedLog], log_path: Str, head: Head) -> (Size, Size)? {
   if head.is_empty() { return none }
   for lane, log in logs {
     if not is_kin(log_path, log.name.path) { continue }
@@ -279,17 +283,16 @@ fn find_truncated(
   logs: [FollowedLog],
   log_path: Str,
   archive: Archive,
-  head: [u8],
+  head: Head,
 ) -> (Size, Size)? {
   for lane, log in reverse logs {
     if not is_kin(log_path, log.name.path) { continue }
     for at, tail in reverse log.tails {
       known = tail.bookmark
-      if tail.source is not none or head.is_empty() or known.size == 0 { continue }
-      if not (known.head.starts_with(head) or head.starts_with(known.head)) { continue }
+      if tail.source is not none or not known.head.agrees_with(head) { continue }
 
       // The copy may end before what was read last.
-      recent = archive.peek(known.position - known.recent.size, known.recent.size)
+      recent = archive.peek(known.offset_of(known.position) - known.recent.size, known.recent.size)
       if known.recent.starts_with(recent) { return (lane, at) }
     }
   }

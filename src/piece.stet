@@ -1,5 +1,6 @@
 // A log's history is a row of pieces, one for each of its files, from the oldest to the log itself.
 import ./archive { Archive, Cursor, Sample, Unreadable, chunk_bytes, max_tries }
+import ./head { Head, without_hole }
 import ./lines { LineBuffer }
 import ./names { Name }
 import ./rotated
@@ -7,7 +8,6 @@ import ./tail { FileId }
 import ./warnings { Warnings }
 
 const first_look_bytes = 256
-const nul = ascii_set("\0")
 
 pub data Place { piece: Size, offset: Int }
 
@@ -15,10 +15,10 @@ pub type Piece {
   log: Name,
   archive: Archive?,  // none if it was skipped, couldn't be opened or is no longer needed
   end: Int?,          // which for gzip isn't known until it's been read
-  head: List<u8>,     // kept only of a file that may have grown since it was copied
+  head: Head,         // kept only of a file that may have grown since it was copied
 }
 
-pub fn Piece.new(log: Name, take archive: Archive?, head: [u8] = []) -> Piece {
+pub fn Piece.new(log: Name, take archive: Archive?, head: Head = Head {}) -> Piece {
   end = if archive is some(open) and not open.is_packed { open.stat.size } else { none }
   Piece { log, archive, end, head }
 }
@@ -26,14 +26,25 @@ pub fn Piece.new(log: Name, take archive: Archive?, head: [u8] = []) -> Piece {
 pub fn Piece.id(self) -> FileId? { @archive?.id() }
 pub fn Piece.is_gap(self) -> Bool { @archive is none }
 
+// Whether it has nothing, or only a hole.
 pub fn Piece.is_empty(edit self) -> Bool {
+  if @is_gap() { return false }
   var cursor = Cursor()
-  not @is_gap() and (@read(edit cursor, 1).is_empty() catch _ { false })
+  loop {
+    chunk = @read(edit cursor, look_ahead(cursor)) catch _ { return false }
+    if without_hole(chunk).size > 0 { return false }
+    if chunk.is_empty() { return true }
+  }
+}
+
+// Nearly every question about a file is settled at once, so the first chunk is small.
+fn look_ahead(cursor: Cursor) -> Int {
+  if cursor.position == 0 { first_look_bytes } else { Int.max_value() }
 }
 
 // If this fails, so will its survey, which reports that.
-pub fn Piece.first_bytes(self) -> List<u8> {
-  (@archive?.head() catch _ { none }) else []
+pub fn Piece.first_bytes(self) -> Head {
+  (@archive?.head() catch _ { none }) else Head {}
 }
 
 pub fn Piece.close(edit self) { @archive = none }
@@ -96,9 +107,7 @@ fn Piece.is_copied_in(self, candidate: Archive, lost: Archive) -> Bool {
 pub fn Piece.is_copy_of(edit self, edit newer: Piece, edit warnings: Warnings) -> Bool {
   var ours = Cursor(), theirs = Cursor()
   loop {
-    // Nearly every file differs at once, so the first chunk is small.
-    limit = if ours.position == 0 { first_look_bytes } else { Int.max_value() }
-    chunk = @read(edit ours, limit) catch e {
+    chunk = @read(edit ours, look_ahead(ours)) catch e {
       warnings.failure(e.message)
       []
     }
@@ -129,6 +138,3 @@ pub fn LineReader.next(edit self, edit piece: Piece, limit: Int = Int.max_value(
 pub fn LineReader.position(self) -> Int { @cursor.position }
 pub fn LineReader.end_of_lines(self) -> Int { @cursor.position - @buffer.unfinished.size }
 pub fn LineReader.half_line(self) -> [u8] { without_hole(@buffer.unfinished) }
-
-// A writer that isn't in append mode leaves NULs, as many as the file had bytes before truncation.
-pub fn without_hole(line: [u8]) -> [u8] { line[line.skip(0, nul)..] }

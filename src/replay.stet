@@ -2,8 +2,9 @@
 // touched until its first entry is next, so only those that overlap are in memory together.
 import ./dating { Dater }
 import ./grep { Candidate, Grep, Passage }
+import ./head { without_hole }
 import ./lines
-import ./piece { LineReader, Piece, Place, without_hole }
+import ./piece { LineReader, Piece, Place }
 import ./sieve { Line, Sieve }
 import ./survey { Span }
 import ./warnings { Warnings }

@@ -2,7 +2,6 @@
 // rename needs no work, since the file stays open. This deals with truncation and with copies.
 import io
 import ./bookmark { Bookmark, Truncated }
-import ./contents
 import ./dating { Dater }
 import ./log { FollowedLog, has_successor, is_dated }
 import ./lookout { Lookout }
@@ -178,7 +177,7 @@ fn find_copy(logs: [FollowedLog], lane: Size, at: Size) -> Source? {
 fn open_if_copy(path: Str, bookmark: Bookmark, logs: [FollowedLog]) -> Source? {
   source = Source.open(path)
   if logs.any(log => log.tails.any(tail => tail.source?.id == source.id)) { return none }
-  var sample = Bookmark()
+  var sample = Bookmark(bookmark.head.hole)  // This saves reading through the hole of every file.
   sample.grow_to(source.file, source.file.size())
   if sample.size <= bookmark.position or not bookmark.agrees_with(sample, source.file) {
     return none
@@ -324,7 +323,8 @@ fn Rotation.relatives(self, logs: [FollowedLog], lane: Size, at: Size) -> List<R
   // Only a timestamp tells a copy from a restart that writes the same lines again. Beyond their
   // samples, the earlier contents are known by this file, which agrees with them.
   if found.any(relative => relative.may_be_earlier_run) {
-    dated_from = contents.find_line(source.file, sample.size, line => dater.sees_timestamp(line))
+    contents = logs[lane].tails[at].contents() else panic("it has a file")
+    dated_from = contents.find_line(line => dater.sees_timestamp(line))
     found.retain(relative => {
       not relative.may_be_earlier_run or (dated_from is some(start) and start < relative.size)
     })
@@ -336,7 +336,7 @@ fn Rotation.relatives(self, logs: [FollowedLog], lane: Size, at: Size) -> List<R
 // Half a line doesn't count, since none of it has been printed, and its rest may be yet to come.
 fn begins_undated(bookmark: Bookmark, dater: Dater) -> Bool {
   bookmark.has_whole_line()
-    and not bookmark.head.split('\n').any(line => dater.sees_timestamp(line))
+    and not bookmark.head.text.split('\n').any(line => dater.sees_timestamp(line))
 }
 
 fn Rotation.remember(edit self, logs: [FollowedLog], lane: Size, closed: Tail) {

@@ -150,7 +150,7 @@ fn Snapshot.is_copy(edit self, at: Size, edit warnings: Warnings) -> Bool {
 fn open_followed(log: Name, path: Str, age: Int, now: MonotonicTime) -> Opened {
   // Tails that were opened at the same time are taken for one file's contents in turn.
   tail = Tail.at_end_of(path, opened: now - 1us * age, now: now)
-  archive = Archive.open(path, tail.bookmark.size)
+  archive = Archive.open(path, tail.bookmark.file_size())
   if tail.source?.id != archive.id() or archive.head() != tail.bookmark.head {
     fail archive.changed()
   }

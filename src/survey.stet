@@ -2,8 +2,9 @@
 // that shows which entry a file's first lines continue, and any entry may be out of order.
 import ./dating { Dater }
 import ./grep { Grep }
+import ./head { without_hole }
 import ./lines
-import ./piece { LineReader, Piece, Place, without_hole }
+import ./piece { LineReader, Piece, Place }
 import ./sieve { Sieve }
 
 // From a file's first entry in the window to the end of its last, which may be in a later file.

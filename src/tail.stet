@@ -3,6 +3,8 @@ import file_details
 import io
 import ./archive { Archive, Cursor }
 import ./bookmark { Bookmark }
+import ./contents { Contents }
+import ./head { Head }
 import ./lines { is_whole }
 import ./names { Name }
 import ./patterns { to_path }
@@ -78,7 +80,7 @@ pub type Tail {
   }
 
   claim @source is none or @packed is none
-  claim if @source is not none and @last_stat is some(stat) { stat.size == @bookmark.size }
+  claim if @source is not none and @last_stat is some(stat) { stat.size == @bookmark.file_size() }
 
 // Whether the sightings' sizes rise from above `position` to `size`.
 spec fn spans(sightings: [Sighting], position: Int, size: Int) -> Bool {
@@ -108,11 +110,11 @@ fn Tail.without_file(take bookmark: Bookmark, now: MonotonicTime) -> Tail {
   }
 }
 
-// Reads a gzip file that holds `size` bytes, and begins with `head`.
+// Reads a gzip file that begins with `head`, and holds `size` bytes after its hole.
 pub fn Tail.of_packed(
   take archive: Archive,
   size: Int,
-  head: [u8],
+  head: Head,
   opened: MonotonicTime,
   now: MonotonicTime,
 ) -> Tail {
@@ -168,6 +170,11 @@ pub fn Tail.is_gone(self) -> Bool {
 
 pub fn Tail.has_contents(self) -> Bool { @source is not none or @packed is not none }
 
+// What its file held at the latest refresh.
+pub fn Tail.contents(self) -> Contents? {
+  Contents { file: (try @source).file, hole: @bookmark.head.hole, size: @bookmark.size }
+}
+
 pub fn Tail.unread_bytes(self) -> Int {
   if @has_failed or not @has_contents() or not @is_original() { return 0 }
   @bookmark.size - @bookmark.position
@@ -194,7 +201,7 @@ pub fn Tail.take_unfinished_line(edit self) -> List<u8> {
 pub fn Tail.refresh(edit self, now: MonotonicTime) {
   claim @bookmark.is_level_with(old @bookmark)
   claim if succeeds and @source is not none {
-    last io.File.stat returned stat and @bookmark.size == stat.size
+    last io.File.stat returned stat and @bookmark.file_size() == stat.size
   }
 
   // New bytes count as seen now, and the older ones keep their times.
@@ -216,17 +223,17 @@ pub fn Tail.refresh(edit self, now: MonotonicTime) {
     return
   }
 
-  has_grown = stat.size > @bookmark.size
+  size_before = @bookmark.size
   is_rewritten = @last_stat?.size == stat.size and was_last_written(source.file)
   @bookmark.grow_to(source.file, stat.size)
   @seems_rewritten = is_rewritten
   @last_stat = stat
   @is_stale = false
-  if has_grown {
+  if @bookmark.size > size_before {
     if @standing is :copy { @standing = :unjudged }
     @last_active = now
     @last_grown = now
-    @sightings.push_back(Sighting { size: stat.size, at: now })
+    @sightings.push_back(Sighting { size: @bookmark.size, at: now })
   }
 }
 
@@ -334,7 +341,7 @@ pub fn Tail.carry_on_in(
   edit self,
   take archive: Archive,
   size: Int,
-  head: [u8],
+  head: Head,
   now: MonotonicTime,
 ) {
   require @source is none and @bookmark.position < size
@@ -342,7 +349,7 @@ pub fn Tail.carry_on_in(
 
   @was_truncated = @was_truncated and size >= @bookmark.size
   @bookmark.adopt(size, head)
-  @packed = Packed { archive, cursor: Cursor(@bookmark.position) }
+  @packed = Packed { archive, cursor: Cursor(@bookmark.offset_of(@bookmark.position)) }
   @last_active = now
   @sightings = Deque()
   @sightings.push_back(Sighting { size, at: now })

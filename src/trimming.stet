@@ -1,7 +1,7 @@
 // Knows a log again after its start has been cut off, as by `tail -n 100 a.log > t; mv t a.log`.
 import io
 import ./bookmark { recent_bytes }
-import ./contents
+import ./contents { Contents }
 import ./dating { Dater }
 import ./log { FollowedLog }
 import ./warnings { Warnings }
@@ -15,17 +15,16 @@ pub fn skip_what_was_kept(edit log: FollowedLog, at: Size, edit warnings: Warnin
   if source.name.path != log.name.path { return }
   old_at = log.tails[..at].find_last_where(older => older.bookmark.position > 0) else return
   before = log.tails[old_at]
-  end = end_of_kept(source.file, tail.bookmark.size, before.bookmark.recent, log.dater) else return
+  trimmed = tail.contents() else panic("it has a file")
+  end = end_of_kept(trimmed, before.bookmark.recent, log.dater) else return
 
   // The old contents may go on past what was read. If they're gone, the rest is read from this
   // file. Otherwise it's read from the old one, so whatever this one has of it is skipped too.
   position = before.bookmark.position
   most = min(before.bookmark.size - position, tail.bookmark.size - end)
   var rest_kept = most, skipped = end
-  if before.source is some(other) {
-    rest_kept = contents.common_size(
-      other.file, position, source.file, end, most,
-    ) catch io.Error(e) {
+  if before.contents() is some(untrimmed) {
+    rest_kept = contents.common_size(untrimmed, position, trimmed, end, most) catch io.Error(e) {
       warnings.failure(e.unquoted())  // Newer lines don't wait for the old file to answer.
       0
     }
@@ -38,19 +37,19 @@ pub fn skip_what_was_kept(edit log: FollowedLog, at: Size, edit warnings: Warnin
 }
 
 // Returns where the bytes that were read last end in a file, if it's a trimmed copy of their log.
-fn end_of_kept(file: io.File, size: Int, recent: [u8], dater: Dater) -> Int? {
+fn end_of_kept(file: Contents, recent: [u8], dater: Dater) -> Int? {
   last_time = try dater.previous
   if recent.size < recent_bytes { return none }
 
   var first = dater.rewound()
   now = Clock.now()
-  _ = contents.find_line(file, size, line => first.role_of(line, now) is :begins(some(_)))
+  _ = file.find_line(line => first.role_of(line, now) is :begins(some(_)))
   if (try first.previous) >= last_time { return none }
-  end = try contents.end_of_only(file, size, recent)
+  end = try file.end_of_only(recent)
 
   // Those bytes may all be frames, which another entry could have as well.
   var last = dater.rewound()
-  _ = contents.find_line(file, end, line => {
+  _ = file.up_to(end).find_line(line => {
     if line.ends_with("\n") { _ = last.role_of(line, now) }
     false
   })
