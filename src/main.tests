@@ -3063,3 +3063,17 @@ test "lines that are written over a log's NULs are printed" with scenarios {
     expect story(process) == "a1"
   })
 }
+
+test "an offset applies to a log that's shown under a link's name" with scenarios {
+  db = "2025-03-04 12:00:00 INFO db\n"
+  with_history([("db.log", db), ("api.log", "2025-03-04 11:00:00 INFO api\n")], () => {
+    on_disk(() => file_details.make_symlink("db.log", "current.log"))
+    first = "2025-03-04 10:00:00.000      current.log | {db}"
+    second = "2025-03-04 11:00:00.000      api.log     | 2025-03-04 11:00:00 INFO api\n"
+    expect run_command("--once --offset db.log=-2h *.log")
+      == CommandResult { stdout: first + second }
+    expect run_command(
+      "--since 2025-03-04T10:00 --until 2025-03-04T10:10 --offset db.log=-2h *.log"
+    ) == CommandResult { stdout: first }
+  })
+}
