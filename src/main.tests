@@ -3077,3 +3077,126 @@ test "an offset applies to a log that's shown under a link's name" with scenario
     ) == CommandResult { stdout: first }
   })
 }
+
+// m.log is the file, and the others lead to it.
+table Alias   | path: Str {
+  target      | "m.log"
+  first_link  | "a.log"
+  last_link   | "z.log"
+  hard_link   | "h.log"
+  folder_link | "alias/m.log"
+}
+
+type Aliases = List<Alias> where 1 <= it.size <= 4
+type Offsets = List<(Alias, Second)> where it.size <= 3
+
+fn make_aliases() {
+  on_disk(() => {
+    for link in ["a.log", "z.log"] { file_details.make_symlink("m.log", to_path(link)) }
+    file_details.make_hard_link("m.log", "h.log")
+    file_details.make_symlink(".", "alias")
+  })
+}
+
+test "the last option that fits any of a log's matched names applies" (
+  matched: Aliases,
+  offsets: Offsets,
+  has_window: Bool,
+) with scenarios {
+  fits = offsets.filter(((named, _)) => {
+    matched.has(named) or (named is :target and matched.has(:folder_link))  // by its file name
+  })
+
+  options = offsets.map(((named, seconds)) => "--offset {named.path}={seconds}s").join(" ")
+  patterns = matched.map(alias => alias.path).join(" ")
+  with_history([("m.log", entry(0, "own"))], () => {
+    make_aliases()
+    arguments = "--once {patterns} {if has_window { since_ten } else { "" }}"
+    usual = run_command(arguments).stdout
+    result = run_command("{options} {arguments}")
+    expect result.stdout == usual.replace(":00.000", ":0{fits.last()?.1 else 0}.000")
+    expect result.stderr.is_empty() == (fits.size == offsets.size)
+  })
+}
+
+test "a zone and a format apply under either name, and to rotated files" with scenarios {
+  (link, is_named) = (each("a.log", "z.log"), each(true, false))
+  name = if is_named { link } else { "m.log" }
+  scenarios.run(main, autostart: false, settings: ["TZ=JST-9"], () => {
+    write_file("m.log.1", "06.01.2020/10:00:01 one\n")
+    write_file("m.log", "06.01.2020/10:00:02 own\n")
+    on_disk(() => file_details.make_symlink("m.log", to_path(link)))
+    options = "--zone {name}=UTC --format {name}=%d.%m.%Y/%T"
+    result = run_command("--once --since 2020-01-06T19:00 {options} *.log")
+    expect last_words(result.stdout) == "one own" and result.stderr == ""
+  })
+}
+
+test "an option may name the newest file that a log links to" with scenarios {
+  with_history([("a.log.20200106", entry(0, "new"))], () => {
+    on_disk(() => file_details.make_symlink("a.log.20200106", "a.log"))
+    expect run_command("--once {since_ten} --offset a.log.20200106=1s a.log*")
+      == CommandResult { stdout: "2020-01-06 10:00:01.000      a.log | {entry(0, "new")}" }
+  })
+}
+
+fn point_link(link: Str, target: Str) {
+  on_disk(() => {
+    io.remove(to_path(link))
+    file_details.make_symlink(to_path(target), to_path(link))
+  })
+}
+
+// The seconds of each line's corrected time.
+fn seconds_shown(process: HostProcess) -> Text {
+  process.stdout().lines().map(line => line[17..19]).join(" ")
+}
+
+test "a file gets a link's options when the link appears, and keeps them when it moves on"
+    with scenarios {
+  link = each("a.log", "z.log")
+  following("--offset {link}=10s *.log", process => {
+    append("m1.log", entry(1, "before"))
+    wait(3s)
+    point_link(link, "m1.log")
+    append("m1.log", entry(2, "linked"))
+    wait(3s)
+    append("m2.log", "")
+    wait(each(0s, 1s))
+    point_link(link, "m2.log")
+    append("m1.log", entry(3, "old"))
+    append("m2.log", entry(4, "new"))
+    wait(3s)
+    expect seconds_shown(process) == "01 12 13 14"
+  })
+}
+
+test "each file that a link has led to has the options for its own name" with scenarios {
+  with_history([("m1.log", entry(1, "first"))], () => {
+    point_link("a.log", "m1.log")
+    process = start_command("--offset m1.log=10s --offset m2.log=20s *.log")
+    wait(3s)
+    main_host().pause(1s)
+    append("m2.log", entry(3, "new"))
+    point_link("a.log", "m2.log")
+    append("m1.log", entry(2, "old"))
+    wait(4s)
+    append("m1.log", entry(14, "worker"))
+    append("m2.log", entry(5, "newer"))
+    wait(3s)
+    expect seconds_shown(process) == "11 12 23 24 25"
+    expect process.stdout().lines().all(line => line.contains(" a.log | "))
+    process.signal(:kill)
+  })
+}
+
+test "a rotated file keeps its log's options, whatever name it's given" with scenarios {
+  following("--offset a.log=10s --offset a.log.1=20s a.log*", process => {
+    append("a.log", entry(1, "first"))
+    wait(3s)
+    rotate(each(Method.all), 1)
+    append("a.log", entry(2, "new"))
+    wait(3s)
+    expect seconds_shown(process) == "11 12"
+  })
+}
