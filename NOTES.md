@@ -20,6 +20,7 @@
 14. A rotated file that's needed and can't be read is never passed over in silence.
 15. Of the entries that would be printed without `--grep`, each that has the text is printed with all of its lines, and no line of one that hasn't.
 16. No entry is lost or printed twice because a log or its copy begins with NULs.
+17. A log's options apply whichever of its matched names it's shown under.
 
 Rules 7 and 8 rest on a guess where a line can't show whose its timestamp is. README.md gives the limits of that guess. The owner has accepted those, and the limits at the end of this page.
 
@@ -43,6 +44,7 @@ Files:
 - It starts with what the files already hold, since an outage has usually begun before anyone looks. `--from-end` skips that, except in a file that's taken for a copy at first.
 - Only regular files are followed, through links if need be. Names that end in .gz, .bz2, .xz, .zst, .lz4 or .zip are left out, except that .gz is read with a window.
 - Each pattern that matches nothing at the start is named once on standard error. One with braces counts as one. It isn't named if it matches only what's left out, or what another pattern has matched. A link to nothing is no match.
+- A file that's matched by several names, through links, is shown under the first. It gets a new link's options from when that's found, and keeps them if the link moves on. If the log's own name is a link that moves, each file that it has led to has the options for its own names.
 - A rotated file keeps its log's label. Without a window, one that was rotated before the program started is a log of its own. An empty file or a copy that's named after a log, such as app.log.tmp, joins that log if it's renamed over it.
 - While a rotated file and its successor are both written to, their entries are merged by time. Lines before the new file's first timestamp continue the old file's last entry. If the old file wasn't written to after its rotation, all of its entries come first. A write that's seen together with the rotation counts as after it, unless the log has no timestamps.
 - A rotated file is waited for until the limit has passed since its successor's first entry. If it's written to after that entry, it's waited for until it's closed.

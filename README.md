@@ -36,7 +36,7 @@ Its own output isn't followed, whether that's redirected to a matching file or g
 | `--from-end` | Skips what the files already hold. |
 | `--once` | Prints what the files hold now, and exits. |
 
-The name before `=` is a label, a file name or a path, and may have `*` and `?`. `--offset`, `--zone` and `--format` can be repeated, and the last that fits wins.
+The name before `=` is a label, a file name or a path, and may have `*` and `?`. `--offset`, `--zone` and `--format` can be repeated, and the last that fits wins. If the patterns match both a log and a link to it, an option may name either.
 
 These styles are built in: ISO 8601 and its relatives from Java, Python, Go and nginx; syslog; access logs; Apache's error log; Redis and Tomcat; glog; and Unix time in seconds down to nanoseconds. They're found near the start of a line, or in a JSON or logfmt field such as `time`, `ts` or `@timestamp`. An hour before ten may be padded with a zero, a space or nothing, and `AM` or `PM` may follow the time. So a 24-hour log whose message begins with `AM` or `PM`, as in `10:00:00 PM: suspend entry`, can be misread. A format such as `--format 'host.log=%F %T'` avoids that.
 
@@ -149,7 +149,7 @@ With a window, all that the logs held at the start, rotated or not, goes through
 - **Timestamps:** finding and reading them, how deep they are, and whether a log's levels are right-aligned. Generated dates, fractions and offsets are read back in every built-in style.
 - **Waking on time:** on the simulated machine, generated entries come out within 20 ms of the limit.
 - **The loops that join the proved steps,** and telling the merger whether a log is live, in the middle of a line or ended.
-- **Finding files, naming the patterns that match none, knowing its own output, `--from-end`, signals and printing,** including the labels and the `LATE` mark. A generated backlog's whole output is compared with a plain merge.
+- **Finding files, giving each its options, naming the patterns that match none, knowing its own output, `--from-end`, signals and printing,** including the labels and the `LATE` mark. A generated backlog's whole output is compared with a plain merge.
 
 The scripts in test/ run the built program against a dozen concurrent writers, a large backlog with traces, a backlog in both a rotated file and its successor, a history of 200 files that's rotated while the output is stuck, searches of huge entries and of a backlog, and logs that begin with up to 1 GiB of NULs.
 

@@ -35,6 +35,8 @@ pub type Dater {
 
 pub fn Dater.new(take style: Style) -> Dater { Dater { style } }
 
+pub fn Dater.set_style(edit self, take style: Style) { @style = style }
+
 pub fn Dater.role_of(edit self, line: [u8], now: Moment) -> Role {
   // A frame never begins an entry, whatever it quotes. Nor does a deeper timestamp right after one.
   claim if (old self).is_frame(line) { result is :continues and @rejected_doubt is none }

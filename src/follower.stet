@@ -10,12 +10,12 @@ import ./log { FollowedLog, has_successor }
 import ./lookout { Lookout }
 import ./merge { Hold, Merger, Supply, differ_only_at }
 import ./names { Name }
-import ./patterns { Match, Patterns }
+import ./patterns { Match, Patterns, Scan }
 import ./rotated { is_gzip }
 import ./rotation { Rotation }
 import ./sieve { Line, Sieve }
 import ./snapshot { Plan, Snapshot }
-import ./styles { Styles }
+import ./styles { Choice, Styles }
 import ./tail { Batch, FileId, Source, Tail, id_of }
 import ./warnings { Warnings }
 import ./window { Window }
@@ -112,6 +112,7 @@ pub fn Follower.discover(edit self, now: MonotonicTime) -> Set<Text> {
     }
   }
 
+  choices = @choose_options(scan)
   var unopened = scan.matches.filter(found => not open.has(id_of(found.stat)))
   if @rotation.lookout is some(lookout) {
     unopened = @history.logs_among(unopened.filter(found => not lookout.is_done_with(found.stat)))
@@ -120,8 +121,9 @@ pub fn Follower.discover(edit self, now: MonotonicTime) -> Set<Text> {
   for found in unopened {
     if open.has(id_of(found.stat)) { continue }
 
+    choice = choices[id_of(found.stat)]
     if is_gzip(found.path) {
-      @open_packed_log(found, now)
+      @open_packed_log(found, choice, now)
       open.add(id_of(found.stat))
       continue
     }
@@ -131,36 +133,55 @@ pub fn Follower.discover(edit self, now: MonotonicTime) -> Set<Text> {
       if e.reason is not :missing { @warnings.failure(e.unquoted()) }
       if @window is not none and @started == now {
         // Its rotated files may still be readable.
-        _ = @lane_for(found, Name { path: found.path, real_path: found.path })
+        _ = @lane_for(Name { path: found.path, real_path: found.path }, found.label, choice)
       }
 
       continue
     }
 
     if not open.add(source.id) { continue }
-    lane = @lane_for(found, source.name)
+    lane = @lane_for(source.name, found.label, choice)
     @logs[lane].name.real_path = source.name.real_path  // A link may have been pointed elsewhere.
-    @logs[lane].tails.push(Tail(source, now))
+    @logs[lane].add_own(source, choice, now)
   }
 
   if not @has_matched and not @warnings.has_failure { @warnings.note("no file matches yet") }
-  named_logs = scan.matches.filter(found => @window is none or not @history.has(found.path))
-  for name in @styles.unused_names(named_logs) { @warnings.note("no log is named {name} yet") }
+  @report_unused_options(scan, choices)
   scan.folders
 }
 
-fn Follower.open_packed_log(edit self, found: Match, now: MonotonicTime) {
+// Gives the open files the options for their names, and returns those of every file that matched.
+fn Follower.choose_options(edit self, scan: Scan) -> Map<FileId, Choice> {
+  choices = @styles.by_file(scan.matches)
+  named = Map.of(scan.matches, found => (found.path, id_of(found.stat)))
+  for edit log in @logs {
+    if named.get(log.name.path) is some(id) { log.add_options(id, choices[id]) }
+  }
+
+  choices
+}
+
+fn Follower.report_unused_options(edit self, scan: Scan, choices: Map<FileId, Choice>) {
+  var used = Choice {}
+  for found in scan.matches {
+    if @window is none or not @history.has(found.path) { used.add(choices[id_of(found.stat)]) }
+  }
+
+  for name in @styles.unused_names(used) { @warnings.note("no log is named {name} yet") }
+}
+
+fn Follower.open_packed_log(edit self, found: Match, choice: Choice, now: MonotonicTime) {
   edit lookout = @rotation.lookout else panic("gzip files match only if there's a window")
   if lookout.open_packed_log(found, now, edit @warnings) {
-    _ = @lane_for(found, Name { path: found.path, real_path: found.path })
+    _ = @lane_for(Name { path: found.path, real_path: found.path }, found.label, choice)
   }
 }
 
 // Returns the log's newest lane, which is added if it has none.
-fn Follower.lane_for(edit self, found: Match, name: Name) -> Size {
-  if @logs.find_last_where(log => log.name.path == found.path) is some(lane) { return lane }
-  label = printf.replace_control_chars(found.label)
-  dater = Dater(@styles.for_log(found.path, label))
+fn Follower.lane_for(edit self, name: Name, raw_label: Str, choice: Choice) -> Size {
+  if @logs.find_last_where(log => log.name.path == name.path) is some(lane) { return lane }
+  label = printf.replace_control_chars(raw_label)
+  dater = Dater(@styles.style_for(choice))
   @logs.push(FollowedLog { name, label, dater, sieve: @window.map(window => Sieve(window)) })
   @merger.insert_lane(@logs.size - 1, proof_only(name.path))
   @has_matched = true
@@ -170,6 +191,12 @@ fn Follower.lane_for(edit self, found: Match, name: Name) -> Size {
 // Notes what has been written to the open files.
 pub fn Follower.refresh(edit self, now: MonotonicTime) {
   @rotation.refresh(edit @logs, now, edit @warnings)
+
+  // A service may have made a file, linked to it and written its first lines since the last scan.
+  if @styles.has_rules() and @logs.any(log => log.has_new_contents(now)) {
+    _ = @choose_options(@patterns.scan())
+  }
+
   @tidy()
 }
 
@@ -353,6 +380,7 @@ fn Follower.fill(edit self, lane: Size, now: MonotonicTime, goal: Goal) -> Fille
       continue
     }
 
+    @logs[lane].apply_options(@styles)
     split_point = @logs[lane].split_point()
     batch = @logs[lane].read(edit @warnings) else continue
     @count_searched(batch.lines.size)

@@ -65,7 +65,8 @@ pub fn hand_over(
 
   var lanes = into_lanes(homes.all, survey, log, today, now)
   newest = lanes.pop() else panic("the newest entry has a home")
-  log = FollowedLog { ..newest, name: log.name }
+  choices = replace(edit log.choices, Map())
+  log = FollowedLog { ..newest, name: log.name, choices }
   log.report_odd_times(edit warnings)
   lanes
 }

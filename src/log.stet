@@ -11,7 +11,8 @@ import ./lines { is_whole }
 import ./names { Name }
 import ./replay { Replay }
 import ./sieve { Sieve }
-import ./tail { Batch, Tail }
+import ./styles { Choice, Styles }
+import ./tail { Batch, FileId, Source, Tail }
 import ./warnings { Warnings }
 
 // A service goes on writing to a rotated file until it reopens its log, and its old workers may do
@@ -32,6 +33,10 @@ pub data FollowedLog {
   replay: Replay = Replay.empty(),     // of its history, which comes before its tails
   tails: List<Tail> = [],              // oldest first
   split_at: MonotonicTime? = none,     // when its first entry was seen, if that split it off
+
+  // The options for each file that the path has led to. They differ if that's a link that moves.
+  choices: Map<FileId, Choice> = Map(),
+  in_force: Choice? = none,  // in the dater, if it's known
 }
 
 pub fn has_successor(logs: [FollowedLog], lane: Size) -> Bool {
@@ -45,6 +50,33 @@ pub fn is_dated(logs: [FollowedLog], lane: Size) -> Bool {
   var latest = lane
   while has_successor(logs, latest) { latest += 1 }
   logs[lane..latest + 1].any(log => log.dater.is_dated())
+}
+
+// Adds the file that the log's path now leads to.
+pub fn FollowedLog.add_own(edit self, take source: Source, choice: Choice, now: MonotonicTime) {
+  @choices.retain((known, _) => @tails.any(open => open.source?.id == known))
+  @choices[source.id] = choice
+  @tails.push(Tail(source, now))
+}
+
+// A file keeps the options for a link that has since moved on.
+pub fn FollowedLog.add_options(edit self, id: FileId, choice: Choice) {
+  if @tails.any(tail => tail.source?.id == id) { @choices.get_or_insert(id, Choice {}).add(choice) }
+}
+
+// Whether this refresh found something in a file that hasn't been read at all.
+pub fn FollowedLog.has_new_contents(self, now: MonotonicTime) -> Bool {
+  @tails.any(tail => tail.is_original() and tail.bookmark.position == 0 and tail.last_grown == now)
+}
+
+// Gives the dater the options for the file that's read next. A copy, or a file that was rotated
+// unseen, has none of its own.
+pub fn FollowedLog.apply_options(edit self, styles: Styles) {
+  at = @next_to_read() else return
+  choice = @choices.get(@tails[at].source?.id else return) else return
+  if @in_force == choice { return }
+  @dater.set_style(styles.style_for(choice))
+  @in_force = choice
 }
 
 pub fn FollowedLog.unread_bytes(self) -> Int {
@@ -119,6 +151,7 @@ pub fn FollowedLog.split_off(edit self, at: Size, seen: MonotonicTime) -> Follow
     sieve: @sieve,
     tails: @tails.split_off(at),
     split_at: seen,
+    choices: @choices,
   }
 }
 

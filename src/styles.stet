@@ -1,16 +1,23 @@
 // What the command line says about each log's timestamps.
 import glob
+import printf
 import system
 import time
 import zone
 import ./dating { Style }
-import ./patterns
+import ./patterns { Match }
 import ./stamps { Format }
+import ./tail { FileId, id_of }
 
 type Change = offset(Duration) | zone(zone.Zone) | format(Format)
 type Rule { name: Text, change: Change }
 
 pub type Styles { local: zone.Zone, rules: List<Rule> }
+
+// Some of the rules, by their positions.
+pub data Choice { rules: Set<Size> = Set() }
+
+pub fn Choice.add(edit self, other: Choice) { @rules.add_all(other.rules) }
 
 pub data InvalidValue { message: Text }
 
@@ -51,11 +58,33 @@ fn find_zone(name: Str) -> zone.Zone? {
   if name == "UTC" { zone.Zone.new_utc() } else { zone.parse_tzif(system.time_zone_named(name)) }
 }
 
+pub fn Styles.has_rules(self) -> Bool { not @rules.is_empty() }
+
+pub fn Styles.fitting(self, path: Str, label: Str) -> Choice {
+  names = [printf.replace_control_chars(label), "{path}", "{patterns.name_of(path)}"]
+  var choice = Choice {}
+  for at, rule in @rules {
+    if names.any(name => glob.matches_wildcard(rule.name, name)) { choice.rules.add(at) }
+  }
+
+  choice
+}
+
+// A file has the rules for every name that it's matched by, whichever of them it's shown under.
+pub fn Styles.by_file(self, matches: [Match]) -> Map<FileId, Choice> {
+  var choices = Map<FileId, Choice>()
+  for found in matches {
+    choices.get_or_insert(id_of(found.stat), Choice {}).add(@fitting(found.path, found.label))
+  }
+
+  choices
+}
+
 // Where rules disagree, the last one wins.
-pub fn Styles.for_log(self, path: Str, label: Str) -> Style {
+pub fn Styles.style_for(self, choice: Choice) -> Style {
   var style = Style { zone: @local }
-  for rule in @rules {
-    if not rule.applies_to(path, label) { continue }
+  for at, rule in @rules {
+    if not choice.rules.has(at) { continue }
     match rule.change {
       :offset(offset) => style.offset = offset
       :zone(found) => style.zone = found
@@ -66,13 +95,12 @@ pub fn Styles.for_log(self, path: Str, label: Str) -> Style {
   style
 }
 
-// Returns the names, perhaps mistyped, that fit none of these files.
-pub fn Styles.unused_names(self, matches: [patterns.Match]) -> List<Text> {
-  @rules
-    .filter(rule => not matches.any(found => rule.applies_to(found.path, found.label)))
-    .map(rule => rule.name)
-}
+// Returns the names, perhaps mistyped, of the other rules.
+pub fn Styles.unused_names(self, used: Choice) -> List<Text> {
+  var names = List<Text>()
+  for at, rule in @rules {
+    if not used.rules.has(at) { names.push(rule.name) }
+  }
 
-fn Rule.applies_to(self, path: Str, label: Str) -> Bool {
-  [label, path, patterns.name_of(path)].any(text => glob.matches_wildcard(@name, text))
+  names
 }
