@@ -366,7 +366,8 @@ fn Follower.fill(edit self, lane: Size, now: MonotonicTime, goal: Goal) -> Fille
     // Once the round has searched enough, the lanes that stopped for that stay filled.
     invariant @searched_bytes >= old @searched_bytes
 
-    @merger.set_supply(lane, @supply(lane, now, goal))
+    supply = @supply(lane, now, goal)
+    @merger.set_supply(lane, supply)
     unread = @logs[lane].unread_bytes()
     fits = 0 < unread <= read_ahead_bytes - @held_bytes
     is_needed =
@@ -410,13 +411,14 @@ fn memory_for(text: [u8]) -> Int {
   text.size + entry_overhead * text.count(byte => byte == '\n')
 }
 
-fn Follower.supply(self, lane: Size, now: MonotonicTime, goal: Goal) -> Supply {
+fn Follower.supply(edit self, lane: Size, now: MonotonicTime, goal: Goal) -> Supply {
   log = @logs[lane]
   if goal is not :read_to_end and @is_behind(lane) { return :behind }
   if log.unread_bytes() > 0 { return :unread }
   if goal is not :follow or log.is_left_out() or @is_retired(lane, now) { return :ended }
   if is_gzip(log.name.path) { return :ended }  // It's read only once.
-  if log.is_mid_line(has_grep: @grep is not none) { :mid_line } else { :quiet }
+  if not @merger.lanes[lane].has_one_entry() { return :quiet }
+  if @logs[lane].is_mid_line(has_grep: @grep is not none) { :mid_line } else { :quiet }
 }
 
 // An ordinary rotation keeps the order in which the log was written.

@@ -1,5 +1,5 @@
 // Leaves out a log's entries that have none of the texts, before the merger can know of them.
-import ./dating { Dater, Role }
+import ./dating { Role }
 import ./lines
 
 pub data Grep { texts: List<List<u8>> }
@@ -55,8 +55,5 @@ pub fn Candidate.feed(edit self, grep: Grep, role: Role, line: [u8]) -> Passage?
   if @has_matched { replace(edit @held, Passage {}) } else { none }
 }
 
-// Whether this half line seems to continue an entry that has a text. Any other may yet be left out.
-pub fn Candidate.awaits(self, dater: Dater, half: [u8], now: Moment) -> Bool {
-  var trial = copy dater
-  @has_matched and trial.role_of(half, now) is :continues
-}
+// Whether a half line with this role continues an entry with a text. Any other may yet be left out.
+pub fn Candidate.awaits(self, role: Role) -> Bool { @has_matched and role is :continues }

@@ -4,7 +4,7 @@ import io
 import tasks
 import ./archive { Archive, Unreadable }
 import ./bookmark { Truncated }
-import ./dating { Dater }
+import ./dating { Dater, Role }
 import ./grep { Candidate }
 import ./head { Head }
 import ./lines { is_whole }
@@ -24,6 +24,9 @@ const append_time = 5ms
 
 const max_quoted_bytes = 1000
 
+// What a half line seemed to be, when it ended at this position in its file.
+pub data Guess { position: Int, size: Size, role: Role }
+
 pub data FollowedLog {
   name: Name,
   label: Text,
@@ -33,6 +36,7 @@ pub data FollowedLog {
   replay: Replay = Replay.empty(),     // of its history, which comes before its tails
   tails: List<Tail> = [],              // oldest first
   split_at: MonotonicTime? = none,     // when its first entry was seen, if that split it off
+  guess: Guess? = none,                // until the next read
 
   // The options for each file that the path has led to. They differ if that's a link that moves.
   choices: Map<FileId, Choice> = Map(),
@@ -105,12 +109,26 @@ pub fn FollowedLog.leave_out_output(edit self, first_line: [u8], edit warnings: 
   }
 }
 
-pub fn FollowedLog.is_mid_line(self, has_grep: Bool) -> Bool {
-  latest = @tails.last_where(tail => tail.bookmark.position > 0) else return false
-  half = latest.unfinished_line()
-  not half.is_empty()
-    and not (@sieve?.rules_out(@dater, half, Clock.now()) else false)
-    and (not has_grep or @candidate.awaits(@dater, half, Clock.now()))
+pub fn FollowedLog.is_mid_line(edit self, has_grep: Bool) -> Bool {
+  latest = @tails.find_last_where(tail => tail.bookmark.position > 0) else return false
+  if @tails[latest].unfinished_line().is_empty() { return false }
+  if @sieve is none and not has_grep { return true }
+  role = @role_of_half_line(latest)
+  @sieve?.rules_out(role) != true and (not has_grep or @candidate.awaits(role))
+}
+
+// This is asked in every round, and a progress meter is a half line of any length.
+fn FollowedLog.role_of_half_line(edit self, at: Size) -> Role {
+  position = @tails[at].bookmark.position
+  half = @tails[at].unfinished_line()
+  if @guess is some(guess) and guess.position == position and guess.size == half.size {
+    return guess.role
+  }
+
+  var trial = copy @dater
+  role = trial.role_of(half, Clock.now())
+  @guess = Guess { position, size: half.size, role }
+  role
 }
 
 // Whether a file held only half a line, and the log has since gone on in a later one.
@@ -180,6 +198,7 @@ pub fn FollowedLog.read(edit self, edit warnings: Warnings) -> Batch? {
   claim if result is some(batch) { is_whole(batch.lines) }
 
   at = try @next_to_read()
+  @guess = none
   is_first_line = @tails[at].is_on_first_line
   var batch = @tails[at].read() catch e {
     // The next refresh deals with a truncation.

@@ -324,6 +324,9 @@ fn is_before(first: Moment?, second: Moment?) -> Bool {
 
 pub fn Lane.is_empty(self) -> Bool { @waiting.is_empty() }
 
+// Only then does it matter whether the log is quiet or in the middle of a line.
+pub fn Lane.has_one_entry(self) -> Bool { @waiting.size == 1 }
+
 fn Lane.has_offer(self) -> Bool { @waiting.size > 0 and @supply is not :behind }
 
 // Whether the merge can't go on until more of this log has been read.

@@ -73,10 +73,8 @@ pub fn Sieve.sift(
   kept
 }
 
-// Whether an entry that's left out stands between the last that was kept and the end of this half
-// line.
-pub fn Sieve.rules_out(self, dater: Dater, half: [u8], now: Moment) -> Bool {
-  var trial = copy dater
-  @latest is :left_out
-    or (trial.role_of(half, now) is :begins(some(time)) and not @window.has(time))
+// Whether an entry that's left out stands between the last that was kept and the end of a half
+// line with this role.
+pub fn Sieve.rules_out(self, role: Role) -> Bool {
+  @latest is :left_out or (role is :begins(some(time)) and not @window.has(time))
 }
