@@ -3200,3 +3200,33 @@ test "a rotated file keeps its log's options, whatever name it's given" with sce
     expect seconds_shown(process) == "11 12"
   })
 }
+
+test "a web client's user name doesn't choose its entry's time" with scenarios {
+  api_log = "2025-03-04 10:00:02 ERROR denied\n\tat Auth.check(Auth.java:7)\n"
+  web_log = """
+    6.6.6.6 - - [04/Mar/2025:09:59:00 +0000] "GET /" 401 0
+    6.6.6.6 - t=1000000000 [04/Mar/2025:10:00:01 +0000] "GET /admin" 401 0
+    6.6.6.6 - Juan de la Cruz [04/Mar/2025:10:00:03 +0000] "GET /pay" 401 0
+    6.6.6.6 - ts=1741082402 [04/Mar/2025:10:20:00 +0000] "GET /old" 401 0
+
+    """
+
+  requests = web_log.lines()
+  inside = """
+    2025-03-04 10:00:01.000      web.log | {requests[1]}
+    2025-03-04 10:00:02.000      api.log | 2025-03-04 10:00:02 ERROR denied
+                                 api.log + \tat Auth.check(Auth.java:7)
+    2025-03-04 10:00:03.000      web.log | {requests[2]}
+
+    """
+
+  before = "2025-03-04 09:59:00.000      web.log | {requests[0]}\n"
+  after = "2025-03-04 10:20:00.000      web.log | {requests[3]}\n"
+  files: List<(Text, Text)> = [("api.log", api_log), ("web.log", web_log)]
+  (options, stdout) = each(
+    ("--once", before + inside + after),
+    ("--since '2025-03-04 10:00' --until '2025-03-04 10:10'", inside),
+  )
+
+  expect_printed("{options} *.log", files, stdout)
+}
