@@ -419,3 +419,96 @@ test "dates in the past aren't a change of layout" {
   quote = "slot 2027-01-06 09:00:00"
   expect roles(utc(), ["2027-01-06 10:00:00", quote, quote]) == "2027-01-06T10:00:00 + +"
 }
+
+// What a client may send. Servers escape a quotation mark, but not all of them do.
+const user_parts = [
+  "t=1000000000",
+  "ts=2001-09-09T01:46:40Z",
+  "1000000000",
+  "2001-09-09 01:46:40",
+  "Sep  9 01:46:40",
+  "[09/Sep/2001:01:46:40 +0000]",
+  "[2001-09-09 01:46:40",
+  "2001-02-30 01:46:40",
+  "Juan de la Cruz",
+  "ValueError:",
+  "INFO",
+  "10.0.1.2",
+  `\"GET /\" 200`,
+  `\x22`,
+  `a="`,
+  "[",
+  "]",
+  "-",
+  "\{",
+  "é",
+  "",
+]
+
+type UserPart = Size where it < user_parts.size
+type User = List<UserPart> where it.size <= 5
+
+// A layout has ~ for the user name and @ for the time. It's sure if it has an address and a dash.
+table Access | layout: Str                             | is_sure: Bool {
+  common     | `6.6.6.6 - ~ [@] "GET /" 401`           | true
+  ipv6       | `2001:db8::ab - ~ [@] "GET /" 401`      | true
+  virtual    | `shop.example:443 ::1 - ~ [@] "-" 400`  | true
+  forwarded  | `6.6.6.6, 10.0.1.2 - ~ [@] "GET /" 401` | true
+  container  | `web | 6.6.6.6 - ~ [@] "GET /" 401`     | true
+  with_host  | `6.6.6.6 - ~ [@] a.example "GET /" 401` | true
+  host_name  | `pc7.example - ~ [@] "GET /" 401`       | false
+  localhost  | `localhost - ~ [@] "GET /" 401`         | false
+  both_named | `a.example:80 pc7 - ~ [@] "GET /" 401`  | false
+  with_ident | `6.6.6.6 frank ~ [@] "GET /" 401`       | false
+}
+
+test "an access log's line is an entry at its own time, whatever the client sent" (
+  user: User,
+  agent: User,
+) {
+  (name, rest) = (words_of(user), words_of(agent))
+  for access in Access.all {
+    // With a lone dash after a date, it's just like a line of `app.proxy` in the next test.
+    if not access.is_sure and "{name} ".cut_text("01:46:40").1?.contains(" - ") == true { continue }
+    lines = ["-", name, "-"].map(text => {
+      access.layout.replace("@", "06/Jan/2027:10:00:00 +0000").replace("~", text)
+        + " 0 \"-\" \"{rest} \""
+    })
+
+    expect roles(utc(), lines.map(line => line[..]))
+      == "2027-01-06T10:00:00 2027-01-06T10:00:00 2027-01-06T10:00:00"
+  }
+}
+
+fn words_of(parts: User) -> Text { parts.map(part => user_parts[part]).join(" ") }
+
+test "an entry that quotes a request keeps its own time" {
+  start = each(
+    "~",
+    "INFO - ~",
+    "CRIT - ~",
+    "app.proxy - ~ -",
+    "web - INFO - ~ -",
+    "10.0.1.2 ~",
+    "10.0.1.2 INFO ~",
+    "level=info ts=~",
+  )
+
+  client = each("", "6.6.6.6 - - ", "6.6.6.6 - t=1000000000 ")
+  own = start.replace("~", "2027-01-06T10:00:00")
+  lines = ["{own} up", "{own} {client}[09/Sep/2001:01:46:40 +0000] \"GET /\" 200", "{own} up"]
+  expect roles(utc(), lines.map(line => line[..]))
+    == "2027-01-06T10:00:00 2027-01-06T10:00:00 2027-01-06T10:00:00"
+}
+
+test "a trace that quotes a request stays whole" {
+  start = each(
+    "ValueError: 6.6.6.6 - t=1000000000",
+    "Caused by: a bad line 6.6.6.6 - -",
+    "Error: request failed - could not parse",
+    "\t6.6.6.6 - -",
+  )
+
+  quote = "{start} [06/Jan/2027:11:00:00 +0000] \"GET /\" 200"
+  expect roles(utc(), ["2027-01-06 10:00:00", quote]) == "2027-01-06T10:00:00 +"
+}
