@@ -10,7 +10,7 @@
 4. A stack trace stays with its entry, with no other file's lines inside it, unless its writer stalls or it never ends (see below for both).
 5. A half-written line isn't printed until its ending arrives.
 6. A silent file never delays another file's entry by more than the limit.
-7. An entry is placed by its own timestamp, whatever its level, its client's address or the hour of the day.
+7. An entry is placed by its own timestamp, whatever its level, its client's address or user name, or the hour of the day.
 8. A date quoted in the messages of a chained exception doesn't tear the trace or make other entries late.
 9. A frame is never shown under another file's entry once its own file has had one. If its writer stalls, it's a `+` piece with its own entry's time.
 10. A name that matches nothing is never passed over in silence.

@@ -75,6 +75,8 @@ An entry's lines are kept until one has a text or the next entry begins, so a tr
 
 Depth is the number of words of prose before the timestamp. A level in capitals and a client's address don't count, and an exception's name, such as `ValueError:` or `IOException:`, outweighs any other words.
 
+An access log's line is an entry at the bracketed time before its quoted request, whatever its user name, provided that the server escapes quotation marks in that. The line is known by its client's address or name, and the dash after it.
+
 An indented line is a continuation, unless the spaces only right-align its level, as in `    INFO`, and it's the log's first entry or is aligned like earlier ones.
 
 That's a guess, and it gets these wrong:
@@ -83,6 +85,7 @@ That's a guess, and it gets these wrong:
 - The first entry in a deeper layout, which is a `+` line. So are those after it, until two are adjacent, which never happens if every one has a trace.
 - An entry whose level is neither in capitals nor a usual one, such as `fail:` among `info:`. It's deeper, as above.
 - Right-aligned levels in a log whose first level fills the width, as `CRITICAL` may. They count as indented until one is padded by a single space.
+- `app.proxy - 2025-03-04 10:00:00 got [04/Mar/2025:09:00:00 +0000] "GET /"`, which is taken for an access log's line. With a lone dash after its first time it isn't, so an access log that has host names, or a name in place of the first dash, can be misled by a user name like that.
 - A quoted log line whose level ends in the same column as the log's own right-aligned ones, which becomes an entry.
 
 ## Trimmed logs
@@ -146,7 +149,7 @@ With a window, all that the logs held at the start, rotated or not, goes through
 - **Rotation as a whole:** which files are compared, which takes over, when a successor is merged apart or set aside, when one is closed, and joining a line that truncation cuts. So it's tested, and not proved, that no entry is lost or repeated across rotations. Generated writes and rotations run on a simulated machine, with and without timestamps, in append mode and not, and with each of the first opens and reads failing in turn. So do writes to three generations of a log at once, copies through links and in other folders, trims, crash loops, and a cut at every byte of a line. NOTES.md's limits, "Trimmed logs" above and REVIEWS.md give the known cases where a line is still lost or repeated.
 - **The history:** reading `--since` and `--until`, finding rotated files, unpacking them, knowing a copy, joining an entry or a line across files, merging them, and naming those that can't be read. So it's tested, and not proved, that every entry in the window is printed once. Generated logs are cut at any byte, gzipped in one member or two, and compared with a plain merge. Generated rotations, with and without compression, run while the follower is suspended.
 - **`--grep` as a whole:** reading the option, searching a window's history, half lines, and ending a round during a long search. So it's tested, and not proved, that just the entries with a text are printed, and that the others make none late. Generated logs are compared with ones that hold only the wanted entries, and are followed through stalls and rotations.
-- **Timestamps:** finding and reading them, how deep they are, and whether a log's levels are right-aligned. Generated dates, fractions and offsets are read back in every built-in style.
+- **Timestamps:** finding and reading them, how deep they are, and whether a log's levels are right-aligned. Generated dates, fractions and offsets are read back in every built-in style, and so are access logs' times among generated user names and agents.
 - **Waking on time:** on the simulated machine, generated entries come out within 20 ms of the limit.
 - **The loops that join the proved steps,** and telling the merger whether a log is live, in the middle of a line or ended.
 - **Finding files, giving each its options, naming the patterns that match none, knowing its own output, `--from-end`, signals and printing,** including the labels and the `LATE` mark. A generated backlog's whole output is compared with a plain merge.

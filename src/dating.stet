@@ -102,7 +102,7 @@ pub fn Dater.is_rest_of(self, start: [u8], line: [u8]) -> Bool {
 
   // A cut before the timestamp leaves it in the rest. A service that was restarted in the middle of
   // a line would more likely begin the same way again.
-  if @has_timestamp(start) or line.starts_with(start) { return false }
+  if @sees_timestamp(start) or line.starts_with(start) { return false }
   whole = start + line
   @has_timestamp(whole) and @time_of_day(whole) == @time_of_day(line)
 }

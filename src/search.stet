@@ -1,4 +1,5 @@
 // Finds the timestamp in a line, and says how likely it is to be the line's own.
+import ./access { Client }
 import ./stamps { Stamp, separator }
 
 // `doubt` counts the words of prose before the timestamp. It's 0 for "WARN [main] 2027-…", and 3
@@ -10,7 +11,9 @@ pub data Found {
 }
 
 const max_prose_words = 3
+const max_host_bytes = 260  // the longest name in DNS, with a port and a space
 const capital = ascii_set_where(c => c is 'A'..='Z')
+const ipv4_byte = ascii_set("0123456789.:")
 const time_keys = ["time", "ts", "timestamp", "@timestamp", "@t", "t", "asctime", "datetime"]
 
 const levels = [
@@ -29,8 +32,7 @@ pub fn padded_level_end(line: [u8]) -> Int? {
   if not line.starts_with(" ") { return none }
   rest = line[line.skip(0, " ")..]
   word = rest[..rest.find_in(separator) else rest.size]
-  is_level = is_known_level(word) or (word.first() is some('A'..='Z') and is_in_capitals(word))
-  if is_level { line.size - rest.size + word.size } else { none }
+  if is_level(word) { line.size - rest.size + word.size } else { none }
 }
 
 // `parse` reads a timestamp at the start of what it's given.
@@ -84,7 +86,7 @@ fn closing_quote(line: [u8], from: Int) -> Int? {
 }
 
 fn in_text(line: [u8], parse: fn([u8]) -> Stamp?) -> Found? {
-  var rest = line, prefix = Prefix {}, is_bracketed = false
+  var rest = line, prefix = Prefix {}, is_bracketed = false, may_have_request = true
   while prefix.prose_words() <= max_prose_words {
     doubt = prefix.doubt()
     start = rest.skip(0, separator)
@@ -112,6 +114,21 @@ fn in_text(line: [u8], parse: fn([u8]) -> Stamp?) -> Found? {
     }
 
     word = rest[..rest.find_in(separator) else rest.size]
+    if may_have_request
+        and not prefix.has_exception
+        and client_kind(line[..line.size - rest.size], word, rest[word.size..], parse)
+          is some(client) {
+      match access.find_request(rest[word.size..], parse) {
+        some(request) => if request.is_from(client, parse) {
+          return Found { stamp: request.stamp, doubt: if request.is_adjacent { 0 } else { doubt } }
+        }
+        none => may_have_request = false
+      }
+
+      // A long line may have any number of addresses, and is searched for just one.
+      if client is :sure { may_have_request = false }
+    }
+
     if word.find('=') is some(equals) {
       is_quoted = rest.get(equals + 1) == '"'
       value_at = equals + if is_quoted { 2 } else { 1 }
@@ -127,6 +144,22 @@ fn in_text(line: [u8], parse: fn([u8]) -> Stamp?) -> Found? {
   }
 
   none
+}
+
+// Whether a word may be an access log's client, given what's on each side of it.
+fn client_kind(before: [u8], word: [u8], after: [u8], parse: fn([u8]) -> Stamp?) -> Client? {
+  next = after[after.skip(0, separator)..]
+  if next.starts_with("- ") {
+    if is_address(word) { return :sure }
+
+    // Only the name of a virtual host comes before a client's.
+    if before.size > max_host_bytes or not before.words().all(name => name.has('.')) { return none }
+    return if is_level(word) or word.ends_with(":") or word.has('=') { none } else { :possible }
+  }
+
+  // The dash stands for a field that's almost never filled in.
+  if not before.is_empty() or not is_address(word) or parse(next) is not none { return none }
+  if is_level(next[..next.find_in(separator) else next.size]) { none } else { :possible }
 }
 
 // The words before a timestamp, leaving out numbers and addresses.
@@ -162,6 +195,10 @@ fn is_exception(word: [u8]) -> Bool {
   not kind.is_empty()
 }
 
+fn is_level(word: [u8]) -> Bool {
+  is_known_level(word) or (word.first() is some('A'..='Z') and is_in_capitals(word))
+}
+
 fn is_known_level(word: [u8]) -> Bool {
   if word == "Error:".bytes { return false }  // Spelled this way, it begins a JavaScript trace.
   name = word.strip_suffix(":") else word
@@ -172,6 +209,12 @@ fn is_known_level(word: [u8]) -> Bool {
 fn is_in_capitals(word: [u8]) -> Bool {
   name = word.strip_suffix(":") else word
   name[name.skip(0, capital)..] is [] | ['0'..='9' | '.' | '!']
+}
+
+// nginx writes "unix:" for a client on a local socket.
+fn is_address(word: [u8]) -> Bool {
+  is_ipv4 = word.skip(0, ipv4_byte) == word.size and word.count(byte => byte == '.') == 3
+  is_ipv4 or is_ipv6(word) or word == "unix:".bytes
 }
 
 // This is loose, since logs attach ports and punctuation to an address in many ways.
