@@ -3230,3 +3230,43 @@ test "a web client's user name doesn't choose its entry's time" with scenarios {
 
   expect_printed("{options} *.log", files, stdout)
 }
+
+test "a window reads the rotated files of a log that's gone" with scenarios {
+  files: List<(Text, Text)> = [
+    ("a.log", "2025-03-04 10:00:01 INFO calling c\n2025-03-04 10:00:05 ERROR c is down\n"),
+    ("c.log.2", "2025-03-04 09:00:00 INFO too early\n2025-03-04 10:00:02 INFO started\n"),
+    ("c.log.1", "2025-03-04 10:00:06 FATAL out of memory\n\tat C.run(C.java:3)\n"),
+    ("d.txt.1", "2025-03-04 10:00:03 INFO no log of ours\n"),
+  ]
+
+  expect_printed("--once --since '2025-03-04 10:00' --offset c.log=-2s *.log", files, """
+    2025-03-04 10:00:00.000      c.log | 2025-03-04 10:00:02 INFO started
+    2025-03-04 10:00:01.000      a.log | 2025-03-04 10:00:01 INFO calling c
+    2025-03-04 10:00:04.000      c.log | 2025-03-04 10:00:06 FATAL out of memory
+                                 c.log + \tat C.run(C.java:3)
+    2025-03-04 10:00:05.000      a.log | 2025-03-04 10:00:05 ERROR c is down
+
+    """)
+}
+
+test "a missing log's name counts as matched only if there's a window" with scenarios {
+  line = "2025-03-04 10:00:06 FATAL out of memory\n"
+  with_history([(each("c.log-20250304", "c.log.1"), line)], () => {
+    expect run_command("--until 2025-03-05 c.log")
+      == CommandResult { stdout: "2025-03-04 10:00:06.000      c.log | {line}" }
+    expect run_command("--once c.log") == CommandResult { exit_code: 1, stderr: no_match("c.log") }
+  })
+}
+
+test "files that a pattern matches aren't taken for a missing log's" with scenarios {
+  files: List<(Text, Text)> = [
+    ("worker-1", "2025-03-04 10:00:02 INFO one\n"),
+    ("worker-2", "2025-03-04 10:00:01 INFO two\n"),
+  ]
+
+  expect_printed("--until 2025-03-05 worker*", files, """
+    2025-03-04 10:00:01.000      worker-2 | 2025-03-04 10:00:01 INFO two
+    2025-03-04 10:00:02.000      worker-1 | 2025-03-04 10:00:02 INFO one
+
+    """)
+}
