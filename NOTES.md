@@ -43,7 +43,7 @@ Entries and times:
 Files:
 - It starts with what the files already hold, since an outage has usually begun before anyone looks. `--from-end` skips that, except in a file that's taken for a copy at first.
 - Only regular files are followed, through links if need be. Names that end in .gz, .bz2, .xz, .zst, .lz4 or .zip are left out, except that .gz is read with a window.
-- Each pattern that matches nothing at the start is named once on standard error. One with braces counts as one. It isn't named if it matches only what's left out, or what another pattern has matched. A link to nothing is no match.
+- Each pattern that matches nothing at the start is named once on standard error. One with braces counts as one. It isn't named if it matches only what's left out, or what another pattern has matched. A link to nothing is no match, except as a missing log.
 - A file that's matched by several names, through links, is shown under the first. It gets a new link's options from when that's found, and keeps them if the link moves on. If the log's own name is a link that moves, each file that it has led to has the options for its own names.
 - A rotated file keeps its log's label. Without a window, one that was rotated before the program started is a log of its own. An empty file or a copy that's named after a log, such as app.log.tmp, joins that log if it's renamed over it.
 - While a rotated file and its successor are both written to, their entries are merged by time. Lines before the new file's first timestamp continue the old file's last entry. If the old file wasn't written to after its rotation, all of its entries come first. A write that's seen together with the rotation counts as after it, unless the log has no timestamps.
@@ -65,6 +65,8 @@ The window (`--since` or `--until`):
 
 Rotated history, with a window:
 - A log's rotated files are read with its label and options, and merged by time, the older first on a tie. A link has those beside its target too. They're still read if the log itself can't be.
+- A missing log has the label, options and place among ties that it would have had, even if its name is a link to nothing. Its pattern is still named if every file that's named like a rotated one is matched itself. Once a log has been seen, those files are its rotated ones, even if it goes missing again.
+- If a missing log is put back from its newest rotated file, it carries on where that ended.
 - A date in a name is 20250304 or 2025-03-04, and the first kind may go on with the hour, minute and second. Any other digits are a number. Where a log has both, the numbered files count as older.
 - A rotated file is a copy, and isn't printed, if the log itself, or the next newer file that isn't empty, begins with all of its bytes.
 - Lines before a file's first timestamp continue the next older file's last entry. They're left out if that file was skipped or couldn't be read to its end.

@@ -56,6 +56,8 @@ An entry with no time that's there at the start is left out, and its log is name
 
 With either option, each log's rotated files in its folder are read too, under its label and with its options, whether or not a pattern matches them. Their names are the log's, then `.` or `-`, a number or a date, and perhaps `.gz`: api.log.1, api.log.10.gz, api.log-20250304, api.log.2025-03-04.gz. Any other .gz file that a pattern matches is a log of its own. Nothing is written to disk.
 
+They're read even if the log itself is gone, so long as a pattern would match it: `'*.log'` finds c.log.1 as c.log, and then counts as matched. But while a log is missing, a file that a pattern matches is a log of its own, as worker-1 is under `'worker*'`.
+
 **A rotated file that was last modified over two days before `--since` is skipped unread.** So its entries are missed if their corrected times are over two days later than that, as with a large `--offset`. The other files are read through before anything is printed, since any entry may be out of order. So `--until` alone reads every archive. Each file stays open until then, and counts against the hard limit on open files.
 
 A rotated file that can't be read, is damaged or has another compression is named once on standard error. The rest is printed, and `--once` exits with 1.
@@ -147,7 +149,7 @@ With a window, all that the logs held at the start, rotated or not, goes through
 
 ## What's only tested
 - **Rotation as a whole:** which files are compared, which takes over, when a successor is merged apart or set aside, when one is closed, and joining a line that truncation cuts. So it's tested, and not proved, that no entry is lost or repeated across rotations. Generated writes and rotations run on a simulated machine, with and without timestamps, in append mode and not, and with each of the first opens and reads failing in turn. So do writes to three generations of a log at once, copies through links and in other folders, trims, crash loops, and a cut at every byte of a line. NOTES.md's limits, "Trimmed logs" above and REVIEWS.md give the known cases where a line is still lost or repeated.
-- **The history:** reading `--since` and `--until`, finding rotated files, unpacking them, knowing a copy, joining an entry or a line across files, merging them, and naming those that can't be read. So it's tested, and not proved, that every entry in the window is printed once. Generated logs are cut at any byte, gzipped in one member or two, and compared with a plain merge. Generated rotations, with and without compression, run while the follower is suspended.
+- **The history:** reading `--since` and `--until`, finding rotated files and logs that are gone, unpacking them, knowing a copy, joining an entry or a line across files, merging them, and naming those that can't be read. So it's tested, and not proved, that every entry in the window is printed once. Generated logs are cut at any byte, gzipped in one member or two, and compared with a plain merge. Generated rotations, with and without compression, run while the follower is suspended.
 - **`--grep` as a whole:** reading the option, searching a window's history, half lines, and ending a round during a long search. So it's tested, and not proved, that just the entries with a text are printed, and that the others make none late. Generated logs are compared with ones that hold only the wanted entries, and are followed through stalls and rotations.
 - **Timestamps:** finding and reading them, how deep they are, and whether a log's levels are right-aligned. Generated dates, fractions and offsets are read back in every built-in style, and so are access logs' times among generated user names and agents.
 - **Waking on time:** on the simulated machine, generated entries come out within 20 ms of the limit.

@@ -9,6 +9,7 @@ import ./lines { is_whole }
 import ./log { FollowedLog, has_successor }
 import ./lookout { Lookout }
 import ./merge { Hold, Merger, Supply, differ_only_at }
+import ./missing { MissingLog }
 import ./names { Name }
 import ./patterns { Match, Patterns, Scan }
 import ./rotated { is_gzip }
@@ -47,6 +48,7 @@ pub type Follower {
   first_line: List<u8>? = none,    // of this run's output
   started: MonotonicTime? = none,  // the time of the first scan
   has_matched: Bool = false,
+  aliases: Set<Text> = Set(),  // the paths that have matched a file that's shown under another
   warnings: Warnings = Warnings(),
 }
   // Each log has the lane at its own position, so that its entries get its label.
@@ -92,7 +94,8 @@ fn output_file() -> FileId? {
 
 // Opens the files that have begun to match, and returns the folders that it looked in.
 pub fn Follower.discover(edit self, now: MonotonicTime) -> Set<Text> {
-  scan = @patterns.scan()
+  var scan = @patterns.scan()
+  missing_logs = missing.logs_in(edit scan)
   for problem in scan.problems { @warnings.failure(problem.unquoted()) }
   if @started is none {
     @started = now
@@ -118,35 +121,23 @@ pub fn Follower.discover(edit self, now: MonotonicTime) -> Set<Text> {
     unopened = @history.logs_among(unopened.filter(found => not lookout.is_done_with(found.stat)))
   }
 
+  // A missing log comes where it would have been found, since that settles ties.
+  var waiting = missing_logs[..]
   for found in unopened {
-    if open.has(id_of(found.stat)) { continue }
-
-    choice = choices[id_of(found.stat)]
-    if is_gzip(found.path) {
-      @open_packed_log(found, choice, now)
-      open.add(id_of(found.stat))
-      continue
+    while waiting is [next, ..] and next.matches[0].order <= found.order {
+      @add_missing_log(next)
+      waiting = waiting[1..]
     }
 
-    // The name may have been removed, or given to another file, since the scan.
-    source = Source.open(found.path) catch e {
-      if e.reason is not :missing { @warnings.failure(e.unquoted()) }
-      if @window is not none and @started == now {
-        // Its rotated files may still be readable.
-        _ = @lane_for(Name { path: found.path, real_path: found.path }, found.label, choice)
-      }
-
-      continue
-    }
-
-    if not open.add(source.id) { continue }
-    lane = @lane_for(source.name, found.label, choice)
-    @logs[lane].name.real_path = source.name.real_path  // A link may have been pointed elsewhere.
-    @logs[lane].add_own(source, choice, now)
+    @open_log(found, choices[id_of(found.stat)], edit open, now)
   }
 
+  for log in waiting { @add_missing_log(log) }
+  @reserve_own_logs(missing_logs)
+  if @window is not none { @note_aliases(scan.matches) }
+
   if not @has_matched and not @warnings.has_failure { @warnings.note("no file matches yet") }
-  @report_unused_options(scan, choices)
+  @report_unused_options(scan, choices, missing_logs)
   scan.folders
 }
 
@@ -161,13 +152,74 @@ fn Follower.choose_options(edit self, scan: Scan) -> Map<FileId, Choice> {
   choices
 }
 
-fn Follower.report_unused_options(edit self, scan: Scan, choices: Map<FileId, Choice>) {
+fn Follower.report_unused_options(
+  edit self,
+  scan: Scan,
+  choices: Map<FileId, Choice>,
+  missing_logs: [MissingLog],
+) {
   var used = Choice {}
+  for log in missing_logs { used.add(@styles.for_missing(log)) }
   for found in scan.matches {
     if @window is none or not @history.has(found.path) { used.add(choices[id_of(found.stat)]) }
   }
 
   for name in @styles.unused_names(used) { @warnings.note("no log is named {name} yet") }
+}
+
+// `open` has the files that mustn't be opened again.
+fn Follower.open_log(
+  edit self,
+  found: Match,
+  choice: Choice,
+  edit open: Set<FileId>,
+  now: MonotonicTime,
+) {
+  if open.has(id_of(found.stat)) { return }
+  if is_gzip(found.path) {
+    @open_packed_log(found, choice, now)
+    open.add(id_of(found.stat))
+    return
+  }
+
+  // The name may have been removed, or given to another file, since the scan.
+  source = Source.open(found.path) catch e {
+    if e.reason is not :missing { @warnings.failure(e.unquoted()) }
+    if @window is not none and @started == now {
+      // Its rotated files may still be readable.
+      _ = @lane_for(Name { path: found.path, real_path: found.path }, found.label, choice)
+    }
+
+    return
+  }
+
+  if not open.add(source.id) { return }
+  lane = @lane_for(source.name, found.label, choice)
+  @logs[lane].name.real_path = source.name.real_path  // A link may have been pointed elsewhere.
+  @logs[lane].add_own(source, choice, now)
+}
+
+// Once it has a lane, its rotated files are found as any log's are.
+fn Follower.add_missing_log(edit self, log: MissingLog) {
+  lookout = @rotation.lookout else panic("a log is missed only if there's a window")
+  if log.rotated.all(file => file.stat is some(stat) and lookout.is_done_with(stat)) { return }
+  if @logs.any(known => known.name.real_path == log.name.real_path) { return }
+  if @aliases.has(log.name.path) { return }  // What it held was printed as another log.
+  _ = @lane_for(log.name, log.matches[0].label, @styles.for_missing(log))
+}
+
+fn Follower.note_aliases(edit self, matches: [Match]) {
+  shown = Set.of(@logs.map(log => log.name.path))
+  for found in matches {
+    if not shown.has(found.path) { @aliases.add(found.path) }
+  }
+}
+
+// Once a log has been seen, its rotated files are its own whether or not they match.
+fn Follower.reserve_own_logs(edit self, missing_logs: [MissingLog]) {
+  files = missing_logs.flat_map(log => log.own_logs).filter(file => not @history.has(file.path))
+  edit lookout = @rotation.lookout else return
+  lookout.reserved = Set.of(files.filter_map(file => file.stat.map(stat => id_of(stat))))
 }
 
 fn Follower.open_packed_log(edit self, found: Match, choice: Choice, now: MonotonicTime) {
@@ -227,6 +279,7 @@ pub fn Follower.start(edit self, now: MonotonicTime, goal: Goal) {
 fn Follower.read_history(edit self, plan: Plan) {
   var taken = Set.of(@logs.flat_map(log => log.tails.filter_map(tail => tail.source?.id)))
   if @output_file is some(id) { taken.add(id) }
+  if @rotation.lookout is some(lookout) { taken.add_all(lookout.reserved) }
 
   // Every file is opened before any is read, since the next rotation may delete it.
   var snapshots = List<Snapshot>()

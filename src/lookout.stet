@@ -26,7 +26,8 @@ pub type Lookout {
   since: Moment?,
   output_file: FileId?,
   is_watching: Bool = false,
-  done: Set<io.Stat> = Set(),  // which a rename doesn't change
+  done: Set<io.Stat> = Set(),         // which a rename doesn't change
+  pub reserved: Set<FileId> = Set(),  // named after a missing log, but logs of their own
   marks: List<Mark> = [],
   watches: Map<Text, Watch> = Map(),
   unchanged_since: Map<FileId, (io.Stat, MonotonicTime)> = Map(),
@@ -130,7 +131,7 @@ fn Lookout.look_again(edit self, log_path: Str, now: MonotonicTime) {
 fn Lookout.is_new(self, file: RotatedFile, logs: [FollowedLog]) -> Bool {
   stat = file.stat else return true
   id = id_of(stat)
-  not (file.is_too_old(@since) or @done.has(stat) or @output_file == id)
+  not (file.is_too_old(@since) or @done.has(stat) or @reserved.has(id) or @output_file == id)
     and not @arrivals.any(arrival => arrival.archive.id() == id)
     and not logs.any(log => log.tails.any(tail => tail.source?.id == id))
 }

@@ -3370,7 +3370,6 @@ type Return = created | renamed_back | copied_back | rotated_unseen
 
 test "however a missing log comes back, nothing is repeated" with scenarios {
   (how, is_packed, pause) = (each(Return.all), each(false, true), each(5s, 6m))
-  if is_packed and how is :renamed_back | :copied_back { return }  // There's no a.log.1.
   newest = if is_packed { "a.log.1.gz" } else { "a.log.1" }
   with_history([("a.log.2.gz", entry(1, "two")), (newest, entry(2, "one"))], () => {
     if each(false, true) { point_link("0.log", "a.log") }
@@ -3380,8 +3379,11 @@ test "however a missing log comes back, nothing is repeated" with scenarios {
 
     match how {
       :created => {}
-      :renamed_back => rename("a.log.1", "a.log")
-      :copied_back => append("a.log", contents("a.log.1"))
+      :renamed_back if not is_packed => rename("a.log.1", "a.log")
+      :renamed_back | :copied_back => {
+        append("a.log", entry(2, "one"))
+        if how is :renamed_back { scenarios.remove_file(newest) }
+      }
       :rotated_unseen => main_host().pause(1s)
     }
 
@@ -3395,6 +3397,23 @@ test "however a missing log comes back, nothing is repeated" with scenarios {
     append("a.log", entry(4, "again"))
     wait(5s)
     expect story(process) == "two one back again" and process.stderr() == ""
+    process.signal(:kill)
+  })
+}
+
+test "a file that was shown under another name isn't repeated as a missing log's" with scenarios {
+  is_link = each(true, false)
+  with_history([(if is_link { "a.log" } else { "0.log" }, entry(1, "once"))], () => {
+    if is_link { point_link("0.log", "a.log") }
+    process = start_command("{since_ten} *.log")
+    wait(3s)
+    if is_link { point_link("0.log", "b.log") } else { rename("0.log", "a.log") }
+    append("b.log", entry(2, "next"))
+    wait(3s)
+    rotate(:by_rename, 0)
+    on_disk(() => io.remove("a.log"))
+    wait(6m)
+    expect story(process) == "once next"
     process.signal(:kill)
   })
 }

@@ -2,6 +2,8 @@
 import glob
 import io
 import system
+import ./rotated
+import ./tail { FileId, id_of }
 
 const shell_rules = glob.Options { literal_leading_dot: true }
 const special = ascii_set(`*?[{\`)
@@ -20,11 +22,15 @@ type Pattern { folder: Text, parts: List<Part> }
 // A pattern as the operator wrote it, and those that its braces stand for.
 type Given { text: Text, alternatives: List<Pattern> }
 
-pub type Patterns { all: List<Given>, shared_folder: Text, reads_gzip: Bool }
+pub type Patterns { all: List<Given>, shared_folder: Text, has_window: Bool }
 
 pub data InvalidPattern { pattern: Text, reason: Text }
 
-pub data Match { path: Text, label: Text, stat: io.Stat }
+// `order` is how many names had matched before it.
+pub data Match { path: Text, label: Text, order: Int, stat: io.Stat }
+
+// A name that a pattern would match, if there were a file for it.
+pub data Absent { path: Text, label: Text, order: Int, pattern: Text }
 
 pub data Scan {
   matches: List<Match> = [],
@@ -32,6 +38,10 @@ pub data Scan {
   problems: List<io.Error> = [],
   unmatched: List<Text> = [],  // the patterns that found nothing, not even what's left out
   found: Int = 0,              // how many names have matched, including those that are left out
+
+  // These are gathered only if there's a window.
+  absent: List<Absent> = [],
+  matched: Set<FileId> = Set(),  // including those that are left out
 }
 
 // Links are followed wherever they lead, as a shell's patterns follow them, because folders such as
@@ -43,7 +53,7 @@ pub fn to_path(text: Str) -> Path {
 pub fn folder_of(path: Str) -> Str { path[..(path.find_last('/') else -1) + 1] }
 pub fn name_of(path: Str) -> Str { path[folder_of(path).size..] }
 
-pub fn Patterns.new(texts: [Text], reads_gzip: Bool = false) -> Patterns {
+pub fn Patterns.new(texts: [Text], has_window: Bool = false) -> Patterns {
   require texts.size > 0
 
   all = texts.map(text => Given { text, alternatives: alternatives(text).map(one => parse(one)) })
@@ -53,7 +63,7 @@ pub fn Patterns.new(texts: [Text], reads_gzip: Bool = false) -> Patterns {
     shared_folder = folder_of(shared_folder.trim_suffix("/"))
   }
 
-  Patterns { shared_folder, all, reads_gzip }
+  Patterns { shared_folder, all, has_window }
 }
 
 // A pattern is matched one name at a time, so braces with a slash in them are expanded first.
@@ -84,7 +94,9 @@ pub fn Patterns.scan(self) -> Scan {
   var scan = Scan {}
   for given in @all {
     found_before = scan.found
-    for pattern in given.alternatives { @search(pattern.folder, pattern.parts, edit scan) }
+    for pattern in given.alternatives {
+      @search(given.text, pattern.folder, pattern.parts, edit scan)
+    }
 
     // A name that couldn't be looked up may well exist, and is reported as a problem.
     if scan.found == found_before and not scan.problems.any(e => e.path == given.text) {
@@ -96,47 +108,84 @@ pub fn Patterns.scan(self) -> Scan {
 }
 
 // Carries on past a folder that can't be read, and notes the problem.
-fn Patterns.search(self, folder: Str, parts: [Part], edit scan: Scan) {
+fn Patterns.search(self, pattern: Str, folder: Str, parts: [Part], edit scan: Scan) {
   require parts.size > 0
 
   scan.folders.add(folder)
-  for name in names_in(folder, parts[0], edit scan) {
+  is_last = parts.size == 1
+  for name in names_in(folder, parts[0], with_missing: is_last and @has_window, scan: edit scan) {
     path = "{folder}{name}"
     if parts[0] is :any_folders {
       // Not following links keeps this from going around in a circle.
-      if look_up(path, false, edit scan)?.kind == :folder { @search("{path}/", parts, edit scan) }
-    } else if look_up(path, true, edit scan) is some(stat) {
-      if parts.size > 1 {
-        if stat.kind is :folder { @search("{path}/", parts[1..], edit scan) }
-      } else if not path.is_empty() {
-        scan.found += 1
-        if stat.kind is :file and not @leaves_out(name) {
-          scan.matches.push(Match { label: path.trim_prefix(@shared_folder), path, stat })
-        }
+      if look_up(path, false, edit scan)?.kind == :folder {
+        @search(pattern, "{path}/", parts, edit scan)
       }
+    } else if not is_last {
+      if look_up(path, true, edit scan)?.kind == :folder {
+        @search(pattern, "{path}/", parts[1..], edit scan)
+      }
+    } else if not path.is_empty() {
+      @note(pattern, path, edit scan)
     }
   }
 
-  if parts[0] is :any_folders { @search(folder, parts[1..], edit scan) }
+  if parts[0] is :any_folders { @search(pattern, folder, parts[1..], edit scan) }
+}
+
+// Notes what there is at a path that the pattern matches.
+fn Patterns.note(self, pattern: Str, path: Str, edit scan: Scan) {
+  label = path.trim_prefix(@shared_folder)
+  found = io.stat(to_path(path)) catch e { return scan.problems.push(e) }
+  stat = found else {
+    if @has_window and rotated.packing_of(path) is :plain {
+      scan.absent.push(Absent { path, label, order: scan.found, pattern })
+    }
+
+    return
+  }
+
+  if @has_window { scan.matched.add(id_of(stat)) }
+  if stat.kind is :file and not @leaves_out(name_of(path)) {
+    scan.matches.push(Match { path, label, order: scan.found, stat })
+  }
+
+  scan.found += 1
 }
 
 fn Patterns.leaves_out(self, name: Str) -> Bool {
   if name.ends_with(".gz") {
-    not @reads_gzip
+    not @has_window
   } else {
     compressed.any(suffix => name.ends_with(suffix))
   }
 }
 
-fn names_in(folder: Str, part: Part, edit scan: Scan) -> List<Text> {
+// `with_missing` adds the logs that the folder's other files may have been rotated from.
+fn names_in(folder: Str, part: Part, with_missing: Bool, edit scan: Scan) -> List<Text> {
   match part {
     :name(name) => [name]
     :any_folders => list(folder, edit scan).filter(name => not name.starts_with("."))
+    :wildcard(text, pattern) => {
+      var names = List<Text>(), logs = Set<Text>()
+      for name in take list(folder, edit scan) {
+        if fits(name, text, pattern) {
+          names.push(name)
+        } else if with_missing {
+          logs.extend(rotated.logs_of(name))
+        }
+      }
 
-    // A name that the shell has already expanded may have special characters of its own.
-    :wildcard(text, pattern) =>
-      list(folder, edit scan).filter(name => name == text or pattern.matches(name))
+      if logs.is_empty() { return names }
+      logs.retain(log => fits(log, text, pattern))
+      logs.extend(names)
+      logs.keys().sorted()
+    }
   }
+}
+
+// A name that the shell has already expanded may have special characters of its own.
+fn fits(name: Str, text: Str, pattern: glob.Pattern) -> Bool {
+  name == text or pattern.matches(name)
 }
 
 fn list(folder: Str, edit scan: Scan) -> List<Text> {

@@ -6,7 +6,7 @@ import ./lookout { Lookout }
 import ./names { Name }
 import ./patterns { to_path }
 import ./piece { Piece }
-import ./rotated { RotatedFile }
+import ./rotated { RotatedFile, is_gzip }
 import ./tail { FileId, Tail, id_of }
 import ./warnings { Warnings }
 
@@ -25,7 +25,7 @@ pub data Plan { since: Moment?, is_following: Bool, now: MonotonicTime }
 
 // `taken` has the files that are read as other logs, or mustn't be read.
 pub fn Snapshot.of(log: FollowedLog, plan: Plan, taken: Set<FileId>) -> Snapshot {
-  if rotated.is_gzip(log.name.path) { return Snapshot {} }  // It has no history but its tail.
+  if is_gzip(log.name.path) { return Snapshot {} }  // It has no history but its tail.
 
   var tries = 0
   loop {
@@ -57,7 +57,15 @@ fn open_all(log: FollowedLog, look: Look, plan: Plan, taken: Set<FileId>) -> Sna
   if look.failure is some(message) { snapshot.note(Unreadable { message, trouble: :passing }) }
   for at, file in look.rotated {
     if file.stat is some(stat) and taken.has(id_of(stat)) { continue }
-    snapshot.rotated.push(snapshot.open_rotated(log.name, file, look.rotated.size - at, plan))
+    age = look.rotated.size - at
+    var opened = snapshot.open_rotated(log.name, file, age, plan)
+
+    // A missing log may be put back from its newest file, which is followed unless it's packed.
+    if plan.is_following and look.current is none and age == 1 and is_gzip(file.path) {
+      opened.tail = snapshot.stand_in_for(opened.piece, file.path, plan.now)
+    }
+
+    snapshot.rotated.push(opened)
   }
 
   // A copy of another log is left as it's been judged. So is a file that fails here, since its
@@ -91,6 +99,15 @@ fn Snapshot.open_rotated(edit self, log: Name, file: RotatedFile, age: Int, plan
   }
 
   Opened { piece: Piece(log, archive) }
+}
+
+// If this fails each time, so will the piece's survey, which reports that.
+fn Snapshot.stand_in_for(edit self, piece: Piece, path: Str, now: MonotonicTime) -> Tail? {
+  if piece.is_gap() { return none }
+  Tail.past_end_of(Archive.open(path), opened: now - 1us, now: now) catch _ {
+    @may_mend = true
+    none
+  }
 }
 
 // A service goes on writing to a rotated file until it reopens its log.

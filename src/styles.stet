@@ -5,6 +5,7 @@ import system
 import time
 import zone
 import ./dating { Style }
+import ./missing { MissingLog }
 import ./patterns { Match }
 import ./stamps { Format }
 import ./tail { FileId, id_of }
@@ -60,7 +61,7 @@ fn find_zone(name: Str) -> zone.Zone? {
 
 pub fn Styles.has_rules(self) -> Bool { not @rules.is_empty() }
 
-pub fn Styles.fitting(self, path: Str, label: Str) -> Choice {
+fn Styles.fitting(self, path: Str, label: Str) -> Choice {
   names = [printf.replace_control_chars(label), "{path}", "{patterns.name_of(path)}"]
   var choice = Choice {}
   for at, rule in @rules {
@@ -78,6 +79,12 @@ pub fn Styles.by_file(self, matches: [Match]) -> Map<FileId, Choice> {
   }
 
   choices
+}
+
+pub fn Styles.for_missing(self, log: MissingLog) -> Choice {
+  var choice = Choice {}
+  for absent in log.matches { choice.add(@fitting(absent.path, absent.label)) }
+  choice
 }
 
 // Where rules disagree, the last one wins.

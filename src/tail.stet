@@ -133,6 +133,16 @@ pub fn Tail.at_end_of(path: Str, opened: MonotonicTime, now: MonotonicTime) -> T
   tail
 }
 
+// Stands for a gzip file that has been read, so that its contents are known if they come back.
+pub fn Tail.past_end_of(take archive: Archive, opened: MonotonicTime, now: MonotonicTime) -> Tail? {
+  head = archive.head()
+  if head.is_empty() { return none }
+  size = archive.measure().0 - head.hole
+  var tail = Tail.of_packed(archive, size, head, opened, now)
+  while tail.unread_bytes() > 0 { _ = tail.read() }
+  tail
+}
+
 // Stands for a file that isn't followed, and that rotation cut in the middle of this line.
 pub fn Tail.of_cut_line(half: [u8], now: MonotonicTime) -> Tail {
   Tail.without_file(Bookmark.of_half_line(half), now)
