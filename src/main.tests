@@ -3417,3 +3417,19 @@ test "a file that was shown under another name isn't repeated as a missing log's
     process.signal(:kill)
   })
 }
+
+fn copy_note(copy_label: Str, original: Str) -> Text {
+  "inorder: {copy_label}: it's left out as a copy of {original}\n"
+}
+
+test "--once names a log that it leaves out as a copy" with scenarios {
+  first = "2025-03-04 10:00:00 INFO up\n"
+  second = "2025-03-04 10:00:01 INFO took job 7\n"
+  with_history([("worker.log", first + second), ("worker-2.log", first)], () => {
+    expect run_command("--once *.log") == CommandResult {
+      stdout: "2025-03-04 10:00:00.000      worker.log | {first}"
+        + "2025-03-04 10:00:01.000      worker.log | {second}",
+      stderr: copy_note("worker-2.log", "worker.log"),
+    }
+  })
+}
