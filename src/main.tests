@@ -3433,3 +3433,50 @@ test "--once names a log that it leaves out as a copy" with scenarios {
     }
   })
 }
+
+// None of these is a rotated file of a log that's there. The gzip files are read only with a
+// window.
+const lookalike_names = [
+  "a.log", "a-2.log", "a.log.bak", "a.log.gz", "a-3.log.gz", "b.log.1", "b.log.1.gz", "b.log.2.gz",
+]
+
+test "--once prints each matched file or names it as a copy, and of which log" (
+  files: [Alike?; 8],
+  has_window: Bool,
+) with scenarios {
+  var texts = Map<Text, Text>()
+  for at, file in files {
+    name = lookalike_names[at]
+    if file is some(alike) and (has_window or not name.ends_with(".gz")) {
+      texts[name] = alike.text()
+    }
+  }
+
+  with_history(texts.map((name, text) => (name, text)) + [("z.log", "")], () => {
+    result = run_command("{if has_window { "--until 2021-01-01" } else { "--once" }} *")
+    expect result.exit_code == 0
+    printed = result.stdout.lines()
+    for name, text in texts {
+      originals = texts.keys().filter(other => result.stderr.contains(copy_note(name, other)))
+      own = printed.count(line => line[29..].starts_with("{name} "))
+
+      // A gzip file that goes on where another ends is printed under that one's label.
+      is_repeated = texts.keys().any(other => result.stderr.contains(copy_note(other, name)))
+      if originals.is_empty() {
+        expect own == text.lines().size or (name.ends_with(".gz") and is_repeated)
+      } else {
+        expect originals.size == 1 and originals[0] != name
+        expect name == "b.log.1.gz" or texts[originals[0]].starts_with(text)
+      }
+    }
+  })
+}
+
+test "a copy isn't named while logs are followed" with scenarios {
+  with_history([("a.log", entry(1, "a1")), ("a-2.log", entry(1, "a1"))], () => {
+    process = start_command("{each("", since_ten)} *.log")
+    wait(3s)
+    process.signal(:term)
+    expect process.wait_for_exit(1s) == 143 and story(process) == "a1" and process.stderr() == ""
+  })
+}
