@@ -21,6 +21,7 @@
 15. Of the entries that would be printed without `--grep`, each that has the text is printed with all of its lines, and no line of one that hasn't.
 16. No entry is lost or printed twice because a log or its copy begins with NULs.
 17. A log's options apply whichever of its matched names it's shown under.
+18. `--once` never passes over a matched log as a copy in silence, except for a window's rotated files.
 
 Rules 7 and 8 rest on a guess where a line can't show whose its timestamp is. README.md gives the limits of that guess. The owner has accepted those, and the limits at the end of this page.
 
@@ -74,7 +75,7 @@ Rotated history, with a window:
 - What comes before the damage in a .gz file is printed. A wrong checksum shows only at the end, so such a file is named, but its lines may be garbled.
 - With `--since` alone, the newest rotated file is followed too, and so is any that was written in the five minutes before the start, unless it's compressed. What's added to another isn't read.
 - A rotated file that turns up after the start is read if its first 16 KiB are new, and a gzip copy gives up what a truncation took. A gzip file is called damaged once it's been so for two seconds. If a log appears after the start, its rotated files are read then, oldest first.
-- A .gz file that's a log of its own is read whatever its age. One that appears later is read once it's been unchanged for two seconds. It isn't printed if its first 16 KiB repeat a log that it's named after.
+- A .gz file that's a log of its own is read whatever its age. One that appears later is read once it's been unchanged for two seconds. It isn't printed if its first 16 KiB repeat a log that it's named after. Of two such .gz files that begin alike, the longer is read, under the label of the one that was found first. A rotated file that's there both plain and as .gz is read plain, and the .gz file counts as its copy.
 
 Searching (`--grep`):
 - The entries that have the text are merged and marked late as if no other had been written. So a log that writes only others is waited for like a silent one.

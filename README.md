@@ -42,6 +42,8 @@ These styles are built in: ISO 8601 and its relatives from Java, Python, Go and 
 
 A pattern that matches nothing at the start is named on standard error, and its file is still picked up if it appears.
 
+A file that's named after a log and only repeats its start, as worker-2.log might beside worker.log, is taken for a copy and left out. The bytes can't settle that, so `--once` names both on standard error, unless the copy is one of a window's rotated files. That doesn't change the exit code.
+
 It exits with 1 if `--once` had such a pattern, found no file or couldn't read one, with 2 for a wrong option, and with 3 if output was lost. NOTES.md has the finer rules.
 
 ## Reading just the outage
@@ -154,7 +156,7 @@ With a window, all that the logs held at the start, rotated or not, goes through
 - **Timestamps:** finding and reading them, how deep they are, and whether a log's levels are right-aligned. Generated dates, fractions and offsets are read back in every built-in style, and so are access logs' times among generated user names and agents.
 - **Waking on time:** on the simulated machine, generated entries come out within 20 ms of the limit.
 - **The loops that join the proved steps,** and telling the merger whether a log is live, in the middle of a line or ended.
-- **Finding files, giving each its options, naming the patterns that match none, knowing its own output, `--from-end`, signals and printing,** including the labels and the `LATE` mark. A generated backlog's whole output is compared with a plain merge.
+- **Finding files, giving each its options, naming the patterns that match none and the copies that `--once` leaves out, knowing its own output, `--from-end`, signals and printing,** including the labels and the `LATE` mark. A generated backlog's whole output is compared with a plain merge.
 
 The scripts in test/ run the built program against a dozen concurrent writers, a large backlog with traces, a backlog in both a rotated file and its successor, a history of 200 files that's rotated while the output is stuck, searches of huge entries and of a backlog, logs that begin with up to 1 GiB of NULs, and progress meters that never end their line.
 

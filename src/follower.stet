@@ -118,7 +118,8 @@ pub fn Follower.discover(edit self, now: MonotonicTime) -> Set<Text> {
   choices = @choose_options(scan)
   var unopened = scan.matches.filter(found => not open.has(id_of(found.stat)))
   if @rotation.lookout is some(lookout) {
-    unopened = @history.logs_among(unopened.filter(found => not lookout.is_done_with(found.stat)))
+    unopened.retain(found => not lookout.is_done_with(found.stat))
+    unopened = @history.logs_among(unopened, edit @warnings)
   }
 
   // A missing log comes where it would have been found, since that settles ties.
@@ -267,6 +268,7 @@ fn Follower.tidy(edit self) {
 
 // Takes the first look at the files. With a window, that reads their whole history through once.
 pub fn Follower.start(edit self, now: MonotonicTime, goal: Goal) {
+  if goal is :read_to_end { @warnings.name_copies() }
   _ = @discover(now)
   @rotation.refresh(edit @logs, now, edit @warnings)
   if @window is some(window) {

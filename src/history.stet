@@ -21,7 +21,7 @@ pub type History {
 pub fn History.new(grep: Grep?) -> History { History { grep } }
 
 // Of the matches that aren't open, returns those that aren't some log's rotated files.
-pub fn History.logs_among(edit self, matches: [Match]) -> List<Match> {
+pub fn History.logs_among(edit self, matches: [Match], edit warnings: Warnings) -> List<Match> {
   var paths = copy @log_paths, ids = Set<FileId>()
   plain = matches.filter(found => not is_gzip(found.path))
   for found in plain { paths.add(found.path) }
@@ -30,11 +30,17 @@ pub fn History.logs_among(edit self, matches: [Match]) -> List<Match> {
     @log_paths.extend([found.path, real_path(found.path)])
   }
 
-  matches.filter(found => {
-    not @has(found.path)
-      and not @is_being_packed(found.path)
-      and not is_rotated(real_path(found.path), @log_paths, found.path)
-  })
+  var logs = List<Match>()
+  for found in matches {
+    if @has(found.path) or is_rotated(real_path(found.path), @log_paths, found.path) { continue }
+    if @is_being_packed(found.path) {
+      warnings.left_out_as_copy(found.label, rotated.unpacked_name(found.label))
+    } else {
+      logs.push(found)
+    }
+  }
+
+  logs
 }
 
 // Whether this is the name of a log's rotated file.

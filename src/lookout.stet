@@ -229,7 +229,9 @@ fn Lookout.place(
 ) {
   Arrival { log_path, archive, head, opened } = take arrival
   stat = archive.stat
+  home = logs.find_last_where(log => log.name.path == log_path) else panic("its log has a lane")
   if find_open(logs, log_path, head) is some((lane, at)) {
+    warnings.left_out_as_copy(logs[home].label, logs[lane].label)
     logs[lane].tails[at].set_rank(opened)
     logs[lane].sort_new_tails()
     @done.add(stat)
@@ -251,11 +253,18 @@ fn Lookout.place(
 
   @done.add(stat)
   if earlier is some((lane, at)) {
+    // Only the longer of the two is read.
+    (shorter, longer) = if size > logs[lane].tails[at].bookmark.size {
+      (lane, home)
+    } else {
+      (home, lane)
+    }
+
+    warnings.left_out_as_copy(logs[shorter].label, logs[longer].label)
     logs[lane].carry_on_in(at, archive, size, head, now, edit warnings)
   } else if size > 0 {
-    lane = logs.find_last_where(log => log.name.path == log_path) else panic("its log has a lane")
-    logs[lane].add_rotated(Tail.of_packed(archive, size, head, opened, now))
-    logs[lane].sort_new_tails()
+    logs[home].add_rotated(Tail.of_packed(archive, size, head, opened, now))
+    logs[home].sort_new_tails()
   }
 }
 

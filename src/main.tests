@@ -2440,7 +2440,9 @@ test "any other gzip file is a log of its own" with scenarios {
 
       """
 
-    expect result.stderr == "inorder: b.log.2.gz: its entries with no time were left out\n"
+    expect result.stderr
+      == copy_note("b.log.1.gz", "b.log.1")
+        + "inorder: b.log.2.gz: its entries with no time were left out\n"
     expect result.exit_code == 0
     expect run_command("--once {since_ten} b.log.1.gz")
       == CommandResult { exit_code: 1, stderr: "inorder: b.log.1.gz: the gzip data is corrupt\n" }

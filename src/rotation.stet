@@ -233,7 +233,9 @@ fn Rotation.judge(
   standing = logs[lane].tails[at].standing
   size = logs[lane].tails[at].bookmark.size
   relatives = @relatives(logs, lane, at)
-  if relatives.any(relative => relative.may_be_longer) { return }
+  if relatives.first_where(relative => relative.may_be_longer) is some(unsure) {
+    return report_copy(logs, lane, unsure.place, edit warnings)
+  }
 
   // Carrying on from any but the longest would repeat what that one has.
   longest = relatives.max_by(relative => relative.size)
@@ -259,7 +261,17 @@ fn Rotation.judge(
     else => {
       is_copy = standing is :copy or (longest is some(relative) and size <= relative.size)
       logs[lane].tails[at].set_standing(if is_copy { :copy } else { :original })
+      if is_copy and longest is some(original) {
+        report_copy(logs, lane, original.place, edit warnings)
+      }
     }
+  }
+}
+
+// With --once, no file has been closed yet.
+fn report_copy(logs: [FollowedLog], lane: Size, original: Place, edit warnings: Warnings) {
+  if original is :open(other_lane, _) {
+    warnings.left_out_as_copy(logs[lane].label, logs[other_lane].label)
   }
 }
 
