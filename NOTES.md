@@ -1,7 +1,7 @@
 # Notes
 
 ## Open questions
-1. **May `--grep` give up on an entry that never ends?** Its next line could have the text, and all of its lines are then due. So each log's latest entry is held in memory until it has the text or the next begins, however long it grows. That matters in a log that shows one timestamp and then no more. A limit would lose the first lines of such an entry, so there's none.
+1. **Is `name - DATE - text [TIME] "GET /"` an access log's line?** It could be a client with a host name and an odd user name, or a logger that quotes a request. It's dated by DATE, so such a client can still choose its time (rule 7). A client with an address and a dash can't, unless its server leaves quotation marks unescaped.
 
 ## Rules that must always hold
 1. Entries from one file come out in the order they were written, and none is lost, unless it's outside the window or `--grep` leaves it out.
@@ -23,7 +23,7 @@
 17. A log's options apply whichever of its matched names it's shown under.
 18. `--once` never passes over a matched log as a copy in silence, except for a window's rotated files.
 
-Rules 7 and 8 rest on a guess where a line can't show whose its timestamp is. README.md gives the limits of that guess. The owner has accepted those, and the limits at the end of this page.
+Rules 7 and 8 rest on a guess where a line can't show whose its timestamp is. README.md gives the limits of that guess. Apart from the open question, the owner has accepted those, and the limits at the end of this page.
 
 ## Other rules
 Entries and times:
@@ -101,3 +101,31 @@ Limits:
 - The guess about quoted dates and right-aligned levels stands, and no option overrides it. At worst, one line with a shallower timestamp, such as a JSON body, turns every later entry of a log into a `+` line if each has a trace (rules 7 and 8).
 - A 24-hour log whose message begins with `AM` or `PM` can be misread, unless it's given a `--format` (rule 7).
 - Thousands of files merge slowly, and an unfinished line is held in memory.
+- `--grep` never gives up on an entry. Each log's latest is held in memory until it has the text or the next begins, however long it grows.
+- A left-out entry that's cut inside its timestamp seems to continue the match before it, and can make that late (rule 13).
+
+Limits that reviews found, whose inputs are in REVIEWS.md. Lines may be lost or hidden (rules 1 and 12):
+- A rotated file is taken for a copy if it's shorter than its log and begins with the same 16 KiB, such as a long banner. Only `--once` says so.
+- What's written over a preallocated log's NULs is never printed, once it has 16 KiB of text.
+- What a service writes after five quiet minutes is missed, if its log has been deleted or has a successor with a line.
+- Without a window, no copy is looked for if the log was empty at the last look. Nor does `--once` look for one if a log is truncated while it's read, which is reported.
+- A window misses hourly names such as a.log.2027-01-06_10, Kubernetes' 0.log.20250304-080000, and a.log.1.gz if there's an a.log.1.
+- With a window, worker-1 is taken for a rotated file if there's a log named worker. It gets that log's label and options, and may not be followed.
+- A window hides whatever continues an entry outside it: a new crash with no timestamp, or entries that a wrong guess has made `+` lines.
+- `--from-end --grep` leaves out new frames of an entry that had the text before the start.
+- A pipe, or a .gz file without a window, is passed over in silence even if it's named outright.
+
+Lines may be repeated (rule 2):
+- After a log is renamed to another matching name, its next copytruncate repeats it or loses unread lines.
+- With `--since`, an archive is printed again if it's unpacked beside itself, as by `zcat`, or if any but the newest is put back as its log. So is a small rotated file that gets a line after five quiet minutes and is then compressed.
+- A window prints a backup twice if it repeats a rotated file that isn't the next newer one.
+- A trim repeats what was kept, if the log was replaced by the same bytes over five minutes before.
+- An undated log is printed again if its link is pointed elsewhere for over five minutes, and then back.
+- Output to a matching file repeats itself without end after `tee -a`, or after `2>&1 | tee` if a warning comes first.
+
+Lines may be torn or given the wrong time (rules 5 and 7):
+- A line is torn if two truncations cut it, or its rest comes over five minutes after one does. Its start is quoted on standard error.
+- NULs in the middle of a log, as after a power cut, are held like a half line. Without a window, the entry after them may be glued to an older one, NULs and all.
+- `10:00:00-12-INFO` is taken to have an offset, and `Tue Mar  4 10:00:00 12345` to be in the year 1234. `%Z` in a `--format` doesn't read `CET`.
+- A date with no year that's over a year old is given a later one.
+- One time that's hours ahead makes other logs' entries late, with a warning.

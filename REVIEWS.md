@@ -1,5 +1,7 @@
 # Reviews
 
+Each review describes the program as it was then. NOTES.md's limits have the findings that still stand.
+
 ## 2027-01-07, at 809e76c
 
 Tried on the built program: odd `--grep` texts and option values, odd dates and file names, empty and padded gzip files, `| tee`, links, trims, replaced files, and searches of 2.4 million entries. About 2,300 random live runs mixed renames, copytruncate, gzip, half lines, `--since` and `--grep`, with the follower suspended at times, and their lines were compared with what was written. The differences that were traced are bug 4 and item 6 below. No bug was found in `--grep` itself. Failing disks and the five-minute timers weren't tried.
