@@ -3391,7 +3391,7 @@ test "however a missing log comes back, nothing is repeated" with scenarios {
 
     append("a.log", entry(3, "back"))
     if how is not :rotated_unseen { wait(5s) }
-    rotate(:by_rename, 0)
+    rotate(each(Method.all), 0)
     if how is :rotated_unseen { on_disk(() => io.remove("a.log")) }
     wait(10s)
     expect story(process) == "two one back"
