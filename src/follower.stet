@@ -410,6 +410,7 @@ fn Follower.fill(edit self, lane: Size, now: MonotonicTime, goal: Goal) -> Fille
   claim @searched_bytes >= old @searched_bytes
 
   loop {
+    // Filling one lane leaves the others as they were.
     invariant differ_only_at(lane, (old @merger).lanes, @merger.lanes)
 
     // A lane that's behind this one still has an entry to wait for.
