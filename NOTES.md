@@ -1,8 +1,5 @@
 # Notes
 
-## Open questions
-1. **Is `name - DATE - text [TIME] "GET /"` an access log's line?** It could be a client with a host name and an odd user name, or a logger that quotes a request. It's dated by DATE, so such a client can still choose its time (rule 7). A client with an address and a dash can't, unless its server leaves quotation marks unescaped.
-
 ## Rules that must always hold
 1. Entries from one file come out in the order they were written, and none is lost, unless it's outside the window or `--grep` leaves it out.
 2. No entry is printed twice, however its log is rotated.
@@ -23,7 +20,7 @@
 17. A log's options apply whichever of its matched names it's shown under.
 18. `--once` never passes over a matched log as a copy in silence, except for a window's rotated files.
 
-Rules 7 and 8 rest on a guess where a line can't show whose its timestamp is. README.md gives the limits of that guess. Apart from the open question, the owner has accepted those, and the limits at the end of this page.
+Rules 7 and 8 rest on a guess where a line can't show whose its timestamp is. README.md gives the limits of that guess. The owner has accepted those, and the limits at the end of this page.
 
 ## Other rules
 Entries and times:
@@ -103,6 +100,9 @@ Limits:
 - Thousands of files merge slowly, and an unfinished line is held in memory.
 - `--grep` never gives up on an entry. Each log's latest is held in memory until it has the text or the next begins, however long it grows.
 - A left-out entry that's cut inside its timestamp seems to continue the match before it, and can make that late (rule 13).
+- A line such as `name - DATE - text [TIME] "GET /"` keeps its first date, since a logger may be quoting a request. So a client that's logged by its host name can choose its time by its user name, and so can any client of a server that leaves quotation marks unescaped (rule 7).
+- A client that's written as `[2001:db8::a]:443` can still choose its time by its user name (rule 7).
+- If a window starts just as its log is renamed, under a pattern such as `'*.log*'`, the rotated files may be shown under their own names. Rarely, `--once` then misses the newest one in silence (rule 12).
 
 Limits that reviews found, whose inputs are in REVIEWS.md. Lines may be lost or hidden (rules 1 and 12):
 - A rotated file is taken for a copy if it's shorter than its log and begins with the same 16 KiB, such as a long banner. Only `--once` says so.
