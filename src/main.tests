@@ -8,6 +8,23 @@ import sim
 import system { FileTime }
 import ./patterns { to_path }
 
+// Runs a scene on a machine that has the program and these files. A file whose name ends in .gz is
+// compressed.
+fn on_machine(files: [(Text, Text)] = [], settings: [Str] = [], scene: fn()) {
+  scenarios.run(main, autostart: false, settings: settings, () => {
+    for (name, text) in files {
+      write_file(name, if name.ends_with(".gz") { gzip.compress(text) } else { copy text.bytes })
+    }
+
+    scene()
+  })
+}
+
+// The command has to succeed, with no warning.
+fn expect_printed(arguments: Str, files: [(Text, Text)], stdout: Str) {
+  on_machine(files, () => { expect run_command(arguments) == CommandResult { stdout } })
+}
+
 const api = """
   2020-01-06 10:00:01,500 ERROR failed
   java.io.IOException: gone
@@ -16,13 +33,13 @@ const api = """
 
   """
 
-fn with_tool(scene: fn()) {
-  web = "1578304801 asked\n\u{1b}[2m2020-01-06T11:00:02+01:00\u{1b}[0m 502\n"
-  scenarios.run(main, autostart: false, files: [("api.log", api), ("web.log", web)], scene)
-}
+const api_and_web: List<(Text, Text)> = [
+  ("api.log", api),
+  ("web.log", "1578304801 asked\n\u{1b}[2m2020-01-06T11:00:02+01:00\u{1b}[0m 502\n"),
+]
 
 test "logs in different styles become one story" with scenarios {
-  with_tool(() => {
+  on_machine(api_and_web, () => {
     expect run_command("--once *.log api.log") == CommandResult {
       stdout: """
         2020-01-06 10:00:01.000      web.log | 1578304801 asked
@@ -37,13 +54,6 @@ test "logs in different styles become one story" with scenarios {
   })
 }
 
-fn expect_merged(logs: [(Str, Str)], stdout: Str) {
-  scenarios.run(main, autostart: false, () => {
-    for (name, text) in logs { write_file(name, text) }
-    expect run_command("--once *.log") == CommandResult { stdout }
-  })
-}
-
 test "an error with a shortened level comes after its cause" with scenarios {
   api_log = """
     INFO[2025-03-04 10:00:00] started
@@ -52,7 +62,7 @@ test "an error with a shortened level comes after its cause" with scenarios {
     """
 
   db_log = "2025-03-04 10:04:00 disk full\n"
-  expect_merged([("api.log", api_log), ("db.log", db_log)], """
+  expect_printed("--once *.log", [("api.log", api_log), ("db.log", db_log)], """
     2025-03-04 10:00:00.000      api.log | INFO[2025-03-04 10:00:00] started
     2025-03-04 10:04:00.000      db.log  | 2025-03-04 10:04:00 disk full
     2025-03-04 10:05:00.000      api.log | ERRO[2025-03-04 10:05:00] query failed
@@ -73,7 +83,7 @@ test "ERR, CRIT and PANIC begin entries among INFO" with scenarios {
     """
 
   db_log = "2025-03-04 10:04:00 disk full\n"
-  expect_merged([("api.log", api_log), ("db.log", db_log)], """
+  expect_printed("--once *.log", [("api.log", api_log), ("db.log", db_log)], """
     2025-03-04 10:00:00.000      api.log | INFO 2025-03-04 10:00:00 started
     2025-03-04 10:04:00.000      db.log  | 2025-03-04 10:04:00 disk full
     2025-03-04 10:05:00.000      api.log | ERR 2025-03-04 10:05:00 query failed
@@ -89,7 +99,7 @@ test "ERR, CRIT and PANIC begin entries among INFO" with scenarios {
 test "a log whose levels are right-aligned is merged" with scenarios {
   api_log = "    INFO 2025-03-04 10:00:00 started\n   ERROR 2025-03-04 10:05:00 query failed\n"
   db_log = "2025-03-04 10:04:00 disk full\n"
-  expect_merged([("api.log", api_log), ("db.log", db_log)], """
+  expect_printed("--once *.log", [("api.log", api_log), ("db.log", db_log)], """
     2025-03-04 10:00:00.000      api.log |     INFO 2025-03-04 10:00:00 started
     2025-03-04 10:04:00.000      db.log  | 2025-03-04 10:04:00 disk full
     2025-03-04 10:05:00.000      api.log |    ERROR 2025-03-04 10:05:00 query failed
@@ -106,7 +116,7 @@ test "an IPv6 client begins an entry among IPv4 ones" with scenarios {
 
     """
 
-  expect_merged([("db.log", db_log), ("lb.log", lb_log)], """
+  expect_printed("--once *.log", [("db.log", db_log), ("lb.log", lb_log)], """
     2025-03-04 10:00:00.655      lb.log | 10.0.1.2:33317 [04/Mar/2025:10:00:00.655] http-in api/srv1 200
     2025-03-04 10:04:00.000      db.log | 2025-03-04 10:04:00 disk full
     2025-03-04 10:05:00.655      lb.log | 2001:db8::ab:33318 [04/Mar/2025:10:05:00.655] http-in api/srv1 503
@@ -126,7 +136,7 @@ test "a shortened level doesn't make a date in its trace an entry" with scenario
     """
 
   db_log = "2025-03-04 10:04:00 disk full\n"
-  expect_merged([("api.log", api_log), ("db.log", db_log)], """
+  expect_printed("--once *.log", [("api.log", api_log), ("db.log", db_log)], """
     2025-03-04 10:00:00.000      api.log | INFO 2025-03-04 10:00:00 started
     2025-03-04 10:01:00.000      api.log | ERR 2025-03-04 10:01:00 booking failed
                                  api.log + Error: 2025-03-05 09:00:00 is taken
@@ -150,7 +160,7 @@ test "an hour that's padded with a space is read" with scenarios {
 
     """
 
-  expect_merged([("api.log", api_log), ("db.log", db_log)], """
+  expect_printed("--once *.log", [("api.log", api_log), ("db.log", db_log)], """
     2025-03-03 22:00:00.000      db.log  | 2025-03-03 22:00:00 0 [Note] ready
     2025-03-04 03:00:00.000      api.log | 2025-03-04 03:00:00 nightly import started
     2025-03-04 03:12:00.000      db.log  | 2025-03-04  3:12:00 0 [ERROR] out of memory
@@ -168,7 +178,7 @@ test "a log may start with an hour that's padded with a space" with scenarios {
 
     """
 
-  expect_merged([("api.log", api_log), ("db.log", db_log)], """
+  expect_printed("--once *.log", [("api.log", api_log), ("db.log", db_log)], """
     2025-03-04 00:00:00.000      api.log | 2025-03-04 00:00:00 started
     2025-03-04 00:00:01.000      db.log  | 2025-03-04  0:00:01 0 [Note] ready
     2025-03-04 09:59:59.000      db.log  | 2025-03-04  9:59:59 0 [Warning] slow
@@ -185,7 +195,7 @@ test "a time is read to its end: PM, a short offset, and a year after a zone" wi
 
     """
 
-  expect_merged([("cron.log", cron_log)], """
+  expect_printed("--once *.log", [("cron.log", cron_log)], """
     2014-03-04 10:00:00.000      cron.log | Tue Mar  4 10:00:00 CET 2014 first
     2014-03-04 14:00:00.000      cron.log | 2014-03-04 15:00:00 GMT+1 second
     2014-03-04 15:12:00.000      cron.log | Tue Mar  4 03:12:00 PM UTC 2014 third
@@ -210,7 +220,7 @@ test "a chained exception that quotes a date twice stays whole" with scenarios {
     """
 
   db_log = "2025-03-04 10:04:00 disk full\n"
-  expect_merged([("api.log", api_log), ("db.log", db_log)], """
+  expect_printed("--once *.log", [("api.log", api_log), ("db.log", db_log)], """
     2025-03-04 10:00:00.000      api.log | 2025-03-04 10:00:00 ERROR booking failed
                                  api.log + Traceback (most recent call last):
                                  api.log +   File "a.py", line 1, in check
@@ -228,7 +238,7 @@ test "a chained exception that quotes a date twice stays whole" with scenarios {
 }
 
 test "offsets, zones and formats apply to the logs that they name" with scenarios {
-  scenarios.run(main, autostart: false, settings: ["TZ=JST-9"], () => {
+  on_machine(settings: ["TZ=JST-9"], () => {
     write_file("logs/local", "2020-01-06 19:00:02\n")
     write_file("logs/fast", "2020-01-06 10:00:03\n")
     write_file("logs/odd", "INFO 06.01.2020/19:00:00.25: hello\n")
@@ -249,7 +259,7 @@ test "offsets, zones and formats apply to the logs that they name" with scenario
 }
 
 test "a line that never ends stays out of the stream" with scenarios {
-  with_tool(() => {
+  on_machine(api_and_web, () => {
     write_file("half", "last wor")
     expect run_command("--once half")
       == CommandResult { stderr: "inorder: half: a line was left unfinished: last wor\n" }
@@ -257,7 +267,7 @@ test "a line that never ends stays out of the stream" with scenarios {
 }
 
 test "each exit code" with scenarios {
-  with_tool(() => {
+  on_machine(api_and_web, () => {
     expect run_command("--once x") == CommandResult { exit_code: 1, stderr: no_match("x") }
     expect run_command("").exit_code == 2 and run_command("[[:x:]]").exit_code == 2
     expect run_command("--help").stdout.contains("usage")
@@ -270,7 +280,7 @@ test "each exit code" with scenarios {
 }
 
 test "a reader that goes away ends the tool with 141" with scenarios {
-  with_tool(() => {
+  on_machine(api_and_web, () => {
     process = start_command("api.log")
     process.close_output()
     expect process.wait_for_exit(1m) == 141
@@ -279,7 +289,7 @@ test "a reader that goes away ends the tool with 141" with scenarios {
 
 // Runs a scene beside a follower that has had time to start, on a machine with no logs yet.
 fn following(arguments: Str, scene: fn(HostProcess)) {
-  scenarios.run(main, autostart: false, () => {
+  on_machine(() => {
     process = start_command(arguments)
     wait(1s)
     scene(process)
@@ -375,7 +385,7 @@ test "a backlog is printed as a plain merge of its entries would be" (backlog: B
     latest = max(latest, ms)
   }
 
-  expect_merged([("a.log", files[0]), ("b.log", files[1])], expected)
+  expect_printed("--once *.log", [("a.log", files[0]), ("b.log", files[1])], expected)
 }
 
 type Silence = empty | half_written | finished | deleted
@@ -452,7 +462,7 @@ test "a signal prints what's being held" with scenarios {
 }
 
 test "--from-end skips old lines, but not a half-written one or a new file's" with scenarios {
-  scenarios.run(main, autostart: false, () => {
+  on_machine(() => {
     half = "x".repeat(each(1, 70_000))
     write_file("a.log", entry(1, "old").repeat(each(1, 10_000)) + "1578304802 {half}")
     process = start_command("--from-end *.log")
@@ -466,7 +476,7 @@ test "--from-end skips old lines, but not a half-written one or a new file's" wi
 }
 
 test "it polls when the system has no watches left" with scenarios {
-  scenarios.run(main, autostart: false, () => {
+  on_machine(() => {
     main_host().edit_disk(disk => { disk.max_watches = 0 })
     process = start_command("--hold 0s *.log")
     wait(1s)
@@ -1329,7 +1339,7 @@ const api_alone = """
 
   """
 
-const api_and_db = """
+const api_and_db_merged = """
   2025-03-04 10:00:00.000      api.log | 2025-03-04 10:00:00 started
   2025-03-04 10:00:01.000      db.log  | 2025-03-04 10:00:01 disk full
   2025-03-04 10:00:02.000      api.log | 2025-03-04 10:00:02 ERROR query failed
@@ -1337,35 +1347,38 @@ const api_and_db = """
 
   """
 
-fn with_api_and_db(scene: fn()) {
-  db_text = "2025-03-04 10:00:01 disk full\n"
-  scenarios.run(main, autostart: false, files: [("api.log", api_text), ("db.log", db_text)], scene)
-}
+const api_and_db: List<(Text, Text)> = [
+  ("api.log", api_text),
+  ("db.log", "2025-03-04 10:00:01 disk full\n"),
+]
 
 fn no_match(pattern: Str) -> Text { "inorder: {pattern}: no file matches yet\n" }
 
 test "--once names a mistyped pattern, prints the rest and exits with 1" with scenarios {
-  with_api_and_db(() => {
+  on_machine(api_and_db, () => {
     write_file("workers/w1.log", "2025-03-04 10:00:03 job lost\n")
     expect run_command("--once api.log tpyo.log")
       == CommandResult { exit_code: 1, stdout: api_alone, stderr: no_match("tpyo.log") }
-    expect run_command("--once *.log wrokers/*.log")
-      == CommandResult { exit_code: 1, stdout: api_and_db, stderr: no_match("wrokers/*.log") }
+    expect run_command("--once *.log wrokers/*.log") == CommandResult {
+      exit_code: 1,
+      stdout: api_and_db_merged,
+      stderr: no_match("wrokers/*.log"),
+    }
   })
 }
 
 test "a pattern isn't named if it matches what's left out, or one of its alternatives"
     with scenarios {
-  with_api_and_db(() => {
+  on_machine(api_and_db, () => {
     write_file("api.log.2.gz", "x")
     write_file("old/notes.txt", "x\n")
     patterns = each("*.log db.log api.log.2.gz old", `{api,cache}.log db.log`)
-    expect run_command("--once {patterns}") == CommandResult { stdout: api_and_db }
+    expect run_command("--once {patterns}") == CommandResult { stdout: api_and_db_merged }
   })
 }
 
 test "a missing file is named once, and followed when it appears" with scenarios {
-  with_api_and_db(() => {
+  on_machine(api_and_db, () => {
     process = start_command("{each("", "--from-end")} db.log later.log")
     wait(3s)
     append("later.log", entry(1, "here"))
@@ -1398,7 +1411,7 @@ table Given     | pattern: Str      | is_named: Bool | has_log: Bool {
 type Givens = List<Given> where 1 <= it.size <= 5
 
 test "just the patterns that match nothing are named, once each" (givens: Givens) with scenarios {
-  with_api_and_db(() => {
+  on_machine(api_and_db, () => {
     write_file("old/a.log.gz", "x")
     on_disk(() => file_details.make_symlink("nothing", "link"))
     result = run_command("--once {givens.map(given => "'{given.pattern}'").join(" ")}")
@@ -1417,7 +1430,7 @@ test "just the patterns that match nothing are named, once each" (givens: Givens
 }
 
 test "a pattern is named even if a folder that it searches can't be read" with scenarios {
-  with_api_and_db(() => {
+  on_machine(api_and_db, () => {
     write_file("private/a.log", "")
     on_disk(() => file_details.chmod("private", 0))
     result = run_command("--once api.log **/tpyo.log")
@@ -1508,17 +1521,12 @@ fn tee(process: HostProcess, seconds: Int, max_bytes: Size = 1 << 20) {
 const own_output_note = "inorder: all.log: it's this run's own output, so it isn't followed\n"
 
 test "output that tee writes to a matching file isn't followed" with scenarios {
-  scenarios.run(
-    main,
-    autostart: false,
-    files: [("api.log", entry(1, "a1")), ("all.log", "")],
-    () => {
-      process = start_command("*.log")
-      tee(process, 10)
-      expect story(process) == "a1" and process.stderr() == own_output_note
-      process.signal(:kill)
-    },
-  )
+  on_machine([("api.log", entry(1, "a1")), ("all.log", "")], () => {
+    process = start_command("*.log")
+    tee(process, 10)
+    expect story(process) == "a1" and process.stderr() == own_output_note
+    process.signal(:kill)
+  })
 }
 
 // What all.log is when the follower first looks. tee may not have opened it yet.
@@ -1535,7 +1543,7 @@ test "however its output reaches a matching file, that's neither printed nor wai
     :long => entry(1, "{"x".repeat(20_000)} a1")
   }
 
-  scenarios.run(main, autostart: false, files: [("api.log", text)], () => {
+  on_machine([("api.log", text)], () => {
     if at_start is :empty { write_file("all.log", "") }
     if at_start is :earlier_run { write_file("all.log", run_command("--once api.log").stdout) }
     process = start_command("*.log")
@@ -1558,7 +1566,7 @@ test "however its output reaches a matching file, that's neither printed nor wai
 test "a saved stream is merged, unless it comes later and begins as this run did" with scenarios {
   stream = "2020-01-06 10:00:01.000      a.log | 1578304801 a1\n"
   is_there_at_start = each(true, false)
-  scenarios.run(main, autostart: false, files: [("a.log", entry(1, "a1"))], () => {
+  on_machine([("a.log", entry(1, "a1"))], () => {
     if is_there_at_start { write_file("s.log", stream) }
     process = start_command("*.log")
     wait(3s)
@@ -1578,7 +1586,7 @@ test "--once merges a saved stream" with scenarios {
 
     """
 
-  expect_merged([("api.log", api_text), ("saved.log", saved)], """
+  expect_printed("--once *.log", [("api.log", api_text), ("saved.log", saved)], """
     2025-03-04 10:00:00.000      api.log   | 2025-03-04 10:00:00 started
     2025-03-04 10:00:00.000      saved.log | 2025-03-04 10:00:00.000      api.log   | 2025-03-04 10:00:00 started
     2025-03-04 10:00:01.000      saved.log | 2025-03-04 10:00:01.000      db.log    | 2025-03-04 10:00:01 disk full
@@ -1731,10 +1739,10 @@ test "one failed call while a log is trimmed loses no line and repeats none" wit
 }
 
 test "a long unfinished line is quoted only in part" with scenarios {
-  with_api_and_db(() => {
+  on_machine(api_and_db, () => {
     append("api.log", "x".repeat(1500))
     expect run_command("--once *.log") == CommandResult {
-      stdout: api_and_db,
+      stdout: api_and_db_merged,
       stderr: "inorder: api.log: a line was left unfinished: {"x".repeat(1000)}... (1500 bytes)\n",
     }
   })
@@ -1758,7 +1766,7 @@ test "an unfinished line of any size is quoted up to 1,000 bytes, in whole chara
 test "--format keeps a message that begins with PM from being read as part of the time"
     with scenarios {
   host = "2025-03-04 10:00:00 PM: suspend entry\n2025-03-04 10:00:02 PM: suspend exit\n"
-  with_api_and_db(() => {
+  on_machine(api_and_db, () => {
     scenarios.remove_file("api.log")
     write_file("host.log", host)
     expect run_command("--once --format 'host.log=%F %T' *.log") == CommandResult {
@@ -1788,7 +1796,7 @@ test "a restart is shown even if its log was never seen to be empty" with scenar
 }
 
 test "a window keeps whole entries, by their corrected times" with scenarios {
-  scenarios.run(main, autostart: false, () => {
+  on_machine(() => {
     write_file(
       "api.log",
       """
@@ -1830,7 +1838,7 @@ test "a window keeps whole entries, by their corrected times" with scenarios {
 }
 
 test "an entry that's left out makes no other late" with scenarios {
-  scenarios.run(main, autostart: false, () => {
+  on_machine(() => {
     write_file(
       "a.log",
       """
@@ -1860,7 +1868,7 @@ test "an entry that's left out makes no other late" with scenarios {
 }
 
 test "an empty window is refused" with scenarios {
-  scenarios.run(main, autostart: false, () => {
+  on_machine(() => {
     write_file("a.log", "2025-03-04 10:00:02 INFO current\n")
     result = run_command("--since 2025-03-04T10:00 --until 2025-03-04T10:00 a.log")
     expect result.stdout == ""
@@ -1870,7 +1878,7 @@ test "an empty window is refused" with scenarios {
 }
 
 test "without a window, a rotated file is a log of its own" with scenarios {
-  scenarios.run(main, autostart: false, () => {
+  on_machine(() => {
     write_file("a.log.2.gz", "this is not gzip\n")
     write_file("a.log.1", "2025-03-04 10:00:01 INFO rotated\n")
     write_file("a.log", "2025-03-04 10:00:02 INFO current\n")
@@ -1886,7 +1894,7 @@ test "without a window, a rotated file is a log of its own" with scenarios {
 }
 
 test "a wrong window is named, and nothing is printed" with scenarios {
-  with_tool(() => {
+  on_machine(api_and_web, () => {
     for option in ["--since", "--until"] {
       for rest in ["noon", "10:00 --from-end", "10:00 --from-end --once"] {
         result = run_command("api.log {option} {rest}")
@@ -1917,7 +1925,7 @@ test "a frame goes with its entry, even after a stall" with scenarios {
 }
 
 test "entries with no time are left out at the start, and printed later" with scenarios {
-  scenarios.run(main, autostart: false, () => {
+  on_machine(() => {
     write_file("a.log", each("one\ntwo\n", "\tat frame\n"))
     process = start_command("{since_ten} *.log")
     wait(1s)
@@ -1948,7 +1956,7 @@ test "an entry that's left out, or half of one, neither delays another nor makes
 }
 
 test "a log's rotated files are read as that log" with scenarios {
-  scenarios.run(main, autostart: false, () => {
+  on_machine(() => {
     write_file("a.log.10", "2025-03-04 10:00:01 INFO too early\n2025-03-04 10:00:03 INFO in ten\n")
     write_file(
       "a.log.2",
@@ -1982,7 +1990,7 @@ test "a log's rotated files are read as that log" with scenarios {
 }
 
 test "an entry or a line may lie across two files" with scenarios {
-  scenarios.run(main, autostart: false, () => {
+  on_machine(() => {
     write_file("a.log.1", "2025-03-04 09:59:00 ERROR too early\n\tat A.a(A.java:1)\n")
     write_file("a.log", "\tat A.b(A.java:2)\n2025-03-04 10:00:02 INFO shown\n")
     write_file("b.log.1", "2025-03-04 10:00:01 INFO whole\n2025-03-04 10:00:03 INFO cut ")
@@ -2002,7 +2010,7 @@ test "an entry or a line may lie across two files" with scenarios {
 }
 
 test "a damaged file is named, and the rest is printed" with scenarios {
-  scenarios.run(main, autostart: false, () => {
+  on_machine(() => {
     write_file("a.log.2.gz", "this is not gzip\n")
     write_file("a.log.1", "2025-03-04 10:00:01 INFO rotated\n")
     write_file("a.log", "2025-03-04 10:00:02 INFO current\n")
@@ -2017,23 +2025,12 @@ test "a damaged file is named, and the rest is printed" with scenarios {
   })
 }
 
-// A file whose name ends in .gz is compressed.
-fn with_history(files: [(Text, Text)], scene: fn()) {
-  scenarios.run(main, autostart: false, () => {
-    for (name, text) in files {
-      write_file(name, if name.ends_with(".gz") { gzip.compress(text) } else { copy text.bytes })
-    }
-
-    scene()
-  })
-}
-
 fn three_generations() -> List<(Text, Text)> {
   [("a.log.2.gz", entry(1, "two")), ("a.log.1", entry(2, "one")), ("a.log", entry(3, "own"))]
 }
 
 test "rotated files are read once as their log, however the patterns reach them" with scenarios {
-  with_history(three_generations(), () => {
+  on_machine(three_generations(), () => {
     patterns = each("a.log", "a.log*", "a.log.1 a.log", "./a.log a.log.*")
     result = run_command("--once {since_ten} {patterns}")
     expect last_words(result.stdout) == "two one own" and result.stderr == ""
@@ -2042,7 +2039,7 @@ test "rotated files are read once as their log, however the patterns reach them"
 }
 
 test "each file that can't be read is named once, and the rest is printed" with scenarios {
-  with_history([("a.log.6", entry(1, "six")), ("a.log.1", "\tat lost\n" + entry(3, "one"))], () => {
+  on_machine([("a.log.6", entry(1, "six")), ("a.log.1", "\tat lost\n" + entry(3, "one"))], () => {
     write_file("a.log.5.xz", "")
     write_file("a.log.4", entry(2, "private"))
     on_disk(() => file_details.make_symlink("nowhere", "a.log.3"))
@@ -2065,7 +2062,7 @@ test "each file that can't be read is named once, and the rest is printed" with 
 }
 
 test "a file that's over two days older than --since isn't read" with scenarios {
-  with_history([("a.log.1", entry(1, "one")), ("a.log", "\tat frame\n" + entry(2, "own"))], () => {
+  on_machine([("a.log.1", entry(1, "one")), ("a.log", "\tat frame\n" + entry(2, "own"))], () => {
     write_file("a.log.2.gz", "damaged")
     is_skipped = each(true, false)
     limit = Moment.from_seconds(1_578_304_800) - 48h
@@ -2082,7 +2079,7 @@ test "a file that's over two days older than --since isn't read" with scenarios 
 }
 
 test "a log that's a link to its newest file is read once" with scenarios {
-  with_history([("a.log.20200105", entry(1, "old")), ("a.log.20200106", entry(2, "new"))], () => {
+  on_machine([("a.log.20200105", entry(1, "old")), ("a.log.20200106", entry(2, "new"))], () => {
     on_disk(() => file_details.make_symlink("a.log.20200106", "a.log"))
     result =
       run_command("--once {since_ten} {each("a.log", "a.log*", "/here/a.log*", "a.log.* a.log")}")
@@ -2093,7 +2090,7 @@ test "a log that's a link to its newest file is read once" with scenarios {
 test "--since goes on from the history, even in the middle of an entry or a line" with scenarios {
   (older, newer) = each(("\tat ", ""), ("\tat ", "cu"), ("", "\tat cu"), ("\tat c", "u"))
   second = each(-1, 1)
-  with_history([("a.log.1.gz", entry(second, "one") + older), ("a.log", newer)], () => {
+  on_machine([("a.log.1.gz", entry(second, "one") + older), ("a.log", newer)], () => {
     process = start_command("{since_ten} a.log*")
     wait(5s)
     append("a.log", "\tat cut\n"[older.size + newer.size..] + entry(2, "own"))
@@ -2105,7 +2102,7 @@ test "--since goes on from the history, even in the middle of an entry or a line
 }
 
 test "overlapping files are merged by time, and a copy repeats nothing" with scenarios {
-  scenarios.run(main, autostart: false, () => {
+  on_machine(() => {
     write_file(
       "a.log-20250303",
       """
@@ -2157,7 +2154,7 @@ test "a copy repeats nothing, however far it has got, and a file that's only ali
   )
 
   name = each("a.log.1", "a.log.2", "a.log.2.gz")
-  with_history([("a.log.1", ""), (name, older), ("a.log", common + entry(3, "own"))], () => {
+  on_machine([("a.log.1", ""), (name, older), ("a.log", common + entry(3, "own"))], () => {
     result = run_command("--once {since_ten} a.log")
     expect last_words(result.stdout) == expected and result.stderr == ""
   })
@@ -2165,17 +2162,14 @@ test "a copy repeats nothing, however far it has got, and a file that's only ali
 
 test "a copy of the log is known even if other files' names make them seem newer" with scenarios {
   copied = entry(2, "copied")
-  with_history(
-    [("a.log.1", copied), ("a.log-20200105", entry(1, "old")), ("a.log", copied)],
-    () => {
-      expect last_words(run_command("--once {since_ten} a.log").stdout) == "old copied"
-    },
-  )
+  on_machine([("a.log.1", copied), ("a.log-20200105", entry(1, "old")), ("a.log", copied)], () => {
+    expect last_words(run_command("--once {since_ten} a.log").stdout) == "old copied"
+  })
 }
 
 test "a log that has only its header so far doesn't make its last file a copy" with scenarios {
   header = entry(0, "header")
-  with_history([("a.log.1", header + entry(1, "one")), ("a.log", header)], () => {
+  on_machine([("a.log.1", header + entry(1, "one")), ("a.log", header)], () => {
     expect last_words(run_command("--once {since_ten} a.log").stdout) == "header header one"
   })
 }
@@ -2221,7 +2215,7 @@ test "rotations while the history is being read lose and repeat nothing" with sc
   (method, plain, times) = (each(Method.all), each(0, 1), each(1, 2))
   hole = nuls(each(Hole.all).size)
   files = three_generations().map(((name, text)) => (name, hole + text))
-  with_history(files + [("z.log", ""), ("z.log.1", "")], () => {
+  on_machine(files + [("z.log", ""), ("z.log.1", "")], () => {
     process = start_stalled("--once {since_ten} a.log* z.log", "z.log.1", () => {
       for _ in 0..times {
         rotate(method, plain)
@@ -2237,7 +2231,7 @@ test "rotations while the history is being read lose and repeat nothing" with sc
 test "lines that a truncation takes from the history are reported" with scenarios {
   has_copy = each(true, false)
   copied = nuls(each(Hole.all).size) + entry(1, "copied")
-  with_history([("a.log", copied + entry(2, "lost")), ("z.log", ""), ("z.log.1", "")], () => {
+  on_machine([("a.log", copied + entry(2, "lost")), ("z.log", ""), ("z.log.1", "")], () => {
     process = start_stalled("--once {since_ten} *.log", "z.log.1", () => {
       if has_copy { write_file("a.log.1", copied) }
       overwrite("a.log", entry(3, "new").repeat(3))
@@ -2250,7 +2244,7 @@ test "lines that a truncation takes from the history are reported" with scenario
 
 test "a rotation while a log's files are being opened loses and repeats nothing" with scenarios {
   (method, plain) = (each(Method.all), each(0, 1))
-  with_history(three_generations() + [("old/a.log.3", entry(0, "three"))], () => {
+  on_machine(three_generations() + [("old/a.log.3", entry(0, "three"))], () => {
     on_disk(() => file_details.make_symlink("old/a.log.3", "a.log-3"))
     process = start_stalled("--once {since_ten} a.log", "old/a.log.3", () => rotate(method, plain))
     expect process.wait_for_exit(1m) == 0 and process.stderr() == ""
@@ -2260,7 +2254,7 @@ test "a rotation while a log's files are being opened loses and repeats nothing"
 
 test "one failed call while the history is read loses nothing in silence" with scenarios {
   call = each(0..120)
-  with_history(three_generations(), () => {
+  on_machine(three_generations(), () => {
     main_host().edit_disk(disk => { disk.failing_calls = [call] })
     result = run_command("--once {since_ten} a.log")
     printed = last_words(result.stdout)
@@ -2285,7 +2279,7 @@ test "rotated files that are still being written to are followed" with scenarios
     ("a.log", own),
   ]
 
-  with_history(files, () => {
+  on_machine(files, () => {
     process = start_command("{since_ten} {each("a.log", "a.log*")}")
     wait(5s)
     expect story(process) == if own.is_empty() { "two one" } else { "two one own" }
@@ -2306,7 +2300,7 @@ test "rotated files that are still being written to are followed" with scenarios
 }
 
 test "a cut line is joined when its rest comes after the start" with scenarios {
-  with_history([("a.log.1", "1578304801 fi"), ("a.log", each("", "r"))], () => {
+  on_machine([("a.log.1", "1578304801 fi"), ("a.log", each("", "r"))], () => {
     process = start_command("{since_ten} a.log")
     wait(5s)
     append("a.log", "rst\n"[contents("a.log").size..])
@@ -2354,7 +2348,7 @@ fn expect_each_line_once(
   first_hole: Hole? = none,  // none in append mode
 ) {
   files = three_generations().map(((name, text)) => (name, nuls(first_hole?.size else 0) + text))
-  with_history(files, () => {
+  on_machine(files, () => {
     var output = Output { offset: first_hole.map(_ => contents("a.log").size) }
     process = start_command("{since_ten} {if matches_rotated { "a.log*" } else { "a.log" }}")
     var words: List<Text> = ["two", "one", "own"], unflushed = ""
@@ -2389,7 +2383,7 @@ fn expect_each_line_once(
 }
 
 test "a log that appears later brings its rotated files" with scenarios {
-  with_history(three_generations()[..2], () => {
+  on_machine(three_generations()[..2], () => {
     process = start_command("{since_ten} a.log")
     wait(1s)
     append("a.log", entry(3, "own"))
@@ -2400,7 +2394,7 @@ test "a log that appears later brings its rotated files" with scenarios {
 }
 
 test "a gzip file that turns up is called damaged only if it stays so" with scenarios {
-  with_history([("a.log", "")], () => {
+  on_machine([("a.log", "")], () => {
     process = start_command("{since_ten} a.log")
     packed = gzip.compress(entry(1, "one"))
     wait(1s)
@@ -2427,7 +2421,7 @@ test "any other gzip file is a log of its own" with scenarios {
     ("b.log.2.gz", "undated\n" + entry(2, "orphan")),
   ]
 
-  with_history(files, () => {
+  on_machine(files, () => {
     write_file("b.log.1.gz", "half written")
     result = run_command("--once {since_ten} --offset a.log.gz=1s *.log* ./a.log.gz")
     expect result.stdout == """
@@ -2450,7 +2444,7 @@ test "any other gzip file is a log of its own" with scenarios {
 }
 
 test "a gzip log is read once, whenever it appears, and isn't waited for" with scenarios {
-  with_history([("a.gz", entry(1, "a1")), ("c.log", entry(2, "c2") + entry(3, "c3"))], () => {
+  on_machine([("a.gz", entry(1, "a1")), ("c.log", entry(2, "c2") + entry(3, "c3"))], () => {
     process = start_command("{since_ten} --hold 1m *")
     wait(1s)
     expect story(process) == "a1 c2"
@@ -2501,7 +2495,7 @@ test "a window is a plain merge of its entries, whichever files are compressed" 
     latest = max(latest, second)
   }
 
-  scenarios.run(main, autostart: false, () => {
+  on_machine(() => {
     for at, text in texts {
       log = "{Service.all[at / 4].name}.log"
       name = if at % 4 == 3 { log } else { "{log}.{3 - at % 4}" }
@@ -2519,10 +2513,6 @@ test "a window is a plain merge of its entries, whichever files are compressed" 
     expect run_command("--since {ends[0]} --until {ends[1]} *.log*")
       == CommandResult { stdout: expected }
   })
-}
-
-fn expect_printed(arguments: Str, files: [(Text, Text)], stdout: Str) {
-  with_history(files, () => { expect run_command(arguments) == CommandResult { stdout } })
 }
 
 test "--grep prints one request's entries, with their traces" with scenarios {
@@ -2713,7 +2703,7 @@ test "finding nothing isn't an error" with scenarios {
 }
 
 test "a text that's empty or has a line break is refused" with scenarios {
-  with_tool(() => {
+  on_machine(api_and_web, () => {
     for text in ["", "\n", "failed\njava", "failed\r"] {
       result = run_command("{each("--once", "")} --grep ERROR --grep '{text}' *.log")
       expect result.exit_code == 2 and result.stdout == ""
@@ -2736,7 +2726,7 @@ test "--grep changes no warning or exit code" with scenarios {
     ("a.log.1.xz", "packed"),
   ]
   arguments = "--once {each("", since_ten)} a.log missing"
-  with_history(files, () => {
+  on_machine(files, () => {
     usual = run_command(arguments)
     expect usual.exit_code == 1 and usual.stderr.lines().size >= 3
     expect run_command("{arguments} --grep absent") == CommandResult { ..usual, stdout: "" }
@@ -2835,7 +2825,7 @@ test "a rotated file's last entry is judged apart from its successor's" with sce
 test "the history's last entry may get the text after the start" with scenarios {
   second = each(-1, 1)
   older = entry(0, "zero") + entry(second, "one")
-  with_history([("a.log.1.gz", older), ("a.log", "\tat old\n")], () => {
+  on_machine([("a.log.1.gz", older), ("a.log", "\tat old\n")], () => {
     process = start_command("--grep hit {since_ten} a.log")
     wait(5s)
     append("a.log", "\tat hit\n")
@@ -2848,7 +2838,7 @@ test "the history's last entry may get the text after the start" with scenarios 
 test "what --from-end skips isn't searched, and a signal prints only what has the text"
     with scenarios {
   (skipped, frame) = each(("hit", "miss"), ("miss", "hit"))
-  with_history([("a.log", entry(1, skipped))], () => {
+  on_machine([("a.log", entry(1, skipped))], () => {
     process = start_command("--from-end --hold 1h --grep hit a.log")
     wait(1s)
     append("a.log", "\tat first\n\tat {frame}\n{entry(2, "hit a2")}{entry(3, "a3")}")
@@ -2881,7 +2871,7 @@ test "--grep prints what it would if no other entry had been written" (
   }
 
   arguments = "--once *.log {if has_window { "{since_ten}:03" } else { "" }}"
-  scenarios.run(main, autostart: false, () => {
+  on_machine(() => {
     for name, _ in all { write_file(name, wanted.get(name) else "") }
     stdout = run_command(arguments).stdout
     for name, text in all { write_file(name, text) }
@@ -2935,7 +2925,7 @@ test "however writers stall and rotate, just the entries with a text are followe
 
 test "an entry without the text doesn't put a log's rotated files out of order" with scenarios {
   newer = each("", entry(1, "hit 1")) + entry(9, "miss") + entry(2, "hit 2")
-  with_history(
+  on_machine(
     [("a.log.2", entry(3, "hit 3")), ("a.log.1", newer), ("a.log", entry(4, "miss"))],
     () => {
       stdout = run_command("--once --grep hit {since_ten} a.log").stdout
@@ -2948,17 +2938,21 @@ test "an entry without the text doesn't put a log's rotated files out of order" 
 test "two logs that begin with NULs are both printed" with scenarios {
   one = "2025-03-04 10:00:01 INFO one is up\n2025-03-04 10:00:03 ERROR one failed\n"
   two = "2025-03-04 10:00:02 INFO two is up\n"
-  expect_merged([("app.log", nuls(17_000) + one), ("app-2.log", nuls(17_000) + two)], """
-    2025-03-04 10:00:01.000      app.log   | 2025-03-04 10:00:01 INFO one is up
-    2025-03-04 10:00:02.000      app-2.log | 2025-03-04 10:00:02 INFO two is up
-    2025-03-04 10:00:03.000      app.log   | 2025-03-04 10:00:03 ERROR one failed
+  expect_printed(
+    "--once *.log",
+    [("app.log", nuls(17_000) + one), ("app-2.log", nuls(17_000) + two)],
+    """
+      2025-03-04 10:00:01.000      app.log   | 2025-03-04 10:00:01 INFO one is up
+      2025-03-04 10:00:02.000      app-2.log | 2025-03-04 10:00:02 INFO two is up
+      2025-03-04 10:00:03.000      app.log   | 2025-03-04 10:00:03 ERROR one failed
 
-    """)
+      """,
+  )
 }
 
 test "unseen lines are recovered from the copy of a log that begins with NULs" with scenarios {
   first = entry(1, "{"x".repeat(17_000)} first")
-  with_history([("a.log", nuls(first.size) + entry(2, "seen")), ("a.log.1", first)], () => {
+  on_machine([("a.log", nuls(first.size) + entry(2, "seen")), ("a.log.1", first)], () => {
     process = start_command(each("a.log*", "{since_ten} a.log"))
     wait(3s)
     main_host().pause(1s)
@@ -2988,7 +2982,7 @@ test "NULs before their lines don't change which files are printed" (
   has_window: Bool,
 ) with scenarios {
   arguments = "--once * {if has_window { since_ten } else { "" }}"
-  scenarios.run(main, autostart: false, () => {
+  on_machine(() => {
     for at, file in files { write_file(alike_names[at], file.text()) }
     usual = run_command(arguments)
     for at, file in files { write_file(alike_names[at], nuls(hole.size) + file.text()) }
@@ -3007,7 +3001,7 @@ const successions: List<List<Text>> = [
 
 test "NULs before a log's lines don't change what's printed when it's rewritten" with scenarios {
   (texts, how, hole) = (each(successions), each(Swap.all), each(Hole.small, :large, :huge))
-  scenarios.run(main, autostart: false, () => {
+  on_machine(() => {
     var printed = List<Text>()
     for size in [0, hole.size] {
       write_file("a.log", "")
@@ -3049,7 +3043,7 @@ test "a rotated file with only NULs doesn't hide that an older one is a copy" wi
     ("a.log", entry(2, "own")),
   ]
 
-  with_history(files, () => {
+  on_machine(files, () => {
     expect last_words(run_command("--once {since_ten} a.log").stdout) == "one own"
   })
 }
@@ -3068,7 +3062,7 @@ test "lines that are written over a log's NULs are printed" with scenarios {
 
 test "an offset applies to a log that's shown under a link's name" with scenarios {
   db = "2025-03-04 12:00:00 INFO db\n"
-  with_history([("db.log", db), ("api.log", "2025-03-04 11:00:00 INFO api\n")], () => {
+  on_machine([("db.log", db), ("api.log", "2025-03-04 11:00:00 INFO api\n")], () => {
     on_disk(() => file_details.make_symlink("db.log", "current.log"))
     first = "2025-03-04 10:00:00.000      current.log | {db}"
     second = "2025-03-04 11:00:00.000      api.log     | 2025-03-04 11:00:00 INFO api\n"
@@ -3111,7 +3105,7 @@ test "the last option that fits any of a log's matched names applies" (
 
   options = offsets.map(((named, seconds)) => "--offset {named.path}={seconds}s").join(" ")
   patterns = matched.map(alias => alias.path).join(" ")
-  with_history([("m.log", entry(0, "own"))], () => {
+  on_machine([("m.log", entry(0, "own"))], () => {
     make_aliases()
     arguments = "--once {patterns} {if has_window { since_ten } else { "" }}"
     usual = run_command(arguments).stdout
@@ -3124,7 +3118,7 @@ test "the last option that fits any of a log's matched names applies" (
 test "a zone and a format apply under either name, and to rotated files" with scenarios {
   (link, is_named) = (each("a.log", "z.log"), each(true, false))
   name = if is_named { link } else { "m.log" }
-  scenarios.run(main, autostart: false, settings: ["TZ=JST-9"], () => {
+  on_machine(settings: ["TZ=JST-9"], () => {
     write_file("m.log.1", "06.01.2020/10:00:01 one\n")
     write_file("m.log", "06.01.2020/10:00:02 own\n")
     on_disk(() => file_details.make_symlink("m.log", to_path(link)))
@@ -3135,7 +3129,7 @@ test "a zone and a format apply under either name, and to rotated files" with sc
 }
 
 test "an option may name the newest file that a log links to" with scenarios {
-  with_history([("a.log.20200106", entry(0, "new"))], () => {
+  on_machine([("a.log.20200106", entry(0, "new"))], () => {
     on_disk(() => file_details.make_symlink("a.log.20200106", "a.log"))
     expect run_command("--once {since_ten} --offset a.log.20200106=1s a.log*")
       == CommandResult { stdout: "2020-01-06 10:00:01.000      a.log | {entry(0, "new")}" }
@@ -3174,7 +3168,7 @@ test "a file gets a link's options when the link appears, and keeps them when it
 }
 
 test "each file that a link has led to has the options for its own name" with scenarios {
-  with_history([("m1.log", entry(1, "first"))], () => {
+  on_machine([("m1.log", entry(1, "first"))], () => {
     point_link("a.log", "m1.log")
     process = start_command("--offset m1.log=10s --offset m2.log=20s *.log")
     wait(3s)
@@ -3253,7 +3247,7 @@ test "a window reads the rotated files of a log that's gone" with scenarios {
 
 test "a missing log's name counts as matched only if there's a window" with scenarios {
   line = "2025-03-04 10:00:06 FATAL out of memory\n"
-  with_history([(each("c.log-20250304", "c.log.1"), line)], () => {
+  on_machine([(each("c.log-20250304", "c.log.1"), line)], () => {
     expect run_command("--until 2025-03-05 c.log")
       == CommandResult { stdout: "2025-03-04 10:00:06.000      c.log | {line}" }
     expect run_command("--once c.log") == CommandResult { exit_code: 1, stderr: no_match("c.log") }
@@ -3302,7 +3296,7 @@ test "a window prints the same whether a log's own file is empty or gone" (
     files.push((name, entry(file.second, "b{at}") + "\tat frame\n"))
   }
 
-  with_history(files, () => {
+  on_machine(files, () => {
     point_link("link.log", "b.log")
     arguments = "--once {since_ten} --offset {way.offset}=1s {way.patterns}"
     usual = run_command(arguments)
@@ -3325,7 +3319,7 @@ test "while a log is missing, each file that a pattern matches is a log of its o
     ("a.log old", "a.log:two old:one"),
   )
 
-  with_history(three_generations()[..2], () => {
+  on_machine(three_generations()[..2], () => {
     point_link("old", "a.log.1")
     result = run_command("--once {since_ten} {patterns}")
     expect labeled_words(result.stdout) == expected and result.stderr == ""
@@ -3341,7 +3335,7 @@ test "while a log is missing, each file that a pattern matches is a log of its o
 
 test "a missing log is named if it has no rotated file to read, or one can't be read"
     with scenarios {
-  with_history([("a.log.1", entry(1, "a")), ("b.log.bak", ""), ("c.log.1/in", "")], () => {
+  on_machine([("a.log.1", entry(1, "a")), ("b.log.bak", ""), ("c.log.1/in", "")], () => {
     for log in ["a.log", "b.log", "c.log"] {
       result = run_command("--once {since_ten} {log} a.log.1")
       expect result.exit_code == 1 and result.stderr == no_match(log)
@@ -3357,7 +3351,7 @@ test "a missing log is named if it has no rotated file to read, or one can't be 
 
 test "one failed call never hides a missing log in silence" with scenarios {
   call = each(0..60)
-  with_history(three_generations()[..2] + [("b.log", entry(3, "b"))], () => {
+  on_machine(three_generations()[..2] + [("b.log", entry(3, "b"))], () => {
     main_host().edit_disk(disk => { disk.failing_calls = [call] })
     result = run_command("--once {since_ten} *.log")
     expect if result.exit_code == 0 {
@@ -3373,7 +3367,7 @@ type Return = created | renamed_back | copied_back | rotated_unseen
 test "however a missing log comes back, nothing is repeated" with scenarios {
   (how, is_packed, pause) = (each(Return.all), each(false, true), each(5s, 6m))
   newest = if is_packed { "a.log.1.gz" } else { "a.log.1" }
-  with_history([("a.log.2.gz", entry(1, "two")), (newest, entry(2, "one"))], () => {
+  on_machine([("a.log.2.gz", entry(1, "two")), (newest, entry(2, "one"))], () => {
     if each(false, true) { point_link("0.log", "a.log") }
     process = start_command("{since_ten} *.log")
     wait(pause)
@@ -3405,7 +3399,7 @@ test "however a missing log comes back, nothing is repeated" with scenarios {
 
 test "a file that was shown under another name isn't repeated as a missing log's" with scenarios {
   is_link = each(true, false)
-  with_history([(if is_link { "a.log" } else { "0.log" }, entry(1, "once"))], () => {
+  on_machine([(if is_link { "a.log" } else { "0.log" }, entry(1, "once"))], () => {
     if is_link { point_link("0.log", "a.log") }
     process = start_command("{since_ten} *.log")
     wait(3s)
@@ -3427,7 +3421,7 @@ fn copy_note(copy_label: Str, original: Str) -> Text {
 test "--once names a log that it leaves out as a copy" with scenarios {
   first = "2025-03-04 10:00:00 INFO up\n"
   second = "2025-03-04 10:00:01 INFO took job 7\n"
-  with_history([("worker.log", first + second), ("worker-2.log", first)], () => {
+  on_machine([("worker.log", first + second), ("worker-2.log", first)], () => {
     expect run_command("--once *.log") == CommandResult {
       stdout: "2025-03-04 10:00:00.000      worker.log | {first}"
         + "2025-03-04 10:00:01.000      worker.log | {second}",
@@ -3454,7 +3448,7 @@ test "--once prints each matched file or names it as a copy, and of which log" (
     }
   }
 
-  with_history(texts.map((name, text) => (name, text)) + [("z.log", "")], () => {
+  on_machine(texts.map((name, text) => (name, text)) + [("z.log", "")], () => {
     result = run_command("{if has_window { "--until 2021-01-01" } else { "--once" }} *")
     expect result.exit_code == 0
     printed = result.stdout.lines()
@@ -3475,7 +3469,7 @@ test "--once prints each matched file or names it as a copy, and of which log" (
 }
 
 test "a copy isn't named while logs are followed" with scenarios {
-  with_history([("a.log", entry(1, "a1")), ("a-2.log", entry(1, "a1"))], () => {
+  on_machine([("a.log", entry(1, "a1")), ("a-2.log", entry(1, "a1"))], () => {
     process = start_command("{each("", since_ten)} *.log")
     wait(3s)
     process.signal(:term)
