@@ -308,15 +308,30 @@ fn append(name: Str, text: Str) {
 
 fn entry(second: Int, message: Str) -> Text { "{1_578_304_800 + second} {message}\n" }
 
-// The last word of each line that has been printed, with ! after it if the line is marked late.
-fn story(process: HostProcess) -> Text {
-  process.stdout()
-    .lines()
+// The last word of each line, with ! after it if the line is marked late.
+fn story(text: Str) -> Text {
+  text.lines()
     .map(line => {
-      mark = if line.contains(" LATE ") { "!" } else { "" }
+      mark = if line.contains(late_mark) { "!" } else { "" }
       "{line.cut_last(' ').1 else line}{mark}"
     })
     .join(" ")
+}
+
+const time_width = "2020-01-06 10:00:00.000".size
+const late_mark = " LATE "
+
+// A line of the output. `padding` is how many spaces make its label as wide as the others.
+data Row { time: Text, label: Text, padding: Size, begins_entry: Bool, text: Text }
+
+fn rows(stdout: Str) -> List<Row> {
+  stdout.lines().map(line => {
+    (label, some(rest)) = line[time_width + late_mark.size..].cut(' ') else panic("it has a label")
+    padding = rest.skip(0, " ")
+    (mark, some(text)) = rest[padding..].cut(' ') else panic("it has a mark")
+    expect mark is "|" | "+"
+    Row { time: line[..time_width], label, padding, begins_entry: mark == "|", text }
+  })
 }
 
 test "files are picked up as they appear, and a slow one has time to catch up" with scenarios {
@@ -325,13 +340,13 @@ test "files are picked up as they appear, and a slow one has time to catch up" w
     wait(1s)
     append("b.log", entry(4, "b4"))
     wait(900ms)
-    expect story(process) == ""
+    expect story(process.stdout()) == ""
     wait(150ms)
-    expect story(process) == "b4 a5"
+    expect story(process.stdout()) == "b4 a5"
 
     append("b.log", entry(3, "b3") + entry(6, "b6"))
     wait(2050ms)
-    expect story(process) == "b4 a5 b3! b6"
+    expect story(process.stdout()) == "b4 a5 b3! b6"
   })
 }
 
@@ -341,7 +356,7 @@ test "one time in the far future doesn't make everything after it late" with sce
     wait(3s)
     append("b.log", entry(1, "b1"))
     wait(3s)
-    expect story(process) == "wild b1"
+    expect story(process.stdout()) == "wild b1"
     expect process.stderr().contains("a.log: it has times in the future")
   })
 }
@@ -351,11 +366,11 @@ test "a half-written line waits for its ending, and holds nobody up" with scenar
     append("a.log", "1578304809 fini")
     append("b.log", entry(1, "b1"))
     wait(550ms)
-    expect story(process) == "b1"
+    expect story(process.stdout()) == "b1"
     wait(1m)
     append("a.log", "shed\n")
     wait(550ms)
-    expect story(process) == "b1 finished"
+    expect story(process.stdout()) == "b1 finished"
   })
 }
 
@@ -418,7 +433,7 @@ test "a silent file delays each entry by the limit, and no longer" (
       if writer is some(service) { append("{service.name}.log", entry(now + 1, "new")) }
       wait(tick - 1ms)
       due = plan.first_items(max(now - hold + 1, 0)).count(past => past is not none)
-      expect story(process).count("new") == due
+      expect story(process.stdout()).count("new") == due
       wait(1ms)
     }
   })
@@ -434,7 +449,7 @@ test "a trace that's written slowly stays whole" with scenarios {
     }
 
     wait(1s)
-    expect story(process) == "a1 f g h b2"
+    expect story(process.stdout()) == "a1 f g h b2"
   })
 }
 
@@ -446,7 +461,7 @@ test "a date that's quoted twice in a trace makes nothing late" with scenarios {
     append("b.log", entry(1, "b1"))
     append("a.log", "2020-01-06 10:00:02 next\n")
     wait(3s)
-    expect story(process) == "failed cause book effect b1 next"
+    expect story(process.stdout()) == "failed cause book effect b1 next"
   })
 }
 
@@ -457,7 +472,7 @@ test "a signal prints what's being held" with scenarios {
     append("b.log", entry(1, "b1"))
     process.signal(:term)
     wait(1s)
-    expect story(process) == "b1 a2"
+    expect story(process.stdout()) == "b1 a2"
   })
 }
 
@@ -470,7 +485,7 @@ test "--from-end skips old lines, but not a half-written one or a new file's" wi
     append("a.log", "y\n")
     append("b.log", entry(3, "b3"))
     wait(3s)
-    expect story(process) == "{half}y b3" and process.stdout().starts_with("2020")
+    expect story(process.stdout()) == "{half}y b3" and process.stdout().starts_with("2020")
     process.signal(:kill)
   })
 }
@@ -482,7 +497,7 @@ test "it polls when the system has no watches left" with scenarios {
     wait(1s)
     append("a.log", entry(1, "a1"))
     wait(300ms)
-    expect story(process) == "a1"
+    expect story(process.stdout()) == "a1"
     process.signal(:kill)
   })
 }
@@ -500,7 +515,7 @@ test "a renamed log is finished before its successor, and isn't read again" with
     append("a.log.1", entry(2, "old"))
     append("a.log", "\tat frame\n" + entry(2, "new"))
     wait(3s)
-    expect story(process) == "a1 old frame new"
+    expect story(process.stdout()) == "a1 old frame new"
     expect not process.stdout().contains("a.log.1")
   })
 }
@@ -516,7 +531,7 @@ test "a rotated file is kept open until its writer has moved on" with scenarios 
     append("a.log", entry(3, "a3"))
     expect open_files() == 2
     wait(6m)
-    expect story(process) == "a1 a2 a3" and open_files() == 1
+    expect story(process.stdout()) == "a1 a2 a3" and open_files() == 1
     expect process.stderr().ends_with("a.log: a line was left unfinished: half\n")
   })
 }
@@ -532,7 +547,8 @@ test "a deleted log is closed, and may come back" with scenarios {
     append("b.log", entry(4, "b4"))
     append("a.log", entry(3, "a3"))
     wait(3s)
-    expect story(process) == "a1 b2 a3 b4" and process.stdout().ends_with("b.log | 1578304804 b4\n")
+    expect story(process.stdout()) == "a1 b2 a3 b4"
+      and process.stdout().ends_with("b.log | 1578304804 b4\n")
   })
 }
 
@@ -552,7 +568,7 @@ test "a truncated log is read from its start, whatever size it has grown back to
     word = each("less", "equal", "greater")
     overwrite("a.log", entry(2, word), at: each(0, 100_000))
     wait(3s)
-    expect story(process) == "first {word}" and not process.stdout().contains("\0")
+    expect story(process.stdout()) == "first {word}" and not process.stdout().contains("\0")
   })
 }
 
@@ -569,7 +585,7 @@ test "a line that truncation cuts in two is joined, but not to a new entry" with
     wait(1s)
     overwrite("a.log", entry(3, "restart"))
     wait(3s)
-    expect story(process) == "whole restart" and not process.stdout().contains("cras")
+    expect story(process.stdout()) == "whole restart" and not process.stdout().contains("cras")
   })
 }
 
@@ -585,7 +601,7 @@ test "a line that truncation cuts inside its level is joined" with scenarios {
 
     overwrite("a.log", "ERR 2020-01-06 10:00:03 restart\n")
     wait(3s)
-    expect story(process) == "first whole restart"
+    expect story(process.stdout()) == "first whole restart"
     expect process.stdout().contains("| WARN ") and process.stdout().contains("| ERR ")
   })
 }
@@ -600,7 +616,7 @@ test "a line that truncation cuts inside its client's address is joined" with sc
       wait(3s)
     }
 
-    expect story(process) == "200 502" and process.stdout().contains("| 192.168.1.2 ")
+    expect story(process.stdout()) == "200 502" and process.stdout().contains("| 192.168.1.2 ")
   })
 }
 
@@ -658,7 +674,7 @@ test "copy and truncate repeats nothing, and loses nothing that the copy has" wi
     }
 
     wait(3s)
-    expect story(process) == "seen0 unseen0 seen1 unseen1 seen2 unseen2"
+    expect story(process.stdout()) == "seen0 unseen0 seen1 unseen1 seen2 unseen2"
     expect not process.stdout().contains("a.log.1")
   })
 }
@@ -676,7 +692,7 @@ test "a log with no timestamps isn't repeated when lines are recovered from its 
     }
 
     wait(3s)
-    expect story(process) == "seen0 unseen0 seen1 unseen1"
+    expect story(process.stdout()) == "seen0 unseen0 seen1 unseen1"
   })
 }
 
@@ -688,7 +704,7 @@ test "a copy in another folder isn't printed again" with scenarios {
     append("old/a.log.1", contents("a.log"))
     overwrite("a.log", entry(2, "a2"))
     wait(3s)
-    expect story(process) == "a1 a2"
+    expect story(process.stdout()) == "a1 a2"
   })
 }
 
@@ -701,7 +717,7 @@ test "unseen lines are recovered from a copy beside a link's target" with scenar
     append("service/out.log", entry(2, "unseen"))
     copy_and_truncate("service/out.log")
     wait(4s)
-    expect story(process) == "seen unseen"
+    expect story(process.stdout()) == "seen unseen"
   })
 }
 
@@ -748,7 +764,7 @@ test "however a log and its copy are reached, each line comes out once" with sce
       wait(4s)
     }
 
-    expect story(process) == words.join(" ")
+    expect story(process.stdout()) == words.join(" ")
   })
 }
 
@@ -763,7 +779,7 @@ test "a copy is found past names that can't be read" with scenarios {
     append("a.log", entry(2, "unseen"))
     copy_and_truncate("a.log")
     wait(4s)
-    expect story(process) == "seen unseen"
+    expect story(process.stdout()) == "seen unseen"
     expect process.stderr() == no_match("a.log")
   })
 }
@@ -776,7 +792,7 @@ test "a copy that lacks the last lines isn't printed, however late it's found" w
     wait(each(0s, 6m))
     append("a.log.1", entry(1, "a1"))
     wait(3s)
-    expect story(process) == "a1 a2 a3"
+    expect story(process.stdout()) == "a1 a2 a3"
   })
 }
 
@@ -788,7 +804,7 @@ test "a log that's replaced by a longer copy carries on where it was" with scena
     wait(each(0s, 6m))
     append("a.log", entry(1, "a1") + entry(2, "a2"))
     wait(3s)
-    expect story(process) == "a1 a2"
+    expect story(process.stdout()) == "a1 a2"
   })
 }
 
@@ -801,7 +817,7 @@ test "a service is still followed in its old file after an editor saves the log"
     wait(1s)
     append("a.log~", entry(2, "a2"))
     wait(3s)
-    expect story(process) == "a1 a2"
+    expect story(process.stdout()) == "a1 a2"
   })
 }
 
@@ -817,7 +833,7 @@ test "unseen lines are recovered after a log is replaced, and then copied and tr
     append("a.log", entry(2, "unseen"))
     copy_and_truncate("a.log")
     wait(4s)
-    expect story(process) == "seen unseen"
+    expect story(process.stdout()) == "seen unseen"
   })
 }
 
@@ -830,7 +846,7 @@ test "a copy that's renamed over its log carries on as that log" with scenarios 
     rename("a.log.tmp", "a.log")
     append("a.log", entry(2, "a2"))
     wait(3s)
-    expect story(process) == "a1 a2" and not process.stdout().contains("a.log.tmp")
+    expect story(process.stdout()) == "a1 a2" and not process.stdout().contains("a.log.tmp")
   })
 }
 
@@ -841,7 +857,7 @@ test "a replacement is judged by the longest of the files that it repeats" with 
       wait(3s)
     }
 
-    expect story(process) == "a1"
+    expect story(process.stdout()) == "a1"
   })
 }
 
@@ -858,7 +874,7 @@ test "a cut line is joined after its log has been replaced by the same bytes" wi
 
     overwrite("a.log", "ond\n")
     wait(3s)
-    expect story(process) == "first second"
+    expect story(process.stdout()) == "first second"
   })
 }
 
@@ -869,7 +885,7 @@ test "half a line that looked like a copy survives a truncation" with scenarios 
       wait(3s)
     }
 
-    expect story(process) == "first final"
+    expect story(process.stdout()) == "first final"
   })
 }
 
@@ -880,7 +896,7 @@ test "a line may begin as one that truncation cut in two did" with scenarios {
       wait(3s)
     }
 
-    expect story(process) == "first final"
+    expect story(process.stdout()) == "first final"
   })
 }
 
@@ -892,10 +908,10 @@ test "the rest of a line that repeats an earlier file's start waits until the fi
       wait(3s)
     }
 
-    expect story(process) == "a10"
+    expect story(process.stdout()) == "a10"
     append("a.log", entry(3, "a30"))
     wait(3s)
-    expect story(process) == "a10 a20 a30"
+    expect story(process.stdout()) == "a10 a20 a30"
   })
 }
 
@@ -911,7 +927,7 @@ test "a copy that held only half a line isn't printed when it's overwritten" wit
     wait(1s)
     copy_and_truncate("a.log")
     wait(3s)
-    expect story(process) == "first second"
+    expect story(process.stdout()) == "first second"
   })
 }
 
@@ -925,7 +941,7 @@ test "a line may begin as one that was never finished did" with scenarios {
     rename("a.log", "a.old")
     append("a.log", "ond\n")
     wait(3s)
-    expect story(process) == "first second!"
+    expect story(process.stdout()) == "first second!"
   })
 }
 
@@ -939,7 +955,7 @@ test "lines that are only alike are all printed" with scenarios {
     rename("plain.log", "plain.old")
     append("plain.log", "beat\n")
     wait(3s)
-    expect story(process) == "beat same same same own beat"
+    expect story(process.stdout()) == "beat same same same own beat"
   })
 }
 
@@ -1046,7 +1062,7 @@ test "however two logs are written and rotated, each line comes out once and in 
     }
 
     wait(5s)
-    printed = story(process).replace("!", "")
+    printed = story(process.stdout()).replace("!", "")
     for service in Service.all {
       own = printed.words().filter(word => word.starts_with(service.name))
       writer = writers[Int(service)]
@@ -1058,7 +1074,7 @@ test "however two logs are written and rotated, each line comes out once and in 
     }
 
     // Each line has its own log's label, and a word that begins with that label.
-    for line in process.stdout().lines() { expect line.contains(" {line[29..].cut(' ').0}-") }
+    for row in rows(process.stdout()) { expect row.text.contains(" {row.label}-") }
   })
 }
 
@@ -1135,7 +1151,7 @@ test "however a log is copied and truncated, each line comes out once and in ord
     // grows.
     output.write(unflushed + entry(1, "end"))
     wait(5s)
-    expect story(process) == (words + ["end"]).join(" ")
+    expect story(process.stdout()) == (words + ["end"]).join(" ")
     expect process.stdout().lines().all(line => line.contains(" a.log "))
     expect process.stderr() == no_match(pattern)
   })
@@ -1164,7 +1180,7 @@ test "one failed call on a file loses no line and repeats none" with scenarios {
     if moved is :copied { overwrite("a.log", "") }
     append("a.log", entry(3, "next"))
     wait(3s)
-    expect story(process) == "seen unseen next"
+    expect story(process.stdout()) == "seen unseen next"
   })
 }
 
@@ -1211,7 +1227,7 @@ test "a rotated file and its successor are merged by time while both are written
     }
 
     wait(4s)
-    expect story(process) == "0 1 2 3 4 5 6"
+    expect story(process.stdout()) == "0 1 2 3 4 5 6"
   })
 }
 
@@ -1271,11 +1287,11 @@ test "whichever of a log's files are written to, each frame is under its own ent
 
     expect printed.sorted() == entries.map(placed => placed.words.join(" ")).sorted()
     if is_dated {
-      expect story(process)
+      expect story(process.stdout())
         == entries.sorted_by(placed => placed.second).flat_map(placed => placed.words).join(" ")
     }
 
-    expect process.stdout().lines().all(line => line[29..].starts_with("a.log "))
+    expect rows(process.stdout()).all(row => row.label == "a.log")
   })
 }
 
@@ -1293,7 +1309,8 @@ test "a file that has stopped at its rotation comes before its successor, as it 
     rename("a.log", "a.old")
     append("a.log", if is_dated { entry(3, "new") + entry(6, "newer") } else { "new\nnewer\n" })
     wait(3s)
-    expect story(process).replace("b ", "") == "old new{if is_dated { "!" } else { "" }} newer"
+    expect story(process.stdout()).replace("b ", "")
+      == "old new{if is_dated { "!" } else { "" }} newer"
   })
 }
 
@@ -1308,7 +1325,7 @@ test "a rotated file that has fallen silent holds nothing up for longer than one
     wait(2100ms)
     append("a.log", entry(3, "a3") + entry(4, "a4"))
     wait(100ms)
-    expect story(process) == "a1 a2 a3"
+    expect story(process.stdout()) == "a1 a2 a3"
   })
 }
 
@@ -1325,7 +1342,7 @@ test "a rotated file that gets its name back doesn't hold up the one that had it
       wait(500ms)
     }
 
-    expect story(process).starts_with("old interim old")
+    expect story(process.stdout()).starts_with("old interim old")
   })
 }
 
@@ -1451,7 +1468,7 @@ test "each restart of a crash loop is shown" with scenarios {
     }
 
     wait(3s)
-    expect story(process) == "started db db db"
+    expect story(process.stdout()) == "started db db db"
   })
 }
 
@@ -1491,7 +1508,7 @@ test "whatever restarts write without a timestamp is shown each time" (
     }
 
     wait(3s)
-    expect story(process) == last_words(written)
+    expect story(process.stdout()) == story(written)
   })
 }
 
@@ -1502,11 +1519,11 @@ test "contents with a timestamp anywhere aren't printed again when they're saved
     crash = each(Crash.all).text
     overwrite("a.log", crash + entry(2, "dated") + crash.replace("panic", "fatal"))
     wait(3s)
-    before = story(process)
+    before = story(process.stdout())
     on_disk(() => io.save("a.log", io.read("a.log")))
     append("a.log", entry(3, "next"))
     wait(3s)
-    expect story(process) == "{before} next"
+    expect story(process.stdout()) == "{before} next"
   })
 }
 
@@ -1524,7 +1541,7 @@ test "output that tee writes to a matching file isn't followed" with scenarios {
   on_machine([("api.log", entry(1, "a1")), ("all.log", "")], () => {
     process = start_command("*.log")
     tee(process, 10)
-    expect story(process) == "a1" and process.stderr() == own_output_note
+    expect story(process.stdout()) == "a1" and process.stderr() == own_output_note
     process.signal(:kill)
   })
 }
@@ -1552,7 +1569,7 @@ test "however its output reaches a matching file, that's neither printed nor wai
     tee(process, 8, max_bytes: if is_slow { text.size / 4 + 10 } else { 1 << 20 })
 
     before = process.stdout()
-    expect story(process) == if at_start is :earlier_run { "a1 a1" } else { "a1" }
+    expect story(process.stdout()) == if at_start is :earlier_run { "a1 a1" } else { "a1" }
     append("api.log", entry(2, "a2") + entry(3, "a3"))
     wait(100ms)
     expect process.stdout()[before.size..].ends_with(" a2\n")
@@ -1573,7 +1590,8 @@ test "a saved stream is merged, unless it comes later and begins as this run did
     expect process.stdout().starts_with(stream)
     append("s.log", "2020-01-06 10:00:02.000      a.log | 1578304802 saved\n" + stream)
     wait(3s)
-    expect story(process) == if is_there_at_start { "a1 a1 saved a1!" } else { "a1 saved a1!" }
+    expect story(process.stdout())
+      == if is_there_at_start { "a1 a1 saved a1!" } else { "a1 saved a1!" }
     expect process.stderr() == ""
     process.signal(:kill)
   })
@@ -1601,10 +1619,6 @@ fn numbered(from: Int, to: Int) -> Text {
   List.filled_by(to - from, at => entry(from + at, "{from + at}")).join("")
 }
 
-fn last_words(text: Str) -> Text {
-  text.lines().map(line => line.cut_last(' ').1 else line).join(" ")
-}
-
 type Swap = moved_over | written_in_place
 
 fn swap_in(text: Str, how: Swap) {
@@ -1622,7 +1636,7 @@ test "a log that's trimmed to its last 100 lines isn't printed again" with scena
     wait(1s)
     append("a.log", numbered(1000, 1002))
     wait(3s)
-    expect story(process) == last_words(numbered(0, 1002))
+    expect story(process.stdout()) == story(numbered(0, 1002))
   })
 }
 
@@ -1674,7 +1688,7 @@ test "however a log is trimmed, each line comes out once and in order" (
 
     append("a.log", written[flushed..])
     wait(6m)
-    expect story(process) == last_words(written)
+    expect story(process.stdout()) == story(written)
     expect process.stderr() == no_match(pattern)
   })
 }
@@ -1690,7 +1704,7 @@ test "a service is still followed in its old file after the log is trimmed" with
     wait(2s)
     append("a.log", numbered(202, 204))
     wait(3s)
-    expect story(process) == last_words(numbered(0, 204))
+    expect story(process.stdout()) == story(numbered(0, 204))
   })
 }
 
@@ -1721,7 +1735,7 @@ test "new contents that are only like a trimmed log are all printed" with scenar
     wait(3s)
     swap_in(after, each(Swap.all))
     wait(3s)
-    expect story(process).replace("!", "") == last_words(before + after)
+    expect story(process.stdout()).replace("!", "") == story(before + after)
   })
 }
 
@@ -1734,7 +1748,7 @@ test "one failed call while a log is trimmed loses no line and repeats none" wit
     swap_in(numbered(100, 202), how)
     main_host().edit_disk(disk => { disk.failing_calls = [call] })
     wait(10s)
-    expect story(process) == last_words(numbered(0, 202))
+    expect story(process.stdout()) == story(numbered(0, 202))
   })
 }
 
@@ -1791,7 +1805,7 @@ test "a restart is shown even if its log was never seen to be empty" with scenar
     }
 
     wait(4s)
-    expect story(process) == "started {last_words(crash.repeat(3))}"
+    expect story(process.stdout()) == "started {story(crash.repeat(3))}"
   })
 }
 
@@ -1920,7 +1934,7 @@ test "a frame goes with its entry, even after a stall" with scenarios {
       wait(20s)
     }
 
-    expect story(process) == "a1 kept a2"
+    expect story(process.stdout()) == "a1 kept a2"
   })
 }
 
@@ -1932,7 +1946,7 @@ test "entries with no time are left out at the start, and printed later" with sc
     append("a.log", "\tat old\nnew\n\tat its\n")
     append("b.log", "\tat other\n")
     wait(3s)
-    expect story(process) == "new its other"
+    expect story(process.stdout()) == "new its other"
     expect process.stderr() == "inorder: a.log: its entries with no time were left out\n"
     process.signal(:kill)
   })
@@ -1949,9 +1963,9 @@ test "an entry that's left out, or half of one, neither delays another nor makes
     wait(950ms)
     append("a.log", noise)
     wait(40ms)
-    expect story(process) == ""
+    expect story(process.stdout()) == ""
     wait(30ms)
-    expect story(process) == "a1 b2"
+    expect story(process.stdout()) == "a1 b2"
   })
 }
 
@@ -2033,7 +2047,7 @@ test "rotated files are read once as their log, however the patterns reach them"
   on_machine(three_generations(), () => {
     patterns = each("a.log", "a.log*", "a.log.1 a.log", "./a.log a.log.*")
     result = run_command("--once {since_ten} {patterns}")
-    expect last_words(result.stdout) == "two one own" and result.stderr == ""
+    expect story(result.stdout) == "two one own" and result.stderr == ""
     expect result.stdout.lines().all(line => line.contains("a.log | "))
   })
 }
@@ -2049,7 +2063,7 @@ test "each file that can't be read is named once, and the rest is printed" with 
     for name in ["a.log", "a.log.4"] { on_disk(() => file_details.chmod(to_path(name), 0)) }
 
     result = run_command("--once {since_ten} {each("a.log", "a.log*")}")
-    expect last_words(result.stdout) == "six two one" and result.exit_code == 1
+    expect story(result.stdout) == "six two one" and result.exit_code == 1
     expect result.stderr == """
       inorder: ./a.log: access is denied
       inorder: a.log.5.xz: its compression isn't supported
@@ -2072,7 +2086,7 @@ test "a file that's over two days older than --since isn't read" with scenarios 
     }
 
     result = run_command("--once {since_ten} a.log")
-    expect last_words(result.stdout) == if is_skipped { "own" } else { "one frame own" }
+    expect story(result.stdout) == if is_skipped { "own" } else { "one frame own" }
     expect result.exit_code == 0 and result.stderr == ""
     expect run_command("--until 2021-01-01 a.log").exit_code == 1
   })
@@ -2083,7 +2097,7 @@ test "a log that's a link to its newest file is read once" with scenarios {
     on_disk(() => file_details.make_symlink("a.log.20200106", "a.log"))
     result =
       run_command("--once {since_ten} {each("a.log", "a.log*", "/here/a.log*", "a.log.* a.log")}")
-    expect last_words(result.stdout) == "old new" and result.stdout.count(" a.log | ") == 2
+    expect story(result.stdout) == "old new" and result.stdout.count(" a.log | ") == 2
   })
 }
 
@@ -2095,7 +2109,7 @@ test "--since goes on from the history, even in the middle of an entry or a line
     wait(5s)
     append("a.log", "\tat cut\n"[older.size + newer.size..] + entry(2, "own"))
     wait(3s)
-    expect story(process) == if second < 0 { "own" } else { "one cut own" }
+    expect story(process.stdout()) == if second < 0 { "own" } else { "one cut own" }
     expect process.stderr() == "" and open_files() == 1
     process.signal(:kill)
   })
@@ -2156,21 +2170,21 @@ test "a copy repeats nothing, however far it has got, and a file that's only ali
   name = each("a.log.1", "a.log.2", "a.log.2.gz")
   on_machine([("a.log.1", ""), (name, older), ("a.log", common + entry(3, "own"))], () => {
     result = run_command("--once {since_ten} a.log")
-    expect last_words(result.stdout) == expected and result.stderr == ""
+    expect story(result.stdout) == expected and result.stderr == ""
   })
 }
 
 test "a copy of the log is known even if other files' names make them seem newer" with scenarios {
   copied = entry(2, "copied")
   on_machine([("a.log.1", copied), ("a.log-20200105", entry(1, "old")), ("a.log", copied)], () => {
-    expect last_words(run_command("--once {since_ten} a.log").stdout) == "old copied"
+    expect story(run_command("--once {since_ten} a.log").stdout) == "old copied"
   })
 }
 
 test "a log that has only its header so far doesn't make its last file a copy" with scenarios {
   header = entry(0, "header")
   on_machine([("a.log.1", header + entry(1, "one")), ("a.log", header)], () => {
-    expect last_words(run_command("--once {since_ten} a.log").stdout) == "header header one"
+    expect story(run_command("--once {since_ten} a.log").stdout) == "header header one"
   })
 }
 
@@ -2224,7 +2238,7 @@ test "rotations while the history is being read lose and repeat nothing" with sc
     })
 
     expect process.wait_for_exit(1m) == 0 and process.stderr() == ""
-    expect story(process) == "two one own"
+    expect story(process.stdout()) == "two one own"
   })
 }
 
@@ -2238,7 +2252,7 @@ test "lines that a truncation takes from the history are reported" with scenario
     })
 
     expect process.wait_for_exit(1m) == 1 and process.stderr().starts_with("inorder: a.log: it was")
-    expect story(process) == if has_copy { "copied" } else { "" }
+    expect story(process.stdout()) == if has_copy { "copied" } else { "" }
   })
 }
 
@@ -2248,7 +2262,7 @@ test "a rotation while a log's files are being opened loses and repeats nothing"
     on_disk(() => file_details.make_symlink("old/a.log.3", "a.log-3"))
     process = start_stalled("--once {since_ten} a.log", "old/a.log.3", () => rotate(method, plain))
     expect process.wait_for_exit(1m) == 0 and process.stderr() == ""
-    expect story(process).words().list().sorted().join(" ") == "one own three two"
+    expect story(process.stdout()).words().list().sorted().join(" ") == "one own three two"
   })
 }
 
@@ -2257,7 +2271,7 @@ test "one failed call while the history is read loses nothing in silence" with s
   on_machine(three_generations(), () => {
     main_host().edit_disk(disk => { disk.failing_calls = [call] })
     result = run_command("--once {since_ten} a.log")
-    printed = last_words(result.stdout)
+    printed = story(result.stdout)
     if result.stderr.contains("time zone's file") {
       expect result.exit_code == 2 and printed == ""
     } else if result.exit_code == 0 {
@@ -2282,7 +2296,7 @@ test "rotated files that are still being written to are followed" with scenarios
   on_machine(files, () => {
     process = start_command("{since_ten} {each("a.log", "a.log*")}")
     wait(5s)
-    expect story(process) == if own.is_empty() { "two one" } else { "two one own" }
+    expect story(process.stdout()) == if own.is_empty() { "two one" } else { "two one own" }
 
     append_in_turn([
       ("a.log.3", "\tat early\n" + entry(7, "three")),
@@ -2293,8 +2307,8 @@ test "rotated files that are still being written to are followed" with scenarios
     ])
 
     wait(3s)
-    expect story(process).ends_with("new finished its worker three")
-    expect not story(process).contains("early") and process.stderr() == ""
+    expect story(process.stdout()).ends_with("new finished its worker three")
+    expect not story(process.stdout()).contains("early") and process.stderr() == ""
     process.signal(:kill)
   })
 }
@@ -2305,7 +2319,7 @@ test "a cut line is joined when its rest comes after the start" with scenarios {
     wait(5s)
     append("a.log", "rst\n"[contents("a.log").size..])
     wait(6m)
-    expect story(process) == "first" and process.stderr() == "" and open_files() == 1
+    expect story(process.stdout()) == "first" and process.stderr() == "" and open_files() == 1
     process.signal(:kill)
   })
 }
@@ -2376,7 +2390,7 @@ fn expect_each_line_once(
 
     output.write(unflushed + entry(99, "end"))
     wait(10s)
-    expect story(process) == (words + ["end"]).join(" ") and process.stderr() == ""
+    expect story(process.stdout()) == (words + ["end"]).join(" ") and process.stderr() == ""
     expect process.stdout().lines().all(line => line.contains(" a.log | "))
     process.signal(:kill)
   })
@@ -2388,7 +2402,7 @@ test "a log that appears later brings its rotated files" with scenarios {
     wait(1s)
     append("a.log", entry(3, "own"))
     wait(5s)
-    expect story(process) == "two one own"
+    expect story(process.stdout()) == "two one own"
     process.signal(:kill)
   })
 }
@@ -2406,7 +2420,7 @@ test "a gzip file that turns up is called damaged only if it stays so" with scen
     }
 
     wait(10s)
-    expect story(process) == if is_finished { "one" } else { "" }
+    expect story(process.stdout()) == if is_finished { "one" } else { "" }
     expect process.stderr()
       == if is_finished { "" } else { "inorder: a.log.1.gz: the gzip data is truncated\n" }
     process.signal(:kill)
@@ -2447,7 +2461,7 @@ test "a gzip log is read once, whenever it appears, and isn't waited for" with s
   on_machine([("a.gz", entry(1, "a1")), ("c.log", entry(2, "c2") + entry(3, "c3"))], () => {
     process = start_command("{since_ten} --hold 1m *")
     wait(1s)
-    expect story(process) == "a1 c2"
+    expect story(process.stdout()) == "a1 c2"
 
     packed = gzip.compress(entry(4, "b4"))
     write_file("b.gz", packed[..12])
@@ -2456,7 +2470,7 @@ test "a gzip log is read once, whenever it appears, and isn't waited for" with s
     rename("a.gz", "moved.gz")
     write_file(each("c.log.gz", "c-20200106.log.gz"), gzip.compress(contents("c.log")))
     wait(10m)
-    expect story(process) == "a1 c2 c3 b4" and process.stderr() == "" and open_files() == 1
+    expect story(process.stdout()) == "a1 c2 c3 b4" and process.stderr() == "" and open_files() == 1
     process.signal(:kill)
   })
 }
@@ -2772,9 +2786,9 @@ test "an entry without the text, or half of one, neither delays another nor make
     wait(950ms)
     append("a.log", noise)
     wait(40ms)
-    expect story(process) == ""
+    expect story(process.stdout()) == ""
     wait(30ms)
-    expect story(process) == "a1 b2"
+    expect story(process.stdout()) == "a1 b2"
   })
 }
 
@@ -2787,7 +2801,7 @@ test "an entry with the text still waits for its own half line" with scenarios {
     wait(1500ms)
     append("a.log", "me\n")
     wait(3s)
-    expect story(process) == "b2 a1! frame!"
+    expect story(process.stdout()) == "b2 a1! frame!"
   })
 }
 
@@ -2804,7 +2818,7 @@ test "an entry is judged as one across a rotation, even if that cuts the text" w
     rotate(method, 1)
     append("a.log", "{newer}\tat its\n{entry(2, "a2")}\tat dropped\n{entry(3, "hit a3")}")
     wait(3s)
-    expect story(process) == "a1 hit its a3"
+    expect story(process.stdout()) == "a1 hit its a3"
   })
 }
 
@@ -2818,7 +2832,7 @@ test "a rotated file's last entry is judged apart from its successor's" with sce
     wait(3s)
     append_in_turn([(wanted, "\tat hit\n"), (other, "\tat dropped\n"), (wanted, "\tat its\n")])
     wait(3s)
-    expect story(process) == "{wanted} hit its"
+    expect story(process.stdout()) == "{wanted} hit its"
   })
 }
 
@@ -2830,7 +2844,7 @@ test "the history's last entry may get the text after the start" with scenarios 
     wait(5s)
     append("a.log", "\tat hit\n")
     wait(3s)
-    expect story(process) == if second < 0 { "" } else { "one old hit" }
+    expect story(process.stdout()) == if second < 0 { "" } else { "one old hit" }
     process.signal(:kill)
   })
 }
@@ -2845,7 +2859,7 @@ test "what --from-end skips isn't searched, and a signal prints only what has th
     wait(1s)
     process.signal(:term)
     expect process.wait_for_exit(1s) == 143
-    expect story(process) == if frame == "hit" { "first hit a2" } else { "a2" }
+    expect story(process.stdout()) == if frame == "hit" { "first hit a2" } else { "a2" }
   })
 }
 
@@ -2915,10 +2929,10 @@ test "however writers stall and rotate, just the entries with a text are followe
 
     wait(3s)
     for service in Service.all {
-      printed = process.stdout().lines().filter(line => line[29..].starts_with(service.name))
+      printed = rows(process.stdout()).filter(row => row.label == "{service.name}.log")
       wanted = entries[Int(service)].filter(text => text.contains("hit") or text.contains("found"))
-      expect printed.map(line => "{line[37..]}\n").join("") == wanted.join("")
-      expect printed.all(line => line.contains(" + ") == line.contains("\tat"))
+      expect printed.map(row => "{row.text}\n").join("") == wanted.join("")
+      expect printed.all(row => row.padding == 0 and row.begins_entry != row.text.contains("\tat"))
     }
   })
 }
@@ -2929,7 +2943,7 @@ test "an entry without the text doesn't put a log's rotated files out of order" 
     [("a.log.2", entry(3, "hit 3")), ("a.log.1", newer), ("a.log", entry(4, "miss"))],
     () => {
       stdout = run_command("--once --grep hit {since_ten} a.log").stdout
-      expect last_words(stdout) == if newer.contains("hit 1") { "1 2 3" } else { "2 3" }
+      expect story(stdout) == if newer.contains("hit 1") { "1 2 3" } else { "2 3" }
       expect not stdout.contains("LATE")
     },
   )
@@ -2961,7 +2975,7 @@ test "unseen lines are recovered from the copy of a log that begins with NULs" w
     copy_and_truncate("a.log")
     overwrite("a.log", entry(4, "next"), at: size)
     wait(5s)
-    expect story(process) == "first seen unseen next" and process.stderr() == ""
+    expect story(process.stdout()) == "first seen unseen next" and process.stderr() == ""
     process.signal(:kill)
   })
 }
@@ -3031,7 +3045,7 @@ test "a copy repeats nothing, even if it's seen while it has only some of the NU
 
     overwrite("a.log", entry(2, "a2"), at: text.size)
     wait(3s)
-    expect story(process) == "a1 a2"
+    expect story(process.stdout()) == "a1 a2"
   })
 }
 
@@ -3044,7 +3058,7 @@ test "a rotated file with only NULs doesn't hide that an older one is a copy" wi
   ]
 
   on_machine(files, () => {
-    expect last_words(run_command("--once {since_ten} a.log").stdout) == "one own"
+    expect story(run_command("--once {since_ten} a.log").stdout) == "one own"
   })
 }
 
@@ -3056,7 +3070,7 @@ test "lines that are written over a log's NULs are printed" with scenarios {
     var output = Output { offset: each(0, hole.size - 5) }
     output.write(entry(1, "a1"))
     wait(3s)
-    expect story(process) == "a1"
+    expect story(process.stdout()) == "a1"
   })
 }
 
@@ -3124,7 +3138,7 @@ test "a zone and a format apply under either name, and to rotated files" with sc
     on_disk(() => file_details.make_symlink("m.log", to_path(link)))
     options = "--zone {name}=UTC --format {name}=%d.%m.%Y/%T"
     result = run_command("--once --since 2020-01-06T19:00 {options} *.log")
-    expect last_words(result.stdout) == "one own" and result.stderr == ""
+    expect story(result.stdout) == "one own" and result.stderr == ""
   })
 }
 
@@ -3145,7 +3159,7 @@ fn point_link(link: Str, target: Str) {
 
 // The seconds of each line's corrected time.
 fn seconds_shown(process: HostProcess) -> Text {
-  process.stdout().lines().map(line => line[17..19]).join(" ")
+  rows(process.stdout()).map(row => "{row.time.cut('.').0.cut_last(':').1 else ""}").join(" ")
 }
 
 test "a file gets a link's options when the link appears, and keeps them when it moves on"
@@ -3308,7 +3322,7 @@ test "a window prints the same whether a log's own file is empty or gone" (
 
 // Each line's label and last word.
 fn labeled_words(stdout: Str) -> Text {
-  stdout.lines().map(line => "{line[29..].cut(' ').0}:{last_words(line)}").join(" ")
+  rows(stdout).map(row => "{row.label}:{story(row.text)}").join(" ")
 }
 
 test "while a log is missing, each file that a pattern matches is a log of its own" with scenarios {
@@ -3355,7 +3369,7 @@ test "one failed call never hides a missing log in silence" with scenarios {
     main_host().edit_disk(disk => { disk.failing_calls = [call] })
     result = run_command("--once {since_ten} *.log")
     expect if result.exit_code == 0 {
-      last_words(result.stdout) == "two one b"
+      story(result.stdout) == "two one b"
     } else {
       not result.stderr.is_empty()
     }
@@ -3371,7 +3385,7 @@ test "however a missing log comes back, nothing is repeated" with scenarios {
     if each(false, true) { point_link("0.log", "a.log") }
     process = start_command("{since_ten} *.log")
     wait(pause)
-    expect story(process) == "two one"
+    expect story(process.stdout()) == "two one"
 
     match how {
       :created => {}
@@ -3388,11 +3402,11 @@ test "however a missing log comes back, nothing is repeated" with scenarios {
     rotate(each(Method.all), 0)
     if how is :rotated_unseen { on_disk(() => io.remove("a.log")) }
     wait(10s)
-    expect story(process) == "two one back"
+    expect story(process.stdout()) == "two one back"
 
     append("a.log", entry(4, "again"))
     wait(5s)
-    expect story(process) == "two one back again" and process.stderr() == ""
+    expect story(process.stdout()) == "two one back again" and process.stderr() == ""
     process.signal(:kill)
   })
 }
@@ -3409,7 +3423,7 @@ test "a file that was shown under another name isn't repeated as a missing log's
     rotate(:by_rename, 0)
     on_disk(() => io.remove("a.log"))
     wait(6m)
-    expect story(process) == "once next"
+    expect story(process.stdout()) == "once next"
     process.signal(:kill)
   })
 }
@@ -3451,10 +3465,10 @@ test "--once prints each matched file or names it as a copy, and of which log" (
   on_machine(texts.map((name, text) => (name, text)) + [("z.log", "")], () => {
     result = run_command("{if has_window { "--until 2021-01-01" } else { "--once" }} *")
     expect result.exit_code == 0
-    printed = result.stdout.lines()
+    printed = rows(result.stdout)
     for name, text in texts {
       originals = texts.keys().filter(other => result.stderr.contains(copy_note(name, other)))
-      own = printed.count(line => line[29..].starts_with("{name} "))
+      own = printed.count(row => row.label == name)
 
       // A gzip file that goes on where another ends is printed under that one's label.
       is_repeated = texts.keys().any(other => result.stderr.contains(copy_note(other, name)))
@@ -3473,6 +3487,8 @@ test "a copy isn't named while logs are followed" with scenarios {
     process = start_command("{each("", since_ten)} *.log")
     wait(3s)
     process.signal(:term)
-    expect process.wait_for_exit(1s) == 143 and story(process) == "a1" and process.stderr() == ""
+    expect process.wait_for_exit(1s) == 143
+      and story(process.stdout()) == "a1"
+      and process.stderr() == ""
   })
 }
