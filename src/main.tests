@@ -1,16 +1,26 @@
 // These tests run the real main on a simulated machine.
 import file_details
+import gzip
+import io
+import sim
+import system { FileTime }
 import server/scenarios {
   CommandResult, HostProcess, main_host, run_command, start_command, wait, write_file,
 }
-import gzip
-import sim
-import system { FileTime }
 import ./patterns { to_path }
+import ./scenes/helpers/machine {
+  Method, Output, Swap, append, append_in_turn, contents, copy_and_truncate, expect_printed,
+  following, on_disk, open_files, overwrite, point_link, rename, rotate, swap_in,
+}
+import ./scenes/helpers/printed { copy_note, no_match, rows, story }
+import ./scenes/helpers/samples {
+  Alike, FileAge, Frames, Hole, Lines, Second, Service, api_and_db, api_and_db_merged, api_and_web,
+  api_text, entry, nuls, since_ten, three_generations,
+}
 
 // Runs a scene on a machine that has the program and these files. A file whose name ends in .gz is
 // compressed.
-fn on_machine(files: [(Text, Text)] = [], settings: [Str] = [], scene: fn()) {
+pub fn on_machine(files: [(Text, Text)] = [], settings: [Str] = [], scene: fn()) {
   scenarios.run(main, autostart: false, settings: settings, () => {
     for (name, text) in files {
       write_file(name, if name.ends_with(".gz") { gzip.compress(text) } else { copy text.bytes })
@@ -19,24 +29,6 @@ fn on_machine(files: [(Text, Text)] = [], settings: [Str] = [], scene: fn()) {
     scene()
   })
 }
-
-// The command has to succeed, with no warning.
-fn expect_printed(arguments: Str, files: [(Text, Text)], stdout: Str) {
-  on_machine(files, () => { expect run_command(arguments) == CommandResult { stdout } })
-}
-
-const api = """
-  2020-01-06 10:00:01,500 ERROR failed
-  java.io.IOException: gone
-  \tat Db.query(Db.java:7)
-  2020-01-06 10:00:04,000 INFO back
-
-  """
-
-const api_and_web: List<(Text, Text)> = [
-  ("api.log", api),
-  ("web.log", "1578304801 asked\n\u{1b}[2m2020-01-06T11:00:02+01:00\u{1b}[0m 502\n"),
-]
 
 test "logs in different styles become one story" with scenarios {
   on_machine(api_and_web, () => {
@@ -287,53 +279,6 @@ test "a reader that goes away ends the tool with 141" with scenarios {
   })
 }
 
-// Runs a scene beside a follower that has had time to start, on a machine with no logs yet.
-fn following(arguments: Str, scene: fn(HostProcess)) {
-  on_machine(() => {
-    process = start_command(arguments)
-    wait(1s)
-    scene(process)
-    process.signal(:term)
-    expect process.wait_for_exit(1s) == 143
-  })
-}
-
-fn on_disk(change: fn() fails io.Error) {
-  main_host().run_function(() => change() catch e { panic("{e}") })
-}
-
-fn append(name: Str, text: Str) {
-  on_disk(() => file_details.append(to_path(name), text, 0o644))
-}
-
-fn entry(second: Int, message: Str) -> Text { "{1_578_304_800 + second} {message}\n" }
-
-// The last word of each line, with ! after it if the line is marked late.
-fn story(text: Str) -> Text {
-  text.lines()
-    .map(line => {
-      mark = if line.contains(late_mark) { "!" } else { "" }
-      "{line.cut_last(' ').1 else line}{mark}"
-    })
-    .join(" ")
-}
-
-const time_width = "2020-01-06 10:00:00.000".size
-const late_mark = " LATE "
-
-// A line of the output. `padding` is how many spaces make its label as wide as the others.
-data Row { time: Text, label: Text, padding: Size, begins_entry: Bool, text: Text }
-
-fn rows(stdout: Str) -> List<Row> {
-  stdout.lines().map(line => {
-    (label, some(rest)) = line[time_width + late_mark.size..].cut(' ') else panic("it has a label")
-    padding = rest.skip(0, " ")
-    (mark, some(text)) = rest[padding..].cut(' ') else panic("it has a mark")
-    expect mark is "|" | "+"
-    Row { time: line[..time_width], label, padding, begins_entry: mark == "|", text }
-  })
-}
-
 test "files are picked up as they appear, and a slow one has time to catch up" with scenarios {
   following("*.log", process => {
     append("a.log", entry(5, "a5"))
@@ -375,7 +320,6 @@ test "a half-written line waits for its ending, and holds nobody up" with scenar
 }
 
 type Millis = Int where 0 <= it < 3000
-type Frames = Int where 0 <= it <= 3
 data Written { service: Service, ms: Millis, frames: Frames, is_long: Bool }
 type Backlog = List<Written> where it.size <= 12
 
@@ -502,9 +446,6 @@ test "it polls when the system has no watches left" with scenarios {
   })
 }
 
-fn rename(from: Str, to: Str) { on_disk(() => io.rename(to_path(from), to_path(to))) }
-fn open_files() -> Int { main_host().edit_disk(disk => disk.open_count()) }
-
 test "a renamed log is finished before its successor, and isn't read again" with scenarios {
   following(each("a.log", "a.log*"), process => {
     append("a.log", entry(1, "a1"))
@@ -549,15 +490,6 @@ test "a deleted log is closed, and may come back" with scenarios {
     wait(3s)
     expect story(process.stdout()) == "a1 b2 a3 b4"
       and process.stdout().ends_with("b.log | 1578304804 b4\n")
-  })
-}
-
-// Empties the file in place, as a shell's > does, and writes the text at an offset.
-fn overwrite(name: Str, text: Str, at: Int = 0) {
-  on_disk(() => {
-    file = io.open_to_write(to_path(name))
-    file.resize(0)
-    file.write_at(at, text)
   })
 }
 
@@ -648,13 +580,6 @@ test "wherever truncation cuts a line, it's printed as it was written or not at 
     expect process.stdout().lines().map(line => line.cut_text(" | ").1 else line).join("\n")
       == (if is_finished { written } else { [written[0], written[2]] }).join("\n")
   })
-}
-
-fn contents(name: Str) -> Text { scenarios.read_file(name) else panic("the file exists") }
-
-fn copy_and_truncate(name: Str) {
-  overwrite("{name}.1", contents(name))
-  overwrite(name, "")
 }
 
 test "copy and truncate repeats nothing, and loses nothing that the copy has" with scenarios {
@@ -959,8 +884,6 @@ test "lines that are only alike are all printed" with scenarios {
   })
 }
 
-type Service = a | b
-
 type Step =
   | write
   | write_half
@@ -1078,31 +1001,12 @@ test "however two logs are written and rotated, each line comes out once and in 
   })
 }
 
-fn nuls(count: Int) -> Text { "\0".repeat(count) }
-
-// How many NULs a file begins with. Past the first two, they outlast a sample and then a chunk.
-table Hole | size: Int {
-  no_hole  | 0
-  small    | 100
-  large    | 17_000
-  huge     | 70_000
-}
-
-// A service's a.log. Unless that's in append mode, it goes on at its own offset after a truncation.
-data Output { offset: Int? }
-
-fn Output.write(edit self, text: Str) {
-  at = @offset else return append("a.log", text)
-  on_disk(() => io.open_to_write("a.log").write_at(at, text))
-  @offset = at + text.size
-}
-
 // What becomes of the last copy when the next is made.
 type OldCopy = kept | shifted | overwritten | deleted
 
 // The follower sees the first lines of a generation, and is suspended for the rest of it.
 data Generation { seen: Lines, unseen: Lines, ends_mid_line: Bool, old_copy: OldCopy }
-type Lines = Int where 0 <= it <= 3
+
 type Generations = List<Generation> where it.size <= 4
 
 test "however a log is copied and truncated, each line comes out once and in order" (
@@ -1184,14 +1088,6 @@ test "one failed call on a file loses no line and repeats none" with scenarios {
   })
 }
 
-// Writes to the files in turn, 20 ms apart.
-fn append_in_turn(writes: [(Str, Str)]) {
-  for (name, text) in writes {
-    append(name, text)
-    wait(20ms)
-  }
-}
-
 test "a frame in a rotated file stays under that file's entry" with scenarios {
   following(each("a.log", "a.log*"), process => {
     append("a.log", "2025-03-04 10:00:00 INFO started\n")
@@ -1233,6 +1129,7 @@ test "a rotated file and its successor are merged by time while both are written
 
 // A worker writes to the file that was current so many rotations ago, or to the oldest there is.
 type Age = Int where 0 <= it <= 2
+
 type Work = entry(Age) | frame(Age) | rotate
 type Works = List<Work> where it.size <= 24
 
@@ -1346,30 +1243,12 @@ test "a rotated file that gets its name back doesn't hold up the one that had it
   })
 }
 
-const api_text =
-  "2025-03-04 10:00:00 started\n2025-03-04 10:00:02 ERROR query failed\n\tat Db.query(Db.java:7)\n"
-
 const api_alone = """
   2025-03-04 10:00:00.000      api.log | 2025-03-04 10:00:00 started
   2025-03-04 10:00:02.000      api.log | 2025-03-04 10:00:02 ERROR query failed
                                api.log + \tat Db.query(Db.java:7)
 
   """
-
-const api_and_db_merged = """
-  2025-03-04 10:00:00.000      api.log | 2025-03-04 10:00:00 started
-  2025-03-04 10:00:01.000      db.log  | 2025-03-04 10:00:01 disk full
-  2025-03-04 10:00:02.000      api.log | 2025-03-04 10:00:02 ERROR query failed
-                               api.log + \tat Db.query(Db.java:7)
-
-  """
-
-const api_and_db: List<(Text, Text)> = [
-  ("api.log", api_text),
-  ("db.log", "2025-03-04 10:00:01 disk full\n"),
-]
-
-fn no_match(pattern: Str) -> Text { "inorder: {pattern}: no file matches yet\n" }
 
 test "--once names a mistyped pattern, prints the rest and exits with 1" with scenarios {
   on_machine(api_and_db, () => {
@@ -1548,6 +1427,7 @@ test "output that tee writes to a matching file isn't followed" with scenarios {
 
 // What all.log is when the follower first looks. tee may not have opened it yet.
 type AtStart = missing | empty | earlier_run
+
 type FirstLine = dated | undated | long
 
 test "however its output reaches a matching file, that's neither printed nor waited for"
@@ -1617,15 +1497,6 @@ test "--once merges a saved stream" with scenarios {
 // A second apart, with their numbers for words.
 fn numbered(from: Int, to: Int) -> Text {
   List.filled_by(to - from, at => entry(from + at, "{from + at}")).join("")
-}
-
-type Swap = moved_over | written_in_place
-
-fn swap_in(text: Str, how: Swap) {
-  match how {
-    :moved_over => on_disk(() => io.save("a.log", text))
-    :written_in_place => overwrite("a.log", text)
-  }
 }
 
 test "a log that's trimmed to its last 100 lines isn't printed again" with scenarios {
@@ -1918,9 +1789,6 @@ test "a wrong window is named, and nothing is printed" with scenarios {
   })
 }
 
-// Entries from `entry(0, …)` on are in this window.
-const since_ten = "--since 2020-01-06T10:00"
-
 test "a frame goes with its entry, even after a stall" with scenarios {
   following("{since_ten} *.log", process => {
     for text in [
@@ -2037,10 +1905,6 @@ test "a damaged file is named, and the rest is printed" with scenarios {
     expect result.exit_code == 1
     expect result.stderr.lines().size == 1 and result.stderr.contains("a.log.2.gz")
   })
-}
-
-fn three_generations() -> List<(Text, Text)> {
-  [("a.log.2.gz", entry(1, "two")), ("a.log.1", entry(2, "one")), ("a.log", entry(3, "own"))]
 }
 
 test "rotated files are read once as their log, however the patterns reach them" with scenarios {
@@ -2197,32 +2061,6 @@ fn start_stalled(arguments: Str, stalled: Str, meanwhile: fn()) -> HostProcess {
   meanwhile()
   _ = main_host().edit_disk(disk => disk.stall(none))
   process
-}
-
-type Method = by_rename | by_copy
-
-// Rotates a.log as logrotate does, leaving `plain` of its rotated files uncompressed.
-fn rotate(method: Method, plain: Int) {
-  on_disk(() => {
-    for number in reverse 1..9 {
-      for suffix in ["", ".gz"] {
-        name = to_path("a.log.{number}{suffix}")
-        if io.exists(name) { io.rename(name, to_path("a.log.{number + 1}{suffix}")) }
-      }
-    }
-
-    match method {
-      :by_rename => io.rename("a.log", "a.log.1")
-      :by_copy => io.save("a.log.1", io.read("a.log"))
-    }
-
-    io.open_to_write("a.log").resize(0)
-    name = to_path("a.log.{plain + 1}")
-    if io.exists(name) {
-      io.save(to_path("a.log.{plain + 1}.gz"), gzip.compress(io.read(name)))
-      io.remove(name)
-    }
-  })
 }
 
 test "rotations while the history is being read lose and repeat nothing" with scenarios {
@@ -2475,8 +2313,6 @@ test "a gzip log is read once, whenever it appears, and isn't waited for" with s
   })
 }
 
-type Second = Int where 0 <= it <= 9
-type FileAge = Int where 0 <= it <= 3
 type Storage = plain | packed | in_members
 data Stored { service: Service, age: FileAge, second: Second, frames: Frames }
 type Shelf = List<Stored> where it.size <= 12
@@ -2865,6 +2701,7 @@ test "what --from-end skips isn't searched, and a signal prints only what has th
 
 // The first two are searched for.
 type Word = hit | found | hi | miss
+
 type Words = List<Word> where 1 <= it.size <= 3
 data Worded { service: Service, age: FileAge, second: Second, words: Words }
 type Wordeds = List<Worded> where it.size <= 12
@@ -2982,13 +2819,6 @@ test "unseen lines are recovered from the copy of a log that begins with NULs" w
 
 // The first two are named like copies of a.log.
 const alike_names = ["a-2.log", "a.log.bak", "a.log"]
-
-// Each file has the first few of one of two services' lines.
-data Alike { service: Service, lines: Lines }
-
-fn Alike.text(self) -> Text {
-  List.filled_by(@lines, at => entry(at, "{@service.name}{at}")).join("")
-}
 
 test "NULs before their lines don't change which files are printed" (
   files: [Alike; 3],
@@ -3147,13 +2977,6 @@ test "an option may name the newest file that a log links to" with scenarios {
     on_disk(() => file_details.make_symlink("a.log.20200106", "a.log"))
     expect run_command("--once {since_ten} --offset a.log.20200106=1s a.log*")
       == CommandResult { stdout: "2020-01-06 10:00:01.000      a.log | {entry(0, "new")}" }
-  })
-}
-
-fn point_link(link: Str, target: Str) {
-  on_disk(() => {
-    io.remove(to_path(link))
-    file_details.make_symlink(to_path(target), to_path(link))
   })
 }
 
@@ -3426,10 +3249,6 @@ test "a file that was shown under another name isn't repeated as a missing log's
     expect story(process.stdout()) == "once next"
     process.signal(:kill)
   })
-}
-
-fn copy_note(copy_label: Str, original: Str) -> Text {
-  "inorder: {copy_label}: it's left out as a copy of {original}\n"
 }
 
 test "--once names a log that it leaves out as a copy" with scenarios {
