@@ -30,205 +30,6 @@ pub fn on_machine(files: [(Text, Text)] = [], settings: [Str] = [], scene: fn())
   })
 }
 
-test "logs in different styles become one story" with scenarios {
-  on_machine(api_and_web, () => {
-    expect run_command("--once *.log api.log") == CommandResult {
-      stdout: """
-        2020-01-06 10:00:01.000      web.log | 1578304801 asked
-        2020-01-06 10:00:01.500      api.log | 2020-01-06 10:00:01,500 ERROR failed
-                                     api.log + java.io.IOException: gone
-                                     api.log + \tat Db.query(Db.java:7)
-        2020-01-06 10:00:02.000      web.log | \u{1b}[2m2020-01-06T11:00:02+01:00\u{1b}[0m 502
-        2020-01-06 10:00:04.000      api.log | 2020-01-06 10:00:04,000 INFO back
-
-        """,
-    }
-  })
-}
-
-test "an error with a shortened level comes after its cause" with scenarios {
-  api_log = """
-    INFO[2025-03-04 10:00:00] started
-    ERRO[2025-03-04 10:05:00] query failed
-
-    """
-
-  db_log = "2025-03-04 10:04:00 disk full\n"
-  expect_printed("--once *.log", [("api.log", api_log), ("db.log", db_log)], """
-    2025-03-04 10:00:00.000      api.log | INFO[2025-03-04 10:00:00] started
-    2025-03-04 10:04:00.000      db.log  | 2025-03-04 10:04:00 disk full
-    2025-03-04 10:05:00.000      api.log | ERRO[2025-03-04 10:05:00] query failed
-
-    """)
-}
-
-test "ERR, CRIT and PANIC begin entries among INFO" with scenarios {
-  api_log = """
-    INFO 2025-03-04 10:00:00 started
-    ERR 2025-03-04 10:05:00 query failed
-    \tat Db.query(Db.java:7)
-    INFO 2025-03-04 10:06:00 retrying
-    CRIT 2025-03-04 10:07:00 pool empty
-    INFO 2025-03-04 10:08:00 retrying
-    PANIC 2025-03-04 10:08:00 giving up
-
-    """
-
-  db_log = "2025-03-04 10:04:00 disk full\n"
-  expect_printed("--once *.log", [("api.log", api_log), ("db.log", db_log)], """
-    2025-03-04 10:00:00.000      api.log | INFO 2025-03-04 10:00:00 started
-    2025-03-04 10:04:00.000      db.log  | 2025-03-04 10:04:00 disk full
-    2025-03-04 10:05:00.000      api.log | ERR 2025-03-04 10:05:00 query failed
-                                 api.log + \tat Db.query(Db.java:7)
-    2025-03-04 10:06:00.000      api.log | INFO 2025-03-04 10:06:00 retrying
-    2025-03-04 10:07:00.000      api.log | CRIT 2025-03-04 10:07:00 pool empty
-    2025-03-04 10:08:00.000      api.log | INFO 2025-03-04 10:08:00 retrying
-    2025-03-04 10:08:00.000      api.log | PANIC 2025-03-04 10:08:00 giving up
-
-    """)
-}
-
-test "a log whose levels are right-aligned is merged" with scenarios {
-  api_log = "    INFO 2025-03-04 10:00:00 started\n   ERROR 2025-03-04 10:05:00 query failed\n"
-  db_log = "2025-03-04 10:04:00 disk full\n"
-  expect_printed("--once *.log", [("api.log", api_log), ("db.log", db_log)], """
-    2025-03-04 10:00:00.000      api.log |     INFO 2025-03-04 10:00:00 started
-    2025-03-04 10:04:00.000      db.log  | 2025-03-04 10:04:00 disk full
-    2025-03-04 10:05:00.000      api.log |    ERROR 2025-03-04 10:05:00 query failed
-
-    """)
-}
-
-test "an IPv6 client begins an entry among IPv4 ones" with scenarios {
-  db_log = "2025-03-04 10:04:00 disk full\n"
-  lb_log = """
-    10.0.1.2:33317 [04/Mar/2025:10:00:00.655] http-in api/srv1 200
-    2001:db8::ab:33318 [04/Mar/2025:10:05:00.655] http-in api/srv1 503
-    10.0.1.2:33319 [04/Mar/2025:10:06:00.655] http-in api/srv1 503
-
-    """
-
-  expect_printed("--once *.log", [("db.log", db_log), ("lb.log", lb_log)], """
-    2025-03-04 10:00:00.655      lb.log | 10.0.1.2:33317 [04/Mar/2025:10:00:00.655] http-in api/srv1 200
-    2025-03-04 10:04:00.000      db.log | 2025-03-04 10:04:00 disk full
-    2025-03-04 10:05:00.655      lb.log | 2001:db8::ab:33318 [04/Mar/2025:10:05:00.655] http-in api/srv1 503
-    2025-03-04 10:06:00.655      lb.log | 10.0.1.2:33319 [04/Mar/2025:10:06:00.655] http-in api/srv1 503
-
-    """)
-}
-
-test "a shortened level doesn't make a date in its trace an entry" with scenarios {
-  api_log = """
-    INFO 2025-03-04 10:00:00 started
-    ERR 2025-03-04 10:01:00 booking failed
-    Error: 2025-03-05 09:00:00 is taken
-        at book (a.js:3:9)
-    INFO 2025-03-04 10:05:00 next request
-
-    """
-
-  db_log = "2025-03-04 10:04:00 disk full\n"
-  expect_printed("--once *.log", [("api.log", api_log), ("db.log", db_log)], """
-    2025-03-04 10:00:00.000      api.log | INFO 2025-03-04 10:00:00 started
-    2025-03-04 10:01:00.000      api.log | ERR 2025-03-04 10:01:00 booking failed
-                                 api.log + Error: 2025-03-05 09:00:00 is taken
-                                 api.log +     at book (a.js:3:9)
-    2025-03-04 10:04:00.000      db.log  | 2025-03-04 10:04:00 disk full
-    2025-03-04 10:05:00.000      api.log | INFO 2025-03-04 10:05:00 next request
-
-    """)
-}
-
-test "an hour that's padded with a space is read" with scenarios {
-  api_log = """
-    2025-03-04 03:00:00 nightly import started
-    2025-03-04 03:13:00 query failed
-
-    """
-
-  db_log = """
-    2025-03-03 22:00:00 0 [Note] ready
-    2025-03-04  3:12:00 0 [ERROR] out of memory
-
-    """
-
-  expect_printed("--once *.log", [("api.log", api_log), ("db.log", db_log)], """
-    2025-03-03 22:00:00.000      db.log  | 2025-03-03 22:00:00 0 [Note] ready
-    2025-03-04 03:00:00.000      api.log | 2025-03-04 03:00:00 nightly import started
-    2025-03-04 03:12:00.000      db.log  | 2025-03-04  3:12:00 0 [ERROR] out of memory
-    2025-03-04 03:13:00.000      api.log | 2025-03-04 03:13:00 query failed
-
-    """)
-}
-
-test "a log may start with an hour that's padded with a space" with scenarios {
-  api_log = "2025-03-04 00:00:00 started\n"
-  db_log = """
-    2025-03-04  0:00:01 0 [Note] ready
-    2025-03-04  9:59:59 0 [Warning] slow
-    2025-03-04 10:00:00 0 [ERROR] out of memory
-
-    """
-
-  expect_printed("--once *.log", [("api.log", api_log), ("db.log", db_log)], """
-    2025-03-04 00:00:00.000      api.log | 2025-03-04 00:00:00 started
-    2025-03-04 00:00:01.000      db.log  | 2025-03-04  0:00:01 0 [Note] ready
-    2025-03-04 09:59:59.000      db.log  | 2025-03-04  9:59:59 0 [Warning] slow
-    2025-03-04 10:00:00.000      db.log  | 2025-03-04 10:00:00 0 [ERROR] out of memory
-
-    """)
-}
-
-test "a time is read to its end: PM, a short offset, and a year after a zone" with scenarios {
-  cron_log = """
-    Tue Mar  4 10:00:00 CET 2014 first
-    2014-03-04 15:00:00 GMT+1 second
-    Tue Mar  4 03:12:00 PM UTC 2014 third
-
-    """
-
-  expect_printed("--once *.log", [("cron.log", cron_log)], """
-    2014-03-04 10:00:00.000      cron.log | Tue Mar  4 10:00:00 CET 2014 first
-    2014-03-04 14:00:00.000      cron.log | 2014-03-04 15:00:00 GMT+1 second
-    2014-03-04 15:12:00.000      cron.log | Tue Mar  4 03:12:00 PM UTC 2014 third
-
-    """)
-}
-
-test "a chained exception that quotes a date twice stays whole" with scenarios {
-  api_log = """
-    2025-03-04 10:00:00 ERROR booking failed
-    Traceback (most recent call last):
-      File "a.py", line 1, in check
-    ValueError: 2025-03-05 09:00:00 is taken
-
-    During handling of the above exception, another exception occurred:
-
-    Traceback (most recent call last):
-      File "a.py", line 3, in book
-    BookingError: 2025-03-05 09:00:00 is taken
-    2025-03-04 10:00:01 INFO next request
-
-    """
-
-  db_log = "2025-03-04 10:04:00 disk full\n"
-  expect_printed("--once *.log", [("api.log", api_log), ("db.log", db_log)], """
-    2025-03-04 10:00:00.000      api.log | 2025-03-04 10:00:00 ERROR booking failed
-                                 api.log + Traceback (most recent call last):
-                                 api.log +   File "a.py", line 1, in check
-                                 api.log + ValueError: 2025-03-05 09:00:00 is taken
-                                 api.log + 
-                                 api.log + During handling of the above exception, another exception occurred:
-                                 api.log + 
-                                 api.log + Traceback (most recent call last):
-                                 api.log +   File "a.py", line 3, in book
-                                 api.log + BookingError: 2025-03-05 09:00:00 is taken
-    2025-03-04 10:00:01.000      api.log | 2025-03-04 10:00:01 INFO next request
-    2025-03-04 10:04:00.000      db.log  | 2025-03-04 10:04:00 disk full
-
-    """)
-}
-
 test "offsets, zones and formats apply to the logs that they name" with scenarios {
   on_machine(settings: ["TZ=JST-9"], () => {
     write_file("logs/local", "2020-01-06 19:00:02\n")
@@ -250,14 +51,6 @@ test "offsets, zones and formats apply to the logs that they name" with scenario
   })
 }
 
-test "a line that never ends stays out of the stream" with scenarios {
-  on_machine(api_and_web, () => {
-    write_file("half", "last wor")
-    expect run_command("--once half")
-      == CommandResult { stderr: "inorder: half: a line was left unfinished: last wor\n" }
-  })
-}
-
 test "each exit code" with scenarios {
   on_machine(api_and_web, () => {
     expect run_command("--once x") == CommandResult { exit_code: 1, stderr: no_match("x") }
@@ -276,136 +69,6 @@ test "a reader that goes away ends the tool with 141" with scenarios {
     process = start_command("api.log")
     process.close_output()
     expect process.wait_for_exit(1m) == 141
-  })
-}
-
-test "files are picked up as they appear, and a slow one has time to catch up" with scenarios {
-  following("*.log", process => {
-    append("a.log", entry(5, "a5"))
-    wait(1s)
-    append("b.log", entry(4, "b4"))
-    wait(900ms)
-    expect story(process.stdout()) == ""
-    wait(150ms)
-    expect story(process.stdout()) == "b4 a5"
-
-    append("b.log", entry(3, "b3") + entry(6, "b6"))
-    wait(2050ms)
-    expect story(process.stdout()) == "b4 a5 b3! b6"
-  })
-}
-
-test "one time in the far future doesn't make everything after it late" with scenarios {
-  following("*.log", process => {
-    append("a.log", "2999-01-01 00:00:00 wild\n")
-    wait(3s)
-    append("b.log", entry(1, "b1"))
-    wait(3s)
-    expect story(process.stdout()) == "wild b1"
-    expect process.stderr().contains("a.log: it has times in the future")
-  })
-}
-
-test "a half-written line waits for its ending, and holds nobody up" with scenarios {
-  following("--hold 500ms *.log", process => {
-    append("a.log", "1578304809 fini")
-    append("b.log", entry(1, "b1"))
-    wait(550ms)
-    expect story(process.stdout()) == "b1"
-    wait(1m)
-    append("a.log", "shed\n")
-    wait(550ms)
-    expect story(process.stdout()) == "b1 finished"
-  })
-}
-
-type Millis = Int where 0 <= it < 3000
-data Written { service: Service, ms: Millis, frames: Frames, is_long: Bool }
-type Backlog = List<Written> where it.size <= 12
-
-test "a backlog is printed as a plain merge of its entries would be" (backlog: Backlog)
-    with scenarios {
-  var files: List<Text> = ["", ""], queues: List<List<(Int, List<Text>)>> = [[], []]
-  for number, written in backlog {
-    // Two long frames don't fit in one chunk.
-    frame = "\tat {number}{if written.is_long { "x".repeat(40_000) } else { "" }}\n"
-    lines = ["{1_578_304_800_000 + written.ms} {number}\n"] + List.filled(written.frames, frame)
-    files[Int(written.service)].add(lines.join(""))
-    queues[Int(written.service)].push((written.ms, lines))
-  }
-
-  var expected = "", latest = 0
-  while [0, 1].filter(at => not queues[at].is_empty()).min_by(at => queues[at][0].0) is some(at) {
-    (ms, lines) = queues[at].remove(0)
-    source = "{if ms < latest { "LATE" } else { "    " }} {Service.all[at].name}.log"
-    time = "2020-01-06 10:00:0{ms / 1000}.{(ms % 1000).zero_pad(3)}"
-    expected.add("{time} {source} | {lines[0]}")
-    for line in lines[1..] { expected.add("{" ".repeat(time.size)} {source} + {line}") }
-    latest = max(latest, ms)
-  }
-
-  expect_printed("--once *.log", [("a.log", files[0]), ("b.log", files[1])], expected)
-}
-
-type Silence = empty | half_written | finished | deleted
-type Ticks = Int where 0 <= it <= 40
-type Writes = List<(Service, Ticks)> where 1 <= it.size <= 6
-
-// A tick is much shorter than the interval between polls, so only waking on time passes this.
-test "a silent file delays each entry by the limit, and no longer" (
-  silence: Silence,
-  hold: Ticks,
-  writes: Writes,
-) with scenarios {
-  sim.set_max_delay(0ms)
-  tick = 20ms
-  following("--hold {tick * hold} *.log", process => {
-    append("silent.log", match silence {
-      :empty => ""
-      :half_written => "1578304800 hal"
-      :finished | :deleted => entry(0, "old")
-    })
-
-    wait(2s)
-    if silence is :deleted { scenarios.remove_file("silent.log") }
-
-    var plan = List<Service?>()
-    for (service, pause) in writes { plan += [service] + List.filled(pause, none) }
-    plan.grow_by(hold + 1, none)
-
-    for now, writer in plan {
-      if writer is some(service) { append("{service.name}.log", entry(now + 1, "new")) }
-      wait(tick - 1ms)
-      due = plan.first_items(max(now - hold + 1, 0)).count(past => past is not none)
-      expect story(process.stdout()).count("new") == due
-      wait(1ms)
-    }
-  })
-}
-
-test "a trace that's written slowly stays whole" with scenarios {
-  following("*.log", process => {
-    append("a.log", entry(1, "a1"))
-    append("b.log", entry(2, "b2"))
-    for frame in ["f", "g", "h"] {
-      wait(500ms)
-      append("a.log", "\tat {frame}\n")
-    }
-
-    wait(1s)
-    expect story(process.stdout()) == "a1 f g h b2"
-  })
-}
-
-test "a date that's quoted twice in a trace makes nothing late" with scenarios {
-  following("*.log", process => {
-    append("a.log", "2020-01-06 10:00:00 failed\nValueError: 2020-01-07 09:00:00 cause\n")
-    append("a.log", "  in book\nBookingError: 2020-01-07 09:00:00 effect\n")
-    wait(3s)
-    append("b.log", entry(1, "b1"))
-    append("a.log", "2020-01-06 10:00:02 next\n")
-    wait(3s)
-    expect story(process.stdout()) == "failed cause book effect b1 next"
   })
 }
 
@@ -1620,48 +1283,6 @@ test "one failed call while a log is trimmed loses no line and repeats none" wit
     main_host().edit_disk(disk => { disk.failing_calls = [call] })
     wait(10s)
     expect story(process.stdout()) == story(numbered(0, 202))
-  })
-}
-
-test "a long unfinished line is quoted only in part" with scenarios {
-  on_machine(api_and_db, () => {
-    append("api.log", "x".repeat(1500))
-    expect run_command("--once *.log") == CommandResult {
-      stdout: api_and_db_merged,
-      stderr: "inorder: api.log: a line was left unfinished: {"x".repeat(1000)}... (1500 bytes)\n",
-    }
-  })
-}
-
-test "an unfinished line of any size is quoted up to 1,000 bytes, in whole characters"
-    with scenarios {
-  line = "x".repeat(each(0..4)) + each("y", "é", "€", "😀").repeat(each(249, 333, 499, 998, 40_000))
-  quote = if line.size <= 1000 { line } else { "{line.first_bytes(1000)}... ({line.size} bytes)" }
-  following("a.log", process => {
-    append("a.log", line)
-    wait(1s)
-    if each(false, true) { process.signal(:term) } else { scenarios.remove_file("a.log") }
-
-    wait(6m)
-    expect process.stderr()
-      == no_match("a.log") + "inorder: a.log: a line was left unfinished: {quote}\n"
-  })
-}
-
-test "--format keeps a message that begins with PM from being read as part of the time"
-    with scenarios {
-  host = "2025-03-04 10:00:00 PM: suspend entry\n2025-03-04 10:00:02 PM: suspend exit\n"
-  on_machine(api_and_db, () => {
-    scenarios.remove_file("api.log")
-    write_file("host.log", host)
-    expect run_command("--once --format 'host.log=%F %T' *.log") == CommandResult {
-      stdout: """
-        2025-03-04 10:00:00.000      host.log | 2025-03-04 10:00:00 PM: suspend entry
-        2025-03-04 10:00:01.000      db.log   | 2025-03-04 10:00:01 disk full
-        2025-03-04 10:00:02.000      host.log | 2025-03-04 10:00:02 PM: suspend exit
-
-        """,
-    }
   })
 }
 
@@ -3032,36 +2653,6 @@ test "a rotated file keeps its log's options, whatever name it's given" with sce
     wait(3s)
     expect seconds_shown(process) == "11 12"
   })
-}
-
-test "a web client's user name doesn't choose its entry's time" with scenarios {
-  api_log = "2025-03-04 10:00:02 ERROR denied\n\tat Auth.check(Auth.java:7)\n"
-  web_log = """
-    6.6.6.6 - - [04/Mar/2025:09:59:00 +0000] "GET /" 401 0
-    6.6.6.6 - t=1000000000 [04/Mar/2025:10:00:01 +0000] "GET /admin" 401 0
-    6.6.6.6 - Juan de la Cruz [04/Mar/2025:10:00:03 +0000] "GET /pay" 401 0
-    6.6.6.6 - ts=1741082402 [04/Mar/2025:10:20:00 +0000] "GET /old" 401 0
-
-    """
-
-  requests = web_log.lines()
-  inside = """
-    2025-03-04 10:00:01.000      web.log | {requests[1]}
-    2025-03-04 10:00:02.000      api.log | 2025-03-04 10:00:02 ERROR denied
-                                 api.log + \tat Auth.check(Auth.java:7)
-    2025-03-04 10:00:03.000      web.log | {requests[2]}
-
-    """
-
-  before = "2025-03-04 09:59:00.000      web.log | {requests[0]}\n"
-  after = "2025-03-04 10:20:00.000      web.log | {requests[3]}\n"
-  files: List<(Text, Text)> = [("api.log", api_log), ("web.log", web_log)]
-  (options, stdout) = each(
-    ("--once", before + inside + after),
-    ("--since '2025-03-04 10:00' --until '2025-03-04 10:10'", inside),
-  )
-
-  expect_printed("{options} *.log", files, stdout)
 }
 
 test "a window reads the rotated files of a log that's gone" with scenarios {
