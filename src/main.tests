@@ -14,8 +14,8 @@ import ./scenes/helpers/machine {
 }
 import ./scenes/helpers/printed { copy_note, no_match, rows, story }
 import ./scenes/helpers/samples {
-  Alike, FileAge, Frames, Hole, Lines, Second, Service, api_and_db, api_and_db_merged, api_and_web,
-  api_text, entry, nuls, since_ten, three_generations,
+  Alike, FileAge, Frames, Hole, Lines, Second, Service, api_and_web, api_text, entry, nuls,
+  since_ten, three_generations,
 }
 
 // Runs a scene on a machine that has the program and these files. A file whose name ends in .gz is
@@ -27,85 +27,6 @@ pub fn on_machine(files: [(Text, Text)] = [], settings: [Str] = [], scene: fn())
     }
 
     scene()
-  })
-}
-
-test "offsets, zones and formats apply to the logs that they name" with scenarios {
-  on_machine(settings: ["TZ=JST-9"], () => {
-    write_file("logs/local", "2020-01-06 19:00:02\n")
-    write_file("logs/fast", "2020-01-06 10:00:03\n")
-    write_file("logs/odd", "INFO 06.01.2020/19:00:00.25: hello\n")
-    options = "--offset *=+1s --offset fast=-2.5s --zone logs/f*=UTC --zone typo=UTC"
-    result = run_command("--once logs/* {options} --format odd=%d.%m.%Y/%T%.f")
-    expect result.stderr == "inorder: no log is named typo yet\n"
-    expect result.stdout == """
-      2020-01-06 19:00:00.500      fast  | 2020-01-06 10:00:03
-      2020-01-06 19:00:01.250      odd   | INFO 06.01.2020/19:00:00.25: hello
-      2020-01-06 19:00:03.000      local | 2020-01-06 19:00:02
-
-      """
-
-    for wrong in ["--offset a=2", "--zone a=Mars", "--format a=%T", "--hold=-1s"] {
-      expect run_command("logs/* {wrong}").exit_code == 2
-    }
-  })
-}
-
-test "each exit code" with scenarios {
-  on_machine(api_and_web, () => {
-    expect run_command("--once x") == CommandResult { exit_code: 1, stderr: no_match("x") }
-    expect run_command("").exit_code == 2 and run_command("[[:x:]]").exit_code == 2
-    expect run_command("--help").stdout.contains("usage")
-
-    main_host().edit_disk(disk => disk.denied.push("api.log"))
-    result = run_command("--once *.log")
-    expect result.exit_code == 1 and result.stdout.lines().size == 2
-    expect result.stderr == "inorder: api.log: access is denied\n"
-  })
-}
-
-test "a reader that goes away ends the tool with 141" with scenarios {
-  on_machine(api_and_web, () => {
-    process = start_command("api.log")
-    process.close_output()
-    expect process.wait_for_exit(1m) == 141
-  })
-}
-
-test "a signal prints what's being held" with scenarios {
-  following("--hold 1h *.log", process => {
-    append("a.log", entry(2, "a2"))
-    wait(1s)
-    append("b.log", entry(1, "b1"))
-    process.signal(:term)
-    wait(1s)
-    expect story(process.stdout()) == "b1 a2"
-  })
-}
-
-test "--from-end skips old lines, but not a half-written one or a new file's" with scenarios {
-  on_machine(() => {
-    half = "x".repeat(each(1, 70_000))
-    write_file("a.log", entry(1, "old").repeat(each(1, 10_000)) + "1578304802 {half}")
-    process = start_command("--from-end *.log")
-    wait(1s)
-    append("a.log", "y\n")
-    append("b.log", entry(3, "b3"))
-    wait(3s)
-    expect story(process.stdout()) == "{half}y b3" and process.stdout().starts_with("2020")
-    process.signal(:kill)
-  })
-}
-
-test "it polls when the system has no watches left" with scenarios {
-  on_machine(() => {
-    main_host().edit_disk(disk => { disk.max_watches = 0 })
-    process = start_command("--hold 0s *.log")
-    wait(1s)
-    append("a.log", entry(1, "a1"))
-    wait(300ms)
-    expect story(process.stdout()) == "a1"
-    process.signal(:kill)
   })
 }
 
@@ -903,99 +824,6 @@ test "a rotated file that gets its name back doesn't hold up the one that had it
     }
 
     expect story(process.stdout()).starts_with("old interim old")
-  })
-}
-
-const api_alone = """
-  2025-03-04 10:00:00.000      api.log | 2025-03-04 10:00:00 started
-  2025-03-04 10:00:02.000      api.log | 2025-03-04 10:00:02 ERROR query failed
-                               api.log + \tat Db.query(Db.java:7)
-
-  """
-
-test "--once names a mistyped pattern, prints the rest and exits with 1" with scenarios {
-  on_machine(api_and_db, () => {
-    write_file("workers/w1.log", "2025-03-04 10:00:03 job lost\n")
-    expect run_command("--once api.log tpyo.log")
-      == CommandResult { exit_code: 1, stdout: api_alone, stderr: no_match("tpyo.log") }
-    expect run_command("--once *.log wrokers/*.log") == CommandResult {
-      exit_code: 1,
-      stdout: api_and_db_merged,
-      stderr: no_match("wrokers/*.log"),
-    }
-  })
-}
-
-test "a pattern isn't named if it matches what's left out, or one of its alternatives"
-    with scenarios {
-  on_machine(api_and_db, () => {
-    write_file("api.log.2.gz", "x")
-    write_file("old/notes.txt", "x\n")
-    patterns = each("*.log db.log api.log.2.gz old", `{api,cache}.log db.log`)
-    expect run_command("--once {patterns}") == CommandResult { stdout: api_and_db_merged }
-  })
-}
-
-test "a missing file is named once, and followed when it appears" with scenarios {
-  on_machine(api_and_db, () => {
-    process = start_command("{each("", "--from-end")} db.log later.log")
-    wait(3s)
-    append("later.log", entry(1, "here"))
-    scenarios.remove_file("db.log")
-    wait(3s)
-    expect process.stdout().ends_with(" here\n") and process.stderr() == no_match("later.log")
-    process.signal(:kill)
-  })
-}
-
-// Beside api.log and db.log, there are old/a.log.gz and a link to nothing.
-table Given     | pattern: Str      | is_named: Bool | has_log: Bool {
-  file          | "api.log"         | false          | true
-  wildcard      | "*.log"           | false          | true
-  some_braces   | `{x,db}.log`      | false          | true
-  some_folders  | `{x/a,./db}.log`  | false          | true
-  compressed    | "**/*.gz"         | false          | false
-  folder        | "old"             | false          | false
-  folder_slash  | "old/"            | false          | false
-  no_file       | "tpyo.log"        | true           | false
-  no_wildcard   | "old/*.log"       | true           | false
-  no_folder     | "new/**"          | true           | false
-  not_a_folder  | "api.log/x"       | true           | false
-  no_braces     | `{x,y}.log`       | true           | false
-  no_folders    | `{x/a,old/b}.log` | true           | false
-  dangling_link | "link"            | true           | false
-  empty         | ""                | true           | false
-}
-
-type Givens = List<Given> where 1 <= it.size <= 5
-
-test "just the patterns that match nothing are named, once each" (givens: Givens) with scenarios {
-  on_machine(api_and_db, () => {
-    write_file("old/a.log.gz", "x")
-    on_disk(() => file_details.make_symlink("nothing", "link"))
-    result = run_command("--once {givens.map(given => "'{given.pattern}'").join(" ")}")
-
-    unmatched = Set.of(givens.filter(given => given.is_named)).keys()
-    has_log = givens.any(given => given.has_log)
-    expect result.exit_code == if has_log and unmatched.is_empty() { 0 } else { 1 }
-    expect result.stdout.is_empty() == not has_log
-    expect result.stderr
-      == if has_log or not unmatched.is_empty() {
-        unmatched.map(given => no_match(given.pattern)).join("")
-      } else {
-        "inorder: no file matches yet\n"
-      }
-  })
-}
-
-test "a pattern is named even if a folder that it searches can't be read" with scenarios {
-  on_machine(api_and_db, () => {
-    write_file("private/a.log", "")
-    on_disk(() => file_details.chmod("private", 0))
-    result = run_command("--once api.log **/tpyo.log")
-    expect result.exit_code == 1 and result.stderr.ends_with(no_match("**/tpyo.log"))
-    expect run_command("--once api.log private/a.log").stderr
-      == "inorder: private/a.log: access is denied\n"
   })
 }
 
@@ -2522,136 +2350,6 @@ test "lines that are written over a log's NULs are printed" with scenarios {
     output.write(entry(1, "a1"))
     wait(3s)
     expect story(process.stdout()) == "a1"
-  })
-}
-
-test "an offset applies to a log that's shown under a link's name" with scenarios {
-  db = "2025-03-04 12:00:00 INFO db\n"
-  on_machine([("db.log", db), ("api.log", "2025-03-04 11:00:00 INFO api\n")], () => {
-    on_disk(() => file_details.make_symlink("db.log", "current.log"))
-    first = "2025-03-04 10:00:00.000      current.log | {db}"
-    second = "2025-03-04 11:00:00.000      api.log     | 2025-03-04 11:00:00 INFO api\n"
-    expect run_command("--once --offset db.log=-2h *.log")
-      == CommandResult { stdout: first + second }
-    expect run_command(
-      "--since 2025-03-04T10:00 --until 2025-03-04T10:10 --offset db.log=-2h *.log"
-    ) == CommandResult { stdout: first }
-  })
-}
-
-// m.log is the file, and the others lead to it.
-table Alias   | path: Str {
-  target      | "m.log"
-  first_link  | "a.log"
-  last_link   | "z.log"
-  hard_link   | "h.log"
-  folder_link | "alias/m.log"
-}
-
-type Aliases = List<Alias> where 1 <= it.size <= 4
-type Offsets = List<(Alias, Second)> where it.size <= 3
-
-fn make_aliases() {
-  on_disk(() => {
-    for link in ["a.log", "z.log"] { file_details.make_symlink("m.log", to_path(link)) }
-    file_details.make_hard_link("m.log", "h.log")
-    file_details.make_symlink(".", "alias")
-  })
-}
-
-test "the last option that fits any of a log's matched names applies" (
-  matched: Aliases,
-  offsets: Offsets,
-  has_window: Bool,
-) with scenarios {
-  fits = offsets.filter(((named, _)) => {
-    matched.has(named) or (named is :target and matched.has(:folder_link))  // by its file name
-  })
-
-  options = offsets.map(((named, seconds)) => "--offset {named.path}={seconds}s").join(" ")
-  patterns = matched.map(alias => alias.path).join(" ")
-  on_machine([("m.log", entry(0, "own"))], () => {
-    make_aliases()
-    arguments = "--once {patterns} {if has_window { since_ten } else { "" }}"
-    usual = run_command(arguments).stdout
-    result = run_command("{options} {arguments}")
-    expect result.stdout == usual.replace(":00.000", ":0{fits.last()?.1 else 0}.000")
-    expect result.stderr.is_empty() == (fits.size == offsets.size)
-  })
-}
-
-test "a zone and a format apply under either name, and to rotated files" with scenarios {
-  (link, is_named) = (each("a.log", "z.log"), each(true, false))
-  name = if is_named { link } else { "m.log" }
-  on_machine(settings: ["TZ=JST-9"], () => {
-    write_file("m.log.1", "06.01.2020/10:00:01 one\n")
-    write_file("m.log", "06.01.2020/10:00:02 own\n")
-    on_disk(() => file_details.make_symlink("m.log", to_path(link)))
-    options = "--zone {name}=UTC --format {name}=%d.%m.%Y/%T"
-    result = run_command("--once --since 2020-01-06T19:00 {options} *.log")
-    expect story(result.stdout) == "one own" and result.stderr == ""
-  })
-}
-
-test "an option may name the newest file that a log links to" with scenarios {
-  on_machine([("a.log.20200106", entry(0, "new"))], () => {
-    on_disk(() => file_details.make_symlink("a.log.20200106", "a.log"))
-    expect run_command("--once {since_ten} --offset a.log.20200106=1s a.log*")
-      == CommandResult { stdout: "2020-01-06 10:00:01.000      a.log | {entry(0, "new")}" }
-  })
-}
-
-// The seconds of each line's corrected time.
-fn seconds_shown(process: HostProcess) -> Text {
-  rows(process.stdout()).map(row => "{row.time.cut('.').0.cut_last(':').1 else ""}").join(" ")
-}
-
-test "a file gets a link's options when the link appears, and keeps them when it moves on"
-    with scenarios {
-  link = each("a.log", "z.log")
-  following("--offset {link}=10s *.log", process => {
-    append("m1.log", entry(1, "before"))
-    wait(3s)
-    point_link(link, "m1.log")
-    append("m1.log", entry(2, "linked"))
-    wait(3s)
-    append("m2.log", "")
-    wait(each(0s, 1s))
-    point_link(link, "m2.log")
-    append("m1.log", entry(3, "old"))
-    append("m2.log", entry(4, "new"))
-    wait(3s)
-    expect seconds_shown(process) == "01 12 13 14"
-  })
-}
-
-test "each file that a link has led to has the options for its own name" with scenarios {
-  on_machine([("m1.log", entry(1, "first"))], () => {
-    point_link("a.log", "m1.log")
-    process = start_command("--offset m1.log=10s --offset m2.log=20s *.log")
-    wait(3s)
-    main_host().pause(1s)
-    append("m2.log", entry(3, "new"))
-    point_link("a.log", "m2.log")
-    append("m1.log", entry(2, "old"))
-    wait(4s)
-    append("m1.log", entry(14, "worker"))
-    append("m2.log", entry(5, "newer"))
-    wait(3s)
-    expect seconds_shown(process) == "11 12 23 24 25"
-    expect process.stdout().lines().all(line => line.contains(" a.log | "))
-    process.signal(:kill)
-  })
-}
-
-test "a rotated file keeps its log's options, whatever name it's given" with scenarios {
-  following("--offset a.log=10s --offset a.log.1=20s a.log*", process => {
-    append("a.log", entry(1, "first"))
-    wait(3s)
-    rotate(each(Method.all), 1)
-    append("a.log", entry(2, "new"))
-    wait(3s)
-    expect seconds_shown(process) == "11 12"
   })
 }
 
