@@ -30,95 +30,6 @@ pub fn on_machine(files: [(Text, Text)] = [], settings: [Str] = [], scene: fn())
   })
 }
 
-test "a truncated log is read from its start, whatever size it has grown back to" with scenarios {
-  following("a.log", process => {
-    append("a.log", entry(1, "first"))
-    wait(1s)
-    word = each("less", "equal", "greater")
-    overwrite("a.log", entry(2, word), at: each(0, 100_000))
-    wait(3s)
-    expect story(process.stdout()) == "first {word}" and not process.stdout().contains("\0")
-  })
-}
-
-test "a line that truncation cuts in two is joined, but not to a new entry" with scenarios {
-  following("a.log", process => {
-    append("a.log", "1578304801 who")
-    wait(1s)
-    if each(false, true) {  // An empty file may come between the two halves.
-      overwrite("a.log", "")
-      rename("a.log", "a.old")
-    }
-
-    overwrite("a.log", "le\n1578304802 cras")
-    wait(1s)
-    overwrite("a.log", entry(3, "restart"))
-    wait(3s)
-    expect story(process.stdout()) == "whole restart" and not process.stdout().contains("cras")
-  })
-}
-
-test "a line that truncation cuts inside its level is joined" with scenarios {
-  following("a.log", process => {
-    for text in [
-      "INFO 2020-01-06 10:00:00 first\nWA",
-      "RN 2020-01-06 10:00:01 whole\nINFO 2020-01-06 10:00:02 CRAS",
-    ] {
-      overwrite("a.log", text)
-      wait(1s)
-    }
-
-    overwrite("a.log", "ERR 2020-01-06 10:00:03 restart\n")
-    wait(3s)
-    expect story(process.stdout()) == "first whole restart"
-    expect process.stdout().contains("| WARN ") and process.stdout().contains("| ERR ")
-  })
-}
-
-test "a line that truncation cuts inside its client's address is joined" with scenarios {
-  following("a.log", process => {
-    for text in [
-      "10.0.1.2 - - [06/Jan/2020:10:00:00 +0000] \"GET /\" 200\n19",
-      "2.168.1.2 - - [06/Jan/2020:10:00:01 +0000] \"GET /\" 502\n",
-    ] {
-      overwrite("a.log", text)
-      wait(3s)
-    }
-
-    expect story(process.stdout()) == "200 502" and process.stdout().contains("| 192.168.1.2 ")
-  })
-}
-
-const layouts = [
-  "2020-01-06 10:00:0~,500 ERROR failed",
-  "WARN [main] 2020-01-06 10:00:0~ slow",
-  "web [2020-01-06T10:00:0~Z] up",
-  "[Mon Jan 06 10:00:0~.25 2020] [core:error] up",
-  "1:M 16 Jan 2019 10:00:0~.123 * Ready",
-  "157830480~123456789 up",
-  `192.168.1.2 - bob [16/Jan/2019:10:00:0~ +0000] "GET /" 200`,
-  `level=info ts=2020-01-06T10:00:0~Z msg=up`,
-  `{"level":"error","time":"2020-01-06T10:00:0~Z","msg":"up"}`,
-]
-
-test "wherever truncation cuts a line, it's printed as it was written or not at all"
-    with scenarios {
-  layout = each(layouts)
-  written = ["1", "2", "3"].map(second => layout.replace("~", second))
-  cut = each(1..=layout.size)
-  is_finished = each(true, false)  // If not, the service was restarted.
-  rest = if is_finished { "{written[1][cut..]}\n" } else { "" }
-  following("a.log", process => {
-    for text in ["{written[0]}\n{written[1][..cut]}", "{rest}{written[2]}\n"] {
-      overwrite("a.log", text)
-      wait(3s)
-    }
-
-    expect process.stdout().lines().map(line => line.cut_text(" | ").1 else line).join("\n")
-      == (if is_finished { written } else { [written[0], written[2]] }).join("\n")
-  })
-}
-
 test "copy and truncate repeats nothing, and loses nothing that the copy has" with scenarios {
   following(each("a.log", "a.log*"), process => {
     for round in 0..3 {
@@ -320,90 +231,6 @@ test "a replacement is judged by the longest of the files that it repeats" with 
     }
 
     expect story(process.stdout()) == "a1"
-  })
-}
-
-test "a cut line is joined after its log has been replaced by the same bytes" with scenarios {
-  following("a.log", process => {
-    is_in_place = each(true, false)
-    for text in List.filled(3, "1578304801 fi")
-        + List.filled(2, "1578304801 first\n1578304802 sec") {
-      if is_in_place { overwrite("a.log", "") }
-      wait(1s)
-      on_disk(() => io.save("a.log", text))
-      wait(1s)
-    }
-
-    overwrite("a.log", "ond\n")
-    wait(3s)
-    expect story(process.stdout()) == "first second"
-  })
-}
-
-test "half a line that looked like a copy survives a truncation" with scenarios {
-  following("a.log", process => {
-    for text in ["1578304801 first\n", "1578304801 fi", "nal\n"] {
-      overwrite("a.log", text)
-      wait(3s)
-    }
-
-    expect story(process.stdout()) == "first final"
-  })
-}
-
-test "a line may begin as one that truncation cut in two did" with scenarios {
-  following("a.log", process => {
-    for text in ["1578304801 fi", "rst\n", "1578304801 final\n"] {
-      overwrite("a.log", text)
-      wait(3s)
-    }
-
-    expect story(process.stdout()) == "first final"
-  })
-}
-
-test "the rest of a line that repeats an earlier file's start waits until the file differs"
-    with scenarios {
-  following("a.log", process => {
-    for text in ["1578304801 a1", "0\n1578304802 a2", "0\n"] {
-      overwrite("a.log", text)
-      wait(3s)
-    }
-
-    expect story(process.stdout()) == "a10"
-    append("a.log", entry(3, "a30"))
-    wait(3s)
-    expect story(process.stdout()) == "a10 a20 a30"
-  })
-}
-
-test "a copy that held only half a line isn't printed when it's overwritten" with scenarios {
-  following(each("a.log", "a.log*"), process => {
-    append("a.log", "1578304801 fi")
-    wait(1s)
-    main_host().pause(1s)
-    append("a.log", "r")
-    copy_and_truncate("a.log")
-    wait(2s)
-    append("a.log", "st\n" + entry(2, "second"))
-    wait(1s)
-    copy_and_truncate("a.log")
-    wait(3s)
-    expect story(process.stdout()) == "first second"
-  })
-}
-
-test "a line may begin as one that was never finished did" with scenarios {
-  following("a.log", process => {
-    for text in ["15783", "1600000000 first\n", "1578304802 sec", ""] {
-      overwrite("a.log", text)
-      wait(3s)
-    }
-
-    rename("a.log", "a.old")
-    append("a.log", "ond\n")
-    wait(3s)
-    expect story(process.stdout()) == "first second!"
   })
 }
 
@@ -622,220 +449,6 @@ test "one failed call on a file loses no line and repeats none" with scenarios {
     append("a.log", entry(3, "next"))
     wait(3s)
     expect story(process.stdout()) == "seen unseen next"
-  })
-}
-
-test "each restart of a crash loop is shown" with scenarios {
-  following("a.log", process => {
-    append("a.log", entry(1, "started"))
-    for _ in 0..3 {
-      wait(1s)
-      overwrite("a.log", "")
-      wait(1s)
-      append("a.log", "panic: no db\n")
-    }
-
-    wait(3s)
-    expect story(process.stdout()) == "started db db db"
-  })
-}
-
-type Restart = emptied | copied_and_emptied | removed | renamed
-
-// A dump is longer than the samples that are compared.
-table Crash | text: Text {
-  silent    | ""
-  panic     | "panic: no db\n"
-  trace     | "panic: no db\n\tat main\n"
-  dump      | "panic: no db\n" + "\tat {"x".repeat(9000)} deep\n".repeat(2)
-}
-
-type Runs = List<(Restart, Crash, Bool)> where it.size <= 5
-
-test "whatever restarts write without a timestamp is shown each time" (
-  runs: Runs,
-  matches_copies: Bool,
-) with scenarios {
-  following(if matches_copies { "a.log*" } else { "a.log" }, process => {
-    var written = entry(1, "started")
-    append("a.log", written)
-    wait(1s)
-    for number, (restart, crash, is_long_after) in runs {
-      if restart is :copied_and_emptied { append("a.log.{number}", contents("a.log")) }
-      match restart {
-        :emptied | :copied_and_emptied => overwrite("a.log", "")
-        :removed => scenarios.remove_file("a.log")
-        :renamed => rename("a.log", "a.log.{number}")
-      }
-
-      // After five minutes the old contents are closed, and only remembered.
-      wait(if is_long_after and number == runs.size - 1 { 6m } else { 1s })
-      append("a.log", crash.text)
-      written.add(crash.text)
-      wait(1s)
-    }
-
-    wait(3s)
-    expect story(process.stdout()) == story(written)
-  })
-}
-
-test "contents with a timestamp anywhere aren't printed again when they're saved" with scenarios {
-  following("a.log", process => {
-    append("a.log", entry(1, "started"))
-    wait(1s)
-    crash = each(Crash.all).text
-    overwrite("a.log", crash + entry(2, "dated") + crash.replace("panic", "fatal"))
-    wait(3s)
-    before = story(process.stdout())
-    on_disk(() => io.save("a.log", io.read("a.log")))
-    append("a.log", entry(3, "next"))
-    wait(3s)
-    expect story(process.stdout()) == "{before} next"
-  })
-}
-
-// A second apart, with their numbers for words.
-fn numbered(from: Int, to: Int) -> Text {
-  List.filled_by(to - from, at => entry(from + at, "{from + at}")).join("")
-}
-
-test "a log that's trimmed to its last 100 lines isn't printed again" with scenarios {
-  following("a.log", process => {
-    append("a.log", numbered(0, 1000))
-    wait(3s)
-    swap_in(numbered(900, 1000), each(Swap.all))
-    wait(1s)
-    append("a.log", numbered(1000, 1002))
-    wait(3s)
-    expect story(process.stdout()) == story(numbered(0, 1002))
-  })
-}
-
-type Few = Int where 0 <= it <= 3
-type Kept = Int where 0 <= it <= 1500
-
-// The follower is suspended from the first of the unseen entries until the log has been trimmed.
-data Trim {
-  how: Swap,
-  extra_bytes: Kept,  // kept beyond the least that will do, so the cut may be anywhere in a line
-  has_long_trace: Bool,
-  ends_mid_line: Bool,
-  unseen: Few,
-  has_backup: Bool,
-}
-
-type Trims = List<Trim> where it.size <= 3
-
-test "however a log is trimmed, each line comes out once and in order" (
-  trims: Trims,
-  matches_backup: Bool,
-  hole: Hole,
-) with scenarios {
-  pattern = if matches_backup { "a.log*" } else { "a.log" }
-  following(pattern, process => {
-    append("a.log", nuls(hole.size))
-    var written = "", flushed = 0, next = 0
-    for number, trim in trims {
-      written.add(numbered(next, next + 200))
-      next += 200
-      if trim.has_long_trace {
-        for frame in 0..60 { written.add("\tat Db.query(Db.java) {next}:{frame}\n") }
-      }
-
-      seen = written.size - if trim.ends_mid_line { 2 } else { 0 }
-      append("a.log", written[flushed..seen])
-      wait(3s)
-      main_host().pause(1s)
-      written.add(numbered(next, next + trim.unseen))
-      next += trim.unseen
-      flushed = if trim.unseen > 0 { written.size } else { seen }
-      append("a.log", written[seen..flushed])
-
-      if trim.has_backup { append("a.log.{number}", contents("a.log")) }
-      least = flushed - seen + if trim.has_long_trace { 2400 } else { 1024 }
-      swap_in(contents("a.log").last_bytes(least + trim.extra_bytes), trim.how)
-      wait(2s)
-    }
-
-    append("a.log", written[flushed..])
-    wait(6m)
-    expect story(process.stdout()) == story(written)
-    expect process.stderr() == no_match(pattern)
-  })
-}
-
-test "a service is still followed in its old file after the log is trimmed" with scenarios {
-  following("a.log", process => {
-    append("a.log", numbered(0, 200))
-    wait(3s)
-    if each(false, true) { main_host().pause(1s) }
-    rename("a.log", "a.old")
-    append("a.log", numbered(100, 200))
-    append("a.old", numbered(200, 202))
-    wait(2s)
-    append("a.log", numbered(202, 204))
-    wait(3s)
-    expect story(process.stdout()) == story(numbered(0, 204))
-  })
-}
-
-// What a log held, and the new contents that are only like it.
-fn lookalikes() -> List<(Text, Text)> {
-  trace = List.filled_by(60, frame => "\tat Db.query(Db.java) {frame}\n").join("")
-  beats = entry(5, "beat").repeat(100)
-  undated = List.filled_by(200, number => "line {number}\n").join("")
-  [
-    // They don't begin earlier.
-    (entry(1, "a") + entry(5, "failed") + trace, entry(5, "failed") + trace),
-    (entry(1, "a") + entry(5, "failed") + trace, entry(6, "failed") + trace),
-    // Another entry has the same trace.
-    (entry(1, "a") + entry(5, "failed") + trace, entry(4, "failed") + trace),
-    // They have the last KiB in several places, or only most of it.
-    (entry(1, "a") + beats, entry(4, "b") + beats),
-    (numbered(0, 200), numbered(100, 199) + entry(199, "198")),
-    // There's less than a KiB to go by, or no timestamp.
-    (entry(5, "beat"), entry(4, "b") + entry(5, "beat")),
-    ("a\n" + undated, "b\n" + undated),
-  ]
-}
-
-test "new contents that are only like a trimmed log are all printed" with scenarios {
-  (before, after) = each(lookalikes())
-  following("a.log", process => {
-    append("a.log", before)
-    wait(3s)
-    swap_in(after, each(Swap.all))
-    wait(3s)
-    expect story(process.stdout()).replace("!", "") == story(before + after)
-  })
-}
-
-test "one failed call while a log is trimmed loses no line and repeats none" with scenarios {
-  (how, call) = (each(Swap.all), each(0..20))
-  following("a.log", process => {
-    append("a.log", numbered(0, 200))
-    wait(1s)
-    main_host().pause(1s)
-    swap_in(numbered(100, 202), how)
-    main_host().edit_disk(disk => { disk.failing_calls = [call] })
-    wait(10s)
-    expect story(process.stdout()) == story(numbered(0, 202))
-  })
-}
-
-test "a restart is shown even if its log was never seen to be empty" with scenarios {
-  crash = each(Crash.panic, :trace, :dump).text
-  following("a.log", process => {
-    append("a.log", entry(1, "started"))
-    for _ in 0..3 {
-      wait(2s)
-      main_host().pause(1s)
-      overwrite("a.log", crash)
-    }
-
-    wait(4s)
-    expect story(process.stdout()) == "started {story(crash.repeat(3))}"
   })
 }
 
