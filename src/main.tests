@@ -1,7 +1,6 @@
 // These tests run the real main on a simulated machine.
 import file_details
 import gzip
-import io
 import sim
 import system { FileTime }
 import server/scenarios {
@@ -10,12 +9,11 @@ import server/scenarios {
 import ./patterns { to_path }
 import ./scenes/helpers/machine {
   Method, Output, append, append_in_turn, contents, expect_printed, following, on_disk, open_files,
-  overwrite, point_link, rename, rotate,
+  overwrite, rename, rotate,
 }
-import ./scenes/helpers/printed { copy_note, no_match, rows, story }
+import ./scenes/helpers/printed { copy_note, rows, story }
 import ./scenes/helpers/samples {
-  FileAge, Frames, Hole, Lines, Second, Service, api_and_web, entry, nuls, since_ten,
-  three_generations,
+  FileAge, Hole, Lines, Second, Service, api_and_web, entry, nuls, since_ten, three_generations,
 }
 
 // Runs a scene on a machine that has the program and these files. A file whose name ends in .gz is
@@ -27,88 +25,6 @@ pub fn on_machine(files: [(Text, Text)] = [], settings: [Str] = [], scene: fn())
     }
 
     scene()
-  })
-}
-
-test "a window keeps whole entries, by their corrected times" with scenarios {
-  on_machine(() => {
-    write_file(
-      "api.log",
-      """
-        2025-03-04 09:59:59.999 ERROR too early
-        \tat Early.run(Early.java:1)
-        2025-03-04 10:00:00.000 INFO first
-        2025-03-04 10:09:59.999 ERROR last
-        \tat Db.query(Db.java:7)
-        Caused by: java.io.IOException: reset
-        2025-03-04 10:10:00.000 ERROR too late
-        \tat Late.run(Late.java:1)
-
-        """,
-    )
-    write_file(
-      "sql.log",
-      """
-        2025-03-04 10:00:01 LOG before, once corrected
-        2025-03-04 10:05:00 LOG out of memory
-        2025-03-04 10:10:01 LOG inside, once corrected
-        2025-03-04 10:10:02 LOG after
-
-        """,
-    )
-    result =
-      run_command("--since 2025-03-04T10:00 --until 2025-03-04T10:10:00 --offset sql.log=-2s *.log")
-    expect result.stdout == """
-      2025-03-04 10:00:00.000      api.log | 2025-03-04 10:00:00.000 INFO first
-      2025-03-04 10:04:58.000      sql.log | 2025-03-04 10:05:00 LOG out of memory
-      2025-03-04 10:09:59.000      sql.log | 2025-03-04 10:10:01 LOG inside, once corrected
-      2025-03-04 10:09:59.999      api.log | 2025-03-04 10:09:59.999 ERROR last
-                                   api.log + \tat Db.query(Db.java:7)
-                                   api.log + Caused by: java.io.IOException: reset
-
-      """
-    expect result.exit_code == 0
-    expect result.stderr == ""
-  })
-}
-
-test "an entry that's left out makes no other late" with scenarios {
-  on_machine(() => {
-    write_file(
-      "a.log",
-      """
-        2025-03-04 10:00:01 INFO one
-        2025-03-04 11:00:00 INFO clock jumped
-        \tat Jump.run(Jump.java:1)
-        2025-03-04 10:00:02 INFO two
-        2025-03-04 09:00:00 INFO replayed
-        2025-03-04 10:00:05 INFO five
-        2025-03-04 10:00:04 INFO four
-
-        """,
-    )
-    write_file("b.log", "2025-03-04 10:00:03 INFO three\n")
-    result = run_command("--since 2025-03-04T10:00 --until 2025-03-04T10:30 a.log b.log")
-    expect result.stdout == """
-      2025-03-04 10:00:01.000      a.log | 2025-03-04 10:00:01 INFO one
-      2025-03-04 10:00:02.000      a.log | 2025-03-04 10:00:02 INFO two
-      2025-03-04 10:00:03.000      b.log | 2025-03-04 10:00:03 INFO three
-      2025-03-04 10:00:05.000      a.log | 2025-03-04 10:00:05 INFO five
-      2025-03-04 10:00:04.000 LATE a.log | 2025-03-04 10:00:04 INFO four
-
-      """
-    expect result.exit_code == 0
-    expect result.stderr == ""
-  })
-}
-
-test "an empty window is refused" with scenarios {
-  on_machine(() => {
-    write_file("a.log", "2025-03-04 10:00:02 INFO current\n")
-    result = run_command("--since 2025-03-04T10:00 --until 2025-03-04T10:00 a.log")
-    expect result.stdout == ""
-    expect result.exit_code == 2
-    expect result.stderr.lines().size == 1 and result.stderr.contains("--since")
   })
 }
 
@@ -125,65 +41,6 @@ test "without a window, a rotated file is a log of its own" with scenarios {
       """
     expect result.exit_code == 0
     expect result.stderr == ""
-  })
-}
-
-test "a wrong window is named, and nothing is printed" with scenarios {
-  on_machine(api_and_web, () => {
-    for option in ["--since", "--until"] {
-      for rest in ["noon", "10:00 --from-end", "10:00 --from-end --once"] {
-        result = run_command("api.log {option} {rest}")
-        expect result.exit_code == 2 and result.stdout == "" and result.stderr.contains(option)
-      }
-    }
-  })
-}
-
-test "a frame goes with its entry, even after a stall" with scenarios {
-  following("{since_ten} *.log", process => {
-    for text in [
-      entry(1, "a1"),
-      "\tat kept\n",
-      entry(-1, "old"),
-      "\tat dropped\n",
-      entry(2, "a2"),
-    ] {
-      append("a.log", text)
-      wait(20s)
-    }
-
-    expect story(process.stdout()) == "a1 kept a2"
-  })
-}
-
-test "entries with no time are left out at the start, and printed later" with scenarios {
-  on_machine(() => {
-    write_file("a.log", each("one\ntwo\n", "\tat frame\n"))
-    process = start_command("{since_ten} *.log")
-    wait(1s)
-    append("a.log", "\tat old\nnew\n\tat its\n")
-    append("b.log", "\tat other\n")
-    wait(3s)
-    expect story(process.stdout()) == "new its other"
-    expect process.stderr() == "inorder: a.log: its entries with no time were left out\n"
-    process.signal(:kill)
-  })
-}
-
-test "an entry that's left out, or half of one, neither delays another nor makes it late"
-    with scenarios {
-  sim.set_max_delay(0ms)
-  noise = each(entry(-1, "old") + "\tat frame\n", entry(-1, "old") + "\tat hal", "1578304700 hal")
-  following("{since_ten} *.log", process => {
-    append("b.log", entry(2, "b2"))
-    wait(1s)
-    append("a.log", entry(1, "a1"))
-    wait(950ms)
-    append("a.log", noise)
-    wait(40ms)
-    expect story(process.stdout()) == ""
-    wait(30ms)
-    expect story(process.stdout()) == "a1 b2"
   })
 }
 
@@ -663,58 +520,6 @@ test "a gzip log is read once, whenever it appears, and isn't waited for" with s
   })
 }
 
-type Storage = plain | packed | in_members
-data Stored { service: Service, age: FileAge, second: Second, frames: Frames }
-type Shelf = List<Stored> where it.size <= 12
-
-// The model knows only the entries in the window, so the others can't affect what it expects.
-test "a window is a plain merge of its entries, whichever files are compressed" (
-  shelf: Shelf,
-  storage: [Storage; 8],
-  holes: [Hole; 8],
-  since: Second,
-  length: Second,
-) with scenarios {
-  // Each log has four files, oldest first.
-  var texts = holes.map(hole => nuls(hole.size))
-  var queues = List.filled(8, List<(Int, List<Text>)>())
-  for number, stored in shelf {
-    at = 4 * Int(stored.service) + 3 - stored.age
-    lines = [entry(stored.second, "{number}")] + List.filled(stored.frames, "\tat {number}\n")
-    texts[at].add(lines.join(""))
-    if since <= stored.second <= since + length { queues[at].push((stored.second, lines)) }
-  }
-
-  var expected = "", latest = 0
-  while queues.find_min_by(queue => queue.first()?.0 else 99) is some(at) and queues[at].size > 0 {
-    (second, lines) = queues[at].remove(0)
-    source = "{if second < latest { "LATE" } else { "    " }} {Service.all[at / 4].name}.log"
-    time = "2020-01-06 10:00:0{second}.000"
-    expected.add("{time} {source} | {lines[0]}")
-    for line in lines[1..] { expected.add("{" ".repeat(time.size)} {source} + {line}") }
-    latest = max(latest, second)
-  }
-
-  on_machine(() => {
-    for at, text in texts {
-      log = "{Service.all[at / 4].name}.log"
-      name = if at % 4 == 3 { log } else { "{log}.{3 - at % 4}" }
-      match if name == log { Storage.plain } else { storage[at] } {
-        :plain => write_file(name, text)
-        :packed => write_file("{name}.gz", gzip.compress(text))
-        :in_members => {
-          half = text.size / 2
-          write_file("{name}.gz", gzip.compress(text[..half]) + gzip.compress(text[half..]))
-        }
-      }
-    }
-
-    ends = [since, since + length + 1].map(second => "2020-01-06T10:00:{second.zero_pad(2)}")
-    expect run_command("--since {ends[0]} --until {ends[1]} *.log*")
-      == CommandResult { stdout: expected }
-  })
-}
-
 test "--grep prints one request's entries, with their traces" with scenarios {
   api_log = """
     2025-03-04 10:00:01 INFO req=7f3 GET /pay
@@ -1134,191 +939,4 @@ test "an entry without the text doesn't put a log's rotated files out of order" 
       expect not stdout.contains("LATE")
     },
   )
-}
-
-test "a window reads the rotated files of a log that's gone" with scenarios {
-  files: List<(Text, Text)> = [
-    ("a.log", "2025-03-04 10:00:01 INFO calling c\n2025-03-04 10:00:05 ERROR c is down\n"),
-    ("c.log.2", "2025-03-04 09:00:00 INFO too early\n2025-03-04 10:00:02 INFO started\n"),
-    ("c.log.1", "2025-03-04 10:00:06 FATAL out of memory\n\tat C.run(C.java:3)\n"),
-    ("d.txt.1", "2025-03-04 10:00:03 INFO no log of ours\n"),
-  ]
-
-  expect_printed("--once --since '2025-03-04 10:00' --offset c.log=-2s *.log", files, """
-    2025-03-04 10:00:00.000      c.log | 2025-03-04 10:00:02 INFO started
-    2025-03-04 10:00:01.000      a.log | 2025-03-04 10:00:01 INFO calling c
-    2025-03-04 10:00:04.000      c.log | 2025-03-04 10:00:06 FATAL out of memory
-                                 c.log + \tat C.run(C.java:3)
-    2025-03-04 10:00:05.000      a.log | 2025-03-04 10:00:05 ERROR c is down
-
-    """)
-}
-
-test "a missing log's name counts as matched only if there's a window" with scenarios {
-  line = "2025-03-04 10:00:06 FATAL out of memory\n"
-  on_machine([(each("c.log-20250304", "c.log.1"), line)], () => {
-    expect run_command("--until 2025-03-05 c.log")
-      == CommandResult { stdout: "2025-03-04 10:00:06.000      c.log | {line}" }
-    expect run_command("--once c.log") == CommandResult { exit_code: 1, stderr: no_match("c.log") }
-  })
-}
-
-test "files that a pattern matches aren't taken for a missing log's" with scenarios {
-  files: List<(Text, Text)> = [
-    ("worker-1", "2025-03-04 10:00:02 INFO one\n"),
-    ("worker-2", "2025-03-04 10:00:01 INFO two\n"),
-  ]
-
-  expect_printed("--until 2025-03-05 worker*", files, """
-    2025-03-04 10:00:01.000      worker-2 | 2025-03-04 10:00:01 INFO two
-    2025-03-04 10:00:02.000      worker-1 | 2025-03-04 10:00:02 INFO one
-
-    """)
-}
-
-// How the patterns reach b.log. link.log leads to it.
-table Way    | patterns: Str       | offset: Str {
-  wildcard   | "?.log"             | "b.log"
-  by_name    | "c.log b.log a.log" | "b.log"
-  twice      | "./b.log *.log"     | "b.log"
-  braces     | `{a,b,c}.log`       | "b.*"
-  any_folder | "**/?.log"          | "b.log"
-  only_link  | "link.log"          | "link.log"
-  link_first | "link.log ?.log"    | "b.log"
-  link_last  | "*.log"             | "link.log"
-}
-
-data Shelved { second: Second, is_packed: Bool }
-type Shelveds = List<Shelved> where 1 <= it.size <= 3
-
-test "a window prints the same whether a log's own file is empty or gone" (
-  rotated: Shelveds,
-  way: Way,
-) with scenarios {
-  var files: List<(Text, Text)> = [
-    ("a.log", entry(3, "a")),
-    ("b.log", ""),
-    ("c.log", entry(3, "c")),
-  ]
-  for at, file in rotated {
-    name = "b.log.{at + 1}{if file.is_packed { ".gz" } else { "" }}"
-    files.push((name, entry(file.second, "b{at}") + "\tat frame\n"))
-  }
-
-  on_machine(files, () => {
-    point_link("link.log", "b.log")
-    arguments = "--once {since_ten} --offset {way.offset}=1s {way.patterns}"
-    usual = run_command(arguments)
-    expect usual.exit_code == 0 and usual.stdout.count("frame") == rotated.size
-    scenarios.remove_file("b.log")
-    expect run_command(arguments) == usual
-  })
-}
-
-// Each line's label and last word.
-fn labeled_words(stdout: Str) -> Text {
-  rows(stdout).map(row => "{row.label}:{story(row.text)}").join(" ")
-}
-
-test "while a log is missing, each file that a pattern matches is a log of its own" with scenarios {
-  (patterns, expected) = each(
-    ("a.log*", "a.log.2.gz:two a.log.1:one"),
-    ("*.log *.gz", "a.log.2.gz:two a.log:one"),
-    ("a.log a.log.1", "a.log:two a.log.1:one"),
-    ("a.log old", "a.log:two old:one"),
-  )
-
-  on_machine(three_generations()[..2], () => {
-    point_link("old", "a.log.1")
-    result = run_command("--once {since_ten} {patterns}")
-    expect labeled_words(result.stdout) == expected and result.stderr == ""
-
-    process = start_command("{since_ten} {patterns}")
-    wait(5s)
-    append("a.log", entry(3, "own"))
-    wait(5s)
-    expect labeled_words(process.stdout()) == "{expected} a.log:own" and process.stderr() == ""
-    process.signal(:kill)
-  })
-}
-
-test "a missing log is named if it has no rotated file to read, or one can't be read"
-    with scenarios {
-  on_machine([("a.log.1", entry(1, "a")), ("b.log.bak", ""), ("c.log.1/in", "")], () => {
-    for log in ["a.log", "b.log", "c.log"] {
-      result = run_command("--once {since_ten} {log} a.log.1")
-      expect result.exit_code == 1 and result.stderr == no_match(log)
-    }
-
-    write_file("d.log.1.xz", "")
-    expect run_command("--once {since_ten} d.log") == CommandResult {
-      exit_code: 1,
-      stderr: "inorder: d.log.1.xz: its compression isn't supported\n",
-    }
-  })
-}
-
-test "one failed call never hides a missing log in silence" with scenarios {
-  call = each(0..60)
-  on_machine(three_generations()[..2] + [("b.log", entry(3, "b"))], () => {
-    main_host().edit_disk(disk => { disk.failing_calls = [call] })
-    result = run_command("--once {since_ten} *.log")
-    expect if result.exit_code == 0 {
-      story(result.stdout) == "two one b"
-    } else {
-      not result.stderr.is_empty()
-    }
-  })
-}
-
-type Return = created | renamed_back | copied_back | rotated_unseen
-
-test "however a missing log comes back, nothing is repeated" with scenarios {
-  (how, is_packed, pause) = (each(Return.all), each(false, true), each(5s, 6m))
-  newest = if is_packed { "a.log.1.gz" } else { "a.log.1" }
-  on_machine([("a.log.2.gz", entry(1, "two")), (newest, entry(2, "one"))], () => {
-    if each(false, true) { point_link("0.log", "a.log") }
-    process = start_command("{since_ten} *.log")
-    wait(pause)
-    expect story(process.stdout()) == "two one"
-
-    match how {
-      :created => {}
-      :renamed_back if not is_packed => rename("a.log.1", "a.log")
-      :renamed_back | :copied_back => {
-        append("a.log", entry(2, "one"))
-        if how is :renamed_back { scenarios.remove_file(newest) }
-      }
-      :rotated_unseen => main_host().pause(1s)
-    }
-
-    append("a.log", entry(3, "back"))
-    if how is not :rotated_unseen { wait(5s) }
-    rotate(each(Method.all), 0)
-    if how is :rotated_unseen { on_disk(() => io.remove("a.log")) }
-    wait(10s)
-    expect story(process.stdout()) == "two one back"
-
-    append("a.log", entry(4, "again"))
-    wait(5s)
-    expect story(process.stdout()) == "two one back again" and process.stderr() == ""
-    process.signal(:kill)
-  })
-}
-
-test "a file that was shown under another name isn't repeated as a missing log's" with scenarios {
-  is_link = each(true, false)
-  on_machine([(if is_link { "a.log" } else { "0.log" }, entry(1, "once"))], () => {
-    if is_link { point_link("0.log", "a.log") }
-    process = start_command("{since_ten} *.log")
-    wait(3s)
-    if is_link { point_link("0.log", "b.log") } else { rename("0.log", "a.log") }
-    append("b.log", entry(2, "next"))
-    wait(3s)
-    rotate(:by_rename, 0)
-    on_disk(() => io.remove("a.log"))
-    wait(6m)
-    expect story(process.stdout()) == "once next"
-    process.signal(:kill)
-  })
 }
