@@ -51,6 +51,15 @@ test "--from-end skips old lines, but not a half-written one or a new file's" wi
   })
 }
 
+test "--from-end is refused with --once" with scenarios {
+  on_machine([("a.log", "2025-03-04 10:00:00 INFO newer\n")], () => {
+    expect run_command("--from-end --once a.log") == CommandResult {
+      exit_code: 2,
+      stderr: "inorder: --from-end leaves --once nothing to print (see --help)\n",
+    }
+  })
+}
+
 test "it polls when the system has no watches left" with scenarios {
   on_machine(() => {
     main_host().edit_disk(disk => { disk.max_watches = 0 })

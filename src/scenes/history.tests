@@ -5,7 +5,7 @@ import system { FileTime }
 import server/scenarios { CommandResult, run_command, write_file }
 import ../main { on_machine }
 import ../patterns { to_path }
-import ./helpers/machine { on_disk }
+import ./helpers/machine { expect_printed, on_disk }
 import ./helpers/printed { copy_note, story }
 import ./helpers/samples { entry, since_ten, three_generations }
 
@@ -79,6 +79,22 @@ test "an entry or a line may lie across two files" with scenarios {
   })
 }
 
+test "a numbered file is older than a dated one, which may finish its line" with scenarios {
+  files: List<(Text, Text)> = [
+    ("a.log.1", "2025-03-04 10:00:00 INFO first\n2025-03-04 10:00:00 ERROR second, cut "),
+    ("a.log-20250304", "in two\n\tat Db.query(Db.java:7)\n"),
+    ("a.log", "2025-03-04 10:00:00 INFO third\n"),
+  ]
+
+  expect_printed("--until 2025-03-05 a.log", files, """
+    2025-03-04 10:00:00.000      a.log | 2025-03-04 10:00:00 INFO first
+    2025-03-04 10:00:00.000      a.log | 2025-03-04 10:00:00 ERROR second, cut in two
+                                 a.log + \tat Db.query(Db.java:7)
+    2025-03-04 10:00:00.000      a.log | 2025-03-04 10:00:00 INFO third
+
+    """)
+}
+
 test "rotated files are read once as their log, however the patterns reach them" with scenarios {
   on_machine(three_generations(), () => {
     patterns = each("a.log", "a.log*", "a.log.1 a.log", "./a.log a.log.*")
@@ -110,6 +126,26 @@ test "a damaged file is named, and the rest is printed" with scenarios {
       """
     expect result.exit_code == 1
     expect result.stderr.lines().size == 1 and result.stderr.contains("a.log.2.gz")
+  })
+}
+
+test "a rotated file that ends in .br is named as compressed" with scenarios {
+  files: List<(Text, Text)> = [
+    ("a.log.2.br", "2025-03-04 08:00:00 INFO unread\n"),
+    ("a.log.1", "2025-03-04 09:00:00 INFO older\n"),
+    ("a.log", "2025-03-04 10:00:00 INFO newer\n"),
+  ]
+
+  on_machine(files, () => {
+    expect run_command("--until 2025-03-05 a.log") == CommandResult {
+      exit_code: 1,
+      stdout: """
+        2025-03-04 09:00:00.000      a.log | 2025-03-04 09:00:00 INFO older
+        2025-03-04 10:00:00.000      a.log | 2025-03-04 10:00:00 INFO newer
+
+        """,
+      stderr: "inorder: a.log.2.br: its compression isn't supported\n",
+    }
   })
 }
 

@@ -22,6 +22,29 @@ test "logs in different styles become one story" with scenarios {
   })
 }
 
+test "an entry with no time goes first, and one that's out of order is marked with its trace"
+    with scenarios {
+  api_log = """
+    starting up
+    2025-03-04 10:00:03 INFO fast
+    2025-03-04 10:00:01 ERROR slow
+    \tat Db.query(Db.java:7)
+    2025-03-04 10:00:04 INFO done
+
+    """
+
+  db_log = "2025-03-04 10:00:02 LOG lock\n"
+  expect_printed("--once *.log", [("api.log", api_log), ("db.log", db_log)], """
+                                 api.log | starting up
+    2025-03-04 10:00:02.000      db.log  | 2025-03-04 10:00:02 LOG lock
+    2025-03-04 10:00:03.000      api.log | 2025-03-04 10:00:03 INFO fast
+    2025-03-04 10:00:01.000 LATE api.log | 2025-03-04 10:00:01 ERROR slow
+                            LATE api.log + \tat Db.query(Db.java:7)
+    2025-03-04 10:00:04.000      api.log | 2025-03-04 10:00:04 INFO done
+
+    """)
+}
+
 type Millis = Int where 0 <= it < 3000
 data Written { service: Service, ms: Millis, frames: Frames, is_long: Bool }
 type Backlog = List<Written> where it.size <= 12

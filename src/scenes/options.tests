@@ -35,6 +35,19 @@ test "offsets, zones and formats apply to the logs that they name" with scenario
   })
 }
 
+test "the last offset that fits a log wins, and one that fits none is named" with scenarios {
+  api_log = "2025-03-04 10:00:00 INFO asked\n"
+  db_log = "2025-03-04 10:00:06 LOG slow\n"
+  on_machine([("api.log", api_log), ("db.log", db_log)], () => {
+    expect run_command("--once --offset *.log=+5s --offset db.log=-2s --offset tpyo.log=1s *.log")
+      == CommandResult {
+        stdout: "2025-03-04 10:00:04.000      db.log  | {db_log}"
+          + "2025-03-04 10:00:05.000      api.log | {api_log}",
+        stderr: "inorder: no log is named tpyo.log yet\n",
+      }
+  })
+}
+
 test "an offset applies to a log that's shown under a link's name" with scenarios {
   db = "2025-03-04 12:00:00 INFO db\n"
   on_machine([("db.log", db), ("api.log", "2025-03-04 11:00:00 INFO api\n")], () => {

@@ -2,7 +2,7 @@
 import file_details
 import server/scenarios { CommandResult, run_command, start_command, wait, write_file }
 import ../main { on_machine }
-import ./helpers/machine { append, on_disk }
+import ./helpers/machine { append, expect_printed, on_disk }
 import ./helpers/printed { no_match }
 import ./helpers/samples { api_and_db, api_and_db_merged, entry }
 
@@ -97,4 +97,34 @@ test "a pattern is named even if a folder that it searches can't be read" with s
     expect run_command("--once api.log private/a.log").stderr
       == "inorder: private/a.log: access is denied\n"
   })
+}
+
+test "** reaches every folder that isn't hidden, and a label has its log's folders" with scenarios {
+  files: List<(Text, Text)> = [
+    ("logs/eu/api.log", "2025-03-04 10:00:02 INFO eu\n"),
+    ("logs/us/east/api.log", "2025-03-04 10:00:01 INFO us\n"),
+    ("logs/lb.log", "2025-03-04 10:00:03 INFO top\n"),
+    ("logs/.old/api.log", "2025-03-04 10:00:00 INFO hidden\n"),
+  ]
+
+  expect_printed("--once logs/**/*.log", files, """
+    2025-03-04 10:00:01.000      us/east/api.log | 2025-03-04 10:00:01 INFO us
+    2025-03-04 10:00:02.000      eu/api.log      | 2025-03-04 10:00:02 INFO eu
+    2025-03-04 10:00:03.000      lb.log          | 2025-03-04 10:00:03 INFO top
+
+    """)
+}
+
+test "a match is left out for ending in .xz, but not in .br" with scenarios {
+  files: List<(Text, Text)> = [
+    ("a.log", "2025-03-04 10:00:01 INFO one\n"),
+    ("shop.com.br", "2025-03-04 10:00:00 INFO ola\n"),
+    ("old.xz", "2025-03-04 09:00:00 INFO left out\n"),
+  ]
+
+  expect_printed("--once *", files, """
+    2025-03-04 10:00:00.000      shop.com.br | 2025-03-04 10:00:00 INFO ola
+    2025-03-04 10:00:01.000      a.log       | 2025-03-04 10:00:01 INFO one
+
+    """)
 }

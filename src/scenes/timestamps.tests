@@ -246,3 +246,13 @@ test "a web client's user name doesn't choose its entry's time" with scenarios {
 
   expect_printed("{options} *.log", files, stdout)
 }
+
+test "a line that may be a logger quoting a request keeps its first date" with scenarios {
+  db_log = "2025-03-04 10:00:01 LOG lock\n"
+  quote = `app.proxy - 2025-03-04 10:00:02 - got [04/Mar/2025:09:00:00 +0000] "GET /"`
+  expect_printed("--once *.log", [("db.log", db_log), ("proxy.log", "{quote}\n")], """
+    2025-03-04 10:00:01.000      db.log    | 2025-03-04 10:00:01 LOG lock
+    2025-03-04 10:00:02.000      proxy.log | {quote}
+
+    """)
+}
