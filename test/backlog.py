@@ -1,8 +1,6 @@
 #!/usr/bin/env python3
 """A backlog far larger than the read-ahead is merged exactly, with one pause for a silent file."""
-import os
-import subprocess
-import threading
+from harness import LABEL_COLUMN, running
 
 FILES, ENTRIES = 12, 1_200_000
 
@@ -20,17 +18,11 @@ for service in range(FILES):
 open("silent.log", "w").close()
 
 # A pause for each chunk, or even for each read-ahead, would take longer than this allows.
-follower = subprocess.Popen([os.environ["PROGRAM"], "--hold", "10s", "*.log"], stdout=subprocess.PIPE)
-timer = threading.Timer(60, follower.kill)
-timer.start()
-try:
+with running(["--hold", "10s", "*.log"], seconds=60) as follower:
     for number in range(ENTRIES):
         line = follower.stdout.readline()
         assert line.endswith(b" %d\n" % number) and b"LATE" not in line, (number, line)
         for frame in frames(number):
             line = follower.stdout.readline()
-            assert line.startswith(b" " * 29) and line.endswith(b"+ \tat %d:%d\n" % (number, frame)), line
-finally:
-    timer.cancel()
-    follower.kill()
-    follower.wait()
+            assert line.startswith(b" " * LABEL_COLUMN), line
+            assert line.endswith(b"+ \tat %d:%d\n" % (number, frame)), line

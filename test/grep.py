@@ -4,14 +4,14 @@ import fcntl
 import os
 import signal
 import subprocess
-import threading
 
-PROGRAM = os.environ["PROGRAM"]
+from harness import LABEL_COLUMN, PROGRAM, running
 
 
 def lines_of(output):
     """The lines as their log has them, without the time, the label and the mark."""
-    return [line[37:] for line in output.decode().splitlines(keepends=True)]
+    start = LABEL_COLUMN + len("a.log | ")
+    return [line[start:] for line in output.decode().splitlines(keepends=True)]
 
 
 def entry(second, message, last_frame):
@@ -36,11 +36,8 @@ with open("b.log", "w") as log:
     log.write("1578304803 hit at the end\n")
 reader, writer = os.pipe()
 fcntl.fcntl(writer, fcntl.F_SETPIPE_SZ, 4096)
-follower = subprocess.Popen([PROGRAM, "--grep", "hit", "b.log"], stdout=writer)
-os.close(writer)
-timer = threading.Timer(60, follower.kill)
-timer.start()
-try:
+with running(["--grep", "hit", "b.log"], seconds=60, stdout=writer) as follower:
+    os.close(writer)
     output = os.read(reader, 1)
     follower.terminate()
     output += open(reader, "rb").read()
@@ -48,10 +45,6 @@ try:
 
     # It gives up on the backlog, whose latest find waits like any entry that has none after it.
     assert lines_of(output) == early[:-1], lines_of(output)[-3:]
-finally:
-    timer.cancel()
-    follower.kill()
-    follower.wait()
 
 output = subprocess.check_output([PROGRAM, "--once", "--grep", "hit", "b.log"], timeout=60)
 assert lines_of(output) == early + ["1578304803 hit at the end\n"]

@@ -4,7 +4,8 @@ import gzip
 import os
 import shutil
 import subprocess
-import threading
+
+from harness import peak_megabytes, running
 
 FILES, PER_FILE = 200, 3000
 START_MS = 1_578_304_800_000
@@ -49,17 +50,9 @@ def compress(name):
     os.remove(name)
 
 
-def peak_megabytes(pid):
-    with open(f"/proc/{pid}/status") as status:
-        return next(int(line.split()[1]) for line in status if line.startswith("VmHWM")) / 1024
-
-
 def check(method, options):
-    command = [os.environ["PROGRAM"], "--since", "2020-01-06T10:00:01Z", *options, "a.log*"]
-    tool = subprocess.Popen(command, stdout=subprocess.PIPE, stderr=subprocess.PIPE)
-    timer = threading.Timer(120, tool.kill)
-    timer.start()
-    try:
+    arguments = ["--since", "2020-01-06T10:00:01Z", *options, "a.log*"]
+    with running(arguments, seconds=120, stderr=subprocess.PIPE) as tool:
         # The tool is stuck on its output, early in the history, while the log is rotated twice.
         tool.stdout.peek(1)
         end = FILES * PER_FILE
@@ -81,10 +74,6 @@ def check(method, options):
             tool.terminate()
         assert tool.communicate() == (b"", b"")
         assert tool.returncode == (0 if options else -15)
-    finally:
-        timer.cancel()
-        tool.kill()
-        tool.wait()
 
 
 os.mkdir("original")

@@ -1,9 +1,9 @@
 #!/usr/bin/env python3
 """A long unfinished line, such as a progress meter, costs about as much with --since or --grep."""
 import os
-import subprocess
-import threading
 import time
+
+from harness import running
 
 CURL = b"\r 12  100G   12 12.3G    0     0  1234k      0  5:01:22  0:00:10  0:01:12 1234k"
 METERS = [CURL, b"\r\x1b[32m 12%\x1b[0m |####    |", b'{"done":[1,2,3],', b"10.0.0.1 - [", b"."]
@@ -22,11 +22,7 @@ def cpu_seconds(pid):
 
 def cost(options, entries, growth):
     """Returns the processor time taken to print the entries, and then to watch the meter grow."""
-    command = [os.environ["PROGRAM"], "--hold", "100ms", *options, "*.log"]
-    follower = subprocess.Popen(command, stdout=subprocess.PIPE)
-    timer = threading.Timer(30, follower.kill)
-    timer.start()
-    try:
+    with running(["--hold", "100ms", *options, "*.log"], seconds=30) as follower:
         printed = {follower.stdout.readline().partition(b"| ")[2] for _ in range(entries)}
         assert printed == {entry(number) for number in range(entries)}, (options, len(printed))
         with open("job.log", "ab", buffering=0) as log:
@@ -34,10 +30,6 @@ def cost(options, entries, growth):
                 log.write(piece)
                 time.sleep(0.01)
         return cpu_seconds(follower.pid)
-    finally:
-        timer.cancel()
-        follower.kill()
-        follower.wait()
 
 
 def check(meter, size, in_job, in_api, growth=()):

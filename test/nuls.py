@@ -5,12 +5,8 @@ import os
 import shutil
 import signal
 import subprocess
-import threading
 
-
-def peak_megabytes(pid):
-    with open(f"/proc/{pid}/status") as status:
-        return next(int(line.split()[1]) for line in status if line.startswith("VmHWM")) / 1024
+from harness import peak_megabytes, running
 
 
 def entries(first, end):
@@ -52,11 +48,7 @@ def trim(hole):
 
 def check(change, options, hole):
     write_sparse("a.log", hole, entries(0, 100))
-    command = [os.environ["PROGRAM"], "--hold", "10ms", *options]
-    follower = subprocess.Popen(command, stdout=subprocess.PIPE, stderr=subprocess.PIPE)
-    timer = threading.Timer(120, follower.kill)
-    timer.start()
-    try:
+    with running(["--hold", "10ms", *options], seconds=120, stderr=subprocess.PIPE) as follower:
         for number in range(200):
             if number == 100:
                 follower.send_signal(signal.SIGSTOP)
@@ -70,13 +62,10 @@ def check(change, options, hole):
         assert peak < 40, (change, options, peak)
         follower.terminate()
         assert follower.stdout.read() == b"" and follower.stderr.read() == b"", (change, options)
-    finally:
-        timer.cancel()
-        follower.kill()
-        follower.wait()
-        for name in os.listdir():
-            if name.startswith("a.log"):
-                os.remove(name)
+
+    for name in os.listdir():
+        if name.startswith("a.log"):
+            os.remove(name)
 
 
 WINDOW = ["--since", "2020-01-01", "a.log"]

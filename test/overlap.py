@@ -2,8 +2,8 @@
 """A rotated file and its successor both grow far past the read-ahead, and are merged exactly."""
 import os
 import signal
-import subprocess
-import threading
+
+from harness import TIME_WIDTH, running
 
 ENTRIES = 600_000
 
@@ -16,10 +16,7 @@ def lines(number):
 with open("a.log", "w") as log:
     log.writelines(lines(1))
 
-follower = subprocess.Popen([os.environ["PROGRAM"], "a.log"], stdout=subprocess.PIPE, text=True)
-timer = threading.Timer(60, follower.kill)
-timer.start()
-try:
+with running(["a.log"], seconds=60, text=True) as follower:
     assert follower.stdout.readline().endswith(lines(1)[0])
     follower.send_signal(signal.SIGSTOP)
     os.rename("a.log", "a.log.1")
@@ -32,8 +29,4 @@ try:
     for number in range(2, ENTRIES):
         for mark, line in zip("|+", lines(number)):
             printed = follower.stdout.readline()
-            assert printed[23:] == f"      a.log {mark} {line}", (number, printed)
-finally:
-    timer.cancel()
-    follower.kill()
-    follower.wait()
+            assert printed[TIME_WIDTH:] == f"      a.log {mark} {line}", (number, printed)

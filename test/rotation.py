@@ -8,6 +8,8 @@ import subprocess
 import time
 from concurrent.futures import ThreadPoolExecutor
 
+from harness import LABEL_COLUMN, PROGRAM, TIME_WIDTH
+
 SERVICES, GENERATIONS, ENTRIES = 12, 8, 300
 
 
@@ -55,7 +57,7 @@ for pattern in ["logs/*.log", "logs/*.log*"]:
     os.mkdir("logs")
     open("logs/silent.log", "w").close()
     with open("stream", "w") as stream:
-        command = [os.environ["PROGRAM"], "--hold", "300ms", pattern]
+        command = [PROGRAM, "--hold", "300ms", pattern]
         follower = subprocess.Popen(command, stdout=stream, stderr=subprocess.PIPE, text=True)
     try:
         with ThreadPoolExecutor(SERVICES) as pool:
@@ -67,8 +69,8 @@ for pattern in ["logs/*.log", "logs/*.log*"]:
 
     printed, latest = {}, 0
     for line in open("stream").read().splitlines():
-        is_late = line[24:28] == "LATE"
-        label, rest = line[29:].split(maxsplit=1)
+        is_late = line[TIME_WIDTH:LABEL_COLUMN] == " LATE "
+        label, rest = line[LABEL_COLUMN:].split(maxsplit=1)
         printed.setdefault(label, []).append(rest[2:])
         if rest[0] == "|":
             stamp = float(rest.split()[1])

@@ -47,7 +47,8 @@ expect_text err 'no file matches'
 # A text needn't be UTF-8.
 printf 'caf\351 closed\ncaf\350 open\n' > latin.out
 expect_exit 0 "$PROGRAM" --once --grep "$(printf 'caf\351')" latin.out
-printf '%29slatin.out | caf\351 closed\n' '' | cmp - out
+no_time=$(printf '2020-01-06 10:00:00.000 LATE ' | tr -c ' ' ' ')
+printf '%slatin.out | caf\351 closed\n' "$no_time" | cmp - out
 
 expect_exit 0 "$PROGRAM" --help
 expect_text out usage
