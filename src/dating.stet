@@ -3,7 +3,7 @@ import time
 import zone
 import ./display
 import ./lines
-import ./search { Found }
+import ./locating { Found }
 import ./stamps { Format, Stamp, Written }
 
 // No mistake about a zone explains a time that's further ahead than this. Believing one would make
@@ -73,7 +73,7 @@ pub fn Dater.role_of(edit self, line: [u8], now: Moment) -> Role {
   }
 
   // Until a log shows a timestamp, indentation is all there is to go by.
-  if not @is_dated() and not search.is_indented(line) { :begins(none) } else { :continues }
+  if not @is_dated() and not locating.is_indented(line) { :begins(none) } else { :continues }
 }
 
 // Whether the line is indented in a way that no padding of this log's levels explains.
@@ -133,9 +133,9 @@ fn Dater.find(self, raw: [u8]) -> Found? {
 
 fn Dater.find_in_plain(self, line: [u8]) -> Found? {
   // Spaces before a level are padding, and not indentation, if the log's entries are aligned so.
-  level_end = search.padded_level_end(line)
+  level_end = locating.padded_level_end(line)
   is_aligned = level_end is not none and (level_end == @level_end or not @is_dated())
-  found = try search.find(if is_aligned { line.trim_start() } else { line }, text => @parse(text))
+  found = try locating.find(if is_aligned { line.trim_start() } else { line }, text => @parse(text))
   Found { ..found, level_end }
 }
 
