@@ -166,6 +166,8 @@ fn Input.hour(edit self) -> Int? {
 
 // Returns the name's position, counting from 1.
 fn Input.name(edit self, names: [Str]) -> Int? {
+  // Every word before a timestamp comes here, and few begin with a capital, as the names do.
+  if @rest.first() is not some('A'..='Z') { return none }
   for index, name in names {
     if @eat(name) { return index + 1 }
   }
