@@ -1,7 +1,7 @@
 // Wakes the follower when there may be something to read, by inotify.
 import tasks
 import unix
-import ./patterns
+import ./disk { to_path }
 
 // Events only make the follower prompt, and it never relies on them. There are none from a network
 // disk or from a link's target, and the system may have no watches left.
@@ -21,7 +21,7 @@ pub fn Alarm.new() -> Alarm {
 
 // Watching a folder again is harmless, and picks up one that has been replaced.
 pub fn Alarm.watch(self, folder: Str) {
-  if @watcher is some(watcher) { _ = Watch.add(watcher, patterns.to_path(folder)) }
+  if @watcher is some(watcher) { _ = Watch.add(watcher, to_path(folder)) }
 }
 
 // Returns at a change, at the deadline, or when it's time to poll.

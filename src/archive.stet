@@ -5,12 +5,9 @@ import file_details
 import gzip
 import io
 import ./bookmark { recent_bytes }
+import ./disk { FileId, chunk_bytes, id_of, may_pass, to_path }
 import ./head { Head, head_bytes, hole_in }
-import ./patterns { to_path }
 import ./rotated { packing_of }
-import ./tail { FileId, id_of, may_pass }
-
-pub const chunk_bytes = 64 << 10
 
 // How often to try what may have failed only because of a rotation or a passing fault.
 pub const max_tries = 4

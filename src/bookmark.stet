@@ -1,11 +1,11 @@
 // How far a file has been read, with enough of its bytes to know them again. A size and an inode
 // can't tell that a file was emptied and has grown back, or that another file is its copy.
 import io
+import ./disk { chunk_bytes }
 import ./head { Head, head_bytes, hole_in, without_hole }
 import ./lines { LineBuffer, is_whole }
 
 pub const recent_bytes = 1 << 10
-const chunk_bytes = 64 << 10
 
 // The file no longer holds what was seen in it.
 pub data Truncated {}

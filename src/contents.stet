@@ -2,9 +2,8 @@
 // function fails with Truncated if the file is shorter than it's said to be.
 import io
 import ./bookmark
+import ./disk { chunk_bytes }
 import ./lines { LineBuffer }
-
-const chunk_bytes = 64 << 10
 
 // Offsets count from the end of the hole, as a bookmark's do, so no search has to hold that.
 pub data Contents { file: read io.File, hole: Size, size: Int }

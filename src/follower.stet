@@ -2,6 +2,7 @@
 import io
 import printf
 import ./dating { Dater, Role }
+import ./disk { FileId, id_of }
 import ./display { Display }
 import ./grep { Grep, Passage }
 import ./history { History }
@@ -17,7 +18,7 @@ import ./rotation { Rotation }
 import ./sieve { Line, Sieve }
 import ./snapshot { Plan, Snapshot }
 import ./styles { Choice, Styles }
-import ./tail { Batch, FileId, Source, Tail, id_of }
+import ./tail { Batch, Source }
 import ./warnings { Warnings }
 import ./window { Window }
 

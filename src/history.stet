@@ -1,15 +1,15 @@
 // What the logs held at the start, in their rotated files too. It's read only if there's a window.
 import io
+import ./disk { FileId, id_of, to_path }
 import ./grep { Grep }
 import ./handover
 import ./log { FollowedLog }
-import ./patterns { Match, to_path }
+import ./patterns { Match }
 import ./piece { Piece }
 import ./replay { Replay }
 import ./rotated { is_gzip }
 import ./sieve { Line }
 import ./snapshot { Snapshot }
-import ./tail { FileId, id_of }
 import ./warnings { Warnings }
 
 pub type History {

@@ -5,6 +5,7 @@ import tasks
 import ./archive { Archive, Unreadable }
 import ./bookmark { Truncated }
 import ./dating { Dater, Role }
+import ./disk { FileId }
 import ./grep { Candidate }
 import ./head { Head }
 import ./lines { is_whole }
@@ -12,7 +13,7 @@ import ./names { Name }
 import ./replay { Replay }
 import ./sieve { Sieve }
 import ./styles { Choice, Styles }
-import ./tail { Batch, FileId, Source, Tail }
+import ./tail { Batch, Source, Tail }
 import ./warnings { Warnings }
 
 // A service goes on writing to a rotated file until it reopens its log, and its old workers may do

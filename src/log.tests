@@ -1,7 +1,6 @@
 import system { FakeDisk }
 import zone
 import ./dating { Style }
-import ./tail { Source }
 
 with Fs, Disk, FileInfo, FileControl = FakeDisk.new()
 

@@ -2,12 +2,13 @@
 // than once, or copied, truncated and compressed, while its history is read or the output is stuck.
 import io
 import ./archive { Archive, Sample, max_tries, unreadable }
+import ./disk { FileId, id_of, to_path }
 import ./head { Head }
 import ./log { FollowedLog, has_successor }
-import ./names { is_named_like_copy }
-import ./patterns { Match, folder_of, name_of, to_path }
+import ./names { folder_of, is_named_like_copy, name_of }
+import ./patterns { Match }
 import ./rotated { RotatedFile, is_gzip, logs_of, unpacked_name }
-import ./tail { FileId, Source, Tail, id_of }
+import ./tail { Source, Tail }
 import ./warnings { Warnings }
 
 // How long a file or a folder has to be unchanged before it's taken to be finished.

@@ -2,10 +2,10 @@
 import file_details
 import io
 import system
-import ./names { Name }
-import ./patterns { Absent, Scan, folder_of, name_of, to_path }
+import ./disk { FileId, id_of, to_path }
+import ./names { Name, folder_of, name_of }
+import ./patterns { Absent, Scan }
 import ./rotated { RotatedFile, unpacked_name }
-import ./tail { FileId, id_of }
 
 const max_links = 40  // as in Linux
 

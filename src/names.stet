@@ -1,8 +1,10 @@
 // Tells from their names whether one file may be a copy of another.
-import ./patterns { folder_of, name_of }
 
 // A file's path as it was found, and with its links resolved. Rotation may go by either.
 pub data Name { path: Text, real_path: Text }
+
+pub fn folder_of(path: Str) -> Str { path[..(path.find_last('/') else -1) + 1] }
+pub fn name_of(path: Str) -> Str { path[folder_of(path).size..] }
 
 // Equal bytes aren't enough to make a copy. Two services may write the same lines, and so may one
 // service twice over if its lines have no timestamps.

@@ -1,9 +1,9 @@
 // Finds the files that the operator's patterns match at the moment.
 import glob
 import io
-import system
+import ./disk { FileId, id_of, to_path }
+import ./names { folder_of, name_of }
 import ./rotated
-import ./tail { FileId, id_of }
 
 const shell_rules = glob.Options { literal_leading_dot: true }
 const special = ascii_set(`*?[{\`)
@@ -43,15 +43,6 @@ pub data Scan {
   absent: List<Absent> = [],
   matched: Set<FileId> = Set(),  // including those that are left out
 }
-
-// Links are followed wherever they lead, as a shell's patterns follow them, because folders such as
-// /var/log/containers hold nothing else.
-pub fn to_path(text: Str) -> Path {
-  system.any_path(if text.is_empty() { "." } else { text })
-}
-
-pub fn folder_of(path: Str) -> Str { path[..(path.find_last('/') else -1) + 1] }
-pub fn name_of(path: Str) -> Str { path[folder_of(path).size..] }
 
 pub fn Patterns.new(texts: [Text], has_window: Bool = false) -> Patterns {
   require texts.size > 0

@@ -1,10 +1,10 @@
 // A log's history is a row of pieces, one for each of its files, from the oldest to the log itself.
-import ./archive { Archive, Cursor, Sample, Unreadable, chunk_bytes, max_tries }
+import ./archive { Archive, Cursor, Sample, Unreadable, max_tries }
+import ./disk { FileId, chunk_bytes }
 import ./head { Head, without_hole }
 import ./lines { LineBuffer }
 import ./names { Name }
 import ./rotated
-import ./tail { FileId }
 import ./warnings { Warnings }
 
 const first_look_bytes = 256

@@ -1,8 +1,8 @@
 // Finds a log's rotated files by their names, such as api.log.1 and api.log-20250304.gz.
 import io
 import time
-import ./names { Name }
-import ./patterns { folder_of, to_path }
+import ./disk { to_path }
+import ./names { Name, folder_of }
 
 // A file isn't read if it was last modified longer than this before --since.
 const max_staleness = 48h

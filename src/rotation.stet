@@ -1,13 +1,13 @@
 // Works out what has become of each log's contents, so that they're read once wherever they go. A
 // rename needs no work, since the file stays open. This deals with truncation and with copies.
 import io
-import ./bookmark { Bookmark, Truncated }
+import ./bookmark { Bookmark }
 import ./dating { Dater }
+import ./disk { FileId, id_of, may_pass, to_path }
 import ./log { FollowedLog, has_successor, is_dated }
 import ./lookout { Lookout }
-import ./names { Name, is_named_like_copy }
-import ./patterns { folder_of, to_path }
-import ./tail { FileId, Source, Tail, id_of, may_pass }
+import ./names { Name, folder_of, is_named_like_copy }
+import ./tail { Source, Tail }
 import ./trimming
 import ./warnings { Warnings }
 
@@ -214,13 +214,13 @@ fn renamed_to(logs: [FollowedLog], source: Source) -> Size? {
 // Another file that begins with the same bytes, and how large it has been seen to be. If it may be
 // longer by now, its copy would seem to have lines of its own.
 data Relative {
-  place: Place,
+  whereabouts: Whereabouts,
   size: Int,
   may_be_longer: Bool = false,
   may_be_earlier_run: Bool,  // whether it had the same name, and begins with no timestamp
 }
 
-type Place = open(lane: Size, at: Size) | remembered(Size)
+type Whereabouts = open(lane: Size, at: Size) | remembered(Size)
 
 // Decides whether a file has new contents, only repeats others, or carries on from them.
 fn Rotation.judge(
@@ -234,13 +234,13 @@ fn Rotation.judge(
   size = logs[lane].tails[at].bookmark.size
   relatives = @relatives(logs, lane, at)
   if relatives.first_where(relative => relative.may_be_longer) is some(unsure) {
-    return report_copy(logs, lane, unsure.place, edit warnings)
+    return report_copy(logs, lane, unsure.whereabouts, edit warnings)
   }
 
   // Carrying on from any but the longest would repeat what that one has.
   longest = relatives.max_by(relative => relative.size)
   has_logs_name = logs[lane].tails[at].source?.name.path == logs[lane].name.path
-  match longest?.place {
+  match longest?.whereabouts {
     some(:open(other_lane, other_at))
         if is_heir(
           size,
@@ -262,14 +262,14 @@ fn Rotation.judge(
       is_copy = standing is :copy or (longest is some(relative) and size <= relative.size)
       logs[lane].tails[at].set_standing(if is_copy { :copy } else { :original })
       if is_copy and longest is some(original) {
-        report_copy(logs, lane, original.place, edit warnings)
+        report_copy(logs, lane, original.whereabouts, edit warnings)
       }
     }
   }
 }
 
 // With --once, no file has been closed yet.
-fn report_copy(logs: [FollowedLog], lane: Size, original: Place, edit warnings: Warnings) {
+fn report_copy(logs: [FollowedLog], lane: Size, original: Whereabouts, edit warnings: Warnings) {
   if original is :open(other_lane, _) {
     warnings.left_out_as_copy(logs[lane].label, logs[other_lane].label)
   }
@@ -306,7 +306,7 @@ fn Rotation.relatives(self, logs: [FollowedLog], lane: Size, at: Size) -> List<R
       if has_logs_name and log.is_dead_end(other_at, has_successor(logs, other_lane)) { continue }
       if other.bookmark.agrees_with(sample, source.file) {
         found.push(Relative {
-          place: :open(other_lane, other_at),
+          whereabouts: :open(other_lane, other_at),
           size: other.bookmark.size,
           // A replacement doesn't wait, since a deleted file on a network disk never answers again.
           may_be_longer: other.is_stale and not has_logs_name,
@@ -323,7 +323,7 @@ fn Rotation.relatives(self, logs: [FollowedLog], lane: Size, at: Size) -> List<R
     if not has_returned and not source.name.may_repeat(memory.name, memory.is_dated) { continue }
     if memory.bookmark.agrees_with(sample, source.file) {
       found.push(Relative {
-        place: :remembered(index),
+        whereabouts: :remembered(index),
         size: memory.bookmark.size,
         may_be_earlier_run: not has_returned
           and source.name.path == memory.name.path

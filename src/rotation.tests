@@ -1,6 +1,6 @@
 import system { FakeDisk }
 import zone
-import ./dating { Dater, Style }
+import ./dating { Style }
 
 with Fs, Disk, FileInfo, FileControl = FakeDisk.new()
 

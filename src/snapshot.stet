@@ -1,13 +1,13 @@
 // Opens all of a log's files as they are at one moment, so that rotation can't move any unseen.
 import io
 import ./archive { Archive, Unreadable, max_tries }
+import ./disk { FileId, id_of, to_path }
 import ./log { FollowedLog, linger }
 import ./lookout { Lookout }
 import ./names { Name }
-import ./patterns { to_path }
 import ./piece { Piece }
 import ./rotated { RotatedFile, is_gzip }
-import ./tail { FileId, Tail, id_of }
+import ./tail { Tail }
 import ./warnings { Warnings }
 
 // With a tail, it's followed from where the archive ends.

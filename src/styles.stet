@@ -5,10 +5,11 @@ import system
 import time
 import zone
 import ./dating { Style }
+import ./disk { FileId, id_of }
 import ./missing { MissingLog }
+import ./names { name_of }
 import ./patterns { Match }
 import ./stamps { Format }
-import ./tail { FileId, id_of }
 
 type Change = offset(Duration) | zone(zone.Zone) | format(Format)
 type Rule { name: Text, change: Change }
@@ -62,7 +63,7 @@ fn find_zone(name: Str) -> zone.Zone? {
 pub fn Styles.has_rules(self) -> Bool { not @rules.is_empty() }
 
 fn Styles.fitting(self, path: Str, label: Str) -> Choice {
-  names = [printf.replace_control_chars(label), "{path}", "{patterns.name_of(path)}"]
+  names = [printf.replace_control_chars(label), "{path}", "{name_of(path)}"]
   var choice = Choice {}
   for at, rule in @rules {
     if names.any(name => glob.matches_wildcard(rule.name, name)) { choice.rules.add(at) }

@@ -4,21 +4,14 @@ import io
 import ./archive { Archive, Cursor }
 import ./bookmark { Bookmark }
 import ./contents { Contents }
+import ./disk { FileId, chunk_bytes, id_of, may_pass, to_path }
 import ./head { Head }
 import ./lines { is_whole }
 import ./names { Name }
-import ./patterns { to_path }
-
-const chunk_bytes = 64 << 10
 
 // The file had grown to `size` by the time `at`. An entry's hold counts from then, and not from
 // when it's read, or a silent file would delay every chunk of a backlog afresh.
 data Sighting { size: Int, at: MonotonicTime }
-
-// A file's device and inode, which stay the same when it's renamed.
-pub type FileId = (Int, Int)
-
-pub fn id_of(stat: io.Stat) -> FileId { (stat.device, stat.inode) }
 
 pub data Batch { lines: List<u8>, seen: MonotonicTime }
 
@@ -36,9 +29,6 @@ pub fn Source.open(path: Str) -> Source {
 
   Source { id: id_of(file.stat()), file, name: Name { path, real_path } }
 }
-
-// Whether it's the disk or the system that has failed, and not a name that could never be read.
-pub fn may_pass(error: io.Error) -> Bool { error.reason is :other | :busy | :too_many }
 
 // Only an original is read. A copy is judged again whenever it grows, and this run's own output
 // only once it's truncated.

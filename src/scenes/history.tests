@@ -3,8 +3,8 @@ import file_details
 import gzip
 import system { FileTime }
 import server/scenarios { CommandResult, run_command, write_file }
+import ../disk { to_path }
 import ../main { on_machine }
-import ../patterns { to_path }
 import ./helpers/machine { expect_printed, on_disk }
 import ./helpers/printed { copy_note, story }
 import ./helpers/samples { entry, since_ten, three_generations }

@@ -3,8 +3,8 @@ import file_details
 import server/scenarios {
   CommandResult, HostProcess, main_host, run_command, start_command, wait, write_file,
 }
+import ../disk { to_path }
 import ../main { on_machine }
-import ../patterns { to_path }
 import ./helpers/machine { Method, append, following, on_disk, point_link, rotate }
 import ./helpers/printed { rows, story }
 import ./helpers/samples { Second, entry, since_ten }

@@ -3,8 +3,8 @@ import file_details
 import gzip
 import io
 import server/scenarios { CommandResult, HostProcess, main_host, run_command, start_command, wait }
+import ../../disk { to_path }
 import ../../main { on_machine }
-import ../../patterns { to_path }
 
 // The command has to succeed, with no warning.
 pub fn expect_printed(arguments: Str, files: [(Text, Text)], stdout: Str) {
