@@ -189,7 +189,7 @@ fn Follower.open_log(
     if e.reason is not :missing { @warnings.failure(e.unquoted()) }
     if @window is not none and @started == now {
       // Its rotated files may still be readable.
-      _ = @lane_for(Name { path: found.path, real_path: found.path }, found.label, choice)
+      _ = @lane_for(Name.unresolved(found.path), found.label, choice)
     }
 
     return
@@ -227,7 +227,7 @@ fn Follower.reserve_own_logs(edit self, missing_logs: [MissingLog]) {
 fn Follower.open_packed_log(edit self, found: Match, choice: Choice, now: MonotonicTime) {
   edit lookout = @rotation.lookout else panic("gzip files match only if there's a window")
   if lookout.open_packed_log(found, now, edit @warnings) {
-    _ = @lane_for(Name { path: found.path, real_path: found.path }, found.label, choice)
+    _ = @lane_for(Name.unresolved(found.path), found.label, choice)
   }
 }
 

@@ -4,10 +4,11 @@ import ./disk { FileId, id_of, to_path }
 import ./grep { Grep }
 import ./handover
 import ./log { FollowedLog }
+import ./names { Name }
 import ./patterns { Match }
 import ./piece { Piece }
 import ./replay { Replay }
-import ./rotated { is_gzip }
+import ./rotated { is_gzip, is_rotated }
 import ./sieve { Line }
 import ./snapshot { Snapshot }
 import ./warnings { Warnings }
@@ -27,12 +28,15 @@ pub fn History.logs_among(edit self, matches: [Match], edit warnings: Warnings) 
   for found in plain { paths.add(found.path) }
   for found in plain {
     if is_rotated(found.path, paths, found.path) or not ids.add(id_of(found.stat)) { continue }
-    @log_paths.extend([found.path, real_path(found.path)])
+    @log_paths.extend([found.path, name_of_match(found).real_path])
   }
 
   var logs = List<Match>()
   for found in matches {
-    if @has(found.path) or is_rotated(real_path(found.path), @log_paths, found.path) { continue }
+    if @has(found.path) or is_rotated(name_of_match(found).real_path, @log_paths, found.path) {
+      continue
+    }
+
     if @is_being_packed(found.path) {
       warnings.left_out_as_copy(found.label, rotated.unpacked_name(found.label))
     } else {
@@ -55,16 +59,9 @@ fn History.is_being_packed(self, path: Str) -> Bool {
     and (io.exists(to_path(plain)) catch _ { false })
 }
 
-// A log may be a link to a file that's named after it, so its `own_path` doesn't count.
-fn is_rotated(path: Str, logs: Set<Text>, own_path: Str) -> Bool {
-  rotated.logs_of(path).any(log => {
-    log != own_path and logs.has(log) and not is_rotated(log, logs, own_path)
-  })
-}
-
 // If this fails, so will opening the file, which is reported.
-fn real_path(path: Str) -> Text {
-  io.real_path(to_path(path)) catch _ { "{path}" }
+fn name_of_match(found: Match) -> Name {
+  Name.of(found.path) catch _ { Name.unresolved(found.path) }
 }
 
 // Gives the log its history to replay, and returns the lanes that have to go before its own.

@@ -5,9 +5,9 @@ import ./archive { Archive, Sample, max_tries, unreadable }
 import ./disk { FileId, id_of, to_path }
 import ./head { Head }
 import ./log { FollowedLog, has_successor }
-import ./names { folder_of, is_named_like_copy, name_of }
+import ./names { folder_of }
 import ./patterns { Match }
-import ./rotated { RotatedFile, is_gzip, logs_of, unpacked_name }
+import ./rotated { RotatedFile, is_gzip, is_kin }
 import ./tail { Source, Tail }
 import ./warnings { Warnings }
 
@@ -110,9 +110,7 @@ fn Lookout.set_rank(edit self, id: FileId, rank: MonotonicTime, edit log: Follow
 }
 
 fn Lookout.is_due(edit self, log: FollowedLog, now: MonotonicTime) -> Bool {
-  folders = [log.name.path[..], log.name.real_path[..]].map(
-    path => io.stat(to_path(folder_of(path))) catch _ { none }
-  )
+  folders = log.name.paths().map(path => io.stat(to_path(folder_of(path))) catch _ { none })
 
   edit watch = @watches.get_or_insert(log.name.path, Watch {})
   if watch.folders != folders or log.tails.any(tail => tail.seeks_copy) {
@@ -192,17 +190,6 @@ fn Lookout.has_mark(self, log_path: Str, archive: Archive, head: Head) -> Bool {
       and (mark.head.size == head.text.size or mark.id == archive.id())
       and mark.head == Sample.of(head.text.first_items(mark.head.size), head.hole)
   })
-}
-
-// Whether a log's files may repeat another's. A rotated file is a log of its own if it's found
-// before its log is, and a gzip file may have been made from a log that it's named after.
-fn is_kin(log_path: Str, other: Str) -> Bool {
-  if log_path == other or logs_of(other).has(log_path) { return true }
-  plain = unpacked_name(log_path)
-  is_gzip(log_path)
-    and (plain == other
-      or is_named_like_copy(name_of(plain), name_of(other))
-      or logs_of(plain).any(log => logs_of(other).has(log)))
 }
 
 // Gives whatever is new in each gzip file to its log.

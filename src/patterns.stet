@@ -3,15 +3,11 @@ import glob
 import io
 import ./disk { FileId, id_of, to_path }
 import ./names { folder_of, name_of }
-import ./rotated
+import ./rotated { has_common_compression, is_gzip }
 
 const shell_rules = glob.Options { literal_leading_dot: true }
 const special = ascii_set(`*?[{\`)
 const max_alternatives = 4096
-
-// Rotation leaves these beside a log, where a pattern such as app.log* matches them. So it does
-// with .gz, which only a run with a window reads.
-const compressed = [".bz2", ".xz", ".zst", ".lz4", ".zip"]
 
 // What a pattern has between two slashes.
 type Part = name(Text) | wildcard(Text, glob.Pattern) | any_folders
@@ -144,11 +140,7 @@ fn Patterns.note(self, pattern: Str, path: Str, edit scan: Scan) {
 }
 
 fn Patterns.leaves_out(self, name: Str) -> Bool {
-  if name.ends_with(".gz") {
-    not @has_window
-  } else {
-    compressed.any(suffix => name.ends_with(suffix))
-  }
+  if is_gzip(name) { not @has_window } else { has_common_compression(name) }
 }
 
 // `with_missing` adds the logs that the folder's other files may have been rotated from.

@@ -1,15 +1,20 @@
-// Finds a log's rotated files by their names, such as api.log.1 and api.log-20250304.gz.
+// Knows a log's rotated files by their names, such as api.log.1 and api.log-20250304.gz, and looks
+// through its folders for them.
 import io
 import time
-import ./disk { to_path }
-import ./names { Name, folder_of }
+import ./disk { may_pass, to_path }
+import ./names { Name, folder_of, is_link, is_named_like_copy, name_of }
 
 // A file isn't read if it was last modified longer than this before --since.
 const max_staleness = 48h
 
-const other_compressions = [
-  ".bz2", ".xz", ".zst", ".zstd", ".lz4", ".zip", ".lz", ".lzma", ".lzo", ".br", ".7z", ".Z",
-]
+// Rotation leaves these beside a log, where a pattern such as app.log* matches them. None can be
+// unpacked, so such a match is left out.
+const common_compressions = [".bz2", ".xz", ".zst", ".lz4", ".zip"]
+
+// These can't be unpacked either, so a rotated file that ends in one is reported. But a match that
+// does is still read, since that may be a log's own name, as shop.com.br is.
+const rare_compressions = [".zstd", ".lz", ".lzma", ".lzo", ".br", ".7z", ".Z"]
 
 // From the most wanted to the least, where a file is there in several.
 pub type Packing = plain | gzip | other
@@ -36,7 +41,12 @@ pub fn is_gzip(path: Str) -> Bool { packing_of(path) is :gzip }
 
 pub fn packing_of(path: Str) -> Packing {
   if path.ends_with(".gz") { return :gzip }
-  if other_compressions.any(suffix => path.ends_with(suffix)) { :other } else { :plain }
+  if has_common_compression(path) { return :other }
+  if rare_compressions.any(suffix => path.ends_with(suffix)) { :other } else { :plain }
+}
+
+pub fn has_common_compression(path: Str) -> Bool {
+  common_compressions.any(suffix => path.ends_with(suffix))
 }
 
 pub fn unpacked_name(path: Str) -> Str {
@@ -52,6 +62,25 @@ pub fn logs_of(path: Str) -> List<Text> {
   }
 
   logs
+}
+
+// Whether this is a rotated file of one of these logs. A log may be a link to a file that's named
+// after it, so its `own_path` doesn't count.
+pub fn is_rotated(path: Str, logs: Set<Text>, own_path: Str) -> Bool {
+  logs_of(path).any(log => {
+    log != own_path and logs.has(log) and not is_rotated(log, logs, own_path)
+  })
+}
+
+// Whether a log's files may repeat another's. A rotated file is a log of its own if it's found
+// before its log is, and a gzip file may have been made from a log that it's named after.
+pub fn is_kin(log_path: Str, other: Str) -> Bool {
+  if log_path == other or logs_of(other).has(log_path) { return true }
+  plain = unpacked_name(log_path)
+  is_gzip(log_path)
+    and (plain == other
+      or is_named_like_copy(name_of(plain), name_of(other))
+      or logs_of(plain).any(log => logs_of(other).has(log)))
 }
 
 // `suffix` is what follows the log's name.
@@ -73,27 +102,84 @@ fn is_date(digits: Str) -> Bool {
     and time.Date.read("{digits[..4]}-{digits[4..6]}-{digits[6..8]}") is not none
 }
 
-// The paths that rotation may go by.
-pub fn rotated_paths(log: Name) -> List<Text> {
-  is_link = io.stat_no_follow(to_path(log.path))?.kind == :link
-  if is_link { [log.path, log.real_path] } else { [log.path] }
-}
-
 // Returns the log's rotated files, oldest first.
 pub fn list(log: Name) -> List<RotatedFile> {
+  var found = find_among(log, original => paths_beside(original))
+
+  // A file that's being compressed is there twice, and the second may be half written.
+  found.sort_by(((age, file)) => (age, unpacked_name(file.path), Int(packing_of(file.path))))
+  found.dedup_by(((_, file)) => unpacked_name(file.path))
+  found.map(((_, file)) => file)
+}
+
+// Finds the rotated files of many logs. A folder is listed only once, since it may have thousands.
+pub type Index { folders: Set<Text> = Set(), by_log: Map<Text, List<Text>> = Map() }
+
+pub fn Index.new() -> Index { Index {} }
+
+// Unlike `list`, this is in no order, and has both names of a file that's being compressed.
+pub fn Index.files_of(edit self, log: Name) -> List<RotatedFile> {
+  find_among(log, original => @named_after(original)).map(((_, file)) => file)
+}
+
+fn Index.named_after(edit self, original: Str) -> List<Text> {
+  if @folders.add(folder_of(original)) {
+    for path in paths_beside(original) catch io.Error { reason: :not_folder, .. } { [] } {
+      for log in logs_of(path) { @by_log.get_or_insert(log, []).push(path) }
+    }
+  }
+
+  @by_log.get(original) else []
+}
+
+// `candidates` gives the paths that may have been rotated from a path. Rotation may go by a link's
+// target too.
+fn find_among(
+  log: Name,
+  candidates: fn(Str) -> List<Text> fails io.Error,
+) -> List<(Age, RotatedFile)> {
   var found = List<(Age, RotatedFile)>()
-  for original in rotated_paths(log) {
-    folder = folder_of(original)
-    for name in io.list_names(to_path(folder)) catch io.Error { reason: :missing, .. } { [] } {
-      path = "{folder}{name}"
+  originals: List<Text> = if is_link(log.path) { [log.path, log.real_path] } else { [log.path] }
+  for original in originals {
+    for path in candidates(original) {
       age = age_of(unpacked_name(path).strip_prefix(original) else continue) else continue
       stat = io.stat(to_path(path)) catch _ { none }
       if stat?.kind != :folder { found.push((age, RotatedFile { path, stat })) }
     }
   }
 
-  // A file that's being compressed is there twice, and the second may be half written.
-  found.sort_by(((age, file)) => (age, unpacked_name(file.path), Int(packing_of(file.path))))
-  found.dedup_by(((_, file)) => unpacked_name(file.path))
-  found.map(((_, file)) => file)
+  found
+}
+
+// Returns the first file beside the log that `open` takes for its copy. That may have a name such
+// as app.log.bak, which isn't a rotated file's. Fails if there's none, but something that couldn't
+// be read for now may hide one.
+pub fn find_copy<T: Owned>(log: Name, open: fn(Str) -> T? fails io.Error) -> T? {
+  var failure: io.Error? = none
+  for original in log.paths() {
+    candidates = paths_beside(original) catch e {
+      if may_pass(e) { failure = e }
+      continue
+    }
+
+    for path in candidates {
+      if not is_named_like_copy(path, original) { continue }
+      found = open(path) catch e {
+        if may_pass(e) { failure = e }
+        continue
+      }
+
+      if found is not none { return found }
+    }
+  }
+
+  if failure is some(cause) { fail cause }
+  none
+}
+
+// Returns all that's in a path's folder.
+fn paths_beside(path: Str) -> List<Text> {
+  folder = folder_of(path)
+  names = io.list_names(to_path(folder)) catch io.Error { reason: :missing, .. } { [] }
+  names.map(name => "{folder}{name}")
 }

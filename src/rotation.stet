@@ -1,12 +1,13 @@
 // Works out what has become of each log's contents, so that they're read once wherever they go. A
 // rename needs no work, since the file stays open. This deals with truncation and with copies.
 import io
-import ./bookmark { Bookmark }
+import ./bookmark { Bookmark, Truncated }
 import ./dating { Dater }
 import ./disk { FileId, id_of, may_pass, to_path }
 import ./log { FollowedLog, has_successor, is_dated }
 import ./lookout { Lookout }
-import ./names { Name, folder_of, is_named_like_copy }
+import ./names { Name }
+import ./rotated
 import ./tail { Source, Tail }
 import ./trimming
 import ./warnings { Warnings }
@@ -136,7 +137,11 @@ fn Rotation.open_copies(
   for lane in 0..logs.size {
     for at in 0..logs[lane].tails.size {
       if not logs[lane].tails[at].seeks_copy { continue }
-      found = find_copy(logs, lane, at) catch e {
+      bookmark = logs[lane].tails[at].bookmark
+      found = rotated.find_copy(
+        logs[lane].name,
+        path => open_if_copy(path, bookmark, logs),
+      ) catch e {
         warnings.failure(e.unquoted())
         continue
       }
@@ -147,43 +152,19 @@ fn Rotation.open_copies(
   }
 }
 
-// Fails if there's no copy, but a file that couldn't be read for now may be one.
-fn find_copy(logs: [FollowedLog], lane: Size, at: Size) -> Source? {
-  var failure: io.Error? = none
-  for original in [logs[lane].name.path[..], logs[lane].name.real_path[..]] {
-    folder = folder_of(original)
-    listing = io.list_names(to_path(folder)) catch e {
-      if may_pass(e) { failure = e }
-      continue
-    }
-
-    for name in listing {
-      path = "{folder}{name}"
-      if not is_named_like_copy(path, original) { continue }
-      found = open_if_copy(path, logs[lane].tails[at].bookmark, logs) catch e {
-        if e is io.Error(cause) and may_pass(cause) { failure = cause }
-        continue
-      }
-
-      if found is not none { return found }
-    }
-  }
-
-  if failure is some(cause) { fail cause }
-  none
-}
-
 // Returns the file if it goes on past the bookmark, and isn't open already.
 fn open_if_copy(path: Str, bookmark: Bookmark, logs: [FollowedLog]) -> Source? {
   source = Source.open(path)
   if logs.any(log => log.tails.any(tail => tail.source?.id == source.id)) { return none }
   var sample = Bookmark(bookmark.head.hole)  // This saves reading through the hole of every file.
-  sample.grow_to(source.file, source.file.size())
-  if sample.size <= bookmark.position or not bookmark.agrees_with(sample, source.file) {
-    return none
+  goes_on = {
+    sample.grow_to(source.file, source.file.size())
+    sample.size > bookmark.position and bookmark.agrees_with(sample, source.file)
+  } catch Truncated(_) {
+    false
   }
 
-  source
+  if goes_on { source } else { none }
 }
 
 // A file that was prepared under a name such as app.log.tmp, and renamed to app.log before any of

@@ -4,7 +4,7 @@ import io
 import ./archive { Archive, Cursor }
 import ./bookmark { Bookmark }
 import ./contents { Contents }
-import ./disk { FileId, chunk_bytes, id_of, may_pass, to_path }
+import ./disk { FileId, chunk_bytes, id_of, to_path }
 import ./head { Head }
 import ./lines { is_whole }
 import ./names { Name }
@@ -20,14 +20,8 @@ pub data Source { file: io.File, id: FileId, name: Name }
 
 pub fn Source.open(path: Str) -> Source {
   file = file_details.open_regular_file(to_path(path))
-
-  // Some files can be read but have no real path, such as a deleted one that's named through /proc.
-  real_path = io.real_path(to_path(path)) catch e {
-    if may_pass(e) { fail e }
-    "{path}"
-  }
-
-  Source { id: id_of(file.stat()), file, name: Name { path, real_path } }
+  name = Name.of(path)
+  Source { id: id_of(file.stat()), file, name }
 }
 
 // Only an original is read. A copy is judged again whenever it grows, and this run's own output
