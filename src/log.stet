@@ -190,7 +190,7 @@ fn FollowedLog.stands_alone(self, at: Size) -> Bool {
   if tail.unread_bytes() <= 0 or tail.bookmark.position > 0 { return false }
   previous = @tails[..at].last_where(older => older.bookmark.size > 0) else return false
   previous.bookmark.position > 0
-    and not previous.was_truncated
+    and not previous.may_be_cut
     and @split_point_for(at) == at
     and @dater.first_entry_in(tail.bookmark.head.text, Clock.now()) == 0
 }
@@ -211,7 +211,7 @@ pub fn FollowedLog.read(edit self, edit warnings: Warnings) -> Batch? {
   // A writer that flushes whole blocks may be in the middle of a line when its file is truncated.
   if is_first_line
       and @tails[..at].find_last_where(tail => tail.bookmark.position > 0) is some(previous)
-      and @tails[previous].was_cut_at_its_end()
+      and @tails[previous].may_be_cut_at_its_end()
       and batch.lines.find('\n') is some(ending)
       and @dater.is_rest_of(@tails[previous].unfinished_line(), batch.lines[..ending]) {
     batch.lines = @tails[previous].take_unfinished_line() + batch.lines

@@ -50,7 +50,10 @@ pub type Tail {
   // Whether the latest refresh found that it had been written to, with no change to be seen.
   pub readonly seems_rewritten: Bool = false,
 
-  pub readonly was_truncated: Bool = false,    // with no known gap after this file's end
+  // Whether its last line may go on in the next file, with no known gap. That's so after a
+  // truncation, and of any file whose rotation wasn't seen.
+  pub readonly may_be_cut: Bool = false,
+
   pub readonly kept_up_to: Int = 0,            // how far the trimmed log has these contents
   pub readonly is_saved_stream: Bool = false,  // whether it had this run's first line beforehand
 
@@ -138,7 +141,7 @@ pub fn Tail.mark_active(edit self, now: MonotonicTime) { @last_active = now }
 pub fn Tail.mark_named(edit self, now: MonotonicTime) { @last_named = now }
 pub fn Tail.mark_kept(edit self, up_to: Int) { @kept_up_to = up_to }
 pub fn Tail.set_rank(edit self, rank: MonotonicTime) { @rank = rank }
-pub fn Tail.mark_cut(edit self) { @was_truncated = true }
+pub fn Tail.mark_cut(edit self) { @may_be_cut = true }
 pub fn Tail.end_search(edit self) { @seeks_copy = false }
 
 pub fn Tail.mark_saved_stream(edit self) { @is_saved_stream = true }
@@ -174,9 +177,9 @@ pub fn Tail.unread_bytes(self) -> Int {
   @bookmark.size - @bookmark.position
 }
 
-// Whether it was truncated, with nothing known to be lost.
-pub fn Tail.was_cut_at_its_end(self) -> Bool {
-  @was_truncated and @bookmark.position == @bookmark.size
+// Whether its half line may go on in the next file, with nothing unread or lost in between.
+pub fn Tail.may_be_cut_at_its_end(self) -> Bool {
+  @may_be_cut and @bookmark.position == @bookmark.size
 }
 
 pub fn Tail.unfinished_line(self) -> [u8] { @bookmark.buffer.unfinished }
@@ -293,8 +296,9 @@ pub fn Tail.skip_to_line_at(edit self, offset: Int) {
   drop_up_to(edit @sightings, @bookmark.position)
 }
 
+// Only a truncation takes lines away, and so calls for a copy.
 pub fn Tail.mark_truncated(edit self) {
-  @was_truncated = true
+  @mark_cut()
   @seeks_copy = true
 }
 
@@ -325,7 +329,7 @@ pub fn Tail.move_to(edit self, take heir: Tail) {
   claim @bookmark.is_level_with(old @bookmark) and @bookmark.size == (old heir).bookmark.size
 
   heir.resume_from(@bookmark)
-  heir.was_truncated = @was_truncated and heir.bookmark.size >= @bookmark.size
+  heir.may_be_cut = @may_be_cut and heir.bookmark.size >= @bookmark.size
   heir.opened = @opened
   self = heir
 }
@@ -341,7 +345,7 @@ pub fn Tail.carry_on_in(
   require @source is none and @bookmark.position < size
   claim @bookmark.is_level_with(old @bookmark) and @bookmark.size == size
 
-  @was_truncated = @was_truncated and size >= @bookmark.size
+  @may_be_cut = @may_be_cut and size >= @bookmark.size
   @bookmark.adopt(size, head)
   @packed = Packed { archive, cursor: Cursor(@bookmark.offset_of(@bookmark.position)) }
   @last_active = now
