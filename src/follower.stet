@@ -7,7 +7,7 @@ import ./display { Display }
 import ./grep { Grep, Passage }
 import ./history { History }
 import ./lines { is_whole }
-import ./log { FollowedLog, has_successor }
+import ./log { FollowedLog, Split, has_successor }
 import ./lookout { Lookout }
 import ./merge { Hold, Merger, Supply, differ_only_at }
 import ./missing { MissingLog }
@@ -45,9 +45,9 @@ pub type Follower {
   rotation: Rotation,
   history: History,
   held_bytes: Int = 0,
-  searched_bytes: Int = 0,         // in this round
-  first_line: List<u8>? = none,    // of this run's output
-  started: MonotonicTime? = none,  // the time of the first scan
+  searched_bytes: Int = 0,       // in this round
+  first_line: List<u8>? = none,  // of this run's output
+  has_scanned: Bool = false,
   has_matched: Bool = false,
   aliases: Set<Text> = Set(),  // the paths that have matched a file that's shown under another
   warnings: Warnings = Warnings(),
@@ -98,8 +98,7 @@ pub fn Follower.discover(edit self, now: MonotonicTime) -> Set<Text> {
   var scan = @patterns.scan()
   missing_logs = missing.logs_in(edit scan)
   for problem in scan.problems { @warnings.failure(problem.unquoted()) }
-  if @started is none {
-    @started = now
+  if not @has_scanned {
     for pattern in scan.unmatched { @warnings.failure("{pattern}: no file matches yet") }
   }
 
@@ -140,6 +139,7 @@ pub fn Follower.discover(edit self, now: MonotonicTime) -> Set<Text> {
 
   if not @has_matched and not @warnings.has_failure { @warnings.note("no file matches yet") }
   @report_unused_options(scan, choices, missing_logs)
+  @has_scanned = true
   scan.folders
 }
 
@@ -187,7 +187,7 @@ fn Follower.open_log(
   // The name may have been removed, or given to another file, since the scan.
   source = Source.open(found.path) catch e {
     if e.reason is not :missing { @warnings.failure(e.unquoted()) }
-    if @window is not none and @started == now {
+    if @window is not none and not @has_scanned {
       // Its rotated files may still be readable.
       _ = @lane_for(Name.unresolved(found.path), found.label, choice)
     }
@@ -307,6 +307,11 @@ fn Follower.read_history(edit self, plan: Plan) {
     }
 
     lane += 1
+  }
+
+  // What the history has left to a tail, such as a gzip log, was there at the start too.
+  for edit log in @logs {
+    for edit tail in log.tails { tail.mark_old() }
   }
 }
 
@@ -434,7 +439,7 @@ fn Follower.fill(edit self, lane: Size, now: MonotonicTime, goal: Goal) -> Fille
     if @logs[lane].replay.unread_bytes() > 0 {
       kept = @history.replay(edit @logs[lane].replay, edit @warnings)
       @count_searched(unread - @logs[lane].unread_bytes())
-      @add_kept(lane, kept, @started else panic("history is read at the start"))
+      @add_kept(lane, kept, @history.seen)
       continue
     }
 
@@ -444,9 +449,9 @@ fn Follower.fill(edit self, lane: Size, now: MonotonicTime, goal: Goal) -> Fille
     @count_searched(batch.lines.size)
     if split_point is some(at)
         and @logs[lane].dater.first_entry_in(batch.lines, Clock.now()) is some(start) {
-      @add(lane, Batch { lines: batch.lines[..start], seen: batch.seen })
-      @split(lane, at, batch.seen)
-      @add(lane + 1, Batch { lines: batch.lines[start..], seen: batch.seen })
+      @add(lane, Batch { ..batch, lines: batch.lines[..start] })
+      @split(lane, at, Split { seen: batch.seen, is_old: batch.is_old })
+      @add(lane + 1, Batch { ..batch, lines: batch.lines[start..] })
       return :split
     }
 
@@ -455,11 +460,11 @@ fn Follower.fill(edit self, lane: Size, now: MonotonicTime, goal: Goal) -> Fille
 }
 
 // Gives a log's files from `at` on a lane of their own, just after the older ones'.
-fn Follower.split(edit self, lane: Size, at: Size, seen: MonotonicTime) {
+fn Follower.split(edit self, lane: Size, at: Size, split: Split) {
   require lane < @logs.size
   claim @logs.size == (old @logs).size + 1
 
-  successor = @logs[lane].split_off(at, seen)
+  successor = @logs[lane].split_off(at, split)
   @insert_log(lane + 1, successor)
 }
 
@@ -482,11 +487,11 @@ fn Follower.supply(edit self, lane: Size, now: MonotonicTime, goal: Goal) -> Sup
 fn Follower.is_behind(self, lane: Size) -> Bool {
   claim if result { @has_older_entry(lane) }
 
-  split_at = @logs[lane].split_at else return false
-  if @window is not none and split_at == @started { return false }  // History is merged by time.
+  split = @logs[lane].split else return false
+  if split.is_old { return false }  // History is merged by time.
   for older in reverse 0..lane {
     if @logs[older].name.path != @logs[lane].name.path { break }
-    if not @merger.lanes[older].is_empty() and @logs[older].precedes_successor(split_at) {
+    if not @merger.lanes[older].is_empty() and @logs[older].precedes_successor(split.seen) {
       return true
     }
   }
@@ -522,9 +527,9 @@ fn Follower.has_made_way(self, lane: Size) -> Bool {
 // A rotated file has as long as the limit to show that it's still in use.
 fn Follower.is_retired(self, lane: Size, now: MonotonicTime) -> Bool {
   has_successor(@logs, lane)
-    and @logs[lane + 1].split_at is some(split_at)
-    and now - split_at >= @merger.hold
-    and not @logs[lane].has_grown_since(split_at)
+    and @logs[lane + 1].split is some(split)
+    and now - split.seen >= @merger.hold
+    and not @logs[lane].has_grown_since(split.seen)
 }
 
 fn Follower.add(edit self, lane: Size, batch: Batch) {
@@ -541,7 +546,7 @@ fn Follower.add(edit self, lane: Size, batch: Batch) {
   edit log = @logs[lane]
   today = Clock.now()
   if edit log.sieve is some(sieve) {
-    kept = sieve.sift(edit log.dater, batch.lines, is_old: batch.seen == @started, now: today)
+    kept = sieve.sift(edit log.dater, batch.lines, is_old: batch.is_old, now: today)
     @add_kept(lane, kept, batch.seen)
   } else {
     lines.each_line(batch.lines, line => {

@@ -3,7 +3,7 @@
 // it. The spans in between share a lane.
 import ./dating { Dater }
 import ./grep { Grep }
-import ./log { FollowedLog, report_half_line }
+import ./log { FollowedLog, Split, report_half_line }
 import ./piece { Piece }
 import ./replay { Replay }
 import ./sieve { Sieve }
@@ -165,6 +165,6 @@ fn into_lanes(
     rest = rest[older + own..]
   }
 
-  for edit lane in lanes[1..] { lane.split_at = now }
+  for edit lane in lanes[1..] { lane.split = Split { seen: now, is_old: true } }
   lanes
 }

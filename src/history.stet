@@ -17,6 +17,7 @@ pub type History {
   grep: Grep?,
   log_paths: Set<Text> = Set(),  // of every log so far, with its links resolved and not
   pieces: List<Piece> = [],
+  pub readonly seen: MonotonicTime = MonotonicTime.distant_past(),  // when the pieces were opened
 }
 
 pub fn History.new(grep: Grep?) -> History { History { grep } }
@@ -74,6 +75,7 @@ pub fn History.read(
 ) -> List<FollowedLog> {
   claim log.name.path == old log.name.path
 
+  @seen = now
   for problem in snapshot.problems { warnings.failure(problem) }
   log.tails.retain(tail => not snapshot.replaces(tail))
   snapshot.drop_copies(edit warnings)

@@ -28,6 +28,12 @@ const max_quoted_bytes = 1000
 // What a half line seemed to be, when it ended at this position in its file.
 pub data Guess { position: Int, size: Size, role: Role }
 
+// How a log's newer files came to have a lane of their own.
+pub data Split {
+  seen: MonotonicTime,  // when their first entry was
+  is_old: Bool,         // whether that was there when a window started
+}
+
 pub data FollowedLog {
   name: Name,
   label: Text,
@@ -36,7 +42,7 @@ pub data FollowedLog {
   candidate: Candidate = Candidate(),  // used only with --grep
   replay: Replay = Replay.empty(),     // of its history, which comes before its tails
   tails: List<Tail> = [],              // oldest first
-  split_at: MonotonicTime? = none,     // when its first entry was seen, if that split it off
+  split: Split? = none,                // unless it has always had the log's first lane
   guess: Guess? = none,                // until the next read
 
   // The options for each file that the path has led to. They differ if that's a link that moves.
@@ -46,7 +52,7 @@ pub data FollowedLog {
 
 pub fn has_successor(logs: [FollowedLog], lane: Size) -> Bool {
   lane + 1 < logs.size
-    and logs[lane + 1].split_at is not none
+    and logs[lane + 1].split is not none
     and logs[lane + 1].name.path == logs[lane].name.path
 }
 
@@ -160,7 +166,7 @@ fn FollowedLog.split_point_for(self, at: Size) -> Size? {
   if @tails[..first].any(older => older.source is not none) { first } else { none }
 }
 
-pub fn FollowedLog.split_off(edit self, at: Size, seen: MonotonicTime) -> FollowedLog {
+pub fn FollowedLog.split_off(edit self, at: Size, split: Split) -> FollowedLog {
   claim result.name.path == @name.path == old @name.path
 
   FollowedLog {
@@ -169,7 +175,7 @@ pub fn FollowedLog.split_off(edit self, at: Size, seen: MonotonicTime) -> Follow
     dater: @dater,
     sieve: @sieve,
     tails: @tails.split_off(at),
-    split_at: seen,
+    split,
     choices: @choices,
   }
 }

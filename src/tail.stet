@@ -13,7 +13,8 @@ import ./names { Name }
 // when it's read, or a silent file would delay every chunk of a backlog afresh.
 data Sighting { size: Int, at: MonotonicTime }
 
-pub data Batch { lines: List<u8>, seen: MonotonicTime }
+// `is_old` says that there's a window, and that the lines were there at the start.
+pub data Batch { lines: List<u8>, seen: MonotonicTime, is_old: Bool = false }
 
 // `name` is what it was opened by, which for a copy isn't its log's.
 pub data Source { file: io.File, id: FileId, name: Name }
@@ -58,6 +59,7 @@ pub type Tail {
   pub readonly is_saved_stream: Bool = false,  // whether it had this run's first line beforehand
 
   packed: Packed? = none,  // until it's been read
+  old_size: Int = 0,       // how much of it was there when a window started
   last_stat: io.Stat? = none,
   sightings: Deque<Sighting> = Deque(),  // of the bytes that haven't been read
 }
@@ -141,6 +143,7 @@ pub fn Tail.mark_active(edit self, now: MonotonicTime) { @last_active = now }
 pub fn Tail.mark_named(edit self, now: MonotonicTime) { @last_named = now }
 pub fn Tail.mark_kept(edit self, up_to: Int) { @kept_up_to = up_to }
 pub fn Tail.set_rank(edit self, rank: MonotonicTime) { @rank = rank }
+pub fn Tail.mark_old(edit self) { @old_size = @bookmark.size }
 pub fn Tail.mark_cut(edit self) { @may_be_cut = true }
 pub fn Tail.end_search(edit self) { @seeks_copy = false }
 
@@ -276,7 +279,7 @@ pub fn Tail.read(edit self) -> Batch {
   if not whole.is_empty() { @is_on_first_line = false }
   if @bookmark.position == sighting.size { @sightings.pop_front() }
   if @bookmark.position == @bookmark.size { @packed = none }
-  Batch { lines: whole, seen: sighting.at }
+  Batch { lines: whole, seen: sighting.at, is_old: sighting.size <= @old_size }
 }
 
 // Reads on, but not past `end`, and returns the lines that this completes.
@@ -349,6 +352,7 @@ pub fn Tail.carry_on_in(
   @bookmark.adopt(size, head)
   @packed = Packed { archive, cursor: Cursor(@bookmark.offset_of(@bookmark.position)) }
   @last_active = now
+  @old_size = 0
   @sightings = Deque()
   @sightings.push_back(Sighting { size, at: now })
 }

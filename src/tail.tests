@@ -17,6 +17,20 @@ test "a line counts as seen when its ending was, however much later it's read" {
   expect tail.unread_bytes() == 0 and tail.unfinished_line() == "thr".bytes
 }
 
+test "only what a file had when it was marked is old, however soon the rest is seen" {
+  now = MonotonicTime.distant_past()
+  io.save("a.log", "one\ntw")
+  var tail = Tail(Source.open("a.log"), now)
+  tail.set_standing(:original)
+  tail.refresh(now)
+  tail.mark_old()
+  file_details.append("a.log", "o\n", 0o644)
+  tail.refresh(now)
+
+  expect tail.read() == Batch { lines: "one\n".bytes, seen: now, is_old: true }
+  expect tail.read() == Batch { lines: "two\n".bytes, seen: now, is_old: false }
+}
+
 test "a file that's refilled after it was refreshed isn't read from the middle" {
   now = MonotonicTime.distant_past()
   writer = io.open_to_write("a.log")
