@@ -52,7 +52,8 @@ pub fn hand_over(
 
   homes.settle(survey)
   if survey.cut is some(cut) {
-    var tail = homes.take_owner_of(cut.text) else Tail.of_cut_line(cut.text, now)
+    next = current?.opening else log.tails.first()?.opening
+    var tail = homes.take_owner_of(cut.text) else Tail.of_cut_line(cut.text, next, now)
     tail.mark_cut()
     homes.push(tail)
   }

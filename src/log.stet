@@ -162,7 +162,7 @@ pub fn FollowedLog.precedes_successor(self, split_at: MonotonicTime) -> Bool {
 pub fn FollowedLog.split_point(self) -> Size? { @split_point_for(try @next_to_read()) }
 
 fn FollowedLog.split_point_for(self, at: Size) -> Size? {
-  first = try @tails.find_where(tail => tail.opened == @tails[at].opened)
+  first = try @tails.find_where(tail => tail.opening == @tails[at].opening)
   if @tails[..first].any(older => older.source is not none) { first } else { none }
 }
 
@@ -251,11 +251,9 @@ pub fn FollowedLog.add_rotated(edit self, take tail: Tail) {
 pub fn FollowedLog.sort_new_tails(edit self) {
   first = (@tails.find_last_where(tail => tail.bookmark.position > 0) else -1) + 1
   own = @tails.last_where(
-    tail => tail.source?.name.path == @name.path and tail.rank is none
+    tail => tail.source?.name.path == @name.path and not tail.rank.is_rotated()
   )?.source?.id
-  @tails[first..].sort_by(
-    tail => (own is not none and tail.source?.id == own, tail.rank else tail.opened)
-  )
+  @tails[first..].sort_by(tail => (own is not none and tail.source?.id == own, tail.rank.key()))
 }
 
 // Reads the rest of a truncated file's contents from their gzip copy, if that has any.

@@ -7,6 +7,7 @@ import ./head { Head }
 import ./log { FollowedLog, has_successor }
 import ./names { folder_of }
 import ./patterns { Match }
+import ./rank { Listing }
 import ./rotated { RotatedFile, is_gzip, is_kin }
 import ./tail { Source, Tail }
 import ./warnings { Warnings }
@@ -18,7 +19,7 @@ const settling_time = 2s
 data Mark { log_path: Text, id: FileId?, head: Sample }
 
 // A gzip file, which is compared with the tails once they've been refreshed.
-data Arrival { log_path: Text, archive: Archive, head: Head, opened: MonotonicTime }
+data Arrival { log_path: Text, archive: Archive, head: Head, age: Int }
 
 // A change may leave a folder's time as it was, so each is followed by a second look.
 data Watch { folders: List<io.Stat?> = [], look_again: MonotonicTime? = none }
@@ -84,11 +85,13 @@ fn Lookout.gather_for(
   var files = rotated.list(logs[lane].name)
   for _ in 0..max_tries {
     for at, file in files {
-      // The times keep the files in order, and apart from the contents that one file held in turn.
-      rank = now - 1us * (files.size - at)
-      if file.stat is some(stat) { @set_rank(id_of(stat), rank, edit logs[lane]) }
+      age = files.size - at
+      if file.stat is some(stat) {
+        @note_age(id_of(stat), Listing { look: now, age }, edit logs[lane])
+      }
+
       if not @is_new(file, logs) { continue }
-      @open(file.path, edit logs[lane], opened: rank, now: now) catch e {
+      @open(file.path, edit logs[lane], now, age) catch e {
         if e.trouble is not :missing | :changed { warnings.failure(e.message) }
         if e.trouble is :passing | :changed { @look_again(logs[lane].name.path, now) }
       }
@@ -99,13 +102,13 @@ fn Lookout.gather_for(
   }
 }
 
-fn Lookout.set_rank(edit self, id: FileId, rank: MonotonicTime, edit log: FollowedLog) {
+fn Lookout.note_age(edit self, id: FileId, listing: Listing, edit log: FollowedLog) {
   for edit tail in log.tails {
-    if tail.source?.id == id { tail.set_rank(rank) }
+    if tail.source?.id == id { tail.mark_rotated(listing) }
   }
 
   for edit arrival in @arrivals {
-    if arrival.archive.id() == id { arrival.opened = rank }
+    if arrival.archive.id() == id { arrival.age = listing.age }
   }
 }
 
@@ -136,24 +139,18 @@ fn Lookout.is_new(self, file: RotatedFile, logs: [FollowedLog]) -> Bool {
 }
 
 // A plain file is followed, and judged like any other that may be a copy.
-fn Lookout.open(
-  edit self,
-  path: Str,
-  edit log: FollowedLog,
-  opened: MonotonicTime,
-  now: MonotonicTime,
-) {
+fn Lookout.open(edit self, path: Str, edit log: FollowedLog, now: MonotonicTime, age: Int) {
   archive = Archive.open(path)
   head = archive.head()
   if archive.is_packed {
-    @arrivals.push(Arrival { log_path: log.name.path, archive, head, opened })
+    @arrivals.push(Arrival { log_path: log.name.path, archive, head, age })
     return
   }
 
   if not @has_mark(log.name.path, archive, head) {
     source = Source.open(path) catch e { fail unreadable(e) }
     if source.id != archive.id() { fail archive.changed() }
-    log.add_rotated(Tail.opened_at(source, opened, now))
+    log.add_rotated(Tail(source, now, age))
 
     // A tail forgets its file if that has only half a line, which the next one finishes.
     @note_contents(log.name.path, archive.id(), head)
@@ -174,7 +171,7 @@ pub fn Lookout.open_packed_log(
   {
     archive = Archive.open(found.path)
     head = archive.head()
-    @arrivals.push(Arrival { log_path: found.path, archive, head, opened: now })
+    @arrivals.push(Arrival { log_path: found.path, archive, head, age: 0 })
   } catch e {
     if e.trouble is not :missing { warnings.failure(e.message) }
     return false
@@ -215,12 +212,12 @@ fn Lookout.place(
   now: MonotonicTime,
   edit warnings: Warnings,
 ) {
-  Arrival { log_path, archive, head, opened } = take arrival
+  Arrival { log_path, archive, head, age } = take arrival
   stat = archive.stat
   home = logs.find_last_where(log => log.name.path == log_path) else panic("its log has a lane")
   if find_open(logs, log_path, head) is some((lane, at)) {
     warnings.left_out_as_copy(logs[home].label, logs[lane].label)
-    logs[lane].tails[at].set_rank(opened)
+    logs[lane].tails[at].mark_rotated(Listing { look: now, age })
     logs[lane].sort_new_tails()
     @done.add(stat)
     return
@@ -251,7 +248,7 @@ fn Lookout.place(
     warnings.left_out_as_copy(logs[shorter].label, logs[longer].label)
     logs[lane].carry_on_in(at, archive, size, head, now, edit warnings)
   } else if size > 0 {
-    logs[home].add_rotated(Tail.of_packed(archive, size, head, opened, now))
+    logs[home].add_rotated(Tail.of_packed(archive, size, head, now, age))
     logs[home].sort_new_tails()
   }
 }

@@ -104,7 +104,7 @@ fn Snapshot.open_rotated(edit self, log: Name, file: RotatedFile, age: Int, plan
 // If this fails each time, so will the piece's survey, which reports that.
 fn Snapshot.stand_in_for(edit self, piece: Piece, path: Str, now: MonotonicTime) -> Tail? {
   if piece.is_gap() { return none }
-  Tail.past_end_of(Archive.open(path), opened: now - 1us, now: now) catch _ {
+  Tail.past_end_of(Archive.open(path), now, age: 1) catch _ {
     @may_mend = true
     none
   }
@@ -165,8 +165,7 @@ fn Snapshot.is_copy(edit self, at: Size, edit warnings: Warnings) -> Bool {
 }
 
 fn open_followed(log: Name, path: Str, age: Int, now: MonotonicTime) -> Opened {
-  // Tails that were opened at the same time are taken for one file's contents in turn.
-  tail = Tail.at_end_of(path, opened: now - 1us * age, now: now)
+  tail = Tail.at_end_of(path, now, age)
   archive = Archive.open(path, tail.bookmark.file_size())
   if tail.source?.id != archive.id() or archive.head() != tail.bookmark.head {
     fail archive.changed()

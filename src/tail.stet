@@ -8,6 +8,7 @@ import ./disk { FileId, chunk_bytes, id_of, to_path }
 import ./head { Head }
 import ./lines { is_whole }
 import ./names { Name }
+import ./rank { Listing, Rank }
 
 // The file had grown to `size` by the time `at`. An entry's hold counts from then, and not from
 // when it's read, or a silent file would delay every chunk of a backlog afresh.
@@ -29,6 +30,9 @@ pub fn Source.open(path: Str) -> Source {
 // only once it's truncated.
 pub type Standing = unjudged | copy | original | output
 
+// Tells a log's files apart. An id alone can't, since a deleted file's is given to another.
+pub data Opening { id: FileId?, at: MonotonicTime }
+
 // A gzip file that has contents whose own file is gone.
 data Packed { archive: Archive, cursor: Cursor }
 
@@ -38,10 +42,11 @@ pub type Tail {
   pub readonly bookmark: Bookmark = Bookmark(),
   pub readonly is_on_first_line: Bool = true,
 
-  pub readonly opened: MonotonicTime,  // shared by the contents that one file has held in turn
+  pub readonly opening: Opening,  // shared by the contents that one file has held in turn
+  pub readonly rank: Rank,
+
   pub readonly last_active: MonotonicTime,  // when it last grew, or had a name that matches
-  pub readonly last_named: MonotonicTime,  // when its log's path last led to it
-  pub readonly rank: MonotonicTime? = none,  // its place by age, once it has a rotated name
+  pub readonly last_named: MonotonicTime,   // when its log's path last led to it
   pub readonly last_grown: MonotonicTime = MonotonicTime.distant_past(),
 
   pub readonly has_failed: Bool = false,  // if so, it counts as silent until it's refreshed
@@ -80,22 +85,27 @@ spec fn spans(sightings: [Sighting], position: Int, size: Int) -> Bool {
   }
 }
 
-pub fn Tail.new(take source: Source, now: MonotonicTime) -> Tail {
-  Tail { source, opened: now, last_active: now, last_named: now }
+// A rotated file has an `age`, which is 1 for its log's newest.
+pub fn Tail.new(take source: Source, now: MonotonicTime, age: Int = 0) -> Tail {
+  opening = Opening { id: source.id, at: now }
+  Tail {
+    source,
+    opening,
+    rank: Rank(Listing { look: now, age }),
+    last_active: now,
+    last_named: now,
+  }
 }
 
-pub fn Tail.opened_at(take source: Source, opened: MonotonicTime, now: MonotonicTime) -> Tail {
-  Tail { source, opened, last_active: now, last_named: now }
-}
-
-fn Tail.without_file(take bookmark: Bookmark, now: MonotonicTime) -> Tail {
+fn Tail.without_file(take bookmark: Bookmark, opening: Opening, listing: Listing) -> Tail {
   Tail {
     standing: :original,
     source: none,
     bookmark,
-    opened: now,
-    last_active: now,
-    last_named: now,
+    opening,
+    rank: Rank(listing),
+    last_active: listing.look,
+    last_named: listing.look,
   }
 }
 
@@ -104,17 +114,18 @@ pub fn Tail.of_packed(
   take archive: Archive,
   size: Int,
   head: Head,
-  opened: MonotonicTime,
   now: MonotonicTime,
+  age: Int,
 ) -> Tail {
-  var tail = Tail.without_file(Bookmark(), opened)
+  opening = Opening { id: archive.id(), at: now }
+  var tail = Tail.without_file(Bookmark(), opening, Listing { look: now, age })
   tail.carry_on_in(archive, size, head, now)
   tail
 }
 
 // Follows a file from the end of the whole lines that it has now.
-pub fn Tail.at_end_of(path: Str, opened: MonotonicTime, now: MonotonicTime) -> Tail {
-  var tail = Tail.opened_at(Source.open(path), opened, now)
+pub fn Tail.at_end_of(path: Str, now: MonotonicTime, age: Int) -> Tail {
+  var tail = Tail(Source.open(path), now, age)
   tail.refresh(now)
   if tail.bookmark.size > 0 { tail.set_standing(:original) }
   tail.skip_to_line_at(tail.bookmark.size)
@@ -123,18 +134,21 @@ pub fn Tail.at_end_of(path: Str, opened: MonotonicTime, now: MonotonicTime) -> T
 }
 
 // Stands for a gzip file that has been read, so that its contents are known if they come back.
-pub fn Tail.past_end_of(take archive: Archive, opened: MonotonicTime, now: MonotonicTime) -> Tail? {
+pub fn Tail.past_end_of(take archive: Archive, now: MonotonicTime, age: Int) -> Tail? {
   head = archive.head()
   if head.is_empty() { return none }
   size = archive.measure().0 - head.hole
-  var tail = Tail.of_packed(archive, size, head, opened, now)
+  var tail = Tail.of_packed(archive, size, head, now, age)
   while tail.unread_bytes() > 0 { _ = tail.read() }
   tail
 }
 
-// Stands for a file that isn't followed, and that rotation cut in the middle of this line.
-pub fn Tail.of_cut_line(half: [u8], now: MonotonicTime) -> Tail {
-  Tail.without_file(Bookmark.of_half_line(half), now)
+// Stands for a file that isn't followed, and that rotation cut in the middle of this line. It
+// counts as part of the `next` file, if there is one, so that no split comes between the line's
+// halves.
+pub fn Tail.of_cut_line(half: [u8], next: Opening?, now: MonotonicTime) -> Tail {
+  opening = next else Opening { id: none, at: now }
+  Tail.without_file(Bookmark.of_half_line(half), opening, Listing { look: now })
 }
 
 pub fn Tail.is_original(self) -> Bool { @standing is :original }
@@ -142,7 +156,7 @@ pub fn Tail.set_standing(edit self, standing: Standing) { @standing = standing }
 pub fn Tail.mark_active(edit self, now: MonotonicTime) { @last_active = now }
 pub fn Tail.mark_named(edit self, now: MonotonicTime) { @last_named = now }
 pub fn Tail.mark_kept(edit self, up_to: Int) { @kept_up_to = up_to }
-pub fn Tail.set_rank(edit self, rank: MonotonicTime) { @rank = rank }
+pub fn Tail.mark_rotated(edit self, listing: Listing) { @rank.note_rotated(listing) }
 pub fn Tail.mark_old(edit self) { @old_size = @bookmark.size }
 pub fn Tail.mark_cut(edit self) { @may_be_cut = true }
 pub fn Tail.end_search(edit self) { @seeks_copy = false }
@@ -313,7 +327,8 @@ pub fn Tail.split_off(edit self, now: MonotonicTime) -> Tail {
   if @bookmark.salvage_half_line() { @standing = :original }
   @is_stale = false
   @last_active = now
-  Tail { ..Tail(@source.take() else panic("only a file can be truncated"), now), opened: @opened }
+  source = @source.take() else panic("only a file can be truncated")
+  Tail { ..Tail(source, now), opening: @opening, rank: @rank.after_truncation() }
 }
 
 // Skips the part that has been read from another file.
@@ -333,7 +348,8 @@ pub fn Tail.move_to(edit self, take heir: Tail) {
 
   heir.resume_from(@bookmark)
   heir.may_be_cut = @may_be_cut and heir.bookmark.size >= @bookmark.size
-  heir.opened = @opened
+  heir.opening = @opening
+  heir.rank = @rank.moved_to(heir.rank)
   self = heir
 }
 

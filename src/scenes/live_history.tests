@@ -133,6 +133,23 @@ test "one failed call while the history is read loses nothing in silence" with s
   })
 }
 
+test "a cut line is joined though its own file isn't followed, and an older one is" with scenarios {
+  files: List<(Text, Text)> = [
+    ("a.log.2", entry(1, "two")),
+    ("a.log.1.gz", "1578304802 fi"),
+    ("a.log", ""),
+  ]
+
+  on_machine(files, () => {
+    process = start_command("{since_ten} a.log")
+    wait(5s)
+    append("a.log", "rst\n" + entry(3, "own"))
+    wait(3s)
+    expect story(process.stdout()) == "two first own" and process.stderr() == ""
+    process.signal(:kill)
+  })
+}
+
 data Turn { method: Method, plain: Plain, lines: Lines, is_seen: Bool, cuts_line: Bool = false }
 type Plain = Int where 0 <= it <= 1
 type Turns = List<Turn> where it.size <= 4

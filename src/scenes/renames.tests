@@ -1,9 +1,10 @@
 // Logs that are renamed or deleted, and old files that are still written to.
 import sim
-import server/scenarios { main_host, wait }
+import server/scenarios { main_host, start_command, wait }
+import ../main { on_machine }
 import ./helpers/machine { append, append_in_turn, following, open_files, rename }
 import ./helpers/printed { rows, story }
-import ./helpers/samples { entry }
+import ./helpers/samples { entry, since_ten }
 
 test "a renamed log is finished before its successor, and isn't read again" with scenarios {
   following(each("a.log", "a.log*"), process => {
@@ -71,6 +72,28 @@ test "a frame in a rotated file stays under that file's entry" with scenarios {
       2025-03-04 10:00:02.000      a.log | 2025-03-04 10:00:02 INFO ok
 
       """
+  })
+}
+
+test "a spare that's renamed over its log is a file of its own, even if both were found together"
+    with scenarios {
+  on_machine([("a.log", entry(0, "started"))], () => {
+    if each(true, false) { append("a.log.new", "") }
+    process = start_command("{each("", since_ten)} a.log*")
+    wait(1s)
+    append("a.log.new", "")
+    wait(3s)
+    rename("a.log", "a.log.1")
+    rename("a.log.new", "a.log")
+    append_in_turn([
+      ("a.log.1", entry(1, "old")),
+      ("a.log", entry(2, "new")),
+      ("a.log.1", "\tat frame\n"),
+    ])
+
+    wait(3s)
+    expect story(process.stdout()) == "started old frame new"
+    process.signal(:kill)
   })
 }
 
