@@ -7,7 +7,6 @@ import ./display { Display }
 import ./grep { Grep, Passage }
 import ./history { History }
 import ./lines { is_whole }
-import ./log { FollowedLog, Split, has_successor }
 import ./lookout { Lookout }
 import ./merge { Hold, Merger, Supply, differ_only_at }
 import ./missing { MissingLog }
@@ -17,6 +16,7 @@ import ./rotated { is_gzip }
 import ./rotation { Rotation }
 import ./sieve { Line, Sieve }
 import ./snapshot { Plan, Snapshot }
+import ./strand { Split, Strand, has_successor }
 import ./styles { Choice, Styles }
 import ./tail { Batch, Source }
 import ./warnings { Warnings }
@@ -41,7 +41,7 @@ pub type Follower {
   window: Window?,
   grep: Grep?,
   output_file: FileId?,
-  logs: List<FollowedLog> = [],
+  strands: List<Strand> = [],
   rotation: Rotation,
   history: History,
   held_bytes: Int = 0,
@@ -52,9 +52,9 @@ pub type Follower {
   aliases: Set<Text> = Set(),  // the paths that have matched a file that's shown under another
   warnings: Warnings = Warnings(),
 }
-  // Each log has the lane at its own position, so that its entries get its label.
-  claim @logs.size == @merger.lanes.size
-    and every lane, log in @logs { @merger.lanes[lane].path == log.name.path }
+  // Each strand has the lane at its own position, so that its entries get its log's label.
+  claim @strands.size == @merger.lanes.size
+    and every lane, strand in @strands { @merger.lanes[lane].path == strand.name.path }
 
 pub type Goal =
   | follow       // wait for silent files, up to the limit
@@ -106,12 +106,12 @@ pub fn Follower.discover(edit self, now: MonotonicTime) -> Set<Text> {
   named = Map.of(scan.matches, found => (found.path, id_of(found.stat)))
   var open = Set<FileId>()
   if @output_file is some(id) { open.add(id) }
-  for edit log in @logs {
-    for edit tail in log.tails {
+  for edit strand in @strands {
+    for edit tail in strand.tails {
       id = tail.source?.id else continue
       open.add(id)
       if matched.has(id) { tail.mark_active(now) }
-      if named.get(log.name.path) == id { tail.mark_named(now) }
+      if named.get(strand.name.path) == id { tail.mark_named(now) }
     }
   }
 
@@ -147,8 +147,8 @@ pub fn Follower.discover(edit self, now: MonotonicTime) -> Set<Text> {
 fn Follower.choose_options(edit self, scan: Scan) -> Map<FileId, Choice> {
   choices = @styles.by_file(scan.matches)
   named = Map.of(scan.matches, found => (found.path, id_of(found.stat)))
-  for edit log in @logs {
-    if named.get(log.name.path) is some(id) { log.add_options(id, choices[id]) }
+  for edit strand in @strands {
+    if named.get(strand.name.path) is some(id) { strand.add_options(id, choices[id]) }
   }
 
   choices
@@ -197,21 +197,21 @@ fn Follower.open_log(
 
   if not open.add(source.id) { return }
   lane = @lane_for(source.name, found.label, choice)
-  @logs[lane].name.real_path = source.name.real_path  // A link may have been pointed elsewhere.
-  @logs[lane].add_own(source, choice, now)
+  @strands[lane].name.real_path = source.name.real_path  // A link may have been pointed elsewhere.
+  @strands[lane].add_own(source, choice, now)
 }
 
 // Once it has a lane, its rotated files are found as any log's are.
 fn Follower.add_missing_log(edit self, log: MissingLog) {
   lookout = @rotation.lookout else panic("a log is missed only if there's a window")
   if log.rotated.all(file => file.stat is some(stat) and lookout.is_done_with(stat)) { return }
-  if @logs.any(known => known.name.real_path == log.name.real_path) { return }
+  if @strands.any(known => known.name.real_path == log.name.real_path) { return }
   if @aliases.has(log.name.path) { return }  // What it held was printed as another log.
   _ = @lane_for(log.name, log.matches[0].label, @styles.for_missing(log))
 }
 
 fn Follower.note_aliases(edit self, matches: [Match]) {
-  shown = Set.of(@logs.map(log => log.name.path))
+  shown = Set.of(@strands.map(strand => strand.name.path))
   for found in matches {
     if not shown.has(found.path) { @aliases.add(found.path) }
   }
@@ -233,21 +233,21 @@ fn Follower.open_packed_log(edit self, found: Match, choice: Choice, now: Monoto
 
 // Returns the log's newest lane, which is added if it has none.
 fn Follower.lane_for(edit self, name: Name, raw_label: Str, choice: Choice) -> Size {
-  if @logs.find_last_where(log => log.name.path == name.path) is some(lane) { return lane }
+  if @strands.find_last_where(strand => strand.name.path == name.path) is some(lane) { return lane }
   label = printf.replace_control_chars(raw_label)
   dater = Dater(@styles.style_for(choice))
-  @logs.push(FollowedLog { name, label, dater, sieve: @window.map(window => Sieve(window)) })
-  @merger.insert_lane(@logs.size - 1, proof_only(name.path))
+  @strands.push(Strand { name, label, dater, sieve: @window.map(window => Sieve(window)) })
+  @merger.insert_lane(@strands.size - 1, proof_only(name.path))
   @has_matched = true
-  @logs.size - 1
+  @strands.size - 1
 }
 
 // Notes what has been written to the open files.
 pub fn Follower.refresh(edit self, now: MonotonicTime) {
-  @rotation.refresh(edit @logs, now, edit @warnings)
+  @rotation.refresh(edit @strands, now, edit @warnings)
 
   // A service may have made a file, linked to it and written its first lines since the last scan.
-  if @styles.has_rules() and @logs.any(log => log.has_new_contents(now)) {
+  if @styles.has_rules() and @strands.any(strand => strand.has_new_contents(now)) {
     _ = @choose_options(@patterns.scan())
   }
 
@@ -255,13 +255,16 @@ pub fn Follower.refresh(edit self, now: MonotonicTime) {
 }
 
 fn Follower.tidy(edit self) {
-  if @logs.all(log => log.replay.unread_bytes() == 0) { @history.close() }
-  for lane in reverse 0..@logs.size {
-    if @first_line is some(line) { @logs[lane].leave_out_output(line, edit @warnings) }
-    has_history = @logs[lane].replay.unread_bytes() > 0
-    if has_history or not @logs[lane].is_left_out() { @display.make_room_for(@logs[lane].label) }
-    if @logs[lane].tails.is_empty() and not has_history and @merger.lanes[lane].is_empty() {
-      _ = @logs.remove(lane)
+  if @strands.all(strand => strand.replay.unread_bytes() == 0) { @history.close() }
+  for lane in reverse 0..@strands.size {
+    if @first_line is some(line) { @strands[lane].leave_out_output(line, edit @warnings) }
+    has_history = @strands[lane].replay.unread_bytes() > 0
+    if has_history or not @strands[lane].is_left_out() {
+      @display.make_room_for(@strands[lane].label)
+    }
+
+    if @strands[lane].tails.is_empty() and not has_history and @merger.lanes[lane].is_empty() {
+      _ = @strands.remove(lane)
       @merger.remove_lane(lane)
     }
   }
@@ -271,7 +274,7 @@ fn Follower.tidy(edit self) {
 pub fn Follower.start(edit self, now: MonotonicTime, goal: Goal) {
   if goal is :read_to_end { @warnings.name_copies() }
   _ = @discover(now)
-  @rotation.refresh(edit @logs, now, edit @warnings)
+  @rotation.refresh(edit @strands, now, edit @warnings)
   if @window is some(window) {
     @read_history(Plan { since: window.since, is_following: goal is :follow, now })
   }
@@ -280,19 +283,19 @@ pub fn Follower.start(edit self, now: MonotonicTime, goal: Goal) {
 }
 
 fn Follower.read_history(edit self, plan: Plan) {
-  var taken = Set.of(@logs.flat_map(log => log.tails.filter_map(tail => tail.source?.id)))
+  var taken = Set.of(@strands.flat_map(strand => strand.tails.filter_map(tail => tail.source?.id)))
   if @output_file is some(id) { taken.add(id) }
   if @rotation.lookout is some(lookout) { taken.add_all(lookout.reserved) }
 
   // Every file is opened before any is read, since the next rotation may delete it.
   var snapshots = List<Snapshot>()
-  for log in @logs {
-    own = log.tails.filter_map(tail => tail.source?.id)
+  for strand in @strands {
+    own = strand.tails.filter_map(tail => tail.source?.id)
     for id in own { _ = taken.swap_remove(id) }
-    snapshot = Snapshot.of(log, plan, taken)
+    snapshot = Snapshot.of(strand, plan, taken)
     taken.extend(own + snapshot.ids())
     if plan.is_following and edit @rotation.lookout is some(lookout) {
-      snapshot.tell(log.name.path, edit lookout)
+      snapshot.tell(strand.name.path, edit lookout)
     }
 
     snapshots.push(snapshot)
@@ -301,8 +304,8 @@ fn Follower.read_history(edit self, plan: Plan) {
   if edit @rotation.lookout is some(lookout) { lookout.begin() }
   var lane = 0
   for snapshot in take snapshots {
-    for older in take @history.read(snapshot, edit @logs[lane], plan.now, edit @warnings) {
-      @insert_log(lane, older)
+    for older in take @history.read(snapshot, edit @strands[lane], plan.now, edit @warnings) {
+      @insert_strand(lane, older)
       lane += 1
     }
 
@@ -310,31 +313,31 @@ fn Follower.read_history(edit self, plan: Plan) {
   }
 
   // What the history has left to a tail, such as a gzip log, was there at the start too.
-  for edit log in @logs {
-    for edit tail in log.tails { tail.mark_old() }
+  for edit strand in @strands {
+    for edit tail in strand.tails { tail.mark_old() }
   }
 }
 
-fn Follower.insert_log(edit self, lane: Size, take log: FollowedLog) {
-  require lane <= @logs.size
-  claim @logs.size == (old @logs).size + 1
+fn Follower.insert_strand(edit self, lane: Size, take strand: Strand) {
+  require lane <= @strands.size
+  claim @strands.size == (old @strands).size + 1
 
-  @merger.insert_lane(lane, proof_only(log.name.path))
-  @logs.insert(lane, log)
+  @merger.insert_lane(lane, proof_only(strand.name.path))
+  @strands.insert(lane, strand)
 }
 
 // Has to be told of the output before it's written, so that it can be known if it comes back.
 pub fn Follower.note_output(edit self, output: [u8]) {
   if @first_line is not none { return }
   line = output[..(output.find('\n') else panic("the output is made of whole lines")) + 1]
-  for edit log in @logs { log.note_saved_streams(line) }
+  for edit strand in @strands { strand.note_saved_streams(line) }
   @first_line = line
 }
 
 // Passes over what the files hold at the start. Those that appear later are still read in full.
 pub fn Follower.skip_history(edit self, now: MonotonicTime) {
   @start(now, :follow)
-  for edit log in @logs { log.skip_history(Clock.now(), edit @warnings) }
+  for edit strand in @strands { strand.skip_history(Clock.now(), edit @warnings) }
 }
 
 // Returns the entries that are due. `now` has to be the time of the latest refresh: any later, and
@@ -352,23 +355,26 @@ pub fn Follower.advance(edit self, now: MonotonicTime, goal: Goal) -> Round {
 
   // Reading to the end leaves no line waiting, and nothing that could be read.
   claim if goal is :read_to_end and not result.has_more {
-    every lane, log in @logs { @merger.lanes[lane].is_empty() and log.unread_bytes() <= 0 }
+    every lane, strand in @strands {
+      @merger.lanes[lane].is_empty() and strand.unread_bytes() <= 0
+    }
   }
 
   @searched_bytes = 0
-  for lane in 0..@logs.size {
-    invariant @logs.size == (old @logs).size and every done in 0..lane { @is_filled(done, goal) }
+  for lane in 0..@strands.size {
+    invariant @strands.size == (old @strands).size
+      and every done in 0..lane { @is_filled(done, goal) }
 
     if @fill(lane, now, goal) is :split { return Round { output: [], has_more: true } }
   }
 
   var output = List<u8>()
   while output.size < round_bytes {
-    invariant every lane in 0..@logs.size { @is_filled(lane, goal) }
+    invariant every lane in 0..@strands.size { @is_filled(lane, goal) }
 
     release = @merger.release(now) else return Round { output, has_more: @has_searched_enough() }
     @held_bytes -= memory_for(release.entry.text)
-    @display.show(release, @logs[release.lane].label, edit output)
+    @display.show(release, @strands[release.lane].label, edit output)
     if @fill(release.lane, now, goal) is :split or @has_made_way(release.lane) { break }
   }
 
@@ -392,25 +398,27 @@ fn Follower.count_searched(edit self, bytes: Size) {
 
 fn Follower.has_searched_enough(self) -> Bool { @searched_bytes >= round_search_bytes }
 
-// Whether the merger knows what the log has left, and waits for none that this round would read.
+// Whether the merger knows what the strand has left, and waits for none that this round would read.
 spec fn Follower.is_filled(self, lane: Size, goal: Goal) -> Bool {
   supply = @merger.lanes[lane].supply
   if supply is :behind { return goal is not :read_to_end and @has_older_entry(lane) }
-  (supply is :unread) == (@logs[lane].unread_bytes() > 0)
+  (supply is :unread) == (@strands[lane].unread_bytes() > 0)
     and (goal is :follow or supply is :unread | :ended)
     and (goal is :stop or @has_searched_enough() or not @merger.lanes[lane].needs_reading())
 }
 
-// Once a log is split, the lanes have moved, and have to be filled again.
+// Once a strand is split, the lanes have moved, and have to be filled again.
 type Filled = done | split
 
 fn Follower.fill(edit self, lane: Size, now: MonotonicTime, goal: Goal) -> Filled {
-  require lane < @logs.size
+  require lane < @strands.size
   claim if result is :done {
     differ_only_at(lane, (old @merger).lanes, @merger.lanes)
       and @is_filled(lane, goal)
       and ((old @merger).lanes[lane].is_empty() or not @merger.lanes[lane].is_empty())
-      and every other, log in @logs { other == lane or identical(log, (old @logs)[other]) }
+      and every other, strand in @strands {
+        other == lane or identical(strand, (old @strands)[other])
+      }
   }
 
   claim @searched_bytes >= old @searched_bytes
@@ -422,33 +430,35 @@ fn Follower.fill(edit self, lane: Size, now: MonotonicTime, goal: Goal) -> Fille
     // A lane that's behind this one still has an entry to wait for.
     invariant (old @merger).lanes[lane].is_empty() or not @merger.lanes[lane].is_empty()
 
-    // The other logs have as much to read as their lanes were told.
-    invariant every other, log in @logs { other == lane or identical(log, (old @logs)[other]) }
+    // The other strands have as much to read as their lanes were told.
+    invariant every other, strand in @strands {
+      other == lane or identical(strand, (old @strands)[other])
+    }
 
     // Once the round has searched enough, the lanes that stopped for that stay filled.
     invariant @searched_bytes >= old @searched_bytes
 
     supply = @supply(lane, now, goal)
     @merger.set_supply(lane, supply)
-    unread = @logs[lane].unread_bytes()
+    unread = @strands[lane].unread_bytes()
     fits = 0 < unread <= read_ahead_bytes - @held_bytes
     is_needed =
       goal is not :stop and not @has_searched_enough() and @merger.lanes[lane].needs_reading()
     if not fits and not is_needed { return :done }
 
-    if @logs[lane].replay.unread_bytes() > 0 {
-      kept = @history.replay(edit @logs[lane].replay, edit @warnings)
-      @count_searched(unread - @logs[lane].unread_bytes())
+    if @strands[lane].replay.unread_bytes() > 0 {
+      kept = @history.replay(edit @strands[lane].replay, edit @warnings)
+      @count_searched(unread - @strands[lane].unread_bytes())
       @add_kept(lane, kept, @history.seen)
       continue
     }
 
-    @logs[lane].apply_options(@styles)
-    split_point = @logs[lane].split_point()
-    batch = @logs[lane].read(edit @warnings) else continue
+    @strands[lane].apply_options(@styles)
+    split_point = @strands[lane].split_point()
+    batch = @strands[lane].read(edit @warnings) else continue
     @count_searched(batch.lines.size)
     if split_point is some(at)
-        and @logs[lane].dater.first_entry_in(batch.lines, Clock.now()) is some(start) {
+        and @strands[lane].dater.first_entry_in(batch.lines, Clock.now()) is some(start) {
       @add(lane, Batch { ..batch, lines: batch.lines[..start] })
       @split(lane, at, Split { seen: batch.seen, is_old: batch.is_old })
       @add(lane + 1, Batch { ..batch, lines: batch.lines[start..] })
@@ -459,13 +469,13 @@ fn Follower.fill(edit self, lane: Size, now: MonotonicTime, goal: Goal) -> Fille
   }
 }
 
-// Gives a log's files from `at` on a lane of their own, just after the older ones'.
+// Gives a strand's files from `at` on a lane of their own, just after the older ones'.
 fn Follower.split(edit self, lane: Size, at: Size, split: Split) {
-  require lane < @logs.size
-  claim @logs.size == (old @logs).size + 1
+  require lane < @strands.size
+  claim @strands.size == (old @strands).size + 1
 
-  successor = @logs[lane].split_off(at, split)
-  @insert_log(lane + 1, successor)
+  successor = @strands[lane].split_off(at, split)
+  @insert_strand(lane + 1, successor)
 }
 
 // Any line may be an entry of its own, which costs much more than a short line's bytes.
@@ -474,24 +484,24 @@ fn memory_for(text: [u8]) -> Int {
 }
 
 fn Follower.supply(edit self, lane: Size, now: MonotonicTime, goal: Goal) -> Supply {
-  log = @logs[lane]
+  strand = @strands[lane]
   if goal is not :read_to_end and @is_behind(lane) { return :behind }
-  if log.unread_bytes() > 0 { return :unread }
-  if goal is not :follow or log.is_left_out() or @is_retired(lane, now) { return :ended }
-  if is_gzip(log.name.path) { return :ended }  // It's read only once.
+  if strand.unread_bytes() > 0 { return :unread }
+  if goal is not :follow or strand.is_left_out() or @is_retired(lane, now) { return :ended }
+  if is_gzip(strand.name.path) { return :ended }  // It's read only once.
   if not @merger.lanes[lane].has_one_entry() { return :quiet }
-  if @logs[lane].is_mid_line(has_grep: @grep is not none) { :mid_line } else { :quiet }
+  if @strands[lane].is_mid_line(has_grep: @grep is not none) { :mid_line } else { :quiet }
 }
 
 // An ordinary rotation keeps the order in which the log was written.
 fn Follower.is_behind(self, lane: Size) -> Bool {
   claim if result { @has_older_entry(lane) }
 
-  split = @logs[lane].split else return false
+  split = @strands[lane].split else return false
   if split.is_old { return false }  // History is merged by time.
   for older in reverse 0..lane {
-    if @logs[older].name.path != @logs[lane].name.path { break }
-    if not @merger.lanes[older].is_empty() and @logs[older].precedes_successor(split.seen) {
+    if @strands[older].name.path != @strands[lane].name.path { break }
+    if not @merger.lanes[older].is_empty() and @strands[older].precedes_successor(split.seen) {
       return true
     }
   }
@@ -502,21 +512,23 @@ fn Follower.is_behind(self, lane: Size) -> Bool {
 // Whether an earlier file of the same log has an entry waiting.
 spec fn Follower.has_older_entry(self, lane: Size) -> Bool {
   any older in 0..lane {
-    @logs[older].name.path == @logs[lane].name.path and not @merger.lanes[older].is_empty()
+    @strands[older].name.path == @strands[lane].name.path and not @merger.lanes[older].is_empty()
   }
 }
 
 // Whether a lane may have been behind this one, which has run out of entries.
 fn Follower.has_made_way(self, lane: Size) -> Bool {
   claim if not result and @merger.lanes[lane].is_empty() {
-    every newer in lane + 1..@logs.size {
-      @merger.lanes[newer].supply is not :behind or @logs[newer].name.path != @logs[lane].name.path
+    every newer in lane + 1..@strands.size {
+      @merger.lanes[newer].supply is not :behind
+        or @strands[newer].name.path != @strands[lane].name.path
     }
   }
 
   if not @merger.lanes[lane].is_empty() { return false }
-  for newer in lane + 1..@logs.size {
-    if @merger.lanes[newer].supply is :behind and @logs[newer].name.path == @logs[lane].name.path {
+  for newer in lane + 1..@strands.size {
+    if @merger.lanes[newer].supply is :behind
+        and @strands[newer].name.path == @strands[lane].name.path {
       return true
     }
   }
@@ -526,40 +538,42 @@ fn Follower.has_made_way(self, lane: Size) -> Bool {
 
 // A rotated file has as long as the limit to show that it's still in use.
 fn Follower.is_retired(self, lane: Size, now: MonotonicTime) -> Bool {
-  has_successor(@logs, lane)
-    and @logs[lane + 1].split is some(split)
+  has_successor(@strands, lane)
+    and @strands[lane + 1].split is some(split)
     and now - split.seen >= @merger.hold
-    and not @logs[lane].has_grown_since(split.seen)
+    and not @strands[lane].has_grown_since(split.seen)
 }
 
 fn Follower.add(edit self, lane: Size, batch: Batch) {
-  require lane < @logs.size
+  require lane < @strands.size
   proved require is_whole(batch.lines)
-  claim if (old @logs)[lane].sieve is none and @grep is none {
+  claim if (old @strands)[lane].sieve is none and @grep is none {
     @merger.lanes[lane].pending() == (old @merger).lanes[lane].pending() + batch.lines
   }
 
   claim differ_only_at(lane, (old @merger).lanes, @merger.lanes)
   claim (old @merger).lanes[lane].is_empty() or not @merger.lanes[lane].is_empty()
-  claim every other, log in @logs { other == lane or identical(log, (old @logs)[other]) }
+  claim every other, strand in @strands {
+    other == lane or identical(strand, (old @strands)[other])
+  }
 
-  edit log = @logs[lane]
+  edit strand = @strands[lane]
   today = Clock.now()
-  if edit log.sieve is some(sieve) {
-    kept = sieve.sift(edit log.dater, batch.lines, is_old: batch.is_old, now: today)
+  if edit strand.sieve is some(sieve) {
+    kept = sieve.sift(edit strand.dater, batch.lines, is_old: batch.is_old, now: today)
     @add_kept(lane, kept, batch.seen)
   } else {
     lines.each_line(batch.lines, line => {
-      role = @logs[lane].dater.role_of(line, today)
+      role = @strands[lane].dater.role_of(line, today)
       @add_line(lane, role, line, batch.seen)
     })
   }
 
-  @logs[lane].report_odd_times(edit @warnings)
+  @strands[lane].report_odd_times(edit @warnings)
 }
 
 fn Follower.add_kept(edit self, lane: Size, kept: [Line], seen: MonotonicTime) {
-  require lane < @logs.size
+  require lane < @strands.size
   claim if @grep is none {
     @merger.lanes[lane].pending()
       == (old @merger).lanes[lane].pending() + kept.flat_map(line => line.text)
@@ -567,7 +581,9 @@ fn Follower.add_kept(edit self, lane: Size, kept: [Line], seen: MonotonicTime) {
 
   claim differ_only_at(lane, (old @merger).lanes, @merger.lanes)
   claim (old @merger).lanes[lane].is_empty() or not @merger.lanes[lane].is_empty()
-  claim every other, log in @logs { other == lane or identical(log, (old @logs)[other]) }
+  claim every other, strand in @strands {
+    other == lane or identical(strand, (old @strands)[other])
+  }
 
   // Lines that were left out can't change when or how anything else is released.
   claim if kept.is_empty() { identical(@merger, old @merger) }
@@ -576,40 +592,42 @@ fn Follower.add_kept(edit self, lane: Size, kept: [Line], seen: MonotonicTime) {
 }
 
 fn Follower.add_line(edit self, lane: Size, role: Role, line: [u8], seen: MonotonicTime) {
-  require lane < @logs.size
+  require lane < @strands.size
   claim differ_only_at(lane, (old @merger).lanes, @merger.lanes)
   claim (old @merger).lanes[lane].is_empty() or not @merger.lanes[lane].is_empty()
-  claim every other, log in @logs { other == lane or identical(log, (old @logs)[other]) }
+  claim every other, strand in @strands {
+    other == lane or identical(strand, (old @strands)[other])
+  }
 
   spec before = (old @merger).lanes[lane].pending()
   claim if @grep is none { @merger.lanes[lane].pending() == before + line }
 
   // Every line is searched, and a find lasts until the next entry begins.
-  spec earlier = (old @logs)[lane].candidate
+  spec earlier = (old @strands)[lane].candidate
   claim if @grep is some(given) {
-    @logs[lane].candidate.has_matched
+    @strands[lane].candidate.has_matched
       == ((any text in given.texts { line.contains(text) })
         or (role is :continues and earlier.has_matched))
   }
 
   // An entry without the text is held, and can't change when or how another is released.
   spec due = if role is :continues { earlier.held.lines + line } else { line }
-  claim if @grep is not none and not @logs[lane].candidate.has_matched {
-    identical(@merger, old @merger) and @logs[lane].candidate.held.lines == due
+  claim if @grep is not none and not @strands[lane].candidate.has_matched {
+    identical(@merger, old @merger) and @strands[lane].candidate.held.lines == due
   }
 
   // One that has it reaches its lane from its first line, and with no line of an earlier entry.
-  claim if @grep is not none and @logs[lane].candidate.has_matched {
+  claim if @grep is not none and @strands[lane].candidate.has_matched {
     @merger.lanes[lane].pending() == before + due
   }
 
   grep = @grep else return @give_to_merger(lane, role, line, seen)
-  wanted = @logs[lane].candidate.feed(grep, role, line) else return
+  wanted = @strands[lane].candidate.feed(grep, role, line) else return
   @add_passage(lane, wanted, seen)
 }
 
 fn Follower.add_passage(edit self, lane: Size, passage: Passage, seen: MonotonicTime) {
-  require lane < @logs.size
+  require lane < @strands.size
   claim @merger.lanes[lane].pending() == (old @merger).lanes[lane].pending() + passage.lines
   claim differ_only_at(lane, (old @merger).lanes, @merger.lanes)
   claim (old @merger).lanes[lane].is_empty() or not @merger.lanes[lane].is_empty()
@@ -618,7 +636,7 @@ fn Follower.add_passage(edit self, lane: Size, passage: Passage, seen: Monotonic
 }
 
 fn Follower.give_to_merger(edit self, lane: Size, role: Role, line: [u8], seen: MonotonicTime) {
-  require lane < @logs.size
+  require lane < @strands.size
   claim @merger.lanes[lane].pending() == (old @merger).lanes[lane].pending() + line
   claim differ_only_at(lane, (old @merger).lanes, @merger.lanes)
   claim not @merger.lanes[lane].is_empty()
@@ -632,11 +650,11 @@ fn Follower.give_to_merger(edit self, lane: Size, role: Role, line: [u8], seen: 
 
 // Returns whether there was something to read, and all of it could be read.
 pub fn Follower.finish(edit self) -> Bool {
-  for log in @logs {
-    for tail in log.tails {
-      log.report_unfinished_line(tail, edit @warnings)
+  for strand in @strands {
+    for tail in strand.tails {
+      strand.report_unfinished_line(tail, edit @warnings)
       if tail.has_failed {
-        @warnings.failure("{log.label}: it couldn't be read to its end")
+        @warnings.failure("{strand.label}: it couldn't be read to its end")
       }
     }
   }

@@ -3,11 +3,11 @@
 // it. The spans in between share a lane.
 import ./dating { Dater }
 import ./grep { Grep }
-import ./log { FollowedLog, Split, report_half_line }
 import ./piece { Piece }
 import ./replay { Replay }
 import ./sieve { Sieve }
 import ./snapshot { Opened, Snapshot }
+import ./strand { Split, Strand, report_half_line }
 import ./survey { Cut, Survey }
 import ./tail { Tail }
 import ./warnings { Warnings }
@@ -27,18 +27,18 @@ type Homes {
 // need are added to `pieces`.
 pub fn hand_over(
   take snapshot: Snapshot,
-  edit log: FollowedLog,
+  edit strand: Strand,
   edit pieces: List<Piece>,
   grep: Grep?,
   now: MonotonicTime,
   edit warnings: Warnings,
-) -> List<FollowedLog> {
-  claim log.name.path == old log.name.path
+) -> List<Strand> {
+  claim strand.name.path == old strand.name.path
 
   today = Clock.now()
   first = pieces.size
-  var survey = Survey(log.dater, log.sieve else panic("there's a window"), today, grep)
-  var homes = Homes { label: log.label }
+  var survey = Survey(strand.dater, strand.sieve else panic("there's a window"), today, grep)
+  var homes = Homes { label: strand.label }
   for file in take snapshot.rotated {
     homes.add_rotated(file, edit survey, edit pieces, edit warnings)
   }
@@ -52,23 +52,23 @@ pub fn hand_over(
 
   homes.settle(survey)
   if survey.cut is some(cut) {
-    next = current?.opening else log.tails.first()?.opening
+    next = current?.opening else strand.tails.first()?.opening
     var tail = homes.take_owner_of(cut.text) else Tail.of_cut_line(cut.text, next, now)
     tail.mark_cut()
     homes.push(tail)
   }
 
   if take current is some(tail) { homes.push(tail) }
-  for tail in take replace(edit log.tails, []) { homes.push(tail) }
+  for tail in take replace(edit strand.tails, []) { homes.push(tail) }
   for at in first..pieces.size {
     if not survey.spans.any(span => span.start.piece <= at <= span.end.piece) { pieces[at].close() }
   }
 
-  var lanes = into_lanes(homes.all, survey, log, today, now)
+  var lanes = into_lanes(homes.all, survey, strand, today, now)
   newest = lanes.pop() else panic("the newest entry has a home")
-  choices = replace(edit log.choices, Map())
-  log = FollowedLog { ..newest, name: log.name, choices }
-  log.report_odd_times(edit warnings)
+  choices = replace(edit strand.choices, Map())
+  strand = Strand { ..newest, name: strand.name, choices }
+  strand.report_odd_times(edit warnings)
   lanes
 }
 
@@ -140,23 +140,23 @@ fn Homes.take_owner_of(edit self, half: [u8]) -> Tail? {
 fn into_lanes(
   take homes: List<Home>,
   survey: Survey,
-  log: FollowedLog,
+  strand: Strand,
   today: Moment,
   now: MonotonicTime,
-) -> List<FollowedLog> {
+) -> List<Strand> {
   window = survey.sieve.window
-  var lanes = List<FollowedLog>(), rest = survey.spans[..]
+  var lanes = List<Strand>(), rest = survey.spans[..]
   for home in take homes {
     older = rest.count(span => home.entry_piece is some(piece) and span.start.piece < piece)
     own = rest.count(span => span.start.piece == home.entry_piece)
     if older > 0 {
       replay = Replay(rest[..older], window, today)
-      lanes.push(FollowedLog { name: log.name, label: log.label, dater: home.dater, replay })
+      lanes.push(Strand { name: strand.name, label: strand.label, dater: home.dater, replay })
     }
 
-    lanes.push(FollowedLog {
-      name: log.name,
-      label: log.label,
+    lanes.push(Strand {
+      name: strand.name,
+      label: strand.label,
       dater: home.dater,
       sieve: home.sieve,
       replay: Replay(rest[older..older + own], window, today),

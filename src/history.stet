@@ -3,7 +3,6 @@ import io
 import ./disk { FileId, id_of, to_path }
 import ./grep { Grep }
 import ./handover
-import ./log { FollowedLog }
 import ./names { Name }
 import ./patterns { Match }
 import ./piece { Piece }
@@ -11,6 +10,7 @@ import ./replay { Replay }
 import ./rotated { is_gzip, is_rotated }
 import ./sieve { Line }
 import ./snapshot { Snapshot }
+import ./strand { Strand }
 import ./warnings { Warnings }
 
 pub type History {
@@ -69,17 +69,17 @@ fn name_of_match(found: Match) -> Name {
 pub fn History.read(
   edit self,
   take snapshot: Snapshot,
-  edit log: FollowedLog,
+  edit strand: Strand,
   now: MonotonicTime,
   edit warnings: Warnings,
-) -> List<FollowedLog> {
-  claim log.name.path == old log.name.path
+) -> List<Strand> {
+  claim strand.name.path == old strand.name.path
 
   @seen = now
   for problem in snapshot.problems { warnings.failure(problem) }
-  log.tails.retain(tail => not snapshot.replaces(tail))
+  strand.tails.retain(tail => not snapshot.replaces(tail))
   snapshot.drop_copies(edit warnings)
-  handover.hand_over(snapshot, edit log, edit @pieces, @grep, now, edit warnings)
+  handover.hand_over(snapshot, edit strand, edit @pieces, @grep, now, edit warnings)
 }
 
 pub fn History.replay(edit self, edit replay: Replay, edit warnings: Warnings) -> List<Line> {

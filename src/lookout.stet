@@ -4,11 +4,11 @@ import io
 import ./archive { Archive, Sample, max_tries, unreadable }
 import ./disk { FileId, id_of, to_path }
 import ./head { Head }
-import ./log { FollowedLog, has_successor }
 import ./names { folder_of }
 import ./patterns { Match }
 import ./rank { Listing }
 import ./rotated { RotatedFile, is_gzip, is_kin }
+import ./strand { Strand, has_successor }
 import ./tail { Source, Tail }
 import ./warnings { Warnings }
 
@@ -56,18 +56,18 @@ pub fn Lookout.note_contents(edit self, log_path: Str, id: FileId?, head: Head) 
 // to be refreshed afterward, so that a copy is never seen to be larger than its original.
 pub fn Lookout.gather(
   edit self,
-  edit logs: [FollowedLog],
+  edit strands: [Strand],
   now: MonotonicTime,
   edit warnings: Warnings,
 ) -> Bool {
   if not @is_watching { return false }
   known = @done.size + @arrivals.size
-  for lane in 0..logs.size {
-    if has_successor(logs, lane) or is_gzip(logs[lane].name.path) { continue }
-    if not @is_due(logs[lane], now) { continue }
-    @gather_for(edit logs, lane, now, edit warnings) catch e {
+  for lane in 0..strands.size {
+    if has_successor(strands, lane) or is_gzip(strands[lane].name.path) { continue }
+    if not @is_due(strands[lane], now) { continue }
+    @gather_for(edit strands, lane, now, edit warnings) catch e {
       warnings.failure(e.unquoted())
-      @look_again(logs[lane].name.path, now)
+      @look_again(strands[lane].name.path, now)
     }
   }
 
@@ -77,33 +77,33 @@ pub fn Lookout.gather(
 // A file that's renamed between the listing and its opening would come after its successor.
 fn Lookout.gather_for(
   edit self,
-  edit logs: [FollowedLog],
+  edit strands: [Strand],
   lane: Size,
   now: MonotonicTime,
   edit warnings: Warnings,
 ) {
-  var files = rotated.list(logs[lane].name)
+  var files = rotated.list(strands[lane].name)
   for _ in 0..max_tries {
     for at, file in files {
       age = files.size - at
       if file.stat is some(stat) {
-        @note_age(id_of(stat), Listing { look: now, age }, edit logs[lane])
+        @note_age(id_of(stat), Listing { look: now, age }, edit strands[lane])
       }
 
-      if not @is_new(file, logs) { continue }
-      @open(file.path, edit logs[lane], now, age) catch e {
+      if not @is_new(file, strands) { continue }
+      @open(file.path, edit strands[lane], now, age) catch e {
         if e.trouble is not :missing | :changed { warnings.failure(e.message) }
-        if e.trouble is :passing | :changed { @look_again(logs[lane].name.path, now) }
+        if e.trouble is :passing | :changed { @look_again(strands[lane].name.path, now) }
       }
     }
 
-    before = replace(edit files, rotated.list(logs[lane].name))
+    before = replace(edit files, rotated.list(strands[lane].name))
     if before == files { return }
   }
 }
 
-fn Lookout.note_age(edit self, id: FileId, listing: Listing, edit log: FollowedLog) {
-  for edit tail in log.tails {
+fn Lookout.note_age(edit self, id: FileId, listing: Listing, edit strand: Strand) {
+  for edit tail in strand.tails {
     if tail.source?.id == id { tail.mark_rotated(listing) }
   }
 
@@ -112,11 +112,11 @@ fn Lookout.note_age(edit self, id: FileId, listing: Listing, edit log: FollowedL
   }
 }
 
-fn Lookout.is_due(edit self, log: FollowedLog, now: MonotonicTime) -> Bool {
-  folders = log.name.paths().map(path => io.stat(to_path(folder_of(path))) catch _ { none })
+fn Lookout.is_due(edit self, strand: Strand, now: MonotonicTime) -> Bool {
+  folders = strand.name.paths().map(path => io.stat(to_path(folder_of(path))) catch _ { none })
 
-  edit watch = @watches.get_or_insert(log.name.path, Watch {})
-  if watch.folders != folders or log.tails.any(tail => tail.seeks_copy) {
+  edit watch = @watches.get_or_insert(strand.name.path, Watch {})
+  if watch.folders != folders or strand.tails.any(tail => tail.seeks_copy) {
     watch = Watch { folders, look_again: now + settling_time }
     return true
   }
@@ -130,30 +130,30 @@ fn Lookout.look_again(edit self, log_path: Str, now: MonotonicTime) {
   @watches.get_or_insert(log_path, Watch {}).look_again = now + settling_time
 }
 
-fn Lookout.is_new(self, file: RotatedFile, logs: [FollowedLog]) -> Bool {
+fn Lookout.is_new(self, file: RotatedFile, strands: [Strand]) -> Bool {
   stat = file.stat else return true
   id = id_of(stat)
   not (file.is_too_old(@since) or @done.has(stat) or @reserved.has(id) or @output_file == id)
     and not @arrivals.any(arrival => arrival.archive.id() == id)
-    and not logs.any(log => log.tails.any(tail => tail.source?.id == id))
+    and not strands.any(strand => strand.tails.any(tail => tail.source?.id == id))
 }
 
 // A plain file is followed, and judged like any other that may be a copy.
-fn Lookout.open(edit self, path: Str, edit log: FollowedLog, now: MonotonicTime, age: Int) {
+fn Lookout.open(edit self, path: Str, edit strand: Strand, now: MonotonicTime, age: Int) {
   archive = Archive.open(path)
   head = archive.head()
   if archive.is_packed {
-    @arrivals.push(Arrival { log_path: log.name.path, archive, head, age })
+    @arrivals.push(Arrival { log_path: strand.name.path, archive, head, age })
     return
   }
 
-  if not @has_mark(log.name.path, archive, head) {
+  if not @has_mark(strand.name.path, archive, head) {
     source = Source.open(path) catch e { fail unreadable(e) }
     if source.id != archive.id() { fail archive.changed() }
-    log.add_rotated(Tail(source, now, age))
+    strand.add_rotated(Tail(source, now, age))
 
     // A tail forgets its file if that has only half a line, which the next one finishes.
-    @note_contents(log.name.path, archive.id(), head)
+    @note_contents(strand.name.path, archive.id(), head)
   }
 
   @done.add(archive.stat)
@@ -192,13 +192,13 @@ fn Lookout.has_mark(self, log_path: Str, archive: Archive, head: Head) -> Bool {
 // Gives whatever is new in each gzip file to its log.
 pub fn Lookout.place_arrivals(
   edit self,
-  edit logs: [FollowedLog],
+  edit strands: [Strand],
   now: MonotonicTime,
   edit warnings: Warnings,
 ) {
   for arrival in take replace(edit @arrivals, []) {
     log_path = arrival.log_path
-    @place(arrival, edit logs, now, edit warnings) catch e {
+    @place(arrival, edit strands, now, edit warnings) catch e {
       if e.trouble is not :changed { warnings.failure(e.message) }
       @look_again(log_path, now)
     }
@@ -208,22 +208,23 @@ pub fn Lookout.place_arrivals(
 fn Lookout.place(
   edit self,
   take arrival: Arrival,
-  edit logs: [FollowedLog],
+  edit strands: [Strand],
   now: MonotonicTime,
   edit warnings: Warnings,
 ) {
   Arrival { log_path, archive, head, age } = take arrival
   stat = archive.stat
-  home = logs.find_last_where(log => log.name.path == log_path) else panic("its log has a lane")
-  if find_open(logs, log_path, head) is some((lane, at)) {
-    warnings.left_out_as_copy(logs[home].label, logs[lane].label)
-    logs[lane].tails[at].mark_rotated(Listing { look: now, age })
-    logs[lane].sort_new_tails()
+  home =
+    strands.find_last_where(strand => strand.name.path == log_path) else panic("its log has a lane")
+  if find_open(strands, log_path, head) is some((lane, at)) {
+    warnings.left_out_as_copy(strands[home].label, strands[lane].label)
+    strands[lane].tails[at].mark_rotated(Listing { look: now, age })
+    strands[lane].sort_new_tails()
     @done.add(stat)
     return
   }
 
-  earlier = find_truncated(logs, log_path, archive, head)
+  earlier = find_truncated(strands, log_path, archive, head)
   if earlier is none and @has_mark(log_path, archive, head) {
     @done.add(stat)
     return
@@ -239,17 +240,17 @@ fn Lookout.place(
   @done.add(stat)
   if earlier is some((lane, at)) {
     // Only the longer of the two is read.
-    (shorter, longer) = if size > logs[lane].tails[at].bookmark.size {
+    (shorter, longer) = if size > strands[lane].tails[at].bookmark.size {
       (lane, home)
     } else {
       (home, lane)
     }
 
-    warnings.left_out_as_copy(logs[shorter].label, logs[longer].label)
-    logs[lane].carry_on_in(at, archive, size, head, now, edit warnings)
+    warnings.left_out_as_copy(strands[shorter].label, strands[longer].label)
+    strands[lane].carry_on_in(at, archive, size, head, now, edit warnings)
   } else if size > 0 {
-    logs[home].add_rotated(Tail.of_packed(archive, size, head, now, age))
-    logs[home].sort_new_tails()
+    strands[home].add_rotated(Tail.of_packed(archive, size, head, now, age))
+    strands[home].sort_new_tails()
   }
 }
 
@@ -261,11 +262,11 @@ fn Lookout.is_settled(edit self, stat: io.Stat, now: MonotonicTime) -> Bool {
 }
 
 // Returns the tail whose own file still has these contents.
-fn find_open(logs: [FollowedLog], log_path: Str, head: Head) -> (Size, Size)? {
+fn find_open(strands: [Strand], log_path: Str, head: Head) -> (Size, Size)? {
   if head.is_empty() { return none }
-  for lane, log in logs {
-    if not is_kin(log_path, log.name.path) { continue }
-    for at, tail in log.tails {
+  for lane, strand in strands {
+    if not is_kin(log_path, strand.name.path) { continue }
+    for at, tail in strand.tails {
       if tail.source is not none and tail.bookmark.head.starts_with(head) { return (lane, at) }
     }
   }
@@ -274,15 +275,10 @@ fn find_open(logs: [FollowedLog], log_path: Str, head: Head) -> (Size, Size)? {
 }
 
 // Returns the tail that had these contents until its file was truncated.
-fn find_truncated(
-  logs: [FollowedLog],
-  log_path: Str,
-  archive: Archive,
-  head: Head,
-) -> (Size, Size)? {
-  for lane, log in reverse logs {
-    if not is_kin(log_path, log.name.path) { continue }
-    for at, tail in reverse log.tails {
+fn find_truncated(strands: [Strand], log_path: Str, archive: Archive, head: Head) -> (Size, Size)? {
+  for lane, strand in reverse strands {
+    if not is_kin(log_path, strand.name.path) { continue }
+    for at, tail in reverse strand.tails {
       known = tail.bookmark
       if tail.source is not none or not known.head.agrees_with(head) { continue }
 

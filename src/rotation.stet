@@ -4,10 +4,10 @@ import io
 import ./bookmark { Bookmark, Truncated }
 import ./dating { Dater }
 import ./disk { FileId, id_of, may_pass, to_path }
-import ./log { FollowedLog, has_successor, is_dated }
 import ./lookout { Lookout }
 import ./names { Name }
 import ./rotated
+import ./strand { Strand, has_successor, is_dated }
 import ./tail { Source, Tail }
 import ./trimming
 import ./warnings { Warnings }
@@ -26,34 +26,34 @@ pub fn Rotation.new(take lookout: Lookout? = none) -> Rotation { Rotation { look
 
 pub fn Rotation.refresh(
   edit self,
-  edit logs: [FollowedLog],
+  edit strands: [Strand],
   now: MonotonicTime,
   edit warnings: Warnings,
 ) {
   // A copy is finished before its original is truncated, so after a truncation it needs another
   // look.
   var any_truncated = false
-  @open_copies(edit logs, now, edit warnings)  // This tries again where a search has failed.
+  @open_copies(edit strands, now, edit warnings)  // This tries again where a search has failed.
   loop {
-    while refresh_tails(edit logs, now, edit warnings) {
+    while refresh_tails(edit strands, now, edit warnings) {
       any_truncated = true
-      @open_copies(edit logs, now, edit warnings)
+      @open_copies(edit strands, now, edit warnings)
     }
 
     // If a log was empty at the last look, only its copy shows that it has been truncated since.
     edit lookout = @lookout else break
-    if not lookout.gather(edit logs, now, edit warnings) { break }
+    if not lookout.gather(edit strands, now, edit warnings) { break }
   }
 
-  for lane in 0..logs.size {
-    if @lookout is not none { logs[lane].sort_new_tails() }
-    for at in reverse 0..logs[lane].tails.size {
-      tail = logs[lane].tails[at]
+  for lane in 0..strands.size {
+    if @lookout is not none { strands[lane].sort_new_tails() }
+    for at in reverse 0..strands[lane].tails.size {
+      tail = strands[lane].tails[at]
       if tail.standing is :original | :output or tail.bookmark.size == 0 { continue }
       {
-        (home, home_at) = move_home(edit logs, lane, at)
-        if logs[home].tails[home_at].standing is :unjudged or any_truncated {
-          @judge(edit logs, home, home_at, edit warnings)
+        (home, home_at) = move_home(edit strands, lane, at)
+        if strands[home].tails[home_at].standing is :unjudged or any_truncated {
+          @judge(edit strands, home, home_at, edit warnings)
         }
       } catch e {
         // The next refresh deals with a truncation.
@@ -62,45 +62,45 @@ pub fn Rotation.refresh(
     }
   }
 
-  if edit @lookout is some(lookout) { lookout.place_arrivals(edit logs, now, edit warnings) }
-  for lane in 0..logs.size {
+  if edit @lookout is some(lookout) { lookout.place_arrivals(edit strands, now, edit warnings) }
+  for lane in 0..strands.size {
     // This comes after the judging, since a copy may have added to the old contents.
-    for at in 1..logs[lane].tails.size {
-      trimming.skip_what_was_kept(edit logs[lane], at, edit warnings) catch e {
+    for at in 1..strands[lane].tails.size {
+      trimming.skip_what_was_kept(edit strands[lane], at, edit warnings) catch e {
         if e is io.Error(cause) {
           warnings.failure(cause.unquoted())
-          logs[lane].tails[at].set_standing(:unjudged)
+          strands[lane].tails[at].set_standing(:unjudged)
         }
       }
     }
 
-    logs[lane].report_losses(edit warnings)
-    is_succeeded = has_successor(logs, lane)
-    closed = logs[lane].close_abandoned(now, edit warnings, is_succeeded)
-    for tail in closed { @remember(logs, lane, tail) }
+    strands[lane].report_losses(edit warnings)
+    is_succeeded = has_successor(strands, lane)
+    closed = strands[lane].close_abandoned(now, edit warnings, is_succeeded)
+    for tail in closed { @remember(strands, lane, tail) }
   }
 }
 
 // Files that may be copies go first, so that a copy is never seen to be larger than its original.
 // Newer files go before older ones, so that whatever was written to an older one earlier is seen
 // too. Returns whether an original was truncated.
-fn refresh_tails(edit logs: [FollowedLog], now: MonotonicTime, edit warnings: Warnings) -> Bool {
+fn refresh_tails(edit strands: [Strand], now: MonotonicTime, edit warnings: Warnings) -> Bool {
   var any_truncated = false
   for are_originals in [false, true] {
-    for lane in reverse 0..logs.size {
-      for at in reverse 0..logs[lane].tails.size {
-        if logs[lane].tails[at].is_original() != are_originals { continue }
-        replaced = replaced_by(logs, lane, at)
-        if logs[lane].refresh_tail(at, now, edit warnings) is :intact { continue }
+    for lane in reverse 0..strands.size {
+      for at in reverse 0..strands[lane].tails.size {
+        if strands[lane].tails[at].is_original() != are_originals { continue }
+        replaced = replaced_by(strands, lane, at)
+        if strands[lane].refresh_tail(at, now, edit warnings) is :intact { continue }
         if replaced is some((other_lane, other_at)) {
-          logs[other_lane].tails[other_at].mark_truncated()
+          strands[other_lane].tails[other_at].mark_truncated()
         }
 
         if are_originals {
           any_truncated = true
         } else {
           // A newer copy has overwritten this one, and may be needed in this very round.
-          _ = logs[lane].refresh_tail(at, now, edit warnings)
+          _ = strands[lane].refresh_tail(at, now, edit warnings)
         }
       }
     }
@@ -110,13 +110,13 @@ fn refresh_tails(edit logs: [FollowedLog], now: MonotonicTime, edit warnings: Wa
 }
 
 // The earlier file that this one has replaced, if it has just the same bytes so far.
-fn replaced_by(logs: [FollowedLog], lane: Size, at: Size) -> (Size, Size)? {
-  tail = logs[lane].tails[at]
-  if tail.standing is not :copy or tail.source?.name.path != logs[lane].name.path { return none }
+fn replaced_by(strands: [Strand], lane: Size, at: Size) -> (Size, Size)? {
+  tail = strands[lane].tails[at]
+  if tail.standing is not :copy or tail.source?.name.path != strands[lane].name.path { return none }
   for other_lane in reverse 0..lane + 1 {
-    log = logs[other_lane]
-    if log.name.path != logs[lane].name.path { break }
-    found = log.tails[..if other_lane == lane { at } else { log.tails.size }].find_last_where(
+    strand = strands[other_lane]
+    if strand.name.path != strands[lane].name.path { break }
+    found = strand.tails[..if other_lane == lane { at } else { strand.tails.size }].find_last_where(
       older => older.is_original() and older.bookmark.has_same_start_and_size(tail.bookmark)
     )
 
@@ -129,33 +129,33 @@ fn replaced_by(logs: [FollowedLog], lane: Size, at: Size) -> (Size, Size)? {
 // The lines written just before a truncation may survive only in a copy that no pattern matches.
 fn Rotation.open_copies(
   edit self,
-  edit logs: [FollowedLog],
+  edit strands: [Strand],
   now: MonotonicTime,
   edit warnings: Warnings,
 ) {
-  if edit @lookout is some(lookout) { _ = lookout.gather(edit logs, now, edit warnings) }
-  for lane in 0..logs.size {
-    for at in 0..logs[lane].tails.size {
-      if not logs[lane].tails[at].seeks_copy { continue }
-      bookmark = logs[lane].tails[at].bookmark
+  if edit @lookout is some(lookout) { _ = lookout.gather(edit strands, now, edit warnings) }
+  for lane in 0..strands.size {
+    for at in 0..strands[lane].tails.size {
+      if not strands[lane].tails[at].seeks_copy { continue }
+      bookmark = strands[lane].tails[at].bookmark
       found = rotated.find_copy(
-        logs[lane].name,
-        path => open_if_copy(path, bookmark, logs),
+        strands[lane].name,
+        path => open_if_copy(path, bookmark, strands),
       ) catch e {
         warnings.failure(e.unquoted())
         continue
       }
 
-      logs[lane].tails[at].end_search()
-      if take found is some(source) { logs[lane].tails.push(Tail(source, now)) }
+      strands[lane].tails[at].end_search()
+      if take found is some(source) { strands[lane].tails.push(Tail(source, now)) }
     }
   }
 }
 
 // Returns the file if it goes on past the bookmark, and isn't open already.
-fn open_if_copy(path: Str, bookmark: Bookmark, logs: [FollowedLog]) -> Source? {
+fn open_if_copy(path: Str, bookmark: Bookmark, strands: [Strand]) -> Source? {
   source = Source.open(path)
-  if logs.any(log => log.tails.any(tail => tail.source?.id == source.id)) { return none }
+  if strands.any(strand => strand.tails.any(tail => tail.source?.id == source.id)) { return none }
   var sample = Bookmark(bookmark.head.hole)  // This saves reading through the hole of every file.
   goes_on = {
     sample.grow_to(source.file, source.file.size())
@@ -169,20 +169,20 @@ fn open_if_copy(path: Str, bookmark: Bookmark, logs: [FollowedLog]) -> Source? {
 
 // A file that was prepared under a name such as app.log.tmp, and renamed to app.log before any of
 // it was read, belongs to that log. Returns where it is now.
-fn move_home(edit logs: [FollowedLog], lane: Size, at: Size) -> (Size, Size) {
-  source = logs[lane].tails[at].source else panic("only an original outlives its file")
-  home = renamed_to(logs, source) else return (lane, at)
-  var tail = logs[lane].tails.remove(at)
-  tail.rename(logs[home].name)
-  logs[home].tails.push(tail)
-  (home, logs[home].tails.size - 1)
+fn move_home(edit strands: [Strand], lane: Size, at: Size) -> (Size, Size) {
+  source = strands[lane].tails[at].source else panic("only an original outlives its file")
+  home = renamed_to(strands, source) else return (lane, at)
+  var tail = strands[lane].tails.remove(at)
+  tail.rename(strands[home].name)
+  strands[home].tails.push(tail)
+  (home, strands[home].tails.size - 1)
 }
 
-fn renamed_to(logs: [FollowedLog], source: Source) -> Size? {
-  for lane, log in logs {
-    if source.name.path == log.name.path or has_successor(logs, lane) { continue }
-    if not source.name.may_repeat(log.name, is_dated(logs, lane)) { continue }
-    stat = io.stat(to_path(log.name.path)) catch e {
+fn renamed_to(strands: [Strand], source: Source) -> Size? {
+  for lane, strand in strands {
+    if source.name.path == strand.name.path or has_successor(strands, lane) { continue }
+    if not source.name.may_repeat(strand.name, is_dated(strands, lane)) { continue }
+    stat = io.stat(to_path(strand.name.path)) catch e {
       if may_pass(e) { fail e } else { none }
     }
 
@@ -206,58 +206,58 @@ type Whereabouts = open(lane: Size, at: Size) | remembered(Size)
 // Decides whether a file has new contents, only repeats others, or carries on from them.
 fn Rotation.judge(
   edit self,
-  edit logs: [FollowedLog],
+  edit strands: [Strand],
   lane: Size,
   at: Size,
   edit warnings: Warnings,
 ) {
-  standing = logs[lane].tails[at].standing
-  size = logs[lane].tails[at].bookmark.size
-  relatives = @relatives(logs, lane, at)
+  standing = strands[lane].tails[at].standing
+  size = strands[lane].tails[at].bookmark.size
+  relatives = @relatives(strands, lane, at)
   if relatives.first_where(relative => relative.may_be_longer) is some(unsure) {
-    return report_copy(logs, lane, unsure.whereabouts, edit warnings)
+    return report_copy(strands, lane, unsure.whereabouts, edit warnings)
   }
 
   // Carrying on from any but the longest would repeat what that one has.
   longest = relatives.max_by(relative => relative.size)
-  has_logs_name = logs[lane].tails[at].source?.name.path == logs[lane].name.path
+  has_logs_name = strands[lane].tails[at].source?.name.path == strands[lane].name.path
   match longest?.whereabouts {
     some(:open(other_lane, other_at))
         if is_heir(
           size,
-          logs[other_lane].tails[other_at],
-          is_same_log(logs, lane, other_lane),
+          strands[other_lane].tails[other_at],
+          is_same_log(strands, lane, other_lane),
           has_logs_name,
         ) => {
       // What was written between a copy and the truncation is in neither file.
-      lost = logs[other_lane].tails[other_at].bookmark.size - size
-      logs[other_lane].report_loss(lost, edit warnings)
+      lost = strands[other_lane].tails[other_at].bookmark.size - size
+      strands[other_lane].report_loss(lost, edit warnings)
 
-      heir = logs[lane].tails.remove(at)
+      heir = strands[lane].tails.remove(at)
       moved_at = if other_lane == lane and other_at > at { other_at - 1 } else { other_at }
-      logs[other_lane].tails[moved_at].move_to(heir)
+      strands[other_lane].tails[moved_at].move_to(heir)
     }
     some(:remembered(index)) if size > @remembered[index].bookmark.position =>
-      logs[lane].tails[at].resume_from(@remembered.remove(index).bookmark)
+      strands[lane].tails[at].resume_from(@remembered.remove(index).bookmark)
     else => {
       is_copy = standing is :copy or (longest is some(relative) and size <= relative.size)
-      logs[lane].tails[at].set_standing(if is_copy { :copy } else { :original })
+      strands[lane].tails[at].set_standing(if is_copy { :copy } else { :original })
       if is_copy and longest is some(original) {
-        report_copy(logs, lane, original.whereabouts, edit warnings)
+        report_copy(strands, lane, original.whereabouts, edit warnings)
       }
     }
   }
 }
 
 // With --once, no file has been closed yet.
-fn report_copy(logs: [FollowedLog], lane: Size, original: Whereabouts, edit warnings: Warnings) {
+fn report_copy(strands: [Strand], lane: Size, original: Whereabouts, edit warnings: Warnings) {
   if original is :open(other_lane, _) {
-    warnings.left_out_as_copy(logs[lane].label, logs[other_lane].label)
+    warnings.left_out_as_copy(strands[lane].label, strands[other_lane].label)
   }
 }
 
-fn is_same_log(logs: [FollowedLog], lane: Size, other_lane: Size) -> Bool {
-  logs[lane].name.path == logs[other_lane].name.path
+fn is_same_log(strands: [Strand], lane: Size, other_lane: Size) -> Bool {
+  strands[lane].name.path == strands[other_lane].name.path
 }
 
 // Whether an agreeing file of this size takes over from `other`, which it has outlived or replaced.
@@ -268,23 +268,26 @@ fn is_heir(size: Int, other: Tail, is_in_its_log: Bool, has_logs_name: Bool) -> 
     or (is_in_its_log and has_logs_name and size == other.bookmark.size)
 }
 
-fn Rotation.relatives(self, logs: [FollowedLog], lane: Size, at: Size) -> List<Relative> {
-  sample = logs[lane].tails[at].bookmark
-  source = logs[lane].tails[at].source else panic("only an original outlives its file")
-  dater = logs[lane].dater
+fn Rotation.relatives(self, strands: [Strand], lane: Size, at: Size) -> List<Relative> {
+  sample = strands[lane].tails[at].bookmark
+  source = strands[lane].tails[at].source else panic("only an original outlives its file")
+  dater = strands[lane].dater
 
   var found = List<Relative>()
-  for other_lane, log in logs {
-    if not source.name.may_repeat(log.name, is_dated(logs, other_lane)) { continue }
-    has_logs_name = source.name.path == log.name.path
-    for other_at, other in log.tails {
+  for other_lane, strand in strands {
+    if not source.name.may_repeat(strand.name, is_dated(strands, other_lane)) { continue }
+    has_logs_name = source.name.path == strand.name.path
+    for other_at, other in strand.tails {
       if other.standing is :copy
-          or (is_same_log(logs, lane, other_lane) and not other.is_original()) {
+          or (is_same_log(strands, lane, other_lane) and not other.is_original()) {
         continue
       }
 
       // A new line may begin as an abandoned one did, and mustn't take its place among the files.
-      if has_logs_name and log.is_dead_end(other_at, has_successor(logs, other_lane)) { continue }
+      if has_logs_name and strand.is_dead_end(other_at, has_successor(strands, other_lane)) {
+        continue
+      }
+
       if other.bookmark.agrees_with(sample, source.file) {
         found.push(Relative {
           whereabouts: :open(other_lane, other_at),
@@ -316,7 +319,7 @@ fn Rotation.relatives(self, logs: [FollowedLog], lane: Size, at: Size) -> List<R
   // Only a timestamp tells a copy from a restart that writes the same lines again. Beyond their
   // samples, the earlier contents are known by this file, which agrees with them.
   if found.any(relative => relative.may_be_earlier_run) {
-    contents = logs[lane].tails[at].contents() else panic("it has a file")
+    contents = strands[lane].tails[at].contents() else panic("it has a file")
     dated_from = contents.find_line(line => dater.sees_timestamp(line))
     found.retain(relative => {
       not relative.may_be_earlier_run or (dated_from is some(start) and start < relative.size)
@@ -332,9 +335,9 @@ fn begins_undated(bookmark: Bookmark, dater: Dater) -> Bool {
     and not bookmark.head.text.split('\n').any(line => dater.sees_timestamp(line))
 }
 
-fn Rotation.remember(edit self, logs: [FollowedLog], lane: Size, closed: Tail) {
+fn Rotation.remember(edit self, strands: [Strand], lane: Size, closed: Tail) {
   if edit @lookout is some(lookout) {
-    lookout.note_contents(logs[lane].name.path, closed.source?.id, closed.bookmark.head)
+    lookout.note_contents(strands[lane].name.path, closed.source?.id, closed.bookmark.head)
   }
 
   if not closed.is_original() { return }
@@ -343,9 +346,9 @@ fn Rotation.remember(edit self, logs: [FollowedLog], lane: Size, closed: Tail) {
   // A deleted file can't come back, and a new one may get its id.
   is_gone = closed.is_gone() catch _ { false }
   @remembered.push_back(Memory {
-    name: logs[lane].name,
+    name: strands[lane].name,
     id: if is_gone { none } else { closed.source?.id },
-    is_dated: is_dated(logs, lane),
+    is_dated: is_dated(strands, lane),
     bookmark: closed.bookmark,
   })
 }

@@ -2,11 +2,11 @@
 import io
 import ./archive { Archive, Unreadable, max_tries }
 import ./disk { FileId, id_of, to_path }
-import ./log { FollowedLog, linger }
 import ./lookout { Lookout }
 import ./names { Name }
 import ./piece { Piece }
 import ./rotated { RotatedFile, is_gzip }
+import ./strand { Strand, linger }
 import ./tail { Tail }
 import ./warnings { Warnings }
 
@@ -24,15 +24,15 @@ pub data Snapshot {
 pub data Plan { since: Moment?, is_following: Bool, now: MonotonicTime }
 
 // `taken` has the files that are read as other logs, or mustn't be read.
-pub fn Snapshot.of(log: FollowedLog, plan: Plan, taken: Set<FileId>) -> Snapshot {
-  if is_gzip(log.name.path) { return Snapshot {} }  // It has no history but its tail.
+pub fn Snapshot.of(strand: Strand, plan: Plan, taken: Set<FileId>) -> Snapshot {
+  if is_gzip(strand.name.path) { return Snapshot {} }  // It has no history but its tail.
 
   var tries = 0
   loop {
     tries += 1
-    before = look_at(log.name)
-    snapshot = open_all(log, before, plan, taken)
-    after = look_at(log.name)
+    before = look_at(strand.name)
+    snapshot = open_all(strand, before, plan, taken)
+    after = look_at(strand.name)
     if before.names() != after.names() { continue }
 
     // A file that grows may be a copy in the making, but an old worker may never stop writing.
@@ -52,13 +52,13 @@ fn Look.names(self) -> (FileId?, List<(Text, FileId?)>) {
   (@current, @rotated.map(file => (file.path, file.stat.map(stat => id_of(stat)))))
 }
 
-fn open_all(log: FollowedLog, look: Look, plan: Plan, taken: Set<FileId>) -> Snapshot {
+fn open_all(strand: Strand, look: Look, plan: Plan, taken: Set<FileId>) -> Snapshot {
   var snapshot = Snapshot { listed: look.rotated.filter_map(file => file.stat) }
   if look.failure is some(message) { snapshot.note(Unreadable { message, trouble: :passing }) }
   for at, file in look.rotated {
     if file.stat is some(stat) and taken.has(id_of(stat)) { continue }
     age = look.rotated.size - at
-    var opened = snapshot.open_rotated(log.name, file, age, plan)
+    var opened = snapshot.open_rotated(strand.name, file, age, plan)
 
     // A missing log may be put back from its newest file, which is followed unless it's packed.
     if plan.is_following and look.current is none and age == 1 and is_gzip(file.path) {
@@ -70,9 +70,9 @@ fn open_all(log: FollowedLog, look: Look, plan: Plan, taken: Set<FileId>) -> Sna
 
   // A copy of another log is left as it's been judged. So is a file that fails here, since its
   // tail reports that, and tries again.
-  if log.tails is [tail] and (tail.is_original() or tail.bookmark.size == 0) {
+  if strand.tails is [tail] and (tail.is_original() or tail.bookmark.size == 0) {
     {
-      snapshot.current = open_followed(log.name, log.name.path, 0, plan.now)
+      snapshot.current = open_followed(strand.name, strand.name.path, 0, plan.now)
     } catch _ {
       snapshot.may_mend = true
     }

@@ -3,20 +3,20 @@ import io
 import ./bookmark { recent_bytes }
 import ./contents { Contents }
 import ./dating { Dater }
-import ./log { FollowedLog }
+import ./strand { Strand }
 import ./warnings { Warnings }
 
 // If a file that hasn't been read yet is what's left of the log, skips the part that it had before.
 // The old file is still followed, since a service that has it open goes on writing there.
-pub fn skip_what_was_kept(edit log: FollowedLog, at: Size, edit warnings: Warnings) {
-  tail = log.tails[at]
+pub fn skip_what_was_kept(edit strand: Strand, at: Size, edit warnings: Warnings) {
+  tail = strand.tails[at]
   source = tail.source else return
   if not tail.is_original() or tail.bookmark.position > 0 { return }
-  if source.name.path != log.name.path { return }
-  old_at = log.tails[..at].find_last_where(older => older.bookmark.position > 0) else return
-  before = log.tails[old_at]
+  if source.name.path != strand.name.path { return }
+  old_at = strand.tails[..at].find_last_where(older => older.bookmark.position > 0) else return
+  before = strand.tails[old_at]
   trimmed = tail.contents() else panic("it has a file")
-  end = end_of_kept(trimmed, before.bookmark.recent, log.dater) else return
+  end = end_of_kept(trimmed, before.bookmark.recent, strand.dater) else return
 
   // The old contents may go on past what was read. If they're gone, the rest is read from this
   // file. Otherwise it's read from the old one, so whatever this one has of it is skipped too.
@@ -32,8 +32,8 @@ pub fn skip_what_was_kept(edit log: FollowedLog, at: Size, edit warnings: Warnin
     skipped += rest_kept
   }
 
-  log.tails[at].skip_to_line_at(skipped)
-  log.tails[old_at].mark_kept(position + rest_kept)
+  strand.tails[at].skip_to_line_at(skipped)
+  strand.tails[old_at].mark_kept(position + rest_kept)
 }
 
 // Returns where the bytes that were read last end in a file, if it's a trimmed copy of their log.

@@ -1,5 +1,7 @@
-// A log is a path, and the files that have been there. A rotated file may still be written to, so
-// once its successor has an entry, the log is split in two, which stay side by side in the list.
+// A log is a path, and the files that have been there. A strand is those of its files that are read
+// one after another, into one of the merger's lanes. A log begins with one strand. A rotated file
+// may still be written to, so once its successor has an entry, that's split off into another. A
+// log's strands stay side by side in the list, oldest first.
 import io
 import tasks
 import ./archive { Archive, Unreadable }
@@ -28,13 +30,13 @@ const max_quoted_bytes = 1000
 // What a half line seemed to be, when it ended at this position in its file.
 pub data Guess { position: Int, size: Size, role: Role }
 
-// How a log's newer files came to have a lane of their own.
+// How a log's newer files came to be a strand of their own.
 pub data Split {
   seen: MonotonicTime,  // when their first entry was
   is_old: Bool,         // whether that was there when a window started
 }
 
-pub data FollowedLog {
+pub data Strand {
   name: Name,
   label: Text,
   dater: Dater,
@@ -42,7 +44,7 @@ pub data FollowedLog {
   candidate: Candidate = Candidate(),  // used only with --grep
   replay: Replay = Replay.empty(),     // of its history, which comes before its tails
   tails: List<Tail> = [],              // oldest first
-  split: Split? = none,                // unless it has always had the log's first lane
+  split: Split? = none,                // if it was split off from an older strand
   guess: Guess? = none,                // until the next read
 
   // The options for each file that the path has led to. They differ if that's a link that moves.
@@ -50,39 +52,39 @@ pub data FollowedLog {
   in_force: Choice? = none,  // in the dater, if it's known
 }
 
-pub fn has_successor(logs: [FollowedLog], lane: Size) -> Bool {
-  lane + 1 < logs.size
-    and logs[lane + 1].split is not none
-    and logs[lane + 1].name.path == logs[lane].name.path
+pub fn has_successor(strands: [Strand], lane: Size) -> Bool {
+  lane + 1 < strands.size
+    and strands[lane + 1].split is not none
+    and strands[lane + 1].name.path == strands[lane].name.path
 }
 
 // Whether the log has shown a timestamp, in these files or in later ones.
-pub fn is_dated(logs: [FollowedLog], lane: Size) -> Bool {
+pub fn is_dated(strands: [Strand], lane: Size) -> Bool {
   var latest = lane
-  while has_successor(logs, latest) { latest += 1 }
-  logs[lane..latest + 1].any(log => log.dater.is_dated())
+  while has_successor(strands, latest) { latest += 1 }
+  strands[lane..latest + 1].any(strand => strand.dater.is_dated())
 }
 
 // Adds the file that the log's path now leads to.
-pub fn FollowedLog.add_own(edit self, take source: Source, choice: Choice, now: MonotonicTime) {
+pub fn Strand.add_own(edit self, take source: Source, choice: Choice, now: MonotonicTime) {
   @choices.retain((known, _) => @tails.any(open => open.source?.id == known))
   @choices[source.id] = choice
   @tails.push(Tail(source, now))
 }
 
 // A file keeps the options for a link that has since moved on.
-pub fn FollowedLog.add_options(edit self, id: FileId, choice: Choice) {
+pub fn Strand.add_options(edit self, id: FileId, choice: Choice) {
   if @tails.any(tail => tail.source?.id == id) { @choices.get_or_insert(id, Choice {}).add(choice) }
 }
 
 // Whether this refresh found something in a file that hasn't been read at all.
-pub fn FollowedLog.has_new_contents(self, now: MonotonicTime) -> Bool {
+pub fn Strand.has_new_contents(self, now: MonotonicTime) -> Bool {
   @tails.any(tail => tail.is_original() and tail.bookmark.position == 0 and tail.last_grown == now)
 }
 
 // Gives the dater the options for the file that's read next. A copy, or a file that was rotated
 // unseen, has none of its own.
-pub fn FollowedLog.apply_options(edit self, styles: Styles) {
+pub fn Strand.apply_options(edit self, styles: Styles) {
   at = @next_to_read() else return
   choice = @choices.get(@tails[at].source?.id else return) else return
   if @in_force == choice { return }
@@ -90,25 +92,25 @@ pub fn FollowedLog.apply_options(edit self, styles: Styles) {
   @in_force = choice
 }
 
-pub fn FollowedLog.unread_bytes(self) -> Int {
+pub fn Strand.unread_bytes(self) -> Int {
   @replay.unread_bytes() + @tails.sum(tail => tail.unread_bytes())
 }
 
 // Whether it has only copies, or has become the file that this run's output goes to.
-pub fn FollowedLog.is_left_out(self) -> Bool {
+pub fn Strand.is_left_out(self) -> Bool {
   @tails.all(tail => tail.standing is :copy)
     or @tails.last_where(tail => tail.source is not none)?.standing == :output
 }
 
 // Notes the files that begin with this line already, before this run has printed it.
-pub fn FollowedLog.note_saved_streams(edit self, first_line: [u8]) {
+pub fn Strand.note_saved_streams(edit self, first_line: [u8]) {
   for edit tail in @tails {
     if tail.bookmark.starts_with(first_line) { tail.mark_saved_stream() }
   }
 }
 
 // Any other file that begins with it is being given this run's output, as by `| tee all.log`.
-pub fn FollowedLog.leave_out_output(edit self, first_line: [u8], edit warnings: Warnings) {
+pub fn Strand.leave_out_output(edit self, first_line: [u8], edit warnings: Warnings) {
   for edit tail in @tails {
     if tail.is_saved_stream or not tail.bookmark.starts_with(first_line) { continue }
     tail.mark_output()
@@ -116,7 +118,7 @@ pub fn FollowedLog.leave_out_output(edit self, first_line: [u8], edit warnings: 
   }
 }
 
-pub fn FollowedLog.is_mid_line(edit self, has_grep: Bool) -> Bool {
+pub fn Strand.is_mid_line(edit self, has_grep: Bool) -> Bool {
   latest = @tails.find_last_where(tail => tail.bookmark.position > 0) else return false
   if @tails[latest].unfinished_line().is_empty() { return false }
   if @sieve is none and not has_grep { return true }
@@ -125,7 +127,7 @@ pub fn FollowedLog.is_mid_line(edit self, has_grep: Bool) -> Bool {
 }
 
 // This is asked in every round, and a progress meter is a half line of any length.
-fn FollowedLog.role_of_half_line(edit self, at: Size) -> Role {
+fn Strand.role_of_half_line(edit self, at: Size) -> Role {
   position = @tails[at].bookmark.position
   half = @tails[at].unfinished_line()
   if @guess is some(guess) and guess.position == position and guess.size == half.size {
@@ -139,17 +141,17 @@ fn FollowedLog.role_of_half_line(edit self, at: Size) -> Role {
 }
 
 // Whether a file held only half a line, and the log has since gone on in a later one.
-pub fn FollowedLog.is_dead_end(self, at: Size, is_succeeded: Bool) -> Bool {
+pub fn Strand.is_dead_end(self, at: Size, is_succeeded: Bool) -> Bool {
   @tails[at].unfinished_line().size == @tails[at].bookmark.size
     and (is_succeeded or @tails[at + 1..].any(newer => newer.bookmark.position > 0))
 }
 
-pub fn FollowedLog.has_grown_since(self, time: MonotonicTime) -> Bool {
+pub fn Strand.has_grown_since(self, time: MonotonicTime) -> Bool {
   @tails.any(tail => tail.is_original() and tail.last_grown > time)
 }
 
 // Whether all of its entries come before those of a successor that was split off at this time.
-pub fn FollowedLog.precedes_successor(self, split_at: MonotonicTime) -> Bool {
+pub fn Strand.precedes_successor(self, split_at: MonotonicTime) -> Bool {
   if @has_grown_since(split_at) { return false }
 
   // What was written between the rotation and then can be placed only by its timestamps.
@@ -157,19 +159,19 @@ pub fn FollowedLog.precedes_successor(self, split_at: MonotonicTime) -> Bool {
     or not @tails.any(tail => tail.is_original() and tail.last_grown > tail.last_named)
 }
 
-// If the next read is from a file that an older one may be written beside, returns where the log
-// has to be split once that has an entry.
-pub fn FollowedLog.split_point(self) -> Size? { @split_point_for(try @next_to_read()) }
+// If the next read is from a file that an older one may be written beside, returns where the
+// strand has to be split once that has an entry.
+pub fn Strand.split_point(self) -> Size? { @split_point_for(try @next_to_read()) }
 
-fn FollowedLog.split_point_for(self, at: Size) -> Size? {
+fn Strand.split_point_for(self, at: Size) -> Size? {
   first = try @tails.find_where(tail => tail.opening == @tails[at].opening)
   if @tails[..first].any(older => older.source is not none) { first } else { none }
 }
 
-pub fn FollowedLog.split_off(edit self, at: Size, split: Split) -> FollowedLog {
+pub fn Strand.split_off(edit self, at: Size, split: Split) -> Strand {
   claim result.name.path == @name.path == old @name.path
 
-  FollowedLog {
+  Strand {
     name: @name,
     label: @label,
     dater: @dater,
@@ -181,7 +183,7 @@ pub fn FollowedLog.split_off(edit self, at: Size, split: Split) -> FollowedLog {
 }
 
 // The oldest file that has more, unless the next can be split off without waiting for its backlog.
-fn FollowedLog.next_to_read(self) -> Size? {
+fn Strand.next_to_read(self) -> Size? {
   oldest = try @tails.find_where(tail => tail.unread_bytes() > 0)
   for at in oldest + 1..@tails.size {
     if @stands_alone(at) { return at }
@@ -191,7 +193,7 @@ fn FollowedLog.next_to_read(self) -> Size? {
 }
 
 // Whether a new file begins with an entry, and so takes nothing from the end of the one before.
-fn FollowedLog.stands_alone(self, at: Size) -> Bool {
+fn Strand.stands_alone(self, at: Size) -> Bool {
   tail = @tails[at]
   if tail.unread_bytes() <= 0 or tail.bookmark.position > 0 { return false }
   previous = @tails[..at].last_where(older => older.bookmark.size > 0) else return false
@@ -201,7 +203,7 @@ fn FollowedLog.stands_alone(self, at: Size) -> Bool {
     and @dater.first_entry_in(tail.bookmark.head.text, Clock.now()) == 0
 }
 
-pub fn FollowedLog.read(edit self, edit warnings: Warnings) -> Batch? {
+pub fn Strand.read(edit self, edit warnings: Warnings) -> Batch? {
   claim if result is some(batch) { is_whole(batch.lines) }
 
   at = try @next_to_read()
@@ -227,7 +229,7 @@ pub fn FollowedLog.read(edit self, edit warnings: Warnings) -> Batch? {
 }
 
 // Drops the whole lines that a log has at the start. The last few still show the dater its layout.
-pub fn FollowedLog.skip_history(edit self, now: Moment, edit warnings: Warnings) {
+pub fn Strand.skip_history(edit self, now: Moment, edit warnings: Warnings) {
   for edit tail in @tails {
     // This only saves time. If it fails, the reading below meets the same trouble.
     if tail.is_original() {
@@ -241,14 +243,14 @@ pub fn FollowedLog.skip_history(edit self, now: Moment, edit warnings: Warnings)
 }
 
 // Adds a file that was rotated unseen, whose last line may go on in the next.
-pub fn FollowedLog.add_rotated(edit self, take tail: Tail) {
+pub fn Strand.add_rotated(edit self, take tail: Tail) {
   tail.mark_cut()
   @tails.push(tail)
 }
 
 // Puts the files that haven't been begun in order of age, with the log's own last unless it has
 // been rotated since it was opened.
-pub fn FollowedLog.sort_new_tails(edit self) {
+pub fn Strand.sort_new_tails(edit self) {
   first = (@tails.find_last_where(tail => tail.bookmark.position > 0) else -1) + 1
   own = @tails.last_where(
     tail => tail.source?.name.path == @name.path and not tail.rank.is_rotated()
@@ -257,7 +259,7 @@ pub fn FollowedLog.sort_new_tails(edit self) {
 }
 
 // Reads the rest of a truncated file's contents from their gzip copy, if that has any.
-pub fn FollowedLog.carry_on_in(
+pub fn Strand.carry_on_in(
   edit self,
   at: Size,
   take archive: Archive,
@@ -274,7 +276,7 @@ pub fn FollowedLog.carry_on_in(
 
 pub type Refreshed = intact | truncated
 
-pub fn FollowedLog.refresh_tail(
+pub fn Strand.refresh_tail(
   edit self,
   at: Size,
   now: MonotonicTime,
@@ -305,7 +307,7 @@ pub fn FollowedLog.refresh_tail(
 
 // Whether a file was emptied between two looks, and given the same lines again. With a timestamp
 // among them they're only a copy.
-fn FollowedLog.has_restarted(self, tail: Tail) -> Bool {
+fn Strand.has_restarted(self, tail: Tail) -> Bool {
   contents = tail.contents() else return false
   if not (tail.seems_rewritten and tail.is_original() and @dater.is_dated()) { return false }
   if not tail.bookmark.has_whole_line() { return false }
@@ -316,7 +318,7 @@ fn FollowedLog.has_restarted(self, tail: Tail) -> Bool {
 }
 
 // Removes the files that their writers seem to be done with, so that their space can be freed.
-pub fn FollowedLog.close_abandoned(
+pub fn Strand.close_abandoned(
   edit self,
   now: MonotonicTime,
   edit warnings: Warnings,
@@ -334,7 +336,7 @@ pub fn FollowedLog.close_abandoned(
 }
 
 // Until something is written to its successor, a renamed file may still be the one in use.
-fn FollowedLog.is_abandoned(self, at: Size, now: MonotonicTime, is_succeeded: Bool) -> Bool {
+fn Strand.is_abandoned(self, at: Size, now: MonotonicTime, is_succeeded: Bool) -> Bool {
   tail = @tails[at]
   if tail.unread_bytes() > 0 or now - tail.last_active < linger { return false }
 
@@ -346,7 +348,7 @@ fn FollowedLog.is_abandoned(self, at: Size, now: MonotonicTime, is_succeeded: Bo
 }
 
 // Half a line isn't an entry, but it may be a service's last words.
-pub fn FollowedLog.report_unfinished_line(self, tail: Tail, edit warnings: Warnings) {
+pub fn Strand.report_unfinished_line(self, tail: Tail, edit warnings: Warnings) {
   if tail.bookmark.position < tail.bookmark.size or tail.unfinished_line().is_empty() { return }
   if tail.kept_up_to == tail.bookmark.size { return }
   report_half_line(@label, tail.unfinished_line(), edit warnings)
@@ -361,7 +363,7 @@ fn quote(line: [u8]) -> Text {
   "{line[..max_quoted_bytes].trim_partial_char().utf8_lossy()}... ({line.size} bytes)"
 }
 
-pub fn FollowedLog.report_odd_times(self, edit warnings: Warnings) {
+pub fn Strand.report_odd_times(self, edit warnings: Warnings) {
   if @dater.has_run_ahead {
     warnings.note("{@label}: it has times in the future, so it may need --zone or --offset")
   }
@@ -371,7 +373,7 @@ pub fn FollowedLog.report_odd_times(self, edit warnings: Warnings) {
   }
 }
 
-pub fn FollowedLog.report_losses(self, edit warnings: Warnings) {
+pub fn Strand.report_losses(self, edit warnings: Warnings) {
   for tail in @tails {
     if not tail.has_contents() {
       @report_loss(tail.bookmark.size - max(tail.bookmark.position, tail.kept_up_to), edit warnings)
@@ -379,7 +381,7 @@ pub fn FollowedLog.report_losses(self, edit warnings: Warnings) {
   }
 }
 
-pub fn FollowedLog.report_loss(self, lost: Int, edit warnings: Warnings) {
+pub fn Strand.report_loss(self, lost: Int, edit warnings: Warnings) {
   if lost <= 0 { return }
   warnings.failure("{@label}: it was truncated with {lost.with_noun("byte", "bytes")} unread")
 }
