@@ -1,5 +1,4 @@
 // Moves lines from the files, through the merger, to the output.
-import io
 import printf
 import ./dating { Dater, Role }
 import ./disk { FileId, id_of }
@@ -11,6 +10,7 @@ import ./lookout { Lookout }
 import ./merge { Hold, Merger, Supply, differ_only_at }
 import ./missing { MissingLog }
 import ./names { Name }
+import ./own_output { OwnOutput }
 import ./patterns { Match, Patterns, Scan }
 import ./rotated { is_gzip }
 import ./rotation { Rotation }
@@ -41,12 +41,12 @@ pub type Follower {
   window: Window?,
   grep: Grep?,
   output_file: FileId?,
+  own_output: OwnOutput = OwnOutput(),
   strands: List<Strand> = [],
   rotation: Rotation,
   history: History,
   held_bytes: Int = 0,
-  searched_bytes: Int = 0,       // in this round
-  first_line: List<u8>? = none,  // of this run's output
+  searched_bytes: Int = 0,  // in this round
   has_scanned: Bool = false,
   has_matched: Bool = false,
   aliases: Set<Text> = Set(),  // the paths that have matched a file that's shown under another
@@ -71,7 +71,7 @@ pub fn Follower.new(
   window: Window?,
   grep: Grep?,
 ) -> Follower {
-  own = output_file()
+  own = own_output.file_id()
   rotation = Rotation(window.map(given => Lookout(given.since, own)))
   Follower {
     patterns,
@@ -84,13 +84,6 @@ pub fn Follower.new(
     rotation,
     history: History(grep),
   }
-}
-
-// Following its own output, as in `inorder '*.log' > all.log`, would fill the disk. If this can't
-// be looked up, the output isn't a file that could be followed.
-fn output_file() -> FileId? {
-  stat = io.stat("/proc/self/fd/1") catch _ { none }
-  stat.map(found => id_of(found))
 }
 
 // Opens the files that have begun to match, and returns the folders that it looked in.
@@ -257,7 +250,7 @@ pub fn Follower.refresh(edit self, now: MonotonicTime) {
 fn Follower.tidy(edit self) {
   if @strands.all(strand => strand.replay.unread_bytes() == 0) { @history.close() }
   for lane in reverse 0..@strands.size {
-    if @first_line is some(line) { @strands[lane].leave_out_output(line, edit @warnings) }
+    @own_output.leave_out(edit @strands[lane], edit @warnings)
     has_history = @strands[lane].replay.unread_bytes() > 0
     if has_history or not @strands[lane].is_left_out() {
       @display.make_room_for(@strands[lane].label)
@@ -327,12 +320,7 @@ fn Follower.insert_strand(edit self, lane: Size, take strand: Strand) {
 }
 
 // Has to be told of the output before it's written, so that it can be known if it comes back.
-pub fn Follower.note_output(edit self, output: [u8]) {
-  if @first_line is not none { return }
-  line = output[..(output.find('\n') else panic("the output is made of whole lines")) + 1]
-  for edit strand in @strands { strand.note_saved_streams(line) }
-  @first_line = line
-}
+pub fn Follower.note_output(edit self, output: [u8]) { @own_output.note(output, edit @strands) }
 
 // Passes over what the files hold at the start. Those that appear later are still read in full.
 pub fn Follower.skip_history(edit self, now: MonotonicTime) {
@@ -653,9 +641,7 @@ pub fn Follower.finish(edit self) -> Bool {
   for strand in @strands {
     for tail in strand.tails {
       strand.report_unfinished_line(tail, edit @warnings)
-      if tail.has_failed {
-        @warnings.failure("{strand.label}: it couldn't be read to its end")
-      }
+      if tail.has_failed { @warnings.not_read_to_end(strand.label) }
     }
   }
 

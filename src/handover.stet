@@ -7,7 +7,7 @@ import ./piece { Piece }
 import ./replay { Replay }
 import ./sieve { Sieve }
 import ./snapshot { Opened, Snapshot }
-import ./strand { Split, Strand, report_half_line }
+import ./strand { Split, Strand }
 import ./survey { Cut, Survey }
 import ./tail { Tail }
 import ./warnings { Warnings }
@@ -128,7 +128,7 @@ fn Homes.push(edit self, take tail: Tail) { @all[@all.size - 1].tails.push(tail)
 fn Homes.give_up_on(edit self, half: [u8], edit warnings: Warnings) {
   match take @take_owner_of(half) {
     some(tail) => @push(tail)
-    none => report_half_line(@label, half, edit warnings)
+    none => warnings.unfinished_line(@label, half)
   }
 }
 

@@ -2,6 +2,7 @@
 // rename needs no work, since the file stays open. This deals with truncation and with copies.
 import io
 import ./bookmark { Bookmark, Truncated }
+import ./closing
 import ./dating { Dater }
 import ./disk { FileId, id_of, may_pass, to_path }
 import ./lookout { Lookout }
@@ -76,7 +77,7 @@ pub fn Rotation.refresh(
 
     strands[lane].report_losses(edit warnings)
     is_succeeded = has_successor(strands, lane)
-    closed = strands[lane].close_abandoned(now, edit warnings, is_succeeded)
+    closed = closing.close_abandoned(edit strands[lane], now, edit warnings, is_succeeded)
     for tail in closed { @remember(strands, lane, tail) }
   }
 }
@@ -231,7 +232,7 @@ fn Rotation.judge(
         ) => {
       // What was written between a copy and the truncation is in neither file.
       lost = strands[other_lane].tails[other_at].bookmark.size - size
-      strands[other_lane].report_loss(lost, edit warnings)
+      warnings.lost_bytes(strands[other_lane].label, lost)
 
       heir = strands[lane].tails.remove(at)
       moved_at = if other_lane == lane and other_at > at { other_at - 1 } else { other_at }

@@ -1,12 +1,13 @@
 // Opens all of a log's files as they are at one moment, so that rotation can't move any unseen.
 import io
 import ./archive { Archive, Unreadable, max_tries }
+import ./closing { linger }
 import ./disk { FileId, id_of, to_path }
 import ./lookout { Lookout }
 import ./names { Name }
 import ./piece { Piece }
 import ./rotated { RotatedFile, is_gzip }
-import ./strand { Strand, linger }
+import ./strand { Strand }
 import ./tail { Tail }
 import ./warnings { Warnings }
 

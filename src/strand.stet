@@ -6,9 +6,10 @@ import io
 import tasks
 import ./archive { Archive, Unreadable }
 import ./bookmark { Truncated }
-import ./dating { Dater, Role }
+import ./dating { Dater }
 import ./disk { FileId }
 import ./grep { Candidate }
+import ./half_line { HalfLine }
 import ./head { Head }
 import ./lines { is_whole }
 import ./names { Name }
@@ -18,17 +19,8 @@ import ./styles { Choice, Styles }
 import ./tail { Batch, Source, Tail }
 import ./warnings { Warnings }
 
-// A service goes on writing to a rotated file until it reopens its log, and its old workers may do
-// so for longer.
-pub const linger = 5m
-
 // An append changes a file's time first, and its size within this long.
 const append_time = 5ms
-
-const max_quoted_bytes = 1000
-
-// What a half line seemed to be, when it ended at this position in its file.
-pub data Guess { position: Int, size: Size, role: Role }
 
 // How a log's newer files came to be a strand of their own.
 pub data Split {
@@ -45,7 +37,7 @@ pub data Strand {
   replay: Replay = Replay.empty(),     // of its history, which comes before its tails
   tails: List<Tail> = [],              // oldest first
   split: Split? = none,                // if it was split off from an older strand
-  guess: Guess? = none,                // until the next read
+  half_line: HalfLine = HalfLine(),
 
   // The options for each file that the path has led to. They differ if that's a link that moves.
   choices: Map<FileId, Choice> = Map(),
@@ -102,42 +94,12 @@ pub fn Strand.is_left_out(self) -> Bool {
     or @tails.last_where(tail => tail.source is not none)?.standing == :output
 }
 
-// Notes the files that begin with this line already, before this run has printed it.
-pub fn Strand.note_saved_streams(edit self, first_line: [u8]) {
-  for edit tail in @tails {
-    if tail.bookmark.starts_with(first_line) { tail.mark_saved_stream() }
-  }
-}
-
-// Any other file that begins with it is being given this run's output, as by `| tee all.log`.
-pub fn Strand.leave_out_output(edit self, first_line: [u8], edit warnings: Warnings) {
-  for edit tail in @tails {
-    if tail.is_saved_stream or not tail.bookmark.starts_with(first_line) { continue }
-    tail.mark_output()
-    warnings.note("{@label}: it's this run's own output, so it isn't followed")
-  }
-}
-
 pub fn Strand.is_mid_line(edit self, has_grep: Bool) -> Bool {
   latest = @tails.find_last_where(tail => tail.bookmark.position > 0) else return false
   if @tails[latest].unfinished_line().is_empty() { return false }
   if @sieve is none and not has_grep { return true }
-  role = @role_of_half_line(latest)
+  role = @half_line.role_in(@tails[latest], @dater)
   @sieve?.rules_out(role) != true and (not has_grep or @candidate.awaits(role))
-}
-
-// This is asked in every round, and a progress meter is a half line of any length.
-fn Strand.role_of_half_line(edit self, at: Size) -> Role {
-  position = @tails[at].bookmark.position
-  half = @tails[at].unfinished_line()
-  if @guess is some(guess) and guess.position == position and guess.size == half.size {
-    return guess.role
-  }
-
-  var trial = copy @dater
-  role = trial.role_of(half, Clock.now())
-  @guess = Guess { position, size: half.size, role }
-  role
 }
 
 // Whether a file held only half a line, and the log has since gone on in a later one.
@@ -207,7 +169,7 @@ pub fn Strand.read(edit self, edit warnings: Warnings) -> Batch? {
   claim if result is some(batch) { is_whole(batch.lines) }
 
   at = try @next_to_read()
-  @guess = none
+  @half_line.forget()
   is_first_line = @tails[at].is_on_first_line
   var batch = @tails[at].read() catch e {
     // The next refresh deals with a truncation.
@@ -270,7 +232,7 @@ pub fn Strand.carry_on_in(
 ) {
   known = @tails[at].bookmark
   if size <= if @tails[at].has_contents() { known.size } else { known.position } { return }
-  @report_loss(known.size - size, edit warnings)
+  warnings.lost_bytes(@label, known.size - size)
   @tails[at].carry_on_in(archive, size, head, now)
 }
 
@@ -317,71 +279,22 @@ fn Strand.has_restarted(self, tail: Tail) -> Bool {
   contents.file.size() == tail.bookmark.file_size()
 }
 
-// Removes the files that their writers seem to be done with, so that their space can be freed.
-pub fn Strand.close_abandoned(
-  edit self,
-  now: MonotonicTime,
-  edit warnings: Warnings,
-  is_succeeded: Bool = false,
-) -> List<Tail> {
-  var closed = List<Tail>()
-  for at in reverse 0..@tails.size {
-    if @is_abandoned(at, now, is_succeeded) {
-      @report_unfinished_line(@tails[at], edit warnings)
-      closed.push(@tails.remove(at))
-    }
-  }
-
-  closed
-}
-
-// Until something is written to its successor, a renamed file may still be the one in use.
-fn Strand.is_abandoned(self, at: Size, now: MonotonicTime, is_succeeded: Bool) -> Bool {
-  tail = @tails[at]
-  if tail.unread_bytes() > 0 or now - tail.last_active < linger { return false }
-
-  // On a network disk, a file that has been deleted gives only errors, which `refresh` has
-  // reported.
-  is_succeeded
-    or @tails[at + 1..].any(newer => newer.bookmark.size > 0)
-    or (tail.is_gone() catch _ { tail.is_stale })
-}
-
 // Half a line isn't an entry, but it may be a service's last words.
 pub fn Strand.report_unfinished_line(self, tail: Tail, edit warnings: Warnings) {
   if tail.bookmark.position < tail.bookmark.size or tail.unfinished_line().is_empty() { return }
   if tail.kept_up_to == tail.bookmark.size { return }
-  report_half_line(@label, tail.unfinished_line(), edit warnings)
-}
-
-pub fn report_half_line(label: Str, half: [u8], edit warnings: Warnings) {
-  warnings.note("{label}: a line was left unfinished: {quote(half)}")
-}
-
-fn quote(line: [u8]) -> Text {
-  if line.size <= max_quoted_bytes { return line.utf8_lossy() }
-  "{line[..max_quoted_bytes].trim_partial_char().utf8_lossy()}... ({line.size} bytes)"
+  warnings.unfinished_line(@label, tail.unfinished_line())
 }
 
 pub fn Strand.report_odd_times(self, edit warnings: Warnings) {
-  if @dater.has_run_ahead {
-    warnings.note("{@label}: it has times in the future, so it may need --zone or --offset")
-  }
-
-  if @sieve?.has_left_out_undated == true {
-    warnings.note("{@label}: its entries with no time were left out")
-  }
+  if @dater.has_run_ahead { warnings.times_in_future(@label) }
+  if @sieve?.has_left_out_undated == true { warnings.left_out_as_undated(@label) }
 }
 
 pub fn Strand.report_losses(self, edit warnings: Warnings) {
   for tail in @tails {
     if not tail.has_contents() {
-      @report_loss(tail.bookmark.size - max(tail.bookmark.position, tail.kept_up_to), edit warnings)
+      warnings.lost_bytes(@label, tail.bookmark.size - max(tail.bookmark.position, tail.kept_up_to))
     }
   }
-}
-
-pub fn Strand.report_loss(self, lost: Int, edit warnings: Warnings) {
-  if lost <= 0 { return }
-  warnings.failure("{@label}: it was truncated with {lost.with_noun("byte", "bytes")} unread")
 }
