@@ -5,6 +5,7 @@ import ./display
 import ./lines
 import ./locating { Found }
 import ./stamps { Format, Stamp, Written }
+import ./styles { Choice }
 
 // No mistake about a zone explains a time that's further ahead than this. Believing one would make
 // every entry after it late.
@@ -17,15 +18,16 @@ const byte_order_mark = "\u{feff}"
 
 // What the operator knows about a log's timestamps.
 pub data Style {
-  zone: zone.Zone,         // for those that name none
-  offset: Duration = 0s,   // added to each
-  format: Format? = none,  // in place of the styles that are built in
+  zone: zone.Zone,             // for those that name none
+  offset: Duration = 0s,       // added to each
+  format: Format? = none,      // in place of the styles that are built in
+  choice: Choice = Choice {},  // the options that all this came from
 }
 
 pub type Role = begins(Moment?) | continues
 
 pub type Dater {
-  style: Style,
+  pub readonly style: Style,
   pub readonly previous: Moment? = none,  // the latest entry's time, if it was believed
   usual_doubt: Int? = none,  // the doubt about the latest timestamp that began an entry
   rejected_doubt: Int? = none,  // the same, for one on the latest line that didn't

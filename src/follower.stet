@@ -297,12 +297,12 @@ fn Follower.read_history(edit self, plan: Plan) {
   if edit @rotation.lookout is some(lookout) { lookout.begin() }
   var lane = 0
   for snapshot in take snapshots {
-    for older in take @history.read(snapshot, edit @strands[lane], plan.now, edit @warnings) {
-      @insert_strand(lane, older)
+    original = @strands.remove(lane)
+    @merger.remove_lane(lane)
+    for strand in take @history.read(snapshot, original, plan.now, edit @warnings) {
+      @insert_strand(lane, strand)
       lane += 1
     }
-
-    lane += 1
   }
 
   // What the history has left to a tail, such as a gzip log, was there at the start too.

@@ -1,6 +1,6 @@
-// Surveys one log's history, and divides it into lanes. A file that's followed may get more lines
-// for its last entry, so that entry's span has a lane to itself, and the file's tail comes next in
-// it. The spans in between share a lane.
+// Surveys one log's history, and divides it into strands. A file that's followed may get more lines
+// for its last entry, so that entry's span has a strand to itself, and the file's tail comes next
+// in it. The spans in between share a strand.
 import ./dating { Dater }
 import ./grep { Grep }
 import ./piece { Piece }
@@ -23,17 +23,17 @@ type Homes {
   undecided: Tail? = none,
 }
 
-// Gives the log the newest lane, and returns those that go before it. The files that any of them
+// Returns the strands that take the place of a log's first one, oldest first. The files that they
 // need are added to `pieces`.
 pub fn hand_over(
   take snapshot: Snapshot,
-  edit strand: Strand,
+  take strand: Strand,
   edit pieces: List<Piece>,
   grep: Grep?,
   now: MonotonicTime,
   edit warnings: Warnings,
 ) -> List<Strand> {
-  claim strand.name.path == old strand.name.path
+  claim every part in result { part.name.path == (old strand).name.path }
 
   today = Clock.now()
   first = pieces.size
@@ -64,12 +64,10 @@ pub fn hand_over(
     if not survey.spans.any(span => span.start.piece <= at <= span.end.piece) { pieces[at].close() }
   }
 
-  var lanes = into_lanes(homes.all, survey, strand, today, now)
-  newest = lanes.pop() else panic("the newest entry has a home")
-  choices = replace(edit strand.choices, Map())
-  strand = Strand { ..newest, name: strand.name, choices }
-  strand.report_odd_times(edit warnings)
-  lanes
+  strands = into_strands(homes.all, survey, strand, today, now)
+  newest = strands.last() else panic("the newest entry has a home")
+  newest.report_odd_times(edit warnings)
+  strands
 }
 
 fn Homes.add_rotated(
@@ -137,35 +135,31 @@ fn Homes.take_owner_of(edit self, half: [u8]) -> Tail? {
   if tail.unfinished_line() == half { tail } else { none }
 }
 
-fn into_lanes(
+fn into_strands(
   take homes: List<Home>,
   survey: Survey,
-  strand: Strand,
+  original: Strand,
   today: Moment,
   now: MonotonicTime,
 ) -> List<Strand> {
   window = survey.sieve.window
-  var lanes = List<Strand>(), rest = survey.spans[..]
+  var strands = List<Strand>(), rest = survey.spans[..]
   for home in take homes {
     older = rest.count(span => home.entry_piece is some(piece) and span.start.piece < piece)
     own = rest.count(span => span.start.piece == home.entry_piece)
     if older > 0 {
-      replay = Replay(rest[..older], window, today)
-      lanes.push(Strand { name: strand.name, label: strand.label, dater: home.dater, replay })
+      var between = original.sibling(home.dater, none)
+      between.replay = Replay(rest[..older], window, today)
+      strands.push(between)
     }
 
-    lanes.push(Strand {
-      name: strand.name,
-      label: strand.label,
-      dater: home.dater,
-      sieve: home.sieve,
-      replay: Replay(rest[older..older + own], window, today),
-      tails: take home.tails,
-    })
-
+    var followed = original.sibling(home.dater, home.sieve)
+    followed.replay = Replay(rest[older..older + own], window, today)
+    followed.tails = take home.tails
+    strands.push(followed)
     rest = rest[older + own..]
   }
 
-  for edit lane in lanes[1..] { lane.split = Split { seen: now, is_old: true } }
-  lanes
+  for edit newer in strands[1..] { newer.split = Split { seen: now, is_old: true } }
+  strands
 }

@@ -65,21 +65,21 @@ fn name_of_match(found: Match) -> Name {
   Name.of(found.path) catch _ { Name.unresolved(found.path) }
 }
 
-// Gives the log its history to replay, and returns the lanes that have to go before its own.
+// Returns the strands that replay a log's history, and then follow it.
 pub fn History.read(
   edit self,
   take snapshot: Snapshot,
-  edit strand: Strand,
+  take strand: Strand,
   now: MonotonicTime,
   edit warnings: Warnings,
 ) -> List<Strand> {
-  claim strand.name.path == old strand.name.path
+  claim every part in result { part.name.path == (old strand).name.path }
 
   @seen = now
   for problem in snapshot.problems { warnings.failure(problem) }
   strand.tails.retain(tail => not snapshot.replaces(tail))
   snapshot.drop_copies(edit warnings)
-  handover.hand_over(snapshot, edit strand, edit @pieces, @grep, now, edit warnings)
+  handover.hand_over(snapshot, strand, edit @pieces, @grep, now, edit warnings)
 }
 
 pub fn History.replay(edit self, edit replay: Replay, edit warnings: Warnings) -> List<Line> {

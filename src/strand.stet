@@ -29,19 +29,28 @@ pub data Split {
 }
 
 pub data Strand {
+  // These are its log's, so each sibling starts with a copy.
   name: Name,
   label: Text,
-  dater: Dater,
-  sieve: Sieve? = none,                // if there's a window
-  candidate: Candidate = Candidate(),  // used only with --grep
-  replay: Replay = Replay.empty(),     // of its history, which comes before its tails
-  tails: List<Tail> = [],              // oldest first
-  split: Split? = none,                // if it was split off from an older strand
-  half_line: HalfLine = HalfLine(),
 
   // The options for each file that the path has led to. They differ if that's a link that moves.
   choices: Map<FileId, Choice> = Map(),
-  in_force: Choice? = none,  // in the dater, if it's known
+
+  // What the lines so far have shown, which a sibling takes up from some point in the log.
+  dater: Dater,
+  sieve: Sieve? = none,  // if there's a window
+
+  // The rest is its own. A sibling begins at an entry, so it has no part in the latest one here.
+  replay: Replay = Replay.empty(),     // of its history, which comes before its tails
+  tails: List<Tail> = [],              // oldest first
+  split: Split? = none,                // if it was split off from an older strand
+  candidate: Candidate = Candidate(),  // used only with --grep
+  half_line: HalfLine = HalfLine(),
+}
+
+// Returns another strand of the same log, with nothing to read yet.
+pub fn Strand.sibling(self, take dater: Dater, sieve: Sieve?) -> Strand {
+  Strand { name: @name, label: @label, choices: @choices, dater, sieve }
 }
 
 pub fn has_successor(strands: [Strand], lane: Size) -> Bool {
@@ -79,9 +88,7 @@ pub fn Strand.has_new_contents(self, now: MonotonicTime) -> Bool {
 pub fn Strand.apply_options(edit self, styles: Styles) {
   at = @next_to_read() else return
   choice = @choices.get(@tails[at].source?.id else return) else return
-  if @in_force == choice { return }
-  @dater.set_style(styles.style_for(choice))
-  @in_force = choice
+  if @dater.style.choice != choice { @dater.set_style(styles.style_for(choice)) }
 }
 
 pub fn Strand.unread_bytes(self) -> Int {
@@ -133,15 +140,10 @@ fn Strand.split_point_for(self, at: Size) -> Size? {
 pub fn Strand.split_off(edit self, at: Size, split: Split) -> Strand {
   claim result.name.path == @name.path == old @name.path
 
-  Strand {
-    name: @name,
-    label: @label,
-    dater: @dater,
-    sieve: @sieve,
-    tails: @tails.split_off(at),
-    split,
-    choices: @choices,
-  }
+  var newer = @sibling(@dater, @sieve)
+  newer.tails = @tails.split_off(at)
+  newer.split = split
+  newer
 }
 
 // The oldest file that has more, unless the next can be split off without waiting for its backlog.

@@ -90,7 +90,7 @@ pub fn Styles.for_missing(self, log: MissingLog) -> Choice {
 
 // Where rules disagree, the last one wins.
 pub fn Styles.style_for(self, choice: Choice) -> Style {
-  var style = Style { zone: @local }
+  var style = Style { zone: @local, choice }
   for at, rule in @rules {
     if not choice.rules.has(at) { continue }
     match rule.change {
