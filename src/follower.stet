@@ -14,7 +14,7 @@ import ./own_output { OwnOutput }
 import ./patterns { Match, Patterns, Scan }
 import ./rotated { is_gzip }
 import ./rotation { Rotation }
-import ./sieve { Line, Sieve }
+import ./sieve { Line }
 import ./snapshot { Plan, Snapshot }
 import ./strand { Split, Strand, has_successor }
 import ./styles { Choice, Styles }
@@ -229,7 +229,7 @@ fn Follower.lane_for(edit self, name: Name, raw_label: Str, choice: Choice) -> S
   if @strands.find_last_where(strand => strand.name.path == name.path) is some(lane) { return lane }
   label = printf.replace_control_chars(raw_label)
   dater = Dater(@styles.style_for(choice))
-  @strands.push(Strand { name, label, dater, sieve: @window.map(window => Sieve(window)) })
+  @strands.push(Strand { name, label, dater })
   @merger.insert_lane(@strands.size - 1, proof_only(name.path))
   @has_matched = true
   @strands.size - 1
@@ -269,7 +269,7 @@ pub fn Follower.start(edit self, now: MonotonicTime, goal: Goal) {
   _ = @discover(now)
   @rotation.refresh(edit @strands, now, edit @warnings)
   if @window is some(window) {
-    @read_history(Plan { since: window.since, is_following: goal is :follow, now })
+    @read_history(Plan { window, is_following: goal is :follow, now })
   }
 
   @tidy()
@@ -299,7 +299,7 @@ fn Follower.read_history(edit self, plan: Plan) {
   for snapshot in take snapshots {
     original = @strands.remove(lane)
     @merger.remove_lane(lane)
-    for strand in take @history.read(snapshot, original, plan.now, edit @warnings) {
+    for strand in take @history.read(snapshot, original, plan, edit @warnings) {
       @insert_strand(lane, strand)
       lane += 1
     }
@@ -478,7 +478,7 @@ fn Follower.supply(edit self, lane: Size, now: MonotonicTime, goal: Goal) -> Sup
   if goal is not :follow or strand.is_left_out() or @is_retired(lane, now) { return :ended }
   if is_gzip(strand.name.path) { return :ended }  // It's read only once.
   if not @merger.lanes[lane].has_one_entry() { return :quiet }
-  if @strands[lane].is_mid_line(has_grep: @grep is not none) { :mid_line } else { :quiet }
+  if @strands[lane].is_mid_line(@window, has_grep: @grep is not none) { :mid_line } else { :quiet }
 }
 
 // An ordinary rotation keeps the order in which the log was written.
@@ -535,7 +535,7 @@ fn Follower.is_retired(self, lane: Size, now: MonotonicTime) -> Bool {
 fn Follower.add(edit self, lane: Size, batch: Batch) {
   require lane < @strands.size
   proved require is_whole(batch.lines)
-  claim if (old @strands)[lane].sieve is none and @grep is none {
+  claim if @window is none and @grep is none {
     @merger.lanes[lane].pending() == (old @merger).lanes[lane].pending() + batch.lines
   }
 
@@ -547,8 +547,9 @@ fn Follower.add(edit self, lane: Size, batch: Batch) {
 
   edit strand = @strands[lane]
   today = Clock.now()
-  if edit strand.sieve is some(sieve) {
-    kept = sieve.sift(edit strand.dater, batch.lines, is_old: batch.is_old, now: today)
+  if @window is some(window) {
+    kept =
+      strand.sieve.sift(window, edit strand.dater, batch.lines, is_old: batch.is_old, now: today)
     @add_kept(lane, kept, batch.seen)
   } else {
     lines.each_line(batch.lines, line => {

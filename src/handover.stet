@@ -11,6 +11,7 @@ import ./strand { Split, Strand }
 import ./survey { Cut, Survey }
 import ./tail { Tail }
 import ./warnings { Warnings }
+import ./window { Window }
 
 // The followed files whose latest entry began in one piece, and what their next lines follow.
 data Home { entry_piece: Size?, dater: Dater, sieve: Sieve, tails: List<Tail> = [] }
@@ -29,6 +30,7 @@ pub fn hand_over(
   take snapshot: Snapshot,
   take strand: Strand,
   edit pieces: List<Piece>,
+  window: Window,
   grep: Grep?,
   now: MonotonicTime,
   edit warnings: Warnings,
@@ -37,7 +39,7 @@ pub fn hand_over(
 
   today = Clock.now()
   first = pieces.size
-  var survey = Survey(strand.dater, strand.sieve else panic("there's a window"), today, grep)
+  var survey = Survey(window, strand.dater, today, grep)
   var homes = Homes { label: strand.label }
   for file in take snapshot.rotated {
     homes.add_rotated(file, edit survey, edit pieces, edit warnings)
@@ -142,13 +144,13 @@ fn into_strands(
   today: Moment,
   now: MonotonicTime,
 ) -> List<Strand> {
-  window = survey.sieve.window
+  window = survey.window
   var strands = List<Strand>(), rest = survey.spans[..]
   for home in take homes {
     older = rest.count(span => home.entry_piece is some(piece) and span.start.piece < piece)
     own = rest.count(span => span.start.piece == home.entry_piece)
     if older > 0 {
-      var between = original.sibling(home.dater, none)
+      var between = original.sibling(home.dater, home.sieve)
       between.replay = Replay(rest[..older], window, today)
       strands.push(between)
     }

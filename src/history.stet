@@ -9,7 +9,7 @@ import ./piece { Piece }
 import ./replay { Replay }
 import ./rotated { is_gzip, is_rotated }
 import ./sieve { Line }
-import ./snapshot { Snapshot }
+import ./snapshot { Plan, Snapshot }
 import ./strand { Strand }
 import ./warnings { Warnings }
 
@@ -70,16 +70,16 @@ pub fn History.read(
   edit self,
   take snapshot: Snapshot,
   take strand: Strand,
-  now: MonotonicTime,
+  plan: Plan,
   edit warnings: Warnings,
 ) -> List<Strand> {
   claim every part in result { part.name.path == (old strand).name.path }
 
-  @seen = now
+  @seen = plan.now
   for problem in snapshot.problems { warnings.failure(problem) }
   strand.tails.retain(tail => not snapshot.replaces(tail))
   snapshot.drop_copies(edit warnings)
-  handover.hand_over(snapshot, strand, edit @pieces, @grep, now, edit warnings)
+  handover.hand_over(snapshot, strand, edit @pieces, plan.window, @grep, plan.now, edit warnings)
 }
 
 pub fn History.replay(edit self, edit replay: Replay, edit warnings: Warnings) -> List<Line> {

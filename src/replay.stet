@@ -16,7 +16,7 @@ type Run {
   reader: LineReader,
   end: Place,
   dater: Dater,
-  sieve: Sieve,
+  sieve: Sieve = Sieve(),
   candidate: Candidate = Candidate(),
   due: Moment?,            // its span's
   first_time: Moment?,     // until its first line has been read
@@ -24,7 +24,12 @@ type Run {
   ready: Deque<Line> = Deque(),
 }
 
-pub type Replay { runs: List<Run> = [], unread: Int = 0, now: Moment = Moment.epoch() }
+pub type Replay {
+  runs: List<Run> = [],
+  unread: Int = 0,
+  window: Window = Window {},
+  now: Moment = Moment.epoch(),
+}
 
 pub fn Replay.empty() -> Replay { Replay {} }
 
@@ -35,12 +40,11 @@ pub fn Replay.new(spans: [Span], window: Window, now: Moment) -> Replay {
     reader: LineReader(span.start.offset),
     end: span.end,
     dater: span.dater,
-    sieve: Sieve(window),
     due: span.due,
     first_time: span.time,
   })
 
-  Replay { runs, unread: spans.sum(span => span.kept_bytes), now }
+  Replay { runs, unread: spans.sum(span => span.kept_bytes), window, now }
 }
 
 // A run has to be read once more to find that it has ended.
@@ -61,7 +65,7 @@ pub fn Replay.read(
   rival = @earliest(except: at).map(other => @rank(other))
   edit run = @runs[at]
   if run.ready.is_empty() {
-    has_more = run.read_on(edit pieces, grep, @now, edit @unread) catch e {
+    has_more = run.read_on(edit pieces, @window, grep, @now, edit @unread) catch e {
       warnings.failure(e.message)
       false
     }
@@ -102,6 +106,7 @@ fn Run.next_time(self) -> Int {
 fn Run.read_on(
   edit self,
   edit pieces: [Piece],
+  window: Window,
   grep: Grep?,
   now: Moment,
   edit unread: Int,
@@ -123,7 +128,7 @@ fn Run.read_on(
   lines.each_line(whole, raw => {
     text = replace(edit @carried, []) + without_hole(raw)
     role = if @first_time.take() is some(time) { :begins(time) } else { @dater.role_of(text, now) }
-    if not @sieve.keeps(role, is_old: true) { return }
+    if not @sieve.keeps(window, role, is_old: true) { return }
     unread -= text.size
     wanted = grep else return @ready.push_back(Line { role, text })
     if @candidate.feed(wanted, role, text) is some(passage) { @push(passage) }

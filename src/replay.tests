@@ -19,7 +19,7 @@ fn replayed(files: [Text], is_packed: Bool = false) -> Text {
 
   ten = Moment.from_seconds(1_578_304_800)
   window = Window { since: ten + 2s, until: ten + 7s }
-  var survey = Survey(Dater(Style { zone: zone.Zone.new_utc() }), Sieve(window), Clock.now())
+  var survey = Survey(window, Dater(Style { zone: zone.Zone.new_utc() }), Clock.now())
   for at in 0..pieces.size {
     half = survey.read(edit pieces, at, _ => {})
     survey.carry(half, edit pieces, _ => {})

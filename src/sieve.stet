@@ -9,22 +9,21 @@ pub data Line { role: Role, text: List<u8> }
 pub type Latest = no_entry | kept | left_out
 
 pub type Sieve {
-  pub readonly window: Window,
   pub readonly latest: Latest = :no_entry,
   pub readonly has_left_out_undated: Bool = false,
 }
 
-pub fn Sieve.new(window: Window) -> Sieve { Sieve { window } }
+pub fn Sieve.new() -> Sieve { Sieve {} }
 
 // Judges the log's next line. `is_old` says that it was there at the start.
-pub fn Sieve.keeps(edit self, role: Role, is_old: Bool) -> Bool {
-  claim @window == old @window and @latest == if result { Latest.kept } else { :left_out }
+pub fn Sieve.keeps(edit self, window: Window, role: Role, is_old: Bool) -> Bool {
+  claim @latest == if result { Latest.kept } else { :left_out }
 
   // An entry goes by its own time, whatever came before it.
   claim if role is :begins(some(time)) {
     result
-      == ((@window.since is none or (@window.since is some(since) and since <= time))
-        and (@window.until is none or (@window.until is some(until) and time < until)))
+      == ((window.since is none or (window.since is some(since) and since <= time))
+        and (window.until is none or (window.until is some(until) and time < until)))
   }
 
   // An entry is never torn.
@@ -36,7 +35,7 @@ pub fn Sieve.keeps(edit self, role: Role, is_old: Bool) -> Bool {
   claim @has_left_out_undated == (old @has_left_out_undated or (is_undated and is_old))
 
   is_kept = match role {
-    :begins(some(time)) => @window.has(time)
+    :begins(some(time)) => window.has(time)
     :continues if @latest is not :no_entry => @latest is :kept
     :begins(none) | :continues => {
       if is_old { @has_left_out_undated = true }
@@ -54,20 +53,20 @@ pub fn Sieve.lose_track(edit self) { @latest = :left_out }
 // Returns those of the log's next lines that are kept.
 pub fn Sieve.sift(
   edit self,
+  window: Window,
   edit dater: Dater,
   text: [u8],
   is_old: Bool,
   now: Moment,
 ) -> List<Line> {
-  claim @window == old @window
   claim every line in result {
-    if line.role is :begins(some(time)) { @window.has(time) }
+    if line.role is :begins(some(time)) { window.has(time) }
   }
 
   var kept = List<Line>()
   lines.each_line(text, line => {
     role = dater.role_of(line, now)
-    if @keeps(role, is_old) { kept.push(Line { role, text: line }) }
+    if @keeps(window, role, is_old) { kept.push(Line { role, text: line }) }
   })
 
   kept
@@ -75,6 +74,6 @@ pub fn Sieve.sift(
 
 // Whether an entry that's left out stands between the last that was kept and the end of a half
 // line with this role.
-pub fn Sieve.rules_out(self, role: Role) -> Bool {
-  @latest is :left_out or (role is :begins(some(time)) and not @window.has(time))
+pub fn Sieve.rules_out(self, window: Window, role: Role) -> Bool {
+  @latest is :left_out or (role is :begins(some(time)) and not window.has(time))
 }

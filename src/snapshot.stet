@@ -10,6 +10,7 @@ import ./rotated { RotatedFile, is_gzip }
 import ./strand { Strand }
 import ./tail { Tail }
 import ./warnings { Warnings }
+import ./window { Window }
 
 // With a tail, it's followed from where the archive ends.
 pub data Opened { piece: Piece, tail: Tail? = none }
@@ -22,7 +23,7 @@ pub data Snapshot {
   may_mend: Bool = false,  // whether another try may do better
 }
 
-pub data Plan { since: Moment?, is_following: Bool, now: MonotonicTime }
+pub data Plan { window: Window, is_following: Bool, now: MonotonicTime }
 
 // `taken` has the files that are read as other logs, or mustn't be read.
 pub fn Snapshot.of(strand: Strand, plan: Plan, taken: Set<FileId>) -> Snapshot {
@@ -89,7 +90,7 @@ fn open_all(strand: Strand, look: Look, plan: Plan, taken: Set<FileId>) -> Snaps
 
 // The log's newest rotated file has an age of 1.
 fn Snapshot.open_rotated(edit self, log: Name, file: RotatedFile, age: Int, plan: Plan) -> Opened {
-  if file.is_too_old(plan.since) { return Opened { piece: Piece(log, none) } }
+  if file.is_too_old(plan.window.since) { return Opened { piece: Piece(log, none) } }
   if plan.is_following and may_be_in_use(file, age) {
     { return open_followed(log, file.path, age, plan.now) } catch _ { @may_mend = true }
   }

@@ -18,6 +18,7 @@ import ./sieve { Sieve }
 import ./styles { Choice, Styles }
 import ./tail { Batch, Source, Tail }
 import ./warnings { Warnings }
+import ./window { Window }
 
 // An append changes a file's time first, and its size within this long.
 const append_time = 5ms
@@ -38,7 +39,7 @@ pub data Strand {
 
   // What the lines so far have shown, which a sibling takes up from some point in the log.
   dater: Dater,
-  sieve: Sieve? = none,  // if there's a window
+  sieve: Sieve = Sieve(),  // used only with a window
 
   // The rest is its own. A sibling begins at an entry, so it has no part in the latest one here.
   replay: Replay = Replay.empty(),     // of its history, which comes before its tails
@@ -49,7 +50,7 @@ pub data Strand {
 }
 
 // Returns another strand of the same log, with nothing to read yet.
-pub fn Strand.sibling(self, take dater: Dater, sieve: Sieve?) -> Strand {
+pub fn Strand.sibling(self, take dater: Dater, sieve: Sieve) -> Strand {
   Strand { name: @name, label: @label, choices: @choices, dater, sieve }
 }
 
@@ -101,12 +102,13 @@ pub fn Strand.is_left_out(self) -> Bool {
     or @tails.last_where(tail => tail.source is not none)?.standing == :output
 }
 
-pub fn Strand.is_mid_line(edit self, has_grep: Bool) -> Bool {
+pub fn Strand.is_mid_line(edit self, window: Window?, has_grep: Bool) -> Bool {
   latest = @tails.find_last_where(tail => tail.bookmark.position > 0) else return false
   if @tails[latest].unfinished_line().is_empty() { return false }
-  if @sieve is none and not has_grep { return true }
+  if window is none and not has_grep { return true }
   role = @half_line.role_in(@tails[latest], @dater)
-  @sieve?.rules_out(role) != true and (not has_grep or @candidate.awaits(role))
+  if window is some(given) and @sieve.rules_out(given, role) { return false }
+  not has_grep or @candidate.awaits(role)
 }
 
 // Whether a file held only half a line, and the log has since gone on in a later one.
@@ -290,7 +292,7 @@ pub fn Strand.report_unfinished_line(self, tail: Tail, edit warnings: Warnings) 
 
 pub fn Strand.report_odd_times(self, edit warnings: Warnings) {
   if @dater.has_run_ahead { warnings.times_in_future(@label) }
-  if @sieve?.has_left_out_undated == true { warnings.left_out_as_undated(@label) }
+  if @sieve.has_left_out_undated { warnings.left_out_as_undated(@label) }
 }
 
 pub fn Strand.report_losses(self, edit warnings: Warnings) {

@@ -6,6 +6,7 @@ import ./head { without_hole }
 import ./lines
 import ./piece { LineReader, Piece, Place }
 import ./sieve { Sieve }
+import ./window { Window }
 
 // From a file's first entry in the window to the end of its last, which may be in a later file.
 pub data Span {
@@ -21,8 +22,9 @@ pub data Span {
 pub data Cut { start: Place, text: List<u8> }
 
 pub type Survey {
+  pub readonly window: Window,
   pub readonly dater: Dater,
-  pub readonly sieve: Sieve,
+  pub readonly sieve: Sieve = Sieve(),
   grep: Grep?,
   now: Moment,
   pub readonly spans: List<Span> = [],
@@ -30,8 +32,8 @@ pub type Survey {
   pub readonly entry_piece: Size? = none,  // where the latest entry began
 }
 
-pub fn Survey.new(take dater: Dater, sieve: Sieve, now: Moment, grep: Grep? = none) -> Survey {
-  Survey { dater, sieve, grep, now }
+pub fn Survey.new(window: Window, take dater: Dater, now: Moment, grep: Grep? = none) -> Survey {
+  Survey { window, dater, grep, now }
 }
 
 // Reads the next piece's whole lines, and returns the half line that's left. If the last cut turns
@@ -87,7 +89,7 @@ fn Survey.join(edit self, rest: [u8], edit earlier: [Piece], on_dead_end: fn([u8
 fn Survey.note(edit self, line: [u8], start: Place, end: Place) {
   role = @dater.role_of(line, @now)
   if role is :begins(_) { @entry_piece = start.piece }
-  if not @sieve.keeps(role, is_old: true) { return }
+  if not @sieve.keeps(@window, role, is_old: true) { return }
   if role is :begins(some(time)) and @spans.last()?.start.piece != start.piece {
     @spans.push(Span { start, end, time, dater: @dater, kept_bytes: 0 })
   }
