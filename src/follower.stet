@@ -15,7 +15,6 @@ import ./patterns { Match, Patterns, Scan }
 import ./rotated { is_gzip }
 import ./rotation { Rotation }
 import ./sieve { Line }
-import ./snapshot { Plan, Snapshot }
 import ./strand { Split, Strand, has_successor }
 import ./styles { Choice, Styles }
 import ./tail { Batch, Source }
@@ -38,12 +37,12 @@ pub type Follower {
   styles: Styles,
   display: Display,
   merger: Merger,
-  window: Window?,
+  lookout: Lookout?,  // if there's a window, which it has
   grep: Grep?,
   output_file: FileId?,
   own_output: OwnOutput = OwnOutput(),
   strands: List<Strand> = [],
-  rotation: Rotation,
+  rotation: Rotation = Rotation(),
   history: History,
   held_bytes: Int = 0,
   searched_bytes: Int = 0,  // in this round
@@ -72,16 +71,14 @@ pub fn Follower.new(
   grep: Grep?,
 ) -> Follower {
   own = own_output.file_id()
-  rotation = Rotation(window.map(given => Lookout(given.since, own)))
   Follower {
     patterns,
     styles,
     display,
     merger: Merger(hold),
-    window,
+    lookout: window.map(given => Lookout(given, own)),
     grep,
     output_file: own,
-    rotation,
     history: History(grep),
   }
 }
@@ -110,7 +107,7 @@ pub fn Follower.discover(edit self, now: MonotonicTime) -> Set<Text> {
 
   choices = @choose_options(scan)
   var unopened = scan.matches.filter(found => not open.has(id_of(found.stat)))
-  if @rotation.lookout is some(lookout) {
+  if @lookout is some(lookout) {
     unopened.retain(found => not lookout.is_done_with(found.stat))
     unopened = @history.logs_among(unopened, edit @warnings)
   }
@@ -128,7 +125,7 @@ pub fn Follower.discover(edit self, now: MonotonicTime) -> Set<Text> {
 
   for log in waiting { @add_missing_log(log) }
   @reserve_own_logs(missing_logs)
-  if @window is not none { @note_aliases(scan.matches) }
+  if @lookout is not none { @note_aliases(scan.matches) }
 
   if not @has_matched and not @warnings.has_failure { @warnings.note("no file matches yet") }
   @report_unused_options(scan, choices, missing_logs)
@@ -156,7 +153,7 @@ fn Follower.report_unused_options(
   var used = Choice {}
   for log in missing_logs { used.add(@styles.for_missing(log)) }
   for found in scan.matches {
-    if @window is none or not @history.has(found.path) { used.add(choices[id_of(found.stat)]) }
+    if @lookout is none or not @history.has(found.path) { used.add(choices[id_of(found.stat)]) }
   }
 
   for name in @styles.unused_names(used) { @warnings.note("no log is named {name} yet") }
@@ -180,7 +177,7 @@ fn Follower.open_log(
   // The name may have been removed, or given to another file, since the scan.
   source = Source.open(found.path) catch e {
     if e.reason is not :missing { @warnings.failure(e.unquoted()) }
-    if @window is not none and not @has_scanned {
+    if @lookout is not none and not @has_scanned {
       // Its rotated files may still be readable.
       _ = @lane_for(Name.unresolved(found.path), found.label, choice)
     }
@@ -196,7 +193,7 @@ fn Follower.open_log(
 
 // Once it has a lane, its rotated files are found as any log's are.
 fn Follower.add_missing_log(edit self, log: MissingLog) {
-  lookout = @rotation.lookout else panic("a log is missed only if there's a window")
+  lookout = @lookout else panic("a log is missed only if there's a window")
   if log.rotated.all(file => file.stat is some(stat) and lookout.is_done_with(stat)) { return }
   if @strands.any(known => known.name.real_path == log.name.real_path) { return }
   if @aliases.has(log.name.path) { return }  // What it held was printed as another log.
@@ -213,12 +210,11 @@ fn Follower.note_aliases(edit self, matches: [Match]) {
 // Once a log has been seen, its rotated files are its own whether or not they match.
 fn Follower.reserve_own_logs(edit self, missing_logs: [MissingLog]) {
   files = missing_logs.flat_map(log => log.own_logs).filter(file => not @history.has(file.path))
-  edit lookout = @rotation.lookout else return
-  lookout.reserved = Set.of(files.filter_map(file => file.stat.map(stat => id_of(stat))))
+  if edit @lookout is some(lookout) { lookout.reserve(files) }
 }
 
 fn Follower.open_packed_log(edit self, found: Match, choice: Choice, now: MonotonicTime) {
-  edit lookout = @rotation.lookout else panic("gzip files match only if there's a window")
+  edit lookout = @lookout else panic("gzip files match only if there's a window")
   if lookout.open_packed_log(found, now, edit @warnings) {
     _ = @lane_for(Name.unresolved(found.path), found.label, choice)
   }
@@ -237,7 +233,7 @@ fn Follower.lane_for(edit self, name: Name, raw_label: Str, choice: Choice) -> S
 
 // Notes what has been written to the open files.
 pub fn Follower.refresh(edit self, now: MonotonicTime) {
-  @rotation.refresh(edit @strands, now, edit @warnings)
+  @rotation.refresh(edit @strands, edit @lookout, now, edit @warnings)
 
   // A service may have made a file, linked to it and written its first lines since the last scan.
   if @styles.has_rules() and @strands.any(strand => strand.has_new_contents(now)) {
@@ -267,48 +263,15 @@ fn Follower.tidy(edit self) {
 pub fn Follower.start(edit self, now: MonotonicTime, goal: Goal) {
   if goal is :read_to_end { @warnings.name_copies() }
   _ = @discover(now)
-  @rotation.refresh(edit @strands, now, edit @warnings)
-  if @window is some(window) {
-    @read_history(Plan { window, is_following: goal is :follow, now })
+  @rotation.refresh(edit @strands, edit @lookout, now, edit @warnings)
+  if edit @lookout is some(lookout) {
+    found = replace(edit @strands, [])
+    @merger = Merger(@merger.hold)
+    divided = @history.start(found, edit lookout, goal is :follow, now, edit @warnings)
+    for strand in take divided { @insert_strand(@strands.size, strand) }
   }
 
   @tidy()
-}
-
-fn Follower.read_history(edit self, plan: Plan) {
-  var taken = Set.of(@strands.flat_map(strand => strand.tails.filter_map(tail => tail.source?.id)))
-  if @output_file is some(id) { taken.add(id) }
-  if @rotation.lookout is some(lookout) { taken.add_all(lookout.reserved) }
-
-  // Every file is opened before any is read, since the next rotation may delete it.
-  var snapshots = List<Snapshot>()
-  for strand in @strands {
-    own = strand.tails.filter_map(tail => tail.source?.id)
-    for id in own { _ = taken.swap_remove(id) }
-    snapshot = Snapshot.of(strand, plan, taken)
-    taken.extend(own + snapshot.ids())
-    if plan.is_following and edit @rotation.lookout is some(lookout) {
-      snapshot.tell(strand.name.path, edit lookout)
-    }
-
-    snapshots.push(snapshot)
-  }
-
-  if edit @rotation.lookout is some(lookout) { lookout.begin() }
-  var lane = 0
-  for snapshot in take snapshots {
-    original = @strands.remove(lane)
-    @merger.remove_lane(lane)
-    for strand in take @history.read(snapshot, original, plan, edit @warnings) {
-      @insert_strand(lane, strand)
-      lane += 1
-    }
-  }
-
-  // What the history has left to a tail, such as a gzip log, was there at the start too.
-  for edit strand in @strands {
-    for edit tail in strand.tails { tail.mark_old() }
-  }
 }
 
 fn Follower.insert_strand(edit self, lane: Size, take strand: Strand) {
@@ -478,7 +441,11 @@ fn Follower.supply(edit self, lane: Size, now: MonotonicTime, goal: Goal) -> Sup
   if goal is not :follow or strand.is_left_out() or @is_retired(lane, now) { return :ended }
   if is_gzip(strand.name.path) { return :ended }  // It's read only once.
   if not @merger.lanes[lane].has_one_entry() { return :quiet }
-  if @strands[lane].is_mid_line(@window, has_grep: @grep is not none) { :mid_line } else { :quiet }
+  if @strands[lane].is_mid_line(@lookout?.window, has_grep: @grep is not none) {
+    :mid_line
+  } else {
+    :quiet
+  }
 }
 
 // An ordinary rotation keeps the order in which the log was written.
@@ -535,7 +502,7 @@ fn Follower.is_retired(self, lane: Size, now: MonotonicTime) -> Bool {
 fn Follower.add(edit self, lane: Size, batch: Batch) {
   require lane < @strands.size
   proved require is_whole(batch.lines)
-  claim if @window is none and @grep is none {
+  claim if @lookout is none and @grep is none {
     @merger.lanes[lane].pending() == (old @merger).lanes[lane].pending() + batch.lines
   }
 
@@ -547,7 +514,7 @@ fn Follower.add(edit self, lane: Size, batch: Batch) {
 
   edit strand = @strands[lane]
   today = Clock.now()
-  if @window is some(window) {
+  if @lookout?.window is some(window) {
     kept =
       strand.sieve.sift(window, edit strand.dater, batch.lines, is_old: batch.is_old, now: today)
     @add_kept(lane, kept, batch.seen)

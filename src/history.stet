@@ -3,6 +3,7 @@ import io
 import ./disk { FileId, id_of, to_path }
 import ./grep { Grep }
 import ./handover
+import ./lookout { Lookout }
 import ./names { Name }
 import ./patterns { Match }
 import ./piece { Piece }
@@ -65,8 +66,48 @@ fn name_of_match(found: Match) -> Name {
   Name.of(found.path) catch _ { Name.unresolved(found.path) }
 }
 
+// Reads every log's history through once. Each log has one strand so far, and those that are
+// returned take their place.
+pub fn History.start(
+  edit self,
+  take strands: List<Strand>,
+  edit lookout: Lookout,
+  is_following: Bool,
+  now: MonotonicTime,
+  edit warnings: Warnings,
+) -> List<Strand> {
+  @seen = now
+  plan = Plan { window: lookout.window, is_following, now }
+
+  // Every file is opened before any is read, since the next rotation may delete it.
+  var snapshots = Deque<Snapshot>(), taken = lookout.excluded()
+  for strand in strands { taken.extend(strand.file_ids()) }
+  for strand in strands {
+    own = strand.file_ids()
+    for id in own { _ = taken.swap_remove(id) }
+    snapshot = Snapshot.of(strand, plan, taken)
+    taken.extend(own + snapshot.ids())
+    if is_following { snapshot.tell(strand.name.path, edit lookout) }
+    snapshots.push_back(snapshot)
+  }
+
+  lookout.begin()
+  var divided = List<Strand>()
+  for strand in take strands {
+    snapshot = snapshots.pop_front() else panic("each log has a snapshot")
+    divided.append(@read(snapshot, strand, plan, edit warnings))
+  }
+
+  // What's left for a tail to read, such as a gzip log, was there at the start too.
+  for edit strand in divided {
+    for edit tail in strand.tails { tail.mark_old() }
+  }
+
+  divided
+}
+
 // Returns the strands that replay a log's history, and then follow it.
-pub fn History.read(
+fn History.read(
   edit self,
   take snapshot: Snapshot,
   take strand: Strand,
@@ -75,7 +116,6 @@ pub fn History.read(
 ) -> List<Strand> {
   claim every part in result { part.name.path == (old strand).name.path }
 
-  @seen = plan.now
   for problem in snapshot.problems { warnings.failure(problem) }
   strand.tails.retain(tail => not snapshot.replaces(tail))
   snapshot.drop_copies(edit warnings)

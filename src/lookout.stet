@@ -11,6 +11,7 @@ import ./rotated { RotatedFile, is_gzip, is_kin }
 import ./strand { Strand, has_successor }
 import ./tail { Source, Tail }
 import ./warnings { Warnings }
+import ./window { Window }
 
 // How long a file or a folder has to be unchanged before it's taken to be finished.
 const settling_time = 2s
@@ -25,23 +26,35 @@ data Arrival { log_path: Text, archive: Archive, head: Head, age: Int }
 data Watch { folders: List<io.Stat?> = [], look_again: MonotonicTime? = none }
 
 pub type Lookout {
-  since: Moment?,
+  pub readonly window: Window,
   output_file: FileId?,
   is_watching: Bool = false,
-  done: Set<io.Stat> = Set(),         // which a rename doesn't change
-  pub reserved: Set<FileId> = Set(),  // named after a missing log, but logs of their own
+  done: Set<io.Stat> = Set(),     // which a rename doesn't change
+  reserved: Set<FileId> = Set(),  // named after a missing log, but logs of their own
   marks: List<Mark> = [],
   watches: Map<Text, Watch> = Map(),
   unchanged_since: Map<FileId, (io.Stat, MonotonicTime)> = Map(),
   arrivals: List<Arrival> = [],
 }
 
-pub fn Lookout.new(since: Moment?, output_file: FileId?) -> Lookout {
-  Lookout { since, output_file }
+pub fn Lookout.new(window: Window, output_file: FileId?) -> Lookout {
+  Lookout { window, output_file }
 }
 
 // The files that were there until now belong to the history.
 pub fn Lookout.begin(edit self) { @is_watching = true }
+
+// Takes these files for logs of their own, until it's told of others.
+pub fn Lookout.reserve(edit self, files: [RotatedFile]) {
+  @reserved = Set.of(files.filter_map(file => file.stat.map(stat => id_of(stat))))
+}
+
+// The files that are no log's history, whatever their names.
+pub fn Lookout.excluded(self) -> Set<FileId> {
+  var ids = copy @reserved
+  if @output_file is some(id) { ids.add(id) }
+  ids
+}
 
 pub fn Lookout.is_done_with(self, stat: io.Stat) -> Bool { @done.has(stat) }
 pub fn Lookout.note_file(edit self, stat: io.Stat) { @done.add(stat) }
@@ -133,7 +146,7 @@ fn Lookout.look_again(edit self, log_path: Str, now: MonotonicTime) {
 fn Lookout.is_new(self, file: RotatedFile, strands: [Strand]) -> Bool {
   stat = file.stat else return true
   id = id_of(stat)
-  not (file.is_too_old(@since) or @done.has(stat) or @reserved.has(id) or @output_file == id)
+  not (file.is_too_old(@window.since) or @done.has(stat) or @reserved.has(id) or @output_file == id)
     and not @arrivals.any(arrival => arrival.archive.id() == id)
     and not strands.any(strand => strand.tails.any(tail => tail.source?.id == id))
 }

@@ -18,36 +18,36 @@ const max_remembered = 256
 // A file that has been closed.
 data Memory { name: Name, id: FileId?, is_dated: Bool, bookmark: Bookmark }
 
-pub type Rotation {
-  remembered: Deque<Memory> = Deque(),
-  pub lookout: Lookout?,  // if there's a window
-}
+pub type Rotation { remembered: Deque<Memory> = Deque() }
 
-pub fn Rotation.new(take lookout: Lookout? = none) -> Rotation { Rotation { lookout } }
+pub fn Rotation.new() -> Rotation { Rotation {} }
 
 pub fn Rotation.refresh(
   edit self,
   edit strands: [Strand],
+  edit lookout: Lookout?,
   now: MonotonicTime,
   edit warnings: Warnings,
 ) {
   // A copy is finished before its original is truncated, so after a truncation it needs another
   // look.
   var any_truncated = false
-  @open_copies(edit strands, now, edit warnings)  // This tries again where a search has failed.
+
+  // This tries again where a search has failed.
+  open_copies(edit strands, edit lookout, now, edit warnings)
   loop {
     while refresh_tails(edit strands, now, edit warnings) {
       any_truncated = true
-      @open_copies(edit strands, now, edit warnings)
+      open_copies(edit strands, edit lookout, now, edit warnings)
     }
 
     // If a log was empty at the last look, only its copy shows that it has been truncated since.
-    edit lookout = @lookout else break
-    if not lookout.gather(edit strands, now, edit warnings) { break }
+    edit watcher = lookout else break
+    if not watcher.gather(edit strands, now, edit warnings) { break }
   }
 
   for lane in 0..strands.size {
-    if @lookout is not none { strands[lane].sort_new_tails() }
+    if lookout is not none { strands[lane].sort_new_tails() }
     for at in reverse 0..strands[lane].tails.size {
       tail = strands[lane].tails[at]
       if tail.standing is :original | :output or tail.bookmark.size == 0 { continue }
@@ -63,7 +63,7 @@ pub fn Rotation.refresh(
     }
   }
 
-  if edit @lookout is some(lookout) { lookout.place_arrivals(edit strands, now, edit warnings) }
+  if edit lookout is some(watcher) { watcher.place_arrivals(edit strands, now, edit warnings) }
   for lane in 0..strands.size {
     // This comes after the judging, since a copy may have added to the old contents.
     for at in 1..strands[lane].tails.size {
@@ -78,7 +78,13 @@ pub fn Rotation.refresh(
     strands[lane].report_losses(edit warnings)
     is_succeeded = has_successor(strands, lane)
     closed = closing.close_abandoned(edit strands[lane], now, edit warnings, is_succeeded)
-    for tail in closed { @remember(strands, lane, tail) }
+    for tail in closed {
+      if edit lookout is some(watcher) {
+        watcher.note_contents(strands[lane].name.path, tail.source?.id, tail.bookmark.head)
+      }
+
+      @remember(strands, lane, tail)
+    }
   }
 }
 
@@ -128,13 +134,13 @@ fn replaced_by(strands: [Strand], lane: Size, at: Size) -> (Size, Size)? {
 }
 
 // The lines written just before a truncation may survive only in a copy that no pattern matches.
-fn Rotation.open_copies(
-  edit self,
+fn open_copies(
   edit strands: [Strand],
+  edit lookout: Lookout?,
   now: MonotonicTime,
   edit warnings: Warnings,
 ) {
-  if edit @lookout is some(lookout) { _ = lookout.gather(edit strands, now, edit warnings) }
+  if edit lookout is some(watcher) { _ = watcher.gather(edit strands, now, edit warnings) }
   for lane in 0..strands.size {
     for at in 0..strands[lane].tails.size {
       if not strands[lane].tails[at].seeks_copy { continue }
@@ -337,10 +343,6 @@ fn begins_undated(bookmark: Bookmark, dater: Dater) -> Bool {
 }
 
 fn Rotation.remember(edit self, strands: [Strand], lane: Size, closed: Tail) {
-  if edit @lookout is some(lookout) {
-    lookout.note_contents(strands[lane].name.path, closed.source?.id, closed.bookmark.head)
-  }
-
   if not closed.is_original() { return }
   if @remembered.size == max_remembered { @remembered.pop_front() }
 

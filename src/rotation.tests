@@ -15,18 +15,19 @@ fn rotated(text: Str, read: Int, copied: Int, seen: Int, next: Str) -> Outcome {
   dater = Dater(Style { zone: zone.Zone.new_utc() })
   var strands = [Strand { name: source.name, label: "a.log", dater }]
   var rotation = Rotation(), warnings = Warnings(), lines = List<u8>()
+  var lookout: Lookout? = none
   strands[0].tails.push(Tail(source, now))
 
   writer.add(text[..read])
-  rotation.refresh(edit strands, now, edit warnings)
+  rotation.refresh(edit strands, edit lookout, now, edit warnings)
   while strands[0].read(edit warnings) is some(batch) { lines.extend(batch.lines) }
   writer.add(text[read..seen])
-  rotation.refresh(edit strands, now, edit warnings)
+  rotation.refresh(edit strands, edit lookout, now, edit warnings)
 
   io.save("a.log.1", text[..copied])
   writer.resize(0)
   writer.write_at(0, next)
-  rotation.refresh(edit strands, now, edit warnings)
+  rotation.refresh(edit strands, edit lookout, now, edit warnings)
   while strands[0].read(edit warnings) is some(batch) { lines.extend(batch.lines) }
   Outcome { lines: lines.utf8_lossy(), has_failure: warnings.has_failure }
 }

@@ -92,6 +92,8 @@ pub fn Strand.apply_options(edit self, styles: Styles) {
   if @dater.style.choice != choice { @dater.set_style(styles.style_for(choice)) }
 }
 
+pub fn Strand.file_ids(self) -> List<FileId> { @tails.filter_map(tail => tail.source?.id) }
+
 pub fn Strand.unread_bytes(self) -> Int {
   @replay.unread_bytes() + @tails.sum(tail => tail.unread_bytes())
 }
