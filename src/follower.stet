@@ -1,23 +1,21 @@
-// Moves lines from the files, through the merger, to the output.
-import printf
-import ./dating { Dater, Role }
-import ./disk { FileId, id_of }
+// Moves lines from the files, through the merger, to the output, in rounds. The finder, the
+// rotation and the history say what there is to read.
+import ./dating { Role }
 import ./display { Display }
+import ./finder { Finder }
 import ./grep { Grep, Passage }
 import ./history { History }
 import ./lines { is_whole }
 import ./lookout { Lookout }
 import ./merge { Hold, Merger, Supply, differ_only_at }
-import ./missing { MissingLog }
-import ./names { Name }
 import ./own_output { OwnOutput }
-import ./patterns { Match, Patterns, Scan }
+import ./patterns { Patterns }
 import ./rotated { is_gzip }
 import ./rotation { Rotation }
 import ./sieve { Line }
 import ./strand { Split, Strand, has_successor }
-import ./styles { Choice, Styles }
-import ./tail { Batch, Source }
+import ./styles { Styles }
+import ./tail { Batch }
 import ./warnings { Warnings }
 import ./window { Window }
 
@@ -33,23 +31,18 @@ const round_bytes = 256 << 10
 const round_search_bytes = 16 << 20
 
 pub type Follower {
-  patterns: Patterns,
-  styles: Styles,
-  display: Display,
-  merger: Merger,
-  lookout: Lookout?,  // if there's a window, which it has
-  grep: Grep?,
-  output_file: FileId?,
-  own_output: OwnOutput = OwnOutput(),
-  strands: List<Strand> = [],
+  finder: Finder,
   rotation: Rotation = Rotation(),
+  lookout: Lookout?,  // if there's a window, which it has
   history: History,
+  strands: List<Strand> = [],
+  grep: Grep?,
+  merger: Merger,
+  display: Display,
+  own_output: OwnOutput = OwnOutput(),
+  warnings: Warnings = Warnings(),
   held_bytes: Int = 0,
   searched_bytes: Int = 0,  // in this round
-  has_scanned: Bool = false,
-  has_matched: Bool = false,
-  aliases: Set<Text> = Set(),  // the paths that have matched a file that's shown under another
-  warnings: Warnings = Warnings(),
 }
   // Each strand has the lane at its own position, so that its entries get its log's label.
   claim @strands.size == @merger.lanes.size
@@ -70,176 +63,53 @@ pub fn Follower.new(
   window: Window?,
   grep: Grep?,
 ) -> Follower {
-  own = own_output.file_id()
+  output_file = own_output.file_id()
   Follower {
-    patterns,
-    styles,
-    display,
-    merger: Merger(hold),
-    lookout: window.map(given => Lookout(given, own)),
-    grep,
-    output_file: own,
+    finder: Finder(patterns, styles, output_file),
+    lookout: window.map(given => Lookout(given, output_file)),
     history: History(grep),
+    grep,
+    merger: Merger(hold),
+    display,
   }
+}
+
+// Takes the first look at the files. With a window, that reads their whole history through once.
+pub fn Follower.start(edit self, now: MonotonicTime, goal: Goal) {
+  require @strands.is_empty()
+
+  if goal is :read_to_end { @warnings.name_copies() }
+  var found = List<Strand>()
+  _ = @finder.discover(edit found, edit @lookout, now, edit @warnings)
+  @rotation.refresh(edit found, edit @lookout, now, edit @warnings)
+  if edit @lookout is some(lookout) {
+    found = @history.start(found, edit lookout, goal is :follow, now, edit @warnings)
+  }
+
+  for strand in take found { @insert_strand(@strands.size, strand) }
+  @tidy()
+}
+
+// Passes over what the files hold at the start. Those that appear later are still read in full.
+pub fn Follower.skip_history(edit self, now: MonotonicTime) {
+  @start(now, :follow)
+  for edit strand in @strands { strand.skip_history(Clock.now(), edit @warnings) }
 }
 
 // Opens the files that have begun to match, and returns the folders that it looked in.
 pub fn Follower.discover(edit self, now: MonotonicTime) -> Set<Text> {
-  var scan = @patterns.scan()
-  missing_logs = missing.logs_in(edit scan)
-  for problem in scan.problems { @warnings.failure(problem.unquoted()) }
-  if not @has_scanned {
-    for pattern in scan.unmatched { @warnings.failure("{pattern}: no file matches yet") }
+  folders = @finder.discover(edit @strands, edit @lookout, now, edit @warnings)
+  for lane in @merger.lanes.size..@strands.size {
+    @merger.insert_lane(lane, proof_only(@strands[lane].name.path))
   }
 
-  matched = Set.of(scan.matches.map(found => id_of(found.stat)))
-  named = Map.of(scan.matches, found => (found.path, id_of(found.stat)))
-  var open = Set<FileId>()
-  if @output_file is some(id) { open.add(id) }
-  for edit strand in @strands {
-    for edit tail in strand.tails {
-      id = tail.source?.id else continue
-      open.add(id)
-      if matched.has(id) { tail.mark_active(now) }
-      if named.get(strand.name.path) == id { tail.mark_named(now) }
-    }
-  }
-
-  choices = @choose_options(scan)
-  var unopened = scan.matches.filter(found => not open.has(id_of(found.stat)))
-  if @lookout is some(lookout) {
-    unopened.retain(found => not lookout.is_done_with(found.stat))
-    unopened = @history.logs_among(unopened, edit @warnings)
-  }
-
-  // A missing log comes where it would have been found, since that settles ties.
-  var waiting = missing_logs[..]
-  for found in unopened {
-    while waiting is [next, ..] and next.matches[0].order <= found.order {
-      @add_missing_log(next)
-      waiting = waiting[1..]
-    }
-
-    @open_log(found, choices[id_of(found.stat)], edit open, now)
-  }
-
-  for log in waiting { @add_missing_log(log) }
-  @reserve_own_logs(missing_logs)
-  if @lookout is not none { @note_aliases(scan.matches) }
-
-  if not @has_matched and not @warnings.has_failure { @warnings.note("no file matches yet") }
-  @report_unused_options(scan, choices, missing_logs)
-  @has_scanned = true
-  scan.folders
-}
-
-// Gives the open files the options for their names, and returns those of every file that matched.
-fn Follower.choose_options(edit self, scan: Scan) -> Map<FileId, Choice> {
-  choices = @styles.by_file(scan.matches)
-  named = Map.of(scan.matches, found => (found.path, id_of(found.stat)))
-  for edit strand in @strands {
-    if named.get(strand.name.path) is some(id) { strand.add_options(id, choices[id]) }
-  }
-
-  choices
-}
-
-fn Follower.report_unused_options(
-  edit self,
-  scan: Scan,
-  choices: Map<FileId, Choice>,
-  missing_logs: [MissingLog],
-) {
-  var used = Choice {}
-  for log in missing_logs { used.add(@styles.for_missing(log)) }
-  for found in scan.matches {
-    if @lookout is none or not @history.has(found.path) { used.add(choices[id_of(found.stat)]) }
-  }
-
-  for name in @styles.unused_names(used) { @warnings.note("no log is named {name} yet") }
-}
-
-// `open` has the files that mustn't be opened again.
-fn Follower.open_log(
-  edit self,
-  found: Match,
-  choice: Choice,
-  edit open: Set<FileId>,
-  now: MonotonicTime,
-) {
-  if open.has(id_of(found.stat)) { return }
-  if is_gzip(found.path) {
-    @open_packed_log(found, choice, now)
-    open.add(id_of(found.stat))
-    return
-  }
-
-  // The name may have been removed, or given to another file, since the scan.
-  source = Source.open(found.path) catch e {
-    if e.reason is not :missing { @warnings.failure(e.unquoted()) }
-    if @lookout is not none and not @has_scanned {
-      // Its rotated files may still be readable.
-      _ = @lane_for(Name.unresolved(found.path), found.label, choice)
-    }
-
-    return
-  }
-
-  if not open.add(source.id) { return }
-  lane = @lane_for(source.name, found.label, choice)
-  @strands[lane].name.real_path = source.name.real_path  // A link may have been pointed elsewhere.
-  @strands[lane].add_own(source, choice, now)
-}
-
-// Once it has a lane, its rotated files are found as any log's are.
-fn Follower.add_missing_log(edit self, log: MissingLog) {
-  lookout = @lookout else panic("a log is missed only if there's a window")
-  if log.rotated.all(file => file.stat is some(stat) and lookout.is_done_with(stat)) { return }
-  if @strands.any(known => known.name.real_path == log.name.real_path) { return }
-  if @aliases.has(log.name.path) { return }  // What it held was printed as another log.
-  _ = @lane_for(log.name, log.matches[0].label, @styles.for_missing(log))
-}
-
-fn Follower.note_aliases(edit self, matches: [Match]) {
-  shown = Set.of(@strands.map(strand => strand.name.path))
-  for found in matches {
-    if not shown.has(found.path) { @aliases.add(found.path) }
-  }
-}
-
-// Once a log has been seen, its rotated files are its own whether or not they match.
-fn Follower.reserve_own_logs(edit self, missing_logs: [MissingLog]) {
-  files = missing_logs.flat_map(log => log.own_logs).filter(file => not @history.has(file.path))
-  if edit @lookout is some(lookout) { lookout.reserve(files) }
-}
-
-fn Follower.open_packed_log(edit self, found: Match, choice: Choice, now: MonotonicTime) {
-  edit lookout = @lookout else panic("gzip files match only if there's a window")
-  if lookout.open_packed_log(found, now, edit @warnings) {
-    _ = @lane_for(Name.unresolved(found.path), found.label, choice)
-  }
-}
-
-// Returns the log's newest lane, which is added if it has none.
-fn Follower.lane_for(edit self, name: Name, raw_label: Str, choice: Choice) -> Size {
-  if @strands.find_last_where(strand => strand.name.path == name.path) is some(lane) { return lane }
-  label = printf.replace_control_chars(raw_label)
-  dater = Dater(@styles.style_for(choice))
-  @strands.push(Strand { name, label, dater })
-  @merger.insert_lane(@strands.size - 1, proof_only(name.path))
-  @has_matched = true
-  @strands.size - 1
+  folders
 }
 
 // Notes what has been written to the open files.
 pub fn Follower.refresh(edit self, now: MonotonicTime) {
   @rotation.refresh(edit @strands, edit @lookout, now, edit @warnings)
-
-  // A service may have made a file, linked to it and written its first lines since the last scan.
-  if @styles.has_rules() and @strands.any(strand => strand.has_new_contents(now)) {
-    _ = @choose_options(@patterns.scan())
-  }
-
+  @finder.update_options(edit @strands, with_history: @lookout is not none, now: now)
   @tidy()
 }
 
@@ -259,21 +129,6 @@ fn Follower.tidy(edit self) {
   }
 }
 
-// Takes the first look at the files. With a window, that reads their whole history through once.
-pub fn Follower.start(edit self, now: MonotonicTime, goal: Goal) {
-  if goal is :read_to_end { @warnings.name_copies() }
-  _ = @discover(now)
-  @rotation.refresh(edit @strands, edit @lookout, now, edit @warnings)
-  if edit @lookout is some(lookout) {
-    found = replace(edit @strands, [])
-    @merger = Merger(@merger.hold)
-    divided = @history.start(found, edit lookout, goal is :follow, now, edit @warnings)
-    for strand in take divided { @insert_strand(@strands.size, strand) }
-  }
-
-  @tidy()
-}
-
 fn Follower.insert_strand(edit self, lane: Size, take strand: Strand) {
   require lane <= @strands.size
   claim @strands.size == (old @strands).size + 1
@@ -284,12 +139,6 @@ fn Follower.insert_strand(edit self, lane: Size, take strand: Strand) {
 
 // Has to be told of the output before it's written, so that it can be known if it comes back.
 pub fn Follower.note_output(edit self, output: [u8]) { @own_output.note(output, edit @strands) }
-
-// Passes over what the files hold at the start. Those that appear later are still read in full.
-pub fn Follower.skip_history(edit self, now: MonotonicTime) {
-  @start(now, :follow)
-  for edit strand in @strands { strand.skip_history(Clock.now(), edit @warnings) }
-}
 
 // Returns the entries that are due. `now` has to be the time of the latest refresh: any later, and
 // a file that has spoken since would be taken for silent.
@@ -404,7 +253,7 @@ fn Follower.fill(edit self, lane: Size, now: MonotonicTime, goal: Goal) -> Fille
       continue
     }
 
-    @strands[lane].apply_options(@styles)
+    @strands[lane].apply_options(@finder.styles)
     split_point = @strands[lane].split_point()
     batch = @strands[lane].read(edit @warnings) else continue
     @count_searched(batch.lines.size)
@@ -613,5 +462,5 @@ pub fn Follower.finish(edit self) -> Bool {
     }
   }
 
-  @has_matched and not @warnings.has_failure
+  @finder.has_matched and not @warnings.has_failure
 }

@@ -1,14 +1,9 @@
 // What the logs held at the start, in their rotated files too. It's read only if there's a window.
-import io
-import ./disk { FileId, id_of, to_path }
 import ./grep { Grep }
 import ./handover
 import ./lookout { Lookout }
-import ./names { Name }
-import ./patterns { Match }
 import ./piece { Piece }
 import ./replay { Replay }
-import ./rotated { is_gzip, is_rotated }
 import ./sieve { Line }
 import ./snapshot { Plan, Snapshot }
 import ./strand { Strand }
@@ -16,55 +11,11 @@ import ./warnings { Warnings }
 
 pub type History {
   grep: Grep?,
-  log_paths: Set<Text> = Set(),  // of every log so far, with its links resolved and not
   pieces: List<Piece> = [],
   pub readonly seen: MonotonicTime = MonotonicTime.distant_past(),  // when the pieces were opened
 }
 
 pub fn History.new(grep: Grep?) -> History { History { grep } }
-
-// Of the matches that aren't open, returns those that aren't some log's rotated files.
-pub fn History.logs_among(edit self, matches: [Match], edit warnings: Warnings) -> List<Match> {
-  var paths = copy @log_paths, ids = Set<FileId>()
-  plain = matches.filter(found => not is_gzip(found.path))
-  for found in plain { paths.add(found.path) }
-  for found in plain {
-    if is_rotated(found.path, paths, found.path) or not ids.add(id_of(found.stat)) { continue }
-    @log_paths.extend([found.path, name_of_match(found).real_path])
-  }
-
-  var logs = List<Match>()
-  for found in matches {
-    if @has(found.path) or is_rotated(name_of_match(found).real_path, @log_paths, found.path) {
-      continue
-    }
-
-    if @is_being_packed(found.path) {
-      warnings.left_out_as_copy(found.label, rotated.unpacked_name(found.label))
-    } else {
-      logs.push(found)
-    }
-  }
-
-  logs
-}
-
-// Whether this is the name of a log's rotated file.
-pub fn History.has(self, path: Str) -> Bool { is_rotated(path, @log_paths, path) }
-
-// Whether it's a file such as app.log.1.gz, and app.log.1 is matched as well.
-fn History.is_being_packed(self, path: Str) -> Bool {
-  plain = rotated.unpacked_name(path)
-  plain != path
-    and not rotated.logs_of(path).is_empty()
-    and @log_paths.has(plain)
-    and (io.exists(to_path(plain)) catch _ { false })
-}
-
-// If this fails, so will opening the file, which is reported.
-fn name_of_match(found: Match) -> Name {
-  Name.of(found.path) catch _ { Name.unresolved(found.path) }
-}
 
 // Reads every log's history through once. Each log has one strand so far, and those that are
 // returned take their place.

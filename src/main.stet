@@ -65,7 +65,7 @@ fn main() -> u8 {
     return io.report(2, "inorder: {system.unquoted_line(e.message)}")
   }
 
-  wanted = Patterns(options.patterns, has_window: window is not none) catch e {
+  wanted = Patterns(options.patterns) catch e {
     return io.report(2, "inorder: {e.pattern}: {system.unquoted_line(e.reason)}")
   }
 

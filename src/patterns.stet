@@ -2,7 +2,7 @@
 import glob
 import io
 import ./disk { FileId, id_of, to_path }
-import ./names { folder_of, name_of }
+import ./names { folder_of }
 import ./rotated { has_common_compression, is_gzip }
 
 const shell_rules = glob.Options { literal_leading_dot: true }
@@ -18,7 +18,7 @@ type Pattern { folder: Text, parts: List<Part> }
 // A pattern as the operator wrote it, and those that its braces stand for.
 type Given { text: Text, alternatives: List<Pattern> }
 
-pub type Patterns { all: List<Given>, shared_folder: Text, has_window: Bool }
+pub type Patterns { all: List<Given>, shared_folder: Text }
 
 pub data InvalidPattern { pattern: Text, reason: Text }
 
@@ -29,18 +29,19 @@ pub data Match { path: Text, label: Text, order: Int, stat: io.Stat }
 pub data Absent { path: Text, label: Text, order: Int, pattern: Text }
 
 pub data Scan {
+  with_history: Bool,  // whether gzip files match, and missing logs are looked for
   matches: List<Match> = [],
   folders: Set<Text> = Set(),  // where a change may bring a new match
   problems: List<io.Error> = [],
   unmatched: List<Text> = [],  // the patterns that found nothing, not even what's left out
   found: Int = 0,              // how many names have matched, including those that are left out
 
-  // These are gathered only if there's a window.
+  // These are gathered only with the history.
   absent: List<Absent> = [],
   matched: Set<FileId> = Set(),  // including those that are left out
 }
 
-pub fn Patterns.new(texts: [Text], has_window: Bool = false) -> Patterns {
+pub fn Patterns.new(texts: [Text]) -> Patterns {
   require texts.size > 0
 
   all = texts.map(text => Given { text, alternatives: alternatives(text).map(one => parse(one)) })
@@ -50,7 +51,7 @@ pub fn Patterns.new(texts: [Text], has_window: Bool = false) -> Patterns {
     shared_folder = folder_of(shared_folder.trim_suffix("/"))
   }
 
-  Patterns { shared_folder, all, has_window }
+  Patterns { shared_folder, all }
 }
 
 // A pattern is matched one name at a time, so braces with a slash in them are expanded first.
@@ -77,8 +78,8 @@ fn parse_part(text: Str) -> Part {
   :wildcard(text, glob.Pattern.read(text, shell_rules))
 }
 
-pub fn Patterns.scan(self) -> Scan {
-  var scan = Scan {}
+pub fn Patterns.scan(self, with_history: Bool = false) -> Scan {
+  var scan = Scan { with_history }
   for given in @all {
     found_before = scan.found
     for pattern in given.alternatives {
@@ -100,7 +101,12 @@ fn Patterns.search(self, pattern: Str, folder: Str, parts: [Part], edit scan: Sc
 
   scan.folders.add(folder)
   is_last = parts.size == 1
-  for name in names_in(folder, parts[0], with_missing: is_last and @has_window, scan: edit scan) {
+  for name in names_in(
+    folder,
+    parts[0],
+    with_missing: is_last and scan.with_history,
+    scan: edit scan,
+  ) {
     path = "{folder}{name}"
     if parts[0] is :any_folders {
       // Not following links keeps this from going around in a circle.
@@ -124,23 +130,20 @@ fn Patterns.note(self, pattern: Str, path: Str, edit scan: Scan) {
   label = path.trim_prefix(@shared_folder)
   found = io.stat(to_path(path)) catch e { return scan.problems.push(e) }
   stat = found else {
-    if @has_window and rotated.packing_of(path) is :plain {
+    if scan.with_history and rotated.packing_of(path) is :plain {
       scan.absent.push(Absent { path, label, order: scan.found, pattern })
     }
 
     return
   }
 
-  if @has_window { scan.matched.add(id_of(stat)) }
-  if stat.kind is :file and not @leaves_out(name_of(path)) {
+  if scan.with_history { scan.matched.add(id_of(stat)) }
+  is_readable = if is_gzip(path) { scan.with_history } else { not has_common_compression(path) }
+  if stat.kind is :file and is_readable {
     scan.matches.push(Match { path, label, order: scan.found, stat })
   }
 
   scan.found += 1
-}
-
-fn Patterns.leaves_out(self, name: Str) -> Bool {
-  if is_gzip(name) { not @has_window } else { has_common_compression(name) }
 }
 
 // `with_missing` adds the logs that the folder's other files may have been rotated from.
