@@ -43,6 +43,10 @@ pub fn Finder.discover(
   now: MonotonicTime,
   edit warnings: Warnings,
 ) -> Set<Text> {
+  // The logs that were known keep their places, and so their lanes.
+  claim strands.size >= (old strands).size
+    and every lane, strand in old strands { strands[lane].name.path == strand.name.path }
+
   var scan = @patterns.scan(with_history: lookout is not none)
   missing_logs = missing.logs_in(edit scan)
   for problem in scan.problems { warnings.failure(problem.unquoted()) }
