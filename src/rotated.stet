@@ -104,7 +104,7 @@ fn is_date(digits: Str) -> Bool {
 
 // Returns the log's rotated files, oldest first.
 pub fn list(log: Name) -> List<RotatedFile> {
-  var found = find_among(log, original => paths_beside(original))
+  var found = find_among(log, original => paths_beside(original, prefix: name_of(original)))
 
   // A file that's being compressed is there twice, and the second may be half written.
   found.sort_by(((age, file)) => (age, unpacked_name(file.path), Int(packing_of(file.path))))
@@ -177,9 +177,9 @@ pub fn find_copy<T: Owned>(log: Name, open: fn(Str) -> T? fails io.Error) -> T? 
   none
 }
 
-// Returns all that's in a path's folder.
-fn paths_beside(path: Str) -> List<Text> {
+// Returns all that's in a path's folder, and has a name that begins with `prefix`.
+fn paths_beside(path: Str, prefix: Str = "") -> List<Text> {
   folder = folder_of(path)
   names = io.list_names(to_path(folder)) catch io.Error { reason: :missing, .. } { [] }
-  names.map(name => "{folder}{name}")
+  names.filter_map(name => if name.starts_with(prefix) { "{folder}{name}" } else { none })
 }
