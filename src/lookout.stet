@@ -172,7 +172,7 @@ fn Lookout.open(edit self, path: Str, edit strand: Strand, now: MonotonicTime, a
   @done.add(archive.stat)
 }
 
-// Opens a gzip file that's a log of its own, and returns whether it now needs a lane. One that
+// Opens a gzip file that's a log of its own, and returns whether it now needs a strand. One that
 // appears after the start may still be being written.
 pub fn Lookout.open_packed_log(
   edit self,
@@ -227,8 +227,8 @@ fn Lookout.place(
 ) {
   Arrival { log_path, archive, head, age } = take arrival
   stat = archive.stat
-  home =
-    strands.find_last_where(strand => strand.name.path == log_path) else panic("its log has a lane")
+  home = strands.find_last_where(strand => strand.name.path == log_path)
+    else panic("its log has a strand")
   if find_open(strands, log_path, head) is some((lane, at)) {
     warnings.left_out_as_copy(strands[home].label, strands[lane].label)
     strands[lane].tails[at].mark_rotated(Listing { look: now, age })

@@ -1,5 +1,6 @@
-// Decides which entry is printed next, and when. Each log has a lane, in which its lines are joined
-// into entries and wait their turn. Callers pass the time in, so nothing here uses a port.
+// Decides which entry is printed next, and when. Each strand of a log has a lane, in which its
+// lines are joined into entries and wait their turn. Callers pass the time in, so nothing here uses
+// a port.
 
 // An entry that never stops growing is passed on in pieces, or it would never be shown.
 const piece_bytes = 1 << 20
@@ -15,7 +16,7 @@ pub data Entry {
   seen: MonotonicTime,   // when its last line was seen
 }
 
-// What a log has beyond the lines that its lane has been given.
+// What a strand has beyond the lines that its lane has been given.
 pub type Supply =
   | unread    // more bytes, which only have to be read
   | quiet     // nothing for now
@@ -102,7 +103,7 @@ pub spec fn Merger.is_overdue(self, now: MonotonicTime) -> Bool {
   }
 }
 
-// Whether some log's unread bytes could change what its lane offers next.
+// Whether some strand's unread bytes could change what its lane offers next.
 pub spec fn Merger.awaits_reading(self) -> Bool {
   any lane in @lanes { lane.supply is :unread and lane.waiting.size < 2 }
 }
